@@ -1,0 +1,97 @@
+// A lane is one list of all that's ever been put along it, from its bottom to its top. Entries are
+// never removed or reordered, which is what keeps old descriptions true.
+import ./versions { Stamp, View }
+
+pub type Side = left | right
+pub type Heading = up | down
+pub type LaneKind = lane | stairway
+
+pub type Kind = junction | landmark(Side) | door(Side)
+
+// Something that a walker passes.
+pub data Thing { id: Int, kind: Kind }
+
+// Turns a thing as it's seen on the way up into how it's seen with this heading, or the reverse.
+pub fn Thing.facing(self, heading: Heading) -> Thing {
+  if heading is :up { return self }
+  kind: Kind = match @kind {
+    :junction => :junction
+    :landmark(side) => :landmark(opposite(side))
+    :door(side) => :door(opposite(side))
+  }
+
+  Thing { id: @id, kind }
+}
+
+table opposite(side: Side) -> Side {
+  :left  => :right
+  :right => :left
+}
+
+// A thing's place on a lane. Its side is the one that it's on for someone walking up.
+pub data Spot { thing: Thing, added: Stamp }
+
+pub fn Spot.is_on(self, view: View) -> Bool { view.includes(@added.version) }
+
+pub type Lane {
+  pub readonly name: Text,
+  pub readonly kind: LaneKind,
+  pub readonly added: Int,
+  pub readonly spots: List<Spot>,
+}
+
+pub fn Lane.new(name: Str, kind: LaneKind, bottom: Int, top: Int, stamp: Stamp) -> Lane {
+  spots = [bottom, top].map(id => Spot { thing: Thing { id, kind: :junction }, added: stamp })
+  Lane { name, kind, added: stamp.version, spots }
+}
+
+// Returns what someone passes from one end to the other, with sides as they see them.
+pub fn Lane.walk(self, view: View, heading: Heading) -> List<Thing> {
+  upward = @spots.filter(spot => spot.is_on(view)).map(spot => spot.thing)
+  match heading {
+    :up => upward
+    :down => upward.reversed().map(thing => thing.facing(:down))
+  }
+}
+
+spec fn is_mirrored(a: Kind, b: Kind) -> Bool {
+  match (a, b) {
+    (:junction, :junction) => true
+    (:landmark(one), :landmark(other)) | (:door(one), :door(other)) => one != other
+    else => false
+  }
+}
+
+pub proof fn walking_backward_mirrors_the_lane(lane: Lane, view: View) {
+  spec up = lane.walk(view, :up)
+  spec down = lane.walk(view, :down)
+  claim down.size == up.size
+  claim every i in 0..up.size {
+    down[up.size - 1 - i].id == up[i].id and is_mirrored(down[up.size - 1 - i].kind, up[i].kind)
+  }
+}
+
+// Returns the position in `spots` of the thing with this id, if the view shows it on this lane.
+pub fn Lane.position(self, view: View, id: Int) -> Size? {
+  @spots.find_where(spot => spot.thing.id == id and spot.is_on(view))
+}
+
+// Puts a thing right after the spot at `anchor`, for someone who walks with this heading and gives
+// its side as they see it. Returns false, and changes nothing, if the lane ends at that spot.
+pub fn Lane.add_past(
+  edit self,
+  anchor: Size,
+  heading: Heading,
+  thing: Thing,
+  stamp: Stamp,
+) -> Bool {
+  require anchor < @spots.size
+  claim every view: View, way: Heading {
+    if not view.includes(stamp.version) { @walk(view, way) == (old self).walk(view, way) }
+  }
+
+  at = if heading is :up { anchor + 1 } else { anchor }
+  if at == 0 or at == @spots.size { return false }
+  @spots.insert(at, Spot { thing: thing.facing(heading), added: stamp })
+  true
+}

@@ -1,0 +1,11 @@
+// Every edit of the map is stamped with the version that brought it, and nothing is erased. So any
+// map that a carrier once had can be seen again, by leaving out the versions that they lacked.
+
+// The map that someone had: the version that they downloaded, and the versions of their own that
+// they've synced on top of it.
+pub data View { version: Int, own: List<Int> = [] }
+
+pub fn View.includes(self, version: Int) -> Bool { version <= @version or @own.has(version) }
+
+// Says which version brought an edit, who made it, and which version they had downloaded.
+pub data Stamp { version: Int, member: Text, based_on: Int }
