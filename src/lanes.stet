@@ -1,5 +1,6 @@
 // A lane is one list of all that's ever been put along it, from its bottom to its top. Entries are
 // never removed or reordered, which is what keeps old descriptions true.
+import server/store
 import ./versions { Stamp, View }
 
 pub type Side = left | right
@@ -39,6 +40,8 @@ pub type Lane {
   pub readonly added: Int,
   pub readonly spots: List<Spot>,
 }
+
+pub Lane is store.Row
 
 pub fn Lane.new(name: Str, kind: LaneKind, bottom: Int, top: Int, stamp: Stamp) -> Lane {
   spots = [bottom, top].map(id => Spot { thing: Thing { id, kind: :junction }, added: stamp })

@@ -1,26 +1,12 @@
 // These tests run the real server on a simulated network, disk and clock.
-import server/scenarios { Reply, TestClient, anonymous, as_user, kill, start }
+import server/scenarios { anonymous, kill, start }
+import ./scenes {
+  add_member, entrance, junction, lane, log_in, new_carrier, refusal, sync, try_sync, walk,
+}
 
 fn with_server(scene: fn()) {
   settings = ["SUPERVISOR_NAME=sofia", "SUPERVISOR_PASSWORD=sofia password"]
   scenarios.run(main, settings: settings, scene)
-}
-
-fn log_in(name: Str) -> TestClient {
-  as_user(name)
-    .with_login(anonymous().post("/login", "name={name}&password={name}+password", :form))
-}
-
-fn add_member(supervisor: TestClient, name: Str, role: Str) -> Reply {
-  supervisor.post(
-    "/members",
-    "\{\"name\":\"{name}\",\"password\":\"{name} password\",\"role\":\"{role}\"}",
-  )
-}
-
-fn new_carrier(name: Str) -> TestClient {
-  expect add_member(log_in("sofia"), name, "carrier").status() == 201
-  log_in(name)
 }
 
 test "only a supervisor adds members and lists them" with scenarios {
@@ -61,13 +47,44 @@ test "a carrier replaces the password that they were given" with scenarios {
 
 test "each sync makes a new version, even after a crash" with scenarios {
   with_server(() => {
-    sofia = log_in("sofia")
-    upload = `{"changes":[{"type":"add_junction","name":"the bus stop"}]}`
-    expect anonymous().post("/syncs", upload).status() == 401
-    expect sofia.post("/syncs", upload).body == `{"map_version":1,"ids":[1]}`
+    ana = new_carrier("ana")
+    expect try_sync(anonymous(), 0, [junction("the well")]).status() == 401
+    expect sync(ana, 0, [entrance("the bus stop")]).body == `{"version":1,"ids":[1]}`
 
     kill()
     start([])
-    expect sofia.post("/syncs", upload).body == `{"map_version":2,"ids":[2]}`
+    receipt = sync(ana, 1, [junction("the well"), lane("Beco do Sol", "bus stop", "well")])
+    expect receipt.body == `{"version":2,"ids":[2,3]}`
+    expect walk(ana, 3) == "1 2" and walk(ana, 3, "down") == "2 1"
+
+    map = ana.get("/map")
+    expect map.int_at("map_version") == 2 and map.text_at("lanes.0.name") == "Beco do Sol"
+    expect map.json_at("junctions.0") == `{"id":1,"name":"the bus stop","is_entrance":true}`
+    expect anonymous().get("/map").status() == 401 and ana.get("/lanes/1").status() == 404
+  })
+}
+
+test "a name means what it did on the carrier's map" with scenarios {
+  with_server(() => {
+    (ana, bia) = (new_carrier("ana"), new_carrier("bia"))
+    _ = sync(ana, 0, [junction("the well"), junction("the school")])
+    _ = sync(bia, 0, [junction("the well")])
+
+    new_lane = [lane("Beco do Sol", "the well", "the school")]
+    expect refusal(try_sync(bia, 0, new_lane)) == "404 unknown_landmark"
+    expect refusal(try_sync(bia, 2, new_lane)) == "409 ambiguous"
+    expect refusal(try_sync(bia, each(-1, 3), new_lane)) == "409 unknown_version"
+    expect walk(ana, sync(ana, 1, new_lane).int_at("ids.0")) == "1 2"
+    expect walk(ana, sync(bia, 2, [lane("Beco da Lua", "#3", "#2")]).int_at("ids.0")) == "3 2"
+  })
+}
+
+test "a sync with a bad change names it, and saves nothing" with scenarios {
+  with_server(() => {
+    ana = new_carrier("ana")
+    reply = try_sync(ana, 0, [junction("the well"), lane("Beco do Sol", "the well", "the well")])
+    expect refusal(reply) == "409 same_junction" and reply.text_at("field") == "changes[1]"
+    expect try_sync(ana, 0, [junction("the well"), junction("a, b")]).status() == 400
+    expect ana.get("/map").body == `{"map_version":0,"junctions":[],"lanes":[]}`
   })
 }

@@ -1,13 +1,25 @@
 // The stored map, and the rules that every change to it has to follow.
 import server/saved_state { Tx }
 import server/store
+import ./landmarks { Landmark }
+import ./lanes { Lane }
+import ./versions { View }
+import ./wording { Name, name_key }
 
-pub data Landmark { name: Text }
+// A landmark is found by every name that it has had, since old maps still use them.
+pub data LandmarkIndexes { name: store.Index<Text> }
+
+pub LandmarkIndexes is store.Indexes<Int, Landmark> {
+  fn add_keys(edit self, _id: Int, landmark: Landmark) {
+    for naming in landmark.names { @name.add(name_key(naming.name)) }
+  }
+}
 
 pub type State {
   pub readonly version: Int = 0,
   pub readonly last_id: Int = 0,
-  pub landmarks: store.Table<Int, Landmark> = store.Table(),
+  pub landmarks: store.Table<Int, Landmark, store.InMemory, LandmarkIndexes> = store.Table(),
+  pub lanes: store.Table<Int, Frozen<Lane>> = store.Table(),
 }
 
 pub State is store.Tables
@@ -26,11 +38,29 @@ pub fn State.new_id(edit self) -> Int {
   @last_id
 }
 
+pub fn State.current(self) -> View { View { version: @version } }
+
+// The rest take ids that came from the map itself, from which no row is ever removed.
+
+pub fn State.lane(self, id: Int) -> Frozen<Lane> { @lanes.get(id) else panic("a lane is missing") }
+
+pub fn State.landmark(self, id: Int) -> Landmark {
+  @landmarks.get(id) else panic("a landmark is missing")
+}
+
+pub fn State.name_of(self, landmark_id: Int) -> Name {
+  @landmark(landmark_id).name_on(@current()) else panic("a landmark has no name")
+}
+
+pub fn State.edit_landmark(edit self, id: Int, change: fn(edit Landmark)) {
+  if not @landmarks.update(id, change) { panic("a landmark is missing") }
+}
+
 pub State is saved_state.Stored {
   keeps_members = true
 
   fn rules(before: State, after: State, edit tx: Tx) {
-    State { version, last_id, landmarks: _ } = after
+    State { version, last_id, landmarks: _, lanes: _ } = after
 
     counts_up = version >= before.version and last_id >= before.last_id
     tx.guard_rule("no version or id is used twice", counts_up)

@@ -1,32 +1,45 @@
 // The route by which a carrier sends the changes that they made offline.
+import error
 import json { Json }
 import server/http { Created, Reply, Request, Response, SignedIn }
 import server/verbs { Verbs }
-import ./state { database, Landmark }
+import ./changes { Change }
+import ./finding
+import ./state { database, State }
+import ./versions { Stamp }
 
-pub fn add_routes(edit router: http.Router<Text>) { router.write("POST /syncs", sync) }
+pub fn add_routes(edit router: http.Router<Text>) {
+  router.with(http.Options { max_body: 2_000_000 }, group => group.write("POST /syncs", sync))
+}
 
-data AddJunction { name: Text }
+pub type Changes = List<Change> where 1 <= it.size <= 1_000, "must have 1 to 1,000 changes"
 
-type Change = add_junction(AddJunction)
-Change is Json { tag = :member("type") }
+pub data Upload is Json { map_version: Int, changes: Changes }
 
-data Upload is Json { changes: List<Change> }
-data Receipt is Json { map_version: Int, ids: List<Int> }
+// `ids` says what each change added or changed.
+pub data Receipt is Json { version: Int, ids: List<Int> }
 
-fn sync(caller: SignedIn<Text>, request: Request, upload: Upload) -> Response {
-  database.write(request, caller, (state, _) => {
-    var receipt = Receipt { map_version: state.new_version(), ids: [] }
-    for change in upload.changes {
-      match change {
-        :add_junction(junction) => {
-          id = state.new_id()
-          state.landmarks.insert(id, Landmark { name: junction.name })
-          receipt.ids.push(id)
-        }
-      }
+// Merges an upload into the map as one new version. If this fails, the caller has to discard
+// `state`.
+pub fn merge(edit state: State, member: Str, upload: Upload) -> Receipt {
+  var view = finding.view_of(state, upload.map_version) catch refusal { fail refusal.to_error() }
+  stamp = Stamp { version: state.new_version(), member, based_on: view.version }
+  view.own.push(stamp.version)
+
+  var ids = List<Int>()
+  for index, change in upload.changes {
+    id = changes.apply(edit state, view, stamp, change) catch refusal {
+      fail error.with_field(refusal.to_error(), "changes[{index}]")
     }
 
-    Created(receipt).respond()
+    ids.push(id)
+  }
+
+  Receipt { version: stamp.version, ids }
+}
+
+fn sync(caller: SignedIn<Text>, request: Request, upload: Upload) -> Response {
+  database.write(request, caller, (state, tx) => {
+    Created(merge(edit state, tx.user_id, upload)).respond()
   })
 }

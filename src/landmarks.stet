@@ -1,0 +1,18 @@
+// Landmarks and junctions, which are what doors are counted from.
+import ./versions { View }
+import ./wording { Name }
+
+pub data Naming { version: Int, name: Name }
+
+// A junction is a landmark where lanes meet or end. Any other stands on just one lane.
+pub data Landmark {
+  names: List<Naming>,  // in the order that they were synced
+  is_junction: Bool,
+  is_entrance: Bool = false,
+  lanes: List<Int> = [],
+}
+
+// Returns what it's called on that map, or none if it isn't there yet.
+pub fn Landmark.name_on(self, view: View) -> Name? {
+  @names.last_where(naming => view.includes(naming.version))?.name
+}

@@ -1,0 +1,11 @@
+// The reasons why the map can't do what a request asks. A case's name is its code in the reply.
+import error
+
+pub table Refusal  | status: u16 | message: error.Sentence {
+  unknown_version  | 409         | "The server has no such version of the map."
+  unknown_landmark | 404         | "That map has no such landmark or junction."
+  ambiguous        | 409         | "That fits more than one place on that map. Name the lane, or give an id."
+  same_junction    | 409         | "The two ends have to be different junctions."
+}
+
+pub fn Refusal.to_error(self) -> error.Error { error.new(@status, @message, code: "{self}") }

@@ -1,0 +1,57 @@
+// Helpers for the tests that run the real server, on a simulated network, disk and clock.
+import json
+import server/scenarios { Reply, TestClient, anonymous, as_user }
+
+pub fn log_in(name: Str) -> TestClient {
+  as_user(name)
+    .with_login(anonymous().post("/login", "name={name}&password={name}+password", :form))
+}
+
+pub fn add_member(supervisor: TestClient, name: Str, role: Str) -> Reply {
+  member = json.object().put("name", name).put("password", "{name} password").put("role", role)
+  supervisor.post("/members", member.finish())
+}
+
+pub fn new_carrier(name: Str) -> TestClient {
+  expect add_member(log_in("sofia"), name, "carrier").status() == 201
+  log_in(name)
+}
+
+// Builds a change's JSON, all of whose fields are text.
+fn change(kind: Str, fields: [(Str, Str)]) -> Text {
+  members = fields.map(((name, value)) => ",\"{name}\":{json.quote(value)}")
+  "\{\"type\":\"{kind}\"{members.join("")}}"
+}
+
+pub fn junction(name: Str) -> Text { change("add_junction", [("name", name)]) }
+
+pub fn entrance(name: Str) -> Text {
+  json.object().put("type", "add_junction").put("name", name).put("is_entrance", true).finish()
+}
+
+pub fn lane(name: Str, bottom: Str, top: Str, kind: Str = "lane") -> Text {
+  change("add_lane", [("name", name), ("kind", kind), ("bottom", bottom), ("top", top)])
+}
+
+pub fn try_sync(carrier: TestClient, map_version: Int, changes: [Text]) -> Reply {
+  carrier.post("/syncs", "\{\"map_version\":{map_version},\"changes\":[{changes.join(",")}]}")
+}
+
+pub fn sync(carrier: TestClient, map_version: Int, changes: [Text]) -> Reply {
+  reply = try_sync(carrier, map_version, changes)
+  expect reply.status() == 201
+  reply
+}
+
+pub fn refusal(reply: Reply) -> Text { "{reply.status()} {reply.text_at("error")}" }
+
+// Returns a lane's ids in walking order, each with the first letter of its side, as in "1 5l 6r 2".
+pub fn walk(carrier: TestClient, lane_id: Int, heading: Str = "up") -> Text {
+  reply = json.parse(carrier.get("/lanes/{lane_id}?heading={heading}").body)
+  var words = List<Text>()
+  for thing in reply.at("lane").at("walk").items() {
+    words.push("{thing.at("id").int()}{(thing.at("side").opt_text() else "").first_bytes(1)}")
+  }
+
+  words.join(" ")
+}
