@@ -1,18 +1,31 @@
 // The changes that a carrier can make offline, and how each is merged into the map.
 import json { Json }
 import ./finding
-import ./landmarks { Landmark, Naming }
-import ./lanes { Lane, LaneKind }
+import ./landmarks { Landmark }
+import ./lanes { Kind, Lane, LaneKind, Side, Thing }
 import ./refusals { Refusal }
-import ./state { State }
+import ./state { Door, State }
 import ./versions { Stamp, View }
-import ./wording { Label, Name }
+import ./wording { Label, Name, Place }
 
-pub type Change = add_junction(AddJunction) | add_lane(AddLane)
+pub type Change =
+  | add_junction(AddJunction)
+  | add_lane(AddLane)
+  | add_door(AddDoor)
+  | add_landmark(AddLandmark)
+  | split_lane(SplitLane)
+
 pub Change is Json { tag = :member("type") }
 
 pub data AddJunction { name: Name, is_entrance: Bool = false }
 pub data AddLane { name: Name, kind: LaneKind, bottom: Label, top: Label }
+
+// A side is as the carrier saw it, walking the way that `at` says.
+pub data AddDoor { at: Place, side: Side }
+pub data AddLandmark { at: Place, side: Side, name: Name }
+
+// Puts a new junction on a lane, which makes two passages of one.
+pub data SplitLane { at: Place, name: Name, is_entrance: Bool = false }
 
 // Reads the change against `view`, which includes the carrier's changes so far, and makes it.
 // Returns the id of what it added or changed.
@@ -20,17 +33,46 @@ pub fn apply(edit state: State, view: View, stamp: Stamp, change: Change) -> Int
   match change {
     :add_junction(new) => {
       id = state.new_id()
-      names: List<Naming> = [Naming { version: stamp.version, name: new.name }]
+      junction = Landmark(new.name, stamp.version, is_junction: true)
+      state.landmarks.insert(id, Landmark { ..junction, is_entrance: new.is_entrance })
+      id
+    }
+    :add_lane(new) => add_lane(edit state, view, stamp, new)
+    :add_door(new) => {
+      (id, lane) = add_thing(edit state, view, stamp, new.at, :door(new.side))
+      state.doors.insert(id, Door { lane })
+      id
+    }
+    :add_landmark(new) => {
+      (id, lane) = add_thing(edit state, view, stamp, new.at, :landmark(new.side))
+      landmark = Landmark(new.name, stamp.version, is_junction: false)
+      state.landmarks.insert(id, Landmark { ..landmark, lanes: [lane] })
+      id
+    }
+    :split_lane(new) => {
+      (id, lane) = add_thing(edit state, view, stamp, new.at, :junction)
+      junction = Landmark(new.name, stamp.version, is_junction: true)
       state.landmarks.insert(id, Landmark {
-        names,
-        is_junction: true,
+        ..junction,
         is_entrance: new.is_entrance,
+        lanes: [lane],
       })
 
       id
     }
-    :add_lane(new) => add_lane(edit state, view, stamp, new)
   }
+}
+
+// Puts something new on a lane, and returns its id and the lane's.
+fn add_thing(edit state: State, view: View, stamp: Stamp, place: Place, kind: Kind) -> (Int, Int) {
+  anchor = finding.anchor(state, view, place)
+  thing = Thing { id: state.new_id(), kind }
+  state.edit_lane(anchor.lane, lane => {
+    position = lane.position(view, anchor.id) else panic("the anchor is on its lane")
+    lane.add_past(position, anchor.heading, thing, stamp)
+  })
+
+  (thing.id, anchor.lane)
 }
 
 fn add_lane(edit state: State, view: View, stamp: Stamp, new: AddLane) -> Int {

@@ -1,9 +1,11 @@
 // Works out what a carrier's words refer to, on the map that they had. It never guesses: words that
 // fit two things are refused.
+import ./counting { Count }
+import ./lanes { Heading }
 import ./refusals { Refusal }
 import ./state { State }
 import ./versions { View }
-import ./wording { Label, name_key }
+import ./wording { Label, Place, Start, name_key }
 
 // Returns the view of someone who downloaded this version.
 pub fn view_of(state: State, version: Int) -> View {
@@ -34,4 +36,39 @@ fn landmarks_called(state: State, view: View, label: Label) -> List<Int> {
 pub fn junction(state: State, view: View, label: Label) -> Int {
   ids = landmarks_called(state, view, label).filter(id => state.landmark(id).is_junction)
   only(ids, if_none: :unknown_landmark)
+}
+
+// A thing on a lane, and the way that the carrier was walking when they came to it.
+pub data Found { lane: Int, id: Int, heading: Heading }
+
+// A junction is on several lanes, so this looks for the one that goes on from it with that heading.
+fn start_of_count(state: State, view: View, start: Start) -> Found {
+  ids = landmarks_called(state, view, start.landmark)
+  if ids.is_empty() { fail Refusal.unknown_landmark }
+
+  var candidates = List<Found>()
+  for id in ids {
+    for lane_id in state.landmark(id).lanes {
+      lane = state.lane(lane_id)
+      if start.lane is some(label) and not fits(label, lane_id, lane.name) { continue }
+      if lane.position(view, id) is some(position) and lane.goes_on(position, start.heading) {
+        candidates.push(Found { lane: lane_id, id, heading: start.heading })
+      }
+    }
+  }
+
+  only(candidates, if_none: :unknown_lane)
+}
+
+fn counted_door(state: State, view: View, from: Found, count: Count) -> Found {
+  walk = state.lane(from.lane).walk(view, from.heading)
+  start = walk.find_where(thing => thing.id == from.id) else panic("the start is on the lane")
+  at = counting.find_door(walk, start, count) else fail Refusal.unknown_door
+  Found { ..from, id: walk[at].id }
+}
+
+// Returns the door, landmark or junction that the place is just past.
+pub fn anchor(state: State, view: View, place: Place) -> Found {
+  from = start_of_count(state, view, place.start)
+  if place.past is some(count) { counted_door(state, view, from, count) } else { from }
 }

@@ -12,6 +12,10 @@ pub data Landmark {
   lanes: List<Int> = [],
 }
 
+pub fn Landmark.new(name: Name, version: Int, is_junction: Bool) -> Landmark {
+  Landmark { names: [Naming { version, name }], is_junction }
+}
+
 // Returns what it's called on that map, or none if it isn't there yet.
 pub fn Landmark.name_on(self, view: View) -> Name? {
   @names.last_where(naming => view.includes(naming.version))?.name

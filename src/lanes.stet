@@ -79,22 +79,22 @@ pub fn Lane.position(self, view: View, id: Int) -> Size? {
   @spots.find_where(spot => spot.thing.id == id and spot.is_on(view))
 }
 
+// Whether there's more of the lane beyond the spot at this position.
+pub fn Lane.goes_on(self, position: Size, heading: Heading) -> Bool {
+  match heading {
+    :up => position < @spots.size - 1
+    :down => 0 < position < @spots.size
+  }
+}
+
 // Puts a thing right after the spot at `anchor`, for someone who walks with this heading and gives
-// its side as they see it. Returns false, and changes nothing, if the lane ends at that spot.
-pub fn Lane.add_past(
-  edit self,
-  anchor: Size,
-  heading: Heading,
-  thing: Thing,
-  stamp: Stamp,
-) -> Bool {
-  require anchor < @spots.size
+// its side as they see it.
+pub fn Lane.add_past(edit self, anchor: Size, heading: Heading, thing: Thing, stamp: Stamp) {
+  require @goes_on(anchor, heading)
   claim every view: View, way: Heading {
     if not view.includes(stamp.version) { @walk(view, way) == (old self).walk(view, way) }
   }
 
   at = if heading is :up { anchor + 1 } else { anchor }
-  if at == 0 or at == @spots.size { return false }
   @spots.insert(at, Spot { thing: thing.facing(heading), added: stamp })
-  true
 }

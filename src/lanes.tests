@@ -6,8 +6,8 @@ fn door(id: Int, side: Side) -> Thing { Thing { id, kind: :door(side) } }
 // Runs from junction 1 up to junction 2, with door 3 on the left and then door 4 on the right.
 fn sample_lane() -> Lane {
   var lane = Lane("Beco do Sol", :lane, 1, 2, stamp(1))
-  expect lane.add_past(0, :up, door(3, :left), stamp(1))
-  expect lane.add_past(1, :up, door(4, :right), stamp(1))
+  lane.add_past(0, :up, door(3, :left), stamp(1))
+  lane.add_past(1, :up, door(4, :right), stamp(1))
   lane
 }
 
@@ -19,23 +19,22 @@ test "walking down reverses the doors and swaps their sides" {
 
 test "a door that's added on the way down is on the other side on the way up" {
   var lane = sample_lane()
-  expect lane.add_past(2, :down, door(5, :left), stamp(2))
+  lane.add_past(2, :down, door(5, :left), stamp(2))
   expect lane.walk(View { version: 2 }, :up)
     == [junction(1), door(3, :left), door(5, :right), door(4, :right), junction(2)]
 }
 
 test "a view shows the downloaded version and the carrier's own, and no others" {
   var lane = sample_lane()
-  expect lane.add_past(0, :up, door(5, :left), stamp(2))
-  expect lane.add_past(0, :up, door(6, :left), stamp(3))
+  lane.add_past(0, :up, door(5, :left), stamp(2))
+  lane.add_past(0, :up, door(6, :left), stamp(3))
   view = View { version: 1, own: [3] }
   expect lane.walk(view, :up).map(thing => thing.id) == [1, 6, 3, 4, 2]
   expect lane.position(view, 3) == 3 and lane.position(view, 5) is none
 }
 
-test "nothing is added beyond either end" {
-  var lane = sample_lane()
-  expect not lane.add_past(0, :down, door(5, :left), stamp(2))
-  expect not lane.add_past(3, :up, door(5, :left), stamp(2))
-  expect lane == sample_lane()
+test "there's no room beyond either end" {
+  lane = sample_lane()
+  expect not lane.goes_on(0, :down) and not lane.goes_on(3, :up)
+  expect lane.goes_on(0, :up) and lane.goes_on(3, :down)
 }

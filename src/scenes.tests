@@ -33,6 +33,29 @@ pub fn lane(name: Str, bottom: Str, top: Str, kind: Str = "lane") -> Text {
   change("add_lane", [("name", name), ("kind", kind), ("bottom", bottom), ("top", top)])
 }
 
+pub fn door(side: Str, at: Str) -> Text { change("add_door", [("side", side), ("at", at)]) }
+
+pub fn landmark(name: Str, side: Str, at: Str) -> Text {
+  change("add_landmark", [("name", name), ("side", side), ("at", at)])
+}
+
+pub fn split(name: Str, at: Str) -> Text { change("split_lane", [("name", name), ("at", at)]) }
+
+// Makes version 1, in which lane 3 reads "1 4r 5l 6r 7l 8l 2" on the way up. That's the bus stop,
+// the bakery, four doors and the water tank.
+pub fn map_beco_do_sol(carrier: TestClient) {
+  _ = sync(carrier, 0, [
+    entrance("the bus stop"),
+    junction("the water tank"),
+    lane("Beco do Sol", "the bus stop", "the water tank"),
+    landmark("the bakery", "right", "just above the bus stop"),
+    door("left", "just above the bakery"),
+    door("right", "just past the first door on the left above the bakery"),
+    door("left", "just past the first door on the right above the bakery"),
+    door("left", "just past the second door on the left above the bakery"),
+  ])
+}
+
 pub fn try_sync(carrier: TestClient, map_version: Int, changes: [Text]) -> Reply {
   carrier.post("/syncs", "\{\"map_version\":{map_version},\"changes\":[{changes.join(",")}]}")
 }

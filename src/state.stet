@@ -15,11 +15,14 @@ pub LandmarkIndexes is store.Indexes<Int, Landmark> {
   }
 }
 
+pub data Door { lane: Int }
+
 pub type State {
   pub readonly version: Int = 0,
   pub readonly last_id: Int = 0,
   pub landmarks: store.Table<Int, Landmark, store.InMemory, LandmarkIndexes> = store.Table(),
   pub lanes: store.Table<Int, Frozen<Lane>> = store.Table(),
+  pub doors: store.Table<Int, Door> = store.Table(),
 }
 
 pub State is store.Tables
@@ -44,6 +47,10 @@ pub fn State.current(self) -> View { View { version: @version } }
 
 pub fn State.lane(self, id: Int) -> Frozen<Lane> { @lanes.get(id) else panic("a lane is missing") }
 
+pub fn State.edit_lane(edit self, id: Int, change: fn(edit Lane)) {
+  if not @lanes.update(id, row => row.edit_value(change)) { panic("a lane is missing") }
+}
+
 pub fn State.landmark(self, id: Int) -> Landmark {
   @landmarks.get(id) else panic("a landmark is missing")
 }
@@ -60,7 +67,7 @@ pub State is saved_state.Stored {
   keeps_members = true
 
   fn rules(before: State, after: State, edit tx: Tx) {
-    State { version, last_id, landmarks: _, lanes: _ } = after
+    State { version, last_id, landmarks: _, lanes: _, doors: _ } = after
 
     counts_up = version >= before.version and last_id >= before.last_id
     tx.guard_rule("no version or id is used twice", counts_up)
