@@ -1,11 +1,11 @@
 // Works out what a carrier's words refer to, on the map that they had. It never guesses: words that
 // fit two things are refused.
 import ./counting { Count }
-import ./lanes { Heading }
+import ./lanes { Heading, Thing }
 import ./refusals { Refusal }
 import ./state { State }
 import ./versions { View }
-import ./wording { Label, Place, Start, name_key }
+import ./wording { Description, Label, Place, Start, name_key }
 
 // Returns the view of someone who downloaded this version.
 pub fn view_of(state: State, version: Int) -> View {
@@ -41,30 +41,45 @@ pub fn junction(state: State, view: View, label: Label) -> Int {
 // A thing on a lane, and the way that the carrier was walking when they came to it.
 pub data Found { lane: Int, id: Int, heading: Heading }
 
-// A junction is on several lanes, so this looks for the one that goes on from it with that heading.
-fn start_of_count(state: State, view: View, start: Start) -> Found {
-  ids = landmarks_called(state, view, start.landmark)
-  if ids.is_empty() { fail Refusal.unknown_landmark }
-
-  var candidates = List<Found>()
-  for id in ids {
+// Returns each way to set out that `start` fits. A junction is on several lanes, and only those
+// that go on from it with that heading count.
+fn ways_to_start(state: State, view: View, start: Start) -> List<Found> {
+  var ways = List<Found>()
+  for id in landmarks_called(state, view, start.landmark) {
     for lane_id in state.landmark(id).lanes {
       lane = state.lane(lane_id)
       if start.lane is some(label) and not fits(label, lane_id, lane.name) { continue }
       if lane.position(view, id) is some(position) and lane.goes_on(position, start.heading) {
-        candidates.push(Found { lane: lane_id, id, heading: start.heading })
+        ways.push(Found { lane: lane_id, id, heading: start.heading })
       }
     }
   }
 
-  only(candidates, if_none: :unknown_lane)
+  ways
+}
+
+pub fn is_clear(state: State, view: View, start: Start) -> Bool {
+  ways_to_start(state, view, start).size == 1
+}
+
+fn start_of_count(state: State, view: View, start: Start) -> Found {
+  if landmarks_called(state, view, start.landmark).is_empty() { fail Refusal.unknown_landmark }
+  only(ways_to_start(state, view, start), if_none: :unknown_lane)
+}
+
+// Returns where a thing is in a walk that's known to pass it.
+pub fn index_of(walk: [Thing], id: Int) -> Size {
+  walk.find_where(thing => thing.id == id) else panic("a thing is missing from its lane")
 }
 
 fn counted_door(state: State, view: View, from: Found, count: Count) -> Found {
   walk = state.lane(from.lane).walk(view, from.heading)
-  start = walk.find_where(thing => thing.id == from.id) else panic("the start is on the lane")
-  at = counting.find_door(walk, start, count) else fail Refusal.unknown_door
+  at = counting.find_door(walk, index_of(walk, from.id), count) else fail Refusal.unknown_door
   Found { ..from, id: walk[at].id }
+}
+
+pub fn door(state: State, view: View, description: Description) -> Int {
+  counted_door(state, view, start_of_count(state, view, description.start), description.count).id
 }
 
 // Returns the door, landmark or junction that the place is just past.

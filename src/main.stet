@@ -9,12 +9,14 @@ import server/http
 import server/members
 import server/saved_state
 import ./accounts { Role }
+import ./addresses
 import ./maps
 import ./state { database }
 import ./syncs
 
 fn add_routes(edit router: http.Router<Text>) {
   accounts.add_routes(edit router)
+  addresses.add_routes(edit router)
   maps.add_routes(edit router)
   syncs.add_routes(edit router)
   router.health("/healthz", () => true)

@@ -1,8 +1,8 @@
 // These tests run the real server on a simulated network, disk and clock.
 import server/scenarios { anonymous, kill, start }
 import ./scenes {
-  add_member, door, landmark, map_beco_do_sol, split, entrance, junction, lane, log_in, new_carrier,
-  refusal, sync, try_sync, walk,
+  add_member, look_up, door, landmark, map_beco_do_sol, split, entrance, junction, lane, log_in,
+  new_carrier, refusal, sync, try_sync, walk,
 }
 
 fn with_server(scene: fn()) {
@@ -143,5 +143,43 @@ test "a place that isn't on the carrier's map, or is there twice, is refused" wi
     _ = sync(ana, 2, [door("left", "just above the fork, Escada Azul")])
     _ = sync(ana, 1, [door("left", "just below the water tank")])
     expect walk(ana, 10) == "9 11l 2" and walk(ana, 3) == "1 4r 9 5l 6r 7l 8l 12r 2"
+  })
+}
+
+test "an old description finds its door after doors are inserted and the lane is split"
+    with scenarios {
+  with_server(() => {
+    ana = new_carrier("ana")
+    map_beco_do_sol(ana)
+    description = "the third door on the left above the bakery"
+    expect look_up(ana, 1, description).int_at("id") == 8
+
+    _ = sync(ana, 1, [
+      split("the fork", "just past the first door on the left above the bakery"),
+      door("left", "just above the fork"),
+    ])
+
+    found = look_up(ana, 1, description)
+    expect found.int_at("id") == 8 and found.int_at("map_version") == 2
+    expect found.text_at("address") == "third door on the left above the fork, Beco do Sol"
+    expect ana.get("/doors/8").body == found.body and ana.get("/doors/4").status() == 404
+    expect look_up(ana, 2, found.text_at("address")).int_at("id") == 8
+    expect look_up(ana, 2, description).int_at("id") == 7
+    expect ana.get("/lookup?description={description.percent_encode()}").status() == 400
+    expect look_up(ana, 2, "next to the bakery").status() == 400
+  })
+}
+
+test "an address has ids in it once its names fit two places" with scenarios {
+  with_server(() => {
+    (ana, bia) = (new_carrier("ana"), new_carrier("bia"))
+    map_beco_do_sol(ana)
+    _ = sync(bia, 1, [landmark("Bakery", "left", "just below the water tank")])
+
+    description = "first door on the left above the bakery, Beco do Sol"
+    expect refusal(look_up(ana, 2, description)) == "409 ambiguous"
+    address = look_up(ana, 1, description).text_at("address")
+    expect address == "first door on the left above the bakery #4, Beco do Sol #3"
+    expect look_up(ana, 2, address).int_at("id") == 5
   })
 }

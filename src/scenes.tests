@@ -78,3 +78,7 @@ pub fn walk(carrier: TestClient, lane_id: Int, heading: Str = "up") -> Text {
 
   words.join(" ")
 }
+
+pub fn look_up(carrier: TestClient, map_version: Int, description: Str) -> Reply {
+  carrier.get("/lookup?map_version={map_version}&description={description.percent_encode()}")
+}

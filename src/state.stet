@@ -51,6 +51,8 @@ pub fn State.edit_lane(edit self, id: Int, change: fn(edit Lane)) {
   if not @lanes.update(id, row => row.edit_value(change)) { panic("a lane is missing") }
 }
 
+pub fn State.door(self, id: Int) -> Door { @doors.get(id) else panic("a door is missing") }
+
 pub fn State.landmark(self, id: Int) -> Landmark {
   @landmarks.get(id) else panic("a landmark is missing")
 }

@@ -1,0 +1,66 @@
+// The routes that find a door from a description of any age, and give its address today.
+import error
+import json { Json }
+import server/http { Request, SignedIn }
+import server/verbs { Verbs }
+import ./counting
+import ./finding
+import ./state { database, State }
+import ./wording { Description, Label, Start }
+
+pub fn add_routes(edit router: http.Router<Text>) {
+  router.read("GET /lookup", look_up)
+  router.read("GET /doors/:id", show_door)
+}
+
+// Describes a door from the nearest landmark or junction below it, on the current map. The
+// description has ids in it only if the names alone would fit another place too.
+pub fn address_of(state: State, door: Int) -> Description {
+  lane_id = state.door(door).lane
+  lane = state.lane(lane_id)
+  walk = lane.walk(state.current(), :up)
+  approach = counting.approach(walk, finding.index_of(walk, door))
+  landmark_id = walk[approach.start].id
+
+  (landmark, lane_label) = (Label { name: state.name_of(landmark_id) }, Label { name: lane.name })
+  var start = Start { heading: :up, landmark, lane: lane_label }
+  if not finding.is_clear(state, state.current(), start) {
+    start.landmark.id = landmark_id
+    start.lane = Label { ..lane_label, id: lane_id }
+  }
+
+  Description { count: approach.count, start }
+}
+
+// An address only means something together with its `map_version`.
+pub data DoorReply is Json { id: Int, lane: Int, address: Description, map_version: Int }
+
+pub fn door_reply(state: State, id: Int) -> DoorReply {
+  address = address_of(state, id)
+  DoorReply { id, lane: state.door(id).lane, address, map_version: state.version }
+}
+
+// The version has no default, since an old description that's read against today's map would find
+// the wrong door without any warning.
+data Lookup is http.Query { description: Description, map_version: Int }
+
+fn look_up(_: SignedIn<Text>, request: Request, query: Lookup) -> DoorReply {
+  database.read(request, state => {
+    id = finding.door(
+      state,
+      finding.view_of(state, query.map_version),
+      query.description,
+    ) catch refusal {
+      fail refusal.to_error()
+    }
+
+    door_reply(state, id)
+  })
+}
+
+fn show_door(_: SignedIn<Text>, request: Request, id: Int) -> DoorReply {
+  database.read(request, state => {
+    if not state.doors.has(id) { fail error.not_found() }
+    door_reply(state, id)
+  })
+}
