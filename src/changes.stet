@@ -14,6 +14,8 @@ pub type Change =
   | add_door(AddDoor)
   | add_landmark(AddLandmark)
   | split_lane(SplitLane)
+  | rename_landmark(RenameLandmark)
+  | set_entrance(SetEntrance)
 
 pub Change is Json { tag = :member("type") }
 
@@ -26,6 +28,9 @@ pub data AddLandmark { at: Place, side: Side, name: Name }
 
 // Puts a new junction on a lane, which makes two passages of one.
 pub data SplitLane { at: Place, name: Name, is_entrance: Bool = false }
+
+pub data RenameLandmark { landmark: Label, lane: Label? = none, name: Name }
+pub data SetEntrance { junction: Label, is_entrance: Bool }
 
 // Reads the change against `view`, which includes the carrier's changes so far, and makes it.
 // Returns the id of what it added or changed.
@@ -58,6 +63,16 @@ pub fn apply(edit state: State, view: View, stamp: Stamp, change: Change) -> Int
         lanes: [lane],
       })
 
+      id
+    }
+    :rename_landmark(renaming) => {
+      id = finding.landmark(state, view, renaming.landmark, renaming.lane)
+      state.edit_landmark(id, landmark => landmark.rename(renaming.name, stamp.version))
+      id
+    }
+    :set_entrance(setting) => {
+      id = finding.junction(state, view, setting.junction)
+      state.edit_landmark(id, junction => junction.is_entrance = setting.is_entrance)
       id
     }
   }

@@ -33,6 +33,19 @@ fn landmarks_called(state: State, view: View, label: Label) -> List<Int> {
   ids.filter(id => state.landmarks.get(id)?.name_on(view) is some(name) and fits(label, id, name))
 }
 
+// Returns the landmark or junction that the label fits, on the given lane if there is one.
+pub fn landmark(state: State, view: View, label: Label, lane: Label?) -> Int {
+  var ids = landmarks_called(state, view, label)
+  if lane is some(lane_label) {
+    ids.retain(id => state.landmark(id).lanes.any(lane_id => {
+      candidate = state.lane(lane_id)
+      fits(lane_label, lane_id, candidate.name) and candidate.position(view, id) is not none
+    }))
+  }
+
+  only(ids, if_none: :unknown_landmark)
+}
+
 pub fn junction(state: State, view: View, label: Label) -> Int {
   ids = landmarks_called(state, view, label).filter(id => state.landmark(id).is_junction)
   only(ids, if_none: :unknown_landmark)

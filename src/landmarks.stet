@@ -16,6 +16,15 @@ pub fn Landmark.new(name: Name, version: Int, is_junction: Bool) -> Landmark {
   Landmark { names: [Naming { version, name }], is_junction }
 }
 
+// The last name to be synced is the current one.
+pub fn Landmark.rename(edit self, name: Name, version: Int) {
+  claim every view: View {
+    @name_on(view) == if view.includes(version) { some(name) } else { (old self).name_on(view) }
+  }
+
+  @names.push(Naming { version, name })
+}
+
 // Returns what it's called on that map, or none if it isn't there yet.
 pub fn Landmark.name_on(self, view: View) -> Name? {
   @names.last_where(naming => view.includes(naming.version))?.name

@@ -1,8 +1,8 @@
 // These tests run the real server on a simulated network, disk and clock.
 import server/scenarios { anonymous, kill, start }
 import ./scenes {
-  add_member, look_up, door, landmark, map_beco_do_sol, split, entrance, junction, lane, log_in,
-  new_carrier, refusal, sync, try_sync, walk,
+  add_member, rename, look_up, door, landmark, map_beco_do_sol, split, entrance, junction, lane,
+  log_in, new_carrier, refusal, sync, try_sync, walk,
 }
 
 fn with_server(scene: fn()) {
@@ -181,5 +181,51 @@ test "an address has ids in it once its names fit two places" with scenarios {
     address = look_up(ana, 1, description).text_at("address")
     expect address == "first door on the left above the bakery #4, Beco do Sol #3"
     expect look_up(ana, 2, address).int_at("id") == 5
+  })
+}
+
+test "an old name keeps its meaning on old maps, even once another landmark has it" with scenarios {
+  with_server(() => {
+    (ana, bia) = (new_carrier("ana"), new_carrier("bia"))
+    map_beco_do_sol(ana)
+    _ = sync(ana, 1, [
+      rename("the bakery", "the pharmacy"),
+      landmark("the bakery", "left", "just past the second door on the left above the pharmacy"),
+    ])
+
+    description = "first door on the left above the bakery"
+    expect look_up(bia, 1, description).text_at("address")
+      == "first door on the left above the pharmacy, Beco do Sol"
+
+    expect look_up(bia, 2, description).int_at("id") == 8
+
+    // Bia hasn't heard of the pharmacy. Her name for it is synced last, so it's the one that stays.
+    _ = sync(bia, 1, [door("right", "just above the bakery"), rename("the bakery", "Bar do Zé")])
+    expect walk(ana, 3) == "1 4r 10r 5l 6r 7l 9l 8l 2"
+    expect ana.get("/lanes/3").text_at("lane.walk.1.name") == "Bar do Zé"
+    expect look_up(ana, 2, "first door on the right above the pharmacy").int_at("id") == 6
+    expect refusal(look_up(ana, 3, "first door on the right above the pharmacy"))
+      == "404 unknown_landmark"
+  })
+}
+
+test "a lane tells apart two landmarks of one name, and a junction can become an entrance"
+    with scenarios {
+  with_server(() => {
+    ana = new_carrier("ana")
+    map_beco_do_sol(ana)
+    _ = sync(ana, 1, [
+      lane("Escada Azul", "the bus stop", "the water tank", "stairway"),
+      landmark("the bakery", "left", "just above the bus stop, Escada Azul"),
+    ])
+
+    expect refusal(try_sync(ana, 2, [rename("the bakery", "the bar")])) == "409 ambiguous"
+    receipt = sync(ana, 2, [
+      `{"type":"rename_landmark","landmark":"the bakery","lane":"Escada Azul","name":"the bar"}`,
+      `{"type":"set_entrance","junction":"the water tank","is_entrance":true}`,
+    ])
+
+    expect receipt.json_at("ids") == "[10,2]"
+    expect ana.get("/map").json_at("junctions.1.is_entrance") == "true"
   })
 }

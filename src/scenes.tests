@@ -41,6 +41,10 @@ pub fn landmark(name: Str, side: Str, at: Str) -> Text {
 
 pub fn split(name: Str, at: Str) -> Text { change("split_lane", [("name", name), ("at", at)]) }
 
+pub fn rename(old_name: Str, name: Str) -> Text {
+  change("rename_landmark", [("landmark", old_name), ("name", name)])
+}
+
 // Makes version 1, in which lane 3 reads "1 4r 5l 6r 7l 8l 2" on the way up. That's the bus stop,
 // the bakery, four doors and the water tank.
 pub fn map_beco_do_sol(carrier: TestClient) {
