@@ -6,6 +6,7 @@ import server/verbs { Verbs }
 import ./counting
 import ./finding
 import ./state { database, State }
+import ./versions { EarlierSyncs }
 import ./wording { Description, Label, Start }
 
 pub fn add_routes(edit router: http.Router<Text>) {
@@ -42,19 +43,20 @@ pub fn door_reply(state: State, id: Int) -> DoorReply {
 
 // The version has no default, since an old description that's read against today's map would find
 // the wrong door without any warning.
-data Lookup is http.Query { description: Description, map_version: Int }
+data Lookup is http.Query {
+  description: Description,
+  map_version: Int,
+  earlier_syncs: EarlierSyncs = [],
+}
 
 fn look_up(_: SignedIn<Text>, request: Request, query: Lookup) -> DoorReply {
   database.read(request, state => {
-    id = finding.door(
-      state,
-      finding.view_of(state, query.map_version),
-      query.description,
-    ) catch refusal {
+    {
+      view = finding.view_of(state, query.map_version, query.earlier_syncs)
+      door_reply(state, finding.door(state, view, query.description))
+    } catch refusal {
       fail refusal.to_error()
     }
-
-    door_reply(state, id)
   })
 }
 

@@ -4,13 +4,20 @@ import ./counting { Count }
 import ./lanes { Heading, Thing }
 import ./refusals { Refusal }
 import ./state { State }
-import ./versions { View }
+import ./versions { EarlierSyncs, View }
 import ./wording { Description, Label, Place, Start, name_key }
 
-// Returns the view of someone who downloaded this version.
-pub fn view_of(state: State, version: Int) -> View {
+// Returns the view of someone who downloaded this version, and has since made those syncs. Each has
+// to come with the map that it began from, or the view could have a door without its lane.
+pub fn view_of(state: State, version: Int, earlier_syncs: EarlierSyncs) -> View {
   if not 0 <= version <= state.version { fail Refusal.unknown_version }
-  View { version }
+  view = View { version, own: earlier_syncs }
+  for earlier in earlier_syncs {
+    sync = state.syncs.get(earlier) else fail Refusal.unknown_version
+    if not view.covers(sync.view) { fail Refusal.incomplete_map }
+  }
+
+  view
 }
 
 fn only<T: Copy>(candidates: [T], if_none: Refusal) -> T {

@@ -1,8 +1,9 @@
 // These tests run the real server on a simulated network, disk and clock.
-import server/scenarios { anonymous, kill, start }
+import tasks
+import server/scenarios { anonymous, day, kill, start, wait }
 import ./scenes {
-  add_member, rename, look_up, door, landmark, map_beco_do_sol, split, entrance, junction, lane,
-  log_in, new_carrier, refusal, sync, try_sync, walk,
+  add_member, upload, rename, look_up, door, landmark, map_beco_do_sol, split, entrance, junction,
+  lane, log_in, new_carrier, refusal, sync, try_sync, walk,
 }
 
 fn with_server(scene: fn()) {
@@ -227,5 +228,67 @@ test "a lane tells apart two landmarks of one name, and a junction can become an
 
     expect receipt.json_at("ids") == "[10,2]"
     expect ana.get("/map").json_at("junctions.1.is_entrance") == "true"
+  })
+}
+
+test "a sync that's sent again a week later adds nothing" with scenarios {
+  with_server(() => {
+    (ana, bia) = (new_carrier("ana"), new_carrier("bia"))
+    map_beco_do_sol(ana)
+    monday = upload("monday", 1, [door("left", "just above the bakery")])
+    first = ana.post("/syncs", monday)
+    wait(day * 7)
+    expect ana.post("/syncs", monday).body == first.body
+    expect walk(ana, 3) == "1 4r 9l 5l 6r 7l 8l 2"
+
+    other = upload("monday", 1, [door("right", "just below the bakery")])
+    expect refusal(ana.post("/syncs", other)) == "409 id_reused"
+    expect bia.post("/syncs", other).int_at("version") == 3
+  })
+}
+
+test "a carrier who syncs but can't download goes on from their own map" with scenarios {
+  with_server(() => {
+    (ana, bia) = (new_carrier("ana"), new_carrier("bia"))
+    map_beco_do_sol(ana)
+    _ = sync(bia, 1, [door("left", "just above the bus stop")])
+    _ = sync(ana, 1, [door("left", "just above the bakery")])
+
+    description = "first door on the left above the bus stop"
+    more = [door("right", "just past the {description}")]
+    expect ana.post("/syncs", upload("more", 1, more, [3])).int_at("version") == 4
+    expect walk(ana, 3) == "1 9l 4r 10l 11r 5l 6r 7l 8l 2"
+
+    path = "/lookup?description={description.percent_encode()}&map_version=1"
+    expect ana.get("{path}&earlier_syncs=3&earlier_syncs=4").int_at("id") == 10
+    expect refusal(ana.get("{path}&earlier_syncs=4")) == "409 incomplete_map"
+    expect refusal(ana.get("{path}&earlier_syncs=5")) == "409 unknown_version"
+  })
+}
+
+test "whatever fails, carriers who sync at once and retry each get all their doors once"
+    with scenarios {
+  with_server(() => {
+    carriers = [new_carrier("ana"), new_carrier("bia")]
+    map_beco_do_sol(carriers[0])
+    two_doors = upload("today", 1, [
+      door("left", "just above the bus stop"),
+      door("right", "just past the first door on the left above the bus stop"),
+    ])
+
+    replies = simulate(() => tasks.map_index(2, i => carriers[i].post("/syncs", two_doors)))
+    version = carriers[0].get("/map").int_at("map_version")
+    expect walk(carriers[0], 3).words().count() == 7 + 2 * (version - 1)
+    for reply in replies {
+      if reply.end is :status(201) { expect reply.int_at("version") <= version }
+    }
+
+    for i, carrier in carriers {
+      retry = carrier.post("/syncs", two_doors)
+      expect retry.status() == 201
+      if replies[i].end is :status(201) { expect retry.body == replies[i].body }
+    }
+
+    expect walk(carriers[0], 3) == "1 11l 12r 9l 10r 4r 5l 6r 7l 8l 2"
   })
 }

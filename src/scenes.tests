@@ -1,5 +1,7 @@
 // Helpers for the tests that run the real server, on a simulated network, disk and clock.
+import codec
 import json
+import sha256
 import server/scenarios { Reply, TestClient, anonymous, as_user }
 
 pub fn log_in(name: Str) -> TestClient {
@@ -60,8 +62,14 @@ pub fn map_beco_do_sol(carrier: TestClient) {
   ])
 }
 
+pub fn upload(id: Str, map_version: Int, changes: [Text], earlier_syncs: [Int] = []) -> Text {
+  head = "\"id\":\"{id}\",\"map_version\":{map_version},\"earlier_syncs\":{earlier_syncs}"
+  "\{{head},\"changes\":[{changes.join(",")}]}"
+}
+
 pub fn try_sync(carrier: TestClient, map_version: Int, changes: [Text]) -> Reply {
-  carrier.post("/syncs", "\{\"map_version\":{map_version},\"changes\":[{changes.join(",")}]}")
+  id = codec.hex(sha256.sha256("{map_version} {changes}"))
+  carrier.post("/syncs", upload(id, map_version, changes))
 }
 
 pub fn sync(carrier: TestClient, map_version: Int, changes: [Text]) -> Reply {

@@ -17,12 +17,28 @@ pub LandmarkIndexes is store.Indexes<Int, Landmark> {
 
 pub data Door { lane: Int }
 
+// The record of a sync, which is stored under the version that it made.
+pub data Sync {
+  member: Text,
+  id: Text,               // chosen by the carrier's device
+  fingerprint: [u8; 32],  // of the whole upload
+  view: View,             // the map that the carrier began from
+  ids: List<Int>,         // what each change added or changed
+}
+
+pub data SyncIndexes { sender: store.Index<(Text, Text)> }
+
+pub SyncIndexes is store.Indexes<Int, Sync> {
+  fn add_keys(edit self, _version: Int, sync: Sync) { @sender.add_unique((sync.member, sync.id)) }
+}
+
 pub type State {
   pub readonly version: Int = 0,
   pub readonly last_id: Int = 0,
   pub landmarks: store.Table<Int, Landmark, store.InMemory, LandmarkIndexes> = store.Table(),
   pub lanes: store.Table<Int, Frozen<Lane>> = store.Table(),
   pub doors: store.Table<Int, Door> = store.Table(),
+  pub syncs: store.Table<Int, Sync, store.InMemory, SyncIndexes> = store.Table(),
 }
 
 pub State is store.Tables
@@ -69,7 +85,7 @@ pub State is saved_state.Stored {
   keeps_members = true
 
   fn rules(before: State, after: State, edit tx: Tx) {
-    State { version, last_id, landmarks: _, lanes: _, doors: _ } = after
+    State { version, last_id, landmarks: _, lanes: _, doors: _, syncs: _ } = after
 
     counts_up = version >= before.version and last_id >= before.last_id
     tx.guard_rule("no version or id is used twice", counts_up)

@@ -1,12 +1,14 @@
 // The route by which a carrier sends the changes that they made offline.
 import error
 import json { Json }
+import sha256
 import server/http { Created, Reply, Request, Response, SignedIn }
 import server/verbs { Verbs }
 import ./changes { Change }
 import ./finding
-import ./state { database, State }
-import ./versions { Stamp }
+import ./refusals { Refusal }
+import ./state { database, State, Sync }
+import ./versions { EarlierSyncs, Stamp, View }
 
 pub fn add_routes(edit router: http.Router<Text>) {
   router.with(http.Options { max_body: 2_000_000 }, group => group.write("POST /syncs", sync))
@@ -14,7 +16,14 @@ pub fn add_routes(edit router: http.Router<Text>) {
 
 pub type Changes = List<Change> where 1 <= it.size <= 1_000, "must have 1 to 1,000 changes"
 
-pub data Upload is Json { map_version: Int, changes: Changes }
+pub type SyncId = Text where 1 <= it.size <= 100
+
+pub data Upload is Json {
+  id: SyncId,
+  map_version: Int,
+  earlier_syncs: EarlierSyncs = [],
+  changes: Changes,
+}
 
 // `ids` says what each change added or changed.
 pub data Receipt is Json { version: Int, ids: List<Int> }
@@ -22,10 +31,19 @@ pub data Receipt is Json { version: Int, ids: List<Int> }
 // Merges an upload into the map as one new version. If this fails, the caller has to discard
 // `state`.
 pub fn merge(edit state: State, member: Str, upload: Upload) -> Receipt {
-  var view = finding.view_of(state, upload.map_version) catch refusal { fail refusal.to_error() }
-  stamp = Stamp { version: state.new_version(), member, based_on: view.version }
-  view.own.push(stamp.version)
+  // A carrier may be offline for longer than an idempotency key lasts, so syncs have their own ids.
+  fingerprint = sha256.sha256(json.encode(upload))
+  if state.syncs.find(it => it.sender, (member, upload.id)) is some((version, first)) {
+    if first.fingerprint != fingerprint { fail Refusal.id_reused.to_error() }
+    return Receipt { version, ids: first.ids }
+  }
 
+  had = finding.view_of(state, upload.map_version, upload.earlier_syncs) catch refusal {
+    fail refusal.to_error()
+  }
+
+  stamp = Stamp { version: state.new_version(), member, based_on: had.version }
+  view = View { ..had, own: had.own + [stamp.version] }
   var ids = List<Int>()
   for index, change in upload.changes {
     id = changes.apply(edit state, view, stamp, change) catch refusal {
@@ -35,6 +53,7 @@ pub fn merge(edit state: State, member: Str, upload: Upload) -> Receipt {
     ids.push(id)
   }
 
+  state.syncs.insert(stamp.version, Sync { member, id: upload.id, fingerprint, view: had, ids })
   Receipt { version: stamp.version, ids }
 }
 

@@ -7,5 +7,16 @@ pub data View { version: Int, own: List<Int> = [] }
 
 pub fn View.includes(self, version: Int) -> Bool { version <= @version or @own.has(version) }
 
+// Whether this view has all that the other has.
+pub fn View.covers(self, other: View) -> Bool {
+  claim every version: Int {
+    if result and other.includes(version) { @includes(version) }
+  }
+
+  other.version <= @version and other.own.all(version => @includes(version))
+}
+
+pub type EarlierSyncs = List<Int> where it.size <= 100, "must have at most 100 versions"
+
 // Says which version brought an edit, who made it, and which version they had downloaded.
 pub data Stamp { version: Int, member: Text, based_on: Int }
