@@ -16,6 +16,8 @@ pub type Change =
   | split_lane(SplitLane)
   | rename_landmark(RenameLandmark)
   | set_entrance(SetEntrance)
+  | close_passage(Passage)
+  | reopen_passage(Passage)
 
 pub Change is Json { tag = :member("type") }
 
@@ -31,6 +33,9 @@ pub data SplitLane { at: Place, name: Name, is_entrance: Bool = false }
 
 pub data RenameLandmark { landmark: Label, lane: Label? = none, name: Name }
 pub data SetEntrance { junction: Label, is_entrance: Bool }
+
+// The part of a lane between two of its junctions, in either order.
+pub data Passage { lane: Label, from: Label, to: Label }
 
 // Reads the change against `view`, which includes the carrier's changes so far, and makes it.
 // Returns the id of what it added or changed.
@@ -73,6 +78,16 @@ pub fn apply(edit state: State, view: View, stamp: Stamp, change: Change) -> Int
     :set_entrance(setting) => {
       id = finding.junction(state, view, setting.junction)
       state.edit_landmark(id, junction => junction.is_entrance = setting.is_entrance)
+      id
+    }
+    :close_passage(passage) => {
+      (id, span) = finding.passage(state, view, passage.lane, passage.from, passage.to)
+      state.edit_lane(id, lane => lane.close(span, stamp.version))
+      id
+    }
+    :reopen_passage(passage) => {
+      (id, span) = finding.passage(state, view, passage.lane, passage.from, passage.to)
+      state.edit_lane(id, lane => lane.reopen(span, view))
       id
     }
   }

@@ -1,7 +1,7 @@
 // Works out what a carrier's words refer to, on the map that they had. It never guesses: words that
 // fit two things are refused.
 import ./counting { Count }
-import ./lanes { Heading, Thing }
+import ./lanes { Heading, Span, Thing }
 import ./refusals { Refusal }
 import ./state { State }
 import ./versions { EarlierSyncs, View }
@@ -53,9 +53,32 @@ pub fn landmark(state: State, view: View, label: Label, lane: Label?) -> Int {
   only(ids, if_none: :unknown_landmark)
 }
 
+fn junctions_called(state: State, view: View, label: Label) -> List<Int> {
+  landmarks_called(state, view, label).filter(id => state.landmark(id).is_junction)
+}
+
 pub fn junction(state: State, view: View, label: Label) -> Int {
-  ids = landmarks_called(state, view, label).filter(id => state.landmark(id).is_junction)
-  only(ids, if_none: :unknown_landmark)
+  only(junctions_called(state, view, label), if_none: :unknown_landmark)
+}
+
+// Returns the id of the lane that joins two junctions, and its span between them.
+pub fn passage(state: State, view: View, lane_label: Label, from: Label, to: Label) -> (Int, Span) {
+  (starts, ends) = (junctions_called(state, view, from), junctions_called(state, view, to))
+  var candidates = List<(Int, Span)>()
+  for start in starts {
+    for lane_id in state.landmark(start).lanes {
+      lane = state.lane(lane_id)
+      if not fits(lane_label, lane_id, lane.name) { continue }
+      one = lane.position(view, start) else continue
+      for end in ends {
+        if end != start and lane.position(view, end) is some(other) {
+          candidates.push((lane_id, Span { low: min(one, other), high: max(one, other) }))
+        }
+      }
+    }
+  }
+
+  only(candidates, if_none: :unknown_passage)
 }
 
 // A thing on a lane, and the way that the carrier was walking when they came to it.

@@ -30,7 +30,13 @@ table opposite(side: Side) -> Side {
 }
 
 // A thing's place on a lane. Its side is the one that it's on for someone walking up.
-pub data Spot { thing: Thing, added: Stamp }
+pub data Spot {
+  thing: Thing,
+  added: Stamp,
+
+  // The versions that closed the stretch from here up to the next spot, and are still in force.
+  closures: List<Int> = [],
+}
 
 pub fn Spot.is_on(self, view: View) -> Bool { view.includes(@added.version) }
 
@@ -95,6 +101,64 @@ pub fn Lane.add_past(edit self, anchor: Size, heading: Heading, thing: Thing, st
     if not view.includes(stamp.version) { @walk(view, way) == (old self).walk(view, way) }
   }
 
+  // Both halves of the stretch that's divided keep its closures, and the other stretches keep
+  // theirs.
+  spec divided = if heading is :up { anchor } else { anchor - 1 }
+  claim @spots.size == (old @spots).size + 1
+  claim every i in 0..@spots.size {
+    @spots[i].closures == (old @spots)[if i <= divided { i } else { i - 1 }].closures
+  }
+
   at = if heading is :up { anchor + 1 } else { anchor }
-  @spots.insert(at, Spot { thing: thing.facing(heading), added: stamp })
+  closures = @spots[at - 1].closures
+  @spots.insert(at, Spot { thing: thing.facing(heading), added: stamp, closures })
+}
+
+// The part of a lane between two positions.
+pub data Span { low: Size, high: Size } where low <= high
+
+// Returns the spans between neighboring junctions, from the bottom up.
+pub fn Lane.passages(self) -> List<Span> {
+  var found = List<Span>(), low = 0
+  for high in 1..@spots.size {
+    if @spots[high].thing.kind is not :junction { continue }
+    found.push(Span { low, high })
+    low = high
+  }
+
+  found
+}
+
+pub fn Lane.is_open(self, span: Span) -> Bool {
+  require span.high < @spots.size
+
+  @spots[span.low..span.high].all(spot => spot.closures.is_empty())
+}
+
+// Closes all of the span, including any passages that others have split it into.
+pub fn Lane.close(edit self, span: Span, version: Int) {
+  require span.high < @spots.size
+  claim @spots.size == (old @spots).size
+  claim every i in 0..@spots.size, closure: Int {
+    @spots[i].closures.has(closure)
+      == ((old @spots)[i].closures.has(closure)
+        or (span.low <= i < span.high and closure == version))
+  }
+
+  for i in span.low..span.high { @spots[i].closures.push_unique(version) }
+}
+
+// Lifts the closures that the view knows of. Any other may be for a newer danger, so it stays.
+pub fn Lane.reopen(edit self, span: Span, view: View) {
+  require span.high < @spots.size
+  claim @spots.size == (old @spots).size
+  claim every i in 0..@spots.size, closure: Int {
+    @spots[i].closures.has(closure)
+      == ((old @spots)[i].closures.has(closure)
+        and not (span.low <= i < span.high and view.includes(closure)))
+  }
+
+  for i in span.low..span.high {
+    @spots[i].closures.retain(version => not view.includes(version))
+  }
 }

@@ -2,8 +2,8 @@
 import tasks
 import server/scenarios { anonymous, day, kill, start, wait }
 import ./scenes {
-  add_member, upload, rename, look_up, door, landmark, map_beco_do_sol, split, entrance, junction,
-  lane, log_in, new_carrier, refusal, sync, try_sync, walk,
+  add_member, close, reopen, upload, rename, look_up, door, landmark, map_beco_do_sol, split,
+  entrance, junction, lane, log_in, new_carrier, refusal, sync, try_sync, walk,
 }
 
 fn with_server(scene: fn()) {
@@ -290,5 +290,43 @@ test "whatever fails, carriers who sync at once and retry each get all their doo
     }
 
     expect walk(carriers[0], 3) == "1 11l 12r 9l 10r 4r 5l 6r 7l 8l 2"
+  })
+}
+
+test "a closure and a split close both halves, whichever is synced first" with scenarios {
+  with_server(() => {
+    (ana, bia) = (new_carrier("ana"), new_carrier("bia"))
+    map_beco_do_sol(ana)
+    var changes = [
+      split("the fork", "just above the bakery"),
+      close("Beco do Sol", "the water tank", "the bus stop"),
+    ]
+
+    if each(false, true) { changes.reverse() }
+    _ = sync(ana, 1, [changes[0]])
+    _ = sync(bia, 1, [changes[1]])
+    expect ana.get("/lanes/3").json_at("lane.closed") == "[[1,9],[9,2]]"
+
+    _ = sync(ana, 3, [reopen("Beco do Sol", "the bus stop", "the fork")])
+    expect ana.get("/lanes/3").json_at("lane.closed") == "[[9,2]]"
+    expect refusal(try_sync(ana, 4, [
+      close("Beco do Sol", each("the bakery", "the fork"), "the fork"),
+    ])) == "404 unknown_passage"
+  })
+}
+
+test "reopening doesn't lift a closure that the carrier hadn't seen" with scenarios {
+  with_server(() => {
+    (ana, bia) = (new_carrier("ana"), new_carrier("bia"))
+    map_beco_do_sol(ana)
+    closing = [close("Beco do Sol", "the bus stop", "the water tank")]
+    reopening = [reopen("Beco do Sol", "the bus stop", "the water tank")]
+    _ = sync(ana, 1, closing)
+    _ = sync(bia, 2, closing)
+    _ = sync(ana, 2, reopening)
+    expect ana.get("/lanes/3").json_at("lane.closed") == "[[1,2]]"
+
+    _ = sync(ana, 4, reopening)
+    expect ana.get("/lanes/3").json_at("lane.closed") == "[]"
   })
 }

@@ -24,6 +24,7 @@ data LaneReply is Json {
   kind: LaneKind,
   heading: Heading,
   walk: List<ThingReply>,
+  closed: List<(Int, Int)>,  // the junctions at the bottom and top of each closed passage
 }
 
 fn junction_reply(state: State, id: Int) -> JunctionReply {
@@ -42,7 +43,11 @@ fn thing_reply(state: State, thing: Thing) -> ThingReply {
 fn lane_reply(state: State, id: Int, heading: Heading) -> LaneReply {
   lane = state.lane(id)
   walk = lane.walk(state.current(), heading).map(thing => thing_reply(state, thing))
-  LaneReply { id, name: lane.name, kind: lane.kind, heading, walk }
+  closed = lane.passages()
+    .filter(span => not lane.is_open(span))
+    .map(span => (lane.spots[span.low].thing.id, lane.spots[span.high].thing.id))
+
+  LaneReply { id, name: lane.name, kind: lane.kind, heading, walk, closed }
 }
 
 data MapReply is Json { map_version: Int, junctions: List<JunctionReply>, lanes: List<LaneReply> }

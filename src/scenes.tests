@@ -47,6 +47,14 @@ pub fn rename(old_name: Str, name: Str) -> Text {
   change("rename_landmark", [("landmark", old_name), ("name", name)])
 }
 
+pub fn close(lane_name: Str, from: Str, to: Str) -> Text {
+  change("close_passage", [("lane", lane_name), ("from", from), ("to", to)])
+}
+
+pub fn reopen(lane_name: Str, from: Str, to: Str) -> Text {
+  change("reopen_passage", [("lane", lane_name), ("from", from), ("to", to)])
+}
+
 // Makes version 1, in which lane 3 reads "1 4r 5l 6r 7l 8l 2" on the way up. That's the bus stop,
 // the bakery, four doors and the water tank.
 pub fn map_beco_do_sol(carrier: TestClient) {
