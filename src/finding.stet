@@ -61,6 +61,12 @@ pub fn junction(state: State, view: View, label: Label) -> Int {
   only(junctions_called(state, view, label), if_none: :unknown_landmark)
 }
 
+// Returns the entrance that the label fits on the current map.
+pub fn entrance(state: State, label: Label) -> Int {
+  ids = junctions_called(state, state.current(), label).filter(id => state.landmark(id).is_entrance)
+  only(ids, if_none: :unknown_entrance)
+}
+
 // Returns the id of the lane that joins two junctions, and its span between them.
 pub fn passage(state: State, view: View, lane_label: Label, from: Label, to: Label) -> (Int, Span) {
   (starts, ends) = (junctions_called(state, view, from), junctions_called(state, view, to))

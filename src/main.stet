@@ -10,6 +10,7 @@ import server/members
 import server/saved_state
 import ./accounts { Role }
 import ./addresses
+import ./directions
 import ./maps
 import ./state { database }
 import ./syncs
@@ -17,6 +18,7 @@ import ./syncs
 fn add_routes(edit router: http.Router<Text>) {
   accounts.add_routes(edit router)
   addresses.add_routes(edit router)
+  directions.add_routes(edit router)
   maps.add_routes(edit router)
   syncs.add_routes(edit router)
   router.health("/healthz", () => true)

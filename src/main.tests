@@ -2,8 +2,9 @@
 import tasks
 import server/scenarios { anonymous, day, kill, start, wait }
 import ./scenes {
-  add_member, close, reopen, upload, rename, look_up, door, landmark, map_beco_do_sol, split,
-  entrance, junction, lane, log_in, new_carrier, refusal, sync, try_sync, walk,
+  add_member, ask_the_way, step_texts, close, reopen, upload, rename, look_up, door, landmark,
+  map_beco_do_sol, split, entrance, junction, lane, log_in, new_carrier, refusal, sync, try_sync,
+  walk,
 }
 
 fn with_server(scene: fn()) {
@@ -328,5 +329,51 @@ test "reopening doesn't lift a closure that the carrier hadn't seen" with scenar
 
     _ = sync(ana, 4, reopening)
     expect ana.get("/lanes/3").json_at("lane.closed") == "[]"
+  })
+}
+
+test "directions go around a closed passage, and count doors as the walker meets them"
+    with scenarios {
+  with_server(() => {
+    ana = new_carrier("ana")
+    map_beco_do_sol(ana)
+    _ = sync(ana, 1, [
+      split("the fork", "just below the bakery"),
+      lane("Escada Azul", "the bus stop", "the water tank", "stairway"),
+      split("the landing", "just above the bus stop, Escada Azul"),
+    ])
+
+    expect step_texts(ask_the_way(ana, "the bus stop", 5))
+      == ["From the bus stop, walk up Beco do Sol to the first door on the left above the bakery."]
+
+    _ = sync(ana, 2, [close("Beco do Sol", "the bus stop", "the fork")])
+    expect step_texts(ask_the_way(ana, "the bus stop", 5)) == [
+      "From the bus stop, climb the stairs of Escada Azul to the water tank.",
+      "From the water tank, walk down Beco do Sol to the third door on the right below the water tank.",
+    ]
+
+    _ = sync(ana, 3, [close("Escada Azul", "the landing", "the water tank")])
+    expect refusal(ask_the_way(ana, "the bus stop", 5)) == "409 no_open_route"
+  })
+}
+
+test "directions start at any entrance, and never lead into a closed passage" with scenarios {
+  with_server(() => {
+    ana = new_carrier("ana")
+    map_beco_do_sol(ana)
+    _ = sync(ana, 1, [
+      entrance("the cable car"),
+      lane("Escada Azul", "the water tank", "the cable car", "stairway"),
+    ])
+
+    expect step_texts(ask_the_way(ana, "cable car", 6)) == [
+      "From the cable car, go down the stairs of Escada Azul to the water tank.",
+      "From the water tank, walk down Beco do Sol to the first door on the left below the water tank.",
+    ]
+
+    expect refusal(ask_the_way(ana, "the water tank", 6)) == "404 unknown_entrance"
+    expect refusal(ask_the_way(ana, "the cable car", 4)) == "404 not_found"
+    _ = sync(ana, 2, [close("Beco do Sol", "the bus stop", "the water tank")])
+    expect refusal(ask_the_way(ana, each("#1", "#9"), 6)) == "409 no_open_route"
   })
 }

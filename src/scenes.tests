@@ -102,3 +102,11 @@ pub fn walk(carrier: TestClient, lane_id: Int, heading: Str = "up") -> Text {
 pub fn look_up(carrier: TestClient, map_version: Int, description: Str) -> Reply {
   carrier.get("/lookup?map_version={map_version}&description={description.percent_encode()}")
 }
+
+pub fn ask_the_way(carrier: TestClient, from: Str, door_id: Int) -> Reply {
+  carrier.get("/doors/{door_id}/directions?from={from.percent_encode()}")
+}
+
+pub fn step_texts(reply: Reply) -> List<Text> {
+  List.filled_by(reply.int_at("steps.size"), i => reply.text_at("steps.{i}.text"))
+}
