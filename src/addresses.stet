@@ -34,11 +34,24 @@ pub fn address_of(state: State, door: Int) -> Description {
 }
 
 // An address only means something together with its `map_version`.
-pub data DoorReply is Json { id: Int, lane: Int, address: Description, map_version: Int }
+pub data DoorReply is Json {
+  id: Int,
+  lane: Int,
+  address: Description,
+  map_version: Int,
+  is_possible_duplicate: Bool,
+}
 
-pub fn door_reply(state: State, id: Int) -> DoorReply {
-  address = address_of(state, id)
-  DoorReply { id, lane: state.door(id).lane, address, map_version: state.version }
+// Shows the door with this id, or the one that it was merged into.
+pub fn door_reply(state: State, given_id: Int) -> DoorReply {
+  id = state.surviving_door(given_id)
+  DoorReply {
+    id,
+    lane: state.door(id).lane,
+    address: address_of(state, id),
+    map_version: state.version,
+    is_possible_duplicate: state.reviews.has(id),
+  }
 }
 
 // The version has no default, since an old description that's read against today's map would find

@@ -62,7 +62,11 @@ data Origin is http.Query { from: Label }
 fn show_directions(_: SignedIn<Text>, request: Request, id: Int, origin: Origin) -> Directions {
   database.read(request, state => {
     if not state.doors.has(id) { fail error.not_found() }
-    directions(state, finding.entrance(state, origin.from), id) catch refusal {
+    directions(
+      state,
+      finding.entrance(state, origin.from),
+      state.surviving_door(id),
+    ) catch refusal {
       fail refusal.to_error()
     }
   })

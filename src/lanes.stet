@@ -33,12 +33,15 @@ table opposite(side: Side) -> Side {
 pub data Spot {
   thing: Thing,
   added: Stamp,
+  ended: Int? = none,  // the version in which a supervisor took it off the map
 
   // The versions that closed the stretch from here up to the next spot, and are still in force.
   closures: List<Int> = [],
 }
 
-pub fn Spot.is_on(self, view: View) -> Bool { view.includes(@added.version) }
+pub fn Spot.is_on(self, view: View) -> Bool {
+  view.includes(@added.version) and not (@ended is some(version) and view.includes(version))
+}
 
 pub type Lane {
   pub readonly name: Text,
@@ -112,6 +115,16 @@ pub fn Lane.add_past(edit self, anchor: Size, heading: Heading, thing: Thing, st
   at = if heading is :up { anchor + 1 } else { anchor }
   closures = @spots[at - 1].closures
   @spots.insert(at, Spot { thing: thing.facing(heading), added: stamp, closures })
+}
+
+// Takes a spot off the map from this version on.
+pub fn Lane.end_spot(edit self, position: Size, version: Int) {
+  require position < @spots.size, @spots[position].ended is none
+  claim every view: View, way: Heading {
+    if not view.includes(version) { @walk(view, way) == (old self).walk(view, way) }
+  }
+
+  @spots[position].ended = version
 }
 
 // The part of a lane between two positions.

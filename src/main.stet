@@ -11,6 +11,7 @@ import server/saved_state
 import ./accounts { Role }
 import ./addresses
 import ./directions
+import ./duplicates
 import ./maps
 import ./state { database }
 import ./syncs
@@ -19,6 +20,7 @@ fn add_routes(edit router: http.Router<Text>) {
   accounts.add_routes(edit router)
   addresses.add_routes(edit router)
   directions.add_routes(edit router)
+  duplicates.add_routes(edit router)
   maps.add_routes(edit router)
   syncs.add_routes(edit router)
   router.health("/healthz", () => true)

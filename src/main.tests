@@ -1,6 +1,6 @@
 // These tests run the real server on a simulated network, disk and clock.
 import tasks
-import server/scenarios { anonymous, day, kill, start, wait }
+import server/scenarios { TestClient, anonymous, day, kill, start, wait }
 import ./scenes {
   add_member, ask_the_way, step_texts, close, reopen, upload, rename, look_up, door, landmark,
   map_beco_do_sol, split, entrance, junction, lane, log_in, new_carrier, refusal, sync, try_sync,
@@ -52,12 +52,13 @@ test "each sync makes a new version, even after a crash" with scenarios {
   with_server(() => {
     ana = new_carrier("ana")
     expect try_sync(anonymous(), 0, [junction("the well")]).status() == 401
-    expect sync(ana, 0, [entrance("the bus stop")]).body == `{"version":1,"ids":[1]}`
+    expect sync(ana, 0, [entrance("the bus stop")]).body
+      == `{"version":1,"ids":[1],"possible_duplicates":[]}`
 
     kill()
     start([])
     receipt = sync(ana, 1, [junction("the well"), lane("Beco do Sol", "bus stop", "well")])
-    expect receipt.body == `{"version":2,"ids":[2,3]}`
+    expect receipt.body == `{"version":2,"ids":[2,3],"possible_duplicates":[]}`
     expect walk(ana, 3) == "1 2" and walk(ana, 3, "down") == "2 1"
 
     map = ana.get("/map")
@@ -375,5 +376,88 @@ test "directions start at any entrance, and never lead into a closed passage" wi
     expect refusal(ask_the_way(ana, "the cable car", 4)) == "404 not_found"
     _ = sync(ana, 2, [close("Beco do Sol", "the bus stop", "the water tank")])
     expect refusal(ask_the_way(ana, each("#1", "#9"), 6)) == "409 no_open_route"
+  })
+}
+
+// Has the carrier add a door to version 1, and returns the receipt's possible duplicates.
+fn add_to_first_map(carrier: TestClient, side: Str, at: Str) -> Text {
+  sync(carrier, 1, [door(side, at)]).json_at("possible_duplicates")
+}
+
+test "doors in one gap go to a supervisor, however their carriers described it" with scenarios {
+  with_server(() => {
+    (sofia, ana, bia) = (log_in("sofia"), new_carrier("ana"), new_carrier("bia"))
+    map_beco_do_sol(ana)
+    past_the_first = "just past the first door on the left above the bakery"
+    expect add_to_first_map(ana, "left", past_the_first) == "[]"
+
+    // The door across the lane doesn't divide the gap.
+    expect add_to_first_map(
+      bia,
+      "right",
+      "just past the second door on the right below the water tank",
+    ) == "[10]"
+
+    // These are in another gap, on the other side, and on a map that showed the other doors.
+    expect add_to_first_map(bia, "left", "just above the bakery") == "[]"
+    expect add_to_first_map(bia, "right", past_the_first) == "[]"
+    expect sync(ana, 5, [door("left", past_the_first)]).json_at("possible_duplicates") == "[]"
+
+    listed = sofia.get("/duplicates")
+    expect listed.int_at("duplicates.size") == 1 and listed.int_at("duplicates.0.door.id") == 10
+    expect listed.json_at("duplicates.0.candidates") == "[9]"
+    expect ana.get("/doors/10").json_at("is_possible_duplicate") == "true"
+    expect ana.get("/duplicates").status() == 403
+    expect ana.post("/duplicates/10", `{"verdict":"different"}`).status() == 403
+
+    expect sofia.post("/duplicates/10", `{"verdict":"different"}`).int_at("id") == 10
+    expect sofia.get("/duplicates").int_at("duplicates.size") == 0
+    expect walk(ana, 3) == "1 4r 11l 13l 5l 12r 9l 6r 10l 7l 8l 2"
+  })
+}
+
+test "a merged door's id and descriptions lead to the door that stays" with scenarios {
+  with_server(() => {
+    (sofia, ana) = (log_in("sofia"), new_carrier("ana"))
+    map_beco_do_sol(ana)
+    for carrier in [ana, new_carrier("bia"), new_carrier("caio")] {
+      _ = add_to_first_map(carrier, "left", "just above the bakery")
+    }
+
+    expect walk(ana, 3) == "1 4r 11l 10l 9l 5l 6r 7l 8l 2"
+    expect refusal(sofia.post("/duplicates/11", `{"verdict":"same","door":5}`))
+      == "409 not_a_candidate"
+    expect sofia.post("/duplicates/11", `{"verdict":"same","door":10}`).int_at("id") == 10
+    expect sofia.post("/duplicates/10", `{"verdict":"same","door":9}`).int_at("id") == 9
+    expect walk(ana, 3) == "1 4r 9l 5l 6r 7l 8l 2"
+
+    expect look_up(ana, 4, "first door on the left above the bakery").int_at("id") == 9
+    expect look_up(ana, 4, "fourth door on the left above the bakery").int_at("id") == 5
+    expect ana.get("/doors/11").int_at("id") == 9
+    expect ask_the_way(ana, "the bus stop", 11).int_at("steps.0.to") == 9
+
+    // A carrier whose map still has the duplicates can count them.
+    _ = sync(ana, 4, [door("right", "just past the second door on the left above the bakery")])
+    expect walk(ana, 3) == "1 4r 12r 9l 5l 6r 7l 8l 2"
+  })
+}
+
+test "when two supervisors decide at once, only one verdict counts" with scenarios {
+  with_server(() => {
+    (sofia, ana) = (log_in("sofia"), new_carrier("ana"))
+    expect add_member(sofia, "rui", "supervisor").status() == 201
+    map_beco_do_sol(ana)
+    for carrier in [ana, sofia] {
+      _ = add_to_first_map(carrier, "left", "just above the bakery")
+    }
+
+    supervisors = [sofia, log_in("rui")]
+    verdicts = [`{"verdict":"same","door":9}`, `{"verdict":"different"}`]
+    statuses = simulate(only: [], () => {
+      tasks.map_index(2, i => supervisors[i].post("/duplicates/10", verdicts[i]).status())
+    })
+
+    expect statuses.has(200) and statuses.has(404)
+    expect ana.get("/doors/10").int_at("id") == if statuses[0] == 200 { 9 } else { 10 }
   })
 }

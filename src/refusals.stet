@@ -11,6 +11,8 @@ pub table Refusal  | status: u16 | message: error.Sentence {
   unknown_passage  | 404         | "On that map, no such lane joins those junctions."
   unknown_entrance | 404         | "The map has no such entrance."
   no_open_route    | 409         | "No open passages lead from that entrance to that door."
+  unknown_review   | 404         | "That door isn't waiting for a supervisor."
+  not_a_candidate  | 409         | "That door isn't one of this review's candidates."
   ambiguous        | 409         | "That fits more than one place on that map. Name the lane, or give an id."
   same_junction    | 409         | "The two ends have to be different junctions."
 }

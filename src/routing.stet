@@ -54,7 +54,9 @@ pub fn plan(lanes: [Frozen<Lane>], last_id: Size, junction: Size, goal: Goal) ->
 
   legs = open_legs(lanes, goal)
   edges = legs.map(leg => (leg.from(lanes), leg.to(lanes)))
-  costs = legs.map(leg => u32(leg.span.high - leg.span.low))
+  costs = legs.map(
+    leg => u32(lanes[leg.lane].spots[leg.span.low..leg.span.high].count(spot => spot.ended is none))
+  )
   network = graph.Network.from_edges(last_id + 1, edges) else panic("an id is over last_id")
   path = try network.shortest_path(junction, lanes[goal.lane].spots[goal.position].thing.id, costs)
 

@@ -15,7 +15,11 @@ pub LandmarkIndexes is store.Indexes<Int, Landmark> {
   }
 }
 
-pub data Door { lane: Int }
+// `same_as` is set once a supervisor has found the door to be a duplicate of an older one.
+pub data Door { lane: Int, same_as: Int? = none }
+
+// A door that waits for a supervisor, with the older doors that it may duplicate.
+pub data Review { added_by: Text, others: List<Int> }
 
 // The record of a sync, which is stored under the version that it made.
 pub data Sync {
@@ -24,6 +28,7 @@ pub data Sync {
   fingerprint: [u8; 32],  // of the whole upload
   view: View,             // the map that the carrier began from
   ids: List<Int>,         // what each change added or changed
+  possible_duplicates: List<Int>,
 }
 
 pub data SyncIndexes { sender: store.Index<(Text, Text)> }
@@ -38,6 +43,7 @@ pub type State {
   pub landmarks: store.Table<Int, Landmark, store.InMemory, LandmarkIndexes> = store.Table(),
   pub lanes: store.Table<Int, Frozen<Lane>> = store.Table(),
   pub doors: store.Table<Int, Door> = store.Table(),
+  pub reviews: store.Table<Int, Review> = store.Table(),
   pub syncs: store.Table<Int, Sync, store.InMemory, SyncIndexes> = store.Table(),
 }
 
@@ -69,6 +75,13 @@ pub fn State.edit_lane(edit self, id: Int, change: fn(edit Lane)) {
 
 pub fn State.door(self, id: Int) -> Door { @doors.get(id) else panic("a door is missing") }
 
+// Follows merges to the door that's on the map today. Each leads to an older door, so this ends.
+pub fn State.surviving_door(self, id: Int) -> Int {
+  var survivor = id
+  while @door(survivor).same_as is some(older) { survivor = older }
+  survivor
+}
+
 pub fn State.landmark(self, id: Int) -> Landmark {
   @landmarks.get(id) else panic("a landmark is missing")
 }
@@ -85,7 +98,7 @@ pub State is saved_state.Stored {
   keeps_members = true
 
   fn rules(before: State, after: State, edit tx: Tx) {
-    State { version, last_id, landmarks: _, lanes: _, doors: _, syncs: _ } = after
+    State { version, last_id, landmarks: _, lanes: _, doors: _, reviews: _, syncs: _ } = after
 
     counts_up = version >= before.version and last_id >= before.last_id
     tx.guard_rule("no version or id is used twice", counts_up)

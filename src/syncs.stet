@@ -5,6 +5,7 @@ import sha256
 import server/http { Created, Reply, Request, Response, SignedIn }
 import server/verbs { Verbs }
 import ./changes { Change }
+import ./duplicates
 import ./finding
 import ./refusals { Refusal }
 import ./state { database, State, Sync }
@@ -25,8 +26,9 @@ pub data Upload is Json {
   changes: Changes,
 }
 
-// `ids` says what each change added or changed.
-pub data Receipt is Json { version: Int, ids: List<Int> }
+// `ids` says what each change added or changed. The possible duplicates are the new doors that
+// went to the supervisors.
+pub data Receipt is Json { version: Int, ids: List<Int>, possible_duplicates: List<Int> }
 
 // Merges an upload into the map as one new version. If this fails, the caller has to discard
 // `state`.
@@ -35,7 +37,7 @@ pub fn merge(edit state: State, member: Str, upload: Upload) -> Receipt {
   fingerprint = sha256.sha256(json.encode(upload))
   if state.syncs.find(it => it.sender, (member, upload.id)) is some((version, first)) {
     if first.fingerprint != fingerprint { fail Refusal.id_reused.to_error() }
-    return Receipt { version, ids: first.ids }
+    return Receipt { version, ids: first.ids, possible_duplicates: first.possible_duplicates }
   }
 
   had = finding.view_of(state, upload.map_version, upload.earlier_syncs) catch refusal {
@@ -44,17 +46,21 @@ pub fn merge(edit state: State, member: Str, upload: Upload) -> Receipt {
 
   stamp = Stamp { version: state.new_version(), member, based_on: had.version }
   view = View { ..had, own: had.own + [stamp.version] }
-  var ids = List<Int>()
+  var ids = List<Int>(), possible_duplicates = List<Int>()
   for index, change in upload.changes {
     id = changes.apply(edit state, view, stamp, change) catch refusal {
       fail error.with_field(refusal.to_error(), "changes[{index}]")
     }
 
     ids.push(id)
+    if change is :add_door(_) and duplicates.open_review(edit state, id, view) {
+      possible_duplicates.push(id)
+    }
   }
 
-  state.syncs.insert(stamp.version, Sync { member, id: upload.id, fingerprint, view: had, ids })
-  Receipt { version: stamp.version, ids }
+  record = Sync { member, id: upload.id, fingerprint, view: had, ids, possible_duplicates }
+  state.syncs.insert(stamp.version, record)
+  Receipt { version: stamp.version, ids, possible_duplicates }
 }
 
 fn sync(caller: SignedIn<Text>, request: Request, upload: Upload) -> Response {

@@ -1,0 +1,86 @@
+// Possible duplicates: sending them to the supervisors, and the routes by which those decide.
+import json { Json }
+import server/http { Request, Response, Staff }
+import server/verbs { Verbs }
+import ./addresses { DoorReply }
+import ./gaps
+import ./refusals { Refusal }
+import ./state { database, Door, Review, State }
+import ./versions { View }
+
+pub fn add_routes(edit router: http.Router<Text>) {
+  router.read("GET /duplicates", list_reviews)
+  router.write("POST /duplicates/:id", decide_review)
+}
+
+// Opens a review if others have added doors in this new door's gap, and returns whether it did.
+pub fn open_review(edit state: State, id: Int, view: View) -> Bool {
+  lane = state.lane(state.door(id).lane)
+  at = lane.position(view, id) else panic("a door is missing from its lane")
+  spot = lane.spots[at]
+  :door(side) = spot.thing.kind else panic("only doors are reviewed")
+  others = gaps.possible_duplicates(lane.spots, at, side, view).map(i => lane.spots[i].thing.id)
+  if others.is_empty() { return false }
+  state.reviews.insert(id, Review { added_by: spot.added.member, others })
+  true
+}
+
+// The doors that a review's door may be, as they're known after any merges since it was opened.
+fn candidates(state: State, review: Review) -> List<Int> {
+  var ids = review.others.map(id => state.surviving_door(id)).sorted()
+  ids.dedup()
+  ids
+}
+
+pub type Verdict = same(SameAs) | different
+pub Verdict is Json { tag = :member("verdict") }
+pub data SameAs { door: Int }
+
+// Closes a door's review. A duplicate leaves the map in a new version, and its id and its old
+// descriptions then lead to the door that stays.
+pub fn decide(edit state: State, id: Int, verdict: Verdict) {
+  review = state.reviews.get(id) else fail Refusal.unknown_review
+  if verdict is :same(other) {
+    if not (review.others.has(other.door) or candidates(state, review).has(other.door)) {
+      fail Refusal.not_a_candidate
+    }
+
+    door = state.door(id)
+    (current, version) = (state.current(), state.new_version())
+    state.edit_lane(door.lane, lane => {
+      lane.end_spot(
+        lane.position(current, id) else panic("a door is missing from its lane"),
+        version,
+      )
+    })
+
+    state.doors.put(id, Door { ..door, same_as: state.surviving_door(other.door) })
+  }
+
+  state.reviews.remove(id)
+}
+
+data ReviewReply { door: DoorReply, added_by: Text, candidates: List<Int> }
+data ReviewsReply { duplicates: List<ReviewReply>, next: Text? }
+ReviewsReply is Json { writes_null = true }
+
+type PageSize = Int where 1 <= it <= 200
+data Wanted is http.Query { from: Text = "", limit: PageSize = 50 }
+
+fn list_reviews(_: Staff<Text>, request: Request, wanted: Wanted) -> ReviewsReply {
+  database.read(request, state => {
+    page = state.reviews.all().page(wanted.from, wanted.limit, (id, review) => {
+      door = addresses.door_reply(state, id)
+      ReviewReply { door, added_by: review.added_by, candidates: candidates(state, review) }
+    })
+
+    ReviewsReply { duplicates: page.items, next: page.next }
+  })
+}
+
+fn decide_review(caller: Staff<Text>, request: Request, id: Int, verdict: Verdict) -> Response {
+  database.write(request, caller, (state, _) => {
+    decide(edit state, id, verdict) catch refusal { fail refusal.to_error() }
+    http.json_of(200, addresses.door_reply(state, id))
+  })
+}

@@ -1,0 +1,98 @@
+// Decides which doors were added in the same gap. A gap is on one side of a lane, and is bounded by
+// junctions and by the doors and landmarks on that side. Only those that both carriers had
+// downloaded count, so it doesn't matter who syncs first.
+import ./lanes { Heading, Side, Spot }
+import ./versions { View }
+
+// Whether `other` is a door on the same side, which someone else added and `view` lacks.
+fn is_unseen_twin(door: Spot, other: Spot, view: View) -> Bool {
+  other.thing.kind == door.thing.kind
+    and other.added.member != door.added.member
+    and not view.includes(other.added.version)
+    and other.ended is none
+}
+
+fn bounds_gaps(spot: Spot, side: Side) -> Bool {
+  if spot.ended is not none { return false }
+  match spot.thing.kind {
+    :junction => true
+    :landmark(its_side) | :door(its_side) => its_side == side
+  }
+}
+
+// Whether nothing on that version of the map bounds a gap between the two positions.
+spec fn is_one_gap(spots: [Spot], one: Int, other: Int, side: Side, version: Int) -> Bool {
+  every i in 0..spots.size {
+    if one < i < other or other < i < one {
+      not (bounds_gaps(spots[i], side) and spots[i].added.version <= version)
+    }
+  }
+}
+
+spec fn may_duplicate(spots: [Spot], at: Int, other: Int, side: Side, view: View) -> Bool {
+  0 <= other < spots.size
+    and is_unseen_twin(spots[at], spots[other], view)
+    and is_one_gap(
+      spots,
+      at,
+      other,
+      side,
+      min(spots[at].added.based_on, spots[other].added.based_on),
+    )
+}
+
+// Returns the positions of the doors that the one at `at` may duplicate. Its carrier had `view`.
+pub fn possible_duplicates(spots: [Spot], at: Size, side: Side, view: View) -> List<Int> {
+  require at < spots.size, spots[at].thing.kind == :door(side)
+  claim every other: Int {
+    result.has(other) == may_duplicate(spots, at, other, side, view)
+  }
+
+  look_along(spots, at, side, view, :down) + look_along(spots, at, side, view, :up)
+}
+
+fn look_along(spots: [Spot], at: Size, side: Side, view: View, heading: Heading) -> List<Int> {
+  require at < spots.size
+  claim every other: Int {
+    result.has(other)
+      == ((if heading is :up { other > at } else { other < at })
+        and may_duplicate(spots, at, other, side, view))
+  }
+
+  door = spots[at]
+  step = if heading is :up { 1 } else { -1 }
+  var found = List<Int>(), next = at + step
+  var oldest_bound: Size? = none  // of those between the door and `next`
+  while 0 <= next < spots.size {
+    invariant if heading is :up { next > at } else { next < at }
+    invariant every other: Int {
+      found.has(other)
+        == ((at < other < next or next < other < at)
+          and may_duplicate(spots, at, other, side, view))
+    }
+
+    invariant if oldest_bound is some(i) {
+      i < spots.size and (at < i < next or next < i < at) and bounds_gaps(spots[i], side)
+    }
+
+    invariant every i in 0..spots.size {
+      if (at < i < next or next < i < at) and bounds_gaps(spots[i], side) {
+        oldest_bound is some(oldest) and spots[oldest].added.version <= spots[i].added.version
+      }
+    }
+
+    spot = spots[next]
+    oldest_version = oldest_bound.map(i => spots[i].added.version)
+    older_map = min(door.added.based_on, spot.added.based_on)
+    is_apart = oldest_version is some(version) and version <= older_map
+    if is_unseen_twin(door, spot, view) and not is_apart { found.push(next) }
+    if bounds_gaps(spot, side)
+        and not (oldest_version is some(version) and version <= spot.added.version) {
+      oldest_bound = next
+    }
+
+    next += step
+  }
+
+  found
+}
