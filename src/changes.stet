@@ -1,6 +1,6 @@
 // The changes that a carrier can make offline, and how each is merged into the map.
 import json { Json }
-import ./finding
+import ./finding { Found }
 import ./landmarks { Landmark }
 import ./lanes { Kind, Lane, LaneKind, Side, Thing }
 import ./refusals { Refusal }
@@ -97,12 +97,15 @@ pub fn apply(edit state: State, view: View, stamp: Stamp, change: Change) -> Int
 fn add_thing(edit state: State, view: View, stamp: Stamp, place: Place, kind: Kind) -> (Int, Int) {
   anchor = finding.anchor(state, view, place)
   thing = Thing { id: state.new_id(), kind }
+  put_past(edit state, view, anchor, thing, stamp)
+  (thing.id, anchor.lane)
+}
+
+pub fn put_past(edit state: State, view: View, anchor: Found, thing: Thing, stamp: Stamp) {
   state.edit_lane(anchor.lane, lane => {
-    position = lane.position(view, anchor.id) else panic("the anchor is on its lane")
+    position = lane.position(view, anchor.id) else panic("an anchor is missing from its lane")
     lane.add_past(position, anchor.heading, thing, stamp)
   })
-
-  (thing.id, anchor.lane)
 }
 
 fn add_lane(edit state: State, view: View, stamp: Stamp, new: AddLane) -> Int {

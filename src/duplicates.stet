@@ -45,16 +45,9 @@ pub fn decide(edit state: State, id: Int, verdict: Verdict) {
       fail Refusal.not_a_candidate
     }
 
-    door = state.door(id)
-    (current, version) = (state.current(), state.new_version())
-    state.edit_lane(door.lane, lane => {
-      lane.end_spot(
-        lane.position(current, id) else panic("a door is missing from its lane"),
-        version,
-      )
-    })
-
-    state.doors.put(id, Door { ..door, same_as: state.surviving_door(other.door) })
+    _ = state.new_version()
+    state.take_off_map(id)
+    state.doors.put(id, Door { ..state.door(id), same_as: state.surviving_door(other.door) })
   }
 
   state.reviews.remove(id)

@@ -13,6 +13,7 @@ import ./addresses
 import ./directions
 import ./duplicates
 import ./maps
+import ./moves
 import ./state { database }
 import ./syncs
 
@@ -22,6 +23,7 @@ fn add_routes(edit router: http.Router<Text>) {
   directions.add_routes(edit router)
   duplicates.add_routes(edit router)
   maps.add_routes(edit router)
+  moves.add_routes(edit router)
   syncs.add_routes(edit router)
   router.health("/healthz", () => true)
 }

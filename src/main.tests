@@ -461,3 +461,25 @@ test "when two supervisors decide at once, only one verdict counts" with scenari
     expect ana.get("/doors/10").int_at("id") == if statuses[0] == 200 { 9 } else { 10 }
   })
 }
+
+test "a supervisor puts two doors in order, and old descriptions still find each" with scenarios {
+  with_server(() => {
+    (sofia, ana) = (log_in("sofia"), new_carrier("ana"))
+    map_beco_do_sol(ana)
+    for carrier in [ana, new_carrier("bia")] {
+      _ = add_to_first_map(carrier, "left", "just above the bakery")
+    }
+
+    expect walk(ana, 3) == "1 4r 10l 9l 5l 6r 7l 8l 2"
+
+    move = `{"map_version":3,"side":"left","at":"just past the second door on the left above the bakery"}`
+    expect ana.post("/doors/10/move", move).status() == 403
+    expect sofia.post("/doors/4/move", move).status() == 404
+    expect sofia.post("/doors/10/move", move).text_at("address")
+      == "second door on the left above the bakery, Beco do Sol"
+
+    expect walk(ana, 3) == "1 4r 9l 10l 5l 6r 7l 8l 2"
+    expect look_up(ana, 3, "first door on the left above the bakery").int_at("id") == 10
+    expect look_up(ana, 4, "first door on the left above the bakery").int_at("id") == 9
+  })
+}

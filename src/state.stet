@@ -82,6 +82,15 @@ pub fn State.surviving_door(self, id: Int) -> Int {
   survivor
 }
 
+// Ends a door's spot in the version that the caller has just started.
+pub fn State.take_off_map(edit self, door: Int) {
+  (previous, version) = (View { version: @version - 1 }, @version)
+  @edit_lane(@door(door).lane, lane => {
+    position = lane.position(previous, door) else panic("a door is missing from its lane")
+    lane.end_spot(position, version)
+  })
+}
+
 pub fn State.landmark(self, id: Int) -> Landmark {
   @landmarks.get(id) else panic("a landmark is missing")
 }
