@@ -3,7 +3,7 @@ import error
 import json { Json }
 import server/http { Request, SignedIn }
 import server/verbs { Verbs }
-import ./counting
+import ./counting { Approach }
 import ./finding
 import ./lanes { Heading, Lane, LaneKind }
 import ./refusals { Refusal }
@@ -17,7 +17,14 @@ pub fn add_routes(edit router: http.Router<Text>) {
 
 // `from` is a junction, and so is `to`, except in the last step, where it's the door.
 pub data Step { lane: Int, heading: Heading, from: Int, to: Int, text: Text }
-pub data Directions is Json { door: Int, map_version: Int, steps: List<Step> }
+
+// The count is in doubt if one of the doors that's counted may be a duplicate.
+pub data Directions is Json {
+  door: Int,
+  map_version: Int,
+  steps: List<Step>,
+  is_count_in_doubt: Bool,
+}
 
 table verb(kind: LaneKind, heading: Heading) -> Str {
   :lane     | :up   => "walk up"
@@ -26,12 +33,20 @@ table verb(kind: LaneKind, heading: Heading) -> Str {
   :stairway | :down => "go down the stairs of"
 }
 
+data LastStretch { description: Description, is_in_doubt: Bool }
+
 // Counts to the door from the last landmark or junction that the walker passes.
-fn last_stretch(state: State, lane: Lane, heading: Heading, door: Int) -> Description {
+fn last_stretch(state: State, lane: Lane, heading: Heading, door: Int) -> LastStretch {
   walk = lane.walk(state.current(), heading)
-  approach = counting.approach(walk, finding.index_of(walk, door))
-  landmark = Label { name: state.name_of(walk[approach.start].id) }
-  Description { count: approach.count, start: Start { heading, landmark } }
+  at = finding.index_of(walk, door)
+  Approach { start, count } = counting.approach(walk, at)
+  landmark = Label { name: state.name_of(walk[start].id) }
+  LastStretch {
+    description: Description { count, start: Start { heading, landmark } },
+    is_in_doubt: walk[start..at + 1].any(
+      thing => thing.kind == walk[at].kind and state.reviews.has(thing.id)
+    ),
+  }
 }
 
 pub fn directions(state: State, entrance: Int, door: Int) -> Directions {
@@ -42,19 +57,16 @@ pub fn directions(state: State, entrance: Int, door: Int) -> Directions {
   route = routing.plan(lanes, state.last_id, entrance, Goal { lane: index, position })
     else fail Refusal.no_open_route
 
+  last_leg = route.last() else panic("a door is never at a junction")
+  stretch = last_stretch(state, lanes[index], last_leg.heading, door)
   steps = route.map(leg => {
     (lane, heading, from, to) = (lanes[leg.lane], leg.heading, leg.from(lanes), leg.to(lanes))
-    end: Text = if to == door {
-      "the {last_stretch(state, lane, heading, door)}"
-    } else {
-      state.name_of(to)
-    }
-
+    end: Text = if to == door { "the {stretch.description}" } else { state.name_of(to) }
     text = "From {state.name_of(from)}, {verb(lane.kind, heading)} {lane.name} to {end}."
     Step { lane: lane_ids[leg.lane], heading, from, to, text }
   })
 
-  Directions { door, map_version: state.version, steps }
+  Directions { door, map_version: state.version, steps, is_count_in_doubt: stretch.is_in_doubt }
 }
 
 data Origin is http.Query { from: Label }

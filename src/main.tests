@@ -483,3 +483,19 @@ test "a supervisor puts two doors in order, and old descriptions still find each
     expect look_up(ana, 4, "first door on the left above the bakery").int_at("id") == 9
   })
 }
+
+test "directions warn while they count a door that may be a duplicate" with scenarios {
+  with_server(() => {
+    (sofia, ana) = (log_in("sofia"), new_carrier("ana"))
+    map_beco_do_sol(ana)
+    for carrier in [ana, sofia] {
+      _ = add_to_first_map(carrier, "left", "just above the bakery")
+    }
+
+    expect ask_the_way(ana, "the bus stop", each(5, 10)).json_at("is_count_in_doubt") == "true"
+    expect ask_the_way(ana, "the bus stop", 6).json_at("is_count_in_doubt") == "false"
+
+    expect sofia.post("/duplicates/10", `{"verdict":"different"}`).status() == 200
+    expect ask_the_way(ana, "the bus stop", 5).json_at("is_count_in_doubt") == "false"
+  })
+}
