@@ -1,8 +1,9 @@
 // The stored map, and the rules that every change to it has to follow.
 import server/saved_state { Tx }
 import server/store
-import ./landmarks { Landmark }
-import ./lanes { Lane }
+import ./accounts { Role }
+import ./landmarks { Landmark, Naming }
+import ./lanes { Lane, Thing }
 import ./versions { View }
 import ./wording { Name, name_key }
 
@@ -107,9 +108,64 @@ pub State is saved_state.Stored {
   keeps_members = true
 
   fn rules(before: State, after: State, edit tx: Tx) {
-    State { version, last_id, landmarks: _, lanes: _, doors: _, reviews: _, syncs: _ } = after
+    // A new table won't compile until it's listed here.
+    State { version, last_id, landmarks, lanes, doors, reviews, syncs } = after
 
     counts_up = version >= before.version and last_id >= before.last_id
     tx.guard_rule("no version or id is used twice", counts_up)
+
+    keeps_old_maps = lanes.all_changes(before.lanes, (_, was, now) => {
+      now is not none and lane_history(now, before.version) == lane_history(was, before.version)
+    })
+      and landmarks.all_changes(before.landmarks, (_, was, now) => {
+        now is not none and name_history(now, before.version) == name_history(was, before.version)
+      })
+
+    tx.guard_rule("old versions of the map never change", keeps_old_maps)
+    tx.guard_rule("a sync's record never changes", syncs.all_old_rows(before.syncs, _ => false))
+
+    only_adds = doors.all_old_rows(before.doors, _ => false)
+      and reviews.all_old_rows(before.reviews, _ => false)
+
+    is_allowed = only_adds or tx.role >= Role.supervisor.rank
+    tx.guard_rule("only a supervisor merges a door or closes a review", is_allowed)
+
+    // These keep the whole map small enough to download, and each row small enough to edit.
+    tx.guard_rule(
+      "the map's size",
+      last_id <= 200_000,
+      message: "The map can have at most 200,000 lanes, junctions, landmarks and doors.",
+    )
+
+    tx.guard_rule(
+      "a lane's size",
+      lanes.all_new_values(before.lanes, lane => lane.spots.size, size => size <= 1_000),
+      message: "A lane can have at most 1,000 junctions, landmarks and doors.",
+    )
+
+    tx.guard_rule(
+      "a landmark's size",
+      landmarks.all_new_values(
+        before.landmarks,
+        it => max(it.names.size, it.lanes.size),
+        size => size <= 200,
+      ),
+      message: "A landmark or junction can have at most 200 names, and be on at most 200 lanes.",
+    )
   }
+}
+
+// Returns all that the versions up to this one know of a lane. Closures are left out, since no
+// description depends on them.
+fn lane_history(row: Frozen<Lane>?, version: Int) -> List<(Text, Thing, Int, Int?)> {
+  lane = row else return []
+  lane.spots.filter(spot => spot.added.version <= version).map(spot => {
+    ended: Int? = if spot.ended is some(end) and end <= version { end } else { none }
+    (lane.name, spot.thing, spot.added.version, ended)
+  })
+}
+
+fn name_history(row: Landmark?, version: Int) -> List<Naming> {
+  landmark = row else return []
+  landmark.names.filter(naming => naming.version <= version)
 }

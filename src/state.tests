@@ -1,0 +1,88 @@
+// These tests break each rule in `State.rules` on purpose. The routes don't, so nothing else would
+// notice if one were weakened.
+import ./versions { Stamp }
+
+fn stamp(version: Int) -> Stamp { Stamp { version, member: "ana", based_on: 0 } }
+
+fn add_door(edit state: State, version: Int) {
+  door = Thing { id: state.new_id(), kind: :door(:left) }
+  state.edit_lane(3, lane => lane.add_past(0, :up, door, stamp(version)))
+  state.doors.insert(door.id, Door { lane: 3 })
+}
+
+// Version 1, in which lane 3 joins junctions 1 and 2, and has door 4, which is in review.
+fn first_map() -> State {
+  var state = State { version: 1, last_id: 3 }
+  for id in [1, 2] {
+    state.landmarks.insert(id, Landmark("corner {id}", 1, is_junction: true))
+  }
+
+  state.lanes.insert(3, Frozen.of(Lane("Beco do Sol", :lane, 1, 2, stamp(1))))
+  add_door(edit state, 1)
+  state.reviews.insert(4, Review { added_by: "ana", others: [] })
+  view = View { version: 0 }
+  sync = Sync {
+    member: "ana",
+    id: "a",
+    fingerprint: [0; 32],
+    view,
+    ids: [],
+    possible_duplicates: [],
+  }
+
+  state.syncs.insert(1, sync)
+  state
+}
+
+// Whether the rules let someone in this role make the edit as version 2.
+fn is_allowed(role: Role, make_edit: fn(edit State)) -> Bool {
+  before = first_map()
+  var after = copy before, tx = saved_state.fake_tx("ana", Moment.epoch(), role.rank)
+  _ = after.new_version()
+  make_edit(edit after)
+  saved_state.run_rules(before, after, edit tx)
+  tx.broken_rule is none
+}
+
+test "no version or id is used twice" {
+  expect not is_allowed(:supervisor, state => state.version = 0)
+  expect not is_allowed(:supervisor, state => state.last_id = 3)
+}
+
+test "not even a supervisor changes the past" {
+  for version in [1, 2] {
+    is_new = version == 2
+    expect is_allowed(:supervisor, state => add_door(edit state, version)) == is_new
+    expect is_allowed(:supervisor, state => state.edit_lane(3, it => it.end_spot(1, version)))
+      == is_new
+    expect is_allowed(:supervisor, state => state.edit_landmark(1, it => it.rename("x", version)))
+      == is_new
+  }
+
+  expect not is_allowed(:supervisor, state => state.lanes.remove(3))
+  expect not is_allowed(:supervisor, state => state.landmarks.remove(1))
+  expect not is_allowed(:supervisor, state => state.syncs.remove(1))
+}
+
+test "only a supervisor merges a door or closes a review" {
+  role = each(Role.all)
+  expect is_allowed(role, state => state.reviews.remove(4)) == (role is :supervisor)
+  expect is_allowed(role, state => state.doors.put(4, Door { lane: 3, same_as: 1 }))
+    == (role is :supervisor)
+}
+
+test "each limit allows its own size and no more" {
+  extra = each(0, 1)
+  fits = extra == 0
+  expect is_allowed(:carrier, state => state.last_id = 200_000 + extra) == fits
+  expect is_allowed(:carrier, state => for _ in 3..1_000 + extra { add_door(edit state, 2) })
+    == fits
+  expect is_allowed(
+    :carrier,
+    state => state.edit_landmark(1, it => it.lanes.grow_to(200 + extra, 3)),
+  ) == fits
+  expect is_allowed(
+    :carrier,
+    state => state.edit_landmark(1, it => for _ in 1..200 + extra { it.rename("x", 2) }),
+  ) == fits
+}
