@@ -52,6 +52,8 @@ pub State is store.Tables
 
 pub const database = saved_state.Database<State>.new()
 
+pub fn State.new() -> State { State {} }
+
 // Starts the next version of the map, and returns its number.
 pub fn State.new_version(edit self) -> Int {
   @version += 1
