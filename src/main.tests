@@ -1,5 +1,8 @@
 // These tests run the real server on a simulated network, disk and clock.
+import json
 import tasks
+import server/access_test { Customer }
+import server/request_search
 import server/scenarios { TestClient, anonymous, day, kill, start, wait }
 import ./scenes {
   add_member, ask_the_way, step_texts, close, reopen, upload, rename, look_up, door, landmark,
@@ -498,4 +501,61 @@ test "directions warn while they count a door that may be a duplicate" with scen
     expect sofia.post("/duplicates/10", `{"verdict":"different"}`).status() == 200
     expect ask_the_way(ana, "the bus stop", 5).json_at("is_count_in_doubt") == "false"
   })
+}
+
+// Everyone shares one map, so the next two tests' "customer" is just a carrier with some work done.
+// Both find each route by themselves.
+fn set_up_carrier(name: Str) -> Customer {
+  (sofia, carrier, spare) = (log_in("sofia"), new_carrier(name), new_carrier("{name}-spare"))
+  version = sync(carrier, 0, [
+    entrance("{name} gate"),
+    junction("{name} well"),
+    lane("{name} lane", "{name} gate", "{name} well"),
+  ]).int_at("version")
+
+  place = "just above {name} gate"
+  first = sync(carrier, version, [door("left", place), rename("{name} well", "{name} tank")])
+    .int_at("ids.0")
+  second = sync(sofia, version, [door("left", place)]).int_at("ids.0")
+  _ = sync(spare, version, [door("left", place), split("{name} fork", "just below {name} well")])
+  other_kinds = [
+    landmark("{name} bar", "left", place),
+    split("{name} bend", "just above {name} bar"),
+    close("{name} lane", "{name} bend", "{name} tank"),
+    reopen("{name} lane", "{name} bend", "{name} tank"),
+    json.object()
+      .put("type", "set_entrance")
+      .put("junction", "{name} bend")
+      .put("is_entrance", true)
+      .finish(),
+  ]
+
+  earlier_syncs = [version + 1, version + 2]
+  expect carrier.post("/syncs", upload("later", version, other_kinds, earlier_syncs)).status()
+    == 201
+  _ = look_up(carrier, version + 1, "first door on the left above {name} gate")
+  _ = ask_the_way(carrier, "{name} gate", first)
+  _ = sofia.post("/duplicates/{second}", "\{\"verdict\":\"same\",\"door\":{first}}")
+  move = json.object().put("map_version", version).put("at", place).put("side", "right")
+  _ = sofia.post("/doors/{first}/move", move.finish())
+
+  members = sofia.get("/members")
+  spare_id = members.text_at("members.{members.int_at("members.size") - 1}.id")
+  _ = sofia.post("/members/{spare_id}/disable", "")
+  Customer {
+    people: [carrier],
+    staff: [sofia],
+    staff_only: ["/members/*", "/duplicates/*", "/doors/:id/move"],
+    refused: [(spare, "/* except /login /healthz")],
+  }
+}
+
+test "strangers see nothing, and carriers can't do a supervisor's work" with scenarios {
+  set_time_limit(5m)
+  access_test.run(with_server, set_up_carrier, [:shared("/*")])
+}
+
+test "no sequence of requests breaks a rule or causes a panic" (seed: request_search.Seed)
+    with scenarios {
+  request_search.run(with_server, seed, set_up_carrier)
 }
