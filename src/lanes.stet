@@ -59,7 +59,7 @@ pub fn Lane.new(name: Str, kind: LaneKind, bottom: Int, top: Int, stamp: Stamp) 
 
 // Returns what someone passes from one end to the other, with sides as they see them.
 pub fn Lane.walk(self, view: View, heading: Heading) -> List<Thing> {
-  upward = @spots.filter(spot => spot.is_on(view)).map(spot => spot.thing)
+  upward = @spots.filter_map(spot => if spot.is_on(view) { spot.thing } else { none })
   match heading {
     :up => upward
     :down => upward.reversed().map(thing => thing.facing(:down))

@@ -519,6 +519,10 @@ fn set_up_carrier(name: Str) -> Customer {
   second = sync(sofia, version, [door("left", place)]).int_at("ids.0")
   _ = sync(spare, version, [door("left", place), split("{name} fork", "just below {name} well")])
   other_kinds = [
+    entrance("{name} stop"),
+    lane("{name} steps", "{name} stop", "{name} tank", "stairway"),
+    door("right", place),
+    rename("{name} stop", "{name} station"),
     landmark("{name} bar", "left", place),
     split("{name} bend", "just above {name} bar"),
     close("{name} lane", "{name} bend", "{name} tank"),

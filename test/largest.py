@@ -1,0 +1,152 @@
+#!/usr/bin/env python3
+"""Fills the built server's map to its limits, kills the server, and uses each route at that size."""
+import json, os, subprocess, time, urllib.error, urllib.parse, urllib.request
+
+MAX_THINGS, MAX_CHANGES, MAX_ON_LANE, MAX_AT_JUNCTION = 200_000, 1_000, 1_000, 200
+slowest = {}
+
+
+def start():
+    settings = {"SUPERVISOR_NAME": "sofia", "SUPERVISOR_PASSWORD": "sofia password"}
+    server = subprocess.Popen(
+        [os.environ["PROGRAM"]], env={**os.environ, **settings}, stdout=subprocess.DEVNULL)
+    for _ in range(600):
+        try:
+            urllib.request.urlopen(os.environ["URL"] + "/healthz").close()
+            return server
+        except OSError:
+            time.sleep(0.1)
+    server.kill()
+    raise SystemExit("the server didn't start")
+
+
+def call(label, token, path, body=None, status=200, **query):
+    headers = {"content-type": "application/json"}
+    if token:
+        headers["authorization"] = "Bearer " + token
+    url = os.environ["URL"] + path + ("?" + urllib.parse.urlencode(query) if query else "")
+    data = None if body is None else json.dumps(body, ensure_ascii=False).encode()
+    began = time.monotonic()
+    try:
+        reply = urllib.request.urlopen(urllib.request.Request(url, data, headers))
+    except urllib.error.HTTPError as refusal:
+        reply = refusal
+    text = reply.read()
+    slowest[label] = max(slowest.get(label, 0), time.monotonic() - began)
+    assert reply.status == status, (label, reply.status, text[:300])
+    return json.loads(text)
+
+
+def log_in(name):
+    return call("log in", None, "/login", {"name": name, "password": name + " password"})["token"]
+
+
+class Carrier:
+    def __init__(self, token):
+        self.token, self.version, self.syncs, self.last_id = token, 0, 0, 0
+
+    def sync(self, label, changes, status=201):
+        self.syncs += 1
+        upload = {"id": str(self.syncs), "map_version": self.version, "changes": changes}
+        receipt = call(label, self.token, "/syncs", upload, status)
+        if status == 201:
+            self.version = receipt["version"]
+            self.last_id = max(self.last_id, *receipt["ids"])
+        return receipt
+
+
+def junction(name):
+    return {"type": "add_junction", "name": name, "is_entrance": True}
+
+
+def lane(name, bottom, top):
+    return {"type": "add_lane", "name": name, "kind": "lane", "bottom": bottom, "top": top}
+
+
+def doors(count, lane_name):
+    """A row of doors up from the hub, each counted from the bottom of the lane."""
+    start = f"above hub, {lane_name}"
+    places = [f"just past the {ordinal(n)} door on the left {start}" for n in range(1, count)]
+    return [{"type": "add_door", "side": "left", "at": at} for at in ["just " + start] + places]
+
+
+def ordinal(n):
+    return f"{n}{'th' if n % 100 // 10 == 1 else {1: 'st', 2: 'nd', 3: 'rd'}.get(n % 10, 'th')}"
+
+
+def fill(sofia, ana):
+    """Returns the first full lane's last door, and a door at the end of a long chain of lanes."""
+    spokes = [lane(f"spoke {n}", "hub", "corner 0") for n in range(MAX_AT_JUNCTION - 1)]
+    ana.sync("a hub", [junction("hub"), junction("corner 0")] + spokes)
+
+    # Two carriers each fill half of one gap, so each of Sofia's doors has 499 candidates.
+    sofia.version = ana.version
+    half = (MAX_ON_LANE - 2) // 2
+    ana.sync("half a lane", doors(half, "spoke 0"))
+    assert len(sofia.sync("duplicates", doors(half, "spoke 0"))["possible_duplicates"]) == half
+    ana.version = sofia.version
+
+    for n in range(1, 100):
+        near_door = ana.sync("a full lane", doors(MAX_ON_LANE - 2, f"spoke {n}"))["ids"][-1]
+    ana.sync("over a limit", doors(1, "spoke 1"), status=409)
+
+    ends = {"lane": "spoke 1", "from": "hub", "to": "corner 0"}
+    pair = [{"type": kind, **ends} for kind in ("reopen_passage", "close_passage")]
+    ana.sync("closures", pair * (MAX_CHANGES // 2))
+    every_lane = [{**pair[0], "lane": f"spoke {n}"} for n in range(100)]
+    ana.sync("every full lane at once", every_lane * (MAX_CHANGES // 100))
+
+    # The rest is a chain of short lanes, with names of the greatest length.
+    corners = 0
+    while (links := min(MAX_CHANGES, MAX_THINGS - 1 - ana.last_id) // 2) > 0:
+        changes = []
+        for n in range(corners, corners + links):
+            name = f"link {n} ".ljust(120, "ã")
+            changes += [junction(f"corner {n + 1}"), lane(name, f"corner {n}", f"corner {n + 1}")]
+        ana.sync("short lanes", changes)
+        corners += links
+
+    last = {"type": "add_door", "side": "left", "at": f"just below corner {corners}"}
+    far_door = ana.sync("one door", [last] * (MAX_THINGS - ana.last_id))["ids"][-1]
+    ana.sync("over a limit", [last], status=409)
+    return near_door, far_door, corners
+
+
+server = start()
+try:
+    sofia = Carrier(log_in("sofia"))
+    member = {"name": "ana", "password": "ana password", "role": "carrier"}
+    call("add a member", sofia.token, "/members", member, status=201)
+    ana = Carrier(log_in("ana"))
+    near_door, far_door, corners = fill(sofia, ana)
+
+    server.kill()
+    server.wait()
+    server = start()
+
+    whole = call("the map", ana.token, "/map")
+    assert whole["map_version"] == ana.version and len(whole["lanes"]) == 199 + corners
+    assert len(call("a lane", ana.token, "/lanes/3", heading="down")["lane"]["walk"]) == MAX_ON_LANE
+
+    description = "998th door on the left above hub, spoke 99"
+    found = call("look up", ana.token, "/lookup", description=description, map_version=ana.version)
+    assert found["id"] == near_door and found["address"] == description
+
+    way = call("directions", ana.token, f"/doors/{far_door}/directions", **{"from": "hub"})
+    assert len(way["steps"]) == corners + 1
+
+    review = call("list duplicates", sofia.token, "/duplicates", limit=200)["duplicates"][0]
+    door, other = review["door"]["id"], review["candidates"][-1]
+    verdict = {"verdict": "same", "door": other}
+    assert call("merge", sofia.token, f"/duplicates/{door}", verdict)["id"] == other
+
+    move = {"map_version": ana.version, "at": "just above hub, spoke 100", "side": "left"}
+    moved = call("move", sofia.token, f"/doors/{near_door}/move", move)
+    assert moved["address"] == "first door on the left above hub, spoke 100"
+
+    server.terminate()
+    assert server.wait(30) == 0
+finally:
+    server.kill()
+    for label, seconds in slowest.items():
+        print(f"{label}: {seconds:.3f}s")
