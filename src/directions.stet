@@ -1,7 +1,7 @@
 // The route that gives walking directions from an entrance to a door, on the current map.
 import error
 import json { Json }
-import server/http { Request, SignedIn }
+import server/http { Request, Response, SignedIn }
 import server/verbs { Verbs }
 import ./counting { Approach }
 import ./finding
@@ -12,7 +12,10 @@ import ./state { database, State }
 import ./wording { Description, Label, Start }
 
 pub fn add_routes(edit router: http.Router<Text>) {
-  router.read("GET /doors/:id/directions", show_directions)
+  // A search reads every lane, so on a large map it may have to go on behind other requests.
+  router.with(http.Options { slow: :cut }, group => {
+    group.read("GET /doors/:id/directions", show_directions)
+  })
 }
 
 // `from` is a junction, and so is `to`, except in the last step, where it's the door.
@@ -71,14 +74,13 @@ pub fn directions(state: State, entrance: Int, door: Int) -> Directions {
 
 data Origin is http.Query { from: Label }
 
-fn show_directions(_: SignedIn<Text>, request: Request, id: Int, origin: Origin) -> Directions {
+fn show_directions(_: SignedIn<Text>, request: Request, id: Int, origin: Origin) -> Response {
   database.read(request, state => {
     if not state.doors.has(id) { fail error.not_found() }
-    directions(
-      state,
-      finding.entrance(state, origin.from),
-      state.surviving_door(id),
-    ) catch refusal {
+    {
+      entrance = finding.entrance(state, origin.from)
+      http.json_of(200, directions(state, entrance, state.surviving_door(id)))
+    } catch refusal {
       fail refusal.to_error()
     }
   })

@@ -25,29 +25,32 @@ fn only<T: Copy>(candidates: [T], if_none: Refusal) -> T {
   candidates.first() else fail if_none
 }
 
-fn fits(label: Label, id: Int, name: Str) -> Bool {
-  if label.id is some(wanted) { id == wanted } else { name_key(name) == name_key(label.name) }
-}
-
 // Returns the ids of the landmarks and junctions that the label fits.
 fn landmarks_called(state: State, view: View, label: Label) -> List<Int> {
-  ids: List<Int> = if label.id is some(id) {
-    [id]
-  } else {
-    state.landmarks.all_with_key(it => it.name, name_key(label.name)).keys()
+  if label.id is some(id) {
+    return if state.landmarks.get(id)?.name_on(view) is none { [] } else { [id] }
   }
 
-  ids.filter(id => state.landmarks.get(id)?.name_on(view) is some(name) and fits(label, id, name))
+  key = name_key(label.name)
+  ids = state.landmarks.all_with_key(it => it.name, key).keys()
+  ids.filter(id => state.landmark(id).name_on(view) is some(name) and name_key(name) == key)
+}
+
+// Returns the ids of a landmark's lanes on any version of the map, or of those that a label fits.
+fn lanes_at(state: State, landmark_id: Int, label: Label?) -> List<Int> {
+  ids = state.landmark(landmark_id).lanes
+  wanted = label else return ids
+  if wanted.id is some(id) { return ids.filter(lane_id => lane_id == id) }
+  state.lanes.all_with_key(it => it.name, name_key(wanted.name)).keys().filter(id => ids.has(id))
 }
 
 // Returns the landmark or junction that the label fits, on the given lane if there is one.
 pub fn landmark(state: State, view: View, label: Label, lane: Label?) -> Int {
   var ids = landmarks_called(state, view, label)
-  if lane is some(lane_label) {
-    ids.retain(id => state.landmark(id).lanes.any(lane_id => {
-      candidate = state.lane(lane_id)
-      fits(lane_label, lane_id, candidate.name) and candidate.position(view, id) is not none
-    }))
+  if lane is not none {
+    ids.retain(id => {
+      lanes_at(state, id, lane).any(lane_id => state.lane(lane_id).position(view, id) is not none)
+    })
   }
 
   only(ids, if_none: :unknown_landmark)
@@ -72,9 +75,8 @@ pub fn passage(state: State, view: View, lane_label: Label, from: Label, to: Lab
   (starts, ends) = (junctions_called(state, view, from), junctions_called(state, view, to))
   var candidates = List<(Int, Span)>()
   for start in starts {
-    for lane_id in state.landmark(start).lanes {
+    for lane_id in lanes_at(state, start, lane_label) {
       lane = state.lane(lane_id)
-      if not fits(lane_label, lane_id, lane.name) { continue }
       one = lane.position(view, start) else continue
       for end in ends {
         if end != start and lane.position(view, end) is some(other) {
@@ -95,9 +97,8 @@ pub data Found { lane: Int, id: Int, heading: Heading }
 fn ways_to_start(state: State, view: View, start: Start) -> List<Found> {
   var ways = List<Found>()
   for id in landmarks_called(state, view, start.landmark) {
-    for lane_id in state.landmark(id).lanes {
+    for lane_id in lanes_at(state, id, start.lane) {
       lane = state.lane(lane_id)
-      if start.lane is some(label) and not fits(label, lane_id, lane.name) { continue }
       if lane.position(view, id) is some(position) and lane.goes_on(position, start.heading) {
         ways.push(Found { lane: lane_id, id, heading: start.heading })
       }

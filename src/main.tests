@@ -215,6 +215,15 @@ test "an old name keeps its meaning on old maps, even once another landmark has 
   })
 }
 
+test "a landmark can get its old name back" with scenarios {
+  with_server(() => {
+    ana = new_carrier("ana")
+    map_beco_do_sol(ana)
+    _ = sync(ana, 1, [rename("the bakery", "the bar"), rename("the bar", "the bakery")])
+    expect look_up(ana, each(1, 2), "first door on the left above the bakery").int_at("id") == 5
+  })
+}
+
 test "a lane tells apart two landmarks of one name, and a junction can become an entrance"
     with scenarios {
   with_server(() => {
@@ -524,7 +533,12 @@ fn set_up_carrier(name: Str) -> Customer {
     door("right", place),
     rename("{name} stop", "{name} station"),
     landmark("{name} bar", "left", place),
-    split("{name} bend", "just above {name} bar"),
+    json.object()
+      .put("type", "split_lane")
+      .put("name", "{name} bend")
+      .put("at", "just above {name} bar")
+      .put("is_entrance", true)
+      .finish(),
     close("{name} lane", "{name} bend", "{name} tank"),
     reopen("{name} lane", "{name} bend", "{name} tank"),
     json.object()

@@ -1,13 +1,14 @@
 // The routes that show the current map.
 import error
 import json { Json }
-import server/http { Request, SignedIn }
+import server/http { Request, Response, SignedIn }
 import server/verbs { Verbs }
 import ./lanes { Heading, LaneKind, Side, Thing }
 import ./state { database, State }
 
 pub fn add_routes(edit router: http.Router<Text>) {
-  router.read("GET /map", show_map)
+  // A large map can take longer than the usual CPU limit, so it goes on behind other requests.
+  router.with(http.Options { slow: :cut }, group => group.read("GET /map", show_map))
   router.read("GET /lanes/:id", show_lane)
 }
 
@@ -52,15 +53,18 @@ fn lane_reply(state: State, id: Int, heading: Heading) -> LaneReply {
 
 data MapReply is Json { map_version: Int, junctions: List<JunctionReply>, lanes: List<LaneReply> }
 
-// The map comes in one reply, so that all of it is from the version that it names.
-fn show_map(_: SignedIn<Text>, request: Request) -> MapReply {
+// The map comes in one reply, so that all of it is from the version that it names. It's encoded
+// inside the read, which is the only work that may go past the CPU limit.
+fn show_map(_: SignedIn<Text>, request: Request) -> Response {
   database.read(request, state => {
     junctions = state.landmarks.all().keys().filter(id => state.landmark(id).is_junction)
-    MapReply {
+    map = MapReply {
       map_version: state.version,
       junctions: junctions.map(id => junction_reply(state, id)),
       lanes: state.lanes.all().keys().map(id => lane_reply(state, id, :up)),
     }
+
+    http.json_of(200, map)
   })
 }
 

@@ -16,6 +16,12 @@ pub LandmarkIndexes is store.Indexes<Int, Landmark> {
   }
 }
 
+pub data LaneIndexes { name: store.Index<Text> }
+
+pub LaneIndexes is store.Indexes<Int, Frozen<Lane>> {
+  fn add_keys(edit self, _id: Int, lane: Frozen<Lane>) { @name.add(name_key(lane.name)) }
+}
+
 // `same_as` is set once a supervisor has found the door to be a duplicate of an older one.
 pub data Door { lane: Int, same_as: Int? = none }
 
@@ -42,7 +48,7 @@ pub type State {
   pub readonly version: Int = 0,
   pub readonly last_id: Int = 0,
   pub landmarks: store.Table<Int, Landmark, store.InMemory, LandmarkIndexes> = store.Table(),
-  pub lanes: store.Table<Int, Frozen<Lane>> = store.Table(),
+  pub lanes: store.Table<Int, Frozen<Lane>, store.InMemory, LaneIndexes> = store.Table(),
   pub doors: store.Table<Int, Door> = store.Table(),
   pub reviews: store.Table<Int, Review> = store.Table(),
   pub syncs: store.Table<Int, Sync, store.InMemory, SyncIndexes> = store.Table(),
