@@ -112,6 +112,9 @@ pub fn Lane.add_past(edit self, anchor: Size, heading: Heading, thing: Thing, st
     @spots[i].closures == (old @spots)[if i <= divided { i } else { i - 1 }].closures
   }
 
+  // The new thing is in that stretch, on the side that the walker gave.
+  claim @spots[divided + 1].thing.facing(heading) == thing and @spots[divided + 1].added == stamp
+
   at = if heading is :up { anchor + 1 } else { anchor }
   closures = @spots[at - 1].closures
   @spots.insert(at, Spot { thing: thing.facing(heading), added: stamp, closures })
@@ -122,6 +125,10 @@ pub fn Lane.end_spot(edit self, position: Size, version: Int) {
   require position < @spots.size, @spots[position].ended is none
   claim every view: View, way: Heading {
     if not view.includes(version) { @walk(view, way) == (old self).walk(view, way) }
+  }
+
+  claim every view: View {
+    if view.includes(version) { not @spots[position].is_on(view) }
   }
 
   @spots[position].ended = version
@@ -152,6 +159,10 @@ pub fn Lane.is_open(self, span: Span) -> Bool {
 pub fn Lane.close(edit self, span: Span, version: Int) {
   require span.high < @spots.size
   claim @spots.size == (old @spots).size
+  claim every i in 0..@spots.size {
+    @spots[i] == Spot { ..(old @spots)[i], closures: @spots[i].closures }
+  }
+
   claim every i in 0..@spots.size, closure: Int {
     @spots[i].closures.has(closure)
       == ((old @spots)[i].closures.has(closure)
@@ -165,6 +176,10 @@ pub fn Lane.close(edit self, span: Span, version: Int) {
 pub fn Lane.reopen(edit self, span: Span, view: View) {
   require span.high < @spots.size
   claim @spots.size == (old @spots).size
+  claim every i in 0..@spots.size {
+    @spots[i] == Spot { ..(old @spots)[i], closures: @spots[i].closures }
+  }
+
   claim every i in 0..@spots.size, closure: Int {
     @spots[i].closures.has(closure)
       == ((old @spots)[i].closures.has(closure)

@@ -13,6 +13,8 @@ pub fn View.covers(self, other: View) -> Bool {
     if result and other.includes(version) { @includes(version) }
   }
 
+  claim if other.version <= @version and other.own.all(own => @includes(own)) { result }
+
   other.version <= @version and other.own.all(version => @includes(version))
 }
 
