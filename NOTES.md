@@ -3,6 +3,11 @@
 ## Open questions
 - **Does a gap have a side?** Here it does: two doors that face each other aren't sent to a
   supervisor. So a carrier who mixes up left and right makes a duplicate that nobody is told of.
+- **Which of two things in one gap comes first?** Neither carrier saw the other's, so nothing says.
+  The one that's synced later goes right next to what its carrier counted from. A supervisor can
+  move a door that lands in the wrong order, but is only told when both are doors on one side.
+- **What if two carriers map the same lane, junction or landmark?** The spec only has duplicate
+  doors, so both stay, and doors on the two copies of a lane aren't compared.
 - **What is "above" on a level lane?** Every lane has a bottom and a top. On a level one, whoever
   maps it chooses which is which.
 - **Who may use the service?** The map shows where people live, so nothing is public. Supervisors
@@ -18,3 +23,28 @@
 5. Doors that different carriers added in the same gap go to a supervisor, and only a supervisor
    makes them one door.
 6. A sync is saved whole or not at all, and sending it again adds nothing.
+
+## Other rules
+- Words that fit two places on the carrier's map are refused. An address that the service gives has
+  ids in it if its names alone would be.
+- Names match whatever their case, spacing or leading "the", but accents count. A name has 1 to 120
+  characters, and no comma or #.
+- A count goes on past landmarks and junctions, to the end of its lane.
+- A gap is bounded by junctions, and by the doors and landmarks on its side, that both carriers had
+  downloaded and that are still there.
+- A possible duplicate is on the map, and is counted, until a supervisor merges it. Directions that
+  count one say `is_count_in_doubt`.
+- A merged door's id and descriptions lead to the door that stays. A merge can't be undone, and
+  nothing else is ever removed.
+- If two carriers rename a landmark, or disagree on an entrance, the last to sync wins.
+- Closing a passage closes all that others have split it into. Splitting a closed one leaves both
+  halves closed.
+- A door on a closed passage has no directions.
+- Lanes have no lengths, so the shortest way is the one that passes the fewest doors, landmarks and
+  junctions.
+- A sync's id belongs to its carrier for good, and is refused if it comes with different contents.
+- A supervisor can do all that a carrier can, but can't disable another supervisor. There's no
+  password reset, so someone who forgets theirs is disabled and given a new account.
+- The limits are 200,000 things on the map, 1,000 on a lane (counting the places that doors have
+  left), 200 names for a landmark, 200 lanes at a junction, and 1,000 changes, 2 MB and 100 earlier
+  syncs in a sync.
