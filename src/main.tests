@@ -391,6 +391,79 @@ test "directions start at any entrance, and never lead into a closed passage" wi
   })
 }
 
+// Makes version 1, in which lane 3 reads "1 8l 4r 5l 6r 7l 2" on the way up. Both 4 and 6 are
+// called "the bar", and both ends are entrances.
+fn map_two_bars(carrier: TestClient) {
+  _ = sync(carrier, 0, [
+    entrance("the bus stop"),
+    entrance("the water tank"),
+    lane("Beco do Sol", "the bus stop", "the water tank"),
+    landmark("the bar", "right", "just above the bus stop"),
+    door("left", "just above the bar"),
+    landmark("the bar", "right", "just past the first door on the left above the bar"),
+    door("left", "just above the bar #6"),
+    door("left", "just above the bus stop"),
+  ])
+}
+
+test "directions say which of two landmarks of one name to count from" with scenarios {
+  with_server(() => {
+    ana = new_carrier("ana")
+    map_two_bars(ana)
+    up = "From the bus stop, walk up Beco do Sol to the first door on the left above the bar"
+    expect step_texts(ask_the_way(ana, "the bus stop", 7)) == ["{up} (the second one you come to)."]
+    expect step_texts(ask_the_way(ana, "the bus stop", 5)) == ["{up}."]
+    expect ana.get("/doors/7").text_at("address")
+      == "first door on the left above the bar #6, Beco do Sol #3"
+
+    down = "From the water tank, walk down Beco do Sol to the first door on the right below the bar"
+    expect step_texts(ask_the_way(ana, "the water tank", 5)) == ["{down}."]
+    expect step_texts(ask_the_way(ana, "the water tank", 8))
+      == ["{down} (the second one you come to)."]
+
+    _ = sync(ana, 1, [rename("#4", "the pharmacy")])
+    expect step_texts(ask_the_way(ana, "the bus stop", 7)) == ["{up}."]
+    _ = sync(ana, 2, [rename("#4", "Bar")])
+    expect step_texts(ask_the_way(ana, "the bus stop", 7)) == ["{up} (the second one you come to)."]
+  })
+}
+
+test "directions say which junction of a name to turn at, and don't count the one just left"
+    with scenarios {
+  with_server(() => {
+    ana = new_carrier("ana")
+    map_two_bars(ana)
+    _ = sync(ana, 1, [
+      split("the corner", "just above the bus stop"),
+      split("the corner", "just below the water tank"),
+      junction("the chapel"),
+      lane("Escada Azul", "#10", "the chapel", "stairway"),
+      door("left", "just above #10, Escada Azul"),
+    ])
+
+    climb = "From the corner, climb the stairs of Escada Azul to the first door on the left above the corner"
+
+    expect step_texts(ask_the_way(ana, "the bus stop", 13)) == [
+      "From the bus stop, walk up Beco do Sol to the corner (the second one you come to).",
+      "{climb}.",
+    ]
+
+    _ = sync(ana, 2, [
+      landmark(
+        "the corner",
+        "right",
+        "just past the first door on the left above #10, Escada Azul",
+      ),
+      door("left", "just above #14"),
+    ])
+
+    expect step_texts(ask_the_way(ana, "the water tank", 15)) == [
+      "From the water tank, walk down Beco do Sol to the corner.",
+      "{climb} (the first one you come to).",
+    ]
+  })
+}
+
 // Has the carrier add a door to version 1, and returns the receipt's possible duplicates.
 fn add_to_first_map(carrier: TestClient, side: Str, at: Str) -> Text {
   sync(carrier, 1, [door(side, at)]).json_at("possible_duplicates")
