@@ -23,6 +23,8 @@
 5. Doors that different carriers added in the same gap go to a supervisor, and only a supervisor
    makes them one door.
 6. A sync is saved whole or not at all, and sending it again adds nothing.
+7. A walker who follows only the words of the directions ends at the door that was asked for,
+   wherever the lanes can be told apart by name.
 
 ## Other rules
 - Words that fit two places on the carrier's map are refused. An address that the service gives has

@@ -51,6 +51,12 @@ A lane runs from a junction at its bottom to one at its top. Splitting it adds a
 A description or a place can end with a comma and its lane's label. Keep a description together with
 its `map_version`, since it means nothing without one.
 
+Directions have no ids in their words. Each step ends by naming the landmark or junction to walk to,
+or to count doors from. If another of that name stands earlier in the step, even the junction where
+it starts, the step says which: `… above the bar (the second one you come to).` That counts the
+landmarks and junctions that have the name today, on either side, after you set out. Doors that are
+counted from the step's starting junction need no such words.
+
 ## Routes
 
 | For any member | |
@@ -99,6 +105,9 @@ versions in `earlier_syncs`, which `/lookup` takes too.
   and lane that they name, are only tested.
 - A planned route never crosses a closed stretch. That a route is found when there is one, that it
   reaches the door by the shortest way, and its wording are only tested.
+- Given the names along a step, the count in "the second one you come to" picks out just the landmark
+  or junction that's meant, and is left out exactly when the name alone does. Gathering those names,
+  matching their spellings and writing the words are only tested.
 - Closing closes all of the span that's given, a split or a new door keeps it closed, and reopening
   lifts just the closures that the carrier's map had. Finding the span is only tested.
 - A new door's candidates are exactly the doors in its gap that other carriers added and its own
@@ -108,5 +117,6 @@ versions in `earlier_syncs`, which `/lookup` takes too.
 merges a door or closes a review, and the map stays within its limits.
 
 **Tested:** merging, lookups, duplicates and directions, against a model in which each carrier edits
-a real copy of the map; syncs that race, are retried, or meet crashes and disk faults; who may use
-each route; and the built server with the largest map allowed.
+a real copy of the map; directions again, by a walker who follows only their words on random maps
+where names repeat; syncs that race, are retried, or meet crashes and disk faults; who may use each
+route; and the built server with the largest map allowed.

@@ -1,4 +1,4 @@
-// Counting doors along a walk, as in "the third door on the left".
+// Counting along a walk, as in "the third door on the left", or "the second one you come to".
 import ./lanes { Side, Thing }
 
 pub type Ordinal = Int where it >= 1
@@ -49,4 +49,29 @@ pub fn approach(walk: [Thing], at: Size) -> Approach {
 pub proof fn a_count_leads_back_to_its_door(walk: [Thing], at: Size) {
   require at < walk.size, walk[at].kind is :door(_), walk[0].kind is :junction
   claim find_door(walk, approach(walk, at).start, approach(walk, at).count) == at
+}
+
+// Whether someone who sets out from the first of `names`, and looks for `name`, stops at `at`. They
+// take the first that they see, unless they're told to count those that they come to.
+spec fn stops_at_name(names: [Text], name: Text, nth: Ordinal?, at: Int) -> Bool {
+  names[at] == name and match nth {
+    none => not names[..at].has(name)
+    some(told) => at > 0 and names[1..at].count(passed => passed == name) == told - 1
+  }
+}
+
+// Takes the names that a walker sees, from the junction where they set out. Returns which of its
+// name the last one is, or none if its name is enough.
+pub fn which_of_its_name(names: [Text]) -> Ordinal? {
+  require not names.is_empty()
+  spec last = names.size - 1
+  claim every at in 0..names.size {
+    stops_at_name(names, names[last], result, at) == (at == last)
+  }
+
+  claim (result is none) == stops_at_name(names, names[last], none, last)
+
+  name = names[names.size - 1]
+  if not names[..names.size - 1].has(name) { return none }
+  names[1..].count(passed => passed == name)
 }

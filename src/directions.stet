@@ -7,9 +7,9 @@ import ./counting { Approach }
 import ./finding
 import ./lanes { Heading, Lane, LaneKind }
 import ./refusals { Refusal }
-import ./routing { Goal }
+import ./routing { Goal, Leg }
 import ./state { database, State }
-import ./wording { Description, Label, Start }
+import ./wording { Description, Label, Start, name_key, ordinal_text }
 
 pub fn add_routes(edit router: http.Router<Text>) {
   // A search reads every lane, so on a large map it may have to go on behind other requests.
@@ -52,6 +52,18 @@ fn last_stretch(state: State, lane: Lane, heading: Heading, door: Int) -> LastSt
   }
 }
 
+// Returns the words that tell the leg's last landmark or junction from others of its name, if it
+// needs any. That's the one that the step names, whether to walk to or to count doors from.
+fn which_one(state: State, lane: Lane, leg: Leg) -> Text {
+  var names = lane.spots[leg.span.low..leg.span.high + 1].filter_map(spot => {
+    if spot.thing.kind is :door(_) { none } else { name_key(state.name_of(spot.thing.id)) }
+  })
+
+  if leg.heading is :down { names.reverse() }
+  nth = counting.which_of_its_name(names) else return ""
+  " (the {ordinal_text(nth)} one you come to)"
+}
+
 pub fn directions(state: State, entrance: Int, door: Int) -> Directions {
   (lane_ids, lanes) = (state.lanes.all().keys(), state.lanes.all().values())
   index = lane_ids.find(state.door(door).lane) else panic("a lane is missing")
@@ -65,7 +77,8 @@ pub fn directions(state: State, entrance: Int, door: Int) -> Directions {
   steps = route.map(leg => {
     (lane, heading, from, to) = (lanes[leg.lane], leg.heading, leg.from(lanes), leg.to(lanes))
     end: Text = if to == door { "the {stretch.description}" } else { state.name_of(to) }
-    text = "From {state.name_of(from)}, {verb(lane.kind, heading)} {lane.name} to {end}."
+    which = which_one(state, lane, leg)
+    text = "From {state.name_of(from)}, {verb(lane.kind, heading)} {lane.name} to {end}{which}."
     Step { lane: lane_ids[leg.lane], heading, from, to, text }
   })
 

@@ -52,14 +52,12 @@ fn ordinal_suffix(nth: Ordinal) -> Str {
   }
 }
 
-pub fn count_text(count: Count) -> Text {
-  ordinal: Text = if ordinal_words.get(count.nth - 1) is some(word) {
-    word
-  } else {
-    "{count.nth}{ordinal_suffix(count.nth)}"
-  }
+pub fn ordinal_text(nth: Ordinal) -> Text {
+  if ordinal_words.get(nth - 1) is some(word) { word } else { "{nth}{ordinal_suffix(nth)}" }
+}
 
-  "{ordinal} door on the {count.side.name}"
+pub fn count_text(count: Count) -> Text {
+  "{ordinal_text(count.nth)} door on the {count.side.name}"
 }
 
 table preposition(heading: Heading) -> Str {
