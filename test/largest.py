@@ -3,6 +3,7 @@
 import json, os, subprocess, time, urllib.error, urllib.parse, urllib.request
 
 MAX_THINGS, MAX_CHANGES, MAX_ON_LANE, MAX_AT_JUNCTION = 200_000, 1_000, 1_000, 200
+LONG_BAR = "the bar ".ljust(120, "ã")
 slowest = {}
 
 
@@ -74,6 +75,14 @@ def ordinal(n):
     return f"{n}{'th' if n % 100 // 10 == 1 else {1: 'st', 2: 'nd', 3: 'rd'}.get(n % 10, 'th')}"
 
 
+def row_of_bars(ana):
+    """Fills a lane with landmarks of one name, of the greatest length. Returns the door above them."""
+    bar = {"type": "add_landmark", "side": "left", "name": LONG_BAR, "at": "just above gate"}
+    door = {"type": "add_door", "side": "left", "at": "just below dead end"}
+    ana.sync("one lane", [junction("gate"), junction("dead end"), lane("row", "gate", "dead end")])
+    return ana.sync("a lane of bars", [bar] * (MAX_ON_LANE - 3) + [door])["ids"][-1]
+
+
 def fill(sofia, ana):
     """Returns the first full lane's last door, and a door at the end of a long chain of lanes."""
     spokes = [lane(f"spoke {n}", "hub", "corner 0") for n in range(MAX_AT_JUNCTION - 1)]
@@ -118,6 +127,7 @@ try:
     member = {"name": "ana", "password": "ana password", "role": "carrier"}
     call("add a member", sofia.token, "/members", member, status=201)
     ana = Carrier(log_in("ana"))
+    door_above_bars = row_of_bars(ana)
     near_door, far_door, corners = fill(sofia, ana)
 
     server.kill()
@@ -125,7 +135,7 @@ try:
     server = start()
 
     whole = call("the map", ana.token, "/map")
-    assert whole["map_version"] == ana.version and len(whole["lanes"]) == 199 + corners
+    assert whole["map_version"] == ana.version and len(whole["lanes"]) == 200 + corners
     assert len(call("a lane", ana.token, "/lanes/3", heading="down")["lane"]["walk"]) == MAX_ON_LANE
 
     description = "998th door on the left above hub, spoke 99"
@@ -134,6 +144,9 @@ try:
 
     way = call("directions", ana.token, f"/doors/{far_door}/directions", **{"from": "hub"})
     assert len(way["steps"]) == corners + 1
+
+    way = call("past the bars", ana.token, f"/doors/{door_above_bars}/directions", **{"from": "gate"})
+    assert way["steps"][0]["text"].endswith(f"above {LONG_BAR} (the 997th one you come to).")
 
     review = call("list duplicates", sofia.token, "/duplicates", limit=200)["duplicates"][0]
     door, other = review["door"]["id"], review["candidates"][-1]
