@@ -1,18 +1,9 @@
 # Notes
 
 ## Open questions
-- **Does a gap have a side?** Here it does: two doors that face each other aren't sent to a
-  supervisor. So a carrier who mixes up left and right makes a duplicate that nobody is told of.
-- **Which of two things in one gap comes first?** Neither carrier saw the other's, so nothing says.
-  The one that's synced later goes right next to what its carrier counted from. A supervisor can
-  move a door that lands in the wrong order, but is only told when both are doors on one side.
-- **What if two carriers map the same lane, junction or landmark?** The spec only has duplicate
-  doors, so both stay, and doors on the two copies of a lane aren't compared.
-- **What is "above" on a level lane?** Every lane has a bottom and a top. On a level one, whoever
-  maps it chooses which is which.
-- **Who may use the service?** The map shows where people live, so nothing is public. Supervisors
-  make the accounts.
-- **Which language are descriptions in?** English, as in the spec. Names can be in any language.
+- **May a name look like the directions' own words?** It may, since names can have brackets. So a
+  landmark that's really called "the bar (the second one you come to)" reads like the second bar.
+  Only refusing such names would prevent that.
 
 ## Rules that must always hold
 1. An old description still finds its original door, whatever has been added, split or renamed since.

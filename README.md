@@ -94,6 +94,20 @@ Each change sees those before it. A refusal looks like
 who has synced but not downloaded since keeps the old `map_version`, and lists their receipts'
 versions in `earlier_syncs`, which `/lookup` takes too.
 
+## Limits
+
+- Directions can't tell apart two lanes of one name that leave a junction the same way.
+- A lane, junction or landmark that's mapped twice stays twice. Doors on the two copies of a lane
+  aren't compared, and "the second one you come to" counts both copies of a landmark.
+- A gap has a side, so two doors that face each other aren't sent to a supervisor. A carrier who
+  mixes up left and right makes a duplicate that nobody is told of.
+- The order of two things that were added unseen in one gap is a guess: the one that's synced later
+  goes right next to what its carrier counted from. A supervisor can move a door that lands in the
+  wrong order, but is only told when both are doors on one side.
+- Every lane has a bottom and a top. On a level one, whoever maps it chooses which is which.
+- The map shows where people live, so none of it is public. Supervisors make the accounts.
+- Descriptions and directions are in English. Names can be in any language.
+
 ## How we know it works
 
 **Proved**
