@@ -4,6 +4,7 @@ import tasks
 import server/access_test { Customer }
 import server/request_search
 import server/scenarios { TestClient, anonymous, day, kill, start, wait }
+import ./changes { Change }
 import ./scenes {
   add_member, ask_the_way, step_texts, close, reopen, upload, rename, look_up, door, landmark,
   map_beco_do_sol, split, entrance, junction, lane, log_in, new_carrier, refusal, sync, try_sync,
@@ -585,10 +586,69 @@ test "directions warn while they count a door that may be a duplicate" with scen
   })
 }
 
+// One change of each kind, with each optional field. They build only on each other.
+fn every_kind_of_change() -> List<Text> {
+  [
+    entrance("the pier"),
+    junction("the peak"),
+    lane("Rua Alta", "the pier", "the peak"),
+    door("left", "just above the pier"),
+    landmark("the shop", "left", "just above the pier"),
+    `{"type":"split_lane","at":"just above the shop","name":"the turn","is_entrance":true}`,
+    `{"type":"rename_landmark","landmark":"the shop","lane":"Rua Alta","name":"the clinic"}`,
+    `{"type":"set_entrance","junction":"the peak","is_entrance":true}`,
+    close("Rua Alta", "the pier", "the turn"),
+    reopen("Rua Alta", "the pier", "the turn"),
+  ]
+}
+
+// The access test below says "Not tested" of the cases of `changes`, and this does that part of its
+// job. It makes up its own sync for each case, whatever the set-up sent, and the server is right to
+// refuse those: they repeat a sync's id, their labels name nothing, and their `at` isn't a place.
+test "any member can send each kind of change, and nobody else can" with scenarios {
+  with_server(() => {
+    (sofia, ana, gone) = (log_in("sofia"), new_carrier("ana"), new_carrier("gone"))
+    id = sofia.get("/members").text_at("members.2.id")
+    expect sofia.post("/members/{id}/disable", "").status() == 204
+
+    member = if each(false, true) { sofia } else { ana }
+    var kinds = Set<Int>()
+    for version, change in every_kind_of_change() {
+      map = member.get("/map").body
+      for outsider in [anonymous(), gone] {
+        expect try_sync(outsider, version, [change]).status() == 401
+      }
+
+      expect member.get("/map").body == map
+      expect sync(member, version, [change]).int_at("version") == version + 1
+      kinds.add(kind_number(json.decode<Change>(change)))
+    }
+
+    expect kinds.size == 9
+  })
+}
+
+// A new kind won't compile until it's listed here. Add it to `every_kind_of_change` too.
+table kind_number(change: Change) -> Int {
+  :add_junction(_)    => 1
+  :add_lane(_)        => 2
+  :add_door(_)        => 3
+  :add_landmark(_)    => 4
+  :split_lane(_)      => 5
+  :rename_landmark(_) => 6
+  :set_entrance(_)    => 7
+  :close_passage(_)   => 8
+  :reopen_passage(_)  => 9
+}
+
 // Everyone shares one map, so the next two tests' "customer" is just a carrier with some work done.
 // Both find each route by themselves.
 fn set_up_carrier(name: Str) -> Customer {
   (sofia, carrier, spare) = (log_in("sofia"), new_carrier(name), new_carrier("{name}-spare"))
+
+  // The access test copies this sync, and rewrites each text that has `name` in it. So the copy
+  // gets a new id, and its changes still agree on their names.
+  expect carrier.post("/syncs", upload("{name} first", 0, every_kind_of_change())).status() == 201
   version = sync(carrier, 0, [
     entrance("{name} gate"),
     junction("{name} well"),
