@@ -1,9 +1,12 @@
 // Compares the service with a plain model, in which each carrier has a real copy of the map and
 // edits it as a list. The model knows nothing of views or stamps, and words its own descriptions.
 import random
+import server/saved_state
+import ./accounts { Role }
 import ./addresses
 import ./directions
 import ./lanes { Heading, Side }
+import ./moves { Move }
 import ./scenes
 import ./wording { Description }
 
@@ -20,16 +23,28 @@ type Step =
   | rename(Carrier, Pick)
   | set_closed(Carrier, Pick, Bool)
   | sync(Carrier)
+  | sync_without_download(Carrier)
   | merge_a_duplicate
+  | keep_both_doors
+  | move_a_door(u8, Pick, Side)
 
 type Steps = List<Step> where it.size <= 60
 
 // An item's id is negative until it's synced.
 data Item { id: Int, sort: Sort, is_left: Bool = false, name: Text = "" }
 data Sheet { version: Int, lanes: List<List<Item>> }
-data Sign { lane: Int, ends: List<Int>, is_closed: Bool, seen: Int, version: Int = 0 }
-data Device { download: Sheet, sheet: Sheet, changes: List<Text> = [], signs: List<Sign> = [] }
-data Added { id: Int, by: Carrier, download: Sheet }
+data Sign { lane: Int, ends: List<Int>, is_closed: Bool, seen: List<Int>, version: Int = 0 }
+
+data Device {
+  download: Sheet,
+  sheet: Sheet,
+  earlier_syncs: List<Int> = [],
+  changes: List<Text> = [],
+  signs: List<Sign> = [],
+}
+
+// `by` is none for a door that a supervisor has moved.
+data Added { id: Int, by: Carrier?, download: Sheet }
 
 data World {
   state: State,
@@ -37,8 +52,18 @@ data World {
   names_used: Int = 0,
   signs: List<Sign> = [],
   doors: List<Added> = [],
-  descriptions: List<(Int, Text, Int)> = [],  // each with its version and its door
+  descriptions: List<(View, Text, Int)> = [],  // each with its map and its door
   merged_into: Map<Int, Int> = Map(),
+  moved_in: Map<Int, Int> = Map(),  // the version of each door's last move
+}
+
+// Makes a write as the server would, and expects the rules about stored data to allow it.
+fn World.write<E>(edit self, role: Role, make_edit: fn(edit State) fails E) {
+  var after = copy @state, tx = saved_state.fake_tx("someone", Moment.epoch(), role.rank)
+  make_edit(edit after)
+  saved_state.run_rules(@state, after, edit tx)
+  expect tx.broken_rule is none
+  @state = after
 }
 
 // Three lanes make a triangle. Their ids are 4, 5 and 6, and the entrance's is 1.
@@ -93,6 +118,11 @@ fn words_for(sheet: Sheet, pick: Pick, at: Int) -> Text {
   "{nth}{suffix} door on the {if items[at].is_left { "left" } else { "right" }} {tail}"
 }
 
+fn place_past(sheet: Sheet, pick: Pick, at: Int) -> Text {
+  is_door = as_walked(sheet.lanes[pick.lane], pick.heading)[at].sort is :door
+  "just {if is_door { "past " } else { "" }}{words_for(sheet, pick, at)}"
+}
+
 fn World.new_name(edit self) -> Text {
   @names_used += 1
   "mark {@names_used}"
@@ -101,7 +131,7 @@ fn World.new_name(edit self) -> Text {
 fn Device.add(edit self, pick: Pick, sort: Sort, side: Side, name: Text) {
   var items = as_walked(@sheet.lanes[pick.lane], pick.heading)
   at = pick.near % (items.size - 1)
-  place = "just {if items[at].sort is :door { "past " } else { "" }}{words_for(@sheet, pick, at)}"
+  place = place_past(@sheet, pick, at)
   @changes.push(match sort {
     :door => scenes.door(side.name, place)
     :landmark => scenes.landmark(name, side.name, place)
@@ -136,54 +166,76 @@ fn Device.set_closed(edit self, pick: Pick, is_closed: Bool) {
       scenes.reopen(lane, from.name, to.name)
     }
   )
-  @signs.push(Sign { lane: pick.lane, ends: [from.id, to.id], is_closed, seen: @download.version })
+  seen = List.filled_by(@download.version + 1, version => version) + @earlier_syncs
+  @signs.push(Sign { lane: pick.lane, ends: [from.id, to.id], is_closed, seen })
 }
 
 fn index_of(items: [Item], id: Int) -> Int {
   items.find_where(item => item.id == id) else panic("it's lost")
 }
 
-fn World.sync(edit self, carrier: Carrier) {
-  device = @devices[Int(carrier)]
-  if not device.changes.is_empty() {
-    text = scenes.upload("{@state.version}", device.download.version, device.changes)
-    receipt = merge(edit @state, carrier.name, json.decode<Upload>(text))
-    now = download(@state)
+// Whether no supervisor has merged or moved this item since the sheet was downloaded.
+fn World.is_still_as_on(self, sheet: Sheet, id: Int) -> Bool {
+  not @merged_into.has(id) and (@moved_in.get(id) else 0) <= sheet.version
+}
 
-    // The merged map has all of the carrier's sheet, in the carrier's order.
-    for lane, items in device.sheet.lanes {
-      mine = items
-        .map(item => (real_id(item.id, receipt), item.sort, item.is_left))
-        .filter(((id, _, _)) => not @merged_into.has(id))
+fn World.upload(edit self, carrier: Carrier) {
+  var device = copy @devices[Int(carrier)]
+  if device.changes.is_empty() { return }
+  text =
+    scenes.upload("{@state.version}", device.download.version, device.changes, device.earlier_syncs)
+  var receipt = Receipt { version: 0, ids: [], possible_duplicates: [] }
+  @write(:carrier, state => receipt = merge(edit state, carrier.name, json.decode<Upload>(text)))
+  now = download(@state)
 
-      merged = now.lanes[lane].map(item => (item.id, item.sort, item.is_left))
-      expect merged.filter(item => mine.has(item)) == mine
+  // The merged map has all of the carrier's sheet, in the carrier's order.
+  for lane, items in device.sheet.lanes {
+    mine = items
+      .map(item => (real_id(item.id, receipt), item.sort, item.is_left))
+      .filter(((id, _, _)) => @is_still_as_on(device.download, id))
 
-      for item in items.filter(item => item.id < 0 and item.sort is :door) {
-        door = Added { id: real_id(item.id, receipt), by: carrier, download: device.download }
-        twins = @twins_of(door, now, lane)
-        expect (@state.reviews.get(door.id)?.others else []).sorted() == twins.sorted()
-        expect receipt.possible_duplicates.has(door.id) == not twins.is_empty()
-        @doors.push(door)
-      }
-    }
+    merged = now.lanes[lane].map(item => (item.id, item.sort, item.is_left))
+    expect merged.filter(item => mine.has(item)) == mine
 
-    for sign in device.signs {
-      @signs.push(Sign {
-        ..sign,
-        ends: sign.ends.map(id => real_id(id, receipt)),
-        version: receipt.version,
-      })
+    for item in items.filter(item => item.id < 0 and item.sort is :door) {
+      door = Added { id: real_id(item.id, receipt), by: carrier, download: device.download }
+      twins = @twins_of(door, now, lane)
+      expect (@state.reviews.get(door.id)?.others else []).sorted() == twins.sorted()
+      expect receipt.possible_duplicates.has(door.id) == not twins.is_empty()
+      @doors.push(door)
     }
   }
 
+  for sign in device.signs {
+    @signs.push(Sign {
+      ..sign,
+      ends: sign.ends.map(id => real_id(id, receipt)),
+      version: receipt.version,
+    })
+  }
+
+  for edit items in device.sheet.lanes {
+    for edit item in items { item.id = real_id(item.id, receipt) }
+  }
+
+  device.earlier_syncs.push(receipt.version)
+  @devices[Int(carrier)] = Device { ..device, changes: [], signs: [] }
+  @write_down_descriptions(device.sheet, device.earlier_syncs)
+}
+
+fn World.sync(edit self, carrier: Carrier) {
+  @upload(carrier)
   sheet = download(@state)
   @devices[Int(carrier)] = Device { download: sheet, sheet }
-  @write_down_descriptions(sheet)
+  @write_down_descriptions(sheet, earlier_syncs: [])
 }
 
 fn real_id(id: Int, receipt: Receipt) -> Int {
   if id < 0 { receipt.ids[-id - 1] } else { id }
+}
+
+fn World.has_in_place(self, sheet: Sheet, id: Int) -> Bool {
+  @is_still_as_on(sheet, id) and sheet.lanes.any(items => items.any(item => item.id == id))
 }
 
 // Returns the doors that others added in this one's gap, and that its carrier didn't have.
@@ -192,10 +244,10 @@ fn World.twins_of(self, door: Added, now: Sheet, lane: Int) -> List<Int> {
   at = index_of(items, door.id)
   @doors.filter_map(other => {
     other_at = try items.find_where(item => item.id == other.id)
-    is_shown = door.download.lanes[lane].any(item => item.id == other.id)
+    is_shown = @has_in_place(door.download, other.id)
     is_apart = items[min(at, other_at)..max(at, other_at)].any(item => {
       (item.sort is :junction or item.is_left == items[at].is_left)
-        and [door, other].all(added => added.download.lanes[lane].any(had => had.id == item.id))
+        and [door, other].all(added => @has_in_place(added.download, item.id))
     })
 
     is_same_side = items[other_at].is_left == items[at].is_left
@@ -207,13 +259,14 @@ fn World.twins_of(self, door: Added, now: Sheet, lane: Int) -> List<Int> {
   })
 }
 
-fn World.write_down_descriptions(edit self, sheet: Sheet) {
+fn World.write_down_descriptions(edit self, sheet: Sheet, earlier_syncs: [Int]) {
   for lane in 0..3 {
     for heading in Heading.all {
       for at, item in as_walked(sheet.lanes[lane], heading) {
         if item.sort is not :door { continue }
         pick = Pick { lane, heading, near: 0, far: u8.wrap(sheet.version + at) }
-        @descriptions.push((sheet.version, words_for(sheet, pick, at), item.id))
+        view = View { version: sheet.version, own: earlier_syncs }
+        @descriptions.push((view, words_for(sheet, pick, at), item.id))
       }
     }
   }
@@ -221,15 +274,51 @@ fn World.write_down_descriptions(edit self, sheet: Sheet) {
 
 fn World.merge_a_duplicate(edit self) {
   (id, review) = @state.reviews.all().to_list().first() else return
-  duplicates.decide(edit @state, id, :same(duplicates.SameAs { door: review.others[0] }))
+  verdict: duplicates.Verdict = :same(duplicates.SameAs { door: review.others[0] })
+  @write(:supervisor, state => duplicates.decide(edit state, id, verdict))
   @merged_into[id] = review.others[0]
 }
 
+fn World.keep_both_doors(edit self) {
+  id = @state.reviews.all().keys().last() else return
+  before = download(@state)
+  @write(:supervisor, state => duplicates.decide(edit state, id, :different))
+  expect download(@state) == before and not @state.reviews.has(id)
+}
+
+fn World.move_a_door(edit self, which: u8, pick: Pick, side: Side) {
+  standing = @doors.filter(door => not @merged_into.has(door.id))
+  if standing.is_empty() { return }
+  (id, sheet) = (standing[which % standing.size].id, download(@state))
+  var items = as_walked(sheet.lanes[pick.lane], pick.heading)
+  at = pick.near % (items.size - 1)
+  move = json.object().put("map_version", sheet.version).put("side", side.name)
+  text = move.put("at", place_past(sheet, pick, at)).finish()
+  @write(:supervisor, state => moves.apply(edit state, "sofia", id, json.decode<Move>(text)))
+
+  // The door is in its new place and no other, and nothing else has moved.
+  items.insert(at + 1, Item { id: -1, sort: :door, is_left: side is :left })
+  var expected = copy sheet.lanes
+  expected[pick.lane] = as_walked(items, pick.heading)
+  for edit lane in expected {
+    lane.retain(item => item.id != id)
+    for edit item in lane {
+      if item.id == -1 { item.id = id }
+    }
+  }
+
+  expect download(@state).lanes == expected
+  @moved_in[id] = @state.version
+  @doors.retain(door => door.id != id)
+  @doors.push(Added { id, by: none, download: sheet })
+}
+
 fn World.check_descriptions(self) {
-  for (version, text, id) in @descriptions {
+  for (view, text, id) in @descriptions {
     var survivor = id
     while @merged_into.get(survivor) is some(older) { survivor = older }
-    found = finding.door(@state, View { version }, Description.read(text) else panic("unreadable"))
+    expect finding.view_of(@state, view.version, view.own) == view
+    found = finding.door(@state, view, Description.read(text) else panic("unreadable"))
     reply = addresses.door_reply(@state, found)
     expect found == id and reply.id == survivor
     expect finding.door(@state, @state.current(), reply.address) == survivor
@@ -244,7 +333,7 @@ fn World.is_closed(self, now: Sheet, lane: Int, at: Int) -> Bool {
 
   for i, sign in here {
     is_lifted = here[i + 1..].any(later => {
-      not later.is_closed and (sign.version <= later.seen or sign.version == later.version)
+      not later.is_closed and (later.seen.has(sign.version) or sign.version == later.version)
     })
 
     if sign.is_closed and not is_lifted { return true }
@@ -313,7 +402,10 @@ fn run(steps: [Step]) -> World {
       :rename(who, pick) => world.devices[Int(who)].rename(pick, name)
       :set_closed(who, pick, is_closed) => world.devices[Int(who)].set_closed(pick, is_closed)
       :sync(who) => world.sync(who)
+      :sync_without_download(who) => world.upload(who)
       :merge_a_duplicate => world.merge_a_duplicate()
+      :keep_both_doors => world.keep_both_doors()
+      :move_a_door(which, pick, side) => world.move_a_door(which, pick, side)
     }
   }
 
@@ -331,24 +423,29 @@ test "the service agrees with carriers who each edit their own copy" (steps: Ste
 // Generated lists are mostly short, so this makes long ones, in which lanes fill up.
 test "the service agrees with the model over busy weeks" {
   set_time_limit(120s)
-  var merges = 0
+  var merges = 0, moved = 0
   for seed in 0..30 {
     var rng = random.new(seed), steps = List<Step>()
-    for _ in 0..120 {
+    for _ in 0..150 {
       (who, side, heading) =
         (Carrier.all[rng.below(3)], Side.all[rng.below(2)], Heading.all[rng.below(2)])
       pick = Pick { lane: rng.below(3), heading, near: u8(rng.below(256)), far: u8(rng.below(256)) }
-      steps.push(match rng.below(12) {
+      steps.push(match rng.below(15) {
         0 => :merge_a_duplicate
         1 => :rename(who, pick)
         2 | 3 => :set_closed(who, pick, rng.below(3) == 0)
         4 | 5 => :sync(who)
+        6 => :sync_without_download(who)
+        7 => :move_a_door(u8(rng.below(256)), pick, side)
+        8 => if rng.below(3) == 0 { :keep_both_doors } else { :add_door(who, pick, side) }
         else => :add(who, pick, [Sort.door, :door, :landmark, :junction][rng.below(4)], side)
       })
     }
 
-    merges += run(steps).merged_into.size
+    world = run(steps)
+    merges += world.merged_into.size
+    moved += world.moved_in.size
   }
 
-  expect merges > 30
+  expect merges > 30 and moved > 30
 }
