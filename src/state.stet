@@ -2,8 +2,9 @@
 import server/saved_state { Tx }
 import server/store
 import ./accounts { Role }
-import ./landmarks { Landmark, Naming }
-import ./lanes { Lane, Thing }
+import ./landmarks { Landmark }
+import ./lanes { Lane }
+import ./rules/old_maps
 import ./versions { View }
 import ./wording { Name, name_key }
 
@@ -122,14 +123,7 @@ pub State is saved_state.Stored {
     counts_up = version >= before.version and last_id >= before.last_id
     tx.guard_rule("no version or id is used twice", counts_up)
 
-    keeps_old_maps = lanes.all_changes(before.lanes, (_, was, now) => {
-      now is not none and lane_history(now, before.version) == lane_history(was, before.version)
-    })
-      and landmarks.all_changes(before.landmarks, (_, was, now) => {
-        now is not none and name_history(now, before.version) == name_history(was, before.version)
-      })
-
-    tx.guard_rule("old versions of the map never change", keeps_old_maps)
+    tx.guard_rule("old versions of the map never change", old_maps.are_kept(before, after))
     tx.guard_rule("a sync's record never changes", syncs.all_old_rows(before.syncs, _ => false))
 
     only_adds = doors.all_old_rows(before.doors, _ => false)
@@ -161,19 +155,4 @@ pub State is saved_state.Stored {
       message: "A landmark or junction can have at most 200 names, and be on at most 200 lanes.",
     )
   }
-}
-
-// Returns all that the versions up to this one know of a lane. Closures are left out, since no
-// description depends on them.
-fn lane_history(row: Frozen<Lane>?, version: Int) -> List<(Text, Thing, Int, Int?)> {
-  lane = row else return []
-  lane.spots.filter(spot => spot.added.version <= version).map(spot => {
-    ended: Int? = if spot.ended is some(end) and end <= version { end } else { none }
-    (lane.name, spot.thing, spot.added.version, ended)
-  })
-}
-
-fn name_history(row: Landmark?, version: Int) -> List<Naming> {
-  landmark = row else return []
-  landmark.names.filter(naming => naming.version <= version)
 }

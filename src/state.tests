@@ -1,5 +1,6 @@
 // These tests break each rule in `State.rules` on purpose. The routes don't, so nothing else would
 // notice if one were weakened.
+import ./lanes { Thing }
 import ./versions { Stamp }
 
 fn stamp(version: Int) -> Stamp { Stamp { version, member: "ana", based_on: 0 } }
@@ -10,11 +11,22 @@ fn add_door(edit state: State, version: Int) {
   state.doors.insert(door.id, Door { lane: 3 })
 }
 
+fn add_lane(edit state: State, version: Int) {
+  id = state.new_id()
+  state.lanes.insert(id, Frozen.of(Lane("Escada Azul", :stairway, 1, 2, stamp(version))))
+  for end in [1, 2] {
+    state.edit_landmark(end, junction => junction.lanes.push(id))
+  }
+}
+
 // Version 1, in which lane 3 joins junctions 1 and 2, and has door 4, which is in review.
 fn first_map() -> State {
   var state = State { version: 1, last_id: 3 }
   for id in [1, 2] {
-    state.landmarks.insert(id, Landmark("corner {id}", 1, is_junction: true))
+    state.landmarks.insert(id, Landmark {
+      ..Landmark("corner {id}", 1, is_junction: true),
+      lanes: [3],
+    })
   }
 
   state.lanes.insert(3, Frozen.of(Lane("Beco do Sol", :lane, 1, 2, stamp(1))))
@@ -64,6 +76,29 @@ test "not even a supervisor changes the past" {
   expect not is_allowed(:supervisor, state => state.syncs.remove(1))
 }
 
+test "a landmark keeps its kind and its lanes, and only gains lanes that are new" {
+  expect not is_allowed(:supervisor, state => state.edit_landmark(1, it => it.is_junction = false))
+  expect not is_allowed(:supervisor, state => state.edit_landmark(1, it => it.lanes.clear()))
+  expect not is_allowed(:supervisor, state => state.edit_landmark(1, it => it.lanes.push(3)))
+  expect is_allowed(:carrier, state => add_lane(edit state, 2))
+}
+
+test "nothing new is dated back to an old map" {
+  version = each(1, 2)
+  well = Landmark("the well", version, is_junction: true)
+  expect is_allowed(:carrier, state => state.landmarks.insert(state.new_id(), well))
+    == (version == 2)
+  expect is_allowed(:carrier, state => add_lane(edit state, version)) == (version == 2)
+}
+
+test "a lane keeps its name, and each thing keeps who added it" {
+  (name, member) = (each("Beco do Sol", "Rua Alta"), each("ana", "bia"))
+  var lane = Lane(name, :lane, 1, 2, stamp(1))
+  lane.add_past(0, :up, Thing { id: 4, kind: :door(:left) }, Stamp { ..stamp(1), member })
+  expect is_allowed(:supervisor, state => state.lanes.put(3, Frozen.of(lane)))
+    == (name == "Beco do Sol" and member == "ana")
+}
+
 test "only a supervisor merges a door or closes a review" {
   role = each(Role.all)
   expect is_allowed(role, state => state.reviews.remove(4)) == (role is :supervisor)
@@ -77,10 +112,7 @@ test "each limit allows its own size and no more" {
   expect is_allowed(:carrier, state => state.last_id = 200_000 + extra) == fits
   expect is_allowed(:carrier, state => for _ in 3..1_000 + extra { add_door(edit state, 2) })
     == fits
-  expect is_allowed(
-    :carrier,
-    state => state.edit_landmark(1, it => it.lanes.grow_to(200 + extra, 3)),
-  ) == fits
+  expect is_allowed(:carrier, state => for _ in 1..200 + extra { add_lane(edit state, 2) }) == fits
   expect is_allowed(
     :carrier,
     state => state.edit_landmark(1, it => for _ in 1..200 + extra { it.rename("x", 2) }),
