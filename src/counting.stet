@@ -5,7 +5,7 @@ pub type Ordinal = Int where it >= 1
 pub data Count { nth: Ordinal, side: Side }
 
 // Whether someone who sets out from `start` and counts doors stops at `at`.
-spec fn stops_at(walk: [Thing], start: Int, count: Count, at: Int) -> Bool {
+pub spec fn stops_at(walk: [Thing], start: Int, count: Count, at: Int) -> Bool {
   start < at < walk.size
     and walk[at].kind == :door(count.side)
     and walk[start + 1..at].count(thing => thing.kind == :door(count.side)) == count.nth - 1

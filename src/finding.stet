@@ -25,8 +25,27 @@ fn only<T: Copy>(candidates: [T], if_none: Refusal) -> T {
   candidates.first() else fail if_none
 }
 
+spec fn fits(label: Label, id: Int, name: Text) -> Bool {
+  if label.id is some(wanted) { wanted == id } else { name_key(name) == name_key(label.name) }
+}
+
+spec fn is_called(state: State, view: View, label: Label, id: Int) -> Bool {
+  state.landmarks.row(id) is some(mark)
+    and mark.name_on(view) is some(name)
+    and fits(label, id, name)
+}
+
+spec fn is_lane_at(state: State, landmark_id: Int, label: Label?, lane_id: Int) -> Bool {
+  state.landmarks.row(landmark_id) is some(mark)
+    and mark.lanes.has(lane_id)
+    and state.lanes.row(lane_id) is some(lane)
+    and if label is some(wanted) { fits(wanted, lane_id, lane.name) }
+}
+
 // Returns the ids of the landmarks and junctions that the label fits.
 fn landmarks_called(state: State, view: View, label: Label) -> List<Int> {
+  claim every id: Int { result.has(id) == is_called(state, view, label, id) }
+
   if label.id is some(id) {
     return if state.landmarks.get(id)?.name_on(view) is none { [] } else { [id] }
   }
@@ -38,6 +57,12 @@ fn landmarks_called(state: State, view: View, label: Label) -> List<Int> {
 
 // Returns the ids of a landmark's lanes on any version of the map, or of those that a label fits.
 fn lanes_at(state: State, landmark_id: Int, label: Label?) -> List<Int> {
+  claim every id: Int {
+    if state.lanes.row(id) is not none {
+      result.has(id) == is_lane_at(state, landmark_id, label, id)
+    }
+  }
+
   ids = state.landmark(landmark_id).lanes
   wanted = label else return ids
   if wanted.id is some(id) { return ids.filter(lane_id => lane_id == id) }
@@ -92,14 +117,64 @@ pub fn passage(state: State, view: View, lane_label: Label, from: Label, to: Lab
 // A thing on a lane, and the way that the carrier was walking when they came to it.
 pub data Found { lane: Int, id: Int, heading: Heading }
 
+pub spec fn things_on(state: State, view: View, lane_id: Int) -> [Thing] {
+  if state.lanes.row(lane_id) is some(lane) { lanes.shown(lane.spots, view) } else { [] }
+}
+
+// Whether, on that map, `start` fits setting out this way.
+pub spec fn sets_out(state: State, view: View, start: Start, way: Found) -> Bool {
+  way.heading == start.heading
+    and is_called(state, view, start.landmark, way.id)
+    and is_lane_at(state, way.id, start.lane, way.lane)
+    and lanes.has_more_beyond(things_on(state, view, way.lane), way.id, way.heading)
+}
+
+pub spec fn is_only_way(state: State, view: View, start: Start, way: Found) -> Bool {
+  sets_out(state, view, start, way) and every other: Found {
+    if sets_out(state, view, start, other) { other == way }
+  }
+}
+
+// Whether counting along the walk, from the thing with the id `from`, ends at this door.
+pub spec fn counts_to(walk: [Thing], from: Int, count: Count, door_id: Int) -> Bool {
+  walk.find_where(thing => thing.id == from) is some(start) and any at in 0..walk.size {
+    counting.stops_at(walk, start, count, at) and walk[at].id == door_id
+  }
+}
+
+pub spec fn leads_to(state: State, view: View, way: Found, count: Count, door_id: Int) -> Bool {
+  counts_to(lanes.as_walked(things_on(state, view, way.lane), way.heading), way.id, count, door_id)
+}
+
+// What a description means: there's just one way to set out, and counting leads to this door.
+pub spec fn means(state: State, view: View, description: Description, door_id: Int) -> Bool {
+  any way: Found {
+    is_only_way(state, view, description.start, way)
+      and leads_to(state, view, way, description.count, door_id)
+  }
+}
+
 // Returns each way to set out that `start` fits. A junction is on several lanes, and only those
 // that go on from it with that heading count.
 fn ways_to_start(state: State, view: View, start: Start) -> List<Found> {
+  claim every way: Found { result.has(way) == sets_out(state, view, start, way) }
+
   var ways = List<Found>()
-  for id in landmarks_called(state, view, start.landmark) {
-    for lane_id in lanes_at(state, id, start.lane) {
-      lane = state.lane(lane_id)
-      if lane.position(view, id) is some(position) and lane.goes_on(position, start.heading) {
+  ids = landmarks_called(state, view, start.landmark)
+  for done, id in ids {
+    invariant every way: Found {
+      ways.has(way) == (ids[..done].has(way.id) and sets_out(state, view, start, way))
+    }
+
+    lane_ids = lanes_at(state, id, start.lane)
+    for lanes_done, lane_id in lane_ids {
+      invariant every way: Found {
+        ways.has(way)
+          == ((ids[..done].has(way.id) or (way.id == id and lane_ids[..lanes_done].has(way.lane)))
+            and sets_out(state, view, start, way))
+      }
+
+      if state.lane(lane_id).leads_on_from(view, id, start.heading) {
         ways.push(Found { lane: lane_id, id, heading: start.heading })
       }
     }
@@ -113,8 +188,15 @@ pub fn is_clear(state: State, view: View, start: Start) -> Bool {
 }
 
 fn start_of_count(state: State, view: View, start: Start) -> Found {
+  claim every way: Found {
+    (succeeds and result == way) == is_only_way(state, view, start, way)
+  }
+
   if landmarks_called(state, view, start.landmark).is_empty() { fail Refusal.unknown_landmark }
-  only(ways_to_start(state, view, start), if_none: :unknown_lane)
+  ways = ways_to_start(state, view, start)
+  first = ways.first() else fail Refusal.unknown_lane
+  if ways.any(way => way != first) { fail Refusal.ambiguous }
+  first
 }
 
 // Returns where a thing is in a walk that's known to pass it.
@@ -123,12 +205,20 @@ pub fn index_of(walk: [Thing], id: Int) -> Size {
 }
 
 fn counted_door(state: State, view: View, from: Found, count: Count) -> Found {
+  claim every id: Int {
+    (succeeds and result.id == id) == leads_to(state, view, from, count, id)
+  }
+
   walk = state.lane(from.lane).walk(view, from.heading)
   at = counting.find_door(walk, index_of(walk, from.id), count) else fail Refusal.unknown_door
   Found { ..from, id: walk[at].id }
 }
 
 pub fn door(state: State, view: View, description: Description) -> Int {
+  claim every id: Int {
+    (succeeds and result == id) == means(state, view, description, id)
+  }
+
   counted_door(state, view, start_of_count(state, view, description.start), description.count).id
 }
 

@@ -57,8 +57,18 @@ pub fn Lane.new(name: Str, kind: LaneKind, bottom: Int, top: Int, stamp: Stamp) 
   Lane { name, kind, added: stamp.version, spots }
 }
 
+pub spec fn shown(spots: [Spot], view: View) -> [Thing] {
+  spots.filter_map(spot => if spot.is_on(view) { spot.thing } else { none })
+}
+
+pub spec fn as_walked(upward: [Thing], heading: Heading) -> [Thing] {
+  if heading is :up { upward } else { upward.reversed().map(thing => thing.facing(:down)) }
+}
+
 // Returns what someone passes from one end to the other, with sides as they see them.
 pub fn Lane.walk(self, view: View, heading: Heading) -> List<Thing> {
+  claim result == as_walked(shown(@spots, view), heading)
+
   upward = @spots.filter_map(spot => if spot.is_on(view) { spot.thing } else { none })
   match heading {
     :up => upward
@@ -86,6 +96,28 @@ pub proof fn walking_backward_mirrors_the_lane(lane: Lane, view: View) {
 // Returns the position in `spots` of the thing with this id, if the view shows it on this lane.
 pub fn Lane.position(self, view: View, id: Int) -> Size? {
   @spots.find_where(spot => spot.thing.id == id and spot.is_on(view))
+}
+
+pub spec fn has_more_beyond(upward: [Thing], id: Int, heading: Heading) -> Bool {
+  upward.find_where(thing => thing.id == id) is some(at)
+    and if heading is :up { at < upward.size - 1 } else { at > 0 }
+}
+
+// Whether the view shows the thing with this id on this lane, and more of the lane beyond it.
+pub fn Lane.leads_on_from(self, view: View, id: Int, heading: Heading) -> Bool {
+  claim result == has_more_beyond(shown(@spots, view), id, heading)
+
+  at = @position(view, id) else return false
+  spec below = shown(@spots[..at], view)
+  spec above = shown(@spots[at + 1..], view)
+  prove @spots == @spots[..at] + [@spots[at]] + @spots[at + 1..]
+  prove shown(@spots, view) == below + [@spots[at].thing] + above
+  prove every thing in below { thing.id != id }
+  prove shown(@spots, view).find_where(thing => thing.id == id) == below.size
+  prove (below.size > 0) == @spots[..at].any(spot => spot.is_on(view))
+  prove (above.size > 0) == @spots[at + 1..].any(spot => spot.is_on(view))
+  beyond = if heading is :up { @spots[at + 1..] } else { @spots[..at] }
+  beyond.any(spot => spot.is_on(view))
 }
 
 // Whether there's more of the lane beyond the spot at this position.

@@ -13,6 +13,11 @@ pub data LandmarkIndexes { name: store.Index<Text> }
 
 pub LandmarkIndexes is store.Indexes<Int, Landmark> {
   fn add_keys(edit self, _id: Int, landmark: Landmark) {
+    claim every key: Text {
+      @name.has(key)
+        == ((old @name).has(key) or any naming in landmark.names { name_key(naming.name) == key })
+    }
+
     for naming in landmark.names { @name.add(name_key(naming.name)) }
   }
 }
