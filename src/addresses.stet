@@ -6,7 +6,7 @@ import server/verbs { Verbs }
 import ./counting
 import ./finding
 import ./state { database, State }
-import ./versions { EarlierSyncs }
+import ./versions { EarlierSyncs, View }
 import ./wording { Description, Label, Start }
 
 pub fn add_routes(edit router: http.Router<Text>) {
@@ -56,20 +56,31 @@ pub fn door_reply(state: State, given_id: Int) -> DoorReply {
 
 // The version has no default, since an old description that's read against today's map would find
 // the wrong door without any warning.
-data Lookup is http.Query {
+pub data Lookup is http.Query {
   description: Description,
   map_version: Int,
   earlier_syncs: EarlierSyncs = [],
 }
 
+pub spec fn asks_for(state: State, query: Lookup, door: Int) -> Bool {
+  view = View { version: query.map_version, own: query.earlier_syncs }
+  finding.could_have_had(state, view) and finding.means(state, view, query.description, door)
+}
+
+// Returns the door that the description was written for, even if it has since been merged.
+pub fn original_door(state: State, query: Lookup) -> Int {
+  claim if succeeds { asks_for(state, query, result) }
+  claim every id: Int {
+    if asks_for(state, query, id) { succeeds and result == id }
+  }
+
+  view = finding.view_of(state, query.map_version, query.earlier_syncs)
+  finding.door(state, view, query.description)
+}
+
 fn look_up(_: SignedIn<Text>, request: Request, query: Lookup) -> DoorReply {
   database.read(request, state => {
-    {
-      view = finding.view_of(state, query.map_version, query.earlier_syncs)
-      door_reply(state, finding.door(state, view, query.description))
-    } catch refusal {
-      fail refusal.to_error()
-    }
+    door_reply(state, original_door(state, query)) catch refusal { fail refusal.to_error() }
   })
 }
 

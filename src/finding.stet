@@ -7,12 +7,22 @@ import ./state { State }
 import ./versions { EarlierSyncs, View }
 import ./wording { Description, Label, Place, Start, name_key }
 
+pub spec fn could_have_had(state: State, view: View) -> Bool {
+  0 <= view.version <= state.version and every earlier in view.own {
+    earlier <= state.version and state.syncs.row(earlier) is some(sync) and view.covers(sync.view)
+  }
+}
+
 // Returns the view of someone who downloaded this version, and has since made those syncs. Each has
 // to come with the map that it began from, or the view could have a door without its lane.
 pub fn view_of(state: State, version: Int, earlier_syncs: EarlierSyncs) -> View {
+  claim succeeds == could_have_had(state, View { version, own: earlier_syncs })
+  claim if succeeds { result == View { version, own: earlier_syncs } }
+
   if not 0 <= version <= state.version { fail Refusal.unknown_version }
   view = View { version, own: earlier_syncs }
   for earlier in earlier_syncs {
+    if earlier > state.version { fail Refusal.unknown_version }
     sync = state.syncs.get(earlier) else fail Refusal.unknown_version
     if not view.covers(sync.view) { fail Refusal.incomplete_map }
   }
@@ -29,13 +39,13 @@ spec fn fits(label: Label, id: Int, name: Text) -> Bool {
   if label.id is some(wanted) { wanted == id } else { name_key(name) == name_key(label.name) }
 }
 
-spec fn is_called(state: State, view: View, label: Label, id: Int) -> Bool {
+pub spec fn is_called(state: State, view: View, label: Label, id: Int) -> Bool {
   state.landmarks.row(id) is some(mark)
     and mark.name_on(view) is some(name)
     and fits(label, id, name)
 }
 
-spec fn is_lane_at(state: State, landmark_id: Int, label: Label?, lane_id: Int) -> Bool {
+pub spec fn is_lane_at(state: State, landmark_id: Int, label: Label?, lane_id: Int) -> Bool {
   state.landmarks.row(landmark_id) is some(mark)
     and mark.lanes.has(lane_id)
     and state.lanes.row(lane_id) is some(lane)

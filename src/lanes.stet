@@ -61,6 +61,20 @@ pub spec fn shown(spots: [Spot], view: View) -> [Thing] {
   spots.filter_map(spot => if spot.is_on(view) { spot.thing } else { none })
 }
 
+// All that the versions up to this one know of a lane, apart from its closures.
+pub spec fn as_of(spots: [Spot], version: Int) -> [Spot] {
+  spots.filter_map(spot => if spot.added.version <= version {
+    spot_as_of(spot, version)
+  } else {
+    none
+  })
+}
+
+spec fn spot_as_of(spot: Spot, version: Int) -> Spot {
+  ended: Int? = if spot.ended is some(end) and end <= version { end } else { none }
+  Spot { thing: spot.thing, added: spot.added, ended }
+}
+
 pub spec fn as_walked(upward: [Thing], heading: Heading) -> [Thing] {
   if heading is :up { upward } else { upward.reversed().map(thing => thing.facing(:down)) }
 }
