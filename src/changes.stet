@@ -1,6 +1,7 @@
 // The changes that a carrier can make offline, and how each is merged into the map.
 import json { Json }
 import ./finding { Found }
+import ./history
 import ./landmarks { Landmark }
 import ./lanes { Kind, Lane, LaneKind, Side, Thing }
 import ./refusals { Refusal }
@@ -40,6 +41,8 @@ pub data Passage { lane: Label, from: Label, to: Label }
 // Reads the change against `view`, which includes the carrier's changes so far, and makes it.
 // Returns the id of what it added or changed.
 pub fn apply(edit state: State, view: View, stamp: Stamp, change: Change) -> Int {
+  claim if succeeds { history.keeps_rows(old state, state, stamp.version - 1) }
+
   match change {
     :add_junction(new) => {
       id = state.new_id()
@@ -95,6 +98,8 @@ pub fn apply(edit state: State, view: View, stamp: Stamp, change: Change) -> Int
 
 // Puts something new on a lane, and returns its id and the lane's.
 fn add_thing(edit state: State, view: View, stamp: Stamp, place: Place, kind: Kind) -> (Int, Int) {
+  claim if succeeds { history.keeps_rows(old state, state, stamp.version - 1) }
+
   anchor = finding.anchor(state, view, place)
   thing = Thing { id: state.new_id(), kind }
   put_past(edit state, view, anchor, thing, stamp)
@@ -102,6 +107,8 @@ fn add_thing(edit state: State, view: View, stamp: Stamp, place: Place, kind: Ki
 }
 
 pub fn put_past(edit state: State, view: View, anchor: Found, thing: Thing, stamp: Stamp) {
+  claim history.keeps_rows(old state, state, stamp.version - 1)
+
   state.edit_lane(anchor.lane, lane => {
     position = lane.position(view, anchor.id) else panic("an anchor is missing from its lane")
     lane.add_past(position, anchor.heading, thing, stamp)
@@ -109,6 +116,8 @@ pub fn put_past(edit state: State, view: View, anchor: Found, thing: Thing, stam
 }
 
 fn add_lane(edit state: State, view: View, stamp: Stamp, new: AddLane) -> Int {
+  claim if succeeds { history.keeps_rows(old state, state, stamp.version - 1) }
+
   bottom = finding.junction(state, view, new.bottom)
   top = finding.junction(state, view, new.top)
   if bottom == top { fail Refusal.same_junction }

@@ -24,8 +24,12 @@ pub fn an_old_description_finds_its_door(before: State, after: State, query: Loo
 pub spec fn extends(before: State, after: State) -> Bool {
   after.version >= before.version
     and keeps_syncs(before, after)
-    and keeps_lanes(before, after, before.version)
-    and keeps_landmarks(before, after, before.version)
+    and keeps_rows(before, after, before.version)
+}
+
+// Whether the lanes and landmarks are as they were, as far as the versions up to this one know.
+pub spec fn keeps_rows(before: State, after: State, version: Int) -> Bool {
+  keeps_lanes(before, after, version) and keeps_landmarks(before, after, version)
 }
 
 spec fn keeps_syncs(before: State, after: State) -> Bool {
@@ -36,7 +40,7 @@ spec fn keeps_syncs(before: State, after: State) -> Bool {
   }
 }
 
-pub spec fn keeps_lanes(before: State, after: State, version: Int) -> Bool {
+spec fn keeps_lanes(before: State, after: State, version: Int) -> Bool {
   every id: Int {
     identical(lane_as_of(after, id, version), lane_as_of(before, id, version))
       and if before.lanes.row(id) is some(was) {
@@ -45,7 +49,7 @@ pub spec fn keeps_lanes(before: State, after: State, version: Int) -> Bool {
   }
 }
 
-pub spec fn keeps_landmarks(before: State, after: State, version: Int) -> Bool {
+spec fn keeps_landmarks(before: State, after: State, version: Int) -> Bool {
   every id: Int {
     identical(names_as_of(after, id, version), names_as_of(before, id, version))
       and if before.landmarks.row(id) is some(was) {

@@ -53,6 +53,8 @@ pub type Lane {
 pub Lane is store.Row
 
 pub fn Lane.new(name: Str, kind: LaneKind, bottom: Int, top: Int, stamp: Stamp) -> Lane {
+  claim as_of(result.spots, stamp.version - 1).size == 0
+
   spots = [bottom, top].map(id => Spot { thing: Thing { id, kind: :junction }, added: stamp })
   Lane { name, kind, added: stamp.version, spots }
 }
@@ -150,6 +152,8 @@ pub fn Lane.add_past(edit self, anchor: Size, heading: Heading, thing: Thing, st
     if not view.includes(stamp.version) { @walk(view, way) == (old self).walk(view, way) }
   }
 
+  claim identical(as_of(@spots, stamp.version - 1), as_of(old @spots, stamp.version - 1))
+
   // Both halves of the stretch that's divided keep its closures, and the other stretches keep
   // theirs.
   spec divided = if heading is :up { anchor } else { anchor - 1 }
@@ -176,6 +180,8 @@ pub fn Lane.end_spot(edit self, position: Size, version: Int) {
   claim every view: View {
     if view.includes(version) { not @spots[position].is_on(view) }
   }
+
+  claim identical(as_of(@spots, version - 1), as_of(old @spots, version - 1))
 
   @spots[position].ended = version
 }
@@ -215,6 +221,8 @@ pub fn Lane.close(edit self, span: Span, version: Int) {
         or (span.low <= i < span.high and closure == version))
   }
 
+  claim every past: Int { identical(as_of(@spots, past), as_of(old @spots, past)) }
+
   for i in span.low..span.high { @spots[i].closures.push_unique(version) }
 }
 
@@ -231,6 +239,8 @@ pub fn Lane.reopen(edit self, span: Span, view: View) {
       == ((old @spots)[i].closures.has(closure)
         and not (span.low <= i < span.high and view.includes(closure)))
   }
+
+  claim every past: Int { identical(as_of(@spots, past), as_of(old @spots, past)) }
 
   for i in span.low..span.high {
     @spots[i].closures.retain(version => not view.includes(version))

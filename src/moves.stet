@@ -7,6 +7,7 @@ import server/verbs { Verbs }
 import ./addresses
 import ./changes
 import ./finding
+import ./history
 import ./lanes { Side, Thing }
 import ./state { database, Door, State }
 import ./versions { Stamp }
@@ -21,6 +22,8 @@ pub data Move is Json { map_version: Int, at: Place, side: Side }
 
 // The door's old spot stays in its lane, so descriptions from before the move still find it.
 pub fn apply(edit state: State, member: Str, id: Int, move: Move) {
+  claim if succeeds { history.extends(old state, state) }
+
   view = finding.view_of(state, move.map_version, [])
   anchor = finding.anchor(state, view, move.at)
   stamp = Stamp { version: state.new_version(), member, based_on: view.version }

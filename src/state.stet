@@ -2,6 +2,7 @@
 import server/saved_state { Tx }
 import server/store
 import ./accounts { Role }
+import ./history
 import ./landmarks { Landmark }
 import ./lanes { Lane }
 import ./rules/old_maps
@@ -99,6 +100,8 @@ pub fn State.surviving_door(self, id: Int) -> Int {
 
 // Ends a door's spot in the version that the caller has just started.
 pub fn State.take_off_map(edit self, door: Int) {
+  claim history.keeps_rows(old self, self, @version - 1)
+
   (previous, version) = (View { version: @version - 1 }, @version)
   @edit_lane(@door(door).lane, lane => {
     position = lane.position(previous, door) else panic("a door is missing from its lane")
@@ -126,16 +129,25 @@ pub State is saved_state.Stored {
     State { version, last_id, landmarks, lanes, doors, reviews, syncs } = after
 
     counts_up = version >= before.version and last_id >= before.last_id
-    tx.guard_rule("no version or id is used twice", counts_up)
+    kept_counts_up = tx.keeps_rule("no version or id is used twice", counts_up)
+    proved require kept_counts_up
 
     tx.guard_rule("old versions of the map never change", old_maps.are_kept(before, after))
-    tx.guard_rule("a sync's record never changes", syncs.all_old_rows(before.syncs, _ => false))
+    if not tx.skips_proof {
+      proved require history.extends(before, after)
+    }
+
+    syncs_are_fixed = syncs.all_old_rows(before.syncs, _ => false)
+    kept_syncs_are_fixed = tx.keeps_rule("a sync's record never changes", syncs_are_fixed)
+    proved require kept_syncs_are_fixed
 
     only_adds = doors.all_old_rows(before.doors, _ => false)
       and reviews.all_old_rows(before.reviews, _ => false)
 
     is_allowed = only_adds or tx.role >= Role.supervisor.rank
-    tx.guard_rule("only a supervisor merges a door or closes a review", is_allowed)
+    kept_is_allowed =
+      tx.keeps_rule("only a supervisor merges a door or closes a review", is_allowed)
+    proved require kept_is_allowed
 
     // These keep the whole map small enough to download, and each row small enough to edit.
     tx.guard_rule(

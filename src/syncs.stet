@@ -7,6 +7,7 @@ import server/verbs { Verbs }
 import ./changes { Change }
 import ./duplicates
 import ./finding
+import ./history
 import ./refusals { Refusal }
 import ./state { database, State, Sync }
 import ./versions { EarlierSyncs, Stamp, View }
@@ -33,6 +34,8 @@ pub data Receipt is Json { version: Int, ids: List<Int>, possible_duplicates: Li
 // Merges an upload into the map as one new version. If this fails, the caller has to discard
 // `state`.
 pub fn merge(edit state: State, member: Str, upload: Upload) -> Receipt {
+  claim if succeeds { history.extends(old state, state) }
+
   // A carrier may be offline for longer than an idempotency key lasts, so syncs have their own ids.
   fingerprint = sha256.sha256(json.encode(upload))
   if state.syncs.find(it => it.sender, (member, upload.id)) is some((version, first)) {
@@ -48,6 +51,8 @@ pub fn merge(edit state: State, member: Str, upload: Upload) -> Receipt {
   view = View { ..had, own: had.own + [stamp.version] }
   var ids = List<Int>(), possible_duplicates = List<Int>()
   for index, change in upload.changes {
+    invariant history.keeps_rows(old state, state, stamp.version - 1)
+
     id = changes.apply(edit state, view, stamp, change) catch refusal {
       fail error.with_field(refusal.to_error(), "changes[{index}]")
     }
