@@ -5,6 +5,7 @@ import ./accounts { Role }
 import ./history
 import ./landmarks { Landmark }
 import ./lanes { Lane }
+import ./rules/doors as door_rules
 import ./rules/old_maps
 import ./versions { View }
 import ./wording { Name, name_key }
@@ -140,6 +141,8 @@ pub State is saved_state.Stored {
     syncs_are_fixed = syncs.all_old_rows(before.syncs, _ => false)
     kept_syncs_are_fixed = tx.keeps_rule("a sync's record never changes", syncs_are_fixed)
     proved require kept_syncs_are_fixed
+
+    tx.guard_rule("each door is where its record says", door_rules.are_in_place(before, after))
 
     only_adds = doors.all_old_rows(before.doors, _ => false)
       and reviews.all_old_rows(before.reviews, _ => false)

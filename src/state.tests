@@ -19,7 +19,8 @@ fn add_lane(edit state: State, version: Int) {
   }
 }
 
-// Version 1, in which lane 3 joins junctions 1 and 2, and has door 4, which is in review.
+// Version 1, in which lane 3 joins junctions 1 and 2, and has door 5 and then door 4.
+// Door 5 is in review.
 fn first_map() -> State {
   var state = State { version: 1, last_id: 3 }
   for id in [1, 2] {
@@ -30,8 +31,8 @@ fn first_map() -> State {
   }
 
   state.lanes.insert(3, Frozen.of(Lane("Beco do Sol", :lane, 1, 2, stamp(1))))
-  add_door(edit state, 1)
-  state.reviews.insert(4, Review { added_by: "ana", others: [] })
+  for _ in 0..2 { add_door(edit state, 1) }
+  state.reviews.insert(5, Review { added_by: "ana", others: [4] })
   view = View { version: 0 }
   sync = Sync {
     member: "ana",
@@ -46,14 +47,24 @@ fn first_map() -> State {
   state
 }
 
-// Whether the rules let someone in this role make the edit as version 2.
-fn is_allowed(role: Role, make_edit: fn(edit State)) -> Bool {
-  before = first_map()
+// Returns the first rule that someone in this role breaks by making the edit as the next version.
+fn rule_broken_by(before: State, role: Role, make_edit: fn(edit State)) -> Text? {
   var after = copy before, tx = saved_state.fake_tx("ana", Moment.epoch(), role.rank)
   _ = after.new_version()
   make_edit(edit after)
   saved_state.run_rules(before, after, edit tx)
-  tx.broken_rule is none
+  tx.broken_rule.map(rule => "{rule}")
+}
+
+// Whether the rules let someone in this role make the edit as version 2.
+fn is_allowed(role: Role, make_edit: fn(edit State)) -> Bool {
+  rule_broken_by(first_map(), role, make_edit) is none
+}
+
+// Takes door 5 off the map in that version, as a duplicate of the other.
+fn merge_door(edit state: State, version: Int, other: Int = 4) {
+  state.edit_lane(3, lane => lane.end_spot(1, version))
+  state.doors.put(5, Door { lane: 3, same_as: other })
 }
 
 test "no version or id is used twice" {
@@ -65,8 +76,7 @@ test "not even a supervisor changes the past" {
   for version in [1, 2] {
     is_new = version == 2
     expect is_allowed(:supervisor, state => add_door(edit state, version)) == is_new
-    expect is_allowed(:supervisor, state => state.edit_lane(3, it => it.end_spot(1, version)))
-      == is_new
+    expect is_allowed(:supervisor, state => merge_door(edit state, version)) == is_new
     expect is_allowed(:supervisor, state => state.edit_landmark(1, it => it.rename("x", version)))
       == is_new
   }
@@ -94,23 +104,78 @@ test "nothing new is dated back to an old map" {
 test "a lane keeps its name, and each thing keeps who added it" {
   (name, member) = (each("Beco do Sol", "Rua Alta"), each("ana", "bia"))
   var lane = Lane(name, :lane, 1, 2, stamp(1))
-  lane.add_past(0, :up, Thing { id: 4, kind: :door(:left) }, Stamp { ..stamp(1), member })
+  for id in [4, 5] {
+    lane.add_past(0, :up, Thing { id, kind: :door(:left) }, Stamp { ..stamp(1), member })
+  }
+
   expect is_allowed(:supervisor, state => state.lanes.put(3, Frozen.of(lane)))
     == (name == "Beco do Sol" and member == "ana")
 }
 
 test "only a supervisor merges a door or closes a review" {
   role = each(Role.all)
-  expect is_allowed(role, state => state.reviews.remove(4)) == (role is :supervisor)
-  expect is_allowed(role, state => state.doors.put(4, Door { lane: 3, same_as: 1 }))
-    == (role is :supervisor)
+  expect is_allowed(role, state => state.reviews.remove(5)) == (role is :supervisor)
+  expect is_allowed(role, state => merge_door(edit state, 2)) == (role is :supervisor)
+}
+
+const door_rule = "each door is where its record says"
+
+fn misplaces_a_door(make_edit: fn(edit State)) -> Bool {
+  rule_broken_by(first_map(), :supervisor, make_edit) == door_rule
+}
+
+fn put_door_on(edit state: State, lane_id: Int, id: Int, version: Int = 2) {
+  door = Thing { id, kind: :door(:left) }
+  state.edit_lane(lane_id, lane => lane.add_past(0, :up, door, stamp(version)))
+}
+
+test "a door has a record and a place, or neither" {
+  expect misplaces_a_door(state => state.doors.insert(state.new_id(), Door { lane: 3 }))
+  expect misplaces_a_door(state => put_door_on(edit state, 3, state.new_id()))
+  expect misplaces_a_door(state => put_door_on(edit state, 3, 5))
+  expect misplaces_a_door(state => add_door(edit state, 3))
+  expect misplaces_a_door(state => state.doors.remove(4))
+  expect misplaces_a_door(state => state.edit_lane(3, lane => lane.end_spot(1, each(2, 3))))
+}
+
+test "a door that moves leaves its old lane, reaches its new one, and has its record changed" {
+  (leaves, arrives, is_recorded) = (each(false, true), each(false, true), each(false, true))
+  broken = rule_broken_by(first_map(), :supervisor, state => {
+    add_lane(edit state, 2)
+    if leaves { state.take_off_map(5) }
+    if arrives { put_door_on(edit state, 6, 5) }
+    if is_recorded { state.doors.put(5, Door { lane: 6 }) }
+  })
+
+  expect broken == if leaves == arrives and arrives == is_recorded { none } else { some(door_rule) }
+}
+
+test "a merged door leaves the map, and leads to an older door" {
+  expect misplaces_a_door(state => state.doors.put(5, Door { lane: 3, same_as: 4 }))
+  expect misplaces_a_door(state => merge_door(edit state, 2, other: each(1, 5, 9)))
+  expect misplaces_a_door(state => {
+    add_door(edit state, 2)
+    state.take_off_map(5)
+    state.doors.put(5, Door { lane: 3, same_as: 6 })
+  })
+}
+
+test "a merge is never undone" {
+  var merged = first_map()
+  merge_door(edit merged, merged.new_version())
+  broken = rule_broken_by(merged, :supervisor, state => {
+    put_door_on(edit state, 3, 5, version: 3)
+    state.doors.put(5, Door { lane: 3 })
+  })
+
+  expect broken == door_rule
 }
 
 test "each limit allows its own size and no more" {
   extra = each(0, 1)
   fits = extra == 0
   expect is_allowed(:carrier, state => state.last_id = 200_000 + extra) == fits
-  expect is_allowed(:carrier, state => for _ in 3..1_000 + extra { add_door(edit state, 2) })
+  expect is_allowed(:carrier, state => for _ in 4..1_000 + extra { add_door(edit state, 2) })
     == fits
   expect is_allowed(:carrier, state => for _ in 1..200 + extra { add_lane(edit state, 2) }) == fits
   expect is_allowed(
