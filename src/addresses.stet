@@ -44,6 +44,10 @@ pub data DoorReply is Json {
 
 // Shows the door with this id, or the one that it was merged into.
 pub fn door_reply(state: State, given_id: Int) -> DoorReply {
+  claim if state.has_every_door() {
+    result.id == state.survivor(given_id) and state.is_on_lane(result.id, result.lane)
+  }
+
   id = state.surviving_door(given_id)
   DoorReply {
     id,

@@ -41,6 +41,10 @@ pub data Passage { lane: Label, from: Label, to: Label }
 // Reads the change against `view`, which includes the carrier's changes so far, and makes it.
 // Returns the id of what it added or changed.
 pub fn apply(edit state: State, view: View, stamp: Stamp, change: Change) -> Int {
+  claim if succeeds and stamp.version <= old state.version and (old state).has_every_door() {
+    state.has_every_door()
+  }
+
   claim if succeeds { history.keeps_rows(old state, state, stamp.version - 1) }
 
   match change {
@@ -98,6 +102,11 @@ pub fn apply(edit state: State, view: View, stamp: Stamp, change: Change) -> Int
 
 // Puts something new on a lane, and returns its id and the lane's.
 fn add_thing(edit state: State, view: View, stamp: Stamp, place: Place, kind: Kind) -> (Int, Int) {
+  claim if succeeds { state.keeps_doors(old state, except: none) }
+  claim if succeeds and kind is :door(_) and stamp.version <= state.version {
+    state.is_on_lane(result.0, result.1)
+  }
+
   claim if succeeds { history.keeps_rows(old state, state, stamp.version - 1) }
 
   anchor = finding.anchor(state, view, place)
@@ -107,6 +116,11 @@ fn add_thing(edit state: State, view: View, stamp: Stamp, place: Place, kind: Ki
 }
 
 pub fn put_past(edit state: State, view: View, anchor: Found, thing: Thing, stamp: Stamp) {
+  claim state.keeps_doors(old state, except: none)
+  claim if thing.kind is :door(_) and stamp.version <= state.version {
+    state.is_on_lane(thing.id, anchor.lane)
+  }
+
   claim history.keeps_rows(old state, state, stamp.version - 1)
 
   state.edit_lane(anchor.lane, lane => {
@@ -116,6 +130,7 @@ pub fn put_past(edit state: State, view: View, anchor: Found, thing: Thing, stam
 }
 
 fn add_lane(edit state: State, view: View, stamp: Stamp, new: AddLane) -> Int {
+  claim if succeeds { state.keeps_doors(old state, except: none) }
   claim if succeeds { history.keeps_rows(old state, state, stamp.version - 1) }
 
   bottom = finding.junction(state, view, new.bottom)

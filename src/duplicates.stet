@@ -39,15 +39,19 @@ pub data SameAs { door: Int }
 // Closes a door's review. A duplicate leaves the map in a new version, and its id and its old
 // descriptions then lead to the door that stays.
 pub fn decide(edit state: State, id: Int, verdict: Verdict) {
+  claim if succeeds and (old state).has_every_door() { state.has_every_door() }
+
   review = state.reviews.get(id) else fail Refusal.unknown_review
   if verdict is :same(other) {
     if not (review.others.has(other.door) or candidates(state, review).has(other.door)) {
       fail Refusal.not_a_candidate
     }
 
+    survivor = state.surviving_door(other.door)
+    if not 0 <= survivor < id { panic("a candidate isn't older than its review's door") }
     _ = state.new_version()
     state.take_off_map(id)
-    state.doors.put(id, Door { ..state.door(id), same_as: state.surviving_door(other.door) })
+    state.doors.put(id, Door { ..state.door(id), same_as: survivor })
   }
 
   state.reviews.remove(id)

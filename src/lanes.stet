@@ -77,6 +77,22 @@ spec fn spot_as_of(spot: Spot, version: Int) -> Spot {
   Spot { thing: spot.thing, added: spot.added, ended }
 }
 
+// Whether the door with this id had been put here by that version, and has never been taken off.
+pub spec fn has_door(spots: [Spot], id: Int, version: Int) -> Bool {
+  any spot in spots {
+    spot.thing.id == id
+      and spot.thing.kind is :door(_)
+      and spot.added.version <= version
+      and spot.ended is none
+  }
+}
+
+pub spec fn keeps_door(was: [Spot], now: [Spot], id: Int) -> Bool {
+  every version: Int {
+    if has_door(was, id, version) { has_door(now, id, version) }
+  }
+}
+
 pub spec fn as_walked(upward: [Thing], heading: Heading) -> [Thing] {
   if heading is :up { upward } else { upward.reversed().map(thing => thing.facing(:down)) }
 }
@@ -154,6 +170,9 @@ pub fn Lane.add_past(edit self, anchor: Size, heading: Heading, thing: Thing, st
 
   claim identical(as_of(@spots, stamp.version - 1), as_of(old @spots, stamp.version - 1))
 
+  claim every id: Int { keeps_door(old @spots, @spots, id) }
+  claim if thing.kind is :door(_) { has_door(@spots, thing.id, stamp.version) }
+
   // Both halves of the stretch that's divided keep its closures, and the other stretches keep
   // theirs.
   spec divided = if heading is :up { anchor } else { anchor - 1 }
@@ -182,6 +201,10 @@ pub fn Lane.end_spot(edit self, position: Size, version: Int) {
   }
 
   claim identical(as_of(@spots, version - 1), as_of(old @spots, version - 1))
+
+  claim every id: Int {
+    id == (old @spots)[position].thing.id or keeps_door(old @spots, @spots, id)
+  }
 
   @spots[position].ended = version
 }
@@ -223,6 +246,8 @@ pub fn Lane.close(edit self, span: Span, version: Int) {
 
   claim every past: Int { identical(as_of(@spots, past), as_of(old @spots, past)) }
 
+  claim every id: Int { keeps_door(old @spots, @spots, id) }
+
   for i in span.low..span.high { @spots[i].closures.push_unique(version) }
 }
 
@@ -241,6 +266,8 @@ pub fn Lane.reopen(edit self, span: Span, view: View) {
   }
 
   claim every past: Int { identical(as_of(@spots, past), as_of(old @spots, past)) }
+
+  claim every id: Int { keeps_door(old @spots, @spots, id) }
 
   for i in span.low..span.high {
     @spots[i].closures.retain(version => not view.includes(version))

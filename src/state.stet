@@ -92,16 +92,63 @@ pub fn State.edit_lane(edit self, id: Int, change: fn(edit Lane)) {
 
 pub fn State.door(self, id: Int) -> Door { @doors.get(id) else panic("a door is missing") }
 
+pub spec fn State.is_on_lane(self, door: Int, lane_id: Int) -> Bool {
+  @lanes.row(lane_id) is some(lane) and lanes.has_door(lane.spots, door, @version)
+}
+
+// Whether the door is on today's map, on the lane that its record names.
+pub spec fn State.stands(self, id: Int) -> Bool {
+  @doors.row(id) is some(door) and door.same_as is none and @is_on_lane(id, door.lane)
+}
+
+// Whether every door either stands, or was merged into an older one.
+pub spec fn State.has_every_door(self) -> Bool {
+  every id: Int {
+    if @doors.row(id) is some(door) {
+      if door.same_as is some(older) {
+        0 <= older < id and @doors.row(older) is not none
+      } else {
+        @stands(id)
+      }
+    }
+  }
+}
+
+pub proof fn a_new_map_has_every_door() { claim State {}.has_every_door() }
+
+// Whether every door but that one is still on each lane that it was on, with the same record.
+pub spec fn State.keeps_doors(self, before: State, except: Int?) -> Bool {
+  identical(@doors, before.doors) and @version == before.version and every id: Int, lane: Int {
+    if id != except and before.is_on_lane(id, lane) { @is_on_lane(id, lane) }
+  }
+}
+
+// The door itself, or the last of those that it has been merged into.
+pub spec fn State.survivor(self, id: Int) -> Int {
+  decreases id
+
+  if @doors.row(id)?.same_as is some(older) and 0 <= older < id { @survivor(older) } else { id }
+}
+
 // Follows merges to the door that's on the map today. Each leads to an older door, so this ends.
 pub fn State.surviving_door(self, id: Int) -> Int {
+  claim @doors.row(result) is some(door) and door.same_as is none
+  claim if @has_every_door() { result == @survivor(id) and @stands(result) }
+
   var survivor = id
-  while @door(survivor).same_as is some(older) { survivor = older }
+  while @door(survivor).same_as is some(older) {
+    invariant if @has_every_door() { @survivor(survivor) == @survivor(id) }
+
+    survivor = older
+  }
+
   survivor
 }
 
 // Ends a door's spot in the version that the caller has just started.
 pub fn State.take_off_map(edit self, door: Int) {
   claim history.keeps_rows(old self, self, @version - 1)
+  claim @keeps_doors(old self, except: door)
 
   (previous, version) = (View { version: @version - 1 }, @version)
   @edit_lane(@door(door).lane, lane => {
@@ -143,6 +190,9 @@ pub State is saved_state.Stored {
     proved require kept_syncs_are_fixed
 
     tx.guard_rule("each door is where its record says", door_rules.are_in_place(before, after))
+    if not tx.skips_proof {
+      proved require if before.has_every_door() { after.has_every_door() }
+    }
 
     only_adds = doors.all_old_rows(before.doors, _ => false)
       and reviews.all_old_rows(before.reviews, _ => false)

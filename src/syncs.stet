@@ -35,6 +35,7 @@ pub data Receipt is Json { version: Int, ids: List<Int>, possible_duplicates: Li
 // `state`.
 pub fn merge(edit state: State, member: Str, upload: Upload) -> Receipt {
   claim if succeeds { history.extends(old state, state) }
+  claim if succeeds and (old state).has_every_door() { state.has_every_door() }
 
   // A carrier may be offline for longer than an idempotency key lasts, so syncs have their own ids.
   fingerprint = sha256.sha256(json.encode(upload))
@@ -52,6 +53,7 @@ pub fn merge(edit state: State, member: Str, upload: Upload) -> Receipt {
   var ids = List<Int>(), possible_duplicates = List<Int>()
   for index, change in upload.changes {
     invariant history.keeps_rows(old state, state, stamp.version - 1)
+    invariant if (old state).has_every_door() { state.has_every_door() }
 
     id = changes.apply(edit state, view, stamp, change) catch refusal {
       fail error.with_field(refusal.to_error(), "changes[{index}]")
