@@ -206,6 +206,9 @@ pub fn Lane.end_spot(edit self, position: Size, version: Int) {
     id == (old @spots)[position].thing.id or keeps_door(old @spots, @spots, id)
   }
 
+  claim @spots.size == (old @spots).size
+  claim every i in 0..@spots.size { @spots[i].closures == (old @spots)[i].closures }
+
   @spots[position].ended = version
 }
 

@@ -5,6 +5,7 @@ import ./accounts { Role }
 import ./history
 import ./landmarks { Landmark }
 import ./lanes { Lane }
+import ./rules/closures
 import ./rules/doors as door_rules
 import ./rules/old_maps
 import ./versions { View }
@@ -193,6 +194,8 @@ pub State is saved_state.Stored {
     if not tx.skips_proof {
       proved require if before.has_every_door() { after.has_every_door() }
     }
+
+    tx.guard_rule("nobody lifts a closure that they hadn't seen", closures.are_kept(before, after))
 
     only_adds = doors.all_old_rows(before.doors, _ => false)
       and reviews.all_old_rows(before.reviews, _ => false)

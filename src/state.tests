@@ -1,6 +1,6 @@
 // These tests break each rule in `State.rules` on purpose. The routes don't, so nothing else would
 // notice if one were weakened.
-import ./lanes { Thing }
+import ./lanes { Span, Thing }
 import ./versions { Stamp }
 
 fn stamp(version: Int) -> Stamp { Stamp { version, member: "ana", based_on: 0 } }
@@ -19,6 +19,19 @@ fn add_lane(edit state: State, version: Int) {
   }
 }
 
+fn record_sync(edit state: State, view: View, ids: [Int]) {
+  sync = Sync {
+    member: "ana",
+    id: "{state.version}",
+    fingerprint: [0; 32],
+    view,
+    ids,
+    possible_duplicates: [],
+  }
+
+  state.syncs.insert(state.version, sync)
+}
+
 // Version 1, in which lane 3 joins junctions 1 and 2, and has door 5 and then door 4.
 // Door 5 is in review.
 fn first_map() -> State {
@@ -33,17 +46,7 @@ fn first_map() -> State {
   state.lanes.insert(3, Frozen.of(Lane("Beco do Sol", :lane, 1, 2, stamp(1))))
   for _ in 0..2 { add_door(edit state, 1) }
   state.reviews.insert(5, Review { added_by: "ana", others: [4] })
-  view = View { version: 0 }
-  sync = Sync {
-    member: "ana",
-    id: "a",
-    fingerprint: [0; 32],
-    view,
-    ids: [],
-    possible_duplicates: [],
-  }
-
-  state.syncs.insert(1, sync)
+  record_sync(edit state, View { version: 0 }, ids: [])
   state
 }
 
@@ -169,6 +172,55 @@ test "a merge is never undone" {
   })
 
   expect broken == door_rule
+}
+
+const closure_rule = "nobody lifts a closure that they hadn't seen"
+const whole_lane = Span { low: 0, high: 3 }
+
+// Version 2, which closed lane 3.
+fn closed_map() -> State {
+  var state = first_map()
+  _ = state.new_version()
+  state.edit_lane(3, lane => lane.close(whole_lane, 2))
+  record_sync(edit state, View { version: 1 }, ids: [3])
+  state
+}
+
+test "a closure is only lifted by a sync that names its lane, and whose carrier had seen it" {
+  (is_sync, names_lane) = (each(false, true), each(false, true))
+  view = each(View { version: 1 }, View { version: 2 }, View { version: 1, own: [2] })
+  broken = rule_broken_by(closed_map(), :supervisor, state => {
+    state.edit_lane(3, lane => lane.reopen(whole_lane, View { version: 2 }))
+    if is_sync {
+      record_sync(edit state, view, ids: [if names_lane { 3 } else { 4 }])
+    }
+  })
+
+  is_fair = is_sync and names_lane and view != View { version: 1 }
+  expect broken == if is_fair { none } else { some(closure_rule) }
+}
+
+test "a split leaves both halves closed" {
+  open_half: Span? = each(none, some(Span { low: 0, high: 1 }), some(Span { low: 1, high: 4 }))
+  broken = rule_broken_by(closed_map(), :carrier, state => {
+    fork = Thing { id: state.new_id(), kind: :junction }
+    state.edit_lane(3, lane => {
+      lane.add_past(0, :up, fork, stamp(3))
+      if open_half is some(span) { lane.reopen(span, View { version: 2 }) }
+    })
+  })
+
+  expect broken == if open_half is none { none } else { some(closure_rule) }
+}
+
+test "a closure covers whole passages, and isn't dated back" {
+  (span, version) = (each(whole_lane, Span { low: 1, high: 3 }), each(1, 3))
+  broken = rule_broken_by(
+    closed_map(),
+    :carrier,
+    state => state.edit_lane(3, lane => lane.close(span, version)),
+  )
+  expect broken == if span == whole_lane and version == 3 { none } else { some(closure_rule) }
 }
 
 test "each limit allows its own size and no more" {

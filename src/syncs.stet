@@ -34,6 +34,11 @@ pub data Receipt is Json { version: Int, ids: List<Int>, possible_duplicates: Li
 // Merges an upload into the map as one new version. If this fails, the caller has to discard
 // `state`.
 pub fn merge(edit state: State, member: Str, upload: Upload) -> Receipt {
+  // Each change is read against the map that the carrier had, with this sync's earlier changes.
+  claim before changes.apply(_, view, stamp, _) {
+    view.version == upload.map_version and view.own == upload.earlier_syncs + [stamp.version]
+  }
+
   claim if succeeds { history.extends(old state, state) }
   claim if succeeds and (old state).has_every_door() { state.has_every_door() }
 

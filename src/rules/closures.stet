@@ -1,0 +1,41 @@
+// The rule that only a sync lifts a closure, on a lane that it names, and only if its carrier's map
+// had that closure.
+import ../lanes { Lane }
+import ../state { State }
+import ../versions { View }
+
+pub fn are_kept(before: State, after: State) -> Bool {
+  sync = if before.syncs.has(after.version) { none } else { after.syncs.get(after.version) }
+  after.lanes.all_changes(before.lanes, (id, old_row, new_row) => {
+    now = new_row else return false
+    seen: View? = if sync is some(record) and record.ids.has(id) { record.view } else { none }
+    closes_whole_passages(now) and keeps_closures(old_row, now, before.version, seen)
+  })
+}
+
+// Directions stop at doors, so they could enter a passage that was only closed in part.
+fn closes_whole_passages(lane: Lane) -> Bool {
+  every i in 1..lane.spots.size {
+    lane.spots[i].thing.kind is :junction or lane.spots[i].closures == lane.spots[i - 1].closures
+  }
+}
+
+// Compares each stretch with the one that it was part of in that version.
+fn keeps_closures(old_row: Frozen<Lane>?, now: Lane, version: Int, seen: View?) -> Bool {
+  was = old_row else return now.spots.all(spot => follows([], spot.closures, version, seen))
+  var old_at = -1
+  for spot in now.spots {
+    if spot.added.version <= version { old_at += 1 }
+    old_spot = was.spots.get(old_at) else return false
+    if not follows(old_spot.closures, spot.closures, version, seen) { return false }
+  }
+
+  true
+}
+
+// A new closure has to have a new version, or someone who hadn't seen it could lift it.
+fn follows(was: [Int], now: [Int], version: Int, seen: View?) -> Bool {
+  if now.first_items(was.size) == was { return now[was.size..].all(closure => closure > version) }
+  now.all(closure => closure > version or was.has(closure))
+    and was.all(closure => (seen is some(view) and view.includes(closure)) or now.has(closure))
+}
