@@ -13,8 +13,24 @@ pub fn add_routes(edit router: http.Router<Text>) {
   router.write("POST /duplicates/:id", decide_review)
 }
 
+spec fn is_candidate(state: State, id: Int, other: Int, view: View) -> Bool {
+  state.doors.row(id) is some(door)
+    and state.lanes.row(door.lane) is some(lane)
+    and lane.position(view, id) is some(at)
+    and lane.spots[at].thing.kind is :door(side)
+    and any i in 0..lane.spots.size {
+      lane.spots[i].thing.id == other and gaps.may_duplicate(lane.spots, at, i, side, view)
+    }
+}
+
 // Opens a review if others have added doors in this new door's gap, and returns whether it did.
 pub fn open_review(edit state: State, id: Int, view: View) -> Bool {
+  claim result == (state.reviews.row(id) is not none and (old state).reviews.row(id) is none)
+  claim every other: Int {
+    is_candidate(old state, id, other, view)
+      == (result and state.reviews.row(id) is some(review) and review.others.has(other))
+  }
+
   lane = state.lane(state.door(id).lane)
   at = lane.position(view, id) else panic("a door is missing from its lane")
   spot = lane.spots[at]

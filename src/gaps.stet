@@ -29,7 +29,7 @@ spec fn is_one_gap(spots: [Spot], one: Int, other: Int, side: Side, version: Int
   }
 }
 
-spec fn may_duplicate(spots: [Spot], at: Int, other: Int, side: Side, view: View) -> Bool {
+pub spec fn may_duplicate(spots: [Spot], at: Int, other: Int, side: Side, view: View) -> Bool {
   0 <= other < spots.size
     and is_unseen_twin(spots[at], spots[other], view)
     and is_one_gap(

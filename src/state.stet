@@ -8,6 +8,7 @@ import ./lanes { Lane }
 import ./rules/closures
 import ./rules/doors as door_rules
 import ./rules/old_maps
+import ./rules/reviews as review_rules
 import ./versions { View }
 import ./wording { Name, name_key }
 
@@ -196,6 +197,15 @@ pub State is saved_state.Stored {
     }
 
     tx.guard_rule("nobody lifts a closure that they hadn't seen", closures.are_kept(before, after))
+
+    tx.guard_rule(
+      "a new door with candidates gets a review",
+      review_rules.are_opened(before, after),
+    )
+    tx.guard_rule(
+      "a review's door is on the map",
+      review_rules.are_of_standing_doors(before, after),
+    )
 
     only_adds = doors.all_old_rows(before.doors, _ => false)
       and reviews.all_old_rows(before.reviews, _ => false)

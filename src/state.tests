@@ -68,6 +68,7 @@ fn is_allowed(role: Role, make_edit: fn(edit State)) -> Bool {
 fn merge_door(edit state: State, version: Int, other: Int = 4) {
   state.edit_lane(3, lane => lane.end_spot(1, version))
   state.doors.put(5, Door { lane: 3, same_as: other })
+  state.reviews.remove(5)
 }
 
 test "no version or id is used twice" {
@@ -221,6 +222,37 @@ test "a closure covers whole passages, and isn't dated back" {
     state => state.edit_lane(3, lane => lane.close(span, version)),
   )
   expect broken == if span == whole_lane and version == 3 { none } else { some(closure_rule) }
+}
+
+test "a new door has a review of just its candidates, or none if it has none" {
+  // Doors 5 and 4 came in version 1, so only a carrier who started from version 0 hadn't seen them.
+  (member, based_on) = (each("ana", "bia"), each(0, 1))
+  others: List<Int>? = each(none, some([]), some([5]), some([5, 4]))
+  broken = rule_broken_by(first_map(), :carrier, state => {
+    door = Thing { id: state.new_id(), kind: :door(:left) }
+    state.edit_lane(3, lane => lane.add_past(0, :up, door, Stamp { version: 2, member, based_on }))
+    state.doors.insert(door.id, Door { lane: 3 })
+    if each(false, true) {
+      record_sync(edit state, View { version: based_on }, ids: [door.id])
+    }
+
+    if others is some(ids) {
+      state.reviews.insert(door.id, Review { added_by: member, others: ids })
+    }
+  })
+
+  is_right = if member == "bia" and based_on == 0 { others == some([5, 4]) } else { others is none }
+  expect broken == if is_right { none } else { some("a new door with candidates gets a review") }
+}
+
+test "a review is of a door that's on the map" {
+  id = each(5, 9)
+  broken = rule_broken_by(first_map(), :supervisor, state => {
+    merge_door(edit state, 2)
+    state.reviews.insert(id, Review { added_by: "ana", others: [4] })
+  })
+
+  expect broken == "a review's door is on the map"
 }
 
 test "each limit allows its own size and no more" {

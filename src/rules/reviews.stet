@@ -1,0 +1,54 @@
+// The rule that a new door with candidates waits for a supervisor.
+import ../gaps
+import ../lanes { Lane }
+import ../state { State }
+import ../versions { View }
+
+pub fn are_opened(before: State, after: State) -> Bool {
+  after.lanes.all_changes(before.lanes, (_, _, new_row) => {
+    lane = new_row else return false
+    may_have_twins = has_unseen_things(lane, before.version)
+    every at, spot in lane.spots {
+      is_new = spot.added.version > before.version and not before.doors.has(spot.thing.id)
+      not is_new
+        or has_review_of(
+          after,
+          spot.thing.id,
+          if may_have_twins { candidates(after, lane, at) } else { [] },
+        )
+    }
+  })
+}
+
+// Whether the lane had anything in that version that the write's carrier hadn't downloaded. Most
+// have nothing, and needn't be searched once for each new door.
+fn has_unseen_things(lane: Lane, version: Int) -> Bool {
+  downloaded = lane.spots
+      .filter_map(spot => if spot.added.version > version { spot.added.based_on } else { none })
+      .min()
+    else return false
+  lane.spots.any(spot => downloaded < spot.added.version <= version)
+}
+
+// They're the same as when the door was added, since a sync's later changes never bound a gap.
+fn candidates(state: State, lane: Lane, at: Size) -> List<Int> {
+  spot = lane.spots[at]
+  :door(side) = spot.thing.kind else return []
+  view = state.syncs.get(spot.added.version)?.view else View { version: spot.added.based_on }
+  gaps.possible_duplicates(lane.spots, at, side, view).map(i => lane.spots[i].thing.id)
+}
+
+fn has_review_of(state: State, id: Int, others: [Int]) -> Bool {
+  review = state.reviews.get(id) else return others.is_empty()
+  not others.is_empty() and review.others == others
+}
+
+// A review of any other door could be neither listed nor decided.
+pub fn are_of_standing_doors(before: State, after: State) -> Bool {
+  after.reviews.all_changes(before.reviews, (id, _, _) => is_unreviewed_or_stands(after, id))
+    and after.doors.all_changes(before.doors, (id, _, _) => is_unreviewed_or_stands(after, id))
+}
+
+fn is_unreviewed_or_stands(state: State, id: Int) -> Bool {
+  not state.reviews.has(id) or (state.doors.get(id) is some(door) and door.same_as is none)
+}
