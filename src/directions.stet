@@ -12,8 +12,9 @@ import ./state { database, State }
 import ./wording { Description, Label, Start, name_key, ordinal_text }
 
 pub fn add_routes(edit router: http.Router<Text>) {
-  // A search reads every lane, so on a large map it may have to go on behind other requests.
-  router.with(http.Options { slow: :cut }, group => {
+  // A search reads every lane, which on a large map takes about as long as the usual CPU limit.
+  // With a time limit, that only applies to each stretch of work, and the read shares its core.
+  router.with(http.Options { time_limit: 30s }, group => {
     group.read("GET /doors/:id/directions", show_directions)
   })
 }

@@ -7,8 +7,9 @@ import ./lanes { Heading, LaneKind, Side, Thing }
 import ./state { database, State }
 
 pub fn add_routes(edit router: http.Router<Text>) {
-  // A large map can take longer than the usual CPU limit, so it goes on behind other requests.
-  router.with(http.Options { slow: :cut }, group => group.read("GET /map", show_map))
+  // A large map can take longer than the usual CPU limit. With a time limit, that only applies to
+  // each stretch of work, and the read shares its core.
+  router.with(http.Options { time_limit: 30s }, group => group.read("GET /map", show_map))
   router.read("GET /lanes/:id", show_lane)
 }
 
@@ -54,7 +55,7 @@ fn lane_reply(state: State, id: Int, heading: Heading) -> LaneReply {
 data MapReply is Json { map_version: Int, junctions: List<JunctionReply>, lanes: List<LaneReply> }
 
 // The map comes in one reply, so that all of it is from the version that it names. It's encoded
-// inside the read, which is the only work that may go past the CPU limit.
+// inside the read, which is the only work that shares its core.
 fn show_map(_: SignedIn<Text>, request: Request) -> Response {
   database.read(request, state => {
     junctions = state.landmarks.all().keys().filter(id => state.landmark(id).is_junction)

@@ -145,6 +145,13 @@ try:
     way = call("directions", ana.token, f"/doors/{far_door}/directions", **{"from": "hub"})
     assert len(way["steps"]) == corners + 1
 
+    # A search that ends just as it reaches the CPU limit is the likeliest to be stopped, so this
+    # tries many lengths.
+    for corner in range(0, corners // 2, corners // 60):
+        start_at = {"from": f"corner {corner}"}
+        way = call("directions", ana.token, f"/doors/{far_door}/directions", **start_at)
+        assert len(way["steps"]) == corners - corner
+
     way = call("past the bars", ana.token, f"/doors/{door_above_bars}/directions", **{"from": "gate"})
     assert way["steps"][0]["text"].endswith(f"above {LONG_BAR} (the 997th one you come to).")
 
