@@ -49,6 +49,10 @@ pub type Lane {
   pub readonly added: Int,
   pub readonly spots: List<Spot>,
 }
+  // A lane runs from one junction to another.
+  claim @spots.size >= 2
+    and @spots[0].thing.kind is :junction
+    and @spots[@spots.size - 1].thing.kind is :junction
 
 pub Lane is store.Row
 
@@ -217,6 +221,12 @@ pub data Span { low: Size, high: Size } where low <= high
 
 // Returns the spans between neighboring junctions, from the bottom up.
 pub fn Lane.passages(self) -> List<Span> {
+  claim every span in result {
+    span.low < span.high < @spots.size
+      and @spots[span.low].thing.kind is :junction
+      and @spots[span.high].thing.kind is :junction
+  }
+
   var found = List<Span>(), low = 0
   for high in 1..@spots.size {
     if @spots[high].thing.kind is not :junction { continue }

@@ -23,9 +23,38 @@ spec fn avoids_closures(lanes: [Frozen<Lane>], leg: Leg) -> Bool {
     and every i in leg.span.low..leg.span.high { lanes[leg.lane].spots[i].closures.size == 0 }
 }
 
+spec fn id_at(lanes: [Frozen<Lane>], lane: Int, position: Int) -> Int? {
+  lanes.get(lane)?.spots.get(position)?.thing.id
+}
+
+spec fn start_of(lanes: [Frozen<Lane>], leg: Leg) -> Int? {
+  id_at(lanes, leg.lane, if leg.heading is :up { leg.span.low } else { leg.span.high })
+}
+
+spec fn end_of(lanes: [Frozen<Lane>], leg: Leg) -> Int? {
+  id_at(lanes, leg.lane, if leg.heading is :up { leg.span.high } else { leg.span.low })
+}
+
+// Whether the leg sets out from a junction, goes somewhere, and crosses nothing that's closed.
+pub spec fn is_walkable(lanes: [Frozen<Lane>], leg: Leg) -> Bool {
+  avoids_closures(lanes, leg)
+    and leg.span.low < leg.span.high
+    and lanes[leg.lane].spots[
+      if leg.heading is :up { leg.span.low } else { leg.span.high }
+    ].thing.kind is :junction
+}
+
+// Whether each leg starts where the one before it ended, all the way from one id to the other.
+pub spec fn leads(lanes: [Frozen<Lane>], route: [Leg], from: Int, to: Int?) -> Bool {
+  if route.size == 0 { return to == from }
+  start_of(lanes, route[0]) == from
+    and end_of(lanes, route[route.size - 1]) == to
+    and every i in 1..route.size { start_of(lanes, route[i]) == end_of(lanes, route[i - 1]) }
+}
+
 // Returns each way to walk an open passage, or the part of one that leads to the goal.
 fn open_legs(lanes: [Frozen<Lane>], goal: Goal) -> List<Leg> {
-  claim every leg in result { avoids_closures(lanes, leg) }
+  claim every leg in result { is_walkable(lanes, leg) }
 
   var legs = List<Leg>()
   for index, lane in lanes {
@@ -49,7 +78,11 @@ fn open_legs(lanes: [Frozen<Lane>], goal: Goal) -> List<Leg> {
 // there's no open one. No thing's id may be over `last_id`.
 pub fn plan(lanes: [Frozen<Lane>], last_id: Size, junction: Size, goal: Goal) -> List<Leg>? {
   claim if result is some(route) {
-    every leg in route { avoids_closures(lanes, leg) }
+    every leg in route { is_walkable(lanes, leg) }
+  }
+
+  claim if result is some(route) {
+    leads(lanes, route, junction, id_at(lanes, goal.lane, goal.position))
   }
 
   legs = open_legs(lanes, goal)
@@ -57,11 +90,19 @@ pub fn plan(lanes: [Frozen<Lane>], last_id: Size, junction: Size, goal: Goal) ->
   costs = legs.map(
     leg => u32(lanes[leg.lane].spots[leg.span.low..leg.span.high].count(spot => spot.ended is none))
   )
-  network = graph.Network.from_edges(last_id + 1, edges) else panic("an id is over last_id")
-  path = try network.shortest_path(junction, lanes[goal.lane].spots[goal.position].thing.id, costs)
+  door = lanes[goal.lane].spots[goal.position].thing.id
+  path = try cheapest_path(last_id + 1, edges, costs, junction, door)
 
   var route = List<Leg>()
-  for edge in path.edges {
+  for done, edge in path {
+    invariant every leg in route { is_walkable(lanes, leg) }
+    invariant leads(
+      lanes,
+      route,
+      junction,
+      if done == 0 { junction } else { edges[path[done - 1]].1 },
+    )
+
     leg = legs[edge]
     if route.last() is some(last) and joined(last, leg) is some(longer) {
       route[route.size - 1] = longer
@@ -71,6 +112,42 @@ pub fn plan(lanes: [Frozen<Lane>], last_id: Size, junction: Size, goal: Goal) ->
   }
 
   route
+}
+
+spec fn is_path(edges: [(Int, Int)], path: [Size], from: Int, to: Int) -> Bool {
+  if path.size == 0 { return from == to }
+  path.all(edge => edge < edges.size)
+    and edges[path[0]].0 == from
+    and edges[path[path.size - 1]].1 == to
+    and every i in 1..path.size { edges[path[i]].0 == edges[path[i - 1]].1 }
+}
+
+// Returns the indexes of the edges to follow, in order.
+fn cheapest_path(
+  node_count: Size,
+  edges: [(Int, Int)],
+  costs: [u32],
+  from: Size,
+  to: Size,
+) -> List<Size>? {
+  claim if result is some(path) { is_path(edges, path, from, to) }
+
+  network = graph.Network.from_edges(node_count, edges) else panic("an id is over last_id")
+  paths = network.shortest_paths([from], costs)
+  _ = try paths.cost(to)
+  var backward = List<Size>(), here = to
+  while here != from {
+    invariant paths.has_path(here) and here < node_count
+    invariant is_path(edges, backward.reversed(), here, to)
+
+    (previous, edge) = paths.last_step(here) else panic("a path has a gap")
+    prove network.has_valid_last_edge(paths, here, costs)
+    prove edge < edges.size and edges[edge].0 == previous and edges[edge].1 == here
+    backward.push(edge)
+    here = previous
+  }
+
+  backward.reversed()
 }
 
 // Returns the two legs as one, if the second goes straight on along the same lane.
