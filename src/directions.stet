@@ -5,7 +5,7 @@ import server/http { Request, Response, SignedIn }
 import server/verbs { Verbs }
 import ./counting { Approach }
 import ./finding
-import ./lanes { Heading, Lane, LaneKind }
+import ./lanes { Heading, Lane, LaneKind, Spot }
 import ./refusals { Refusal }
 import ./routing { Goal, Leg }
 import ./state { database, State }
@@ -65,8 +65,46 @@ fn which_one(state: State, lane: Lane, leg: Leg) -> Text {
   " (the {ordinal_text(nth)} one you come to)"
 }
 
+// Whether someone who walks from one position to the other sets out from the step's junction, goes
+// its way, crosses nothing that's closed, and comes to its end.
+spec fn follows_step(spots: [Spot], start: Int, end: Int, step: Step) -> Bool {
+  0 <= start < spots.size
+    and 0 <= end < spots.size
+    and spots[start].thing.id == step.from
+    and spots[start].thing.kind is :junction
+    and spots[end].thing.id == step.to
+    and (if step.heading is :up { start < end } else { end < start })
+    and every i in min(start, end)..max(start, end) { spots[i].closures.size == 0 }
+}
+
+spec fn can_be_walked(state: State, step: Step) -> Bool {
+  state.lanes.row(step.lane) is some(lane) and any start in 0..lane.spots.size {
+    any end in 0..lane.spots.size { follows_step(lane.spots, start, end, step) }
+  }
+}
+
+spec fn joins_up(steps: [Step], entrance: Int, door: Int) -> Bool {
+  steps.size > 0
+    and steps[0].from == entrance
+    and steps[steps.size - 1].to == door
+    and every i in 1..steps.size { steps[i].from == steps[i - 1].to }
+}
+
 pub fn directions(state: State, entrance: Int, door: Int) -> Directions {
-  (lane_ids, lanes) = (state.lanes.all().keys(), state.lanes.all().values())
+  claim if succeeds {
+    result.door == door and joins_up(result.steps, entrance, door)
+  }
+
+  claim if succeeds {
+    every step in result.steps { can_be_walked(state, step) }
+  }
+
+  rows = state.lanes.all().to_list()
+  (lane_ids, lanes) = (rows.map(row => row.0), rows.map(row => row.1))
+  prove every i in 0..rows.size {
+    state.lanes.row(lane_ids[i]) is some(lane) and identical(lane, lanes[i])
+  }
+
   index = lane_ids.find(state.door(door).lane) else panic("a lane is missing")
   position =
     lanes[index].position(state.current(), door) else panic("a door is missing from its lane")
@@ -82,6 +120,16 @@ pub fn directions(state: State, entrance: Int, door: Int) -> Directions {
     text = "From {state.name_of(from)}, {verb(lane.kind, heading)} {lane.name} to {end}{which}."
     Step { lane: lane_ids[leg.lane], heading, from, to, text }
   })
+
+  prove every i in 0..steps.size { can_be_walked(state, steps[i]) } by {
+    spec leg = route[i]
+    spec spots = lanes[leg.lane].spots
+    spec start = if leg.heading is :up { leg.span.low } else { leg.span.high }
+    spec end = if leg.heading is :up { leg.span.high } else { leg.span.low }
+    prove routing.is_walkable(lanes, leg)
+    prove state.lanes.row(steps[i].lane) is some(lane) and identical(lane.spots, spots)
+    prove follows_step(spots, start, end, steps[i])
+  }
 
   Directions { door, map_version: state.version, steps, is_count_in_doubt: stretch.is_in_doubt }
 }

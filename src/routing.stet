@@ -23,15 +23,15 @@ spec fn avoids_closures(lanes: [Frozen<Lane>], leg: Leg) -> Bool {
     and every i in leg.span.low..leg.span.high { lanes[leg.lane].spots[i].closures.size == 0 }
 }
 
-spec fn id_at(lanes: [Frozen<Lane>], lane: Int, position: Int) -> Int? {
+pub spec fn id_at(lanes: [Frozen<Lane>], lane: Int, position: Int) -> Int? {
   lanes.get(lane)?.spots.get(position)?.thing.id
 }
 
-spec fn start_of(lanes: [Frozen<Lane>], leg: Leg) -> Int? {
+pub spec fn start_of(lanes: [Frozen<Lane>], leg: Leg) -> Int? {
   id_at(lanes, leg.lane, if leg.heading is :up { leg.span.low } else { leg.span.high })
 }
 
-spec fn end_of(lanes: [Frozen<Lane>], leg: Leg) -> Int? {
+pub spec fn end_of(lanes: [Frozen<Lane>], leg: Leg) -> Int? {
   id_at(lanes, leg.lane, if leg.heading is :up { leg.span.high } else { leg.span.low })
 }
 
