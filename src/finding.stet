@@ -215,6 +215,7 @@ pub fn index_of(walk: [Thing], id: Int) -> Size {
 }
 
 fn counted_door(state: State, view: View, from: Found, count: Count) -> Found {
+  claim if succeeds { result.lane == from.lane and result.heading == from.heading }
   claim every id: Int {
     (succeeds and result.id == id) == leads_to(state, view, from, count, id)
   }
@@ -234,6 +235,19 @@ pub fn door(state: State, view: View, description: Description) -> Int {
 
 // Returns the door, landmark or junction that the place is just past.
 pub fn anchor(state: State, view: View, place: Place) -> Found {
+  claim if succeeds {
+    any way: Found {
+      is_only_way(state, view, place.start, way)
+        and result.lane == way.lane
+        and result.heading == way.heading
+        and if place.past is some(count) {
+          leads_to(state, view, way, count, result.id)
+        } else {
+          result.id == way.id
+        }
+    }
+  }
+
   from = start_of_count(state, view, place.start)
   if place.past is some(count) { counted_door(state, view, from, count) } else { from }
 }

@@ -20,18 +20,33 @@ fn bounds_gaps(spot: Spot, side: Side) -> Bool {
   }
 }
 
+// The claims spell these two out again, so that a slip in the functions above can't hide in both.
+spec fn bounds_gaps_on(spot: Spot, side: Side, version: Int) -> Bool {
+  spot.added.version <= version
+    and spot.ended is none
+    and (spot.thing.kind == :junction
+      or spot.thing.kind == :landmark(side)
+      or spot.thing.kind == :door(side))
+}
+
+spec fn is_rival(other: Spot, member: Text, side: Side, view: View) -> Bool {
+  other.thing.kind == :door(side)
+    and other.ended is none
+    and other.added.member != member
+    and other.added.version > view.version
+    and not view.own.has(other.added.version)
+}
+
 // Whether nothing on that version of the map bounds a gap between the two positions.
 spec fn is_one_gap(spots: [Spot], one: Int, other: Int, side: Side, version: Int) -> Bool {
   every i in 0..spots.size {
-    if one < i < other or other < i < one {
-      not (bounds_gaps(spots[i], side) and spots[i].added.version <= version)
-    }
+    if one < i < other or other < i < one { not bounds_gaps_on(spots[i], side, version) }
   }
 }
 
 pub spec fn may_duplicate(spots: [Spot], at: Int, other: Int, side: Side, view: View) -> Bool {
   0 <= other < spots.size
-    and is_unseen_twin(spots[at], spots[other], view)
+    and is_rival(spots[other], spots[at].added.member, side, view)
     and is_one_gap(
       spots,
       at,
@@ -52,7 +67,7 @@ pub fn possible_duplicates(spots: [Spot], at: Size, side: Side, view: View) -> L
 }
 
 fn look_along(spots: [Spot], at: Size, side: Side, view: View, heading: Heading) -> List<Int> {
-  require at < spots.size
+  require at < spots.size, spots[at].thing.kind == :door(side)
   claim every other: Int {
     result.has(other)
       == ((if heading is :up { other > at } else { other < at })

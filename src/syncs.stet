@@ -31,12 +31,22 @@ pub data Upload is Json {
 // went to the supervisors.
 pub data Receipt is Json { version: Int, ids: List<Int>, possible_duplicates: List<Int> }
 
+spec fn is_recorded(state: State, version: Int, member: Str, id: Str) -> Bool {
+  state.syncs.row(version) is some(record) and record.member == member and record.id == id
+}
+
 // Merges an upload into the map as one new version. If this fails, the caller has to discard
 // `state`.
 pub fn merge(edit state: State, member: Str, upload: Upload) -> Receipt {
   // Each change is read against the map that the carrier had, with this sync's earlier changes.
   claim before changes.apply(_, view, stamp, _) {
     view.version == upload.map_version and view.own == upload.earlier_syncs + [stamp.version]
+  }
+
+  // A sync that's been merged is on record, and sending its id again changes nothing.
+  claim if succeeds { is_recorded(state, result.version, member, upload.id) }
+  claim every version: Int {
+    if is_recorded(old state, version, member, upload.id) { identical(state, old state) }
   }
 
   claim if succeeds { history.extends(old state, state) }
