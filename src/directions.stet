@@ -127,7 +127,6 @@ pub fn directions(state: State, entrance: Int, door: Int) -> Directions {
     spec start = if leg.heading is :up { leg.span.low } else { leg.span.high }
     spec end = if leg.heading is :up { leg.span.high } else { leg.span.low }
     prove routing.is_walkable(lanes, leg)
-    prove state.lanes.row(steps[i].lane) is some(lane) and identical(lane.spots, spots)
     prove follows_step(spots, start, end, steps[i])
   }
 

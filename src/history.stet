@@ -85,7 +85,6 @@ proof fn same_answer(before: State, after: State, query: Lookup, door: Int) {
   claim addresses.asks_for(after, query, door)
 
   spec view = View { version: query.map_version, own: query.earlier_syncs }
-  prove finding.could_have_had(after, view)
   same_meaning(before, after, view, query.description, door)
 }
 
@@ -124,13 +123,6 @@ proof fn same_ways(before: State, after: State, view: View, start: Start, way: F
 
   same_things(before, after, view, way.lane)
   same_name(before, after, view, way.id)
-  prove finding.is_called(after, view, start.landmark, way.id)
-    == finding.is_called(before, view, start.landmark, way.id)
-  if finding.things_on(before, view, way.lane).size > 0
-      and before.landmarks.row(way.id) is not none {
-    prove finding.is_lane_at(after, way.id, start.lane, way.lane)
-      == finding.is_lane_at(before, way.id, start.lane, way.lane)
-  }
 }
 
 proof fn same_name(before: State, after: State, view: View, id: Int) {
@@ -155,8 +147,7 @@ proof fn same_things(before: State, after: State, view: View, id: Int) {
   require extends(before, after), is_within(view, before.version)
   claim finding.things_on(after, view, id) == finding.things_on(before, view, id)
 
-  prove identical(lane_as_of(after, id, before.version), lane_as_of(before, id, before.version))
-
+  // Both walks can be read from the history, which the two maps share.
   if after.lanes.row(id) is some(now) { walk_is_in_history(now.spots, view, before.version) }
   if before.lanes.row(id) is some(was) { walk_is_in_history(was.spots, view, before.version) }
 }

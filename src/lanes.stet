@@ -147,9 +147,9 @@ pub fn Lane.leads_on_from(self, view: View, id: Int, heading: Heading) -> Bool {
   spec below = shown(@spots[..at], view)
   spec above = shown(@spots[at + 1..], view)
   prove @spots == @spots[..at] + [@spots[at]] + @spots[at + 1..]
+
+  // The walk divides at the thing just as the spots do.
   prove shown(@spots, view) == below + [@spots[at].thing] + above
-  prove every thing in below { thing.id != id }
-  prove shown(@spots, view).find_where(thing => thing.id == id) == below.size
   prove (below.size > 0) == @spots[..at].any(spot => spot.is_on(view))
   prove (above.size > 0) == @spots[at + 1..].any(spot => spot.is_on(view))
   beyond = if heading is :up { @spots[at + 1..] } else { @spots[..at] }

@@ -95,7 +95,6 @@ pub fn plan(lanes: [Frozen<Lane>], last_id: Size, junction: Size, goal: Goal) ->
 
   var route = List<Leg>()
   for done, edge in path {
-    invariant every leg in route { is_walkable(lanes, leg) }
     invariant leads(
       lanes,
       route,

@@ -183,6 +183,8 @@ pub State is saved_state.Stored {
     proved require kept_counts_up
 
     tx.guard_rule("old versions of the map never change", old_maps.are_kept(before, after))
+
+    // history.stet proves that this keeps every old description true.
     if not tx.skips_proof {
       proved require history.extends(before, after)
     }

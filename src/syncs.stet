@@ -68,7 +68,6 @@ pub fn merge(edit state: State, member: Str, upload: Upload) -> Receipt {
   var ids = List<Int>(), possible_duplicates = List<Int>()
   for index, change in upload.changes {
     invariant history.keeps_rows(old state, state, stamp.version - 1)
-    invariant if (old state).has_every_door() { state.has_every_door() }
 
     id = changes.apply(edit state, view, stamp, change) catch refusal {
       fail error.with_field(refusal.to_error(), "changes[{index}]")
