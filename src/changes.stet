@@ -41,7 +41,10 @@ pub data Passage { lane: Label, from: Label, to: Label }
 // Reads the change against `view`, which includes the carrier's changes so far, and makes it.
 // Returns the id of what it added or changed.
 pub fn apply(edit state: State, view: View, stamp: Stamp, change: Change) -> Int {
+  // No other kind of change reopens anything.
   claim before Lane.reopen(_, _, seen) { change is :reopen_passage(_) and seen == view }
+
+  // No change loses a door, or alters an earlier version.
   claim if succeeds and stamp.version <= old state.version and (old state).has_every_door() {
     state.has_every_door()
   }

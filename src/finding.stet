@@ -7,6 +7,8 @@ import ./state { State }
 import ./versions { EarlierSyncs, View }
 import ./wording { Description, Label, Place, Start, name_key }
 
+// Whether the view has only versions that exist, and each of its syncs has the map that it began
+// from.
 pub spec fn could_have_had(state: State, view: View) -> Bool {
   0 <= view.version <= state.version and every earlier in view.own {
     earlier <= state.version and state.syncs.row(earlier) is some(sync) and view.covers(sync.view)

@@ -63,6 +63,7 @@ pub fn Lane.new(name: Str, kind: LaneKind, bottom: Int, top: Int, stamp: Stamp) 
   Lane { name, kind, added: stamp.version, spots }
 }
 
+// The things that the view shows, from the bottom up.
 pub spec fn shown(spots: [Spot], view: View) -> [Thing] {
   spots.filter_map(spot => if spot.is_on(view) { spot.thing } else { none })
 }
@@ -172,8 +173,8 @@ pub fn Lane.add_past(edit self, anchor: Size, heading: Heading, thing: Thing, st
     if not view.includes(stamp.version) { @walk(view, way) == (old self).walk(view, way) }
   }
 
+  // Earlier versions see no change, and no door is lost.
   claim identical(as_of(@spots, stamp.version - 1), as_of(old @spots, stamp.version - 1))
-
   claim every id: Int { keeps_door(old @spots, @spots, id) }
   claim if thing.kind is :door(_) { has_door(@spots, thing.id, stamp.version) }
 
@@ -204,8 +205,8 @@ pub fn Lane.end_spot(edit self, position: Size, version: Int) {
     if view.includes(version) { not @spots[position].is_on(view) }
   }
 
+  // Earlier versions see no change, and the other doors and all closures stay.
   claim identical(as_of(@spots, version - 1), as_of(old @spots, version - 1))
-
   claim every id: Int {
     id == (old @spots)[position].thing.id or keeps_door(old @spots, @spots, id)
   }
