@@ -16,6 +16,9 @@
 6. A sync is saved whole or not at all, and sending it again adds nothing.
 7. A walker who follows only the words of the directions ends at the door that was asked for,
    wherever the lanes can be told apart by name.
+8. Every door stands once, on the lane that its record names, or has been merged and leads to a door
+   that does.
+9. Only reopening lifts a closure, and a passage is closed all along or not at all.
 
 ## Other rules
 - Words that fit two places on the carrier's map are refused. An address that the service gives has
@@ -25,6 +28,8 @@
 - A count goes on past landmarks and junctions, to the end of its lane.
 - A gap is bounded by junctions, and by the doors and landmarks on its side, that both carriers had
   downloaded and that are still there.
+- A door that's been moved counts as added in its new place, by the supervisor who moved it. So it can
+  be a candidate for a door that's synced later, but the move itself opens no review.
 - A possible duplicate is on the map, and is counted, until a supervisor merges it. Directions that
   count one say `is_count_in_doubt`.
 - A merged door's id and descriptions lead to the door that stays. A merge can't be undone, and

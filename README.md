@@ -110,27 +110,54 @@ versions in `earlier_syncs`, which `/lookup` takes too.
 
 ## How we know it works
 
-**Proved**
+**Proved.** These cover the calls that return, and take the store and the graph library at their word.
+- A description that found a door before a write finds that door after it, on the same `map_version`
+  and `earlier_syncs`. That's proved of the function that `GET /lookup` calls, and for every route
+  that writes.
+- A lookup finds a door exactly when, on the map that's named, its labels fit just one way to set out
+  and counting from there reaches that door. A place is read the same way, and each change in a sync
+  is given the map that its carrier named. Reading the words, matching spellings, which edits a
+  version shows, and finding what the other changes' labels name are only tested.
+- Starting from an empty map, every route leaves each door either standing on the lane that its
+  record names, or merged into another. A door's reply shows the door that stays, and a lane that
+  it stands on. That a door is only merged into an older one is checked at each merge. Its address
+  is only tested.
 - On every version of the map, walking a lane down gives exactly the reverse of walking it up, with
   left and right swapped.
-- Putting something on a lane, taking a door off it or renaming a landmark doesn't change the walks
-  or names of any map that lacks that edit. Counting along a walk finds exactly the door described,
-  and the count that's given for a door leads back to it. Reading the words, and finding the landmark
-  and lane that they name, are only tested.
-- A planned route never crosses a closed stretch. That a route is found when there is one, that it
-  reaches the door by the shortest way, and its wording are only tested.
+- The steps of directions start at the entrance, each begin at the junction where the last one ended,
+  and end at the door. Each goes along its lane the way that it says, and crosses no closed stretch.
+  Finding the entrance, that a route is found when there is one, that it's the shortest, and its
+  wording are only tested.
+- Counting along a walk finds exactly the door described, and the count that's given for a door leads
+  back to it.
 - Given the names along a step, the count in "the second one you come to" picks out just the landmark
   or junction that's meant, and is left out exactly when the name alone does. Gathering those names,
   matching their spellings and writing the words are only tested.
-- Closing closes all of the span that's given, a split or a new door keeps it closed, and reopening
-  lifts just the closures that the carrier's map had. Finding the span is only tested.
-- A new door's candidates are exactly the doors in its gap that other carriers added and its own
-  carrier hadn't seen. Opening the review, and merging, are only tested.
+- Closing closes all of the span that's given, and a split or a new door keeps it closed. Reopening
+  lifts just the closures that the carrier's map had, and no other kind of change in a sync reopens
+  anything. Finding the span is only tested.
+- A door's candidates are exactly the doors in its gap that someone else put there and its own
+  carrier hadn't seen, and the function that opens a review records just those. That it's done for
+  every new door is checked on every write.
+- A sync whose id its carrier has used changes nothing. That it gets the first receipt is only tested.
+- No route lets a carrier merge or move a door or close a review, changes a sync's record, or turns
+  back the counters of versions and ids.
 
-**Checked on every write:** old versions of lanes and names stay as they were, only a supervisor
-merges a door or closes a review, and the map stays within its limits.
+**Checked on every write,** which is refused if it breaks one of these:
+- Old versions of lanes and names stay as they were, and a landmark keeps its lanes.
+- A door stands once, on the lane that its record names, and every door on a lane has a record. A
+  merged door stands nowhere, and is merged for good.
+- A closure is only lifted by a sync that names its lane, and whose carrier's map had it. A passage
+  is closed all along or not at all.
+- A new door with candidates has a review of just those, and a review's door is on the map.
+- The map stays within its limits.
 
-**Tested:** merging, lookups, duplicates and directions, against a model in which each carrier edits
-a real copy of the map; directions again, by a walker who follows only their words on random maps
-where names repeat; syncs that race, are retried, or meet crashes and disk faults; who may use each
-route; and the built server with the largest map allowed.
+**Tested:** merging, moves, lookups, duplicates and directions, against a model in which each carrier
+edits a real copy of the map; directions again, by a walker who follows only their words on random
+maps where names repeat; that each check above refuses a bad write; syncs that race, are retried, or
+meet crashes and disk faults; who may use each route; and the built server with the largest map
+allowed.
+
+`stet test` prints "Not tested" for the cases of `changes` in `POST /syncs`. Its access test makes up
+a sync for each case, which the server rightly refuses as nonsense. The scene "any member can send
+each kind of change, and nobody else can" covers them instead.
