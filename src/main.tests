@@ -281,6 +281,31 @@ test "a carrier who syncs but can't download goes on from their own map" with sc
   })
 }
 
+test "a guessed id is refused once someone else has taken ids, and the receipt's id works"
+    with scenarios {
+  with_server(() => {
+    (ana, bia) = (new_carrier("ana"), new_carrier("bia"))
+    map_beco_do_sol(ana)
+    _ = sync(bia, 1, [door("right", "just above the bakery")])
+
+    // Ana expects her landmarks to be 9 and 10, but Bia's door is 9, so 10 would be the chapel.
+    landmarks = [
+      landmark("the chapel", "left", "just above the bus stop"),
+      landmark("the bakery", "left", "just below the water tank"),
+    ]
+
+    reply =
+      try_sync(ana, 1, [landmarks[0], landmarks[1], door("left", "just above the bakery #10")])
+    expect walk(ana, 3) == "1 4r 9r 5l 6r 7l 8l 2"
+    expect refusal(reply) == "409 guessed_id" and reply.text_at("field") == "changes[2]"
+
+    bakery = sync(ana, 1, landmarks).int_at("ids.1")
+    rest = upload("the rest", 1, [door("left", "just above the bakery #{bakery}")], [3])
+    expect ana.post("/syncs", rest).status() == 201
+    expect walk(ana, 3) == "1 10l 4r 9r 5l 6r 7l 8l 11r 12l 2"
+  })
+}
+
 test "whatever fails, carriers who sync at once and retry each get all their doors once"
     with scenarios {
   with_server(() => {
