@@ -449,3 +449,56 @@ test "the service agrees with the model over busy weeks" {
 
   expect merges > 30 and moved > 30
 }
+
+// The lanes and entrances, with names in place of ids.
+fn without_ids(state: State) -> List<Text> {
+  state.lanes.all().values().flat_map(lane => lane.spots.map(spot => {
+    mark = state.landmarks.get(spot.thing.id)
+    name = mark?.name_on(state.current()) else "a door"
+    "{lane.name} {name} {mark?.is_entrance else false} {spot.closures.is_empty()}"
+  }))
+}
+
+// Merges changes that Ana made on the first map, after Bia has taken that many ids.
+fn merged_after(ids_taken: Size, changes: [Text]) -> List<Text> {
+  var state = new_world().state
+  for n in 0..ids_taken {
+    other = scenes.upload("{n}", 1, [scenes.junction("elsewhere")])
+    _ = merge(edit state, "bia", json.decode<Upload>(other))
+  }
+
+  _ = merge(edit state, "ana", json.decode<Upload>(scenes.upload("mine", 1, changes)))
+  without_ids(state)
+}
+
+test "an id in any label means the same whoever synced first, or else the sync is refused" {
+  changes = [
+    scenes.junction("a"),  // 7
+    scenes.junction("b"),
+    scenes.junction("c"),
+    scenes.lane("x", "b", "c"),  // 10
+    scenes.lane("y", "b", "c"),
+    scenes.split("d", "just above b, y"),
+    scenes.split("e", "just above d"),  // 13
+    scenes.close("y", "b", "d"),
+    each(
+      scenes.lane("z", "#8", "c"),
+      scenes.lane("z", "c", "#8"),
+      scenes.door("left", "just above #13"),
+      scenes.door("left", "just above b, #11"),
+      scenes.landmark("f", "left", "just above #13"),
+      scenes.split("f", "just above #13"),
+      scenes.rename("#13", "f"),
+      `{"type":"rename_landmark","landmark":"d","lane":"#11","name":"f"}`,
+      `{"type":"set_entrance","junction":"#13","is_entrance":true}`,
+      scenes.close("#11", "b", "c"),
+      scenes.close("y", "#13", "c"),
+      scenes.close("y", "c", "#13"),
+      scenes.reopen("#11", "b", "c"),
+    ),
+  ]
+
+  meant = merged_after(0, changes)
+  merged = merged_after(each(1..4), changes) catch error.Error { status: 404 | 409, .. } { return }
+  expect merged == meant
+}
