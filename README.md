@@ -94,6 +94,11 @@ Each change sees those before it. A refusal looks like
 who has synced but not downloaded since keeps the old `map_version`, and lists their receipts'
 versions in `earlier_syncs`, which `/lookup` takes too.
 
+New things get the next ids in order. A change can name something from its own sync by id only if the
+carrier's map shows the last id that was given out, and otherwise the sync gets `guessed_id`. So a
+device that's been offline should sync the new thing first, and then send the rest with the id from
+the receipt.
+
 ## Limits
 
 - Directions can't tell apart two lanes of one name that leave a junction the same way.

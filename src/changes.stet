@@ -38,6 +38,26 @@ pub data SetEntrance { junction: Label, is_entrance: Bool }
 // The part of a lane between two of its junctions, in either order.
 pub data Passage { lane: Label, from: Label, to: Label }
 
+// Whether any of the change's labels has an id that passes the test.
+pub fn Change.names_id(self, passes: fn(Int) -> Bool) -> Bool {
+  ids: List<Int?> = match self {
+    :add_junction(_) => []
+    :add_lane(new) => [new.bottom.id, new.top.id]
+    :add_door(AddDoor { at, .. })
+      | :add_landmark(AddLandmark { at, .. })
+      | :split_lane(SplitLane { at, .. }) => [at.start.landmark.id, at.start.lane?.id]
+    :rename_landmark(renaming) => [renaming.landmark.id, renaming.lane?.id]
+    :set_entrance(setting) => [setting.junction.id]
+    :close_passage(passage) | :reopen_passage(passage) => [
+      passage.lane.id,
+      passage.from.id,
+      passage.to.id,
+    ]
+  }
+
+  ids.any(given => given is some(id) and passes(id))
+}
+
 // Reads the change against `view`, which includes the carrier's changes so far, and makes it.
 // Returns the id of what it added or changed.
 pub fn apply(edit state: State, view: View, stamp: Stamp, change: Change) -> Int {

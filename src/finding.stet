@@ -32,6 +32,15 @@ pub fn view_of(state: State, version: Int, earlier_syncs: EarlierSyncs) -> View 
   view
 }
 
+// Whether the view shows the thing with the last id, so that its carrier can tell which come next.
+pub fn shows_last_id(state: State, view: View) -> Bool {
+  id = state.last_id
+  if id == 0 { return true }
+  if state.landmarks.get(id) is some(mark) { return mark.name_on(view) is not none }
+  if state.lanes.get(id) is some(lane) { return view.includes(lane.added) }
+  state.lane(state.door(id).lane).position(view, id) is not none
+}
+
 fn only<T: Copy>(candidates: [T], if_none: Refusal) -> T {
   if candidates.size > 1 { fail Refusal.ambiguous }
   candidates.first() else fail if_none

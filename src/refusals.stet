@@ -5,6 +5,7 @@ pub table Refusal  | status: u16 | message: error.Sentence {
   unknown_version  | 409         | "The server has no such version of the map."
   incomplete_map   | 409         | "One of the earlier syncs began from a version that this map lacks."
   id_reused        | 409         | "You've already used that id for a different sync."
+  guessed_id       | 409         | "That map can't tell which id a new thing gets. Sync the thing first, and use the id in the receipt."
   unknown_landmark | 404         | "That map has no such landmark or junction."
   unknown_lane     | 404         | "On that map, no such lane goes that way from that landmark."
   unknown_door     | 404         | "On that map, the lane ends before that door."

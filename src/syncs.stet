@@ -63,11 +63,17 @@ pub fn merge(edit state: State, member: Str, upload: Upload) -> Receipt {
     fail refusal.to_error()
   }
 
+  (last_id, knows_next_ids) = (state.last_id, finding.shows_last_id(state, had))
   stamp = Stamp { version: state.new_version(), member, based_on: had.version }
   view = View { ..had, own: had.own + [stamp.version] }
   var ids = List<Int>(), possible_duplicates = List<Int>()
   for index, change in upload.changes {
     invariant history.keeps_rows(old state, state, stamp.version - 1)
+
+    // A wrong guess at the id of one of this sync's new things could name another of them.
+    if not knows_next_ids and change.names_id(named => last_id < named <= state.last_id) {
+      fail error.with_field(Refusal.guessed_id.to_error(), "changes[{index}]")
+    }
 
     id = changes.apply(edit state, view, stamp, change) catch refusal {
       fail error.with_field(refusal.to_error(), "changes[{index}]")

@@ -459,12 +459,11 @@ fn without_ids(state: State) -> List<Text> {
   }))
 }
 
-// Merges changes that Ana made on the first map, after Bia has taken that many ids.
-fn merged_after(ids_taken: Size, changes: [Text]) -> List<Text> {
+// Merges changes that Ana made on the first map, after Bia has synced the others.
+fn merged_after(others: [Text], changes: [Text]) -> List<Text> {
   var state = new_world().state
-  for n in 0..ids_taken {
-    other = scenes.upload("{n}", 1, [scenes.junction("elsewhere")])
-    _ = merge(edit state, "bia", json.decode<Upload>(other))
+  for n, other in others {
+    _ = merge(edit state, "bia", json.decode<Upload>(scenes.upload("{n}", 1, [other])))
   }
 
   _ = merge(edit state, "ana", json.decode<Upload>(scenes.upload("mine", 1, changes)))
@@ -498,7 +497,12 @@ test "an id in any label means the same whoever synced first, or else the sync i
     ),
   ]
 
-  meant = merged_after(0, changes)
-  merged = merged_after(each(1..4), changes) catch error.Error { status: 404 | 409, .. } { return }
+  (meant, ids_taken) = (merged_after([], changes), each(0..4))
+  others = List.filled(ids_taken, scenes.junction("elsewhere")) + [scenes.rename("foot", "foot")]
+  merged = merged_after(others, changes) catch error.Error { status: 404 | 409, .. } {
+    expect ids_taken > 0
+    return
+  }
+
   expect merged == meant
 }
