@@ -595,6 +595,19 @@ test "a supervisor puts two doors in order, and old descriptions still find each
   })
 }
 
+test "a moved door is still a candidate for a door that its mover added offline" with scenarios {
+  with_server(() => {
+    (sofia, ana) = (log_in("sofia"), new_carrier("ana"))
+    map_beco_do_sol(ana)
+    _ = add_to_first_map(ana, "right", "just above the bakery")
+    move = `{"map_version":2,"side":"left","at":"just above the bakery"}`
+    expect sofia.post("/doors/9/move", move).status() == 200
+
+    expect add_to_first_map(sofia, "left", "just above the bakery") == "[10]"
+    expect sofia.post("/duplicates/10", `{"verdict":"same","door":9}`).int_at("id") == 9
+  })
+}
+
 test "directions warn while they count a door that may be a duplicate" with scenarios {
   with_server(() => {
     (sofia, ana) = (log_in("sofia"), new_carrier("ana"))
