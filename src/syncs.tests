@@ -26,7 +26,7 @@ type Step =
   | sync_without_download(Carrier)
   | merge_a_duplicate
   | keep_both_doors
-  | move_a_door(u8, Pick, Side)
+  | move_a_door(Carrier, u8, Pick, Side)
 
 type Steps = List<Step> where it.size <= 60
 
@@ -286,7 +286,8 @@ fn World.keep_both_doors(edit self) {
   expect download(@state) == before and not @state.reviews.has(id)
 }
 
-fn World.move_a_door(edit self, which: u8, pick: Pick, side: Side) {
+// A supervisor carries mail too, so any of the carriers may be the one who moves a door.
+fn World.move_a_door(edit self, mover: Carrier, which: u8, pick: Pick, side: Side) {
   standing = @doors.filter(door => not @merged_into.has(door.id))
   if standing.is_empty() { return }
   (id, sheet) = (standing[which % standing.size].id, download(@state))
@@ -294,7 +295,7 @@ fn World.move_a_door(edit self, which: u8, pick: Pick, side: Side) {
   at = pick.near % (items.size - 1)
   move = json.object().put("map_version", sheet.version).put("side", side.name)
   text = move.put("at", place_past(sheet, pick, at)).finish()
-  @write(:supervisor, state => moves.apply(edit state, "sofia", id, json.decode<Move>(text)))
+  @write(:supervisor, state => moves.apply(edit state, mover.name, id, json.decode<Move>(text)))
 
   // The door is in its new place and no other, and nothing else has moved.
   items.insert(at + 1, Item { id: -1, sort: :door, is_left: side is :left })
@@ -405,7 +406,7 @@ fn run(steps: [Step]) -> World {
       :sync_without_download(who) => world.upload(who)
       :merge_a_duplicate => world.merge_a_duplicate()
       :keep_both_doors => world.keep_both_doors()
-      :move_a_door(which, pick, side) => world.move_a_door(which, pick, side)
+      :move_a_door(who, which, pick, side) => world.move_a_door(who, which, pick, side)
     }
   }
 
@@ -436,7 +437,7 @@ test "the service agrees with the model over busy weeks" {
         2 | 3 => :set_closed(who, pick, rng.below(3) == 0)
         4 | 5 => :sync(who)
         6 => :sync_without_download(who)
-        7 => :move_a_door(u8(rng.below(256)), pick, side)
+        7 => :move_a_door(who, u8(rng.below(256)), pick, side)
         8 => if rng.below(3) == 0 { :keep_both_doors } else { :add_door(who, pick, side) }
         else => :add(who, pick, [Sort.door, :door, :landmark, :junction][rng.below(4)], side)
       })
