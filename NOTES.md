@@ -28,8 +28,8 @@
 - A count goes on past landmarks and junctions, to the end of its lane.
 - A gap is bounded by junctions, and by the doors and landmarks on its side, that both carriers had
   downloaded and that are still there.
-- A door that's been moved counts as added in its new place, by the supervisor who moved it. So it can
-  be a candidate for a door that's synced later, but the move itself opens no review.
+- A door that's been moved counts as added in its new place, by nobody. So it can be a candidate for
+  anyone's door that's synced later, but the move itself opens no review.
 - A possible duplicate is on the map, and is counted, until a supervisor merges it. Directions that
   count one say `is_count_in_doubt`.
 - A merged door's id and descriptions lead to the door that stays. A merge can't be undone, and

@@ -141,9 +141,9 @@ the receipt.
 - Closing closes all of the span that's given, and a split or a new door keeps it closed. Reopening
   lifts just the closures that the carrier's map had, and no other kind of change in a sync reopens
   anything. Finding the span is only tested.
-- A door's candidates are exactly the doors in its gap that someone else put there and its own
-  carrier hadn't seen, and the function that opens a review records just those. That it's done for
-  every new door is checked on every write.
+- A door's candidates are exactly the doors in its gap that its own carrier hadn't seen, and that
+  were moved there or added by someone else. The function that opens a review records just those.
+  That it's done for every new door is checked on every write.
 - A sync whose id its carrier has used changes nothing. That it gets the first receipt is only tested.
 - No route lets a carrier merge or move a door or close a review, changes a sync's record, or turns
   back the counters of versions and ids.

@@ -4,10 +4,11 @@
 import ./lanes { Heading, Side, Spot }
 import ./versions { View }
 
-// Whether `other` is a door on the same side, which someone else added and `view` lacks.
+// Whether `other` is a door on the same side, which `view` lacks, and which was moved there or
+// added by someone else.
 fn is_unseen_twin(door: Spot, other: Spot, view: View) -> Bool {
   other.thing.kind == door.thing.kind
-    and other.added.member != door.added.member
+    and (other.added.is_move or other.added.member != door.added.member)
     and not view.includes(other.added.version)
     and other.ended is none
 }
@@ -32,7 +33,7 @@ spec fn bounds_gaps_on(spot: Spot, side: Side, version: Int) -> Bool {
 spec fn is_rival(other: Spot, member: Text, side: Side, view: View) -> Bool {
   other.thing.kind == :door(side)
     and other.ended is none
-    and other.added.member != member
+    and (other.added.is_move or other.added.member != member)
     and other.added.version > view.version
     and not view.own.has(other.added.version)
 }

@@ -27,7 +27,7 @@ pub fn apply(edit state: State, member: Str, id: Int, move: Move) {
 
   view = finding.view_of(state, move.map_version, [])
   anchor = finding.anchor(state, view, move.at)
-  stamp = Stamp { version: state.new_version(), member, based_on: view.version }
+  stamp = Stamp { version: state.new_version(), member, based_on: view.version, is_move: true }
   state.take_off_map(id)
   changes.put_past(edit state, view, anchor, Thing { id, kind: :door(move.side) }, stamp)
   state.doors.put(id, Door { lane: anchor.lane })

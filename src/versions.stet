@@ -21,4 +21,9 @@ pub fn View.covers(self, other: View) -> Bool {
 pub type EarlierSyncs = List<Int> where it.size <= 100, "must have at most 100 versions"
 
 // Says which version brought an edit, who made it, and which version they had downloaded.
-pub data Stamp { version: Int, member: Text, based_on: Int }
+pub data Stamp {
+  version: Int,
+  member: Text,
+  based_on: Int,
+  is_move: Bool = false,  // if so, the member needn't be the carrier who found the door
+}
