@@ -454,6 +454,20 @@ test "directions say which of two landmarks of one name to count from" with scen
   })
 }
 
+test "a no-break space in a name is like any other space" with scenarios {
+  with_server(() => {
+    ana = new_carrier("ana")
+    map_two_bars(ana)
+    _ = sync(ana, 1, [rename("#6", each("the\u{a0}bar", "the \u{202f}bar"))])
+    expect step_texts(ask_the_way(ana, "the bus stop", 7))[0]
+      .ends_with("(the second one you come to).")
+    expect refusal(look_up(ana, 2, "first door on the left above the bar")) == "409 ambiguous"
+
+    _ = sync(ana, 2, [rename("#4", "the pharmacy")])
+    expect look_up(ana, 3, "first door on the left above the bar").int_at("id") == 7
+  })
+}
+
 test "directions say which junction of a name to turn at, and don't count the one just left"
     with scenarios {
   with_server(() => {
