@@ -20,7 +20,7 @@ fn is_name(text: Str) -> Bool {
 
 // Two names are the same if they differ only in case, in spacing or in a leading "the".
 pub fn name_key(name: Str) -> Text {
-  unicode.name_key(name.words().list().join(" ")).trim_prefix("the ")
+  unicode.name_key(unicode.words(name).join(" ")).trim_prefix("the ")
 }
 
 // Refers to a lane, a landmark or a junction. If there's an id, the name is only for people.
