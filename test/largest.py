@@ -1,5 +1,7 @@
 #!/usr/bin/env python3
-"""Fills the built server's map to its limits, kills the server, and uses each route at that size."""
+"""Fills the built server's map to its limits, kills the server, and uses each route at that size.
+
+Then fills a second map, on which all lanes have one name and all junctions another."""
 import json, os, subprocess, time, urllib.error, urllib.parse, urllib.request
 
 MAX_THINGS, MAX_CHANGES, MAX_ON_LANE, MAX_AT_JUNCTION = 200_000, 1_000, 1_000, 200
@@ -7,8 +9,8 @@ LONG_BAR = "the bar ".ljust(120, "ã")
 slowest = {}
 
 
-def start():
-    settings = {"SUPERVISOR_NAME": "sofia", "SUPERVISOR_PASSWORD": "sofia password"}
+def start(data="data"):
+    settings = {"DATA": data, "SUPERVISOR_NAME": "sofia", "SUPERVISOR_PASSWORD": "sofia password"}
     server = subprocess.Popen(
         [os.environ["PROGRAM"]], env={**os.environ, **settings}, stdout=subprocess.DEVNULL)
     for _ in range(600):
@@ -121,6 +123,22 @@ def fill(sofia, ana):
     return near_door, far_door, corners
 
 
+def among_namesakes(sofia):
+    """Maps a chain of lanes called "beco" between junctions called "corner", and asks about it."""
+    corners, lanes = [], []
+    while len(corners) < MAX_THINGS // 2 - MAX_CHANGES:
+        corners += sofia.sync("namesakes", [junction("corner")] * MAX_CHANGES)["ids"]
+    links = [lane("beco", f"#{low}", f"#{high}") for low, high in zip(corners, corners[1:])]
+    for at in range(0, len(links), MAX_CHANGES):
+        lanes += sofia.sync("namesakes", links[at:at + MAX_CHANGES])["ids"]
+
+    low, high = corners[-2:]
+    new_door = {"type": "add_door", "side": "left", "at": f"just above #{low}"}
+    [door] = sofia.sync("namesakes", [new_door])["ids"]
+    address = call("a namesake's address", sofia.token, f"/doors/{door}")["address"]
+    assert address == f"first door on the left above corner #{low}, beco #{lanes[-1]}"
+
+
 server = start()
 try:
     sofia = Carrier(log_in("sofia"))
@@ -166,6 +184,9 @@ try:
 
     server.terminate()
     assert server.wait(30) == 0
+
+    server = start("namesakes")
+    among_namesakes(Carrier(log_in("sofia")))
 finally:
     server.kill()
     for label, seconds in slowest.items():
