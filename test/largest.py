@@ -2,7 +2,7 @@
 """Fills the built server's map to its limits, kills the server, and uses each route at that size.
 
 Then fills a second map, on which all lanes have one name and all junctions another."""
-import json, os, subprocess, time, urllib.error, urllib.parse, urllib.request
+import itertools, json, os, subprocess, time, urllib.error, urllib.parse, urllib.request
 
 MAX_THINGS, MAX_CHANGES, MAX_ON_LANE, MAX_AT_JUNCTION = 200_000, 1_000, 1_000, 200
 LONG_BAR = "the bar ".ljust(120, "ã")
@@ -137,6 +137,25 @@ def among_namesakes(sofia):
     [door] = sofia.sync("namesakes", [new_door])["ids"]
     address = call("a namesake's address", sofia.token, f"/doors/{door}")["address"]
     assert address == f"first door on the left above corner #{low}, beco #{lanes[-1]}"
+
+    def send(change, is_clear):
+        reply = sofia.sync("a change among namesakes", [change], 201 if is_clear else 409)
+        assert is_clear or reply["error"] == "ambiguous"
+
+    # Wherever labels are read together, each is given by name and by id.
+    for mark, way in itertools.product(["corner", f"#{low}"], ["beco", f"#{lanes[-1]}"]):
+        is_clear = (mark, way) != ("corner", "beco")
+        found = call(
+            "look up among namesakes", sofia.token, "/lookup", status=200 if is_clear else 409,
+            description=f"first door on the left above {mark}, {way}", map_version=sofia.version)
+        assert found["id"] == door if is_clear else found["error"] == "ambiguous"
+
+        send({"type": "add_door", "side": "right", "at": f"just above {mark}, {way}"}, is_clear)
+        renaming = {"type": "rename_landmark", "landmark": mark, "lane": way, "name": "corner"}
+        send(renaming, mark != "corner")
+        for end in ["corner", f"#{high}"]:
+            closing = {"type": "close_passage", "lane": way, "from": mark, "to": end}
+            send(closing, end != "corner" or (mark != "corner" and way != "beco"))
 
 
 server = start()
