@@ -47,6 +47,7 @@ spec fn is_one_gap(spots: [Spot], one: Int, other: Int, side: Side, version: Int
 
 pub spec fn may_duplicate(spots: [Spot], at: Int, other: Int, side: Side, view: View) -> Bool {
   0 <= other < spots.size
+    and other != at
     and is_rival(spots[other], spots[at].added.member, side, view)
     and is_one_gap(
       spots,
