@@ -109,6 +109,9 @@ the receipt.
 - The order of two things that were added unseen in one gap is a guess: the one that's synced later
   goes right next to what its carrier counted from. A supervisor can move a door that lands in the
   wrong order, but is only told when both are doors on one side.
+- Reading a name, or giving an address, takes time for each thing that has had that name: about 0.1 s
+  for 100,000 with a short name. A write that needs over a second gets 422 `over_cpu`, and saves
+  nothing. A sync can then be sent in parts.
 - Every lane has a bottom and a top. On a level one, whoever maps it chooses which is which.
 - The map shows where people live, so none of it is public. Supervisors make the accounts.
 - Descriptions and directions are in English. Names can be in any language.

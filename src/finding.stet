@@ -76,26 +76,35 @@ fn landmarks_called(state: State, view: View, label: Label) -> List<Int> {
   ids.filter(id => state.landmark(id).name_on(view) is some(name) and name_key(name) == key)
 }
 
-// Returns the ids of a landmark's lanes on any version of the map, or of those that a label fits.
-fn lanes_at(state: State, landmark_id: Int, label: Label?) -> List<Int> {
+// Returns the ids of the lanes that the label fits, on any version of the map.
+fn lanes_called(state: State, label: Label) -> Set<Int> {
   claim every id: Int {
-    if state.lanes.row(id) is not none {
-      result.has(id) == is_lane_at(state, landmark_id, label, id)
-    }
+    if state.lanes.row(id) is some(lane) { result.has(id) == fits(label, id, lane.name) }
   }
 
-  ids = state.landmark(landmark_id).lanes
-  wanted = label else return ids
-  if wanted.id is some(id) { return ids.filter(lane_id => lane_id == id) }
-  state.lanes.all_with_key(it => it.name, name_key(wanted.name)).keys().filter(id => ids.has(id))
+  if label.id is some(id) { return Set.of([id]) }
+  Set.of(state.lanes.all_with_key(it => it.name, name_key(label.name)).keys())
+}
+
+// Returns the ids of a landmark's lanes on any version of the map, or of those that are wanted.
+fn lanes_at(state: State, landmark_id: Int, wanted: Set<Int>?) -> List<Int> {
+  claim every id: Int {
+    result.has(id)
+      == (state.landmarks.row(landmark_id) is some(mark)
+        and mark.lanes.has(id)
+        and if wanted is some(ids) { ids.has(id) })
+  }
+
+  state.landmark(landmark_id).lanes.filter(id => wanted?.has(id) else true)
 }
 
 // Returns the landmark or junction that the label fits, on the given lane if there is one.
 pub fn landmark(state: State, view: View, label: Label, lane: Label?) -> Int {
   var ids = landmarks_called(state, view, label)
-  if lane is not none {
+  wanted = lane.map(it => lanes_called(state, it))
+  if wanted is not none {
     ids.retain(id => {
-      lanes_at(state, id, lane).any(lane_id => state.lane(lane_id).position(view, id) is not none)
+      lanes_at(state, id, wanted).any(lane_id => state.lane(lane_id).position(view, id) is not none)
     })
   }
 
@@ -118,21 +127,24 @@ pub fn entrance(state: State, label: Label) -> Int {
 
 // Returns the id of the lane that joins two junctions, and its span between them.
 pub fn passage(state: State, view: View, lane_label: Label, from: Label, to: Label) -> (Int, Span) {
-  (starts, ends) = (junctions_called(state, view, from), junctions_called(state, view, to))
-  var candidates = List<(Int, Span)>()
-  for start in starts {
-    for lane_id in lanes_at(state, start, lane_label) {
+  wanted = some(lanes_called(state, lane_label))
+  ends = Set.of(junctions_called(state, view, to))
+  var found: (Int, Span)? = none
+  for start in junctions_called(state, view, from) {
+    for lane_id in lanes_at(state, start, wanted) {
       lane = state.lane(lane_id)
       one = lane.position(view, start) else continue
-      for end in ends {
-        if end != start and lane.position(view, end) is some(other) {
-          candidates.push((lane_id, Span { low: min(one, other), high: max(one, other) }))
+      for other, spot in lane.spots {
+        is_end = spot.thing.kind is :junction and ends.has(spot.thing.id) and spot.is_on(view)
+        if is_end and other != one {
+          if found is not none { fail Refusal.ambiguous }
+          found = (lane_id, Span { low: min(one, other), high: max(one, other) })
         }
       }
     }
   }
 
-  only(candidates, if_none: :unknown_passage)
+  found else fail Refusal.unknown_passage
 }
 
 // A thing on a lane, and the way that the carrier was walking when they came to it.
@@ -182,12 +194,13 @@ fn ways_to_start(state: State, view: View, start: Start) -> List<Found> {
 
   var ways = List<Found>()
   ids = landmarks_called(state, view, start.landmark)
+  wanted = start.lane.map(label => lanes_called(state, label))
   for done, id in ids {
     invariant every way: Found {
       ways.has(way) == (ids[..done].has(way.id) and sets_out(state, view, start, way))
     }
 
-    lane_ids = lanes_at(state, id, start.lane)
+    lane_ids = lanes_at(state, id, wanted)
     for lanes_done, lane_id in lane_ids {
       invariant every way: Found {
         ways.has(way)
@@ -213,9 +226,12 @@ fn start_of_count(state: State, view: View, start: Start) -> Found {
     (succeeds and result == way) == is_only_way(state, view, start, way)
   }
 
-  if landmarks_called(state, view, start.landmark).is_empty() { fail Refusal.unknown_landmark }
   ways = ways_to_start(state, view, start)
-  first = ways.first() else fail Refusal.unknown_lane
+  first = ways.first() else {
+    if landmarks_called(state, view, start.landmark).is_empty() { fail Refusal.unknown_landmark }
+    fail Refusal.unknown_lane
+  }
+
   if ways.any(way => way != first) { fail Refusal.ambiguous }
   first
 }
