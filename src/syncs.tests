@@ -507,3 +507,13 @@ test "an id in any label means the same whoever synced first, or else the sync i
 
   expect merged == meant
 }
+
+test "a passage that's reported closed every day for a year takes no more room" {
+  var world = new_world()
+  for day in 1..=365 {
+    text = scenes.upload("{day}", day, [scenes.close("lane 0", "foot", "bend")])
+    world.write(:carrier, state => _ = merge(edit state, "ana", json.decode<Upload>(text)))
+  }
+
+  expect world.state.lane(4).spots[0].closures.size == 1
+}
