@@ -239,5 +239,13 @@ pub State is saved_state.Stored {
       ),
       message: "A landmark or junction can have at most 200 names, and be on at most 200 lanes.",
     )
+
+    tx.guard_rule(
+      "a passage's closures",
+      lanes.all_changes(before.lanes, (_, was, now) => {
+        closures.most_on(now) <= max(100, closures.most_on(was))  // Older data may have more.
+      }),
+      message: "That passage has 100 closures that this map lacks. Download the map, or leave that change out.",
+    )
   }
 }

@@ -266,4 +266,7 @@ test "each limit allows its own size and no more" {
     :carrier,
     state => state.edit_landmark(1, it => for _ in 1..200 + extra { it.rename("x", 2) }),
   ) == fits
+  expect is_allowed(:carrier, state => state.edit_lane(3, lane => {
+    for n in 0..100 + extra { lane.close(whole_lane, 2 + n) }
+  })) == fits
 }

@@ -39,3 +39,9 @@ fn follows(was: [Int], now: [Int], version: Int, seen: View?) -> Bool {
   now.all(closure => closure > version or was.has(closure))
     and was.all(closure => (seen is some(view) and view.includes(closure)) or now.has(closure))
 }
+
+// Returns the most closures that any one passage of the lane has.
+pub fn most_on(row: Frozen<Lane>?) -> Int {
+  lane = row else return 0
+  lane.spots.map(spot => spot.closures.size).max() else panic("a lane has two ends")
+}
