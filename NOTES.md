@@ -18,7 +18,7 @@
    wherever the lanes can be told apart by name.
 8. Every door stands once, on the lane that its record names, or has been merged and leads to a door
    that does.
-9. Only reopening lifts a closure, and a passage is closed all along or not at all.
+9. Only reopening opens a closed passage, and a passage is closed all along or not at all.
 
 ## Other rules
 - Words that fit two places on the carrier's map are refused. An address that the service gives has
@@ -37,6 +37,7 @@
 - If two carriers rename a landmark, or disagree on an entrance, the last to sync wins.
 - Closing a passage closes all that others have split it into. Splitting a closed one leaves both
   halves closed.
+- Closing a passage again takes the place of the closures that the carrier's map had.
 - A door on a closed passage has no directions.
 - Lanes have no lengths, so the shortest way is the one that passes the fewest doors, landmarks and
   junctions.
@@ -44,5 +45,5 @@
 - A supervisor can do all that a carrier can, but can't disable another supervisor. There's no
   password reset, so someone who forgets theirs is disabled and given a new account.
 - The limits are 200,000 things on the map, 1,000 on a lane (counting the places that doors have
-  left), 200 names for a landmark, 200 lanes at a junction, and 1,000 changes, 2 MB and 100 earlier
-  syncs in a sync.
+  left), 200 names for a landmark, 200 lanes at a junction, 100 closures of a passage, and 1,000
+  changes, 2 MB and 100 earlier syncs in a sync.

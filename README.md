@@ -142,8 +142,8 @@ the receipt.
   or junction that's meant, and is left out exactly when the name alone does. Gathering those names,
   matching their spellings and writing the words are only tested.
 - Closing closes all of the span that's given, and a split or a new door keeps it closed. Reopening
-  lifts just the closures that the carrier's map had, and no other kind of change in a sync reopens
-  anything. Finding the span is only tested.
+  lifts just the closures that the carrier's map had, and closing again replaces just those. No other
+  kind of change in a sync reopens anything. Finding the span is only tested.
 - A door's candidates are exactly the doors in its gap that its own carrier hadn't seen, and that
   were moved there or added by someone else. The function that opens a review records just those.
   That it's done for every new door is checked on every write.

@@ -63,6 +63,7 @@ pub fn Change.names_id(self, passes: fn(Int) -> Bool) -> Bool {
 pub fn apply(edit state: State, view: View, stamp: Stamp, change: Change) -> Int {
   // No other kind of change reopens anything.
   claim before Lane.reopen(_, _, seen) { change is :reopen_passage(_) and seen == view }
+  claim before Lane.close(_, _, version, seen) { version == stamp.version and seen == view }
 
   // No change loses a door, or alters an earlier version.
   claim if succeeds and stamp.version <= old state.version and (old state).has_every_door() {
@@ -113,7 +114,7 @@ pub fn apply(edit state: State, view: View, stamp: Stamp, change: Change) -> Int
     }
     :close_passage(passage) => {
       (id, span) = finding.passage(state, view, passage.lane, passage.from, passage.to)
-      state.edit_lane(id, lane => lane.close(span, stamp.version))
+      state.edit_lane(id, lane => lane.close(span, stamp.version, view))
       id
     }
     :reopen_passage(passage) => {

@@ -15,6 +15,13 @@ pub spec fn could_have_had(state: State, view: View) -> Bool {
   }
 }
 
+// This is why a closure can stand for those that its carrier had seen.
+pub proof fn a_sync_comes_with_its_map(state: State, view: View, version: Int, earlier: Int) {
+  require could_have_had(state, view), view.includes(version), earlier <= version
+  require state.syncs.row(version) is some(sync) and sync.view.includes(earlier)
+  claim view.includes(earlier)
+}
+
 // Returns the view of someone who downloaded this version, and has since made those syncs. Each has
 // to come with the map that it began from, or the view could have a door without its lane.
 pub fn view_of(state: State, version: Int, earlier_syncs: EarlierSyncs) -> View {

@@ -244,8 +244,9 @@ pub fn Lane.is_open(self, span: Span) -> Bool {
   @spots[span.low..span.high].all(spot => spot.closures.is_empty())
 }
 
-// Closes all of the span, including any passages that others have split it into.
-pub fn Lane.close(edit self, span: Span, version: Int) {
+// Closes all of the span, including any passages that others have split it into. The new closure
+// takes the place of those that the view knows of, since whoever sees it has seen them too.
+pub fn Lane.close(edit self, span: Span, version: Int, view: View) {
   require span.high < @spots.size
   claim @spots.size == (old @spots).size
   claim every i in 0..@spots.size {
@@ -254,15 +255,21 @@ pub fn Lane.close(edit self, span: Span, version: Int) {
 
   claim every i in 0..@spots.size, closure: Int {
     @spots[i].closures.has(closure)
-      == ((old @spots)[i].closures.has(closure)
-        or (span.low <= i < span.high and closure == version))
+      == if span.low <= i < span.high {
+        closure == version or ((old @spots)[i].closures.has(closure) and not view.includes(closure))
+      } else {
+        (old @spots)[i].closures.has(closure)
+      }
   }
 
   claim every past: Int { identical(as_of(@spots, past), as_of(old @spots, past)) }
 
   claim every id: Int { keeps_door(old @spots, @spots, id) }
 
-  for i in span.low..span.high { @spots[i].closures.push_unique(version) }
+  for i in span.low..span.high {
+    @spots[i].closures.retain(closure => not view.includes(closure))
+    @spots[i].closures.push_unique(version)
+  }
 }
 
 // Lifts the closures that the view knows of. Any other may be for a newer danger, so it stays.

@@ -182,7 +182,7 @@ const whole_lane = Span { low: 0, high: 3 }
 fn closed_map() -> State {
   var state = first_map()
   _ = state.new_version()
-  state.edit_lane(3, lane => lane.close(whole_lane, 2))
+  state.edit_lane(3, lane => lane.close(whole_lane, 2, View { version: 1 }))
   record_sync(edit state, View { version: 1 }, ids: [3])
   state
 }
@@ -219,7 +219,7 @@ test "a closure covers whole passages, and isn't dated back" {
   broken = rule_broken_by(
     closed_map(),
     :carrier,
-    state => state.edit_lane(3, lane => lane.close(span, version)),
+    state => state.edit_lane(3, lane => lane.close(span, version, View { version: 1 })),
   )
   expect broken == if span == whole_lane and version == 3 { none } else { some(closure_rule) }
 }
@@ -267,6 +267,6 @@ test "each limit allows its own size and no more" {
     state => state.edit_landmark(1, it => for _ in 1..200 + extra { it.rename("x", 2) }),
   ) == fits
   expect is_allowed(:carrier, state => state.edit_lane(3, lane => {
-    for n in 0..100 + extra { lane.close(whole_lane, 2 + n) }
+    for n in 0..100 + extra { lane.close(whole_lane, 2 + n, View { version: 1 }) }
   })) == fits
 }
