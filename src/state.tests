@@ -154,6 +154,16 @@ test "a door that moves leaves its old lane, reaches its new one, and has its re
   expect broken == if leaves == arrives and arrives == is_recorded { none } else { some(door_rule) }
 }
 
+test "only a supervisor moves a door, even along its own lane" {
+  role = each(Role.all)
+  is_moved = is_allowed(role, state => {
+    state.take_off_map(4)
+    put_door_on(edit state, 3, 4)
+  })
+
+  expect is_moved == (role is :supervisor)
+}
+
 test "a merged door leaves the map, and leads to an older door" {
   expect misplaces_a_door(state => state.doors.put(5, Door { lane: 3, same_as: 4 }))
   expect misplaces_a_door(state => merge_door(edit state, 2, other: each(1, 5, 9)))
