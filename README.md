@@ -148,13 +148,14 @@ the receipt.
   were moved there or added by someone else. The function that opens a review records just those.
   That it's done for every new door is checked on every write.
 - A sync whose id its carrier has used changes nothing. That it gets the first receipt is only tested.
-- No route lets a carrier merge or move a door or close a review, changes a sync's record, or turns
-  back the counters of versions and ids.
+- No route lets a carrier merge a door, move it to another lane or close a review. None changes a
+  sync's record, or turns back the counters of versions and ids.
 
 **Checked on every write,** which is refused if it breaks one of these:
 - Old versions of lanes and names stay as they were, and a landmark keeps its lanes.
 - A door stands once, on the lane that its record names, and every door on a lane has a record. A
   merged door stands nowhere, and is merged for good.
+- Only a supervisor moves a door, even along its own lane.
 - A closure is only lifted by a sync that names its lane, and whose carrier's map had it. A passage
   is closed all along or not at all.
 - A new door with candidates has a review of just those, and a review's door is on the map.

@@ -217,6 +217,12 @@ pub State is saved_state.Stored {
       tx.keeps_rule("only a supervisor merges a door or closes a review", is_allowed)
     proved require kept_is_allowed
 
+    // A move along one lane leaves the door's record as it was, so that rule doesn't see it.
+    tx.guard_rule(
+      "only a supervisor moves a door",
+      tx.role >= Role.supervisor.rank or door_rules.are_left_standing(before, after),
+    )
+
     // These keep the whole map small enough to download, and each row small enough to edit.
     tx.guard_rule(
       "the map's size",

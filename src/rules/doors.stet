@@ -45,3 +45,11 @@ fn has_its_doors(state: State, lane_id: Int, lane: Lane, since: Int) -> Bool {
       and is_in_place(state, spot.thing.id, door)
   })
 }
+
+// Whether nothing has been taken from its place, as it is by a merge or a move.
+pub fn are_left_standing(before: State, after: State) -> Bool {
+  after.lanes.all_changes(before.lanes, (_, _, new_row) => {
+    new_row is some(lane)
+      and not lane.spots.any(spot => spot.ended is some(end) and end > before.version)
+  })
+}
