@@ -63,6 +63,9 @@ pub fn Change.names_id(self, passes: fn(Int) -> Bool) -> Bool {
 pub fn apply(edit state: State, view: View, stamp: Stamp, change: Change) -> Int {
   // No other kind of change reopens anything.
   claim before Lane.reopen(_, _, seen) { change is :reopen_passage(_) and seen == view }
+
+  // A closing is never skipped, and only replaces closures that its carrier had seen.
+  claim if succeeds and change is :close_passage(_) { Lane.close returned _ }
   claim before Lane.close(_, _, version, seen) { version == stamp.version and seen == view }
 
   // No change loses a door, or alters an earlier version.
@@ -141,6 +144,11 @@ fn add_thing(edit state: State, view: View, stamp: Stamp, place: Place, kind: Ki
 }
 
 pub fn put_past(edit state: State, view: View, anchor: Found, thing: Thing, stamp: Stamp) {
+  // The thing goes next to where the carrier's map had the anchor, the way that they were walking.
+  claim before Lane.add_past(edited, at, heading, added, _) {
+    edited.position(view, anchor.id) == at and heading == anchor.heading and added == thing
+  }
+
   claim state.keeps_doors(old state, except: none)
   claim if thing.kind is :door(_) and stamp.version <= state.version {
     state.is_on_lane(thing.id, anchor.lane)

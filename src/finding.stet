@@ -269,6 +269,13 @@ pub fn door(state: State, view: View, description: Description) -> Int {
 
 // Returns the door, landmark or junction that the place is just past.
 pub fn anchor(state: State, view: View, place: Place) -> Found {
+  claim every way: Found, id: Int {
+    if is_only_way(state, view, place.start, way)
+        and (if place.past is some(count) { leads_to(state, view, way, count, id) }) {
+      succeeds
+    }
+  }
+
   claim if succeeds {
     any way: Found {
       is_only_way(state, view, place.start, way)
