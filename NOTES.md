@@ -1,6 +1,23 @@
 # Notes
 
 ## Open questions
+- **Should a merge put the doors around it in order?** It doesn't. If Ana maps two doors up from the
+  bakery, and Bia maps those two and a third, merging both pairs leaves the third door first. All
+  three then have wrong directions, with no warning, until a supervisor moves it. A merge could move
+  it, or warn, but landmarks and junctions can't be moved at all.
+- **Should a supervisor be able to remove a door, or merge any two?** They can't. So a door that's
+  bricked up or added by mistake is counted for good, and so is a duplicate that got no review, as
+  when a move brings the two together. One carrier can also fill a lane or the whole map for good.
+- **Should closing a lane close its twin?** It doesn't. If two carriers each map one lane and one copy
+  is closed, directions use the other. Closing every lane of that name between those junctions would
+  prevent that, but would close real twins too.
+- **Who shuts out a supervisor?** Nobody can, even if they leave or lose their password. Supervisors
+  could be allowed to disable each other, or there could be a role above them.
+- **What should happen after a restore from a backup?** The lost versions and ids are given out again.
+  So a description or a device from after the backup can find the wrong door, with no warning. To
+  refuse those, each map would need a mark that clients send with its version.
+- **Should a device be able to choose its own labels for new things?** It can't, so one that's been
+  offline may need two syncs to add a second bakery and a door above it.
 - **May a name look like the directions' own words?** It may, since names can have brackets. So a
   landmark that's really called "the bar (the second one you come to)" reads like the second bar.
   Only refusing such names would prevent that.
@@ -10,7 +27,7 @@
 2. Walking a lane backward reverses its doors, and swaps left and right, exactly.
 3. Directions never use a passage that's marked closed, and nobody reopens a passage over a closure
    that they hadn't seen.
-4. My changes mean what they meant on the map that I had, whoever synced before me.
+4. My changes mean what they meant on the map that I had, whoever synced before me, or are refused.
 5. Doors that different carriers added in the same gap go to a supervisor, and only a supervisor
    makes them one door.
 6. A sync is saved whole or not at all, and sending it again adds nothing.
@@ -43,7 +60,7 @@
   junctions.
 - A sync's id belongs to its carrier for good, and is refused if it comes with different contents.
 - A supervisor can do all that a carrier can, but can't disable another supervisor. There's no
-  password reset, so someone who forgets theirs is disabled and given a new account.
+  password reset, so a carrier who forgets theirs is disabled and given a new account.
 - The limits are 200,000 things on the map, 1,000 on a lane (counting the places that doors have
   left), 200 names for a landmark, 200 lanes at a junction, 100 closures of a passage, and 1,000
   changes, 2 MB and 100 earlier syncs in a sync.

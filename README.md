@@ -121,7 +121,7 @@ the receipt.
 **Proved.** These cover the calls that return, and take the store and the graph library at their word.
 - A description that found a door before a write finds that door after it, on the same `map_version`
   and `earlier_syncs`. That's proved of the function that `GET /lookup` calls, and for every route
-  that writes.
+  that writes. It doesn't cover a new build that matches spellings differently, or a restore.
 - A lookup finds a door exactly when, on the map that's named, its labels fit just one way to set out
   and counting from there reaches that door. A place is read the same way, and each change in a sync
   is given the map that its carrier named. Reading the words, matching spellings, which edits a
@@ -131,7 +131,7 @@ the receipt.
   it stands on. That a door is only merged into an older one is checked at each merge. Its address
   is only tested.
 - On every version of the map, walking a lane down gives exactly the reverse of walking it up, with
-  left and right swapped.
+  left and right swapped. Writing that walk into a reply is only tested.
 - The steps of directions start at the entrance, each begin at the junction where the last one ended,
   and end at the door. Each goes along its lane the way that it says, and crosses no closed stretch.
   Finding the entrance, that a route is found when there is one, that it's the shortest, and its
