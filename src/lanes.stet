@@ -147,9 +147,9 @@ pub fn Lane.leads_on_from(self, view: View, id: Int, heading: Heading) -> Bool {
   at = @position(view, id) else return false
   spec below = shown(@spots[..at], view)
   spec above = shown(@spots[at + 1..], view)
-  prove @spots == @spots[..at] + [@spots[at]] + @spots[at + 1..]
 
   // The walk divides at the thing just as the spots do.
+  prove @spots == @spots[..at] + [@spots[at]] + @spots[at + 1..]
   prove shown(@spots, view) == below + [@spots[at].thing] + above
   prove (below.size > 0) == @spots[..at].any(spot => spot.is_on(view))
   prove (above.size > 0) == @spots[at + 1..].any(spot => spot.is_on(view))
