@@ -5,22 +5,8 @@
   bakery, and Bia maps those two and a third, merging both pairs leaves the third door first. All
   three then have wrong directions, with no warning, until a supervisor moves it. A merge could move
   it, or warn, but landmarks and junctions can't be moved at all.
-- **Should a supervisor be able to remove a door, or merge any two?** They can't. So a door that's
-  bricked up or added by mistake is counted for good, and so is a duplicate that got no review, as
-  when a move brings the two together. One carrier can also fill a lane or the whole map for good.
-- **Should closing a lane close its twin?** It doesn't. If two carriers each map one lane and one copy
-  is closed, directions use the other. Closing every lane of that name between those junctions would
-  prevent that, but would close real twins too.
 - **Who shuts out a supervisor?** Nobody can, even if they leave or lose their password. Supervisors
   could be allowed to disable each other, or there could be a role above them.
-- **What should happen after a restore from a backup?** The lost versions and ids are given out again.
-  So a description or a device from after the backup can find the wrong door, with no warning. To
-  refuse those, each map would need a mark that clients send with its version.
-- **Should a device be able to choose its own labels for new things?** It can't, so one that's been
-  offline may need two syncs to add a second bakery and a door above it.
-- **May a name look like the directions' own words?** It may, since names can have brackets. So a
-  landmark that's really called "the bar (the second one you come to)" reads like the second bar.
-  Only refusing such names would prevent that.
 
 ## Rules that must always hold
 1. An old description still finds its original door, whatever has been added, split or renamed since.

@@ -104,6 +104,17 @@ the receipt.
 - Directions can't tell apart two lanes of one name that leave a junction the same way.
 - A lane, junction or landmark that's mapped twice stays twice. Doors on the two copies of a lane
   aren't compared, and "the second one you come to" counts both copies of a landmark.
+- Closing a lane doesn't close its twin. If a lane is mapped twice, close both copies, or directions
+  will use the other.
+- No door can be removed, or merged without a review. So one that's bricked up or added by mistake is
+  counted for good, and so is a duplicate that got no review, as when a move brings the two together.
+- A restore from a backup gives out the lost versions and ids again. Every device must then download
+  the map afresh, and descriptions from after the backup can't be trusted: they may find the wrong
+  door, with no warning.
+- A device can't choose labels for new things. So one that's been offline may need two syncs to add a
+  second bakery and a door above it.
+- A name may look like the directions' own words. A landmark that's really called "the bar (the
+  second one you come to)" reads like the second bar.
 - A gap has a side, so two doors that face each other aren't sent to a supervisor. A carrier who
   mixes up left and right makes a duplicate that nobody is told of.
 - The order of two things that were added unseen in one gap is a guess: the one that's synced later
