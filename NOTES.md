@@ -5,8 +5,6 @@
   bakery, and Bia maps those two and a third, merging both pairs leaves the third door first. All
   three then have wrong directions, with no warning, until a supervisor moves it. A merge could move
   it, or warn, but landmarks and junctions can't be moved at all.
-- **Who shuts out a supervisor?** Nobody can, even if they leave or lose their password. Supervisors
-  could be allowed to disable each other, or there could be a role above them.
 
 ## Rules that must always hold
 1. An old description still finds its original door, whatever has been added, split or renamed since.
@@ -22,6 +20,8 @@
 8. Every door stands once, on the lane that its record names, or has been merged and leads to a door
    that does.
 9. Only reopening opens a closed passage, and a passage is closed all along or not at all.
+10. Whoever runs the service can shut out any member. One who's been shut out, even a supervisor, can
+    neither read nor change anything.
 
 ## Other rules
 - Words that fit two places on the carrier's map are refused. An address that the service gives has
@@ -45,8 +45,8 @@
 - Lanes have no lengths, so the shortest way is the one that passes the fewest doors, landmarks and
   junctions.
 - A sync's id belongs to its carrier for good, and is refused if it comes with different contents.
-- A supervisor can do all that a carrier can, but can't disable another supervisor. There's no
-  password reset, so a carrier who forgets theirs is disabled and given a new account.
+- A supervisor can do all that a carrier can. There's no password reset, so a member who forgets
+  theirs is disabled and given a new account.
 - The limits are 200,000 things on the map, 1,000 on a lane (counting the places that doors have
   left), 200 names for a landmark, 200 lanes at a junction, 100 closures of a passage, and 1,000
   changes, 2 MB and 100 earlier syncs in a sync.

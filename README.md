@@ -76,7 +76,7 @@ counted from the step's starting junction need no such words.
 | `POST /duplicates/:id` | `{"verdict":"same","door":9}` or `{"verdict":"different"}` |
 | `POST /doors/:id/move` | Takes `map_version`, `at` (a place) and `side` |
 | `GET /members`, `POST /members` | Adding one takes `name`, `password` and `role` (`carrier` or `supervisor`) |
-| `POST /members/:id/disable` | Shuts a carrier out |
+| `POST /members/:id/disable` | Shuts a member out, as below |
 
 | A change's `type` | Its fields |
 |-|-|
@@ -98,6 +98,20 @@ New things get the next ids in order. A change can name something from its own s
 carrier's map shows the last id that was given out, and otherwise the sync gets `guessed_id`. So a
 device that's been offline should sync the new thing first, and then send the rest with the id from
 the receipt.
+
+## Shutting someone out
+
+Any supervisor can disable a carrier. A supervisor who was added by the start-up settings can also
+disable any account that was there before them, and any that's made through `POST /members`. Nobody
+can disable themselves. Anything else gets 403. So whoever runs the service can shut out anyone:
+
+1. Restart it with a `SUPERVISOR_NAME` that no account has had, and a new `SUPERVISOR_PASSWORD`. A
+   name that's in use gains nothing. That includes a first supervisor whom an older build added, who
+   can still disable only carriers.
+2. Log in with that name, and find the account's `id` in `GET /members`.
+3. Send `POST /members/:id/disable`. Their tokens then get 401, and their login 403.
+4. Read `GET /members` again, and disable any account whose password they may know, such as one that
+   they made. Those aren't disabled with them.
 
 ## Limits
 

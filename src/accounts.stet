@@ -11,6 +11,16 @@ pub table Role | rank: Int {
   supervisor   | 1
 }
 
+// Returns the rank for a supervisor whom the start-up settings add. A member can disable just those
+// of a lower rank, so it's above everyone so far, and above any that `POST /members` gives.
+pub fn rank_above(existing: [members.Member]) -> Int {
+  claim every member in existing { result > member.role }
+  claim every role: Role { result > role.rank }
+
+  highest = existing.map(member => member.role).max() else Role.supervisor.rank
+  max(highest, Role.supervisor.rank) + 1
+}
+
 pub fn add_routes(edit router: http.Router<Text>) {
   router.write("POST /logout", log_out)
   router.read("GET /members", list_members)

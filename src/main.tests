@@ -43,6 +43,92 @@ test "a disabled carrier is shut out" with scenarios {
   })
 }
 
+fn disable(supervisor: TestClient, name: Str) -> Int {
+  listed = json.parse(supervisor.get("/members").body)
+  for member in listed.at("members").items() {
+    if member.at("name").text() == name {
+      return supervisor.post("/members/{member.at("id").text()}/disable", "").status()
+    }
+  }
+
+  panic("there's no such member")
+}
+
+fn login_status(name: Str) -> Int {
+  anonymous().post("/login", "name={name}&password={name}+password", :form).status()
+}
+
+fn restart_naming(name: Str) {
+  start(["SUPERVISOR_NAME={name}", "SUPERVISOR_PASSWORD={name} password"])
+}
+
+test "only a supervisor from the settings shuts out another, and never themselves" with scenarios {
+  with_server(() => {
+    sofia = log_in("sofia")
+    for name in ["rui", "lia"] { expect add_member(sofia, name, "supervisor").status() == 201 }
+    rui = log_in("rui")
+    expect disable(rui, each("lia", "sofia", "rui")) == 403 and disable(sofia, "sofia") == 403
+
+    expect disable(sofia, "rui") == 204
+    expect rui.get("/map").status() == 401 and add_member(rui, "bia", "carrier").status() == 401
+    expect login_status("rui") == 403
+  })
+}
+
+test "a new name in the settings can shut out all who came before, and any made later"
+    with scenarios {
+  with_server(() => {
+    sofia = log_in("sofia")
+    expect add_member(sofia, "rui", "supervisor").status() == 201
+    restart_naming("marta")
+    marta = log_in("marta")
+    expect add_member(sofia, "lia", "supervisor").status() == 201
+    for i in 0..4 {
+      expect marta.get("/members").text_at("members.{i}.role") == "supervisor"
+    }
+
+    expect disable(sofia, "marta") == 403 and disable(marta, "marta") == 403
+    for name in ["sofia", "rui", "lia"] { expect disable(marta, name) == 204 }
+    expect sofia.get("/map").status() == 401 and login_status("sofia") == 403
+
+    restart_naming("nina")
+    expect disable(marta, "nina") == 403 and disable(log_in("nina"), "marta") == 204
+  })
+}
+
+test "a name that's in use gains nothing from the settings" with scenarios {
+  with_server(() => {
+    sofia = log_in("sofia")
+    for name in ["rui", "lia"] { expect add_member(sofia, name, "supervisor").status() == 201 }
+    restart_naming("rui")
+    expect disable(log_in("rui"), "lia") == 403
+
+    restart_naming("marta")
+    restart_naming("sofia")
+    expect disable(sofia, "marta") == 403 and disable(log_in("marta"), "sofia") == 204
+    restart_naming("sofia")
+    expect login_status("sofia") == 403
+  })
+}
+
+test "a supervisor who's making an account while being shut out makes none afterwards"
+    with scenarios {
+  with_server(() => {
+    sofia = log_in("sofia")
+    expect add_member(sofia, "rui", "supervisor").status() == 201
+    rui = log_in("rui")
+    results = simulate(only: [], () => tasks.map_index(2, i => {
+      if i == 0 { return Int(add_member(rui, "spare", "supervisor").status()) }
+      expect disable(sofia, "rui") == 204
+      sofia.get("/members").int_at("members.size")
+    }))
+
+    // The list that Sofia saw once he was out has every account that he made.
+    expect sofia.get("/members").int_at("members.size") == results[1]
+    expect (results[0] == 201) == (results[1] == 3)
+  })
+}
+
 test "a carrier replaces the password that they were given" with scenarios {
   with_server(() => {
     change = `{"password":"ana password","new_password":"known only to her"}`
@@ -697,6 +783,8 @@ table kind_number(change: Change) -> Int {
 // Both find each route by themselves.
 fn set_up_carrier(name: Str) -> Customer {
   (sofia, carrier, spare) = (log_in("sofia"), new_carrier(name), new_carrier("{name}-spare"))
+  expect add_member(sofia, "{name}-gone", "supervisor").status() == 201
+  gone = log_in("{name}-gone")
 
   // The access test copies this sync, and rewrites each text that has `name` in it. So the copy
   // gets a new id, and its changes still agree on their names.
@@ -742,14 +830,12 @@ fn set_up_carrier(name: Str) -> Customer {
   move = json.object().put("map_version", version).put("at", place).put("side", "right")
   _ = sofia.post("/doors/{first}/move", move.finish())
 
-  members = sofia.get("/members")
-  spare_id = members.text_at("members.{members.int_at("members.size") - 1}.id")
-  _ = sofia.post("/members/{spare_id}/disable", "")
+  for leaver in ["{name}-spare", "{name}-gone"] { expect disable(sofia, leaver) == 204 }
   Customer {
     people: [carrier],
     staff: [sofia],
     staff_only: ["/members/*", "/duplicates/*", "/doors/:id/move"],
-    refused: [(spare, "/* except /login /healthz")],
+    refused: [(spare, "/* except /login /healthz"), (gone, "/* except /login /healthz")],
   }
 }
 
