@@ -3,12 +3,12 @@ import json
 import tasks
 import server/access_test { Customer }
 import server/request_search
-import server/scenarios { TestClient, anonymous, day, kill, start, wait }
+import server/scenarios { Reply, TestClient, anonymous, day, kill, start, wait }
 import ./changes { Change }
 import ./scenes {
   add_member, ask_the_way, step_texts, close, reopen, upload, rename, look_up, door, landmark,
   map_beco_do_sol, split, entrance, junction, lane, log_in, new_carrier, refusal, sync, try_sync,
-  walk,
+  walk, map_the_bakery, past_doors, row_of_doors,
 }
 
 fn with_server(scene: fn()) {
@@ -721,6 +721,93 @@ test "directions warn while they count a door that may be a duplicate" with scen
 
     expect sofia.post("/duplicates/10", `{"verdict":"different"}`).status() == 200
     expect ask_the_way(ana, "the bus stop", 5).json_at("is_count_in_doubt") == "false"
+  })
+}
+
+// Has Ana sync version 2 and Bia version 3, both from version 1. Returns the supervisor.
+fn map_twice(anas: [Text], bias: [Text]) -> TestClient {
+  sofia = log_in("sofia")
+  map_the_bakery(sofia)
+  _ = sync(new_carrier("ana"), 1, anas)
+  _ = sync(new_carrier("bia"), 1, bias)
+  sofia
+}
+
+fn merge_into(supervisor: TestClient, id: Int, other: Int) -> Reply {
+  reply = supervisor.post(
+    "/duplicates/{id}",
+    json.object().put("verdict", "same").put("door", other).finish(),
+  )
+  expect reply.status() == 200 and reply.int_at("id") == other
+  reply
+}
+
+fn is_in_doubt(verdict: Reply) -> Bool { json.decode<Bool>(verdict.json_at("is_order_in_doubt")) }
+
+test "merging both pairs leaves a third door third, and old descriptions still find each"
+    with scenarios {
+  with_server(() => {
+    sofia = map_twice(row_of_doors(2), row_of_doors(3))
+    replies = each([7, 8], [8, 7]).map(id => merge_into(sofia, id, id - 2))
+    expect walk(sofia, 3) == "1 4r 5l 6l 9l 2" and not replies.any(is_in_doubt)
+    expect sofia.get("/map").int_at("map_version") == 5
+    expect sofia.get("/doors/9").text_at("address")
+      == "third door on the left above the bakery, Beco do Sol"
+
+    for (nth, id) in [("first", 5), ("fourth", 5), ("third", 9)] {
+      expect look_up(sofia, 3, "{nth} door on the left above the bakery").int_at("id") == id
+    }
+  })
+}
+
+test "a shifted door keeps its review, and a verdict against the known orders is in doubt"
+    with scenarios {
+  with_server(() => {
+    sofia = map_twice(row_of_doors(2), row_of_doors(2))
+    reply = merge_into(sofia, 7, 6)
+    expect walk(sofia, 3) == "1 4r 5l 6l 8l 2" and not is_in_doubt(reply)
+    expect sofia.get("/duplicates").int_at("duplicates.0.door.id") == 8
+
+    expect is_in_doubt(merge_into(sofia, 8, 5)) and walk(sofia, 3) == "1 4r 5l 6l 2"
+  })
+}
+
+test "a merged door shifts out of a closed passage, which stays closed" with scenarios {
+  with_server(() => {
+    sofia = map_twice(
+      row_of_doors(1),
+      row_of_doors(1)
+        + [split("the well", past_doors(1)), close("Beco do Sol", "the well", "the water tank")],
+    )
+
+    reply = merge_into(sofia, 6, 5)
+    expect walk(sofia, 3) == "1 4r 5l 7 2" and not is_in_doubt(reply)
+    expect step_texts(ask_the_way(sofia, "the bus stop", 5))
+      == ["From the bus stop, walk up Beco do Sol to the first door on the left above the bakery."]
+
+    expect sofia.get("/lanes/3").json_at("lane.closed") == "[[7,2]]"
+  })
+}
+
+test "the order is in doubt if a landmark would have to move" with scenarios {
+  with_server(() => {
+    sofia = map_twice(
+      [landmark("the chapel", "right", past_doors(0)), door("left", "just above the chapel")],
+      row_of_doors(1) + [landmark("the bar", "right", past_doors(1))],
+    )
+
+    expect is_in_doubt(merge_into(sofia, 7, 6)) and walk(sofia, 3) == "1 4r 8r 5r 6l 2"
+  })
+}
+
+test "a hundred pairs are merged in order, and leave room on the lane" with scenarios {
+  with_server(() => {
+    sofia = map_twice(row_of_doors(100), row_of_doors(101))
+    anas = List.filled_by(100, i => 5 + i)
+    replies = each(anas, anas.reversed()).map(id => merge_into(sofia, id + 100, id))
+    expect walk(sofia, 3) == "1 4r {anas.map(id => "{id}l").join(" ")} 205l 2"
+    expect not replies.any(is_in_doubt)
+    _ = sync(sofia, 103, [door("left", past_doors(101))])
   })
 }
 

@@ -3,6 +3,7 @@ import codec
 import json
 import sha256
 import server/scenarios { Reply, TestClient, anonymous, as_user }
+import ./wording
 
 pub fn log_in(name: Str) -> TestClient {
   as_user(name)
@@ -68,6 +69,26 @@ pub fn map_beco_do_sol(carrier: TestClient) {
     door("left", "just past the first door on the right above the bakery"),
     door("left", "just past the second door on the left above the bakery"),
   ])
+}
+
+// Makes version 1, in which lane 3 reads "1 4r 2" on the way up.
+pub fn map_the_bakery(carrier: TestClient) {
+  _ = sync(carrier, 0, [
+    entrance("the bus stop"),
+    junction("the water tank"),
+    lane("Beco do Sol", "the bus stop", "the water tank"),
+    landmark("the bakery", "right", "just above the bus stop"),
+  ])
+}
+
+// The place that's past this many doors on the left, walking up from the bakery.
+pub fn past_doors(count: Int) -> Text {
+  if count == 0 { return "just above the bakery" }
+  "just past the {wording.ordinal_text(count)} door on the left above the bakery"
+}
+
+pub fn row_of_doors(count: Int) -> List<Text> {
+  List.filled_by(count, passed => door("left", past_doors(passed)))
 }
 
 pub fn upload(id: Str, map_version: Int, changes: [Text], earlier_syncs: [Int] = []) -> Text {
