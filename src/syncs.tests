@@ -1,5 +1,6 @@
 // Compares the service with a plain model, in which each carrier has a real copy of the map and
 // edits it as a list. The model knows nothing of views or stamps, and words its own descriptions.
+import graph
 import random
 import server/saved_state
 import ./accounts { Role }
@@ -24,7 +25,7 @@ type Step =
   | set_closed(Carrier, Pick, Bool)
   | sync(Carrier)
   | sync_without_download(Carrier)
-  | merge_a_duplicate
+  | merge_a_duplicate(u8, u8)
   | keep_both_doors
   | move_a_door(Carrier, u8, Pick, Side)
 
@@ -46,6 +47,8 @@ data Device {
 // `by` is none for a door that a supervisor has moved.
 data Added { id: Int, by: Carrier?, download: Sheet }
 
+data Merge { into: Int, version: Int, is_across_lanes: Bool }
+
 data World {
   state: State,
   devices: List<Device>,
@@ -53,8 +56,11 @@ data World {
   signs: List<Sign> = [],
   doors: List<Added> = [],
   descriptions: List<(View, Text, Int)> = [],  // each with its map and its door
-  merged_into: Map<Int, Int> = Map(),
-  moved_in: Map<Int, Int> = Map(),  // the version of each door's last move
+  merged_into: Map<Int, Merge> = Map(),
+  moved_in: Map<Int, Int> = Map(),     // the version of each door's last move
+  seen_orders: List<(Int, Int)> = [],  // ids that someone put in order, the lower one first
+  shifted_in: List<Int> = [0, 0, 0],   // the version of the last verdict that reordered each lane
+  doubts: Int = 0,
 }
 
 // Makes a write as the server would, and expects the rules about stored data to allow it.
@@ -179,6 +185,43 @@ fn World.is_still_as_on(self, sheet: Sheet, id: Int) -> Bool {
   not @merged_into.has(id) and (@moved_in.get(id) else 0) <= sheet.version
 }
 
+// The thing that an item on the sheet counts as today, if it still counts.
+fn World.counts_as(self, sheet: Sheet, item_id: Int) -> Int? {
+  var id = item_id, since = sheet.version
+  while (@moved_in.get(id) else 0) <= since {
+    merge = @merged_into.get(id) else return id
+    if merge.is_across_lanes { break }
+    (id, since) = (merge.into, merge.version)
+  }
+
+  none
+}
+
+// Returns the orders that someone saw as they put the thing with this id among those of the sheet.
+fn World.orders_seen(self, sheet: Sheet, ids: [Int], id: Int) -> List<(Int, Int)> {
+  at = ids.find(id) else panic("it's lost")
+  ids[..at].filter_map(lower => (try @counts_as(sheet, lower), id))
+    + ids[at + 1..].filter_map(upper => (id, try @counts_as(sheet, upper)))
+}
+
+// Returns each pair of different things on a lane whose order is known, the lower one first.
+fn World.known_orders(self, items: [Item]) -> List<(Int, Int)> {
+  ids = items.map(item => item.id)
+  var uppers = Map<Int, List<Int>>()
+  for (lower, upper) in @seen_orders {
+    if ids.has(lower) and ids.has(upper) { uppers.get_or_insert(lower, []).push(upper) }
+  }
+
+  ids.flat_map(id => {
+    above = graph.reachable([id], lower => uppers.get(lower) else [])
+    above.filter_map(upper => if upper == id { none } else { (id, upper) })
+  })
+}
+
+fn holds(items: [Item], order: (Int, Int)) -> Bool {
+  index_of(items, order.0) < index_of(items, order.1)
+}
+
 fn World.upload(edit self, carrier: Carrier) {
   var device = copy @devices[Int(carrier)]
   if device.changes.is_empty() { return }
@@ -188,8 +231,13 @@ fn World.upload(edit self, carrier: Carrier) {
   @write(:carrier, state => receipt = merge(edit state, carrier.name, json.decode<Upload>(text)))
   now = download(@state)
 
-  // The merged map has all of the carrier's sheet, in the carrier's order.
   for lane, items in device.sheet.lanes {
+    ids = items.map(item => real_id(item.id, receipt))
+    for item in items.filter(item => item.id < 0) {
+      @seen_orders += @orders_seen(device.download, ids, real_id(item.id, receipt))
+    }
+
+    // The merged map has all of the carrier's sheet, in the carrier's order.
     mine = items
       .map(item => (real_id(item.id, receipt), item.sort, item.is_left))
       .filter(((id, _, _)) => @is_still_as_on(device.download, id))
@@ -272,11 +320,66 @@ fn World.write_down_descriptions(edit self, sheet: Sheet, earlier_syncs: [Int]) 
   }
 }
 
-fn World.merge_a_duplicate(edit self) {
-  (id, review) = @state.reviews.all().to_list().first() else return
-  verdict: duplicates.Verdict = :same(duplicates.SameAs { door: review.others[0] })
+fn World.survivor(self, id: Int) -> Int {
+  if @merged_into.get(id) is some(merge) { @survivor(merge.into) } else { id }
+}
+
+fn World.merge_a_duplicate(edit self, which: u8, candidate: u8) {
+  reviews = @state.reviews.all().to_list()
+  if reviews.is_empty() { return }
+  (id, review) = reviews[which % reviews.size]
+  @merge_into(id, review.others[candidate % review.others.size])
+}
+
+fn World.merge_into(edit self, id: Int, other: Int) {
+  (before, stays) = (download(@state), @survivor(other))
+  verdict: duplicates.Verdict = :same(duplicates.SameAs { door: other })
   @write(:supervisor, state => duplicates.decide(edit state, id, verdict))
-  @merged_into[id] = review.others[0]
+  now = download(@state)
+  expect now.version == before.version + 1
+
+  lane =
+    before.lanes.find_where(items => items.any(item => item.id == stays)) else panic("it's lost")
+  is_across_lanes = not before.lanes[lane].any(item => item.id == id)
+  held = @known_orders(before.lanes[lane]).filter(order => holds(before.lanes[lane], order))
+  @merged_into[id] = Merge { into: stays, version: now.version, is_across_lanes }
+  if is_across_lanes {
+    @seen_orders.retain(order => order.0 != id and order.1 != id)
+  }
+
+  @seen_orders = with_one_door(@seen_orders, id, stays)
+
+  var expected = before.lanes.map(items => items.filter(item => item.id != id))
+  unshifted = copy expected[lane]
+  its_orders = @known_orders(unshifted).filter(order => order.0 == stays or order.1 == stays)
+  marks = unshifted.filter(item => item.sort is not :door)
+  is_in_doubt = is_across_lanes
+    or its_orders.any(order => its_orders.has((order.1, order.0)))
+    or any at, mark in marks {
+      its_orders.has((stays, mark.id))
+        and marks[at..].any(upper => its_orders.has((upper.id, stays)))
+    }
+
+  if is_in_doubt {
+    @doubts += 1
+  } else if not its_orders.all(order => holds(unshifted, order)) {
+    items = now.lanes[lane]
+    for order in its_orders + with_one_door(held, id, stays) { expect holds(items, order) }
+    expect items.filter(item => item.sort is not :door) == marks
+    expect items.sorted_by(item => item.id) == unshifted.sorted_by(item => item.id)
+    expected[lane] = items
+    @shifted_in[lane] = now.version
+  }
+
+  expect now.lanes == expected
+}
+
+fn with_one_door(orders: [(Int, Int)], merged: Int, stays: Int) -> List<(Int, Int)> {
+  orders
+    .map(((lower, upper)) => {
+      (if lower == merged { stays } else { lower }, if upper == merged { stays } else { upper })
+    })
+    .filter(((lower, upper)) => lower != upper)
 }
 
 fn World.keep_both_doors(edit self) {
@@ -310,14 +413,15 @@ fn World.move_a_door(edit self, mover: Carrier, which: u8, pick: Pick, side: Sid
 
   expect download(@state).lanes == expected
   @moved_in[id] = @state.version
+  @seen_orders.retain(order => order.0 != id and order.1 != id)
+  @seen_orders += @orders_seen(sheet, expected[pick.lane].map(item => item.id), id)
   @doors.retain(door => door.id != id)
   @doors.push(Added { id, by: none, download: sheet })
 }
 
 fn World.check_descriptions(self) {
   for (view, text, id) in @descriptions {
-    var survivor = id
-    while @merged_into.get(survivor) is some(older) { survivor = older }
+    survivor = @survivor(id)
     expect finding.view_of(@state, view.version, view.own) == view
     found = finding.door(@state, view, Description.read(text) else panic("unreadable"))
     reply = addresses.door_reply(@state, found)
@@ -404,7 +508,7 @@ fn run(steps: [Step]) -> World {
       :set_closed(who, pick, is_closed) => world.devices[Int(who)].set_closed(pick, is_closed)
       :sync(who) => world.sync(who)
       :sync_without_download(who) => world.upload(who)
-      :merge_a_duplicate => world.merge_a_duplicate()
+      :merge_a_duplicate(which, candidate) => world.merge_a_duplicate(which, candidate)
       :keep_both_doors => world.keep_both_doors()
       :move_a_door(who, which, pick, side) => world.move_a_door(who, which, pick, side)
     }
@@ -424,7 +528,7 @@ test "the service agrees with carriers who each edit their own copy" (steps: Ste
 // Generated lists are mostly short, so this makes long ones, in which lanes fill up.
 test "the service agrees with the model over busy weeks" {
   set_time_limit(120s)
-  var merges = 0, moved = 0
+  var merges = 0, moved = 0, shifted = 0, doubts = 0
   for seed in 0..30 {
     var rng = random.new(seed), steps = List<Step>()
     for _ in 0..150 {
@@ -432,7 +536,7 @@ test "the service agrees with the model over busy weeks" {
         (Carrier.all[rng.below(3)], Side.all[rng.below(2)], Heading.all[rng.below(2)])
       pick = Pick { lane: rng.below(3), heading, near: u8(rng.below(256)), far: u8(rng.below(256)) }
       steps.push(match rng.below(15) {
-        0 => :merge_a_duplicate
+        0 => :merge_a_duplicate(pick.near, pick.far)
         1 => :rename(who, pick)
         2 | 3 => :set_closed(who, pick, rng.below(3) == 0)
         4 | 5 => :sync(who)
@@ -446,9 +550,50 @@ test "the service agrees with the model over busy weeks" {
     world = run(steps)
     merges += world.merged_into.size
     moved += world.moved_in.size
+    shifted += world.shifted_in.count(version => version > 0)
+    doubts += world.doubts
   }
 
-  expect merges > 30 and moved > 30
+  expect merges > 30 and moved > 30 and shifted > 10 and doubts > 10
+}
+
+// A real door, and the carriers who notice it.
+data Home { side: Side, seen_by: List<Carrier> }
+type Street = List<Home> where it.size <= 12
+
+test "once a real street's duplicates are merged, each carrier's doors are in their order" (
+  street: Street,
+  headings: [Heading; 3],
+  seed: u8,
+) {
+  var world = new_world(), copies = List.filled(street.size, List<Int>()), rows = List<List<Int>>()
+  for carrier in Carrier.all {
+    heading = headings[Int(carrier)]
+    var homes = List.filled_by(street.size, i => i).filter(i => street[i].seen_by.has(carrier))
+    if heading is :down { homes.reverse() }
+    for passed, home in homes {
+      side: Side = if (street[home].side is :left) == (heading is :up) { :left } else { :right }
+      pick = Pick { lane: 0, heading, near: u8(passed), far: 0 }
+      world.devices[Int(carrier)].add(pick, :door, side, "")
+      copies[home].push(world.state.last_id + 1 + passed)
+    }
+
+    world.upload(carrier)
+    rows.push(world.devices[Int(carrier)].sheet.lanes[0].map(item => item.id))
+  }
+
+  var rng = random.new(seed)
+  var pairs = copies.flat_map(ids => ids.filter(id => id != ids[0]).map(id => (id, ids[0])))
+  rng.shuffle(edit pairs)
+  for (id, other) in pairs { world.merge_into(id, other) }
+
+  now = download(world.state).lanes[0]
+  for row in rows {
+    expect row.map(id => index_of(now, world.survivor(id))).is_sorted()
+  }
+
+  expect world.doubts == 0
+  world.check_descriptions()
 }
 
 // The lanes and entrances, with names in place of ids.
