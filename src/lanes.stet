@@ -1,5 +1,6 @@
 // A lane is one list of all that's ever been put along it, from its bottom to its top. Entries are
-// never removed or reordered, which is what keeps old descriptions true.
+// never removed or reordered, which is what keeps old descriptions true. A door that changes places
+// gets a new entry.
 import server/store
 import ./versions { Stamp, View }
 
@@ -37,10 +38,16 @@ pub data Spot {
 
   // The versions that closed the stretch from here up to the next spot, and are still in force.
   closures: List<Int> = [],
+
+  // The version in which a merge shifted the door here. `added` is then as it was in its last spot.
+  shifted: Int? = none,
 }
 
+// The first version that has this spot.
+pub fn Spot.since(self) -> Int { @shifted else @added.version }
+
 pub fn Spot.is_on(self, view: View) -> Bool {
-  view.includes(@added.version) and not (@ended is some(version) and view.includes(version))
+  view.includes(@since()) and not (@ended is some(version) and view.includes(version))
 }
 
 pub type Lane {
@@ -70,16 +77,12 @@ pub spec fn shown(spots: [Spot], view: View) -> [Thing] {
 
 // All that the versions up to this one know of a lane, apart from its closures.
 pub spec fn as_of(spots: [Spot], version: Int) -> [Spot] {
-  spots.filter_map(spot => if spot.added.version <= version {
-    spot_as_of(spot, version)
-  } else {
-    none
-  })
+  spots.filter_map(spot => if spot.since() <= version { spot_as_of(spot, version) } else { none })
 }
 
 spec fn spot_as_of(spot: Spot, version: Int) -> Spot {
   ended: Int? = if spot.ended is some(end) and end <= version { end } else { none }
-  Spot { thing: spot.thing, added: spot.added, ended }
+  Spot { thing: spot.thing, added: spot.added, ended, shifted: spot.shifted }
 }
 
 // Whether the door with this id had been put here by that version, and has never been taken off.
@@ -87,7 +90,7 @@ pub spec fn has_door(spots: [Spot], id: Int, version: Int) -> Bool {
   any spot in spots {
     spot.thing.id == id
       and spot.thing.kind is :door(_)
-      and spot.added.version <= version
+      and spot.since() <= version
       and spot.ended is none
   }
 }
@@ -215,6 +218,30 @@ pub fn Lane.end_spot(edit self, position: Size, version: Int) {
   claim every i in 0..@spots.size { @spots[i].closures == (old @spots)[i].closures }
 
   @spots[position].ended = version
+}
+
+// From this version on, has the door at `from` stand just below the spot that's now at `to`.
+pub fn Lane.shift(edit self, from: Size, to: Size, version: Int) {
+  require from < @spots.size, 0 < to < @spots.size
+  require @spots[from].thing.kind is :door(_), @spots[from].ended is none
+
+  // Earlier versions see no change, and no door is lost.
+  claim identical(as_of(@spots, version - 1), as_of(old @spots, version - 1))
+  claim every id: Int {
+    if has_door(old @spots, id, version) { has_door(@spots, id, version) }
+  }
+
+  // The door keeps its id, its side and who added it, and every stretch keeps its closures.
+  claim @spots.size == (old @spots).size + 1
+  claim @spots[to].thing == (old @spots)[from].thing
+    and @spots[to].added == (old @spots)[from].added
+  claim every i in 0..@spots.size {
+    @spots[i].closures == (old @spots)[if i < to { i } else { i - 1 }].closures
+  }
+
+  spot = Spot { ..@spots[from], closures: @spots[to - 1].closures, shifted: version }
+  @end_spot(from, version)
+  @spots.insert(to, spot)
 }
 
 // The part of a lane between two positions.

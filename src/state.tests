@@ -164,6 +164,12 @@ test "only a supervisor moves a door, even along its own lane" {
   expect is_moved == (role is :supervisor)
 }
 
+test "only a supervisor shifts a door, and only in the new version" {
+  (role, version) = (each(Role.all), each(1, 2, 3))
+  expect is_allowed(role, state => state.edit_lane(3, lane => lane.shift(1, 3, version)))
+    == (role is :supervisor and version == 2)
+}
+
 test "a merged door leaves the map, and leads to an older door" {
   expect misplaces_a_door(state => state.doors.put(5, Door { lane: 3, same_as: 4 }))
   expect misplaces_a_door(state => merge_door(edit state, 2, other: each(1, 5, 9)))

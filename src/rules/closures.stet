@@ -25,7 +25,7 @@ fn keeps_closures(old_row: Frozen<Lane>?, now: Lane, version: Int, seen: View?) 
   was = old_row else return now.spots.all(spot => follows([], spot.closures, version, seen))
   var old_at = -1
   for spot in now.spots {
-    if spot.added.version <= version { old_at += 1 }
+    if spot.since() <= version { old_at += 1 }
     old_spot = was.spots.get(old_at) else return false
     if not follows(old_spot.closures, spot.closures, version, seen) { return false }
   }

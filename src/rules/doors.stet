@@ -35,18 +35,18 @@ fn times_on_lane(state: State, lane_id: Int, id: Int) -> Int {
 // Looks only at the doors that came or went after that version, since earlier ones can't change.
 fn has_its_doors(state: State, lane_id: Int, lane: Lane, since: Int) -> Bool {
   lane.spots.all(spot => {
-    if spot.thing.kind is not :door(_) or max(spot.added.version, spot.ended else 0) <= since {
+    if spot.thing.kind is not :door(_) or max(spot.since(), spot.ended else 0) <= since {
       return true
     }
 
     door = state.doors.get(spot.thing.id) else return false
-    spot.added.version <= state.version
+    spot.since() <= state.version
       and (spot.ended is not none or door.lane == lane_id)
       and is_in_place(state, spot.thing.id, door)
   })
 }
 
-// Whether nothing has been taken from its place, as it is by a merge or a move.
+// Whether nothing has been taken from its place, as it is by a merge, a shift or a move.
 pub fn are_left_standing(before: State, after: State) -> Bool {
   after.lanes.all_changes(before.lanes, (_, _, new_row) => {
     new_row is some(lane)

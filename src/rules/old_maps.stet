@@ -19,10 +19,10 @@ fn keeps_lane(old_row: Frozen<Lane>?, new_row: Frozen<Lane>?, version: Int) -> B
 
 // Returns all that the versions up to this one know of a lane. No description depends on closures,
 // which have a rule of their own.
-fn lane_history(lane: Lane, version: Int) -> List<(Thing, Stamp, Int?)> {
-  lane.spots.filter(spot => spot.added.version <= version).map(spot => {
+fn lane_history(lane: Lane, version: Int) -> List<(Thing, Stamp, Int?, Int?)> {
+  lane.spots.filter(spot => spot.since() <= version).map(spot => {
     ended: Int? = if spot.ended is some(end) and end <= version { end } else { none }
-    (spot.thing, spot.added, ended)
+    (spot.thing, spot.added, spot.shifted, ended)
   })
 }
 
