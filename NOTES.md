@@ -1,13 +1,13 @@
 # Notes
 
 ## Open questions
-- **Should a merge put the doors around it in order?** It doesn't. If Ana maps two doors up from the
-  bakery, and Bia maps those two and a third, merging both pairs leaves the third door first. All
-  three then have wrong directions, with no warning, until a supervisor moves it. A merge could move
-  it, or warn, but landmarks and junctions can't be moved at all.
+- **Is the order in doubt when two of one carrier's own doors are merged into one?** It isn't, if they
+  were neighbors, since one door has no order with itself. It is if anything is known to stand between
+  them. Warning of both would flag a carrier who simply entered a door twice.
 
 ## Rules that must always hold
-1. An old description still finds its original door, whatever has been added, split or renamed since.
+1. An old description still finds its original door, whatever has been added, split, renamed or
+   shifted since.
 2. Walking a lane backward reverses its doors, and swaps left and right, exactly.
 3. Directions never use a passage that's marked closed, and nobody reopens a passage over a closure
    that they hadn't seen.
@@ -22,6 +22,8 @@
 9. Only reopening opens a closed passage, and a passage is closed all along or not at all.
 10. Whoever runs the service can shut out any member. One who's been shut out, even a supervisor, can
     neither read nor change anything.
+11. Once the true duplicates are merged, each carrier's doors stand in the order in which that carrier
+    mapped them, or the supervisor was told that the order is in doubt.
 
 ## Other rules
 - Words that fit two places on the carrier's map are refused. An address that the service gives has
@@ -33,6 +35,9 @@
   downloaded and that are still there.
 - A door that's been moved counts as added in its new place, by nobody. So it can be a candidate for
   anyone's door that's synced later, but the move itself opens no review.
+- A shifted door counts as added in its new place, by its own carrier and when it first was. A shift
+  opens and closes no review.
+- A merge across two lanes drops what was known of the duplicate's place.
 - A possible duplicate is on the map, and is counted, until a supervisor merges it. Directions that
   count one say `is_count_in_doubt`.
 - A merged door's id and descriptions lead to the door that stays. A merge can't be undone, and

@@ -73,7 +73,7 @@ counted from the step's starting junction need no such words.
 | For supervisors | |
 |-|-|
 | `GET /duplicates` | Doors that wait for a verdict, with their `candidates`. Pass `next` as `?from=` for more |
-| `POST /duplicates/:id` | `{"verdict":"same","door":9}` or `{"verdict":"different"}` |
+| `POST /duplicates/:id` | `{"verdict":"same","door":9}` or `{"verdict":"different"}`. The reply has `is_order_in_doubt` |
 | `POST /doors/:id/move` | Takes `map_version`, `at` (a place) and `side` |
 | `GET /members`, `POST /members` | Adding one takes `name`, `password` and `role` (`carrier` or `supervisor`) |
 | `POST /members/:id/disable` | Shuts a member out, as below |
@@ -98,6 +98,26 @@ New things get the next ids in order. A change can name something from its own s
 carrier's map shows the last id that was given out, and otherwise the sync gets `guessed_id`. So a
 device that's been offline should sync the new thing first, and then send the rest with the id from
 the receipt.
+
+## The order of doors
+
+Two things on a lane have a *known order* if whoever added or moved the later one had the other on
+their map. Known orders chain, and a merged pair counts as one door. A supervisor's move drops what
+was known of that door's old place.
+
+After the verdict `same`, the door that stays stands in its known order with everything on its lane,
+and no known order that held is broken. Doors *shift* for that, if they must:
+
+- Doors on the wrong side of it shift to just its other side, and keep their order among themselves.
+- It stands wherever that takes the fewest shifts, counting its own. In a tie it keeps its place if it
+  can, and otherwise takes the one nearest to the duplicate's.
+
+A shifted door keeps its id, side, review and known orders, and its old descriptions still find it.
+
+The reply's `is_order_in_doubt` is true if the known orders contradict each other about this door, a
+landmark or junction would have to move, the pair are on different lanes, or the lane has no room.
+(Each shift uses one of a lane's 1,000 places.) The doors are then merged, but nothing shifts, so
+someone should check the lane and move any door that's out of place.
 
 ## Shutting someone out
 
@@ -131,9 +151,10 @@ can disable themselves. Anything else gets 403. So whoever runs the service can 
   second one you come to)" reads like the second bar.
 - A gap has a side, so two doors that face each other aren't sent to a supervisor. A carrier who
   mixes up left and right makes a duplicate that nobody is told of.
-- The order of two things that were added unseen in one gap is a guess: the one that's synced later
-  goes right next to what its carrier counted from. A supervisor can move a door that lands in the
-  wrong order, but is only told when both are doors on one side.
+- The order of two things that were added unseen in one gap is a guess until a merge settles it: the
+  one that's synced later goes right next to what its carrier counted from. A supervisor can move a
+  door that lands in the wrong order, but is only told when both are doors on one side.
+- Merges that an older build made shifted nothing, and upgrading doesn't put their doors in order.
 - Reading a name, or giving an address, takes time for each thing that has had that name: about 0.1 s
   for 100,000 with a short name. A write that needs over a second gets 422 `over_cpu`, and saves
   nothing. A sync can then be sent in parts.

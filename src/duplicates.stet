@@ -1,9 +1,11 @@
 // Possible duplicates: sending them to the supervisors, and the routes by which those decide.
+import format { Flat }
 import json { Json }
 import server/http { Request, Response, Staff }
 import server/verbs { Verbs }
 import ./addresses { DoorReply }
 import ./gaps
+import ./ordering
 import ./refusals { Refusal }
 import ./state { database, Door, Review, State }
 import ./versions { View }
@@ -53,24 +55,27 @@ pub Verdict is Json { tag = :member("verdict") }
 pub data SameAs { door: Int }
 
 // Closes a door's review. A duplicate leaves the map in a new version, and its id and its old
-// descriptions then lead to the door that stays.
-pub fn decide(edit state: State, id: Int, verdict: Verdict) {
+// descriptions then lead to the door that stays. Returns whether that door's order is in doubt.
+pub fn decide(edit state: State, id: Int, verdict: Verdict) -> Bool {
   claim if succeeds and (old state).has_every_door() { state.has_every_door() }
 
   review = state.reviews.get(id) else fail Refusal.unknown_review
-  if verdict is :same(other) {
-    if not (review.others.has(other.door) or candidates(state, review).has(other.door)) {
-      fail Refusal.not_a_candidate
-    }
-
-    survivor = state.surviving_door(other.door)
-    if not 0 <= survivor < id { panic("a candidate isn't older than its review's door") }
-    _ = state.new_version()
-    state.take_off_map(id)
-    state.doors.put(id, Door { ..state.door(id), same_as: survivor })
+  :same(other) = verdict else {
+    state.reviews.remove(id)
+    return false
   }
 
+  if not (review.others.has(other.door) or candidates(state, review).has(other.door)) {
+    fail Refusal.not_a_candidate
+  }
+
+  survivor = state.surviving_door(other.door)
+  if not 0 <= survivor < id { panic("a candidate isn't older than its review's door") }
+  _ = state.new_version()
+  state.take_off_map(id)
+  state.doors.put(id, Door { ..state.door(id), same_as: survivor })
   state.reviews.remove(id)
+  not ordering.settle(edit state, id, survivor)
 }
 
 data ReviewReply { door: DoorReply, added_by: Text, candidates: List<Int> }
@@ -91,9 +96,14 @@ fn list_reviews(_: Staff<Text>, request: Request, wanted: Wanted) -> ReviewsRepl
   })
 }
 
+data VerdictReply is Json { door: Flat<DoorReply>, is_order_in_doubt: Bool }
+
 fn decide_review(caller: Staff<Text>, request: Request, id: Int, verdict: Verdict) -> Response {
   database.write(request, caller, (state, _) => {
-    decide(edit state, id, verdict) catch refusal { fail refusal.to_error() }
-    http.json_of(200, addresses.door_reply(state, id))
+    is_order_in_doubt = decide(edit state, id, verdict) catch refusal { fail refusal.to_error() }
+    http.json_of(200, VerdictReply {
+      door: Flat(addresses.door_reply(state, id)),
+      is_order_in_doubt,
+    })
   })
 }

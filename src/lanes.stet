@@ -50,6 +50,8 @@ pub fn Spot.is_on(self, view: View) -> Bool {
   view.includes(@since()) and not (@ended is some(version) and view.includes(version))
 }
 
+pub const max_spots = 1_000
+
 pub type Lane {
   pub readonly name: Text,
   pub readonly kind: LaneKind,

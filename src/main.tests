@@ -621,7 +621,8 @@ test "doors in one gap go to a supervisor, however their carriers described it" 
     expect ana.get("/duplicates").status() == 403
     expect ana.post("/duplicates/10", `{"verdict":"different"}`).status() == 403
 
-    expect sofia.post("/duplicates/10", `{"verdict":"different"}`).int_at("id") == 10
+    verdict = sofia.post("/duplicates/10", `{"verdict":"different"}`)
+    expect verdict.int_at("id") == 10 and not is_in_doubt(verdict)
     expect sofia.get("/duplicates").int_at("duplicates.size") == 0
     expect walk(ana, 3) == "1 4r 11l 13l 5l 12r 9l 6r 10l 7l 8l 2"
   })
@@ -808,6 +809,43 @@ test "a hundred pairs are merged in order, and leave room on the lane" with scen
     expect walk(sofia, 3) == "1 4r {anas.map(id => "{id}l").join(" ")} 205l 2"
     expect not replies.any(is_in_doubt)
     _ = sync(sofia, 103, [door("left", past_doors(101))])
+  })
+}
+
+test "the fewest doors shift, and in a tie the one that stays keeps its place" with scenarios {
+  with_server(() => {
+    // Nobody knows the chapel's order with the doors, so it shows which of them shifted.
+    (count, expected) = each((2, "1 4r 6r 5l 8l 2"), (3, "1 4r 5l 8l 9l 6r 2"))
+    sofia = map_twice(row_of_doors(1), [landmark("the chapel", "right", "just above the bakery")])
+    _ = sync(sofia, 1, row_of_doors(count))
+    expect not is_in_doubt(merge_into(sofia, 7, 5)) and walk(sofia, 3) == expected
+  })
+}
+
+test "a merge that needs a shift is in doubt on a full lane, and one that needs none isn't"
+    with scenarios {
+  with_server(() => {
+    (id, room, is_doubtful, expected) =
+      each((7, 0, true, "8l 5l 6l"), (7, 1, false, "5l 8l 6l"), (8, 0, false, "7l 5l 6l"))
+    sofia = map_twice(row_of_doors(2), row_of_doors(2))
+    _ = sync(sofia, 3, List.filled(993 - room, door("right", "just below the water tank")))
+    expect is_in_doubt(merge_into(sofia, id, id - 2)) == is_doubtful
+    expect walk(sofia, 3).starts_with("1 4r {expected} ")
+  })
+}
+
+test "a move drops what was known of a door's place, and a pair on two lanes is in doubt"
+    with scenarios {
+  with_server(() => {
+    sofia = map_twice(row_of_doors(2), row_of_doors(3))
+    _ = sync(sofia, 3, [lane("Escada Azul", "the bus stop", "the water tank", "stairway")])
+    for (id, at) in [(9, "just above the bakery"), (8, "just above the bus stop, Escada Azul")] {
+      move = json.object().put("map_version", 4).put("side", "left").put("at", at)
+      expect sofia.post("/doors/{id}/move", move.finish()).status() == 200
+    }
+
+    expect not is_in_doubt(merge_into(sofia, 7, 5)) and walk(sofia, 3) == "1 4r 9l 5l 6l 2"
+    expect is_in_doubt(merge_into(sofia, 8, 6)) and walk(sofia, 3) == "1 4r 9l 5l 6l 2"
   })
 }
 

@@ -4,7 +4,7 @@ import server/store
 import ./accounts { Role }
 import ./history
 import ./landmarks { Landmark }
-import ./lanes { Lane }
+import ./lanes { Lane, max_spots }
 import ./rules/closures
 import ./rules/doors as door_rules
 import ./rules/old_maps
@@ -232,7 +232,7 @@ pub State is saved_state.Stored {
 
     tx.guard_rule(
       "a lane's size",
-      lanes.all_new_values(before.lanes, lane => lane.spots.size, size => size <= 1_000),
+      lanes.all_new_values(before.lanes, lane => lane.spots.size, size => size <= max_spots),
       message: "A lane can have at most 1,000 junctions, landmarks and doors.",
     )
 

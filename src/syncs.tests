@@ -227,6 +227,7 @@ fn World.upload(edit self, carrier: Carrier) {
   if device.changes.is_empty() { return }
   text =
     scenes.upload("{@state.version}", device.download.version, device.changes, device.earlier_syncs)
+  before = download(@state)
   var receipt = Receipt { version: 0, ids: [], possible_duplicates: [] }
   @write(:carrier, state => receipt = merge(edit state, carrier.name, json.decode<Upload>(text)))
   now = download(@state)
@@ -237,13 +238,21 @@ fn World.upload(edit self, carrier: Carrier) {
       @seen_orders += @orders_seen(device.download, ids, real_id(item.id, receipt))
     }
 
-    // The merged map has all of the carrier's sheet, in the carrier's order.
+    // The merged map has all of the carrier's sheet, in the carrier's order, unless a verdict has
+    // since shifted doors.
     mine = items
       .map(item => (real_id(item.id, receipt), item.sort, item.is_left))
       .filter(((id, _, _)) => @is_still_as_on(device.download, id))
 
     merged = now.lanes[lane].map(item => (item.id, item.sort, item.is_left))
-    expect merged.filter(item => mine.has(item)) == mine
+    expect mine.all(item => merged.has(item))
+    if @shifted_in[lane] <= device.download.version {
+      expect merged.filter(item => mine.has(item)) == mine
+    }
+
+    // The sync itself reorders nothing.
+    earlier = before.lanes[lane].map(item => (item.id, item.sort, item.is_left))
+    expect merged.filter(item => earlier.has(item)) == earlier
 
     for item in items.filter(item => item.id < 0 and item.sort is :door) {
       door = Added { id: real_id(item.id, receipt), by: carrier, download: device.download }
@@ -334,7 +343,8 @@ fn World.merge_a_duplicate(edit self, which: u8, candidate: u8) {
 fn World.merge_into(edit self, id: Int, other: Int) {
   (before, stays) = (download(@state), @survivor(other))
   verdict: duplicates.Verdict = :same(duplicates.SameAs { door: other })
-  @write(:supervisor, state => duplicates.decide(edit state, id, verdict))
+  var was_warned = false
+  @write(:supervisor, state => was_warned = duplicates.decide(edit state, id, verdict))
   now = download(@state)
   expect now.version == before.version + 1
 
@@ -360,6 +370,7 @@ fn World.merge_into(edit self, id: Int, other: Int) {
         and marks[at..].any(upper => its_orders.has((upper.id, stays)))
     }
 
+  expect was_warned == is_in_doubt
   if is_in_doubt {
     @doubts += 1
   } else if not its_orders.all(order => holds(unshifted, order)) {
@@ -385,7 +396,7 @@ fn with_one_door(orders: [(Int, Int)], merged: Int, stays: Int) -> List<(Int, In
 fn World.keep_both_doors(edit self) {
   id = @state.reviews.all().keys().last() else return
   before = download(@state)
-  @write(:supervisor, state => duplicates.decide(edit state, id, :different))
+  @write(:supervisor, state => { expect not duplicates.decide(edit state, id, :different) })
   expect download(@state) == before and not @state.reviews.has(id)
 }
 

@@ -1,0 +1,129 @@
+// Keeps a lane's things in their known orders. Two things have one if whoever added or moved the
+// later had the other on their map. None is stored, since the lane's spots show what each map had.
+import graph
+import ./history
+import ./lanes { Heading, Lane, Spot }
+import ./state { State }
+import ./versions { Stamp, View }
+
+// For each of a lane's spots, returns the position at which its thing stands today, after any
+// shifts and merges. That's none once a supervisor has moved the door, or merged it into another
+// lane.
+fn standing_positions(state: State, lane_id: Int) -> List<Size?> {
+  spots = state.lane(lane_id).spots
+  var latest = Map<Int, Size>()
+  for at, spot in spots {
+    other = latest.get(spot.thing.id)
+    if other is not some(i) or spots[i].since() < spot.since() { latest[spot.thing.id] = at }
+  }
+
+  // A door is only merged into an older one, so that one is settled first.
+  var standing: List<Size?> = List.filled(spots.size, none)
+  for at in latest.values().sorted_by(i => spots[i].thing.id) {
+    ended = spots[at].ended else {
+      standing[at] = at
+      continue
+    }
+
+    door = state.door(spots[at].thing.id)
+    older = latest.get(door.same_as else continue) else continue
+    if door.lane == lane_id and spots[older].added.version < ended {
+      standing[at] = standing[older]
+    }
+  }
+
+  // A shift keeps the door's stamp, and a move doesn't.
+  spots.map(spot => {
+    at = latest.get(spot.thing.id) else panic("every thing has a latest spot")
+    if spots[at].added.version == spot.added.version { standing[at] } else { none }
+  })
+}
+
+// The map that someone had when they added or moved a thing, with that thing on it.
+fn map_behind(state: State, stamp: Stamp) -> View {
+  had = state.syncs.get(stamp.version)?.view else View { version: stamp.based_on }
+  View { ..had, own: had.own + [stamp.version] }
+}
+
+// The positions of the things that are known to be below a door and above it, from the bottom up.
+data Known { below: List<Size>, above: List<Size> }
+
+fn known_orders(state: State, lane_id: Int, door: Size) -> Known {
+  (spots, standing) = (state.lane(lane_id).spots, standing_positions(state, lane_id))
+  counted = List.filled_by(spots.size, i => i).filter(i => standing[i] is not none)
+  var (lowers, uppers) =
+    (List.filled(spots.size, List<Size>()), List.filled(spots.size, List<Size>()))
+  for placed in counted.filter(i => spots[i].shifted is none) {
+    view = map_behind(state, spots[placed].added)
+    for seen in counted.filter(i => spots[i].is_on(view)) {
+      (some(low), some(high)) = (standing[min(placed, seen)], standing[max(placed, seen)])
+        else panic("only standing things are counted")
+      lowers[high].push(low)
+      uppers[low].push(high)
+    }
+  }
+
+  Known { below: chained(lowers, door), above: chained(uppers, door) }
+}
+
+fn chained(links: [List<Size>], start: Size) -> List<Size> {
+  graph.reachable([start], at => links[at]).keys().filter(at => at != start).sorted()
+}
+
+// Returns what's on the wrong side of a door that stands just below the position `cut`, and the
+// door itself, in the order that they should have.
+fn row_at(known: Known, door: Size, cut: Size) -> List<Size> {
+  known.below.filter(at => at >= cut) + [door] + known.above.filter(at => at < cut)
+}
+
+fn count_shifts(known: Known, door: Size, cut: Size) -> Int {
+  row_at(known, door, cut).size - if cut == door { 1 } else { 0 }
+}
+
+// Returns where the door should stand, or none if no shifting of doors would put it in order.
+fn best_cut(spots: [Spot], known: Known, door: Size, duplicate: Size) -> Size? {
+  if Set.of(known.below).has_any(Set.of(known.above)) { return none }
+  floor = known.below.last_where(at => spots[at].thing.kind is not :door(_))
+    else panic("whoever adds a door has its lane's ends")
+  ceiling = known.above.first_where(at => spots[at].thing.kind is not :door(_))
+    else panic("whoever adds a door has its lane's ends")
+  if floor > ceiling { return none }
+
+  cuts: List<Size> = List.filled_by(ceiling - floor, i => floor + 1 + i)
+  cuts.min_by(cut => (count_shifts(known, door, cut), cut != door, (cut - duplicate).abs()))
+}
+
+// Once a duplicate has been merged in the current version, shifts doors so that the one that stays
+// is in its known orders. Returns false, and shifts nothing, if that can't be done.
+//
+// No order that held is broken. What's known to be beyond a door that shifts is known to be beyond
+// the one that stays, so it's either there already, or shifts too and keeps its turn.
+pub fn settle(edit state: State, duplicate: Int, survivor: Int) -> Bool {
+  claim if not result { identical(state, old state) }
+  claim state.keeps_doors(old state, except: none)
+  claim history.keeps_rows(old state, state, state.version - 1)
+
+  (lane_id, version) = (state.door(survivor).lane, state.version)
+  if state.door(duplicate).lane != lane_id { return false }
+
+  (lane, previous) = (state.lane(lane_id), View { version: version - 1 })
+  door = position_of(lane, previous, survivor)
+  known = known_orders(state, lane_id, door)
+  cut = best_cut(lane.spots, known, door, position_of(lane, previous, duplicate)) else return false
+  if lane.spots.size + count_shifts(known, door, cut) > lanes.max_spots { return false }
+
+  ids = row_at(known, door, cut).map(at => lane.spots[at].thing.id)
+  state.edit_lane(
+    lane_id,
+    edited => for placed, id in ids {
+      from = position_of(edited, previous, id)
+      if from != cut + placed { edited.shift(from, cut + placed, version) }
+    },
+  )
+
+  true
+}
+
+fn position_of(lane: Lane, view: View, door: Int) -> Size {
+  lane.position(view, door) else panic("a door is missing from its lane")
+}
