@@ -849,6 +849,61 @@ test "a move drops what was known of a door's place, and a pair on two lanes is 
   })
 }
 
+// Merges both pairs of two doors that Ana and Bia each mapped, which leaves "1 4r 5l 6l 2".
+fn merge_two_pairs() -> TestClient {
+  sofia = map_twice(row_of_doors(2), row_of_doors(2))
+  for id in [7, 8] { _ = merge_into(sofia, id, id - 2) }
+  sofia
+}
+
+test "what's added from an old map stands past the doors that its own were merged into"
+    with scenarios {
+  with_server(() => {
+    (sofia, bia) = (merge_two_pairs(), log_in("bia"))
+    (change, expected) = each(
+      (door("left", past_doors(2)), "9l"),
+      (landmark("the bar", "right", past_doors(2)), "9r"),
+      (split("the well", past_doors(2)), "9"),
+    )
+
+    expect bia.post("/syncs", upload("more", 1, [change], [3])).int_at("version") == 6
+    expect walk(sofia, 3) == "1 4r 5l 6l {expected} 2"
+
+    description = "third door on the left above the bakery".percent_encode()
+    found =
+      bia.get("/lookup?description={description}&map_version=1&earlier_syncs=3&earlier_syncs=6")
+    if expected == "9l" { expect found.int_at("id") == 9 }
+  })
+}
+
+test "a sync is refused if its map has a thing between two doors that are now one" with scenarios {
+  with_server(() => {
+    sofia = map_twice(row_of_doors(1), row_of_doors(1))
+    _ = merge_into(sofia, 6, 5)
+    map = sofia.get("/map").body
+    reply = try_sync(log_in("ana"), 3, [junction("the well"), door("right", past_doors(1))])
+    expect refusal(reply) == "409 order_changed" and reply.text_at("field") == "changes[1]"
+    expect sofia.get("/map").body == map
+  })
+}
+
+test "a door that's moved by an old map is put in order too, or the move is refused"
+    with scenarios {
+  with_server(() => {
+    sofia = map_twice(row_of_doors(2), row_of_doors(3))
+    _ = sync(sofia, 3, [door("right", "just above the bus stop")])
+    for id in [7, 8] { _ = merge_into(sofia, id, id - 2) }
+    expect walk(sofia, 3) == "1 10r 4r 5l 6l 9l 2"
+
+    // On version 3 the doors were 7, 8, 9, 5 and 6.
+    move = json.object().put("map_version", 3).put("side", "right")
+    expect refusal(sofia.post("/doors/10/move", move.put("at", past_doors(3)).finish()))
+      == "409 order_changed"
+    expect sofia.post("/doors/10/move", move.put("at", past_doors(5)).finish()).status() == 200
+    expect walk(sofia, 3) == "1 4r 5l 6l 9l 10r 2"
+  })
+}
+
 // One change of each kind, with each optional field. They build only on each other.
 fn every_kind_of_change() -> List<Text> {
   [
