@@ -6,10 +6,10 @@ import server/saved_state
 import ./accounts { Role }
 import ./addresses
 import ./directions
-import ./lanes { Heading, Side }
+import ./lanes { Heading, Side, Thing }
 import ./moves { Move }
 import ./scenes
-import ./wording { Description }
+import ./wording { Description, Place }
 
 type Carrier = ana | bia | caio
 type Sort = door | landmark | junction
@@ -28,6 +28,7 @@ type Step =
   | merge_a_duplicate(u8, u8)
   | keep_both_doors
   | move_a_door(Carrier, u8, Pick, Side)
+  | move_by_old_map(Carrier, u8, Pick, Side)
 
 type Steps = List<Step> where it.size <= 60
 
@@ -61,6 +62,7 @@ data World {
   seen_orders: List<(Int, Int)> = [],  // ids that someone put in order, the lower one first
   shifted_in: List<Int> = [0, 0, 0],   // the version of the last verdict that reordered each lane
   doubts: Int = 0,
+  refusals: Int = 0,
 }
 
 // Makes a write as the server would, and expects the rules about stored data to allow it.
@@ -222,6 +224,36 @@ fn holds(items: [Item], order: (Int, Int)) -> Bool {
   index_of(items, order.0) < index_of(items, order.1)
 }
 
+fn World.has_verdict_since(self, sheet: Sheet, lane: Int) -> Bool {
+  @shifted_in[lane] > sheet.version or sheet.lanes[lane].any(item => @merged_into.has(item.id))
+}
+
+// A change is only refused after a verdict on its lane. Unless doors have shifted there, it must
+// also be out of order when it's put right next to its anchor's spot.
+fn World.check_refusal(self, device: Device, index: Int) {
+  lane = device.sheet.lanes.find_where(items => items.any(item => item.id == -index - 1))
+    else panic("that change adds nothing to a lane")
+  expect @has_verdict_since(device.sheet, lane)
+  if @shifted_in[lane] > 0 { return }
+
+  var state = copy @state
+  earlier = device.changes[..index] + [scenes.junction("so that there's a change")]
+  text = scenes.upload("earlier", device.download.version, earlier, device.earlier_syncs)
+  version = merge(edit state, "anyone", json.decode<Upload>(text)).version
+  view = View { version: device.download.version, own: device.earlier_syncs + [version] }
+  place = json.parse(device.changes[index]).at("at").decode<Place>()
+  anchor = finding.anchor(state, view, place)
+  state.edit_lane(anchor.lane, edited => {
+    at = edited.position(view, anchor.id) else panic("it's lost")
+    stamp = Stamp { version, member: "anyone", based_on: view.version }
+    edited.add_past(at, anchor.heading, Thing { id: 0, kind: :door(:left) }, stamp)
+  })
+
+  ids = state.lane(anchor.lane).walk(view, :up).map(thing => thing.id)
+  items = download(state).lanes[lane]
+  expect not @orders_seen(device.download, ids, 0).all(order => holds(items, order))
+}
+
 fn World.upload(edit self, carrier: Carrier) {
   var device = copy @devices[Int(carrier)]
   if device.changes.is_empty() { return }
@@ -229,13 +261,25 @@ fn World.upload(edit self, carrier: Carrier) {
     scenes.upload("{@state.version}", device.download.version, device.changes, device.earlier_syncs)
   before = download(@state)
   var receipt = Receipt { version: 0, ids: [], possible_duplicates: [] }
-  @write(:carrier, state => receipt = merge(edit state, carrier.name, json.decode<Upload>(text)))
+  @write(:carrier, state => {
+    receipt = merge(edit state, carrier.name, json.decode<Upload>(text))
+  }) catch error.Error(refusal) {
+    expect refusal.status == 409 and refusal.code == "order_changed"
+    index = error.field_of(refusal).trim_prefix("changes[").trim_suffix("]").to_int()
+    @check_refusal(device, index else panic("no change is named"))
+    @refusals += 1
+    @devices[Int(carrier)] = Device { download: before, sheet: before }
+    return
+  }
+
   now = download(@state)
 
   for lane, items in device.sheet.lanes {
     ids = items.map(item => real_id(item.id, receipt))
     for item in items.filter(item => item.id < 0) {
-      @seen_orders += @orders_seen(device.download, ids, real_id(item.id, receipt))
+      orders = @orders_seen(device.download, ids, real_id(item.id, receipt))
+      for order in orders { expect holds(now.lanes[lane], order) }
+      @seen_orders += orders
     }
 
     // The merged map has all of the carrier's sheet, in the carrier's order, unless a verdict has
@@ -401,31 +445,38 @@ fn World.keep_both_doors(edit self) {
 }
 
 // A supervisor carries mail too, so any of the carriers may be the one who moves a door.
-fn World.move_a_door(edit self, mover: Carrier, which: u8, pick: Pick, side: Side) {
+fn World.move_a_door(edit self, mover: Carrier, sheet: Sheet, which: u8, pick: Pick, side: Side) {
   standing = @doors.filter(door => not @merged_into.has(door.id))
   if standing.is_empty() { return }
-  (id, sheet) = (standing[which % standing.size].id, download(@state))
+  (id, before) = (standing[which % standing.size].id, download(@state))
   var items = as_walked(sheet.lanes[pick.lane], pick.heading)
   at = pick.near % (items.size - 1)
   move = json.object().put("map_version", sheet.version).put("side", side.name)
   text = move.put("at", place_past(sheet, pick, at)).finish()
-  @write(:supervisor, state => moves.apply(edit state, mover.name, id, json.decode<Move>(text)))
-
-  // The door is in its new place and no other, and nothing else has moved.
-  items.insert(at + 1, Item { id: -1, sort: :door, is_left: side is :left })
-  var expected = copy sheet.lanes
-  expected[pick.lane] = as_walked(items, pick.heading)
-  for edit lane in expected {
-    lane.retain(item => item.id != id)
-    for edit item in lane {
-      if item.id == -1 { item.id = id }
-    }
+  @write(:supervisor, state => {
+    moves.apply(edit state, mover.name, id, json.decode<Move>(text))
+  }) catch Refusal(refusal) {
+    expect refusal.name == "order_changed" and @has_verdict_since(sheet, pick.lane)
+    return
   }
 
-  expect download(@state).lanes == expected
   @moved_in[id] = @state.version
   @seen_orders.retain(order => order.0 != id and order.1 != id)
-  @seen_orders += @orders_seen(sheet, expected[pick.lane].map(item => item.id), id)
+
+  // The door is in its new place and no other, and nothing else has moved.
+  moved = Item { id, sort: :door, is_left: side is :left }
+  items = items[..at + 1].filter(item => item.id != id)
+    + [moved]
+    + items[at + 1..].filter(item => item.id != id)
+
+  (meant, now) = (as_walked(items, pick.heading), download(@state))
+  orders = @orders_seen(sheet, meant.map(item => item.id), id)
+  for order in orders { expect holds(now.lanes[pick.lane], order) }
+  var expected = before.lanes.map(lane => lane.filter(item => item.id != id))
+  expected[pick.lane].insert(index_of(now.lanes[pick.lane], id), meant[index_of(meant, id)])
+  expect now.lanes == expected
+
+  @seen_orders += orders
   @doors.retain(door => door.id != id)
   @doors.push(Added { id, by: none, download: sheet })
 }
@@ -521,7 +572,12 @@ fn run(steps: [Step]) -> World {
       :sync_without_download(who) => world.upload(who)
       :merge_a_duplicate(which, candidate) => world.merge_a_duplicate(which, candidate)
       :keep_both_doors => world.keep_both_doors()
-      :move_a_door(who, which, pick, side) => world.move_a_door(who, which, pick, side)
+      :move_a_door(who, which, pick, side) => {
+        world.move_a_door(who, download(world.state), which, pick, side)
+      }
+      :move_by_old_map(who, which, pick, side) => {
+        world.move_a_door(who, world.devices[Int(who)].download, which, pick, side)
+      }
     }
   }
 
@@ -539,20 +595,21 @@ test "the service agrees with carriers who each edit their own copy" (steps: Ste
 // Generated lists are mostly short, so this makes long ones, in which lanes fill up.
 test "the service agrees with the model over busy weeks" {
   set_time_limit(120s)
-  var merges = 0, moved = 0, shifted = 0, doubts = 0
+  var merges = 0, moved = 0, shifted = 0, doubts = 0, refusals = 0
   for seed in 0..30 {
     var rng = random.new(seed), steps = List<Step>()
     for _ in 0..150 {
       (who, side, heading) =
         (Carrier.all[rng.below(3)], Side.all[rng.below(2)], Heading.all[rng.below(2)])
       pick = Pick { lane: rng.below(3), heading, near: u8(rng.below(256)), far: u8(rng.below(256)) }
-      steps.push(match rng.below(15) {
-        0 => :merge_a_duplicate(pick.near, pick.far)
+      steps.push(match rng.below(17) {
+        0 | 15 => :merge_a_duplicate(pick.near, pick.far)
         1 => :rename(who, pick)
         2 | 3 => :set_closed(who, pick, rng.below(3) == 0)
         4 | 5 => :sync(who)
         6 => :sync_without_download(who)
         7 => :move_a_door(who, u8(rng.below(256)), pick, side)
+        16 => :move_by_old_map(who, u8(rng.below(256)), pick, side)
         8 => if rng.below(3) == 0 { :keep_both_doors } else { :add_door(who, pick, side) }
         else => :add(who, pick, [Sort.door, :door, :landmark, :junction][rng.below(4)], side)
       })
@@ -563,9 +620,10 @@ test "the service agrees with the model over busy weeks" {
     moved += world.moved_in.size
     shifted += world.shifted_in.count(version => version > 0)
     doubts += world.doubts
+    refusals += world.refusals
   }
 
-  expect merges > 30 and moved > 30 and shifted > 10 and doubts > 10
+  expect merges > 30 and moved > 30 and shifted > 10 and doubts > 10 and refusals > 10
 }
 
 // A real door, and the carriers who notice it.
