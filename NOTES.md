@@ -4,6 +4,10 @@
 - **Is the order in doubt when two of one carrier's own doors are merged into one?** It isn't, if they
   were neighbors, since one door has no order with itself. It is if anything is known to stand between
   them. Warning of both would flag a carrier who simply entered a door twice.
+- **May an old map put a thing between two doors that are now one?** It gets `order_changed`, since it
+  can't be both above and below that door. It used to be accepted, on one side or the other.
+- **Should a supervisor's move by an old map be held to that map's order too?** It is, and can get
+  `order_changed`. The ticket only names additions, but a move went wrong in the same way.
 
 ## Rules that must always hold
 1. An old description still finds its original door, whatever has been added, split, renamed or
@@ -11,7 +15,8 @@
 2. Walking a lane backward reverses its doors, and swaps left and right, exactly.
 3. Directions never use a passage that's marked closed, and nobody reopens a passage over a closure
    that they hadn't seen.
-4. My changes mean what they meant on the map that I had, whoever synced before me, or are refused.
+4. My changes mean what they meant on the map that I had, whoever synced before me and whatever
+   has been merged since, or are refused.
 5. Doors that different carriers added in the same gap go to a supervisor, and only a supervisor
    makes them one door.
 6. A sync is saved whole or not at all, and sending it again adds nothing.

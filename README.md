@@ -119,6 +119,22 @@ landmark or junction would have to move, the pair are on different lanes, or the
 (Each shift uses one of a lane's 1,000 places.) The doors are then merged, but nothing shifts, so
 someone should check the lane and move any door that's out of place.
 
+A door, landmark or junction that's added from an older map stands above and below the same things
+as on that map, and so does a door that's moved by one. A merged door counts as the one that stays.
+One that's since been moved, or merged into another lane, doesn't count.
+
+The service keeps every place that a door has left, so that old maps stay as they were, and the new
+thing has to fit both its own map and today's. If no place does, the sync or the move gets 409
+`order_changed`, which in a sync names the change. That only happens once a door on that map's lane
+has been merged or shifted, and then:
+
+- if something that the map had below the new thing is now above something that it had above, or is
+  the same door, or
+- if such a door now stands on the far side of the place that the new thing's neighbor on that map
+  had. Adding a door between two that were both merged into someone else's usually does this.
+
+Download the map, and give the place again.
+
 ## Shutting someone out
 
 Any supervisor can disable a carrier. A supervisor who was added by the start-up settings can also

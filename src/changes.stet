@@ -4,6 +4,7 @@ import ./finding { Found }
 import ./history
 import ./landmarks { Landmark }
 import ./lanes { Kind, Lane, LaneKind, Side, Thing }
+import ./ordering
 import ./refusals { Refusal }
 import ./state { Door, State }
 import ./versions { Stamp, View }
@@ -146,20 +147,24 @@ fn add_thing(edit state: State, view: View, stamp: Stamp, place: Place, kind: Ki
 pub fn put_past(edit state: State, view: View, anchor: Found, thing: Thing, stamp: Stamp) {
   // The thing goes next to where the carrier's map had the anchor, the way that they were walking.
   claim before Lane.add_past(edited, at, heading, added, _) {
-    edited.position(view, anchor.id) == at and heading == anchor.heading and added == thing
+    edited.position(view, anchor.id) is some(start)
+      and ordering.is_next_to(edited.spots, view, start, at, heading)
+      and heading == anchor.heading
+      and added == thing
   }
 
   claim state.keeps_doors(old state, except: none)
-  claim if thing.kind is :door(_) and stamp.version <= state.version {
+  claim if succeeds and thing.kind is :door(_) and stamp.version <= state.version {
     state.is_on_lane(thing.id, anchor.lane)
   }
 
   claim history.keeps_rows(old state, state, stamp.version - 1)
 
-  state.edit_lane(anchor.lane, lane => {
-    position = lane.position(view, anchor.id) else panic("an anchor is missing from its lane")
-    lane.add_past(position, anchor.heading, thing, stamp)
-  })
+  start = state.lane(anchor.lane).position(view, anchor.id)
+    else panic("an anchor is missing from its lane")
+  position = ordering.spot_to_pass(state, anchor.lane, view, start, anchor.heading)
+    else fail Refusal.order_changed
+  state.edit_lane(anchor.lane, lane => lane.add_past(position, anchor.heading, thing, stamp))
 }
 
 fn add_lane(edit state: State, view: View, stamp: Stamp, new: AddLane) -> Int {

@@ -648,9 +648,10 @@ test "a merged door's id and descriptions lead to the door that stays" with scen
     expect ana.get("/doors/11").int_at("id") == 9
     expect ask_the_way(ana, "the bus stop", 11).int_at("steps.0.to") == 9
 
-    // A carrier whose map still has the duplicates can count them.
-    _ = sync(ana, 4, [door("right", "just past the second door on the left above the bakery")])
-    expect walk(ana, 3) == "1 4r 12r 9l 5l 6r 7l 8l 2"
+    // A carrier whose map still has the duplicates can count them, but not put a door between them.
+    expect refusal(try_sync(ana, 4, [door("right", past_doors(2))])) == "409 order_changed"
+    _ = sync(ana, 4, [door("right", past_doors(3))])
+    expect walk(ana, 3) == "1 4r 9l 12r 5l 6r 7l 8l 2"
   })
 }
 

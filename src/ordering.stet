@@ -39,6 +39,64 @@ fn standing_positions(state: State, lane_id: Int) -> List<Size?> {
   })
 }
 
+// Whether a new spot at `at` is above and below the same things as one at `meant` is on the view,
+// both there and where those things stand today.
+spec fn is_in_order(spots: [Spot], standing: [Size?], view: View, meant: Int, at: Int) -> Bool {
+  every i in 0..spots.size {
+    if spots[i].is_on(view) {
+      (i < at) == (i < meant) and if standing[i] is some(today) { (today < at) == (i < meant) }
+    }
+  }
+}
+
+// Returns the position nearest to `meant` that's in order, if there's one.
+fn nearest_in_order(spots: [Spot], standing: [Size?], view: View, meant: Size) -> Size? {
+  require standing.size == spots.size, 0 < meant < spots.size
+  claim if result is some(at) { is_in_order(spots, standing, view, meant, at) }
+  claim every at in 1..spots.size {
+    if is_in_order(spots, standing, view, meant, at) {
+      result is some(found) and (found - meant).abs() <= (at - meant).abs()
+    }
+  }
+
+  var lowest = 1, highest = spots.size - 1
+  for i, spot in spots {
+    if not spot.is_on(view) { continue }
+    today = standing[i] else i
+    if i < meant {
+      lowest = max(lowest, max(i, today) + 1)
+    } else {
+      highest = min(highest, min(i, today))
+    }
+  }
+
+  if lowest <= highest { meant.clamp(lowest, highest) } else { none }
+}
+
+// Whether the view shows nothing past `anchor` as far as `at`, for someone with this heading.
+pub spec fn is_next_to(spots: [Spot], view: View, anchor: Int, at: Int, heading: Heading) -> Bool {
+  (if heading is :up { anchor <= at } else { at <= anchor }) and every i in 0..spots.size {
+    if anchor < i <= at or at <= i < anchor { not spots[i].is_on(view) }
+  }
+}
+
+// Returns the position of the spot to put a new thing past, for someone with this view who put it
+// just past the one at `anchor`. Returns none if merges have left no place for it.
+pub fn spot_to_pass(
+  state: State,
+  lane_id: Int,
+  view: View,
+  anchor: Size,
+  heading: Heading,
+) -> Size? {
+  spots = state.lane(lane_id).spots
+  if not spots.any(spot => spot.ended is not none and spot.is_on(view)) { return anchor }
+
+  step = if heading is :up { 1 } else { 0 }
+  at = try nearest_in_order(spots, standing_positions(state, lane_id), view, anchor + step)
+  at - step
+}
+
 // The map that someone had when they added or moved a thing, with that thing on it.
 fn map_behind(state: State, stamp: Stamp) -> View {
   had = state.syncs.get(stamp.version)?.view else View { version: stamp.based_on }
