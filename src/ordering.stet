@@ -61,6 +61,11 @@ fn nearest_in_order(spots: [Spot], standing: [Size?], view: View, meant: Size) -
 
   var lowest = 1, highest = spots.size - 1
   for i, spot in spots {
+    invariant 1 <= lowest and highest < spots.size
+    invariant every at in 1..spots.size {
+      (lowest <= at <= highest) == is_in_order(spots[..i], standing, view, meant, at)
+    }
+
     if not spot.is_on(view) { continue }
     today = standing[i] else i
     if i < meant {
@@ -170,14 +175,13 @@ pub fn settle(edit state: State, duplicate: Int, survivor: Int) -> Bool {
   cut = best_cut(lane.spots, known, door, position_of(lane, previous, duplicate)) else return false
   if lane.spots.size + count_shifts(known, door, cut) > lanes.max_spots { return false }
 
-  ids = row_at(known, door, cut).map(at => lane.spots[at].thing.id)
-  state.edit_lane(
-    lane_id,
-    edited => for placed, id in ids {
-      from = position_of(edited, previous, id)
-      if from != cut + placed { edited.shift(from, cut + placed, version) }
-    },
-  )
+  for placed, id in row_at(known, door, cut).map(at => lane.spots[at].thing.id) {
+    invariant state.keeps_doors(old state, except: none)
+    invariant history.keeps_rows(old state, state, version - 1)
+
+    from = position_of(state.lane(lane_id), previous, id)
+    if from != cut + placed { state.shift_door(lane_id, from, cut + placed) }
+  }
 
   true
 }

@@ -159,6 +159,15 @@ pub fn State.take_off_map(edit self, door: Int) {
   })
 }
 
+// Shifts a door along a lane, in the version that the caller has just started.
+pub fn State.shift_door(edit self, lane_id: Int, from: Size, to: Size) {
+  claim history.keeps_rows(old self, self, @version - 1)
+  claim @keeps_doors(old self, except: none)
+
+  version = @version
+  @edit_lane(lane_id, lane => lane.shift(from, to, version))
+}
+
 pub fn State.landmark(self, id: Int) -> Landmark {
   @landmarks.get(id) else panic("a landmark is missing")
 }
