@@ -1,7 +1,8 @@
 #!/usr/bin/env python3
 """Fills the built server's map to its limits, kills the server, and uses each route at that size.
 
-Then fills a second map, on which all lanes have one name and all junctions another."""
+Then fills a second map, on which all lanes have one name and all junctions another, and
+merges the longest rows of duplicates on a third."""
 import itertools, json, os, subprocess, time, urllib.error, urllib.parse, urllib.request
 
 MAX_THINGS, MAX_CHANGES, MAX_ON_LANE, MAX_AT_JUNCTION = 200_000, 1_000, 1_000, 200
@@ -158,12 +159,52 @@ def among_namesakes(sofia):
             send(closing, end != "corner" or (mark != "corner" and way != "beco"))
 
 
+def merge_long_rows(sofia, ana):
+    """Merges rows that two carriers mapped, and adds to them from the map that one of them had."""
+    ends = [junction("hub"), junction("top")]
+    lanes = sofia.sync("rows", ends + [lane(name, "hub", "top") for name in "abc"])["ids"][2:]
+    start = sofia.version
+
+    def map_twice(name, count):
+        sofia.version = ana.version = start
+        return [carrier.sync("rows", doors(count, name))["ids"] for carrier in (sofia, ana)]
+
+    def merge(door, other):
+        verdict = {"verdict": "same", "door": other}
+        return call("a merge in a row", sofia.token, f"/duplicates/{door}", verdict)["is_order_in_doubt"]
+
+    def walk(lane_id):
+        return [thing["id"] for thing in call("a lane", ana.token, f"/lanes/{lane_id}")["lane"]["walk"]]
+
+    # A third of the lane shifts at once, which nearly fills it.
+    older, newer = map_twice("a", (MAX_ON_LANE - 2) // 3)
+    assert not merge(newer[0], older[-1])
+    assert walk(lanes[0])[1:-1] == older + newer[1:]
+
+    # Each of these shifts one door.
+    older, newer = map_twice("b", (MAX_ON_LANE - 2) // 3)
+    assert not any(merge(door, other) for door, other in zip(newer, older))
+    assert walk(lanes[1])[1:-1] == older
+
+    # Each new door is placed among hundreds that have been merged since Ana's map.
+    older, newer = map_twice("c", 200)
+    assert not any(merge(door, other) for door, other in zip(reversed(newer), reversed(older)))
+    more = doors(MAX_ON_LANE - 202, "c")[200:]
+    upload = {"id": "more", "map_version": start, "earlier_syncs": [ana.version], "changes": more}
+    added = call("a row from an old map", ana.token, "/syncs", upload, 201)["ids"]
+    assert walk(lanes[2])[1:-1] == older + added
+
+
+def add_ana(sofia):
+    member = {"name": "ana", "password": "ana password", "role": "carrier"}
+    call("add a member", sofia.token, "/members", member, status=201)
+    return Carrier(log_in("ana"))
+
+
 server = start()
 try:
     sofia = Carrier(log_in("sofia"))
-    member = {"name": "ana", "password": "ana password", "role": "carrier"}
-    call("add a member", sofia.token, "/members", member, status=201)
-    ana = Carrier(log_in("ana"))
+    ana = add_ana(sofia)
     door_above_bars = row_of_bars(ana)
     near_door, far_door, corners = fill(sofia, ana)
 
@@ -195,7 +236,8 @@ try:
     review = call("list duplicates", sofia.token, "/duplicates", limit=200)["duplicates"][0]
     door, other = review["door"]["id"], review["candidates"][-1]
     verdict = {"verdict": "same", "door": other}
-    assert call("merge", sofia.token, f"/duplicates/{door}", verdict)["id"] == other
+    merged = call("merge", sofia.token, f"/duplicates/{door}", verdict)
+    assert merged["id"] == other and merged["is_order_in_doubt"]  # The lane is full.
 
     move = {"map_version": ana.version, "at": "just above hub, spoke 100", "side": "left"}
     moved = call("move", sofia.token, f"/doors/{near_door}/move", move)
@@ -206,6 +248,13 @@ try:
 
     server = start("namesakes")
     among_namesakes(Carrier(log_in("sofia")))
+
+    server.terminate()
+    assert server.wait(30) == 0
+
+    server = start("rows")
+    sofia = Carrier(log_in("sofia"))
+    merge_long_rows(sofia, add_ana(sofia))
 finally:
     server.kill()
     for label, seconds in slowest.items():
