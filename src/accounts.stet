@@ -1,5 +1,6 @@
 // Accounts. Nobody signs up alone: a supervisor adds each member, and disables those who leave.
 import json { Json }
+import settings
 import server/account
 import server/http { Anyone, Created, NoLimit, Reply, Request, Response, SignedIn, Staff }
 import server/members
@@ -11,9 +12,18 @@ pub table Role | rank: Int {
   supervisor   | 1
 }
 
-// Returns the rank for a supervisor whom the start-up settings add. A member can disable just those
-// of a lower rank, so it's above everyone so far, and above any that `POST /members` gives.
-pub fn rank_above(existing: [members.Member]) -> Int {
+pub fn add_supervisor_from_settings() {
+  everyone = database.members()
+  is_known = settings.text("SUPERVISOR_NAME") is some(name) and everyone.by_name(name) is not none
+
+  // A known name is never added again, but the library warns if its member is below this rank.
+  role = if is_known { Role.supervisor.rank } else { rank_above(everyone.list().items) }
+  members.add_admin_from_env("SUPERVISOR_NAME", "SUPERVISOR_PASSWORD", database, role: role)
+}
+
+// A member can disable just those of a lower rank. This one is above everyone so far, and above any
+// that `POST /members` gives.
+fn rank_above(existing: [members.Member]) -> Int {
   claim every member in existing { result > member.role }
   claim every role: Role { result > role.rank }
 

@@ -45,8 +45,7 @@ fn main() {
   // Check the settings first, since opening the data may upgrade it, and that can't be undone.
   http_config.validate(host)
   with saved_state.Store = database.open() {
-    rank = accounts.rank_above(database.members().list().items)
-    members.add_admin_from_env("SUPERVISOR_NAME", "SUPERVISOR_PASSWORD", database, role: rank)
+    accounts.add_supervisor_from_settings()
     cores.each(config.core_count(port), _ => {
       http.serve(
         host,

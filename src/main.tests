@@ -3,7 +3,7 @@ import json
 import tasks
 import server/access_test { Customer }
 import server/request_search
-import server/scenarios { Reply, TestClient, anonymous, day, kill, start, wait }
+import server/scenarios { Reply, TestClient, anonymous, checkpoint, day, kill, start, wait }
 import ./changes { Change }
 import ./scenes {
   add_member, ask_the_way, step_texts, close, reopen, upload, rename, look_up, door, landmark,
@@ -108,6 +108,20 @@ test "a name that's in use gains nothing from the settings" with scenarios {
     expect disable(sofia, "marta") == 403 and disable(log_in("marta"), "sofia") == 204
     restart_naming("sofia")
     expect login_status("sofia") == 403
+  })
+}
+
+test "restarting with the same settings doesn't warn that the supervisor is missing"
+    with scenarios {
+  with_server(() => {
+    since = checkpoint()
+    start([])
+    expect not since.was_logged("no working admin")
+
+    restart_naming("marta")
+    expect disable(log_in("marta"), "sofia") == 204
+    restart_naming("sofia")
+    expect since.was_logged("no working admin")
   })
 }
 
