@@ -837,6 +837,15 @@ test "the fewest doors shift, and in a tie the one that stays keeps its place" w
   })
 }
 
+test "of equally good places, the door that stays takes the nearest to its duplicate's"
+    with scenarios {
+  with_server(() => {
+    sofia = map_twice(row_of_doors(1), row_of_doors(3))
+    _ = sync(sofia, 1, [landmark("the chapel", "right", "just above the bakery")])
+    expect not is_in_doubt(merge_into(sofia, 6, 5)) and walk(sofia, 3) == "1 4r 9r 5l 7l 8l 2"
+  })
+}
+
 test "a merge that needs a shift is in doubt on a full lane, and one that needs none isn't"
     with scenarios {
   with_server(() => {
