@@ -130,8 +130,8 @@ has been merged or shifted, and then:
 
 - if something that the map had below the new thing is now above something that it had above, or is
   the same door, or
-- if such a door now stands on the far side of the place that the new thing's neighbor on that map
-  had. Adding a door between two that were both merged into someone else's usually does this.
+- if something that it had below now stands above the old place of the next thing up, or the other
+  way round. Adding a door between two that have both been merged away or shifted often does this.
 
 Download the map, and give the place again.
 
@@ -209,6 +209,14 @@ can disable themselves. Anything else gets 403. So whoever runs the service can 
 - A door's candidates are exactly the doors in its gap that its own carrier hadn't seen, and that
   were moved there or added by someone else. The function that opens a review records just those.
   That it's done for every new door is checked on every write.
+- A shift keeps the door's id, its side and who added it, and opens or closes no stretch. A verdict
+  whose order is in doubt shifts nothing. Working out the known orders, which doors shift and when
+  the order is in doubt are only tested.
+- Given where an old map's things stand today, the place that's chosen for a new thing is in order on
+  both maps, and is the nearest such to its anchor. One is chosen whenever there is one. Working out
+  where those things stand, and putting the thing in the chosen place, are only tested.
+- The rank for a new supervisor from the settings is above every member's so far, and above both
+  roles. Giving it to them, and who can then disable whom, are only tested.
 - A sync whose id its carrier has used changes nothing. That it gets the first receipt is only tested.
 - No route lets a carrier merge a door, move it to another lane or close a review. None changes a
   sync's record, or turns back the counters of versions and ids.
@@ -217,17 +225,18 @@ can disable themselves. Anything else gets 403. So whoever runs the service can 
 - Old versions of lanes and names stay as they were, and a landmark keeps its lanes.
 - A door stands once, on the lane that its record names, and every door on a lane has a record. A
   merged door stands nowhere, and is merged for good.
-- Only a supervisor moves a door, even along its own lane.
+- Only a supervisor moves or shifts a door, even along its own lane.
 - A closure is only lifted by a sync that names its lane, and whose carrier's map had it. A passage
   is closed all along or not at all.
 - A new door with candidates has a review of just those, and a review's door is on the map.
 - The map stays within its limits.
 
-**Tested:** merging, moves, lookups, duplicates and directions, against a model in which each carrier
-edits a real copy of the map; directions again, by a walker who follows only their words on random
+**Tested:** merging, moves, known orders, lookups, duplicates and directions, against a model in which
+each carrier edits a real copy of the map; that each carrier's order holds once a random street's
+true duplicates are merged; directions again, by a walker who follows only their words on random
 maps where names repeat; that each check above refuses a bad write; syncs that race, are retried, or
-meet crashes and disk faults; who may use each route; and the built server with the largest map
-allowed.
+meet crashes and disk faults; who may use each route, and that a supervisor who's shut out can use
+none; and the built server with the largest map allowed.
 
 `stet test` prints "Not tested" for the cases of `changes` in `POST /syncs`. Its access test makes up
 a sync for each case, which the server rightly refuses as nonsense. The scene "any member can send
