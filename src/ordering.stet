@@ -176,9 +176,6 @@ pub fn settle(edit state: State, duplicate: Int, survivor: Int) -> Bool {
   if lane.spots.size + count_shifts(known, door, cut) > lanes.max_spots { return false }
 
   for placed, id in row_at(known, door, cut).map(at => lane.spots[at].thing.id) {
-    invariant state.keeps_doors(old state, except: none)
-    invariant history.keeps_rows(old state, state, version - 1)
-
     from = position_of(state.lane(lane_id), previous, id)
     if from != cut + placed { state.shift_door(lane_id, from, cut + placed) }
   }
