@@ -1,17 +1,17 @@
 # Notes
 
 ## Open questions
-- **Is the order in doubt when two of one carrier's own doors are merged into one?** It isn't, if they
-  were neighbors, since one door has no order with itself. It is if anything is known to stand between
-  them. Warning of both would flag a carrier who simply entered a door twice.
-- **May an old map put a thing between two doors that are now one?** It gets `order_changed`, since it
-  can't be both above and below that door. It used to be accepted, on one side or the other.
-- **Should a supervisor's move by an old map be held to that map's order too?** It is, and can get
-  `order_changed`. The ticket only names additions, but a move went wrong in the same way.
+- **Is a door "unseen" if the carrier's map had it, but on the other copy of the lane?** It isn't, by
+  the ticket's word. So a door that's added from a map with both copies, and synced after the merge,
+  isn't compared with the other copy's doors. Synced before the merge, it would have been.
+- **Are closures that one sync made end to end one closure, or several?** One, since the data can't
+  tell them apart. That only matters to a merge of the junction where they meet.
+- **Does the limit of 100 closures still refuse a closing, if a merge brought the passage to it?** It
+  does, though no closing is to be refused because of a merge. That passage is closed already.
 
 ## Rules that must always hold
-1. An old description still finds its original door, whatever has been added, split, renamed or
-   shifted since.
+1. An old description still finds its original door, whatever has been added, split, renamed,
+   shifted or merged since.
 2. Walking a lane backward reverses its doors, and swaps left and right, exactly.
 3. Directions never use a passage that's marked closed, and nobody reopens a passage over a closure
    that they hadn't seen.
@@ -24,11 +24,15 @@
    wherever the lanes can be told apart by name.
 8. Every door stands once, on the lane that its record names, or has been merged and leads to a door
    that does.
-9. Only reopening opens a closed passage, and a passage is closed all along or not at all.
+9. Only reopening lifts a closure, and a passage is closed all along or not at all. Through a merge,
+   each closure runs between the same two junctions, with a merged pair counting as one.
 10. Whoever runs the service can shut out any member. One who's been shut out, even a supervisor, can
     neither read nor change anything.
 11. Once the true duplicates are merged, each carrier's doors stand in the order in which that carrier
     mapped them, or the supervisor was told that the order is in doubt.
+12. Closing either copy of a lane, before or after their merge, closes the one that stays, until
+    someone who has seen that closure reopens it.
+13. Merging twins loses no door, and breaks no known order that held. Only a supervisor does it.
 
 ## Other rules
 - Words that fit two places on the carrier's map are refused. An address that the service gives has
@@ -37,7 +41,8 @@
   characters, and no comma or #.
 - A count goes on past landmarks and junctions, to the end of its lane.
 - A gap is bounded by junctions, and by the doors and landmarks on its side, that both carriers had
-  downloaded and that are still there.
+  downloaded and that are still there. On a merged lane, the new door's carrier must also have had
+  them on the copy that they added to.
 - A door that's been moved counts as added in its new place, by nobody. So it can be a candidate for
   anyone's door that's synced later, but the move itself opens no review.
 - A shifted door counts as added in its new place, by its own carrier and when it first was. A shift
@@ -47,6 +52,15 @@
   count one say `is_count_in_doubt`.
 - A merged door's id and descriptions lead to the door that stays. A merge can't be undone, and
   nothing else is ever removed.
+- Two of one carrier's own doors, landmarks or junctions can be merged without contradiction if they
+  were neighbors, but not if anything is known to stand between them.
+- A dismissed candidate stays dismissed once it's merged into something else. An older thing that
+  only later comes to match, by a new name or a merge of lanes, is a new candidate.
+- On a map that has the merge, the newer twin's id and name are no longer labels.
+- A rename from an older map shows on that map as its carrier made it, on just the copy that they
+  named. The receipt for a rename, an entrance or a passage has the id that stays.
+- A closure that's been partly reopened or replaced runs between the junctions at the ends of each
+  part that's left.
 - If two carriers rename a landmark, or disagree on an entrance, the last to sync wins.
 - Closing a passage closes all that others have split it into. Splitting a closed one leaves both
   halves closed.
@@ -57,6 +71,6 @@
 - A sync's id belongs to its carrier for good, and is refused if it comes with different contents.
 - A supervisor can do all that a carrier can. There's no password reset, so a member who forgets
   theirs is disabled and given a new account.
-- The limits are 200,000 things on the map, 1,000 on a lane (counting the places that doors have
-  left), 200 names for a landmark, 200 lanes at a junction, 100 closures of a passage, and 1,000
-  changes, 2 MB and 100 earlier syncs in a sync.
+- The limits are 200,000 things on the map, 1,000 on a lane (counting the places that things have
+  left on it), 200 names for a landmark, 200 of today's lanes at a junction, 100 closures of a
+  passage, and 1,000 changes, 2 MB and 100 earlier syncs in a sync.
