@@ -82,8 +82,8 @@ data ReviewReply { door: DoorReply, added_by: Text, candidates: List<Int> }
 data ReviewsReply { duplicates: List<ReviewReply>, next: Text? }
 ReviewsReply is Json { writes_null = true }
 
-type PageSize = Int where 1 <= it <= 200
-data Wanted is http.Query { from: Text = "", limit: PageSize = 50 }
+pub type PageSize = Int where 1 <= it <= 200
+pub data Wanted is http.Query { from: Text = "", limit: PageSize = 50 }
 
 fn list_reviews(_: Staff<Text>, request: Request, wanted: Wanted) -> ReviewsReply {
   database.read(request, state => {

@@ -16,6 +16,7 @@ import ./maps
 import ./moves
 import ./state { database }
 import ./syncs
+import ./twins
 
 fn add_routes(edit router: http.Router<Text>) {
   accounts.add_routes(edit router)
@@ -25,6 +26,7 @@ fn add_routes(edit router: http.Router<Text>) {
   maps.add_routes(edit router)
   moves.add_routes(edit router)
   syncs.add_routes(edit router)
+  twins.add_routes(edit router)
   router.health("/healthz", () => true)
 }
 

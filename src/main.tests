@@ -8,12 +8,7 @@ import ./changes { Change }
 import ./scenes {
   add_member, ask_the_way, step_texts, close, reopen, upload, rename, look_up, door, landmark,
   map_beco_do_sol, split, entrance, junction, lane, log_in, new_carrier, refusal, sync, try_sync,
-  walk, map_the_bakery, past_doors, row_of_doors,
-}
-
-fn with_server(scene: fn()) {
-  settings = ["SUPERVISOR_NAME=sofia", "SUPERVISOR_PASSWORD=sofia password"]
-  scenarios.run(main, settings: settings, scene)
+  walk, map_twice, past_doors, row_of_doors, with_server,
 }
 
 test "only a supervisor adds members and lists them" with scenarios {
@@ -740,15 +735,6 @@ test "directions warn while they count a door that may be a duplicate" with scen
   })
 }
 
-// Has Ana sync version 2 and Bia version 3, both from version 1. Returns the supervisor.
-fn map_twice(anas: [Text], bias: [Text]) -> TestClient {
-  sofia = log_in("sofia")
-  map_the_bakery(sofia)
-  _ = sync(new_carrier("ana"), 1, anas)
-  _ = sync(new_carrier("bia"), 1, bias)
-  sofia
-}
-
 fn merge_into(supervisor: TestClient, id: Int, other: Int) -> Reply {
   reply = supervisor.post(
     "/duplicates/{id}",
@@ -1038,7 +1024,7 @@ fn set_up_carrier(name: Str) -> Customer {
   Customer {
     people: [carrier],
     staff: [sofia],
-    staff_only: ["/members/*", "/duplicates/*", "/doors/:id/move"],
+    staff_only: ["/members/*", "/duplicates/*", "/twins/*", "/doors/:id/move"],
     refused: [(spare, "/* except /login /healthz"), (gone, "/* except /login /healthz")],
   }
 }

@@ -3,7 +3,13 @@ import codec
 import json
 import sha256
 import server/scenarios { Reply, TestClient, anonymous, as_user }
+import ./main
 import ./wording
+
+pub fn with_server(scene: fn()) {
+  settings = ["SUPERVISOR_NAME=sofia", "SUPERVISOR_PASSWORD=sofia password"]
+  scenarios.run(main.main, settings: settings, scene)
+}
 
 pub fn log_in(name: Str) -> TestClient {
   as_user(name)
@@ -79,6 +85,15 @@ pub fn map_the_bakery(carrier: TestClient) {
     lane("Beco do Sol", "the bus stop", "the water tank"),
     landmark("the bakery", "right", "just above the bus stop"),
   ])
+}
+
+// Has Ana sync version 2 and Bia version 3, both from version 1. Returns the supervisor.
+pub fn map_twice(anas: [Text], bias: [Text]) -> TestClient {
+  sofia = log_in("sofia")
+  map_the_bakery(sofia)
+  _ = sync(new_carrier("ana"), 1, anas)
+  _ = sync(new_carrier("bia"), 1, bias)
+  sofia
 }
 
 // The place that's past this many doors on the left, walking up from the bakery.

@@ -38,6 +38,9 @@ pub data Door { lane: Int, same_as: Int? = none }
 // A door that waits for a supervisor, with the older doors that it may duplicate.
 pub data Review { added_by: Text, others: List<Int> }
 
+// The older things that a supervisor has found a junction, lane or landmark to be different from.
+pub data Dismissal { others: List<Int> }
+
 // The record of a sync, which is stored under the version that it made.
 pub data Sync {
   member: Text,
@@ -62,6 +65,7 @@ pub type State {
   pub doors: store.Table<Int, Door> = store.Table(),
   pub reviews: store.Table<Int, Review> = store.Table(),
   pub syncs: store.Table<Int, Sync, store.InMemory, SyncIndexes> = store.Table(),
+  pub dismissals: store.Table<Int, Dismissal> = store.Table(),
 }
 
 pub State is store.Tables
@@ -185,7 +189,7 @@ pub State is saved_state.Stored {
 
   fn rules(before: State, after: State, edit tx: Tx) {
     // A new table won't compile until it's listed here.
-    State { version, last_id, landmarks, lanes, doors, reviews, syncs } = after
+    State { version, last_id, landmarks, lanes, doors, reviews, syncs, dismissals } = after
 
     counts_up = version >= before.version and last_id >= before.last_id
     kept_counts_up = tx.keeps_rule("no version or id is used twice", counts_up)
@@ -230,6 +234,12 @@ pub State is saved_state.Stored {
     tx.guard_rule(
       "only a supervisor moves a door",
       tx.role >= Role.supervisor.rank or door_rules.are_left_standing(before, after),
+    )
+
+    tx.guard_rule(
+      "only a supervisor decides on twins",
+      tx.role >= Role.supervisor.rank
+        or dismissals.all_changes(before.dismissals, (_, _, _) => false),
     )
 
     // These keep the whole map small enough to download, and each row small enough to edit.

@@ -122,6 +122,12 @@ test "only a supervisor merges a door or closes a review" {
   expect is_allowed(role, state => merge_door(edit state, 2)) == (role is :supervisor)
 }
 
+test "only a supervisor dismisses a twin" {
+  role = each(Role.all)
+  expect is_allowed(role, state => state.dismissals.insert(2, Dismissal { others: [1] }))
+    == (role is :supervisor)
+}
+
 const door_rule = "each door is where its record says"
 
 fn misplaces_a_door(make_edit: fn(edit State)) -> Bool {

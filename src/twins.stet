@@ -1,0 +1,139 @@
+// Twins are junctions, lanes or landmarks that may have been mapped twice. These are the routes by
+// which supervisors find them, and decide.
+import error
+import json { Json }
+import server/http { Request, Response, Staff }
+import server/verbs { Verbs }
+import ./duplicates { Wanted }
+import ./state { database, Dismissal, State }
+import ./wording { name_key }
+
+pub fn add_routes(edit router: http.Router<Text>) {
+  // One page may read the whole map. With a time limit, the read shares its core.
+  router.with(http.Options { time_limit: 30s }, group => group.read("GET /twins", list_twins))
+  router.write("POST /twins/:id", decide_twin)
+}
+
+type Sort = junction | lane | landmark
+
+// What two things must have in common to be twins, besides their name. Only a landmark has a lane.
+data Family { sort: Sort, lane: Int? = none }
+
+// A junction, lane or landmark on today's map, and the version that brought it.
+data Mapped { id: Int, family: Family, name: Text, version: Int }
+
+fn mapped(state: State, id: Int) -> Mapped? {
+  if state.lanes.get(id) is some(lane) {
+    return Mapped { id, family: Family { sort: :lane }, name: lane.name, version: lane.added }
+  }
+
+  mark = try state.landmarks.get(id)
+  name = try mark.name_on(state.current())
+  family = if mark.is_junction {
+    Family { sort: :junction }
+  } else {
+    Family { sort: :landmark, lane: mark.lanes.last() }
+  }
+
+  Mapped { id, family, name, version: mark.names[0].version }
+}
+
+// The ids of a family's things of one name that came in one version.
+data Batch { version: Int, ids: List<Int> }
+
+// Returns the things that have this name today, with each family's batches from the oldest on.
+fn namesakes(state: State, key: Str) -> Map<Family, List<Batch>> {
+  ids = state.landmarks.all_with_key(it => it.name, key).keys()
+    + state.lanes.all_with_key(it => it.name, key).keys()
+
+  var families = Map<Family, List<Batch>>()
+  for id in ids {
+    thing = mapped(state, id) else continue
+    if name_key(thing.name) != key { continue }
+    edit batches = families.get_or_insert(thing.family, [])
+    if batches.last()?.version != thing.version {
+      batches.push(Batch { version: thing.version, ids: [] })
+    }
+
+    batches[batches.size - 1].ids.push(id)
+  }
+
+  families
+}
+
+// Finds candidates on one version of the map, and reads each name's things just once.
+type Search { by_name: Map<Text, Map<Family, List<Batch>>> = Map() }
+
+fn Search.candidates(edit self, state: State, thing: Mapped) -> List<Int> {
+  had = state.syncs.read(thing.version, sync => sync.view) else panic("only a sync adds a thing")
+  if had.version == thing.version - 1 { return [] }
+
+  key = name_key(thing.name)
+  edit families = @by_name.get_or_insert_by(key, () => namesakes(state, key))
+  batches = families.get(thing.family) else panic("a thing has its own name")
+  first = batches.partition_point(batch => batch.version <= had.version)
+  end = batches.partition_point(batch => batch.version < thing.version)
+  dismissed = Set.of(state.dismissals.get(thing.id)?.others else [])
+  var found = List<Int>()
+  for batch in batches[first..end] {
+    if not had.includes(batch.version) { found += batch.ids.filter(id => not dismissed.has(id)) }
+  }
+
+  found
+}
+
+data TwinReply { id: Int, sort: Sort, name: Text, candidates: List<Int> }
+TwinReply is Json { sort as "type" }
+
+data TwinsReply { twins: List<TwinReply>, next: Text? }
+TwinsReply is Json { writes_null = true }
+
+// Twins are in two tables, so the cursor is the id to go on from. As with the store's own cursors,
+// any other text gets the first page.
+fn page(state: State, wanted: Wanted) -> TwinsReply {
+  var twins = List<TwinReply>(), search = Search {}
+  for id in (wanted.from.parse_digits(10) else 0)..=state.last_id {
+    thing = mapped(state, id) else continue
+    candidates = search.candidates(state, thing)
+    if candidates.is_empty() { continue }
+    if twins.size == wanted.limit { return TwinsReply { twins, next: "{id}" } }
+    twins.push(TwinReply { id, sort: thing.family.sort, name: thing.name, candidates })
+  }
+
+  TwinsReply { twins, next: none }
+}
+
+fn list_twins(_: Staff<Text>, request: Request, wanted: Wanted) -> TwinsReply {
+  database.read(request, state => page(state, wanted))
+}
+
+pub type Finding = different
+pub data Verdict is Json { verdict: Finding }
+
+// Returns the id of the thing that stays.
+pub fn decide(edit state: State, id: Int, verdict: Verdict) -> Int {
+  thing = mapped(state, id) else fail error.not_found()
+  match verdict.verdict {
+    :different => {
+      dismiss(edit state, thing)
+      id
+    }
+  }
+}
+
+fn dismiss(edit state: State, thing: Mapped) {
+  var search = Search {}
+  present = search.candidates(state, thing)
+  if present.is_empty() { return }
+  earlier: List<Int> = state.dismissals.get(thing.id)?.others else []
+  state.dismissals.put(thing.id, Dismissal { others: earlier + present })
+}
+
+data VerdictReply is Json { map_version: Int, id: Int }
+
+fn decide_twin(caller: Staff<Text>, request: Request, id: Int, verdict: Verdict) -> Response {
+  database.write(request, caller, (state, _) => {
+    stays = decide(edit state, id, verdict)
+    http.json_of(200, VerdictReply { map_version: state.version, id: stays })
+  })
+}
