@@ -108,8 +108,7 @@ pub fn apply(edit state: State, view: View, stamp: Stamp, change: Change) -> Int
     }
     :rename_landmark(renaming) => {
       id = finding.landmark(state, view, renaming.landmark, renaming.lane)
-      state.edit_landmark(id, landmark => landmark.rename(renaming.name, stamp.version))
-      id
+      rename(edit state, id, renaming.name, stamp.version)
     }
     :set_entrance(setting) => {
       id = finding.junction(state, view, setting.junction)
@@ -127,6 +126,20 @@ pub fn apply(edit state: State, view: View, stamp: Stamp, change: Change) -> Int
       id
     }
   }
+}
+
+// Renames a landmark for the maps that still have it, and each that it has been merged into for the
+// maps after that. Returns the id of the one that stays.
+fn rename(edit state: State, id: Int, name: Name, version: Int) -> Int {
+  claim state.keeps_doors(old state, except: none)
+  claim history.keeps_rows(old state, state, version - 1)
+
+  state.edit_landmark(id, landmark => landmark.rename(name, version))
+  for merged in state.merges_of(id) {
+    state.edit_landmark(merged.into, it => it.rename(name, version, through_merge: merged.version))
+  }
+
+  state.surviving_landmark(id)
 }
 
 // Puts something new on a lane, and returns its id and the lane's.

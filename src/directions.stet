@@ -57,7 +57,8 @@ fn last_stretch(state: State, lane: Lane, heading: Heading, door: Int) -> LastSt
 // needs any. That's the one that the step names, whether to walk to or to count doors from.
 fn which_one(state: State, lane: Lane, leg: Leg) -> Text {
   var names = lane.spots[leg.span.low..leg.span.high + 1].filter_map(spot => {
-    if spot.thing.kind is :door(_) { none } else { name_key(state.name_of(spot.thing.id)) }
+    if spot.thing.kind is :door(_) or spot.ended is not none { return none }
+    name_key(state.name_of(spot.id_today()))
   })
 
   if leg.heading is :down { names.reverse() }

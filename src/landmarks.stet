@@ -1,8 +1,18 @@
 // Landmarks and junctions, which are what doors are counted from.
-import ./versions { View }
+import ./versions { Merged, View }
 import ./wording { Name }
 
-pub data Naming { version: Int, name: Name }
+pub data Naming {
+  version: Int,
+  name: Name,
+
+  // If the name was given to a twin, by a map from before their merge, the version of that merge.
+  through_merge: Int? = none,
+}
+
+pub fn Naming.is_on(self, view: View) -> Bool {
+  view.includes(@version) and not (@through_merge is some(merge) and not view.includes(merge))
+}
 
 // A junction is a landmark where lanes meet or end. Any other stands on just one lane.
 pub data Landmark {
@@ -10,6 +20,7 @@ pub data Landmark {
   is_junction: Bool,
   is_entrance: Bool = false,
   lanes: List<Int> = [],
+  merged: Merged? = none,
 }
 
 pub fn Landmark.new(name: Name, version: Int, is_junction: Bool) -> Landmark {
@@ -17,15 +28,31 @@ pub fn Landmark.new(name: Name, version: Int, is_junction: Bool) -> Landmark {
 }
 
 // The last name to be synced is the current one.
-pub fn Landmark.rename(edit self, name: Name, version: Int) {
+pub fn Landmark.rename(edit self, name: Name, version: Int, through_merge: Int? = none) {
   claim every view: View {
-    @name_on(view) == if view.includes(version) { some(name) } else { (old self).name_on(view) }
+    is_shown = view.includes(version)
+      and view.includes(through_merge else version)
+      and not @is_merged_on(view)
+
+    @name_on(view) == if is_shown { some(name) } else { (old self).name_on(view) }
   }
 
-  @names.push(Naming { version, name })
+  @names.push(Naming { version, name, through_merge })
 }
 
-// Returns what it's called on that map, or none if it isn't there yet.
+// Takes it off the map from that version on.
+pub fn Landmark.merge(edit self, merged: Merged) {
+  require @merged is none
+
+  @merged = merged
+}
+
+pub fn Landmark.is_merged_on(self, view: View) -> Bool {
+  @merged is some(merged) and view.includes(merged.version)
+}
+
+// Returns what it's called on that map, or none if it isn't there yet, or any longer.
 pub fn Landmark.name_on(self, view: View) -> Name? {
-  @names.last_where(naming => view.includes(naming.version))?.name
+  if @is_merged_on(view) { return none }
+  @names.last_where(naming => naming.is_on(view))?.name
 }

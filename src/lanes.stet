@@ -2,7 +2,7 @@
 // never removed or reordered, which is what keeps old descriptions true. A door that changes places
 // gets a new entry.
 import server/store
-import ./versions { Stamp, View }
+import ./versions { Merged, Stamp, View }
 
 pub type Side = left | right
 pub type Heading = up | down
@@ -39,8 +39,23 @@ pub data Spot {
   // The versions that closed the stretch from here up to the next spot, and are still in force.
   closures: List<Int> = [],
 
-  // The version in which a merge shifted the door here. `added` is then as it was in its last spot.
+  // The version in which a merge shifted it here. `added` is then as it was in its last spot.
   shifted: Int? = none,
+
+  // The merges that have since given this junction or landmark an older one's id, in their order.
+  became: List<Merged> = [],
+}
+
+// The id that its thing has on that map.
+pub fn Spot.id_on(self, view: View) -> Int {
+  if @thing.kind is :door(_) { return @thing.id }
+  @became.last_where(merged => view.includes(merged.version))?.into else @thing.id
+}
+
+pub fn Spot.thing_on(self, view: View) -> Thing { Thing { ..@thing, id: @id_on(view) } }
+
+pub fn Spot.id_today(self) -> Int {
+  if @thing.kind is :door(_) { @thing.id } else { @became.last()?.into else @thing.id }
 }
 
 // The first version that has this spot.
@@ -74,7 +89,7 @@ pub fn Lane.new(name: Str, kind: LaneKind, bottom: Int, top: Int, stamp: Stamp) 
 
 // The things that the view shows, from the bottom up.
 pub spec fn shown(spots: [Spot], view: View) -> [Thing] {
-  spots.filter_map(spot => if spot.is_on(view) { spot.thing } else { none })
+  spots.filter_map(spot => if spot.is_on(view) { spot.thing_on(view) } else { none })
 }
 
 // All that the versions up to this one know of a lane, apart from its closures.
@@ -84,7 +99,8 @@ pub spec fn as_of(spots: [Spot], version: Int) -> [Spot] {
 
 spec fn spot_as_of(spot: Spot, version: Int) -> Spot {
   ended: Int? = if spot.ended is some(end) and end <= version { end } else { none }
-  Spot { thing: spot.thing, added: spot.added, ended, shifted: spot.shifted }
+  became = spot.became.filter(merged => merged.version <= version)
+  Spot { ..spot, ended, closures: [], became }
 }
 
 // Whether the door with this id had been put here by that version, and has never been taken off.
@@ -111,7 +127,7 @@ pub spec fn as_walked(upward: [Thing], heading: Heading) -> [Thing] {
 pub fn Lane.walk(self, view: View, heading: Heading) -> List<Thing> {
   claim result == as_walked(shown(@spots, view), heading)
 
-  upward = @spots.filter_map(spot => if spot.is_on(view) { spot.thing } else { none })
+  upward = @spots.filter_map(spot => if spot.is_on(view) { spot.thing_on(view) } else { none })
   match heading {
     :up => upward
     :down => upward.reversed().map(thing => thing.facing(:down))
@@ -137,7 +153,7 @@ pub proof fn walking_backward_mirrors_the_lane(lane: Lane, view: View) {
 
 // Returns the position in `spots` of the thing with this id, if the view shows it on this lane.
 pub fn Lane.position(self, view: View, id: Int) -> Size? {
-  @spots.find_where(spot => spot.thing.id == id and spot.is_on(view))
+  @spots.find_where(spot => spot.id_on(view) == id and spot.is_on(view))
 }
 
 pub spec fn has_more_beyond(upward: [Thing], id: Int, heading: Heading) -> Bool {
@@ -155,7 +171,7 @@ pub fn Lane.leads_on_from(self, view: View, id: Int, heading: Heading) -> Bool {
 
   // The walk divides at the thing just as the spots do.
   prove @spots == @spots[..at] + [@spots[at]] + @spots[at + 1..]
-  prove shown(@spots, view) == below + [@spots[at].thing] + above
+  prove shown(@spots, view) == below + [@spots[at].thing_on(view)] + above
   prove (below.size > 0) == @spots[..at].any(spot => spot.is_on(view))
   prove (above.size > 0) == @spots[at + 1..].any(spot => spot.is_on(view))
   beyond = if heading is :up { @spots[at + 1..] } else { @spots[..at] }
@@ -213,7 +229,8 @@ pub fn Lane.end_spot(edit self, position: Size, version: Int) {
   // Earlier versions see no change, and the other doors and all closures stay.
   claim identical(as_of(@spots, version - 1), as_of(old @spots, version - 1))
   claim every id: Int {
-    id == (old @spots)[position].thing.id or keeps_door(old @spots, @spots, id)
+    keeps_door(old @spots, @spots, id)
+      or ((old @spots)[position].thing.kind is :door(_) and id == (old @spots)[position].thing.id)
   }
 
   claim @spots.size == (old @spots).size
@@ -222,10 +239,23 @@ pub fn Lane.end_spot(edit self, position: Size, version: Int) {
   @spots[position].ended = version
 }
 
-// From this version on, has the door at `from` stand just below the spot that's now at `to`.
+// From the merge on, has the junction or landmark with this id go by the older one's.
+pub fn Lane.relabel(edit self, id: Int, merged: Merged) {
+  // Earlier versions see no change, and all doors and closures stay.
+  claim identical(as_of(@spots, merged.version - 1), as_of(old @spots, merged.version - 1))
+  claim every door: Int { keeps_door(old @spots, @spots, door) }
+  claim @spots.size == (old @spots).size
+  claim every i in 0..@spots.size { @spots[i].closures == (old @spots)[i].closures }
+
+  for i in 0..@spots.size {
+    if @spots[i].id_today() == id { @spots[i].became.push(merged) }
+  }
+}
+
+// From this version on, has the thing at `from` stand just below the spot that's now at `to`.
 pub fn Lane.shift(edit self, from: Size, to: Size, version: Int) {
   require from < @spots.size, 0 < to < @spots.size
-  require @spots[from].thing.kind is :door(_), @spots[from].ended is none
+  require @spots[from].ended is none
 
   // Earlier versions see no change, and no door is lost.
   claim identical(as_of(@spots, version - 1), as_of(old @spots, version - 1))
@@ -233,9 +263,10 @@ pub fn Lane.shift(edit self, from: Size, to: Size, version: Int) {
     if has_door(old @spots, id, version) { has_door(@spots, id, version) }
   }
 
-  // The door keeps its id, its side and who added it, and every stretch keeps its closures.
+  // The thing keeps its id, its side and who added it, and every stretch keeps its closures.
   claim @spots.size == (old @spots).size + 1
   claim @spots[to].thing == (old @spots)[from].thing
+    and @spots[to].became == (old @spots)[from].became
     and @spots[to].added == (old @spots)[from].added
   claim every i in 0..@spots.size {
     @spots[i].closures == (old @spots)[if i < to { i } else { i - 1 }].closures

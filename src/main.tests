@@ -1020,6 +1020,15 @@ fn set_up_carrier(name: Str) -> Customer {
   move = json.object().put("map_version", version).put("at", place).put("side", "right")
   _ = sofia.post("/doors/{first}/move", move.finish())
 
+  inns = [carrier, sofia].map(
+    it => sync(it, version, [landmark("{name} inn", "left", place)]).int_at("ids.0")
+  )
+  expect sofia.post(
+    "/twins/{inns[1]}",
+    json.object().put("verdict", "same").put("as", inns[0]).finish(),
+  ).status() == 200
+  _ = sync(spare, version, [landmark("{name} inn", "left", place)])
+
   for leaver in ["{name}-spare", "{name}-gone"] { expect disable(sofia, leaver) == 204 }
   Customer {
     people: [carrier],

@@ -2,7 +2,7 @@
 // later had the other on their map. None is stored, since the lane's spots show what each map had.
 import graph
 import ./history
-import ./lanes { Heading, Lane, Spot }
+import ./lanes { Heading, Kind, Lane, Spot }
 import ./state { State }
 import ./versions { Stamp, View }
 
@@ -13,8 +13,8 @@ fn standing_positions(state: State, lane_id: Int) -> List<Size?> {
   spots = state.lane(lane_id).spots
   var latest = Map<Int, Size>()
   for at, spot in spots {
-    other = latest.get(spot.thing.id)
-    if other is not some(i) or spots[i].since() < spot.since() { latest[spot.thing.id] = at }
+    other = latest.get(spot.id_today())
+    if other is not some(i) or recency(spots[i]) < recency(spot) { latest[spot.id_today()] = at }
   }
 
   // A door is only merged into an older one, so that one is settled first.
@@ -32,12 +32,16 @@ fn standing_positions(state: State, lane_id: Int) -> List<Size?> {
     }
   }
 
-  // A shift keeps the door's stamp, and a move doesn't.
+  // A shift keeps a door's stamp, and a move doesn't. Nothing else is ever moved.
   spots.map(spot => {
-    at = latest.get(spot.thing.id) else panic("every thing has a latest spot")
-    if spots[at].added.version == spot.added.version { standing[at] } else { none }
+    at = latest.get(spot.id_today()) else panic("every thing has a latest spot")
+    was_moved = spot.thing.kind is :door(_) and spots[at].added.version != spot.added.version
+    if was_moved { none } else { standing[at] }
   })
 }
+
+// A merged twin's spot has the id of the one that stays, and may be newer than that one's.
+fn recency(spot: Spot) -> (Bool, Int) { (spot.ended is none, spot.since()) }
 
 // Whether a new spot at `at` is above and below the same things as one at `meant` is on the view,
 // both there and where those things stand today.
@@ -108,10 +112,10 @@ fn map_behind(state: State, stamp: Stamp) -> View {
   View { ..had, own: had.own + [stamp.version] }
 }
 
-// The positions of the things that are known to be below a door and above it, from the bottom up.
+// The positions of the things that are known to be below one and above it, from the bottom up.
 data Known { below: List<Size>, above: List<Size> }
 
-fn known_orders(state: State, lane_id: Int, door: Size) -> Known {
+fn known_orders(state: State, lane_id: Int, stays: Size) -> Known {
   (spots, standing) = (state.lane(lane_id).spots, standing_positions(state, lane_id))
   counted = List.filled_by(spots.size, i => i).filter(i => standing[i] is not none)
   var (lowers, uppers) =
@@ -126,63 +130,83 @@ fn known_orders(state: State, lane_id: Int, door: Size) -> Known {
     }
   }
 
-  Known { below: chained(lowers, door), above: chained(uppers, door) }
+  Known { below: chained(lowers, stays), above: chained(uppers, stays) }
 }
 
 fn chained(links: [List<Size>], start: Size) -> List<Size> {
   graph.reachable([start], at => links[at]).keys().filter(at => at != start).sorted()
 }
 
-// Returns what's on the wrong side of a door that stands just below the position `cut`, and the
-// door itself, in the order that they should have.
-fn row_at(known: Known, door: Size, cut: Size) -> List<Size> {
-  known.below.filter(at => at >= cut) + [door] + known.above.filter(at => at < cut)
+// Returns what's on the wrong side of a thing that stands just below the position `cut`, and the
+// thing itself, in the order that they should have.
+fn row_at(known: Known, stays: Size, cut: Size) -> List<Size> {
+  known.below.filter(at => at >= cut) + [stays] + known.above.filter(at => at < cut)
 }
 
-fn count_shifts(known: Known, door: Size, cut: Size) -> Int {
-  row_at(known, door, cut).size - if cut == door { 1 } else { 0 }
+fn count_shifts(known: Known, stays: Size, cut: Size) -> Int {
+  row_at(known, stays, cut).size - if cut == stays { 1 } else { 0 }
 }
 
-// Returns where the door should stand, or none if no shifting of doors would put it in order.
-fn best_cut(spots: [Spot], known: Known, door: Size, duplicate: Size) -> Size? {
-  if Set.of(known.below).has_any(Set.of(known.above)) { return none }
-  floor = known.below.last_where(at => spots[at].thing.kind is not :door(_))
-    else panic("whoever adds a door has its lane's ends")
-  ceiling = known.above.first_where(at => spots[at].thing.kind is not :door(_))
-    else panic("whoever adds a door has its lane's ends")
+// Whether a merge of one kind of thing may shift another kind.
+table may_shift(merged: Kind, other: Kind) -> Bool {
+  _        | :junction    => false
+  :door(_) | :landmark(_) => false
+  _        | _            => true
+}
+
+// Returns where the thing should stand, or none if something would have to shift that may not.
+fn best_cut(spots: [Spot], known: Known, stays: Size, duplicate: Size) -> Size? {
+  kind = spots[stays].thing.kind
+  floor = known.below.last_where(at => not may_shift(kind, spots[at].thing.kind))
+    else panic("whoever adds a thing has its lane's ends")
+  ceiling = known.above.first_where(at => not may_shift(kind, spots[at].thing.kind))
+    else panic("whoever adds a thing has its lane's ends")
   if floor > ceiling { return none }
 
   cuts: List<Size> = List.filled_by(ceiling - floor, i => floor + 1 + i)
-  cuts.min_by(cut => (count_shifts(known, door, cut), cut != door, (cut - duplicate).abs()))
+  cuts.min_by(cut => (count_shifts(known, stays, cut), cut != stays, (cut - duplicate).abs()))
 }
 
-// Once a duplicate has been merged in the current version, shifts doors so that the one that stays
-// is in its known orders. Returns false, and shifts nothing, if that can't be done.
+pub type Outcome = done | contradiction | blocked | no_room
+
+// Once a duplicate on this lane has been merged in the current version, shifts things so that the
+// one that stays is in its known orders. If that can't be done, it shifts nothing and says why.
 //
-// No order that held is broken. What's known to be beyond a door that shifts is known to be beyond
+// No order that held is broken. What's known to be beyond a thing that shifts is known to be beyond
 // the one that stays, so it's either there already, or shifts too and keeps its turn.
+pub fn put_in_order(edit state: State, lane_id: Int, duplicate: Int, survivor: Int) -> Outcome {
+  claim if result is not :done { identical(state, old state) }
+  claim state.keeps_doors(old state, except: none)
+  claim history.keeps_rows(old state, state, state.version - 1)
+
+  (lane, previous) = (state.lane(lane_id), View { version: state.version - 1 })
+  stays = position_of(lane, previous, survivor)
+  known = known_orders(state, lane_id, stays)
+  if Set.of(known.below).has_any(Set.of(known.above)) { return :contradiction }
+  cut = best_cut(lane.spots, known, stays, position_of(lane, previous, duplicate))
+    else return :blocked
+  if lane.spots.size + count_shifts(known, stays, cut) > lanes.max_spots { return :no_room }
+
+  for placed, id in row_at(known, stays, cut).map(at => lane.spots[at].id_today()) {
+    from = position_of(state.lane(lane_id), previous, id)
+    if from != cut + placed { state.shift(lane_id, from, cut + placed) }
+  }
+
+  :done
+}
+
+// Puts a door that stays in its known orders. Returns false, and shifts nothing, if that can't be
+// done.
 pub fn settle(edit state: State, duplicate: Int, survivor: Int) -> Bool {
   claim if not result { identical(state, old state) }
   claim state.keeps_doors(old state, except: none)
   claim history.keeps_rows(old state, state, state.version - 1)
 
-  (lane_id, version) = (state.door(survivor).lane, state.version)
-  if state.door(duplicate).lane != lane_id { return false }
-
-  (lane, previous) = (state.lane(lane_id), View { version: version - 1 })
-  door = position_of(lane, previous, survivor)
-  known = known_orders(state, lane_id, door)
-  cut = best_cut(lane.spots, known, door, position_of(lane, previous, duplicate)) else return false
-  if lane.spots.size + count_shifts(known, door, cut) > lanes.max_spots { return false }
-
-  for placed, id in row_at(known, door, cut).map(at => lane.spots[at].thing.id) {
-    from = position_of(state.lane(lane_id), previous, id)
-    if from != cut + placed { state.shift_door(lane_id, from, cut + placed) }
-  }
-
-  true
+  lane_id = state.door(survivor).lane
+  state.door(duplicate).lane == lane_id
+    and put_in_order(edit state, lane_id, duplicate, survivor) is :done
 }
 
-fn position_of(lane: Lane, view: View, door: Int) -> Size {
-  lane.position(view, door) else panic("a door is missing from its lane")
+fn position_of(lane: Lane, view: View, id: Int) -> Size {
+  lane.position(view, id) else panic("a thing is missing from its lane")
 }

@@ -9,7 +9,8 @@ import ./rules/closures
 import ./rules/doors as door_rules
 import ./rules/old_maps
 import ./rules/reviews as review_rules
-import ./versions { View }
+import ./rules/twins as twin_rules
+import ./versions { Merged, View }
 import ./wording { Name, name_key }
 
 // A landmark is found by every name that it has had, since old maps still use them.
@@ -163,8 +164,8 @@ pub fn State.take_off_map(edit self, door: Int) {
   })
 }
 
-// Shifts a door along a lane, in the version that the caller has just started.
-pub fn State.shift_door(edit self, lane_id: Int, from: Size, to: Size) {
+// Shifts a thing along a lane, in the version that the caller has just started.
+pub fn State.shift(edit self, lane_id: Int, from: Size, to: Size) {
   claim history.keeps_rows(old self, self, @version - 1)
   claim @keeps_doors(old self, except: none)
 
@@ -175,6 +176,19 @@ pub fn State.shift_door(edit self, lane_id: Int, from: Size, to: Size) {
 pub fn State.landmark(self, id: Int) -> Landmark {
   @landmarks.get(id) else panic("a landmark is missing")
 }
+
+// Returns the merges that lead from a landmark or junction to the one that's on today's map.
+pub fn State.merges_of(self, landmark_id: Int) -> List<Merged> {
+  var merges = List<Merged>(), id = landmark_id
+  while @landmark(id).merged is some(merged) {
+    merges.push(merged)
+    id = merged.into
+  }
+
+  merges
+}
+
+pub fn State.surviving_landmark(self, id: Int) -> Int { @merges_of(id).last()?.into else id }
 
 pub fn State.name_of(self, landmark_id: Int) -> Name {
   @landmark(landmark_id).name_on(@current()) else panic("a landmark has no name")
@@ -189,7 +203,7 @@ pub State is saved_state.Stored {
 
   fn rules(before: State, after: State, edit tx: Tx) {
     // A new table won't compile until it's listed here.
-    State { version, last_id, landmarks, lanes, doors, reviews, syncs, dismissals } = after
+    State { version, last_id, landmarks, lanes, doors, reviews, syncs, dismissals: _ } = after
 
     counts_up = version >= before.version and last_id >= before.last_id
     kept_counts_up = tx.keeps_rule("no version or id is used twice", counts_up)
@@ -238,8 +252,12 @@ pub State is saved_state.Stored {
 
     tx.guard_rule(
       "only a supervisor decides on twins",
-      tx.role >= Role.supervisor.rank
-        or dismissals.all_changes(before.dismissals, (_, _, _) => false),
+      tx.role >= Role.supervisor.rank or twin_rules.are_left_undecided(before, after),
+    )
+
+    tx.guard_rule(
+      "a merged twin leaves the map, and leads to an older one",
+      twin_rules.leave_the_map(before, after),
     )
 
     // These keep the whole map small enough to download, and each row small enough to edit.

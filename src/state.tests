@@ -292,3 +292,47 @@ test "each limit allows its own size and no more" {
     for n in 0..100 + extra { lane.close(whole_lane, 2 + n, View { version: 1 }) }
   })) == fits
 }
+
+const twin_rule = "a merged twin leaves the map, and leads to an older one"
+
+// Version 2, in which lane 3 has landmarks 7 and 6 below its doors.
+fn map_with_two_bars() -> State {
+  var state = first_map()
+  version = state.new_version()
+  for _ in 0..2 {
+    bar = Thing { id: state.new_id(), kind: :landmark(:left) }
+    state.edit_lane(3, lane => lane.add_past(0, :up, bar, stamp(version)))
+    state.landmarks.insert(bar.id, Landmark {
+      ..Landmark("the bar", version, is_junction: false),
+      lanes: [3],
+    })
+  }
+
+  state
+}
+
+test "only a supervisor merges a twin, in the new version and into an older one of its type" {
+  (role, version, into, leaves) =
+    (each(Role.all), each(2, 3, 4), each(6, 7, 1, 4), each(false, true))
+  broken = rule_broken_by(map_with_two_bars(), role, state => {
+    if leaves { state.edit_lane(3, lane => lane.end_spot(1, 3)) }
+    state.edit_landmark(7, it => it.merge(Merged { into, version }))
+  })
+
+  expect (broken is none) == (role is :supervisor and version == 3 and into == 6 and leaves)
+  if role is :supervisor and version > 2 { expect broken is none or broken == twin_rule }
+}
+
+test "a twin's merge is never undone, and gives no id to an old map" {
+  var merged = map_with_two_bars()
+  merged.edit_landmark(7, it => it.merge(Merged { into: 6, version: 2 }))
+  old_rule = "old versions of the map never change"
+  expect rule_broken_by(
+    merged,
+    :supervisor,
+    state => state.edit_landmark(7, it => it.merged = none),
+  ) == old_rule
+  expect rule_broken_by(merged, :supervisor, state => {
+    state.edit_lane(3, lane => lane.relabel(7, Merged { into: 6, version: 2 }))
+  }) == old_rule
+}

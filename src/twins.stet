@@ -5,6 +5,7 @@ import json { Json }
 import server/http { Request, Response, Staff }
 import server/verbs { Verbs }
 import ./duplicates { Wanted }
+import ./merging { Obstacle }
 import ./state { database, Dismissal, State }
 import ./wording { name_key }
 
@@ -61,6 +62,16 @@ fn namesakes(state: State, key: Str) -> Map<Family, List<Batch>> {
   families
 }
 
+// Returns what a supervisor has told this thing apart from, as it's known after any merges since.
+fn dismissed_for(state: State, thing: Mapped) -> List<Int> {
+  dismissal = state.dismissals.get(thing.id) else return []
+  dismissal.others.map(id => if thing.family.sort is :lane {
+    id
+  } else {
+    state.surviving_landmark(id)
+  })
+}
+
 // Finds candidates on one version of the map, and reads each name's things just once.
 type Search { by_name: Map<Text, Map<Family, List<Batch>>> = Map() }
 
@@ -73,7 +84,7 @@ fn Search.candidates(edit self, state: State, thing: Mapped) -> List<Int> {
   batches = families.get(thing.family) else panic("a thing has its own name")
   first = batches.partition_point(batch => batch.version <= had.version)
   end = batches.partition_point(batch => batch.version < thing.version)
-  dismissed = Set.of(state.dismissals.get(thing.id)?.others else [])
+  dismissed = Set.of(dismissed_for(state, thing))
   var found = List<Int>()
   for batch in batches[first..end] {
     if not had.includes(batch.version) { found += batch.ids.filter(id => not dismissed.has(id)) }
@@ -107,26 +118,37 @@ fn list_twins(_: Staff<Text>, request: Request, wanted: Wanted) -> TwinsReply {
   database.read(request, state => page(state, wanted))
 }
 
-pub type Finding = different
-pub data Verdict is Json { verdict: Finding }
+pub type Verdict = same(SameAs) | different
+pub Verdict is Json { tag = :member("verdict") }
+pub data SameAs { older: Int }
+pub SameAs is Json { older as "as" }
 
-// Returns the id of the thing that stays.
+// Returns the id of the thing that stays. If this fails, the caller has to discard `state`.
 pub fn decide(edit state: State, id: Int, verdict: Verdict) -> Int {
   thing = mapped(state, id) else fail error.not_found()
-  match verdict.verdict {
-    :different => {
-      dismiss(edit state, thing)
-      id
-    }
+  :same(other) = verdict else {
+    dismiss(edit state, thing)
+    return id
   }
+
+  merge(edit state, thing, other.older) catch obstacle { fail obstacle.to_error() }
+  other.older
+}
+
+fn merge(edit state: State, thing: Mapped, older: Int) {
+  sort = thing.family.sort
+  if older >= thing.id or mapped(state, older)?.family.sort != sort or sort is not :landmark {
+    fail Obstacle.not_an_older_twin
+  }
+
+  merging.merge_marks(edit state, thing.id, older)
 }
 
 fn dismiss(edit state: State, thing: Mapped) {
   var search = Search {}
   present = search.candidates(state, thing)
   if present.is_empty() { return }
-  earlier: List<Int> = state.dismissals.get(thing.id)?.others else []
-  state.dismissals.put(thing.id, Dismissal { others: earlier + present })
+  state.dismissals.put(thing.id, Dismissal { others: dismissed_for(state, thing) + present })
 }
 
 data VerdictReply is Json { map_version: Int, id: Int }

@@ -3,7 +3,7 @@
 import server/scenarios { Reply, TestClient, kill, start }
 import ./scenes {
   door, junction, landmark, lane, log_in, map_twice, past_doors, refusal, rename, split, sync,
-  with_server,
+  with_server, walk, ask_the_way, step_texts, look_up, upload, try_sync, row_of_doors,
 }
 
 fn stairs_past(count: Int) -> Text {
@@ -34,6 +34,35 @@ fn listed(supervisor: TestClient, query: Str = "") -> Text {
 
 fn tell_apart(supervisor: TestClient, id: Int) -> Reply {
   supervisor.post("/twins/{id}", `{"verdict":"different"}`)
+}
+
+fn try_merge(supervisor: TestClient, id: Int, older: Int) -> Reply {
+  supervisor.post("/twins/{id}", json.object().put("verdict", "same").put("as", older).finish())
+}
+
+// Returns the version that the merge made.
+fn merge_twin(supervisor: TestClient, id: Int, older: Int) -> Int {
+  reply = try_merge(supervisor, id, older)
+  expect reply.status() == 200 and reply.int_at("id") == older
+  reply.int_at("map_version")
+}
+
+// Expects the merge to be refused for that reason, and to change nothing.
+fn expect_obstacle(supervisor: TestClient, id: Int, older: Int, obstacle: Obstacle) {
+  map = supervisor.get("/map").body
+  reply = try_merge(supervisor, id, older)
+  expect refusal(reply) == "409 cannot_merge" and reply.text_at("message") == "{obstacle.message}"
+  expect supervisor.get("/map").body == map
+}
+
+// Syncs from version 1, with the carrier's own earlier syncs on top of it.
+fn sync_offline(name: Str, earlier_syncs: [Int], changes: [Text]) -> Reply {
+  log_in(name).post("/syncs", upload("{earlier_syncs} {changes.size}", 1, changes, earlier_syncs))
+}
+
+fn look_up_offline(carrier: TestClient, earlier_syncs: [Int], description: Str) -> Reply {
+  query = earlier_syncs.map(version => "&earlier_syncs={version}").join("")
+  carrier.get("/lookup?map_version=1{query}&description={description.percent_encode()}")
 }
 
 // A door, a bar and another door, walking up from the bakery.
@@ -79,7 +108,7 @@ test "a candidate has the same type and today's name, and wasn't on the carrier'
       lane("Rua Baixa", "the bus stop", "the water tank"),
       landmark("x", "left", "just above the bus stop, Rua Baixa"),
     ])
-    _ = log_in("ana").post("/syncs", scenes.upload("more", 1, [bar], [2]))
+    _ = log_in("ana").post("/syncs", upload("more", 1, [bar], [2]))
     _ = sync(sofia, 6, [rename("#15", "x")])
     expect listed(sofia) == ""
 
@@ -117,5 +146,105 @@ test "case 7: only a supervisor decides, and only of a junction, lane or landmar
     (sofia, ana) = (map_the_stairway(), log_in("ana"))
     expect refusal(tell_apart(sofia, each(13, 16, 0))) == "404 not_found"
     expect ana.get("/twins").status() == 403 and tell_apart(ana, 10).status() == 403
+  })
+}
+
+test "case 6: two bars become one, between the doors on either side of each" with scenarios {
+  with_server(() => {
+    sofia = map_twice(bar_between_doors("the bar"), bar_between_doors("Bar"))
+    expect merge_twin(sofia, 9, 6) == 4 and listed(sofia) == ""
+    expect walk(sofia, 3) == "1 4r 8l 5l 6r 10l 7l 2"
+    expect step_texts(ask_the_way(sofia, "the bus stop", 7))
+      == ["From the bus stop, walk up Beco do Sol to the second door on the left above the bar."]
+
+    expect look_up(sofia, 3, "first door on the left above #9").int_at("id") == 10
+    expect look_up(sofia, 4, "first door on the left above the bar").int_at("id") == 10
+    expect refusal(look_up(sofia, 4, "first door on the left above #9")) == "404 unknown_landmark"
+    expect try_merge(sofia, 9, 6).status() == 404 and tell_apart(sofia, 9).status() == 404
+  })
+}
+
+test "case 7: two bars with a known door between them aren't listed, and can't be merged"
+    with scenarios {
+  with_server(() => {
+    sofia = map_the_stairway()
+    _ = sync(sofia, 3, [
+      landmark("the bar", "right", "just above the bakery"),
+      door("left", "just above the bar"),
+      landmark("the bar", "right", "just past the first door on the left above the bar"),
+    ])
+
+    expect listed(sofia) == "10[5] 11[6] 12[7]"
+    expect_obstacle(sofia, 18, 16, :contradiction)
+    expect_obstacle(sofia, 16, each(18, 16, 8, 5, 3, 99, -1), :not_an_older_twin)
+  })
+}
+
+test "landmarks are only merged on one lane, and if no junction would have to move" with scenarios {
+  with_server(() => {
+    sofia = map_twice(
+      [
+        split("the well", "just above the bakery"),
+        landmark("the bar", "left", "just above the well"),
+      ],
+      [
+        landmark("the bar", "right", "just above the bakery"),
+        split("the fork", "just above the bar"),
+      ],
+    )
+
+    _ = sync(sofia, 1, [
+      lane("Rua Alta", "the bus stop", "the water tank"),
+      landmark("the bar", "left", "just above the bus stop, Rua Alta"),
+    ])
+
+    expect_obstacle(sofia, 7, 6, :junction_in_the_way)
+    expect_obstacle(sofia, 10, 6, :on_different_lanes)
+  })
+}
+
+test "a merge that needs a shift needs room on the lane" with scenarios {
+  with_server(() => {
+    room = each(0, 1)
+    sofia = map_twice(bar_between_doors("the bar"), bar_between_doors("Bar"))
+    _ = sync(sofia, 3, List.filled(991 - room, door("right", "just below the water tank")))
+    if room == 0 {
+      expect_obstacle(sofia, 9, 6, :lane_is_full)
+    } else {
+      _ = merge_twin(sofia, 9, 6)
+    }
+  })
+}
+
+test "a rename from an old map is of one copy there, and of the one that stays today"
+    with scenarios {
+  with_server(() => {
+    sofia = map_twice(bar_between_doors("the bar"), bar_between_doors("the pub"))
+    _ = merge_twin(sofia, 9, 6)
+    expect sync(sofia, 3, [rename("the pub", "the inn")]).json_at("ids") == "[6]"
+    expect look_up(sofia, 5, "first door on the right below the inn").int_at("id") == 5
+
+    // Version 3 with that sync on top still has two landmarks, of which one was renamed.
+    for (name, id) in [("the inn", 10), ("the bar", 7)] {
+      description = "first door on the left above {name}".percent_encode()
+      expect sofia.get("/lookup?map_version=3&earlier_syncs=5&description={description}")
+          .int_at("id")
+        == id
+    }
+
+    expect refusal(look_up_offline(sofia, [3], "first door on the left above the inn"))
+      == "404 unknown_landmark"
+  })
+}
+
+test "a dismissed candidate stays dismissed as the thing that it's merged into" with scenarios {
+  with_server(() => {
+    (inn, bar) =
+      (landmark("the pub", "left", past_doors(0)), landmark("the bar", "left", past_doors(0)))
+    sofia = map_twice([inn], [bar])
+    _ = sync(sofia, 1, [bar])
+    expect tell_apart(sofia, 7).status() == 200
+    _ = sync(sofia, merge_twin(sofia, 6, 5), [rename("the pub", "the bar")])
+    expect listed(sofia) == ""
   })
 }

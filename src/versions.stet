@@ -27,3 +27,6 @@ pub data Stamp {
   based_on: Int,
   is_move: Bool = false,  // if so, the member needn't be the carrier who found the door
 }
+
+// Says that a junction or landmark became one with an older one, and in which version.
+pub data Merged { into: Int, version: Int }
