@@ -111,7 +111,7 @@ pub fn apply(edit state: State, view: View, stamp: Stamp, change: Change) -> Int
       rename(edit state, id, renaming.name, stamp.version)
     }
     :set_entrance(setting) => {
-      id = finding.junction(state, view, setting.junction)
+      id = state.surviving_landmark(finding.junction(state, view, setting.junction))
       state.edit_landmark(id, junction => junction.is_entrance = setting.is_entrance)
       id
     }
@@ -186,11 +186,14 @@ fn add_lane(edit state: State, view: View, stamp: Stamp, new: AddLane) -> Int {
 
   bottom = finding.junction(state, view, new.bottom)
   top = finding.junction(state, view, new.top)
-  if bottom == top { fail Refusal.same_junction }
+  if state.surviving_landmark(bottom) == state.surviving_landmark(top) {
+    fail Refusal.same_junction
+  }
 
   id = state.new_id()
-  state.lanes.insert(id, Frozen.of(Lane(new.name, new.kind, bottom, top, stamp)))
-  for end in [bottom, top] {
+  (below, above) = (state.merges_of(bottom), state.merges_of(top))
+  state.lanes.insert(id, Frozen.of(Lane(new.name, new.kind, bottom, top, stamp, below, above)))
+  for end in [bottom, top] + (below + above).map(merged => merged.into) {
     state.edit_landmark(end, junction => junction.lanes.push(id))
   }
 

@@ -71,9 +71,9 @@ fn which_one(state: State, lane: Lane, leg: Leg) -> Text {
 spec fn follows_step(spots: [Spot], start: Int, end: Int, step: Step) -> Bool {
   0 <= start < spots.size
     and 0 <= end < spots.size
-    and spots[start].thing.id == step.from
+    and spots[start].id_today() == step.from
     and spots[start].thing.kind is :junction
-    and spots[end].thing.id == step.to
+    and spots[end].id_today() == step.to
     and (if step.heading is :up { start < end } else { end < start })
     and every i in min(start, end)..max(start, end) { spots[i].closures.size == 0 }
 }

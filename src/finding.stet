@@ -63,9 +63,15 @@ pub spec fn is_called(state: State, view: View, label: Label, id: Int) -> Bool {
     and fits(label, id, name)
 }
 
-pub spec fn is_lane_at(state: State, landmark_id: Int, label: Label?, lane_id: Int) -> Bool {
+pub spec fn is_lane_at(
+  state: State,
+  view: View,
+  landmark_id: Int,
+  label: Label?,
+  lane_id: Int,
+) -> Bool {
   state.landmarks.row(landmark_id) is some(mark)
-    and mark.lanes.has(lane_id)
+    and mark.may_be_on(lane_id, view)
     and state.lanes.row(lane_id) is some(lane)
     and if label is some(wanted) { fits(wanted, lane_id, lane.name) }
 }
@@ -93,16 +99,16 @@ fn lanes_called(state: State, label: Label) -> Set<Int> {
   Set.of(state.lanes.all_with_key(it => it.name, name_key(label.name)).keys())
 }
 
-// Returns the ids of a landmark's lanes on any version of the map, or of those that are wanted.
-fn lanes_at(state: State, landmark_id: Int, wanted: Set<Int>?) -> List<Int> {
+// Returns the ids of the lanes that a landmark may be on, or of those that are wanted.
+fn lanes_at(state: State, view: View, landmark_id: Int, wanted: Set<Int>?) -> List<Int> {
   claim every id: Int {
     result.has(id)
       == (state.landmarks.row(landmark_id) is some(mark)
-        and mark.lanes.has(id)
+        and mark.may_be_on(id, view)
         and if wanted is some(ids) { ids.has(id) })
   }
 
-  state.landmark(landmark_id).lanes.filter(id => wanted?.has(id) else true)
+  state.landmark(landmark_id).lanes_on(view).filter(id => wanted?.has(id) else true)
 }
 
 // Returns the landmark or junction that the label fits, on the given lane if there is one.
@@ -111,7 +117,8 @@ pub fn landmark(state: State, view: View, label: Label, lane: Label?) -> Int {
   wanted = lane.map(it => lanes_called(state, it))
   if wanted is not none {
     ids.retain(id => {
-      lanes_at(state, id, wanted).any(lane_id => state.lane(lane_id).position(view, id) is not none)
+      lanes_at(state, view, id, wanted)
+        .any(lane_id => state.lane(lane_id).position(view, id) is not none)
     })
   }
 
@@ -126,32 +133,51 @@ pub fn junction(state: State, view: View, label: Label) -> Int {
   only(junctions_called(state, view, label), if_none: :unknown_landmark)
 }
 
-// Returns the entrance that the label fits on the current map.
-pub fn entrance(state: State, label: Label) -> Int {
+// Returns the entrance that the label fits on the current map, where a merged one's id still works.
+pub fn entrance(state: State, given: Label) -> Int {
+  var label = copy given
+  if given.id is some(id) and state.landmarks.has(id) { label.id = state.surviving_landmark(id) }
   ids = junctions_called(state, state.current(), label).filter(id => state.landmark(id).is_entrance)
   only(ids, if_none: :unknown_entrance)
 }
 
-// Returns the id of the lane that joins two junctions, and its span between them.
-pub fn passage(state: State, view: View, lane_label: Label, from: Label, to: Label) -> (Int, Span) {
+// The part of a lane between two of its junctions, by their ids on the carrier's map.
+data Passage { lane: Int, from: Int, to: Int }
+
+fn passage_on(state: State, view: View, lane_label: Label, from: Label, to: Label) -> Passage {
   wanted = some(lanes_called(state, lane_label))
   ends = Set.of(junctions_called(state, view, to))
-  var found: (Int, Span)? = none
+  var found: Passage? = none
   for start in junctions_called(state, view, from) {
-    for lane_id in lanes_at(state, start, wanted) {
+    for lane_id in lanes_at(state, view, start, wanted) {
       lane = state.lane(lane_id)
       one = lane.position(view, start) else continue
       for other, spot in lane.spots {
-        is_end = spot.thing.kind is :junction and ends.has(spot.thing.id) and spot.is_on(view)
+        is_end = spot.thing.kind is :junction and ends.has(spot.id_on(view)) and spot.is_on(view)
         if is_end and other != one {
           if found is not none { fail Refusal.ambiguous }
-          found = (lane_id, Span { low: min(one, other), high: max(one, other) })
+          found = Passage { lane: lane_id, from: start, to: spot.id_on(view) }
         }
       }
     }
   }
 
   found else fail Refusal.unknown_passage
+}
+
+// Returns the id of the lane that joined two junctions on that map, and its span between them
+// today.
+pub fn passage(state: State, view: View, lane_label: Label, from: Label, to: Label) -> (Int, Span) {
+  meant = passage_on(state, view, lane_label, from, to)
+  (one, other) =
+    (junction_today(state, meant.lane, meant.from), junction_today(state, meant.lane, meant.to))
+  if one == other { fail Refusal.same_junction }
+  (meant.lane, Span { low: min(one, other), high: max(one, other) })
+}
+
+fn junction_today(state: State, lane_id: Int, id: Int) -> Size {
+  state.lane(lane_id).position(state.current(), state.surviving_landmark(id))
+    else panic("a junction is missing from its lane")
 }
 
 // A thing on a lane, and the way that the carrier was walking when they came to it.
@@ -165,7 +191,7 @@ pub spec fn things_on(state: State, view: View, lane_id: Int) -> [Thing] {
 pub spec fn sets_out(state: State, view: View, start: Start, way: Found) -> Bool {
   way.heading == start.heading
     and is_called(state, view, start.landmark, way.id)
-    and is_lane_at(state, way.id, start.lane, way.lane)
+    and is_lane_at(state, view, way.id, start.lane, way.lane)
     and lanes.has_more_beyond(things_on(state, view, way.lane), way.id, way.heading)
 }
 
@@ -207,7 +233,7 @@ fn ways_to_start(state: State, view: View, start: Start) -> List<Found> {
       ways.has(way) == (ids[..done].has(way.id) and sets_out(state, view, start, way))
     }
 
-    lane_ids = lanes_at(state, id, wanted)
+    lane_ids = lanes_at(state, view, id, wanted)
     for lanes_done, lane_id in lane_ids {
       invariant every way: Found {
         ways.has(way)

@@ -14,12 +14,18 @@ pub fn Naming.is_on(self, view: View) -> Bool {
   view.includes(@version) and not (@through_merge is some(merge) and not view.includes(merge))
 }
 
+// A lane that a merge brought to a junction or landmark, and the version of that merge.
+pub data Gain { lane: Int, version: Int }
+
+pub const max_lanes = 200
+
 // A junction is a landmark where lanes meet or end. Any other stands on just one lane.
 pub data Landmark {
   names: List<Naming>,  // in the order that they were synced
   is_junction: Bool,
   is_entrance: Bool = false,
   lanes: List<Int> = [],
+  gained: List<Gain> = [],
   merged: Merged? = none,
 }
 
@@ -38,6 +44,22 @@ pub fn Landmark.rename(edit self, name: Name, version: Int, through_merge: Int? 
   }
 
   @names.push(Naming { version, name, through_merge })
+}
+
+// Returns the lanes that it may be on, on that map.
+pub fn Landmark.lanes_on(self, view: View) -> List<Int> {
+  claim every id: Int { result.has(id) == @may_be_on(id, view) }
+
+  @lanes + @gained.filter(gain => view.includes(gain.version)).map(gain => gain.lane)
+}
+
+pub spec fn Landmark.may_be_on(self, lane: Int, view: View) -> Bool {
+  @lanes.has(lane) or any gain in @gained { gain.lane == lane and view.includes(gain.version) }
+}
+
+// Puts it on a lane from that version on, unless it's there already.
+pub fn Landmark.gain(edit self, lane: Int, version: Int) {
+  if not @lanes_on(View { version }).has(lane) { @gained.push(Gain { lane, version }) }
 }
 
 // Takes it off the map from that version on.

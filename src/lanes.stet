@@ -65,6 +65,9 @@ pub fn Spot.is_on(self, view: View) -> Bool {
   view.includes(@since()) and not (@ended is some(version) and view.includes(version))
 }
 
+// Whether it's a junction on today's map.
+pub fn Spot.divides_passages(self) -> Bool { @thing.kind is :junction and @ended is none }
+
 pub const max_spots = 1_000
 
 pub type Lane {
@@ -80,10 +83,23 @@ pub type Lane {
 
 pub Lane is store.Row
 
-pub fn Lane.new(name: Str, kind: LaneKind, bottom: Int, top: Int, stamp: Stamp) -> Lane {
+// An end may have been merged since the carrier's map, so each comes with what it became.
+pub fn Lane.new(
+  name: Str,
+  kind: LaneKind,
+  bottom: Int,
+  top: Int,
+  stamp: Stamp,
+  bottom_became: List<Merged> = [],
+  top_became: List<Merged> = [],
+) -> Lane {
   claim as_of(result.spots, stamp.version - 1).size == 0
 
-  spots = [bottom, top].map(id => Spot { thing: Thing { id, kind: :junction }, added: stamp })
+  spots = [
+    Spot { thing: Thing { id: bottom, kind: :junction }, added: stamp, became: bottom_became },
+    Spot { thing: Thing { id: top, kind: :junction }, added: stamp, became: top_became },
+  ]
+
   Lane { name, kind, added: stamp.version, spots }
 }
 
@@ -290,13 +306,20 @@ pub fn Lane.passages(self) -> List<Span> {
 
   var found = List<Span>(), low = 0
   for high in 1..@spots.size {
-    if @spots[high].thing.kind is not :junction { continue }
+    if not @spots[high].divides_passages() { continue }
     found.push(Span { low, high })
     low = high
   }
 
   found
 }
+
+// Returns the ids that the things at the span's bottom and top have today.
+pub fn Lane.ends_of(self, span: Span) -> (Int, Int) {
+  (@spots[span.low].id_today(), @spots[span.high].id_today())
+}
+
+pub fn Lane.whole(self) -> Span { Span { low: 0, high: @spots.size - 1 } }
 
 pub fn Lane.is_open(self, span: Span) -> Bool {
   require span.high < @spots.size

@@ -45,9 +45,7 @@ fn thing_reply(state: State, thing: Thing) -> ThingReply {
 fn lane_reply(state: State, id: Int, heading: Heading) -> LaneReply {
   lane = state.lane(id)
   walk = lane.walk(state.current(), heading).map(thing => thing_reply(state, thing))
-  closed = lane.passages()
-    .filter(span => not lane.is_open(span))
-    .map(span => (lane.spots[span.low].thing.id, lane.spots[span.high].thing.id))
+  closed = lane.passages().filter(span => not lane.is_open(span)).map(span => lane.ends_of(span))
 
   LaneReply { id, name: lane.name, kind: lane.kind, heading, walk, closed }
 }
@@ -58,7 +56,11 @@ data MapReply is Json { map_version: Int, junctions: List<JunctionReply>, lanes:
 // inside the read, which is the only work that shares its core.
 fn show_map(_: SignedIn<Text>, request: Request) -> Response {
   database.read(request, state => {
-    junctions = state.landmarks.all().keys().filter(id => state.landmark(id).is_junction)
+    junctions = state.landmarks.all().keys().filter(id => {
+      mark = state.landmark(id)
+      mark.is_junction and mark.merged is none
+    })
+
     map = MapReply {
       map_version: state.version,
       junctions: junctions.map(id => junction_reply(state, id)),

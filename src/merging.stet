@@ -1,17 +1,24 @@
-// Makes one of two landmarks that a supervisor has found to be the same.
+// Makes one of two junctions or landmarks that a supervisor has found to be the same.
 import error
+import ./closing { Closure }
 import ./history
+import ./landmarks { max_lanes }
+import ./lanes { Lane }
 import ./ordering
 import ./state { State }
-import ./versions { Merged }
+import ./versions { Merged, View }
 
 // The reasons why two things can't be merged.
 pub table Obstacle    | message: error.Sentence {
   not_an_older_twin   | "It can only be merged into an older thing of the same type on today's map."
   on_different_lanes  | "The two landmarks are on different lanes."
+  end_of_shared_lane  | "The two junctions share a lane, and one of them is its end."
+  closed_between      | "A closure runs just from one of the junctions to the other."
   contradiction       | "The known orders contradict each other about the pair."
   junction_in_the_way | "Another junction would have to move."
   lane_is_full        | "A lane can have at most 1,000 places for junctions, landmarks and doors."
+  too_many_lanes      | "A junction can be on at most 200 lanes."
+  too_many_closures   | "A passage can have at most 100 closures."
 }
 
 pub fn Obstacle.to_error(self) -> error.Error { error.new(409, @message, code: "cannot_merge") }
@@ -22,17 +29,52 @@ pub fn merge_marks(edit state: State, newer: Int, older: Int) {
   claim if succeeds { history.extends(old state, state) }
   claim if succeeds and (old state).has_every_door() { state.has_every_door() }
 
-  (mark, stays) = (state.landmark(newer), state.landmark(older))
-  if mark.lanes != stays.lanes { fail Obstacle.on_different_lanes }
+  mark = state.landmark(newer)
+  (its_lanes, older_lanes) = (state.lanes_today(mark), state.lanes_today(state.landmark(older)))
+  gains = its_lanes.filter(id => not older_lanes.has(id))
+  if not mark.is_junction and not gains.is_empty() { fail Obstacle.on_different_lanes }
+  if older_lanes.size + gains.size > max_lanes { fail Obstacle.too_many_lanes }
 
   merged = Merged { into: older, version: state.new_version() }
-  for lane_id in mark.lanes { join_on_lane(edit state, lane_id, newer, merged) }
+  for lane_id in its_lanes {
+    if gains.has(lane_id) {
+      state.edit_lane(lane_id, lane => lane.relabel(newer, merged))
+    } else if mark.is_junction {
+      join_junctions_on_lane(edit state, lane_id, newer, merged)
+    } else {
+      join_on_lane(edit state, lane_id, newer, merged)
+    }
+  }
+
   state.edit_landmark(newer, it => it.merge(merged))
+  state.edit_landmark(older, it => {
+    it.is_entrance = it.is_entrance or mark.is_entrance
+    for lane_id in gains { it.gain(lane_id, merged.version) }
+  })
+}
+
+fn join_junctions_on_lane(edit state: State, lane_id: Int, newer: Int, merged: Merged) {
+  was = state.lane(lane_id)
+  (bottom, top) = was.ends_of(was.whole())
+  if [bottom, top].any(end => end == newer or end == merged.into) {
+    fail Obstacle.end_of_shared_lane
+  }
+
+  closures = closing.closures_of(was).map(closure => closure.with_one_junction(newer, merged.into))
+  if closures.any(closure => closure.from == closure.to) { fail Obstacle.closed_between }
+  join_on_lane(edit state, lane_id, newer, merged)
+  put_closures_back(edit state, lane_id, closures, was)
+}
+
+fn put_closures_back(edit state: State, lane_id: Int, closures: [Closure], was: Frozen<Lane>) {
+  today = state.current()
+  state.edit_lane(lane_id, lane => closing.put_back(edit lane, closures, today))
+  if not closing.is_within_limit(was, state.lane(lane_id)) { fail Obstacle.too_many_closures }
 }
 
 // Leaves just the older of two things on a lane, in its known orders.
 fn join_on_lane(edit state: State, lane_id: Int, newer: Int, merged: Merged) {
-  at = state.lane(lane_id).position(state.current(), newer)
+  at = state.lane(lane_id).position(View { version: merged.version - 1 }, newer)
     else panic("a thing is missing from its lane")
   state.edit_lane(lane_id, lane => {
     lane.end_spot(at, merged.version)

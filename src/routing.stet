@@ -7,11 +7,11 @@ pub data Leg { lane: Size, span: Span, heading: Heading }
 
 // Return the ids of the things at which a leg begins and ends.
 pub fn Leg.from(self, lanes: [Frozen<Lane>]) -> Int {
-  lanes[@lane].spots[if @heading is :up { @span.low } else { @span.high }].thing.id
+  lanes[@lane].spots[if @heading is :up { @span.low } else { @span.high }].id_today()
 }
 
 pub fn Leg.to(self, lanes: [Frozen<Lane>]) -> Int {
-  lanes[@lane].spots[if @heading is :up { @span.high } else { @span.low }].thing.id
+  lanes[@lane].spots[if @heading is :up { @span.high } else { @span.low }].id_today()
 }
 
 // A door, by its lane's index and its position on that lane.
@@ -24,7 +24,7 @@ spec fn avoids_closures(lanes: [Frozen<Lane>], leg: Leg) -> Bool {
 }
 
 pub spec fn id_at(lanes: [Frozen<Lane>], lane: Int, position: Int) -> Int? {
-  lanes.get(lane)?.spots.get(position)?.thing.id
+  lanes.get(lane)?.spots.get(position)?.id_today()
 }
 
 pub spec fn start_of(lanes: [Frozen<Lane>], leg: Leg) -> Int? {
@@ -90,7 +90,7 @@ pub fn plan(lanes: [Frozen<Lane>], last_id: Size, junction: Size, goal: Goal) ->
   costs = legs.map(
     leg => u32(lanes[leg.lane].spots[leg.span.low..leg.span.high].count(spot => spot.ended is none))
   )
-  door = lanes[goal.lane].spots[goal.position].thing.id
+  door = lanes[goal.lane].spots[goal.position].id_today()
   path = try cheapest_path(last_id + 1, edges, costs, junction, door)
 
   var route = List<Leg>()

@@ -2,8 +2,9 @@
 import server/saved_state { Tx }
 import server/store
 import ./accounts { Role }
+import ./closing
 import ./history
-import ./landmarks { Landmark }
+import ./landmarks { Landmark, max_lanes }
 import ./lanes { Lane, max_spots }
 import ./rules/closures
 import ./rules/doors as door_rules
@@ -190,6 +191,8 @@ pub fn State.merges_of(self, landmark_id: Int) -> List<Merged> {
 
 pub fn State.surviving_landmark(self, id: Int) -> Int { @merges_of(id).last()?.into else id }
 
+pub fn State.lanes_today(self, mark: Landmark) -> List<Int> { mark.lanes_on(@current()) }
+
 pub fn State.name_of(self, landmark_id: Int) -> Name {
   @landmark(landmark_id).name_on(@current()) else panic("a landmark has no name")
 }
@@ -275,19 +278,16 @@ pub State is saved_state.Stored {
 
     tx.guard_rule(
       "a landmark's size",
-      landmarks.all_new_values(
-        before.landmarks,
-        it => max(it.names.size, it.lanes.size),
-        size => size <= 200,
-      ),
+      landmarks.all_changes(before.landmarks, (_, _, now) => {
+        now is not some(mark)
+          or (mark.names.size <= 200 and after.lanes_today(mark).size <= max_lanes)
+      }),
       message: "A landmark or junction can have at most 200 names, and be on at most 200 lanes.",
     )
 
     tx.guard_rule(
       "a passage's closures",
-      lanes.all_changes(before.lanes, (_, was, now) => {
-        closures.most_on(now) <= max(100, closures.most_on(was))  // Older data may have more.
-      }),
+      lanes.all_changes(before.lanes, (_, was, now) => closing.is_within_limit(was, now)),
       message: "That passage has 100 closures that this map lacks. Download the map, or leave that change out.",
     )
   }

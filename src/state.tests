@@ -95,6 +95,7 @@ test "a landmark keeps its kind and its lanes, and only gains lanes that are new
   expect not is_allowed(:supervisor, state => state.edit_landmark(1, it => it.lanes.clear()))
   expect not is_allowed(:supervisor, state => state.edit_landmark(1, it => it.lanes.push(3)))
   expect is_allowed(:carrier, state => add_lane(edit state, 2))
+  expect not is_allowed(:supervisor, state => state.edit_landmark(1, it => it.gain(9, version: 1)))
 }
 
 test "nothing new is dated back to an old map" {
@@ -335,4 +336,32 @@ test "a twin's merge is never undone, and gives no id to an old map" {
   expect rule_broken_by(merged, :supervisor, state => {
     state.edit_lane(3, lane => lane.relabel(7, Merged { into: 6, version: 2 }))
   }) == old_rule
+}
+
+test "a merge of junctions leaves a closure between the same two, and closes nothing else" {
+  // Version 3 splits the closed lane at 6 and then 7, and has the closure run from 7 to the top.
+  var before = closed_map()
+  version = before.new_version()
+  for _ in 0..2 {
+    well = Thing { id: before.new_id(), kind: :junction }
+    before.edit_lane(3, lane => lane.add_past(0, :up, well, stamp(version)))
+    before.landmarks.insert(well.id, Landmark {
+      ..Landmark("the well", version, is_junction: true),
+      lanes: [3],
+    })
+  }
+
+  before.edit_lane(3, lane => lane.reopen(Span { low: 0, high: 1 }, View { version }))
+  opened = each(Span { low: 0, high: 0 }, Span { low: 1, high: 2 }, Span { low: 1, high: 5 })
+  broken = rule_broken_by(before, :supervisor, state => {
+    merged = Merged { into: 6, version: 4 }
+    state.edit_landmark(7, it => it.merge(merged))
+    state.edit_lane(3, lane => {
+      lane.end_spot(1, 4)
+      lane.relabel(7, merged)
+      lane.reopen(opened, View { version })
+    })
+  })
+
+  expect broken == if opened.high == 2 { none } else { some(closure_rule) }
 }

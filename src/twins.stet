@@ -33,7 +33,7 @@ fn mapped(state: State, id: Int) -> Mapped? {
   family = if mark.is_junction {
     Family { sort: :junction }
   } else {
-    Family { sort: :landmark, lane: mark.lanes.last() }
+    Family { sort: :landmark, lane: state.lanes_today(mark).first() }
   }
 
   Mapped { id, family, name, version: mark.names[0].version }
@@ -137,7 +137,7 @@ pub fn decide(edit state: State, id: Int, verdict: Verdict) -> Int {
 
 fn merge(edit state: State, thing: Mapped, older: Int) {
   sort = thing.family.sort
-  if older >= thing.id or mapped(state, older)?.family.sort != sort or sort is not :landmark {
+  if older >= thing.id or mapped(state, older)?.family.sort != sort or sort is :lane {
     fail Obstacle.not_an_older_twin
   }
 

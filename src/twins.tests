@@ -2,8 +2,9 @@
 // that brought twins.
 import server/scenarios { Reply, TestClient, kill, start }
 import ./scenes {
-  door, junction, landmark, lane, log_in, map_twice, past_doors, refusal, rename, split, sync,
-  with_server, walk, ask_the_way, step_texts, look_up, upload, try_sync, row_of_doors,
+  close, reopen, entrance, door, junction, landmark, lane, log_in, map_twice, past_doors, refusal,
+  rename, split, sync, with_server, walk, ask_the_way, step_texts, look_up, upload, try_sync,
+  row_of_doors,
 }
 
 fn stairs_past(count: Int) -> Text {
@@ -246,5 +247,159 @@ test "a dismissed candidate stays dismissed as the thing that it's merged into" 
     expect tell_apart(sofia, 7).status() == 200
     _ = sync(sofia, merge_twin(sofia, 6, 5), [rename("the pub", "the bar")])
     expect listed(sofia) == ""
+  })
+}
+
+fn closed_on(carrier: TestClient, lane_id: Int) -> Text {
+  carrier.get("/lanes/{lane_id}").json_at("lane.closed")
+}
+
+test "the lanes of two junctions meet at the one that stays" with scenarios {
+  with_server(() => {
+    sofia = map_the_stairway()
+    expect merge_twin(sofia, 10, 5) == 4 and merge_twin(sofia, 11, 6) == 5
+    expect listed(sofia) == "12[7]" and sofia.get("/map").int_at("junctions.size") == 4
+    expect walk(sofia, 3) == "1 4r 5 2" and walk(sofia, 12) == "5 13l 14l 15l 6"
+    expect ask_the_way(sofia, "the bus stop", 13).int_at("steps.1.from") == 5
+    expect look_up(sofia, 5, "third door on the left above the well, #12").int_at("id") == 15
+    expect look_up(sofia, 3, "third door on the left above #10, Escada Azul").int_at("id") == 15
+    expect refusal(look_up(sofia, 3, "third door on the left above #5, #12")) == "404 unknown_lane"
+  })
+}
+
+test "case 5: a merged junction takes its closure along, and is an entrance if either was"
+    with scenarios {
+  with_server(() => {
+    sofia = map_twice(
+      [
+        door("left", past_doors(0)),
+        split("the well", past_doors(1)),
+        door("left", "just above the well"),
+      ],
+      [
+        door("left", past_doors(0)),
+        json.object()
+          .put("type", "split_lane")
+          .put("name", "the well")
+          .put("at", past_doors(1))
+          .put("is_entrance", true)
+          .finish(),
+        landmark("the bar", "right", "just above the well"),
+        door("left", "just above the bar"),
+        close("Beco do Sol", "the well", "the water tank"),
+      ],
+    )
+
+    expect refusal(ask_the_way(sofia, "the bus stop", 5)) == "409 no_open_route"
+    _ = merge_twin(sofia, 9, 6)
+    expect walk(sofia, 3) == "1 4r 8l 5l 6 10r 11l 7l 2" and closed_on(sofia, 3) == "[[6,2]]"
+    expect refusal(ask_the_way(sofia, "the bus stop", each(7, 11))) == "409 no_open_route"
+    for from in ["#6", "#9"] {
+      expect step_texts(ask_the_way(sofia, from, 5))
+        == ["From the well, walk down Beco do Sol to the first door on the right below the well."]
+    }
+  })
+}
+
+test "case 7: junctions aren't merged backward, with a landmark, or with their lane's end"
+    with scenarios {
+  with_server(() => {
+    sofia = map_the_stairway()
+    expect_obstacle(sofia, 5, 10, :not_an_older_twin)
+    expect_obstacle(sofia, 10, 4, :not_an_older_twin)
+    expect_obstacle(sofia, 10, 2, :end_of_shared_lane)
+    expect_obstacle(sofia, 11, 10, :end_of_shared_lane)
+  })
+}
+
+// Three carriers each split the lane, which leaves "1 4r 7 6 5 2". Both 7 and 5 are the well.
+fn map_a_fork_between_wells() -> TestClient {
+  sofia = map_twice([split("the well", past_doors(0))], [split("the fork", past_doors(0))])
+  _ = sync(sofia, 1, [split("the well", past_doors(0))])
+  sofia
+}
+
+test "a closure keeps its junctions when they change order, made before the merge or after"
+    with scenarios {
+  with_server(() => {
+    sofia = map_a_fork_between_wells()
+    (from, to, expected) = each(
+      ("#1", "#7", "[[1,6],[6,5]]"),
+      ("#7", "#6", "[[6,5]]"),
+      ("#7", "#2", "[[5,2]]"),
+      ("#6", "#2", "[[6,5],[5,2]]"),
+    )
+
+    is_closed_first = each(false, true)
+    if not is_closed_first { _ = merge_twin(sofia, 7, 5) }
+    _ = sync(sofia, 4, [close("Beco do Sol", from, to)])
+    if is_closed_first { _ = merge_twin(sofia, 7, 5) }
+    expect walk(sofia, 3) == "1 4r 6 5 2" and closed_on(sofia, 3) == expected
+  })
+}
+
+test "two junctions with a closure just between them are merged once it's reopened" with scenarios {
+  with_server(() => {
+    sofia = map_a_fork_between_wells()
+    _ = sync(sofia, 4, [close("Beco do Sol", "#7", "#5")])
+    expect_obstacle(sofia, 7, 5, :closed_between)
+    _ = sync(sofia, 5, [reopen("Beco do Sol", "#7", "#5")])
+    expect merge_twin(sofia, 7, 5) == 7 and closed_on(sofia, 3) == "[]"
+  })
+}
+
+test "an old map can't have a passage or a new lane between two junctions that are now one"
+    with scenarios {
+  with_server(() => {
+    sofia = map_a_fork_between_wells()
+    _ = merge_twin(sofia, 7, 5)
+    for change in [
+      close("#3", "#7", "#5"),
+      reopen("#3", "#5", "#7"),
+      lane("Rua Alta", "#5", "#7"),
+    ] {
+      expect refusal(try_sync(sofia, 4, [change])) == "409 same_junction"
+    }
+  })
+}
+
+test "an old map's new lane and entrance are at the junction that stays, however often it's merged"
+    with scenarios {
+  with_server(() => {
+    sofia = map_a_fork_between_wells()
+    _ = merge_twin(sofia, 7, 6)
+    _ = merge_twin(sofia, 6, 5)
+    receipt = sync_offline(
+      "sofia",
+      [4],
+      [
+        junction("the peak"),
+        lane("Rua Alta", "the well", "the peak"),
+        door("left", "just above the well, Rua Alta"),
+        `{"type":"set_entrance","junction":"the well","is_entrance":true}`,
+      ],
+    )
+
+    expect receipt.json_at("ids") == "[8,9,10,5]" and walk(sofia, 9) == "5 10l 8"
+    expect ask_the_way(sofia, "#7", 10).int_at("steps.0.from") == 5
+    description = "first door on the left above the well, Rua Alta"
+    expect look_up_offline(sofia, [4, 7], description).int_at("id") == 10
+    expect look_up(sofia, 7, description).int_at("id") == 10
+  })
+}
+
+test "a merge leaves at most 200 lanes at a junction" with scenarios {
+  with_server(() => {
+    extra = each(0, 1)
+    sofia = map_twice(
+      [junction("the hub"), junction("a")] + List.filled(100, lane("x", "the hub", "a")),
+      [junction("the hub"), junction("b")] + List.filled(100 + extra, lane("y", "the hub", "b")),
+    )
+
+    if extra == 0 {
+      _ = merge_twin(sofia, 107, 5)
+    } else {
+      expect_obstacle(sofia, 107, 5, :too_many_lanes)
+    }
   })
 }

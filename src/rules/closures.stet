@@ -1,5 +1,6 @@
 // The rule that only a sync lifts a closure, on a lane that it names, and only if its carrier's map
-// had that closure.
+// had that closure. A merge of twins leaves each closure between the same two junctions.
+import ../closing { Closure }
 import ../lanes { Lane }
 import ../state { State }
 import ../versions { View }
@@ -8,15 +9,21 @@ pub fn are_kept(before: State, after: State) -> Bool {
   sync = if before.syncs.has(after.version) { none } else { after.syncs.get(after.version) }
   after.lanes.all_changes(before.lanes, (id, old_row, new_row) => {
     now = new_row else return false
+    if not closes_whole_passages(now) { return false }
+    if has_lost_a_junction(now, before.version) { return keeps_ends(before, after, id) }
     seen: View? = if sync is some(record) and record.ids.has(id) { record.view } else { none }
-    closes_whole_passages(now) and keeps_closures(old_row, now, before.version, seen)
+    keeps_closures(old_row, now, before.version, seen)
   })
+}
+
+fn has_lost_a_junction(lane: Lane, since: Int) -> Bool {
+  lane.spots.any(spot => spot.thing.kind is :junction and spot.ended is some(end) and end > since)
 }
 
 // Directions stop at doors, so they could enter a passage that was only closed in part.
 fn closes_whole_passages(lane: Lane) -> Bool {
   every i in 1..lane.spots.size {
-    lane.spots[i].thing.kind is :junction or lane.spots[i].closures == lane.spots[i - 1].closures
+    lane.spots[i].divides_passages() or lane.spots[i].closures == lane.spots[i - 1].closures
   }
 }
 
@@ -40,8 +47,21 @@ fn follows(was: [Int], now: [Int], version: Int, seen: View?) -> Bool {
     and was.all(closure => (seen is some(view) and view.includes(closure)) or now.has(closure))
 }
 
-// Returns the most closures that any one passage of the lane has.
-pub fn most_on(row: Frozen<Lane>?) -> Int {
-  lane = row else return 0
-  lane.spots.map(spot => spot.closures.size).max() else panic("a lane has two ends")
+// Whether the lane's closures run between the junctions that they did, and it has no others.
+fn keeps_ends(before: State, after: State, id: Int) -> Bool {
+  was = before.lanes.get(id) else return false
+  closures = closing.closures_of(was).map(closure => Closure {
+    ..closure,
+    from: after.surviving_landmark(closure.from),
+    to: after.surviving_landmark(closure.to),
+  })
+
+  now = after.lane(id)
+  var expected = List.filled(now.spots.size, List<Int>())
+  for (version, span) in closing.spans_of(now, closures) {
+    if span.low == span.high { return false }
+    for i in span.low..span.high { expected[i].push_unique(version) }
+  }
+
+  every i, spot in now.spots { spot.closures.sorted() == expected[i].sorted() }
 }

@@ -26,7 +26,7 @@ fn lane_history(lane: Lane, version: Int) -> List<Spot> {
   })
 }
 
-// A landmark's lanes have no versions, so it may only gain lanes that no earlier map had.
+// Only a landmark's gains have versions, so any other new lane must be one that no earlier map had.
 fn keeps_landmark(old_row: Landmark?, new_row: Landmark?, before: State) -> Bool {
   now = new_row else return false
   was = old_row else return name_history(now, before.version).is_empty()
@@ -35,6 +35,7 @@ fn keeps_landmark(old_row: Landmark?, new_row: Landmark?, before: State) -> Bool
       or (was.merged is none and not now.is_merged_on(before.current())))
     and now.is_junction == was.is_junction
     and now.lanes.filter(id => before.lanes.has(id)) == was.lanes
+    and now.gained.filter(gain => gain.version <= before.version) == was.gained
 }
 
 fn name_history(landmark: Landmark, version: Int) -> List<Naming> {

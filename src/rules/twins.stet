@@ -20,5 +20,6 @@ fn has_mark_left(state: State, id: Int, mark: Landmark) -> Bool {
     and merged.version == state.version
     and stays.merged is none
     and stays.is_junction == mark.is_junction
-    and mark.lanes.all(lane_id => state.lane(lane_id).position(state.current(), id) is none)
+    and state.lanes_today(mark)
+      .all(lane_id => state.lane(lane_id).position(state.current(), id) is none)
 }
