@@ -173,6 +173,7 @@ pub fn put_past(edit state: State, view: View, anchor: Found, thing: Thing, stam
 
   claim history.keeps_rows(old state, state, stamp.version - 1)
 
+  if state.lane(anchor.lane).merged is not none { fail Refusal.order_changed }
   start = state.lane(anchor.lane).position(view, anchor.id)
     else panic("an anchor is missing from its lane")
   position = ordering.spot_to_pass(state, anchor.lane, view, start, anchor.heading)

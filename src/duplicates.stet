@@ -5,6 +5,8 @@ import server/http { Request, Response, Staff }
 import server/verbs { Verbs }
 import ./addresses { DoorReply }
 import ./gaps
+import ./history
+import ./lanes { Spot }
 import ./ordering
 import ./refusals { Refusal }
 import ./state { database, Door, Review, State }
@@ -41,6 +43,47 @@ pub fn open_review(edit state: State, id: Int, view: View) -> Bool {
   if others.is_empty() { return false }
   state.reviews.insert(id, Review { added_by: spot.added.member, others })
   true
+}
+
+// Once another lane has joined this one in the current version, sends the doors of the two to the
+// supervisors. Those between neighboring shared junctions, and on one side, may be duplicates.
+pub fn open_reviews_across(edit state: State, lane_id: Int, shared: Set<Int>) {
+  claim state.keeps_doors(old state, except: none)
+  claim history.extends(old state, state)
+
+  standing = state.lane(lane_id).spots.filter(spot => spot.ended is none)
+  carriers = carriers_of_moved_doors(state, standing)
+  for section in standing.split_where(spot => shared.has(spot.id_today())) {
+    for door in section.filter(spot => spot.thing.kind is :door(_)) {
+      others = section.filter_map(other => {
+        is_across = (other.joined == state.version) != (door.joined == state.version)
+        is_older = other.thing.id < door.thing.id
+        if is_across and is_older and other.thing.kind == door.thing.kind {
+          other.thing.id
+        } else {
+          none
+        }
+      })
+
+      if others.is_empty() { continue }
+      added_by = carriers.get(door.thing.id) else door.added.member
+      review = state.reviews.get(door.thing.id) else Review { added_by, others: [] }
+      state.reviews.put(door.thing.id, Review { ..review, others: review.others + others })
+    }
+  }
+}
+
+// A moved door's spot names the supervisor, so this finds who added it from the syncs.
+fn carriers_of_moved_doors(state: State, spots: [Spot]) -> Map<Int, Text> {
+  moved = Set.of(spots.filter(spot => spot.added.is_move).map(spot => spot.thing.id))
+  var carriers = Map<Int, Text>()
+  for row in state.syncs.all() {
+    if carriers.size == moved.size { break }
+    sync = row.value()
+    for id in sync.ids.filter(id => moved.has(id)) { carriers[id] = sync.member }
+  }
+
+  carriers
 }
 
 // The doors that a review's door may be, as they're known after any merges since it was opened.

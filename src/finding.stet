@@ -165,14 +165,14 @@ fn passage_on(state: State, view: View, lane_label: Label, from: Label, to: Labe
   found else fail Refusal.unknown_passage
 }
 
-// Returns the id of the lane that joined two junctions on that map, and its span between them
-// today.
+// Finds the lane that joins two junctions on that map. Returns the id of the lane that it is today,
+// and that one's span between them.
 pub fn passage(state: State, view: View, lane_label: Label, from: Label, to: Label) -> (Int, Span) {
   meant = passage_on(state, view, lane_label, from, to)
-  (one, other) =
-    (junction_today(state, meant.lane, meant.from), junction_today(state, meant.lane, meant.to))
+  lane = state.surviving_lane(meant.lane)
+  (one, other) = (junction_today(state, lane, meant.from), junction_today(state, lane, meant.to))
   if one == other { fail Refusal.same_junction }
-  (meant.lane, Span { low: min(one, other), high: max(one, other) })
+  (lane, Span { low: min(one, other), high: max(one, other) })
 }
 
 fn junction_today(state: State, lane_id: Int, id: Int) -> Size {

@@ -42,6 +42,9 @@ pub data Spot {
   // The version in which a merge shifted it here. `added` is then as it was in its last spot.
   shifted: Int? = none,
 
+  // The version that merged its last lane into this one. `added` is then as it was on that lane.
+  joined: Int? = none,
+
   // The merges that have since given this junction or landmark an older one's id, in their order.
   became: List<Merged> = [],
 }
@@ -59,10 +62,15 @@ pub fn Spot.id_today(self) -> Int {
 }
 
 // The first version that has this spot.
-pub fn Spot.since(self) -> Int { @shifted else @added.version }
+pub fn Spot.since(self) -> Int { max(@arrival(), @shifted else @added.version) }
+
+// The version in which its thing was added to this lane, was moved, or joined it.
+pub fn Spot.arrival(self) -> Int { max(@added.version, @joined else @added.version) }
 
 pub fn Spot.is_on(self, view: View) -> Bool {
-  view.includes(@since()) and not (@ended is some(version) and view.includes(version))
+  view.includes(@since())
+    and not (@joined is some(merge) and not view.includes(merge))
+    and not (@ended is some(version) and view.includes(version))
 }
 
 // Whether it's a junction on today's map.
@@ -70,11 +78,22 @@ pub fn Spot.divides_passages(self) -> Bool { @thing.kind is :junction and @ended
 
 pub const max_spots = 1_000
 
+// Says that a lane joined an older one, and whether its bottom is that one's top.
+pub data Joining { into: Int, version: Int, is_reversed: Bool }
+
+// Turns a thing as it stands on the newer lane into how it stands on the older.
+pub fn Joining.turned(self, thing: Thing) -> Thing {
+  thing.facing(if @is_reversed { :down } else { :up })
+}
+
 pub type Lane {
   pub readonly name: Text,
   pub readonly kind: LaneKind,
   pub readonly added: Int,
   pub readonly spots: List<Spot>,
+
+  // Once this is set, every spot has ended, and the lane is only there for older maps.
+  pub readonly merged: Joining? = none,
 }
   // A lane runs from one junction to another.
   claim @spots.size >= 2
@@ -253,6 +272,31 @@ pub fn Lane.end_spot(edit self, position: Size, version: Int) {
   claim every i in 0..@spots.size { @spots[i].closures == (old @spots)[i].closures }
 
   @spots[position].ended = version
+}
+
+// Takes in a thing from a lane that joined this one in that version, just below the spot at `to`.
+pub fn Lane.take_in(edit self, to: Size, thing: Thing, added: Stamp, version: Int) {
+  require 0 < to < @spots.size
+
+  // Earlier versions see no change, no door is lost, and every stretch keeps its closures.
+  spec since = max(added.version, version)
+  claim identical(as_of(@spots, since - 1), as_of(old @spots, since - 1))
+  claim every id: Int { keeps_door(old @spots, @spots, id) }
+  claim if thing.kind is :door(_) { has_door(@spots, thing.id, since) }
+  claim @spots.size == (old @spots).size + 1
+  claim every i in 0..@spots.size {
+    @spots[i].closures == (old @spots)[if i < to { i } else { i - 1 }].closures
+  }
+
+  closures = @spots[to - 1].closures
+  @spots.insert(to, Spot { thing, added, closures, joined: version })
+}
+
+// Says that all that stood here has joined another lane.
+pub fn Lane.merge(edit self, joining: Joining) {
+  require @merged is none
+
+  @merged = joining
 }
 
 // From the merge on, has the junction or landmark with this id go by the older one's.

@@ -64,7 +64,10 @@ fn show_map(_: SignedIn<Text>, request: Request) -> Response {
     map = MapReply {
       map_version: state.version,
       junctions: junctions.map(id => junction_reply(state, id)),
-      lanes: state.lanes.all().keys().map(id => lane_reply(state, id, :up)),
+      lanes: state.lanes.all()
+        .keys()
+        .filter(id => state.lane(id).merged is none)
+        .map(id => lane_reply(state, id, :up)),
     }
 
     http.json_of(200, map)
@@ -77,6 +80,9 @@ data WalkReply is Json { map_version: Int, lane: LaneReply }
 fn show_lane(_: SignedIn<Text>, request: Request, id: Int, query: WalkQuery) -> WalkReply {
   database.read(request, state => {
     if not state.lanes.has(id) { fail error.not_found() }
-    WalkReply { map_version: state.version, lane: lane_reply(state, id, query.heading) }
+    WalkReply {
+      map_version: state.version,
+      lane: lane_reply(state, state.surviving_lane(id), query.heading),
+    }
   })
 }

@@ -1,17 +1,20 @@
-// Makes one of two junctions or landmarks that a supervisor has found to be the same.
+// Makes one of two junctions, landmarks or lanes that a supervisor has found to be the same.
 import error
 import ./closing { Closure }
 import ./history
 import ./landmarks { max_lanes }
-import ./lanes { Lane }
+import ./duplicates
+import ./lanes { Joining, Lane, Thing, max_spots }
 import ./ordering
-import ./state { State }
+import ./state { Door, State }
 import ./versions { Merged, View }
 
 // The reasons why two things can't be merged.
 pub table Obstacle    | message: error.Sentence {
   not_an_older_twin   | "It can only be merged into an older thing of the same type on today's map."
   on_different_lanes  | "The two landmarks are on different lanes."
+  different_ends      | "The two lanes don't share both ends. Merge their junctions first."
+  conflicting_orders  | "The two lanes have their shared junctions in conflicting orders."
   end_of_shared_lane  | "The two junctions share a lane, and one of them is its end."
   closed_between      | "A closure runs just from one of the junctions to the other."
   contradiction       | "The known orders contradict each other about the pair."
@@ -86,5 +89,82 @@ fn join_on_lane(edit state: State, lane_id: Int, newer: Int, merged: Merged) {
     :contradiction => fail Obstacle.contradiction
     :blocked => fail Obstacle.junction_in_the_way
     :no_room => fail Obstacle.lane_is_full
+  }
+}
+
+// Merges the newer lane into the older, as a new version. If this fails, the caller has to discard
+// `state`.
+pub fn merge_lanes(edit state: State, newer: Int, older: Int) {
+  claim if succeeds { history.extends(old state, state) }
+  claim if succeeds and (old state).has_every_door() { state.has_every_door() }
+
+  (leaves, stays, before) = (state.lane(newer), state.lane(older), state.current())
+  is_reversed = runs_the_other_way(leaves, stays)
+  var positions =
+    List.filled_by(leaves.spots.size, at => at).filter(at => leaves.spots[at].ended is none)
+  if is_reversed { positions.reverse() }
+
+  shared = shared_junctions(positions.map(at => leaves.spots[at].id_today()), stays)
+  if stays.spots.size + positions.size - shared.size > max_spots { fail Obstacle.lane_is_full }
+
+  joining = Joining { into: older, version: state.new_version(), is_reversed }
+  var to: Size = 0
+  for at in positions {
+    id = leaves.spots[at].id_today()
+    if shared.has(id) {
+      leave_junction(edit state, newer, at, joining.version)
+      to = state.lane(older).position(before, id) else panic("a junction is missing from its lane")
+    } else {
+      carry_over(edit state, newer, at, joining, to)
+    }
+
+    to += 1
+  }
+
+  state.edit_lane(newer, lane => lane.merge(joining))
+  put_closures_back(edit state, newer, [], leaves)
+  put_closures_back(
+    edit state,
+    older,
+    closing.closures_of(stays) + closing.closures_of(leaves),
+    stays,
+  )
+  duplicates.open_reviews_across(edit state, older, shared)
+}
+
+fn runs_the_other_way(leaves: Lane, stays: Lane) -> Bool {
+  (ends, (bottom, top)) = (leaves.ends_of(leaves.whole()), stays.ends_of(stays.whole()))
+  if ends != (bottom, top) and ends != (top, bottom) { fail Obstacle.different_ends }
+  ends == (top, bottom)
+}
+
+// Returns those of the newer lane's ids that the older has too. It has to have them in that order.
+fn shared_junctions(ids: [Int], stays: Lane) -> Set<Int> {
+  junctions = stays.spots.filter(spot => spot.divides_passages()).map(spot => spot.id_today())
+  shared = Set.of(ids).intersection(Set.of(junctions))
+  if ids.filter(id => shared.has(id)) != junctions.filter(id => shared.has(id)) {
+    fail Obstacle.conflicting_orders
+  }
+
+  shared
+}
+
+fn leave_junction(edit state: State, lane_id: Int, at: Size, version: Int) {
+  state.edit_lane(lane_id, lane => {
+    if lane.spots[at].thing.kind is :door(_) { panic("only junctions are shared") }
+    lane.end_spot(at, version)
+  })
+}
+
+// Has the thing at `from` on the newer lane stand just below the spot at `to` on the older.
+fn carry_over(edit state: State, newer: Int, from: Size, joining: Joining, to: Size) {
+  spot = copy state.lane(newer).spots[from]
+  thing = joining.turned(Thing { ..spot.thing, id: spot.id_today() })
+  state.edit_lane(newer, lane => lane.end_spot(from, joining.version))
+  state.edit_lane(joining.into, lane => lane.take_in(to, thing, spot.added, joining.version))
+  if thing.kind is :door(_) {
+    state.doors.put(thing.id, Door { ..state.door(thing.id), lane: joining.into })
+  } else {
+    state.edit_landmark(thing.id, mark => mark.gain(joining.into, joining.version))
   }
 }

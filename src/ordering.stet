@@ -2,34 +2,36 @@
 // later had the other on their map. None is stored, since the lane's spots show what each map had.
 import graph
 import ./history
-import ./lanes { Heading, Kind, Lane, Spot }
+import ./lanes { Heading, Joining, Kind, Lane, Spot }
 import ./state { State }
 import ./versions { Stamp, View }
 
 // For each of a lane's spots, returns the position at which its thing stands today, after any
 // shifts and merges. That's none once a supervisor has moved the door, or merged it into another
-// lane.
+// lane. On a lane that has joined another, it's where the thing stood at that time.
 fn standing_positions(state: State, lane_id: Int) -> List<Size?> {
-  spots = state.lane(lane_id).spots
+  lane = state.lane(lane_id)
+  (spots, end) = (lane.spots, lane.merged?.version)
   var latest = Map<Int, Size>()
   for at, spot in spots {
     other = latest.get(spot.id_today())
-    if other is not some(i) or recency(spots[i]) < recency(spot) { latest[spot.id_today()] = at }
+    if other is not some(i) or recency(spots[i], end) < recency(spot, end) {
+      latest[spot.id_today()] = at
+    }
   }
 
   // A door is only merged into an older one, so that one is settled first.
   var standing: List<Size?> = List.filled(spots.size, none)
   for at in latest.values().sorted_by(i => spots[i].thing.id) {
-    ended = spots[at].ended else {
+    if spots[at].ended == end {
       standing[at] = at
       continue
     }
 
+    ended = spots[at].ended else panic("a merged lane's spots have all ended")
     door = state.door(spots[at].thing.id)
     older = latest.get(door.same_as else continue) else continue
-    if door.lane == lane_id and spots[older].added.version < ended {
-      standing[at] = standing[older]
-    }
+    if door.lane == lane_id and spots[older].arrival() < ended { standing[at] = standing[older] }
   }
 
   // A shift keeps a door's stamp, and a move doesn't. Nothing else is ever moved.
@@ -41,7 +43,25 @@ fn standing_positions(state: State, lane_id: Int) -> List<Size?> {
 }
 
 // A merged twin's spot has the id of the one that stays, and may be newer than that one's.
-fn recency(spot: Spot) -> (Bool, Int) { (spot.ended is none, spot.since()) }
+fn recency(spot: Spot, end: Int?) -> (Bool, Int) { (spot.ended == end, spot.since()) }
+
+// For each spot of a merged lane, returns the position at which its thing stands on the lane that
+// it joined.
+fn positions_after(state: State, lane_id: Int, joining: Joining) -> List<Size?> {
+  (spots, then) = (state.lane(lane_id).spots, View { version: joining.version })
+  standing = standing_positions(state, joining.into)
+  var places = Map<(Int, Int), Size>()
+  for at, spot in state.lane(joining.into).spots {
+    if standing[at] is some(today) { places[placing(spot, then)] = today }
+  }
+
+  standing_positions(state, lane_id).map(at => places.get(placing(spots[try at], then)))
+}
+
+// What a thing's spots have in common through shifts and merges of lanes, but not through a move.
+fn placing(spot: Spot, view: View) -> (Int, Int) {
+  (spot.id_on(view), if spot.thing.kind is :door(_) { spot.added.version } else { 0 })
+}
 
 // Whether a new spot at `at` is above and below the same things as one at `meant` is on the view,
 // both there and where those things stand today.
@@ -115,18 +135,47 @@ fn map_behind(state: State, stamp: Stamp) -> View {
 // The positions of the things that are known to be below one and above it, from the bottom up.
 data Known { below: List<Size>, above: List<Size> }
 
+// One of the lanes that are one today, with the position that each of its spots' things has there.
+data LaneCopy { id: Int, standing: List<Size?>, is_reversed: Bool }
+
+fn copies_of(state: State, lane_id: Int) -> List<LaneCopy> {
+  var copies: List<LaneCopy> = [
+    LaneCopy { id: lane_id, standing: standing_positions(state, lane_id), is_reversed: false },
+  ]
+  var done = 0
+  while copies.get(done) is some(older) {
+    done += 1
+    copies += state.joined_by(older.id).map(((id, joining)) => LaneCopy {
+      id,
+      standing: positions_after(state, id, joining).map(at => older.standing[try at]),
+      is_reversed: older.is_reversed != joining.is_reversed,
+    })
+  }
+
+  copies
+}
+
+// An order is only known from the copy of the lane on which the later thing was put.
 fn known_orders(state: State, lane_id: Int, stays: Size) -> Known {
-  (spots, standing) = (state.lane(lane_id).spots, standing_positions(state, lane_id))
-  counted = List.filled_by(spots.size, i => i).filter(i => standing[i] is not none)
-  var (lowers, uppers) =
-    (List.filled(spots.size, List<Size>()), List.filled(spots.size, List<Size>()))
-  for placed in counted.filter(i => spots[i].shifted is none) {
-    view = map_behind(state, spots[placed].added)
-    for seen in counted.filter(i => spots[i].is_on(view)) {
-      (some(low), some(high)) = (standing[min(placed, seen)], standing[max(placed, seen)])
-        else panic("only standing things are counted")
-      lowers[high].push(low)
-      uppers[low].push(high)
+  size = state.lane(lane_id).spots.size
+  var (lowers, uppers) = (List.filled(size, List<Size>()), List.filled(size, List<Size>()))
+  for LaneCopy { id, standing, is_reversed } in copies_of(state, lane_id) {
+    spots = state.lane(id).spots
+    counted = List.filled_by(spots.size, i => i).filter(i => standing[i] is not none)
+    for placed in counted.filter(i => spots[i].shifted is none and spots[i].joined is none) {
+      view = map_behind(state, spots[placed].added)
+      for seen in counted.filter(i => spots[i].is_on(view)) {
+        (lower, upper) = if (placed < seen) != is_reversed {
+          (placed, seen)
+        } else {
+          (seen, placed)
+        }
+
+        (some(low), some(high)) =
+          (standing[lower], standing[upper]) else panic("only standing things are counted")
+        lowers[high].push(low)
+        uppers[low].push(high)
+      }
     }
   }
 

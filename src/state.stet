@@ -5,7 +5,7 @@ import ./accounts { Role }
 import ./closing
 import ./history
 import ./landmarks { Landmark, max_lanes }
-import ./lanes { Lane, max_spots }
+import ./lanes { Joining, Lane, max_spots }
 import ./rules/closures
 import ./rules/doors as door_rules
 import ./rules/old_maps
@@ -28,10 +28,13 @@ pub LandmarkIndexes is store.Indexes<Int, Landmark> {
   }
 }
 
-pub data LaneIndexes { name: store.Index<Text> }
+pub data LaneIndexes { name: store.Index<Text>, merged_into: store.Index<Int> }
 
 pub LaneIndexes is store.Indexes<Int, Frozen<Lane>> {
-  fn add_keys(edit self, _id: Int, lane: Frozen<Lane>) { @name.add(name_key(lane.name)) }
+  fn add_keys(edit self, _id: Int, lane: Frozen<Lane>) {
+    @name.add(name_key(lane.name))
+    if lane.merged is some(joining) { @merged_into.add(joining.into) }
+  }
 }
 
 // `same_as` is set once a supervisor has found the door to be a duplicate of an older one.
@@ -96,6 +99,20 @@ pub fn State.lane(self, id: Int) -> Frozen<Lane> { @lanes.get(id) else panic("a 
 
 pub fn State.edit_lane(edit self, id: Int, change: fn(edit Lane)) {
   if not @lanes.update(id, row => row.edit_value(change)) { panic("a lane is missing") }
+}
+
+// Follows merges to the lane that's on the map today.
+pub fn State.surviving_lane(self, id: Int) -> Int {
+  var survivor = id
+  while @lane(survivor).merged is some(joining) { survivor = joining.into }
+  survivor
+}
+
+// Returns the lanes that were merged straight into this one.
+pub fn State.joined_by(self, lane_id: Int) -> List<(Int, Joining)> {
+  @lanes.all_with_key(it => it.merged_into, lane_id).keys().map(id => {
+    (id, @lane(id).merged else panic("the index has just merged lanes"))
+  })
 }
 
 pub fn State.door(self, id: Int) -> Door { @doors.get(id) else panic("a door is missing") }
@@ -191,7 +208,9 @@ pub fn State.merges_of(self, landmark_id: Int) -> List<Merged> {
 
 pub fn State.surviving_landmark(self, id: Int) -> Int { @merges_of(id).last()?.into else id }
 
-pub fn State.lanes_today(self, mark: Landmark) -> List<Int> { mark.lanes_on(@current()) }
+pub fn State.lanes_today(self, mark: Landmark) -> List<Int> {
+  mark.lanes_on(@current()).filter(id => @lanes.get(id)?.merged is none)
+}
 
 pub fn State.name_of(self, landmark_id: Int) -> Name {
   @landmark(landmark_id).name_on(@current()) else panic("a landmark has no name")

@@ -365,3 +365,26 @@ test "a merge of junctions leaves a closure between the same two, and closes not
 
   expect broken == if opened.high == 2 { none } else { some(closure_rule) }
 }
+
+test "a merged lane is left empty, and its closures go to the one that stays" {
+  var before = first_map()
+  add_lane(edit before, before.new_version())
+  before.edit_lane(6, lane => lane.close(lane.whole(), 2, View { version: 1 }))
+  (role, is_emptied, is_carried) = (each(Role.all), each(false, true), each(false, true))
+  broken = rule_broken_by(before, role, state => {
+    state.edit_lane(6, lane => {
+      lane.reopen(lane.whole(), View { version: 2 })
+      if is_emptied {
+        for at in 0..2 { lane.end_spot(at, 3) }
+      }
+
+      lane.merge(Joining { into: 3, version: 3, is_reversed: false })
+    })
+
+    if is_carried {
+      state.edit_lane(3, lane => lane.close(whole_lane, 2, View { version: 1 }))
+    }
+  })
+
+  expect (broken is none) == (role is :supervisor and is_emptied and is_carried)
+}

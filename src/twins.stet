@@ -25,6 +25,7 @@ data Mapped { id: Int, family: Family, name: Text, version: Int }
 
 fn mapped(state: State, id: Int) -> Mapped? {
   if state.lanes.get(id) is some(lane) {
+    if lane.merged is not none { return none }
     return Mapped { id, family: Family { sort: :lane }, name: lane.name, version: lane.added }
   }
 
@@ -66,7 +67,7 @@ fn namesakes(state: State, key: Str) -> Map<Family, List<Batch>> {
 fn dismissed_for(state: State, thing: Mapped) -> List<Int> {
   dismissal = state.dismissals.get(thing.id) else return []
   dismissal.others.map(id => if thing.family.sort is :lane {
-    id
+    state.surviving_lane(id)
   } else {
     state.surviving_landmark(id)
   })
@@ -137,11 +138,14 @@ pub fn decide(edit state: State, id: Int, verdict: Verdict) -> Int {
 
 fn merge(edit state: State, thing: Mapped, older: Int) {
   sort = thing.family.sort
-  if older >= thing.id or mapped(state, older)?.family.sort != sort or sort is :lane {
+  if older >= thing.id or mapped(state, older)?.family.sort != sort {
     fail Obstacle.not_an_older_twin
   }
 
-  merging.merge_marks(edit state, thing.id, older)
+  match sort {
+    :lane => merging.merge_lanes(edit state, thing.id, older)
+    :junction | :landmark => merging.merge_marks(edit state, thing.id, older)
+  }
 }
 
 fn dismiss(edit state: State, thing: Mapped) {

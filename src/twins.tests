@@ -403,3 +403,190 @@ test "a merge leaves at most 200 lanes at a junction" with scenarios {
     }
   })
 }
+
+// Makes versions 4, 5 and 6, in which Bia's stairway joins Ana's.
+fn merge_the_stairway(supervisor: TestClient) {
+  for id in [5, 6, 7] { expect merge_twin(supervisor, id + 5, id) == id - 1 }
+}
+
+// Returns each door that waits with its candidates, as in "13[8,9] 14[8,9]".
+fn waiting(supervisor: TestClient) -> Text {
+  reply = supervisor.get("/duplicates")
+  List
+    .filled_by(reply.int_at("duplicates.size"), i => {
+      "{reply.int_at("duplicates.{i}.door.id")}{reply.json_at("duplicates.{i}.candidates")}"
+    })
+    .join(" ")
+}
+
+// Returns whether the order is in doubt.
+fn merge_door(supervisor: TestClient, id: Int, older: Int) -> Bool {
+  verdict = json.object().put("verdict", "same").put("door", older).finish()
+  json.decode<Bool>(supervisor.post("/duplicates/{id}", verdict).json_at("is_order_in_doubt"))
+}
+
+test "case 1: a doubled stairway becomes one, and then so do its doors" with scenarios {
+  with_server(() => {
+    sofia = map_the_stairway()
+    expect_obstacle(sofia, 12, 7, :different_ends)
+    merge_the_stairway(sofia)
+    expect listed(sofia) == "" and sofia.get("/map").int_at("lanes.size") == 2
+    expect walk(sofia, 3) == "1 4r 5 2" and walk(sofia, 7) == "5 13l 14l 15l 8l 9l 6"
+    expect sofia.get("/lanes/12").body == sofia.get("/lanes/7").body
+    expect waiting(sofia) == "13[8,9] 14[8,9] 15[8,9]"
+
+    expect not merge_door(sofia, 13, 8) and not merge_door(sofia, 14, 9)
+    expect walk(sofia, 7) == "5 8l 9l 15l 6"
+    description = "third door on the left above the well, Escada Azul"
+    expect look_up(sofia, 8, description).int_at("id") == 15
+    expect look_up_offline(sofia, [3], description).int_at("id") == 15
+    expect refusal(look_up(sofia, 3, description)) == "409 ambiguous"
+  })
+}
+
+test "case 2: closing either copy closes the stairway, until someone who saw that reopens it"
+    with scenarios {
+  with_server(() => {
+    closing = close("Escada Azul", "the well", "the chapel")
+    reopening = reopen("Escada Azul", "the well", "the chapel")
+    sofia = map_twice(stairway(2), stairway(3) + [closing])
+    expect ask_the_way(sofia, "the bus stop", 8).status() == 200
+    merge_the_stairway(sofia)
+    expect refusal(ask_the_way(sofia, "the bus stop", each(8, 13))) == "409 no_open_route"
+
+    expect sync_offline("ana", [2], [reopening]).status() == 201
+    expect refusal(ask_the_way(sofia, "the bus stop", 8)) == "409 no_open_route"
+    expect sync_offline("bia", [3], [reopening]).json_at("ids") == "[7]"
+    expect ask_the_way(sofia, "the bus stop", 8).status() == 200
+    expect sync_offline("bia", [3, 8], [closing]).status() == 201
+    expect refusal(ask_the_way(sofia, "the bus stop", 8)) == "409 no_open_route"
+  })
+}
+
+// Ana maps lane 5 with door 6. Bia maps it the other way round, as lane 7 with doors 8, 9 and 10.
+fn map_rua_nova() -> TestClient {
+  from_the_top = "above the water tank, Travessa Nova"
+  map_twice(
+    [
+      lane("Rua Nova", "the bus stop", "the water tank"),
+      door("left", "just above the bus stop, Rua Nova"),
+    ],
+    [
+      lane("Travessa Nova", "the water tank", "the bus stop"),
+      door("right", "just {from_the_top}"),
+      door("right", "just past the first door on the right {from_the_top}"),
+      door("left", "just past the second door on the right {from_the_top}"),
+    ],
+  )
+}
+
+test "case 4: a lane that runs the other way joins in reverse, with its sides swapped"
+    with scenarios {
+  with_server(() => {
+    sofia = map_rua_nova()
+    expect listed(sofia) == "" and merge_twin(sofia, 7, 5) == 4
+    expect walk(sofia, 5) == "1 10r 9l 8l 6l 2" and waiting(sofia) == "8[6] 9[6]"
+
+    found = look_up(sofia, 3, "first door on the right above the water tank, Travessa Nova")
+    expect found.int_at("id") == 8 and found.int_at("lane") == 5
+    expect found.text_at("address") == "second door on the left above the bus stop, Rua Nova"
+
+    // Door 8 is known to be above 9, on the lane that stays.
+    expect not merge_door(sofia, 9, 6) and walk(sofia, 5) == "1 10r 6l 8l 2"
+  })
+}
+
+// Maps a lane from the bus stop to the water tank, with a door before and after each junction.
+fn lane_by(name: Str, junctions: [Str]) -> List<Text> {
+  place = "just below the water tank, {name}"
+  [lane(name, "the bus stop", "the water tank"), door("right", place)]
+    + junctions.flat_map(it => [split(it, place), door("right", place)])
+}
+
+test "lanes are joined between their shared junctions, and each closure keeps its own two"
+    with scenarios {
+  with_server(() => {
+    // Lane 5 is "1 6l 7 8l 9 10l 2", and lane 11 is "1 12l 13 14l 15 16l 2".
+    sofia = map_twice(
+      lane_by("Rua Alta", ["the fork", "the well"]) + [close("Rua Alta", "the fork", "the well")],
+      lane_by("Rua Alta", ["the well", "the bend"]) + [close("Rua Alta", "the well", "the bend")],
+    )
+
+    _ = merge_twin(sofia, 13, 9)
+    _ = merge_twin(sofia, 11, 5)
+    expect walk(sofia, 5) == "1 12l 6l 7 8l 9 14l 15 16l 10l 2"
+    expect waiting(sofia) == "12[6,8] 14[10] 16[10]"
+    expect closed_on(sofia, 5) == "[[7,9],[9,15]]"
+  })
+}
+
+test "lanes with their shared junctions in conflicting orders can't be merged" with scenarios {
+  with_server(() => {
+    sofia = map_twice(lane_by("Rua Alta", ["a", "b"]), lane_by("Rua Alta", ["b", "a"]))
+    for (id, older) in [(13, 9), (15, 7)] { _ = merge_twin(sofia, id, older) }
+    expect_obstacle(sofia, 11, 5, :conflicting_orders)
+  })
+}
+
+test "the newer door waits, whichever lane it was on, and keeps its review and its carrier"
+    with scenarios {
+  with_server(() => {
+    sofia = map_twice(lane_by("Rua Alta", []), lane_by("Rua Alta", []))
+    extra = [door("left", "just above the bus stop, #5")]
+    _ = sync(log_in("ana"), 3, extra)
+    _ = sync(log_in("bia"), 3, extra)
+    move = `{"map_version":5,"side":"left","at":"just above the bus stop, #7"}`
+    expect sofia.post("/doors/8/move", move).status() == 200
+
+    _ = merge_twin(sofia, 7, 5)
+    expect waiting(sofia) == "8[6] 9[8] 10[8,9]"
+    expect sofia.get("/duplicates").json_at("duplicates.0.added_by")
+      == sofia.get("/duplicates").json_at("duplicates.2.added_by")
+  })
+}
+
+test "landmarks become twins once their lanes are one" with scenarios {
+  with_server(() => {
+    changes =
+      lane_by("Rua Alta", []) + [landmark("the bar", "left", "just below the water tank, Rua Alta")]
+    sofia = map_twice(changes, changes)
+    expect listed(sofia) == "8[5]"
+    _ = merge_twin(sofia, 8, 5)
+    expect listed(sofia) == "10[7]" and merge_twin(sofia, 10, 7) == 5
+    expect walk(sofia, 5) == "1 9l 6l 7r 2"
+  })
+}
+
+test "a merged lane has at most 1,000 places" with scenarios {
+  with_server(() => {
+    extra = each(0, 1)
+    new_lane = [lane("Rua Alta", "the bus stop", "the water tank")]
+    sofia = map_twice(
+      new_lane + List.filled(499, door("left", "just above the bus stop, Rua Alta")),
+      new_lane + List.filled(499 + extra, door("right", "just above the bus stop, Rua Alta")),
+    )
+
+    if extra == 0 {
+      _ = merge_twin(sofia, 505, 5)
+    } else {
+      expect_obstacle(sofia, 505, 5, :lane_is_full)
+    }
+  })
+}
+
+test "a merged passage has at most 100 closures" with scenarios {
+  with_server(() => {
+    extra = each(0, 1)
+    sofia = map_twice(lane_by("Rua Alta", []), lane_by("Rua Alta", []))
+    for n in 0..100 + extra {
+      closing = close(if n < 50 { "#5" } else { "#7" }, "#1", "#2")
+      expect sofia.post("/syncs", upload("{n}", 3, [closing])).status() == 201
+    }
+
+    if extra == 0 {
+      _ = merge_twin(sofia, 7, 5)
+    } else {
+      expect_obstacle(sofia, 7, 5, :too_many_closures)
+    }
+  })
+}

@@ -10,10 +10,25 @@ pub fn are_kept(before: State, after: State) -> Bool {
   after.lanes.all_changes(before.lanes, (id, old_row, new_row) => {
     now = new_row else return false
     if not closes_whole_passages(now) { return false }
-    if has_lost_a_junction(now, before.version) { return keeps_ends(before, after, id) }
+    if now.merged is some(joining) {
+      is_bare = now.spots.all(spot => spot.closures.is_empty())
+      return is_bare
+        and (joining.version <= before.version or keeps_ends(before, after, joining.into))
+    }
+
+    if has_lost_a_junction(now, before.version) or not newly_joined(before, after, id).is_empty() {
+      return keeps_ends(before, after, id)
+    }
+
     seen: View? = if sync is some(record) and record.ids.has(id) { record.view } else { none }
     keeps_closures(old_row, now, before.version, seen)
   })
+}
+
+fn newly_joined(before: State, after: State, lane_id: Int) -> List<Int> {
+  after.joined_by(lane_id)
+    .filter(((_, joining)) => joining.version > before.version)
+    .map(it => it.0)
 }
 
 fn has_lost_a_junction(lane: Lane, since: Int) -> Bool {
@@ -47,10 +62,12 @@ fn follows(was: [Int], now: [Int], version: Int, seen: View?) -> Bool {
     and was.all(closure => (seen is some(view) and view.includes(closure)) or now.has(closure))
 }
 
-// Whether the lane's closures run between the junctions that they did, and it has no others.
+// Whether the lane's closures, and those of any that has just joined it, run between the junctions
+// that they did, and it has no others.
 fn keeps_ends(before: State, after: State, id: Int) -> Bool {
-  was = before.lanes.get(id) else return false
-  closures = closing.closures_of(was).map(closure => Closure {
+  if not after.lanes.has(id) { return false }
+  copies = ([id] + newly_joined(before, after, id)).filter_map(it => before.lanes.get(it))
+  closures = copies.flat_map(was => closing.closures_of(was)).map(closure => Closure {
     ..closure,
     from: after.surviving_landmark(closure.from),
     to: after.surviving_landmark(closure.to),
