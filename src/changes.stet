@@ -85,23 +85,23 @@ pub fn apply(edit state: State, view: View, stamp: Stamp, change: Change) -> Int
     }
     :add_lane(new) => add_lane(edit state, view, stamp, new)
     :add_door(new) => {
-      (id, lane) = add_thing(edit state, view, stamp, new.at, :door(new.side))
-      state.doors.insert(id, Door { lane })
+      Added { id, lane_today, .. } = add_thing(edit state, view, stamp, new.at, :door(new.side))
+      state.doors.insert(id, Door { lane: lane_today })
       id
     }
     :add_landmark(new) => {
-      (id, lane) = add_thing(edit state, view, stamp, new.at, :landmark(new.side))
+      Added { id, lane, .. } = add_thing(edit state, view, stamp, new.at, :landmark(new.side))
       landmark = Landmark(new.name, stamp.version, is_junction: false)
-      state.landmarks.insert(id, Landmark { ..landmark, lanes: [lane] })
+      state.landmarks.insert(id, Landmark { ..landmark, lanes: state.with_later_lanes(lane) })
       id
     }
     :split_lane(new) => {
-      (id, lane) = add_thing(edit state, view, stamp, new.at, :junction)
+      Added { id, lane, .. } = add_thing(edit state, view, stamp, new.at, :junction)
       junction = Landmark(new.name, stamp.version, is_junction: true)
       state.landmarks.insert(id, Landmark {
         ..junction,
         is_entrance: new.is_entrance,
-        lanes: [lane],
+        lanes: state.with_later_lanes(lane),
       })
 
       id
@@ -142,22 +142,29 @@ fn rename(edit state: State, id: Int, name: Name, version: Int) -> Int {
   state.surviving_landmark(id)
 }
 
-// Puts something new on a lane, and returns its id and the lane's.
-fn add_thing(edit state: State, view: View, stamp: Stamp, place: Place, kind: Kind) -> (Int, Int) {
+// A new thing's id, its lane on the carrier's map, and the lane that that one is today.
+data Added { id: Int, lane: Int, lane_today: Int }
+
+fn add_thing(edit state: State, view: View, stamp: Stamp, place: Place, kind: Kind) -> Added {
   claim if succeeds { state.keeps_doors(old state, except: none) }
   claim if succeeds and kind is :door(_) and stamp.version <= state.version {
-    state.is_on_lane(result.0, result.1)
+    state.is_on_lane(result.id, result.lane_today)
   }
 
   claim if succeeds { history.keeps_rows(old state, state, stamp.version - 1) }
 
   anchor = finding.anchor(state, view, place)
   thing = Thing { id: state.new_id(), kind }
-  put_past(edit state, view, anchor, thing, stamp)
-  (thing.id, anchor.lane)
+  Added {
+    id: thing.id,
+    lane: anchor.lane,
+    lane_today: put_past(edit state, view, anchor, thing, stamp),
+  }
 }
 
-pub fn put_past(edit state: State, view: View, anchor: Found, thing: Thing, stamp: Stamp) {
+// Puts a thing on the anchor's lane, for the maps that have that lane, and on each that it has
+// since joined, for the later ones. Returns the id of the lane on which it stands today.
+pub fn put_past(edit state: State, view: View, anchor: Found, thing: Thing, stamp: Stamp) -> Int {
   // The thing goes next to where the carrier's map had the anchor, the way that they were walking.
   claim before Lane.add_past(edited, at, heading, added, _) {
     edited.position(view, anchor.id) is some(start)
@@ -168,17 +175,28 @@ pub fn put_past(edit state: State, view: View, anchor: Found, thing: Thing, stam
 
   claim state.keeps_doors(old state, except: none)
   claim if succeeds and thing.kind is :door(_) and stamp.version <= state.version {
-    state.is_on_lane(thing.id, anchor.lane)
+    state.is_on_lane(thing.id, result)
   }
 
   claim history.keeps_rows(old state, state, stamp.version - 1)
 
-  if state.lane(anchor.lane).merged is not none { fail Refusal.order_changed }
   start = state.lane(anchor.lane).position(view, anchor.id)
     else panic("an anchor is missing from its lane")
   position = ordering.spot_to_pass(state, anchor.lane, view, start, anchor.heading)
     else fail Refusal.order_changed
+  places = ordering.later_places(state, anchor.lane, view, start, anchor.heading)
+    else fail Refusal.order_changed
   state.edit_lane(anchor.lane, lane => lane.add_past(position, anchor.heading, thing, stamp))
+
+  var lane_id = anchor.lane, upward = thing.facing(anchor.heading)
+  while state.lane(lane_id).merged is some(joining) {
+    if joining.version > state.version { panic("a lane's merge is dated in the future") }
+    (lane_id, upward) = (joining.into, joining.turned(upward))
+    to = places.get(lane_id) else panic("each later lane has a place")
+    state.edit_lane(lane_id, lane => lane.take_in(to, upward, stamp, joining.version))
+  }
+
+  lane_id
 }
 
 fn add_lane(edit state: State, view: View, stamp: Stamp, new: AddLane) -> Int {

@@ -44,8 +44,38 @@ pub fn shows_last_id(state: State, view: View) -> Bool {
   id = state.last_id
   if id == 0 { return true }
   if state.landmarks.get(id) is some(mark) { return mark.name_on(view) is not none }
-  if state.lanes.get(id) is some(lane) { return view.includes(lane.added) }
-  state.lane(state.door(id).lane).position(view, id) is not none
+  if state.lanes.get(id) is some(lane) {
+    return view.includes(lane.added)
+      and not (lane.merged is some(joining) and view.includes(joining.version))
+  }
+
+  copies_on(state, view, state.door(id).lane)
+    .any(lane_id => state.lane(lane_id).position(view, id) is not none)
+}
+
+// Returns the ids of a lane and of those that have joined it since that map.
+fn copies_on(state: State, view: View, lane_id: Int) -> List<Int> {
+  var ids: List<Int> = [lane_id], done = 0
+  while ids.get(done) is some(id) {
+    done += 1
+    ids += state.joined_by(id)
+      .filter(((_, joining)) => not view.includes(joining.version))
+      .map(it => it.0)
+  }
+
+  ids
+}
+
+// If a new door's lane is several on its carrier's map, returns what that map has on the one that
+// the door was added to, by the ids that those things have today.
+pub fn neighbors_of(state: State, view: View, lane_today: Int, door_id: Int) -> Set<Int>? {
+  copies = copies_on(state, view, lane_today)
+  if copies.size == 1 { return none }
+  lane_id = copies.first_where(id => state.lane(id).position(view, door_id) is not none)
+    else panic("a carrier's map has their new door")
+  Set.of(state.lane(lane_id).walk(view, :up).map(thing => {
+    if thing.kind is :door(_) { thing.id } else { state.surviving_landmark(thing.id) }
+  }))
 }
 
 fn only<T: Copy>(candidates: [T], if_none: Refusal) -> T {

@@ -92,7 +92,8 @@ pub type Lane {
   pub readonly added: Int,
   pub readonly spots: List<Spot>,
 
-  // Once this is set, every spot has ended, and the lane is only there for older maps.
+  // Once this is set, the lane is only there for older maps. All its spots have ended, and any that
+  // those maps add to it end with the merge too.
   pub readonly merged: Joining? = none,
 }
   // A lane runs from one junction to another.
@@ -232,7 +233,7 @@ pub fn Lane.add_past(edit self, anchor: Size, heading: Heading, thing: Thing, st
   // Earlier versions see no change, and no door is lost.
   claim identical(as_of(@spots, stamp.version - 1), as_of(old @spots, stamp.version - 1))
   claim every id: Int { keeps_door(old @spots, @spots, id) }
-  claim if thing.kind is :door(_) { has_door(@spots, thing.id, stamp.version) }
+  claim if thing.kind is :door(_) and @merged is none { has_door(@spots, thing.id, stamp.version) }
 
   // Both halves of the stretch that's divided keep its closures, and the other stretches keep
   // theirs.
@@ -247,7 +248,12 @@ pub fn Lane.add_past(edit self, anchor: Size, heading: Heading, thing: Thing, st
 
   at = if heading is :up { anchor + 1 } else { anchor }
   closures = @spots[at - 1].closures
-  @spots.insert(at, Spot { thing: thing.facing(heading), added: stamp, closures })
+  @spots.insert(at, Spot {
+    thing: thing.facing(heading),
+    added: stamp,
+    closures,
+    ended: @merged?.version,
+  })
 }
 
 // Takes a spot off the map from this version on.
@@ -282,14 +288,14 @@ pub fn Lane.take_in(edit self, to: Size, thing: Thing, added: Stamp, version: In
   spec since = max(added.version, version)
   claim identical(as_of(@spots, since - 1), as_of(old @spots, since - 1))
   claim every id: Int { keeps_door(old @spots, @spots, id) }
-  claim if thing.kind is :door(_) { has_door(@spots, thing.id, since) }
+  claim if thing.kind is :door(_) and @merged is none { has_door(@spots, thing.id, since) }
   claim @spots.size == (old @spots).size + 1
   claim every i in 0..@spots.size {
     @spots[i].closures == (old @spots)[if i < to { i } else { i - 1 }].closures
   }
 
   closures = @spots[to - 1].closures
-  @spots.insert(to, Spot { thing, added, closures, joined: version })
+  @spots.insert(to, Spot { thing, added, closures, ended: @merged?.version, joined: version })
 }
 
 // Says that all that stood here has joined another lane.

@@ -29,8 +29,8 @@ pub fn apply(edit state: State, member: Str, id: Int, move: Move) {
   anchor = finding.anchor(state, view, move.at)
   stamp = Stamp { version: state.new_version(), member, based_on: view.version, is_move: true }
   state.take_off_map(id)
-  changes.put_past(edit state, view, anchor, Thing { id, kind: :door(move.side) }, stamp)
-  state.doors.put(id, Door { lane: anchor.lane })
+  lane = changes.put_past(edit state, view, anchor, Thing { id, kind: :door(move.side) }, stamp)
+  state.doors.put(id, Door { lane })
 }
 
 fn move_door(caller: Staff<Text>, request: Request, id: Int, move: Move) -> Response {

@@ -126,8 +126,42 @@ pub fn spot_to_pass(
   at - step
 }
 
+// For a new thing like that, returns its position on each lane that its own has since joined. It's
+// the nearest to the anchor that keeps the view's order. Returns none if one of them has no such.
+pub fn later_places(
+  state: State,
+  lane_id: Int,
+  view: View,
+  anchor: Size,
+  heading: Heading,
+) -> Map<Int, Size>? {
+  var places = Map<Int, Size>(), id = lane_id, is_upward = heading is :up
+  lane = state.lane(lane_id)
+  if lane.merged is none { return places }
+
+  shown = List.filled_by(lane.spots.size, i => Size(i)).filter(i => lane.spots[i].is_on(view))
+  meant = if is_upward { anchor + 1 } else { anchor }
+  var (below, above) = (shown.filter(at => at < meant), shown.filter(at => at >= meant))
+  while state.lane(id).merged is some(joining) {
+    after = positions_after(state, id, joining)
+    (below, above) = (below.filter_map(at => after[at]), above.filter_map(at => after[at]))
+    if joining.is_reversed {
+      swap(edit below, edit above)
+      is_upward = not is_upward
+    }
+
+    (some(floor), some(ceiling)) =
+      (below.max(), above.min()) else panic("a lane's ends always stand")
+    if floor >= ceiling { return none }
+    id = joining.into
+    places[id] = if is_upward { floor + 1 } else { ceiling }
+  }
+
+  places
+}
+
 // The map that someone had when they added or moved a thing, with that thing on it.
-fn map_behind(state: State, stamp: Stamp) -> View {
+pub fn map_behind(state: State, stamp: Stamp) -> View {
   had = state.syncs.get(stamp.version)?.view else View { version: stamp.based_on }
   View { ..had, own: had.own + [stamp.version] }
 }

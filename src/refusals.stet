@@ -6,7 +6,7 @@ pub table Refusal  | status: u16 | message: error.Sentence {
   incomplete_map   | 409         | "One of the earlier syncs began from a version that this map lacks."
   id_reused        | 409         | "You've already used that id for a different sync."
   guessed_id       | 409         | "That map can't tell which id a new thing gets. Sync the thing first, and use the id in the receipt."
-  order_changed    | 409         | "Doors around that place have been merged since that map. Download the map, and give the place again."
+  order_changed    | 409         | "Things around that place have been merged since that map. Download the map, and give the place again."
   unknown_landmark | 404         | "That map has no such landmark or junction."
   unknown_lane     | 404         | "On that map, no such lane goes that way from that landmark."
   unknown_door     | 404         | "On that map, the lane ends before that door."

@@ -101,11 +101,15 @@ pub fn State.edit_lane(edit self, id: Int, change: fn(edit Lane)) {
   if not @lanes.update(id, row => row.edit_value(change)) { panic("a lane is missing") }
 }
 
-// Follows merges to the lane that's on the map today.
+// Returns the ids of a lane, of the one that it has joined, and so on to the one on today's map.
+pub fn State.with_later_lanes(self, id: Int) -> List<Int> {
+  var ids: List<Int> = [id]
+  while @lane(ids[ids.size - 1]).merged is some(joining) { ids.push(joining.into) }
+  ids
+}
+
 pub fn State.surviving_lane(self, id: Int) -> Int {
-  var survivor = id
-  while @lane(survivor).merged is some(joining) { survivor = joining.into }
-  survivor
+  @with_later_lanes(id).last() else panic("the list begins with the lane")
 }
 
 // Returns the lanes that were merged straight into this one.

@@ -80,9 +80,9 @@ pub fn merge(edit state: State, member: Str, upload: Upload) -> Receipt {
     }
 
     ids.push(id)
-    if change is :add_door(_) and duplicates.open_review(edit state, id, view) {
-      possible_duplicates.push(id)
-    }
+    if change is not :add_door(_) { continue }
+    neighbors = finding.neighbors_of(state, view, state.door(id).lane, id)
+    if duplicates.open_review(edit state, id, view, neighbors) { possible_duplicates.push(id) }
   }
 
   record = Sync { member, id: upload.id, fingerprint, view: had, ids, possible_duplicates }

@@ -590,3 +590,98 @@ test "a merged passage has at most 100 closures" with scenarios {
     }
   })
 }
+
+test "case 3: a change from an old map is read there, and acts on the things that stay"
+    with scenarios {
+  with_server(() => {
+    sofia = map_the_stairway()
+    merge_the_stairway(sofia)
+    receipt =
+      sync_offline("bia", [3], [door("left", stairs_past(1)), rename("the chapel", "the church")])
+    expect receipt.body == `{"version":7,"ids":[16,6],"possible_duplicates":[16]}`
+    expect walk(sofia, 7) == "5 13l 16l 14l 15l 8l 9l 6" and waiting(sofia).ends_with("16[8,9]")
+    expect sofia.get("/lanes/7").text_at("lane.walk.7.name") == "the church"
+
+    for (description, id) in [
+      ("third door on the left above the well, Escada Azul", 14),
+      ("first door on the right below the church", 15),
+    ] {
+      expect look_up_offline(sofia, [3, 7], description).int_at("id") == id
+    }
+  })
+}
+
+test "what an old map adds to a reversed lane is turned too, and keeps its known orders"
+    with scenarios {
+  with_server(() => {
+    sofia = map_rua_nova()
+    _ = merge_twin(sofia, 7, 5)
+    expect sync_offline(
+      "bia",
+      [3],
+      [
+        split(
+          "the bend",
+          "just past the first door on the right above the water tank, Travessa Nova",
+        ),
+        landmark("the bar", "left", "just above the bend"),
+        door("left", "just above the water tank, Travessa Nova"),
+        close("Travessa Nova", "the bend", "the bus stop"),
+      ],
+    ).json_at("ids") == "[11,12,13,5]"
+
+    expect walk(sofia, 5) == "1 10r 9l 12r 11 8l 6l 13r 2" and closed_on(sofia, 5) == "[[1,11]]"
+    expect look_up(sofia, 5, "first door on the right below the bar").int_at("id") == 9
+    expect not merge_door(sofia, 9, 6) and walk(sofia, 5) == "1 10r 6l 12r 11 8l 13r 2"
+  })
+}
+
+test "an old map's door goes between the doors that its own became, or is refused" with scenarios {
+  with_server(() => {
+    sofia = map_the_stairway()
+    merge_the_stairway(sofia)
+    second = each(8, 9)
+    for (id, older) in [(13, 8), (14, second)] { _ = merge_door(sofia, id, older) }
+    reply = sync_offline("bia", [3], [door("right", stairs_past(1))])
+    if second == 8 {
+      expect refusal(reply) == "409 order_changed"
+    } else {
+      expect walk(sofia, 7) == "5 8l 16r 9l 15l 6"
+    }
+  })
+}
+
+test "a move from an old map puts the door on the lane that stays" with scenarios {
+  with_server(() => {
+    sofia = map_rua_nova()
+    _ = merge_twin(sofia, 7, 5)
+    move = `{"map_version":3,"side":"right","at":"just below the bus stop, Travessa Nova"}`
+    expect sofia.post("/doors/6/move", move).int_at("lane") == 5
+    expect walk(sofia, 5) == "1 6r 10r 9l 8l 2"
+  })
+}
+
+test "the other copy's doors don't divide a gap, and the same copy's still do" with scenarios {
+  with_server(() => {
+    sofia = map_the_stairway()
+    (lane_label, well) = each(("#7", "#5"), ("#12", "#10"))
+    place = "above {well}, {lane_label}"
+    _ = sync(log_in("ana"), 3, [door("left", "just past the first door on the left {place}")])
+    _ = sync(log_in("ana"), 3, [door("left", "just {place}")])
+    for id in [5, 6, 7] { _ = merge_twin(sofia, id + 5, id) }
+
+    expect sync(log_in("bia"), 3, [door("left", "just {place}")]).json_at("possible_duplicates")
+      == "[18]"
+    expect waiting(sofia).ends_with("18[17]")
+  })
+}
+
+test "a map that showed the last id on a merged lane can still tell the next one" with scenarios {
+  with_server(() => {
+    sofia = map_the_stairway()
+    merge_the_stairway(sofia)
+    changes = [landmark("the bar", "left", stairs_past(0)), door("left", "just above #16")]
+    expect refusal(sync_offline("ana", [2], changes)) == "409 guessed_id"
+    expect sync_offline("bia", [3], changes).json_at("ids") == "[16,17]"
+  })
+}

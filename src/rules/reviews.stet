@@ -1,12 +1,14 @@
 // The rule that a new door with candidates waits for a supervisor.
+import ../finding
 import ../gaps
 import ../lanes { Lane }
+import ../ordering
 import ../state { State }
-import ../versions { View }
 
 pub fn are_opened(before: State, after: State) -> Bool {
-  after.lanes.all_changes(before.lanes, (_, _, new_row) => {
+  after.lanes.all_changes(before.lanes, (lane_id, _, new_row) => {
     lane = new_row else return false
+    if lane.merged is not none { return true }  // Its new doors are on the lane that it joined too.
     may_have_twins = has_unseen_things(lane, before.version)
     every at, spot in lane.spots {
       is_new = spot.added.version > before.version and not before.doors.has(spot.thing.id)
@@ -14,7 +16,7 @@ pub fn are_opened(before: State, after: State) -> Bool {
         or has_review_of(
           after,
           spot.thing.id,
-          if may_have_twins { candidates(after, lane, at) } else { [] },
+          if may_have_twins { candidates(after, lane_id, lane, at) } else { [] },
         )
     }
   })
@@ -31,11 +33,12 @@ fn has_unseen_things(lane: Lane, version: Int) -> Bool {
 }
 
 // They're the same as when the door was added, since a sync's later changes never bound a gap.
-fn candidates(state: State, lane: Lane, at: Size) -> List<Int> {
+fn candidates(state: State, lane_id: Int, lane: Lane, at: Size) -> List<Int> {
   spot = lane.spots[at]
   :door(side) = spot.thing.kind else return []
-  view = state.syncs.get(spot.added.version)?.view else View { version: spot.added.based_on }
-  gaps.possible_duplicates(lane.spots, at, side, view).map(i => lane.spots[i].thing.id)
+  view = ordering.map_behind(state, spot.added)
+  neighbors = finding.neighbors_of(state, view, lane_id, spot.thing.id)
+  gaps.possible_duplicates(lane.spots, at, side, view, neighbors).map(i => lane.spots[i].thing.id)
 }
 
 fn has_review_of(state: State, id: Int, others: [Int]) -> Bool {
