@@ -1,22 +1,30 @@
 // Compares the service with a plain model, in which each carrier has a real copy of the map and
 // edits it as a list. The model knows nothing of views or stamps, and words its own descriptions.
 import graph
-import random
+import random { Rng }
 import server/saved_state
 import ./accounts { Role }
 import ./addresses
 import ./directions
 import ./lanes { Heading, Side, Thing }
+import ./merging
 import ./moves { Move }
 import ./scenes
+import ./twins
 import ./wording { Description, Place }
 
 type Carrier = ana | bia | caio
 type Sort = door | landmark | junction
-type LaneIndex = Int where 0 <= it < 3
+type LaneIndex = Int where 0 <= it < 7
 
 // Picks a place or a passage. The numbers wrap around the choices that there are.
 data Pick { lane: LaneIndex, heading: Heading, near: u8, far: u8 }
+
+// Returns the pick with its lane wrapped around those that the sheet has.
+fn Pick.on(self, sheet: Sheet) -> Pick {
+  lanes = sheet.lane_indexes()
+  Pick { ..self, lane: lanes[@lane % lanes.size] }
+}
 
 type Step =
   | add_door(Carrier, Pick, Side)
@@ -29,13 +37,29 @@ type Step =
   | keep_both_doors
   | move_a_door(Carrier, u8, Pick, Side)
   | move_by_old_map(Carrier, u8, Pick, Side)
+  | merge_lanes(u8)
+  | merge_marks(Pick, Pick)
 
 type Steps = List<Step> where it.size <= 60
 
 // An item's id is negative until it's synced.
 data Item { id: Int, sort: Sort, is_left: Bool = false, name: Text = "" }
+
+// A lane that has joined another is empty.
 data Sheet { version: Int, lanes: List<List<Item>> }
-data Sign { lane: Int, ends: List<Int>, is_closed: Bool, seen: List<Int>, version: Int = 0 }
+
+fn Sheet.lane_indexes(self) -> List<Int> {
+  List.filled_by(@lanes.size, i => i).filter(i => not @lanes[i].is_empty())
+}
+
+data Sign {
+  lane: Int,
+  ends: List<Int>,
+  is_closed: Bool,
+  seen: List<Int>,
+  version: Int = 0,
+  change: Int = 0,
+}
 
 data Device {
   download: Sheet,
@@ -58,9 +82,15 @@ data World {
   doors: List<Added> = [],
   descriptions: List<(View, Text, Int)> = [],  // each with its map and its door
   merged_into: Map<Int, Merge> = Map(),
-  moved_in: Map<Int, Int> = Map(),     // the version of each door's last move
-  seen_orders: List<(Int, Int)> = [],  // ids that someone put in order, the lower one first
-  shifted_in: List<Int> = [0, 0, 0],   // the version of the last verdict that reordered each lane
+  moved_in: Map<Int, Int> = Map(),  // the version of each door's last move
+
+  // For each lane, the ids that someone put in order, the lower one first.
+  seen_orders: List<List<(Int, Int)>> = List.filled(7, List<(Int, Int)>()),
+  shifted_in: List<Int> = List.filled(7, 0),  // the version of the last verdict that reordered each
+  joined: Map<Int, (Int, Bool)> = Map(),  // the lane that each has joined, and whether in reverse
+  judged: Set<Int> = Set(),  // the lanes on which two things have been made one
+  doubled: Set<Int> = Set(),  // the junctions that have stood on a lane in place of another
+  obstacles: Set<Text> = Set(),
   doubts: Int = 0,
   refusals: Int = 0,
 }
@@ -90,8 +120,23 @@ fn new_world() -> World {
   World { state, devices: List.filled(3, Device { download: sheet, sheet }) }
 }
 
+// Adds copies of the triangle's peak and of two of its lanes, some of which run the other way.
+fn world_with_twins() -> World {
+  var world = new_world()
+  _ = merge(edit world.state, "sofia", json.decode<Upload>(scenes.upload("twins", 1, [
+    scenes.junction("summit"),
+    scenes.lane("lane 3", "peak", "foot"),
+    scenes.lane("lane 4", "foot", "summit"),
+    scenes.lane("lane 5", "summit", "bend"),
+    scenes.lane("lane 6", "summit", "foot"),
+  ])))
+
+  sheet = download(world.state)
+  World { ..world, devices: List.filled(3, Device { download: sheet, sheet }) }
+}
+
 fn download(state: State) -> Sheet {
-  lanes = List.filled_by(3, index => state.lane(4 + index).walk(state.current(), :up).map(thing => {
+  lanes = state.lanes.all().values().map(lane => lane.walk(state.current(), :up).map(thing => {
     match thing.kind {
       :junction => Item { id: thing.id, sort: :junction, name: state.name_of(thing.id) }
       :landmark(side) => Item {
@@ -136,7 +181,8 @@ fn World.new_name(edit self) -> Text {
   "mark {@names_used}"
 }
 
-fn Device.add(edit self, pick: Pick, sort: Sort, side: Side, name: Text) {
+fn Device.add(edit self, wanted: Pick, sort: Sort, side: Side, name: Text) {
+  pick = wanted.on(@sheet)
   var items = as_walked(@sheet.lanes[pick.lane], pick.heading)
   at = pick.near % (items.size - 1)
   place = place_past(@sheet, pick, at)
@@ -152,7 +198,7 @@ fn Device.add(edit self, pick: Pick, sort: Sort, side: Side, name: Text) {
 }
 
 fn Device.rename(edit self, pick: Pick, name: Text) {
-  marks = @sheet.lanes[pick.lane].filter(item => item.sort is not :door)
+  marks = @sheet.lanes[pick.on(@sheet).lane].filter(item => item.sort is not :door)
   mark = marks[pick.near % marks.size]
   @changes.push(scenes.rename(mark.name, name))
   for edit items in @sheet.lanes {
@@ -162,7 +208,8 @@ fn Device.rename(edit self, pick: Pick, name: Text) {
   }
 }
 
-fn Device.set_closed(edit self, pick: Pick, is_closed: Bool) {
+fn Device.set_closed(edit self, wanted: Pick, is_closed: Bool) {
+  pick = wanted.on(@sheet)
   junctions =
     as_walked(@sheet.lanes[pick.lane], pick.heading).filter(item => item.sort is :junction)
   at = pick.near % (junctions.size - 1)
@@ -175,11 +222,33 @@ fn Device.set_closed(edit self, pick: Pick, is_closed: Bool) {
     }
   )
   seen = List.filled_by(@download.version + 1, version => version) + @earlier_syncs
-  @signs.push(Sign { lane: pick.lane, ends: [from.id, to.id], is_closed, seen })
+  @signs.push(Sign {
+    lane: pick.lane,
+    ends: [from.id, to.id],
+    is_closed,
+    seen,
+    change: @changes.size - 1,
+  })
 }
 
 fn index_of(items: [Item], id: Int) -> Int {
   items.find_where(item => item.id == id) else panic("it's lost")
+}
+
+// Returns the lane that this one is today, and the heading on it that's up on this one.
+fn World.lane_today(self, lane: Int) -> (Int, Heading) {
+  (into, is_reversed) = @joined.get(lane) else return (lane, :up)
+  (today, heading) = @lane_today(into)
+  (today, if (heading is :up) != is_reversed { :up } else { :down })
+}
+
+// Returns the lane, and each that it has joined since.
+fn World.lanes_since(self, lane: Int) -> List<Int> {
+  if @joined.get(lane) is some((into, _)) { [lane] + @lanes_since(into) } else { [lane] }
+}
+
+fn World.last_shift(self, lane: Int) -> Int {
+  @lanes_since(lane).map(it => @shifted_in[it]).max() else panic("there's the lane itself")
 }
 
 // Whether no supervisor has merged or moved this item since the sheet was downloaded.
@@ -207,10 +276,10 @@ fn World.orders_seen(self, sheet: Sheet, ids: [Int], id: Int) -> List<(Int, Int)
 }
 
 // Returns each pair of different things on a lane whose order is known, the lower one first.
-fn World.known_orders(self, items: [Item]) -> List<(Int, Int)> {
+fn World.known_orders(self, lane: Int, items: [Item]) -> List<(Int, Int)> {
   ids = items.map(item => item.id)
   var uppers = Map<Int, List<Int>>()
-  for (lower, upper) in @seen_orders {
+  for (lower, upper) in @seen_orders[lane] {
     if ids.has(lower) and ids.has(upper) { uppers.get_or_insert(lower, []).push(upper) }
   }
 
@@ -225,7 +294,8 @@ fn holds(items: [Item], order: (Int, Int)) -> Bool {
 }
 
 fn World.has_verdict_since(self, sheet: Sheet, lane: Int) -> Bool {
-  @shifted_in[lane] > sheet.version or sheet.lanes[lane].any(item => @merged_into.has(item.id))
+  @last_shift(lane) > sheet.version
+    or sheet.lanes[lane].any(item => item.sort is :door and @merged_into.has(item.id))
 }
 
 // A change is only refused after a verdict on its lane. Unless doors have shifted there, it must
@@ -234,6 +304,10 @@ fn World.check_refusal(self, device: Device, index: Int) {
   lane = device.sheet.lanes.find_where(items => items.any(item => item.id == -index - 1))
     else panic("that change adds nothing to a lane")
   expect @has_verdict_since(device.sheet, lane)
+  if @joined.has(lane) {
+    return @check_refusal_on_joined_lane(device, lane, -index - 1)
+  }
+
   if @shifted_in[lane] > 0 { return }
 
   var state = copy @state
@@ -254,6 +328,24 @@ fn World.check_refusal(self, device: Device, index: Int) {
   expect not @orders_seen(device.download, ids, 0).all(order => holds(items, order))
 }
 
+// Unless there were verdicts before the lanes were joined, today's lane must have no place for it.
+fn World.check_refusal_on_joined_lane(self, device: Device, lane: Int, id: Int) {
+  (today, heading) = @lane_today(lane)
+  if @lanes_since(lane).any(it => it != today and @judged.has(it)) { return }
+  ids = as_walked(device.sheet.lanes[lane], heading)
+    .map(item => item.id)
+    .filter(it => it > 0 or it == id)
+  orders = @orders_seen(device.download, ids, id)
+  items = download(@state).lanes[today]
+  expect orders.any(below => {
+    below.1 == id and orders.any(above => above.0 == id and not holds(items, (below.0, above.1)))
+  })
+}
+
+fn World.has_one_end(self, sign: Sign) -> Bool {
+  @survivor(sign.ends[0]) == @survivor(sign.ends[1])
+}
+
 fn World.upload(edit self, carrier: Carrier) {
   var device = copy @devices[Int(carrier)]
   if device.changes.is_empty() { return }
@@ -264,9 +356,16 @@ fn World.upload(edit self, carrier: Carrier) {
   @write(:carrier, state => {
     receipt = merge(edit state, carrier.name, json.decode<Upload>(text))
   }) catch error.Error(refusal) {
-    expect refusal.status == 409 and refusal.code == "order_changed"
+    expect refusal.status == 409
     index = error.field_of(refusal).trim_prefix("changes[").trim_suffix("]").to_int()
-    @check_refusal(device, index else panic("no change is named"))
+    named = index else panic("no change is named")
+    if device.signs.any(sign => sign.change == named and @has_one_end(sign)) {
+      expect refusal.code == "same_junction"
+    } else {
+      expect refusal.code == "order_changed"
+      @check_refusal(device, named)
+    }
+
     @refusals += 1
     @devices[Int(carrier)] = Device { download: before, sheet: before }
     return
@@ -274,12 +373,14 @@ fn World.upload(edit self, carrier: Carrier) {
 
   now = download(@state)
 
-  for lane, items in device.sheet.lanes {
+  for own_lane, own_items in device.sheet.lanes {
+    (lane, heading) = @lane_today(own_lane)
+    items = as_walked(own_items, heading)
     ids = items.map(item => real_id(item.id, receipt))
     for item in items.filter(item => item.id < 0) {
       orders = @orders_seen(device.download, ids, real_id(item.id, receipt))
       for order in orders { expect holds(now.lanes[lane], order) }
-      @seen_orders += orders
+      @seen_orders[lane] += orders
     }
 
     // The merged map has all of the carrier's sheet, in the carrier's order, unless a verdict has
@@ -290,7 +391,7 @@ fn World.upload(edit self, carrier: Carrier) {
 
     merged = now.lanes[lane].map(item => (item.id, item.sort, item.is_left))
     expect mine.all(item => merged.has(item))
-    if @shifted_in[lane] <= device.download.version {
+    if @last_shift(own_lane) <= device.download.version {
       expect merged.filter(item => mine.has(item)) == mine
     }
 
@@ -300,17 +401,23 @@ fn World.upload(edit self, carrier: Carrier) {
 
     for item in items.filter(item => item.id < 0 and item.sort is :door) {
       door = Added { id: real_id(item.id, receipt), by: carrier, download: device.download }
-      twins = @twins_of(door, now, lane)
-      expect (@state.reviews.get(door.id)?.others else []).sorted() == twins.sorted()
-      expect receipt.possible_duplicates.has(door.id) == not twins.is_empty()
+      found = (@state.reviews.get(door.id)?.others else []).sorted()
+
+      // The two only differ over a junction that stands for several, which may not bound a gap.
+      fewest = @twins_of(door, now, lane, own_items, except: Set())
+      most = @twins_of(door, now, lane, own_items, except: @doubled)
+      expect found == most.filter(id => fewest.has(id) or found.has(id)).sorted()
+      expect receipt.possible_duplicates.has(door.id) == not found.is_empty()
       @doors.push(door)
     }
   }
 
   for sign in device.signs {
+    expect not @has_one_end(sign)
     @signs.push(Sign {
       ..sign,
-      ends: sign.ends.map(id => real_id(id, receipt)),
+      lane: @lane_today(sign.lane).0,
+      ends: sign.ends.map(id => @survivor(real_id(id, receipt))),
       version: receipt.version,
     })
   }
@@ -340,14 +447,25 @@ fn World.has_in_place(self, sheet: Sheet, id: Int) -> Bool {
 }
 
 // Returns the doors that others added in this one's gap, and that its carrier didn't have.
-fn World.twins_of(self, door: Added, now: Sheet, lane: Int) -> List<Int> {
+fn World.twins_of(
+  self,
+  door: Added,
+  now: Sheet,
+  lane: Int,
+  own_items: [Item],
+  except: Set<Int>,
+) -> List<Int> {
   items = now.lanes[lane]
+  neighbors = own_items.map(it => if it.sort is :door { it.id } else { @survivor(it.id) })
+
   at = index_of(items, door.id)
   @doors.filter_map(other => {
     other_at = try items.find_where(item => item.id == other.id)
     is_shown = @has_in_place(door.download, other.id)
     is_apart = items[min(at, other_at)..max(at, other_at)].any(item => {
       (item.sort is :junction or item.is_left == items[at].is_left)
+        and neighbors.has(item.id)
+        and not except.has(item.id)
         and [door, other].all(added => @has_in_place(added.download, item.id))
     })
 
@@ -361,7 +479,7 @@ fn World.twins_of(self, door: Added, now: Sheet, lane: Int) -> List<Int> {
 }
 
 fn World.write_down_descriptions(edit self, sheet: Sheet, earlier_syncs: [Int]) {
-  for lane in 0..3 {
+  for lane in sheet.lane_indexes() {
     for heading in Heading.all {
       for at, item in as_walked(sheet.lanes[lane], heading) {
         if item.sort is not :door { continue }
@@ -395,24 +513,17 @@ fn World.merge_into(edit self, id: Int, other: Int) {
   lane =
     before.lanes.find_where(items => items.any(item => item.id == stays)) else panic("it's lost")
   is_across_lanes = not before.lanes[lane].any(item => item.id == id)
-  held = @known_orders(before.lanes[lane]).filter(order => holds(before.lanes[lane], order))
+  held = @known_orders(lane, before.lanes[lane]).filter(order => holds(before.lanes[lane], order))
   @merged_into[id] = Merge { into: stays, version: now.version, is_across_lanes }
-  if is_across_lanes {
-    @seen_orders.retain(order => order.0 != id and order.1 != id)
-  }
-
-  @seen_orders = with_one_door(@seen_orders, id, stays)
+  if is_across_lanes { @forget_orders_of(id) }
+  @seen_orders[lane] = with_one_door(@seen_orders[lane], id, stays)
+  @judged.add(lane)
 
   var expected = before.lanes.map(items => items.filter(item => item.id != id))
   unshifted = copy expected[lane]
-  its_orders = @known_orders(unshifted).filter(order => order.0 == stays or order.1 == stays)
+  its_orders = @orders_of(stays, lane, unshifted)
   marks = unshifted.filter(item => item.sort is not :door)
-  is_in_doubt = is_across_lanes
-    or its_orders.any(order => its_orders.has((order.1, order.0)))
-    or any at, mark in marks {
-      its_orders.has((stays, mark.id))
-        and marks[at..].any(upper => its_orders.has((upper.id, stays)))
-    }
+  is_in_doubt = is_across_lanes or contradict(its_orders) or would_move(marks, its_orders, stays)
 
   expect was_warned == is_in_doubt
   if is_in_doubt {
@@ -429,6 +540,24 @@ fn World.merge_into(edit self, id: Int, other: Int) {
   expect now.lanes == expected
 }
 
+fn World.forget_orders_of(edit self, id: Int) {
+  for edit orders in @seen_orders { orders.retain(order => order.0 != id and order.1 != id) }
+}
+
+fn World.orders_of(self, id: Int, lane: Int, items: [Item]) -> List<(Int, Int)> {
+  @known_orders(lane, items).filter(order => order.0 == id or order.1 == id)
+}
+
+fn contradict(orders: [(Int, Int)]) -> Bool { orders.any(order => orders.has((order.1, order.0))) }
+
+// Whether one of the fixed things would have to move, for the one that stays to be in its orders.
+fn would_move(fixed: [Item], its_orders: [(Int, Int)], stays: Int) -> Bool {
+  any at, lower in fixed {
+    its_orders.has((stays, lower.id))
+      and fixed[at..].any(upper => its_orders.has((upper.id, stays)))
+  }
+}
+
 fn with_one_door(orders: [(Int, Int)], merged: Int, stays: Int) -> List<(Int, Int)> {
   orders
     .map(((lower, upper)) => {
@@ -436,6 +565,159 @@ fn with_one_door(orders: [(Int, Int)], merged: Int, stays: Int) -> List<(Int, In
     })
     .filter(((lower, upper)) => lower != upper)
 }
+
+// Gives the verdict, and expects it to be refused for one of these reasons, if there are any.
+// Returns whether the twins were merged.
+fn World.try_twins(edit self, newer: Int, older: Int, obstacles: [merging.Obstacle]) -> Bool {
+  version = @state.version
+  @write(:supervisor, state => {
+    stays = twins.decide(edit state, newer, :same(twins.SameAs { older }))
+    expect stays == older
+  }) catch error.Error(refusal) {
+    expect refusal.code == "cannot_merge" and obstacles.any(it => "{it.message}" == refusal.reason)
+    @obstacles.add("{refusal.reason}")
+    return false
+  }
+
+  expect obstacles.is_empty() and @state.version == version + 1
+  true
+}
+
+fn has_id(items: [Item], id: Int) -> Bool { items.any(item => item.id == id) }
+
+fn junction_ids(items: [Item]) -> List<Int> {
+  items.filter(item => item.sort is :junction).map(item => item.id)
+}
+
+// Merges two junctions or two landmarks, if the picks give two.
+fn World.merge_marks(edit self, one: Pick, other: Pick) {
+  before = download(@state)
+  sort: Sort = if one.heading is :up { :junction } else { :landmark }
+  choices = [one, if other.heading is :up { Pick { ..other, lane: one.lane } } else { other }].map(
+    pick => {
+      items = before.lanes[pick.on(before).lane]
+      reach = if one.far % 4 == 0 { items[..] } else { items[1..items.size - 1] }  // mostly no ends
+      marks = reach.filter(item => item.sort == sort)
+      if marks.is_empty() { none } else { some(marks[pick.near % marks.size]) }
+    }
+  )
+
+  [some(first), some(second)] = choices else return
+  if first.id == second.id { return }
+  (newer, stays) = if first.id < second.id { (second.id, first) } else { (first.id, second) }
+
+  // This is the world as it should be, apart from any shifts.
+  var merged = copy self
+  merged.merged_into[newer] = Merge {
+    into: stays.id,
+    version: before.version + 1,
+    is_across_lanes: false,
+  }
+
+  merged.seen_orders = @seen_orders.map(orders => with_one_door(orders, newer, stays.id))
+  merged.signs = @signs_in_force(before)
+    .map(sign => Sign { ..sign, ends: sign.ends.map(id => merged.survivor(id)) })
+  var expected = before.lanes.map(items => {
+    if has_id(items, stays.id) { return items.filter(item => item.id != newer) }
+    items.map(item => if item.id == newer { stays } else { item })
+  })
+
+  shared = before.lane_indexes()
+    .filter(lane => [newer, stays.id].all(id => has_id(before.lanes[lane], id)))
+  var obstacles = List<merging.Obstacle>()
+  if sort is :landmark and shared.is_empty() { obstacles.push(:on_different_lanes) }
+  if merged.signs.any(sign => sign.ends[0] == sign.ends[1]) { obstacles.push(:closed_between) }
+  for lane in shared {
+    ends = [before.lanes[lane].first()?.id, before.lanes[lane].last()?.id]
+    if ends.has(newer) or ends.has(stays.id) { obstacles.push(:end_of_shared_lane) }
+    its_orders = merged.orders_of(stays.id, lane, expected[lane])
+    fixed = expected[lane].filter(item => item.sort is :junction and item.id != stays.id)
+    if contradict(its_orders) { obstacles.push(:contradiction) }
+    if would_move(fixed, its_orders, stays.id) { obstacles.push(:junction_in_the_way) }
+  }
+
+  if not @try_twins(newer, stays.id, obstacles) { return }
+  now = download(@state)
+  for lane in shared {
+    (items, its_orders) = (now.lanes[lane], merged.orders_of(stays.id, lane, expected[lane]))
+    held = @known_orders(lane, before.lanes[lane]).filter(order => holds(before.lanes[lane], order))
+    for order in its_orders + with_one_door(held, newer, stays.id) { expect holds(items, order) }
+    expect items.sorted_by(item => item.id) == expected[lane].sorted_by(item => item.id)
+    expect junction_ids(items).filter(id => id != stays.id)
+      == junction_ids(expected[lane]).filter(id => id != stays.id)
+
+    if not its_orders.all(order => holds(expected[lane], order)) { expected[lane] = items }
+    merged.shifted_in[lane] = now.version
+    merged.judged.add(lane)
+  }
+
+  expect now.lanes == expected
+  if sort is :junction { merged.doubled.add(stays.id) }
+  self = World { ..merged, state: copy @state }
+  @check_closures()
+}
+
+// Merges two lanes, which mostly have the same ends.
+fn World.merge_lanes(edit self, which: u8) {
+  before = download(@state)
+  pairs = before.lane_indexes().flat_map(
+    newer => before.lane_indexes().filter(older => older < newer).map(older => (newer, older))
+  )
+  alike = pairs.filter(
+    ((newer, older)) => ends_of(before.lanes[newer]).sorted()
+      == ends_of(before.lanes[older]).sorted()
+  )
+  choices = if alike.is_empty() or which % 8 == 7 { pairs } else { alike }
+  if choices.is_empty() { return }
+  (newer, older) = choices[which % choices.size]
+
+  is_reversed = ends_of(before.lanes[newer]) != ends_of(before.lanes[older])
+  (joins, stays) =
+    (as_walked(before.lanes[newer], if is_reversed { :down } else { :up }), before.lanes[older])
+  shared = junction_ids(stays).filter(id => has_id(joins, id))
+  var obstacles = List<merging.Obstacle>()
+  if ends_of(joins) != ends_of(stays) { obstacles.push(:different_ends) }
+  if junction_ids(joins).filter(id => shared.has(id)) != shared {
+    obstacles.push(:conflicting_orders)
+  }
+
+  (lane_ids, signs) = (@state.lanes.all().keys(), @signs_in_force(before))
+  var reviews =
+    Map.of(@state.reviews.all().to_list(), ((id, review)) => (id, Set.of(review.others)))
+  if not @try_twins(lane_ids[newer], lane_ids[older], obstacles) { return }
+
+  var items: List<Item> = [stays[0]]
+  for i in 1..shared.size {
+    [lower, upper] = [joins, stays].map(
+      it => copy it[index_of(it, shared[i - 1]) + 1..index_of(it, shared[i])]
+    ) else panic("there are two")
+    items += lower + upper + [stays[index_of(stays, shared[i])]]
+    for one in lower.filter(item => item.sort is :door) {
+      for other in upper.filter(item => item.sort is :door and item.is_left == one.is_left) {
+        reviews.get_or_insert(max(one.id, other.id), Set()).add(min(one.id, other.id))
+      }
+    }
+  }
+
+  var expected = copy before.lanes
+  (expected[newer], expected[older]) = (List<Item>(), items)
+  expect download(@state).lanes == expected
+  expect Map.of(@state.reviews.all().to_list(), ((id, review)) => (id, Set.of(review.others)))
+    == reviews
+
+  @joined[newer] = (older, is_reversed)
+  @doubled.extend(shared)
+  @seen_orders[older] += @seen_orders[newer].map(order => if is_reversed {
+    (order.1, order.0)
+  } else {
+    order
+  })
+
+  @signs = signs.map(sign => Sign { ..sign, lane: @lane_today(sign.lane).0 })
+  @check_closures()
+}
+
+fn ends_of(items: [Item]) -> List<Int> { [items[0].id, items[items.size - 1].id] }
 
 fn World.keep_both_doors(edit self) {
   id = @state.reviews.all().keys().last() else return
@@ -445,7 +727,8 @@ fn World.keep_both_doors(edit self) {
 }
 
 // A supervisor carries mail too, so any of the carriers may be the one who moves a door.
-fn World.move_a_door(edit self, mover: Carrier, sheet: Sheet, which: u8, pick: Pick, side: Side) {
+fn World.move_a_door(edit self, mover: Carrier, sheet: Sheet, which: u8, wanted: Pick, side: Side) {
+  pick = wanted.on(sheet)
   standing = @doors.filter(door => not @merged_into.has(door.id))
   if standing.is_empty() { return }
   (id, before) = (standing[which % standing.size].id, download(@state))
@@ -461,7 +744,7 @@ fn World.move_a_door(edit self, mover: Carrier, sheet: Sheet, which: u8, pick: P
   }
 
   @moved_in[id] = @state.version
-  @seen_orders.retain(order => order.0 != id and order.1 != id)
+  @forget_orders_of(id)
 
   // The door is in its new place and no other, and nothing else has moved.
   moved = Item { id, sort: :door, is_left: side is :left }
@@ -469,14 +752,15 @@ fn World.move_a_door(edit self, mover: Carrier, sheet: Sheet, which: u8, pick: P
     + [moved]
     + items[at + 1..].filter(item => item.id != id)
 
-  (meant, now) = (as_walked(items, pick.heading), download(@state))
+  (lane, heading) = @lane_today(pick.lane)
+  (meant, now) = (as_walked(as_walked(items, pick.heading), heading), download(@state))
   orders = @orders_seen(sheet, meant.map(item => item.id), id)
-  for order in orders { expect holds(now.lanes[pick.lane], order) }
-  var expected = before.lanes.map(lane => lane.filter(item => item.id != id))
-  expected[pick.lane].insert(index_of(now.lanes[pick.lane], id), meant[index_of(meant, id)])
+  for order in orders { expect holds(now.lanes[lane], order) }
+  var expected = before.lanes.map(it => it.filter(item => item.id != id))
+  expected[lane].insert(index_of(now.lanes[lane], id), meant[index_of(meant, id)])
   expect now.lanes == expected
 
-  @seen_orders += orders
+  @seen_orders[lane] += orders
   @doors.retain(door => door.id != id)
   @doors.push(Added { id, by: none, download: sheet })
 }
@@ -492,21 +776,56 @@ fn World.check_descriptions(self) {
   }
 }
 
-// The stretch above `at` is closed if a sign closed it, and nobody who saw that has reopened it.
-fn World.is_closed(self, now: Sheet, lane: Int, at: Int) -> Bool {
+// Returns the versions that closed the stretch above `at`, where nobody who saw that has since
+// reopened it or closed it anew.
+fn World.closures_at(self, now: Sheet, lane: Int, at: Int) -> List<Int> {
   here = @signs.filter(sign => {
     sign.lane == lane and sign.ends.count(id => index_of(now.lanes[lane], id) <= at) == 1
   })
 
-  for i, sign in here {
-    is_lifted = here[i + 1..].any(later => {
-      not later.is_closed and (later.seen.has(sign.version) or sign.version == later.version)
-    })
-
-    if sign.is_closed and not is_lifted { return true }
+  var versions = List<Int>()
+  for sign in here {
+    versions.retain(version => version != sign.version and not sign.seen.has(version))
+    if sign.is_closed { versions.push(sign.version) }
   }
 
-  false
+  versions
+}
+
+fn World.is_closed(self, now: Sheet, lane: Int, at: Int) -> Bool {
+  not @closures_at(now, lane, at).is_empty()
+}
+
+// Returns one sign for each closure that's in force, between the junctions where it starts and
+// stops.
+fn World.signs_in_force(self, now: Sheet) -> List<Sign> {
+  var signs = List<Sign>()
+  for lane, items in now.lanes {
+    stretches = List.filled_by(items.size, at => @closures_at(now, lane, at))
+    for low, versions in stretches {
+      for version in versions.filter(it => low == 0 or not stretches[low - 1].has(it)) {
+        length = stretches[low..].find_where(it => not it.has(version)) else panic("it ends")
+        signs.push(Sign {
+          lane,
+          ends: [items[low].id, items[low + length].id],
+          is_closed: true,
+          seen: [],
+          version,
+        })
+      }
+    }
+  }
+
+  signs
+}
+
+fn World.check_closures(self) {
+  now = download(@state)
+  for index, lane in @state.lanes.all().values() {
+    for at, spot in lane.spots.filter(it => it.ended is none) {
+      expect spot.closures.sorted() == @closures_at(now, index, at).sorted()
+    }
+  }
 }
 
 // Returns how many items from the entrance each item is, by open stretches.
@@ -539,7 +858,7 @@ fn World.check_directions(self) {
 
     var here = 1, walked = 0
     for step in directions.directions(@state, 1, door.id).steps {
-      lane = step.lane - 4
+      lane = @state.lanes.all().keys().find(step.lane) else panic("it's lost")
       (from, to) = (index_of(now.lanes[lane], step.from), index_of(now.lanes[lane], step.to))
       expect step.from == here and (from < to) == (step.heading is :up)
       for at in min(from, to)..max(from, to) { expect not @is_closed(now, lane, at) }
@@ -559,8 +878,8 @@ fn World.check_directions(self) {
   }
 }
 
-fn run(steps: [Step]) -> World {
-  var world = new_world()
+fn run(take start: World, steps: [Step]) -> World {
+  var world = start
   for step in steps {
     name = world.new_name()
     match step {
@@ -571,6 +890,8 @@ fn run(steps: [Step]) -> World {
       :sync(who) => world.sync(who)
       :sync_without_download(who) => world.upload(who)
       :merge_a_duplicate(which, candidate) => world.merge_a_duplicate(which, candidate)
+      :merge_lanes(which) => world.merge_lanes(which)
+      :merge_marks(one, other) => world.merge_marks(one, other)
       :keep_both_doors => world.keep_both_doors()
       :move_a_door(who, which, pick, side) => {
         world.move_a_door(who, download(world.state), which, pick, side)
@@ -583,13 +904,38 @@ fn run(steps: [Step]) -> World {
 
   for carrier in Carrier.all { world.sync(carrier) }
   world.check_descriptions()
+  world.check_closures()
   world.check_directions()
   world
 }
 
-test "the service agrees with carriers who each edit their own copy" (steps: Steps) {
+test "the service agrees with carriers who each edit their own copy" (
+  steps: Steps,
+  has_twins: Bool,
+) {
   set_time_limit(120s)
-  _ = run(steps)
+  _ = run(if has_twins { world_with_twins() } else { new_world() }, steps)
+}
+
+fn random_pick(edit rng: Rng, lane_count: Int, heading: Heading) -> Pick {
+  Pick { lane: rng.below(lane_count), heading, near: u8(rng.below(256)), far: u8(rng.below(256)) }
+}
+
+fn random_step(edit rng: Rng, lane_count: Int) -> Step {
+  (who, side, heading) =
+    (Carrier.all[rng.below(3)], Side.all[rng.below(2)], Heading.all[rng.below(2)])
+  pick = random_pick(edit rng, lane_count, heading)
+  match rng.below(17) {
+    0 | 15 => :merge_a_duplicate(pick.near, pick.far)
+    1 => :rename(who, pick)
+    2 | 3 => :set_closed(who, pick, rng.below(3) == 0)
+    4 | 5 => :sync(who)
+    6 => :sync_without_download(who)
+    7 => :move_a_door(who, u8(rng.below(256)), pick, side)
+    16 => :move_by_old_map(who, u8(rng.below(256)), pick, side)
+    8 => if rng.below(3) == 0 { :keep_both_doors } else { :add_door(who, pick, side) }
+    else => :add(who, pick, [Sort.door, :door, :landmark, :junction][rng.below(4)], side)
+  }
 }
 
 // Generated lists are mostly short, so this makes long ones, in which lanes fill up.
@@ -597,25 +943,8 @@ test "the service agrees with the model over busy weeks" {
   set_time_limit(120s)
   var merges = 0, moved = 0, shifted = 0, doubts = 0, refusals = 0
   for seed in 0..30 {
-    var rng = random.new(seed), steps = List<Step>()
-    for _ in 0..150 {
-      (who, side, heading) =
-        (Carrier.all[rng.below(3)], Side.all[rng.below(2)], Heading.all[rng.below(2)])
-      pick = Pick { lane: rng.below(3), heading, near: u8(rng.below(256)), far: u8(rng.below(256)) }
-      steps.push(match rng.below(17) {
-        0 | 15 => :merge_a_duplicate(pick.near, pick.far)
-        1 => :rename(who, pick)
-        2 | 3 => :set_closed(who, pick, rng.below(3) == 0)
-        4 | 5 => :sync(who)
-        6 => :sync_without_download(who)
-        7 => :move_a_door(who, u8(rng.below(256)), pick, side)
-        16 => :move_by_old_map(who, u8(rng.below(256)), pick, side)
-        8 => if rng.below(3) == 0 { :keep_both_doors } else { :add_door(who, pick, side) }
-        else => :add(who, pick, [Sort.door, :door, :landmark, :junction][rng.below(4)], side)
-      })
-    }
-
-    world = run(steps)
+    var rng = random.new(seed)
+    world = run(new_world(), List.filled_by(150, _ => random_step(edit rng, 3)))
     merges += world.merged_into.size
     moved += world.moved_in.size
     shifted += world.shifted_in.count(version => version > 0)
@@ -624,6 +953,31 @@ test "the service agrees with the model over busy weeks" {
   }
 
   expect merges > 30 and moved > 30 and shifted > 10 and doubts > 10 and refusals > 10
+}
+
+test "the service agrees with the model over busy weeks in which twins are merged" {
+  set_time_limit(120s)
+  var marks = 0, lanes = 0, obstacles = Set<Text>()
+  for seed in 0..100 {
+    var rng = random.new(seed), steps = List<Step>()
+    for count in 0..250 {
+      headings = List.filled_by(2, _ => Heading.all[rng.below(2)])
+      picks = headings.map(heading => random_pick(edit rng, 7, heading))
+      steps.push(match rng.below(40) {
+        0 if count > seed % 4 * 30 => :merge_lanes(picks[0].near)
+        1..=12 if count > seed % 3 * 40 => :merge_marks(picks[0], picks[1])
+        13..=18 => :add(Carrier.all[count % 3], picks[0], Sort.all[1 + count % 2], :left)
+        else => random_step(edit rng, 7)
+      })
+    }
+
+    world = run(world_with_twins(), steps)
+    marks += world.merged_into.count((id, _) => world.state.landmarks.has(id))
+    lanes += world.joined.size
+    obstacles.add_all(world.obstacles)
+  }
+
+  expect marks > 500 and lanes > 100 and obstacles.size >= 6
 }
 
 // A real door, and the carriers who notice it.
