@@ -135,10 +135,12 @@ fn lanes_at(state: State, view: View, landmark_id: Int, wanted: Set<Int>?) -> Li
     result.has(id)
       == (state.landmarks.row(landmark_id) is some(mark)
         and mark.may_be_on(id, view)
-        and if wanted is some(ids) { ids.has(id) })
+        and if wanted is some(those) { those.has(id) })
   }
 
-  state.landmark(landmark_id).lanes_on(view).filter(id => wanted?.has(id) else true)
+  var ids = state.landmark(landmark_id).lanes_on(view)
+  ids.retain(id => wanted?.has(id) else true)
+  ids
 }
 
 // Returns the landmark or junction that the label fits, on the given lane if there is one.

@@ -50,7 +50,12 @@ pub fn Landmark.rename(edit self, name: Name, version: Int, through_merge: Int? 
 pub fn Landmark.lanes_on(self, view: View) -> List<Int> {
   claim every id: Int { result.has(id) == @may_be_on(id, view) }
 
-  @lanes + @gained.filter(gain => view.includes(gain.version)).map(gain => gain.lane)
+  var ids = copy @lanes
+  for gain in @gained {
+    if view.includes(gain.version) { ids.push(gain.lane) }
+  }
+
+  ids
 }
 
 pub spec fn Landmark.may_be_on(self, lane: Int, view: View) -> Bool {

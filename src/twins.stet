@@ -21,7 +21,7 @@ type Sort = junction | lane | landmark
 data Family { sort: Sort, lane: Int? = none }
 
 // A junction, lane or landmark on today's map, and the version that brought it.
-data Mapped { id: Int, family: Family, name: Text, version: Int }
+data Mapped { id: Int, family: Family, name: Text, version: Int, was_renamed: Bool = false }
 
 fn mapped(state: State, id: Int) -> Mapped? {
   if state.lanes.get(id) is some(lane) {
@@ -37,7 +37,7 @@ fn mapped(state: State, id: Int) -> Mapped? {
     Family { sort: :landmark, lane: state.lanes_today(mark).first() }
   }
 
-  Mapped { id, family, name, version: mark.names[0].version }
+  Mapped { id, family, name, version: mark.names[0].version, was_renamed: mark.names.size > 1 }
 }
 
 // The ids of a family's things of one name that came in one version.
@@ -51,7 +51,7 @@ fn namesakes(state: State, key: Str) -> Map<Family, List<Batch>> {
   var families = Map<Family, List<Batch>>()
   for id in ids {
     thing = mapped(state, id) else continue
-    if name_key(thing.name) != key { continue }
+    if thing.was_renamed and name_key(thing.name) != key { continue }
     edit batches = families.get_or_insert(thing.family, [])
     if batches.last()?.version != thing.version {
       batches.push(Batch { version: thing.version, ids: [] })
@@ -100,15 +100,23 @@ TwinReply is Json { sort as "type" }
 data TwinsReply { twins: List<TwinReply>, next: Text? }
 TwinsReply is Json { writes_null = true }
 
+// Each of 200 twins may have nearly the whole map as candidates, which is too much for one reply.
+// So a page ends early once it has this many.
+const candidates_on_a_page = 1_000_000
+
 // Twins are in two tables, so the cursor is the id to go on from. As with the store's own cursors,
 // any other text gets the first page.
 fn page(state: State, wanted: Wanted) -> TwinsReply {
-  var twins = List<TwinReply>(), search = Search {}
+  var twins = List<TwinReply>(), search = Search {}, total = 0
   for id in (wanted.from.parse_digits(10) else 0)..=state.last_id {
     thing = mapped(state, id) else continue
     candidates = search.candidates(state, thing)
     if candidates.is_empty() { continue }
-    if twins.size == wanted.limit { return TwinsReply { twins, next: "{id}" } }
+    if twins.size == wanted.limit or total >= candidates_on_a_page {
+      return TwinsReply { twins, next: "{id}" }
+    }
+
+    total += candidates.size
     twins.push(TwinReply { id, sort: thing.family.sort, name: thing.name, candidates })
   }
 
