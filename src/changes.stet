@@ -190,10 +190,18 @@ pub fn put_past(edit state: State, view: View, anchor: Found, thing: Thing, stam
 
   var lane_id = anchor.lane, upward = thing.facing(anchor.heading)
   while state.lane(lane_id).merged is some(joining) {
-    if joining.version > state.version { panic("a lane's merge is dated in the future") }
+    invariant state.keeps_doors(old state, except: none)
+    invariant history.keeps_rows(old state, state, stamp.version - 1)
+    invariant (upward.id, upward.kind is :door(_)) == (thing.id, thing.kind is :door(_))
+    invariant if thing.kind is :door(_)
+        and stamp.version <= state.version
+        and state.lanes.row(lane_id)?.merged is none {
+      state.is_on_lane(thing.id, lane_id)
+    }
+
     (lane_id, upward) = (joining.into, joining.turned(upward))
     to = places.get(lane_id) else panic("each later lane has a place")
-    state.edit_lane(lane_id, lane => lane.take_in(to, upward, stamp, joining.version))
+    state.take_in(joining, to, upward, stamp)
   }
 
   lane_id

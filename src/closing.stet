@@ -49,10 +49,38 @@ pub fn spans_of(lane: Lane, closures: [Closure]) -> List<(Int, Span)> {
   })
 }
 
-// Leaves the lane with these closures and no others. `today` has to have all that it had.
-pub fn put_back(edit lane: Lane, closures: [Closure], today: View) {
+spec fn is_closed_by(spans: [(Int, Span)], at: Int, version: Int) -> Bool {
+  any closed in spans { closed.0 == version and closed.1.low <= at < closed.1.high }
+}
+
+// Gives the lane these closures in place of those that it has today.
+pub fn put_back(edit lane: Lane, spans: [(Int, Span)], today: View) {
+  claim lane.spots.size == (old lane).spots.size
+  claim every at in 0..lane.spots.size - 1, version in 1..=today.version {
+    lane.spots[at].closures.has(version) == is_closed_by(spans, at, version)
+  }
+
+  claim every past: Int {
+    identical(lanes.as_of(lane.spots, past), lanes.as_of((old lane).spots, past))
+  }
+
+  claim every id: Int { lanes.keeps_door((old lane).spots, lane.spots, id) }
+
   lane.reopen(lane.whole(), today)
-  for (version, span) in spans_of(lane, closures) { lane.close(span, version, View { version: 0 }) }
+  for done, (closure, span) in spans {
+    invariant lane.spots.size == (old lane).spots.size
+    invariant every at in 0..lane.spots.size - 1, version in 1..=today.version {
+      lane.spots[at].closures.has(version) == is_closed_by(spans[..done], at, version)
+    }
+
+    invariant every past: Int {
+      identical(lanes.as_of(lane.spots, past), lanes.as_of((old lane).spots, past))
+    }
+
+    invariant every id: Int { lanes.keeps_door((old lane).spots, lane.spots, id) }
+
+    lane.close(span, closure, View { version: 0 })  // The empty map has seen none to replace.
+  }
 }
 
 // Returns the most closures that any one passage of the lane has.

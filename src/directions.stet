@@ -109,6 +109,7 @@ pub fn directions(state: State, entrance: Int, door: Int) -> Directions {
   index = lane_ids.find(state.door(door).lane) else panic("a lane is missing")
   position =
     lanes[index].position(state.current(), door) else panic("a door is missing from its lane")
+  if lanes[index].spots[position].thing.kind is not :door(_) { panic("that id isn't a door's") }
   route = routing.plan(lanes, state.last_id, entrance, Goal { lane: index, position })
     else fail Refusal.no_open_route
 

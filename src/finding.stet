@@ -221,6 +221,8 @@ pub spec fn things_on(state: State, view: View, lane_id: Int) -> [Thing] {
 
 // Whether, on that map, `start` fits setting out this way.
 pub spec fn sets_out(state: State, view: View, start: Start, way: Found) -> Bool {
+  opaque
+
   way.heading == start.heading
     and is_called(state, view, start.landmark, way.id)
     and is_lane_at(state, view, way.id, start.lane, way.lane)

@@ -2,10 +2,10 @@
 // reads nothing but the history up to its own version. None of this runs.
 import ./addresses { Lookup, original_door }
 import ./finding { Found }
-import ./landmarks { Landmark, Naming }
+import ./landmarks { Gain, Landmark, Naming }
 import ./lanes { Spot }
 import ./state { State }
-import ./versions { View }
+import ./versions { Merged, View }
 import ./wording { Description, Start }
 
 // A description that found a door on one map finds that door on any map that extends it.
@@ -52,6 +52,8 @@ spec fn keeps_lanes(before: State, after: State, version: Int) -> Bool {
 spec fn keeps_landmarks(before: State, after: State, version: Int) -> Bool {
   every id: Int {
     identical(names_as_of(after, id, version), names_as_of(before, id, version))
+      and identical(gains_as_of(after, id, version), gains_as_of(before, id, version))
+      and merged_as_of(after, id, version) == merged_as_of(before, id, version)
       and if before.landmarks.row(id) is some(was) {
         after.landmarks.row(id) is some(now) and has_same_old_lanes(was, now, before)
       }
@@ -67,6 +69,22 @@ spec fn names_as_of(state: State, id: Int, version: Int) -> [Naming] {
     mark.names.filter(naming => naming.version <= version)
   } else {
     []
+  }
+}
+
+spec fn gains_as_of(state: State, id: Int, version: Int) -> [Gain] {
+  if state.landmarks.row(id) is some(mark) {
+    mark.gained.filter(gain => gain.version <= version)
+  } else {
+    []
+  }
+}
+
+spec fn merged_as_of(state: State, id: Int, version: Int) -> Merged? {
+  if state.landmarks.row(id)?.merged is some(merged) and merged.version <= version {
+    merged
+  } else {
+    none
   }
 }
 
@@ -123,6 +141,32 @@ proof fn same_ways(before: State, after: State, view: View, start: Start, way: F
 
   same_things(before, after, view, way.lane)
   same_name(before, after, view, way.id)
+  same_gains(before, after, view, way.id, way.lane)
+}
+
+proof fn same_gains(before: State, after: State, view: View, id: Int, lane: Int) {
+  require extends(before, after), is_within(view, before.version)
+  claim if before.landmarks.row(id) is some(was)
+      and after.landmarks.row(id) is some(now)
+      and before.lanes.row(lane) is not none {
+    now.may_be_on(lane, view) == was.may_be_on(lane, view)
+  }
+
+  prove identical(gains_as_of(after, id, before.version), gains_as_of(before, id, before.version))
+
+  if after.landmarks.row(id) is some(now) {
+    gain_is_in_history(now.gained, lane, view, before.version)
+  }
+
+  if before.landmarks.row(id) is some(was) {
+    gain_is_in_history(was.gained, lane, view, before.version)
+  }
+}
+
+proof fn gain_is_in_history(gains: [Gain], lane: Int, view: View, version: Int) {
+  require is_within(view, version)
+  claim landmarks.gained_on(gains, view).has(lane)
+    == landmarks.gained_on(gains.filter(gain => gain.version <= version), view).has(lane)
 }
 
 proof fn same_name(before: State, after: State, view: View, id: Int) {
@@ -130,6 +174,7 @@ proof fn same_name(before: State, after: State, view: View, id: Int) {
   claim after.landmarks.row(id)?.name_on(view) == before.landmarks.row(id)?.name_on(view)
 
   prove identical(names_as_of(after, id, before.version), names_as_of(before, id, before.version))
+  prove merged_as_of(after, id, before.version) == merged_as_of(before, id, before.version)
 
   if after.landmarks.row(id) is some(now) { name_is_in_history(now.names, view, before.version) }
   if before.landmarks.row(id) is some(was) { name_is_in_history(was.names, view, before.version) }
@@ -137,10 +182,8 @@ proof fn same_name(before: State, after: State, view: View, id: Int) {
 
 proof fn name_is_in_history(names: [Naming], view: View, version: Int) {
   require is_within(view, version)
-  claim names.last_where(naming => view.includes(naming.version))
-    == names
-      .filter(naming => naming.version <= version)
-      .last_where(naming => view.includes(naming.version))
+  claim names.last_where(naming => naming.is_on(view))
+    == names.filter(naming => naming.version <= version).last_where(naming => naming.is_on(view))
 }
 
 proof fn same_things(before: State, after: State, view: View, id: Int) {
@@ -155,4 +198,28 @@ proof fn same_things(before: State, after: State, view: View, id: Int) {
 proof fn walk_is_in_history(spots: [Spot], view: View, version: Int) {
   require is_within(view, version)
   claim lanes.shown(spots, view) == lanes.shown(lanes.as_of(spots, version), view)
+
+  if spots.last() is some(last) {
+    spec rest = spots[..spots.size - 1]
+    walk_is_in_history(rest, view, version)
+    spot_is_in_history(last, view, version)
+    prove spots == rest + [last]
+    prove lanes.as_of(spots, version) == lanes.as_of(rest, version) + lanes.as_of([last], version)
+    prove lanes.shown(spots, view) == lanes.shown(rest, view) + lanes.shown([last], view)
+  }
+}
+
+proof fn spot_is_in_history(spot: Spot, view: View, version: Int) {
+  require is_within(view, version)
+  claim lanes.shown([spot], view) == lanes.shown(lanes.as_of([spot], version), view)
+
+  id_is_in_history(spot.became, view, version)
+}
+
+proof fn id_is_in_history(became: [Merged], view: View, version: Int) {
+  require is_within(view, version)
+  claim became.last_where(merged => view.includes(merged.version))
+    == became
+      .filter(merged => merged.version <= version)
+      .last_where(merged => view.includes(merged.version))
 }

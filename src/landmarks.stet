@@ -59,12 +59,21 @@ pub fn Landmark.lanes_on(self, view: View) -> List<Int> {
 }
 
 pub spec fn Landmark.may_be_on(self, lane: Int, view: View) -> Bool {
-  @lanes.has(lane) or any gain in @gained { gain.lane == lane and view.includes(gain.version) }
+  @lanes.has(lane) or gained_on(@gained, view).has(lane)
 }
 
-// Puts it on a lane from that version on, unless it's there already.
-pub fn Landmark.gain(edit self, lane: Int, version: Int) {
-  if not @lanes_on(View { version }).has(lane) { @gained.push(Gain { lane, version }) }
+pub spec fn gained_on(gains: [Gain], view: View) -> [Int] {
+  gains.filter_map(gain => if view.includes(gain.version) { gain.lane } else { none })
+}
+
+// Puts it on more lanes from that version on.
+pub fn Landmark.gain(edit self, lanes: [Int], version: Int) {
+  claim identical(
+    @gained.filter(gain => gain.version <= version - 1),
+    (old @gained).filter(gain => gain.version <= version - 1),
+  )
+
+  for lane in lanes { @gained.push(Gain { lane, version }) }
 }
 
 // Takes it off the map from that version on.

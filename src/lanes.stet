@@ -286,7 +286,10 @@ pub fn Lane.take_in(edit self, to: Size, thing: Thing, added: Stamp, version: In
 
   // Earlier versions see no change, no door is lost, and every stretch keeps its closures.
   spec since = max(added.version, version)
-  claim identical(as_of(@spots, since - 1), as_of(old @spots, since - 1))
+  claim every past: Int {
+    if past < since { identical(as_of(@spots, past), as_of(old @spots, past)) }
+  }
+
   claim every id: Int { keeps_door(old @spots, @spots, id) }
   claim if thing.kind is :door(_) and @merged is none { has_door(@spots, thing.id, since) }
   claim @spots.size == (old @spots).size + 1

@@ -1,9 +1,9 @@
 // Makes one of two junctions, landmarks or lanes that a supervisor has found to be the same.
 import error
 import ./closing { Closure }
+import ./duplicates
 import ./history
 import ./landmarks { max_lanes }
-import ./duplicates
 import ./lanes { Joining, Lane, Thing, max_spots }
 import ./ordering
 import ./state { Door, State }
@@ -26,6 +26,13 @@ pub table Obstacle    | message: error.Sentence {
 
 pub fn Obstacle.to_error(self) -> error.Error { error.new(409, @message, code: "cannot_merge") }
 
+// Each step of a merge stays within its version, and loses no door.
+spec fn is_safe_step(before: State, after: State) -> Bool {
+  after.version == before.version
+    and history.keeps_rows(before, after, before.version - 1)
+    and if before.has_every_door() { after.has_every_door() }
+}
+
 // Merges the newer into the older, as a new version. If this fails, the caller has to discard
 // `state`.
 pub fn merge_marks(edit state: State, newer: Int, older: Int) {
@@ -40,8 +47,12 @@ pub fn merge_marks(edit state: State, newer: Int, older: Int) {
 
   merged = Merged { into: older, version: state.new_version() }
   for lane_id in its_lanes {
+    invariant state.version == merged.version
+    invariant history.keeps_rows(old state, state, merged.version - 1)
+    invariant if (old state).has_every_door() { state.has_every_door() }
+
     if gains.has(lane_id) {
-      state.edit_lane(lane_id, lane => lane.relabel(newer, merged))
+      relabel(edit state, lane_id, newer, merged)
     } else if mark.is_junction {
       join_junctions_on_lane(edit state, lane_id, newer, merged)
     } else {
@@ -49,14 +60,33 @@ pub fn merge_marks(edit state: State, newer: Int, older: Int) {
     }
   }
 
+  hand_over(edit state, newer, merged, gains)
+}
+
+// Takes the newer one's record off the map, and gives the older what it had.
+fn hand_over(edit state: State, newer: Int, merged: Merged, gains: [Int]) {
+  require merged.version == state.version
+  claim is_safe_step(old state, state)
+
+  is_entrance = state.landmark(newer).is_entrance
   state.edit_landmark(newer, it => it.merge(merged))
-  state.edit_landmark(older, it => {
-    it.is_entrance = it.is_entrance or mark.is_entrance
-    for lane_id in gains { it.gain(lane_id, merged.version) }
+  state.edit_landmark(merged.into, it => {
+    it.is_entrance = it.is_entrance or is_entrance
+    it.gain(gains, merged.version)
   })
 }
 
+fn relabel(edit state: State, lane_id: Int, newer: Int, merged: Merged) {
+  require merged.version == state.version
+  claim is_safe_step(old state, state)
+
+  state.edit_lane(lane_id, lane => lane.relabel(newer, merged))
+}
+
 fn join_junctions_on_lane(edit state: State, lane_id: Int, newer: Int, merged: Merged) {
+  require merged.version == state.version
+  claim is_safe_step(old state, state)
+
   was = state.lane(lane_id)
   (bottom, top) = was.ends_of(was.whole())
   if [bottom, top].any(end => end == newer or end == merged.into) {
@@ -70,20 +100,22 @@ fn join_junctions_on_lane(edit state: State, lane_id: Int, newer: Int, merged: M
 }
 
 fn put_closures_back(edit state: State, lane_id: Int, closures: [Closure], was: Frozen<Lane>) {
-  today = state.current()
-  state.edit_lane(lane_id, lane => closing.put_back(edit lane, closures, today))
+  claim is_safe_step(old state, state)
+
+  (spans, today) = (closing.spans_of(state.lane(lane_id), closures), state.current())
+  state.edit_lane(lane_id, lane => closing.put_back(edit lane, spans, today))
   if not closing.is_within_limit(was, state.lane(lane_id)) { fail Obstacle.too_many_closures }
 }
 
 // Leaves just the older of two things on a lane, in its known orders.
 fn join_on_lane(edit state: State, lane_id: Int, newer: Int, merged: Merged) {
+  require merged.version == state.version
+  claim is_safe_step(old state, state)
+
   at = state.lane(lane_id).position(View { version: merged.version - 1 }, newer)
     else panic("a thing is missing from its lane")
-  state.edit_lane(lane_id, lane => {
-    lane.end_spot(at, merged.version)
-    lane.relabel(newer, merged)
-  })
-
+  state.take_mark_off(lane_id, at)
+  relabel(edit state, lane_id, newer, merged)
   match ordering.put_in_order(edit state, lane_id, newer, merged.into) {
     :done => {}
     :contradiction => fail Obstacle.contradiction
@@ -110,9 +142,13 @@ pub fn merge_lanes(edit state: State, newer: Int, older: Int) {
   joining = Joining { into: older, version: state.new_version(), is_reversed }
   var to: Size = 0
   for at in positions {
+    invariant state.version == joining.version
+    invariant history.keeps_rows(old state, state, joining.version - 1)
+    invariant if (old state).has_every_door() { state.has_every_door() }
+
     id = leaves.spots[at].id_today()
     if shared.has(id) {
-      leave_junction(edit state, newer, at, joining.version)
+      state.take_mark_off(newer, at)
       to = state.lane(older).position(before, id) else panic("a junction is missing from its lane")
     } else {
       carry_over(edit state, newer, at, joining, to)
@@ -121,15 +157,21 @@ pub fn merge_lanes(edit state: State, newer: Int, older: Int) {
     to += 1
   }
 
-  state.edit_lane(newer, lane => lane.merge(joining))
-  put_closures_back(edit state, newer, [], leaves)
-  put_closures_back(
-    edit state,
-    older,
-    closing.closures_of(stays) + closing.closures_of(leaves),
-    stays,
-  )
+  close_down(edit state, newer, joining)
+  closures = closing.closures_of(stays) + closing.closures_of(leaves)
+  put_closures_back(edit state, older, closures, stays)
   duplicates.open_reviews_across(edit state, older, shared)
+}
+
+// Leaves an emptied lane to older maps. Its closures are put on the lane that it joined.
+fn close_down(edit state: State, lane_id: Int, joining: Joining) {
+  claim is_safe_step(old state, state)
+
+  today = state.current()
+  state.edit_lane(lane_id, lane => {
+    lane.reopen(lane.whole(), today)
+    lane.merge(joining)
+  })
 }
 
 fn runs_the_other_way(leaves: Lane, stays: Lane) -> Bool {
@@ -149,22 +191,22 @@ fn shared_junctions(ids: [Int], stays: Lane) -> Set<Int> {
   shared
 }
 
-fn leave_junction(edit state: State, lane_id: Int, at: Size, version: Int) {
-  state.edit_lane(lane_id, lane => {
-    if lane.spots[at].thing.kind is :door(_) { panic("only junctions are shared") }
-    lane.end_spot(at, version)
-  })
-}
-
 // Has the thing at `from` on the newer lane stand just below the spot at `to` on the older.
 fn carry_over(edit state: State, newer: Int, from: Size, joining: Joining, to: Size) {
+  require joining.version == state.version
+  claim is_safe_step(old state, state)
+
   spot = copy state.lane(newer).spots[from]
+  if spot.added.version > joining.version or state.lane(joining.into).merged is not none {
+    panic("only what's on the map joins a lane, and only a lane that's on it")
+  }
+
   thing = joining.turned(Thing { ..spot.thing, id: spot.id_today() })
   state.edit_lane(newer, lane => lane.end_spot(from, joining.version))
-  state.edit_lane(joining.into, lane => lane.take_in(to, thing, spot.added, joining.version))
+  state.take_in(joining, to, thing, spot.added)
   if thing.kind is :door(_) {
     state.doors.put(thing.id, Door { ..state.door(thing.id), lane: joining.into })
   } else {
-    state.edit_landmark(thing.id, mark => mark.gain(joining.into, joining.version))
+    state.edit_landmark(thing.id, mark => mark.gain([joining.into], joining.version))
   }
 }

@@ -5,13 +5,13 @@ import ./accounts { Role }
 import ./closing
 import ./history
 import ./landmarks { Landmark, max_lanes }
-import ./lanes { Joining, Lane, max_spots }
+import ./lanes { Joining, Lane, Thing, max_spots }
 import ./rules/closures
 import ./rules/doors as door_rules
 import ./rules/old_maps
 import ./rules/reviews as review_rules
 import ./rules/twins as twin_rules
-import ./versions { Merged, View }
+import ./versions { Merged, Stamp, View }
 import ./wording { Name, name_key }
 
 // A landmark is found by every name that it has had, since old maps still use them.
@@ -193,6 +193,36 @@ pub fn State.shift(edit self, lane_id: Int, from: Size, to: Size) {
 
   version = @version
   @edit_lane(lane_id, lane => lane.shift(from, to, version))
+}
+
+// Has a lane take in a thing from one that joined it, just below the spot at `to`.
+pub fn State.take_in(edit self, joining: Joining, to: Size, thing: Thing, added: Stamp) {
+  require joining.version <= @version
+
+  claim every past: Int {
+    if past < max(added.version, joining.version) { history.keeps_rows(old self, self, past) }
+  }
+
+  claim @keeps_doors(old self, except: none)
+  claim if thing.kind is :door(_)
+      and added.version <= @version
+      and @lanes.row(joining.into)?.merged is none {
+    @is_on_lane(thing.id, joining.into)
+  }
+
+  @edit_lane(joining.into, lane => lane.take_in(to, thing, added, joining.version))
+}
+
+// Ends the spot of a junction or landmark, in the version that the caller has just started.
+pub fn State.take_mark_off(edit self, lane_id: Int, at: Size) {
+  claim history.keeps_rows(old self, self, @version - 1)
+  claim @keeps_doors(old self, except: none)
+
+  version = @version
+  @edit_lane(lane_id, lane => {
+    if lane.spots[at].thing.kind is :door(_) { panic("a door leaves with its record") }
+    lane.end_spot(at, version)
+  })
 }
 
 pub fn State.landmark(self, id: Int) -> Landmark {

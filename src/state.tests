@@ -95,7 +95,10 @@ test "a landmark keeps its kind and its lanes, and only gains lanes that are new
   expect not is_allowed(:supervisor, state => state.edit_landmark(1, it => it.lanes.clear()))
   expect not is_allowed(:supervisor, state => state.edit_landmark(1, it => it.lanes.push(3)))
   expect is_allowed(:carrier, state => add_lane(edit state, 2))
-  expect not is_allowed(:supervisor, state => state.edit_landmark(1, it => it.gain(9, version: 1)))
+  expect not is_allowed(
+    :supervisor,
+    state => state.edit_landmark(1, it => it.gain([9], version: 1)),
+  )
 }
 
 test "nothing new is dated back to an old map" {
