@@ -1,5 +1,6 @@
 // Scenes in which supervisors find twins, and decide. The numbered ones are the cases of the ticket
 // that brought twins.
+import tasks
 import server/scenarios { Reply, TestClient, kill, start }
 import ./scenes {
   close, reopen, entrance, door, junction, landmark, lane, log_in, map_twice, past_doors, refusal,
@@ -683,5 +684,38 @@ test "a map that showed the last id on a merged lane can still tell the next one
     changes = [landmark("the bar", "left", stairs_past(0)), door("left", "just above #16")]
     expect refusal(sync_offline("ana", [2], changes)) == "409 guessed_id"
     expect sync_offline("bia", [3], changes).json_at("ids") == "[16,17]"
+  })
+}
+
+test "when two supervisors merge a lane as a carrier adds to it and closes it, nothing is lost"
+    with scenarios {
+  with_server(() => {
+    (sofia, bia) = (map_the_stairway(), log_in("bia"))
+    expect scenes.add_member(sofia, "rui", "supervisor").status() == 201
+    for id in [5, 6] { _ = merge_twin(sofia, id + 5, id) }
+
+    supervisors = [sofia, log_in("rui")]
+    changes = [door("left", stairs_past(1)), close("Escada Azul", "the well", "the chapel")]
+    statuses = simulate(only: [], () => tasks.map_index(3, i => {
+      if i < 2 { return try_merge(supervisors[i], 12, 7).status() }
+      bia.post("/syncs", upload("more", 1, changes, [3])).status()
+    }))
+
+    expect statuses.sorted() == [200, 201, 404]
+    expect walk(sofia, 7) == "5 13l 16l 14l 15l 8l 9l 6" and closed_on(sofia, 7) == "[[5,6]]"
+    expect waiting(sofia).ends_with("16[8,9]")
+  })
+}
+
+test "whatever fails, a merge of lanes is saved whole or not at all" with scenarios {
+  with_server(() => {
+    sofia = map_rua_nova()
+    reply = simulate(() => try_merge(sofia, 7, 5))
+    if sofia.get("/map").int_at("map_version") == 3 {
+      expect reply.end is not :status(200) and waiting(sofia) == ""
+      _ = merge_twin(sofia, 7, 5)
+    }
+
+    expect walk(sofia, 7) == "1 10r 9l 8l 6l 2" and waiting(sofia) == "8[6] 9[6]"
   })
 }
