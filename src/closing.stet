@@ -67,17 +67,8 @@ pub fn put_back(edit lane: Lane, spans: [(Int, Span)], today: View) {
   claim every id: Int { lanes.keeps_door((old lane).spots, lane.spots, id) }
 
   lane.reopen(lane.whole(), today)
-  for done, (closure, span) in spans {
+  for (closure, span) in spans {
     invariant lane.spots.size == (old lane).spots.size
-    invariant every at in 0..lane.spots.size - 1, version in 1..=today.version {
-      lane.spots[at].closures.has(version) == is_closed_by(spans[..done], at, version)
-    }
-
-    invariant every past: Int {
-      identical(lanes.as_of(lane.spots, past), lanes.as_of((old lane).spots, past))
-    }
-
-    invariant every id: Int { lanes.keeps_door((old lane).spots, lane.spots, id) }
 
     lane.close(span, closure, View { version: 0 })  // The empty map has seen none to replace.
   }

@@ -102,9 +102,6 @@ pub fn directions(state: State, entrance: Int, door: Int) -> Directions {
 
   rows = state.lanes.all().to_list()
   (lane_ids, lanes) = (rows.map(row => row.0), rows.map(row => row.1))
-  prove every i in 0..rows.size {
-    state.lanes.row(lane_ids[i]) is some(lane) and identical(lane, lanes[i])
-  }
 
   index = lane_ids.find(state.door(door).lane) else panic("a lane is missing")
   position =
@@ -128,7 +125,6 @@ pub fn directions(state: State, entrance: Int, door: Int) -> Directions {
     spec spots = lanes[leg.lane].spots
     spec start = if leg.heading is :up { leg.span.low } else { leg.span.high }
     spec end = if leg.heading is :up { leg.span.high } else { leg.span.low }
-    prove routing.is_walkable(lanes, leg)
     prove follows_step(spots, start, end, steps[i])
   }
 

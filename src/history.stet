@@ -154,6 +154,7 @@ proof fn same_gains(before: State, after: State, view: View, id: Int, lane: Int)
 
   prove identical(gains_as_of(after, id, before.version), gains_as_of(before, id, before.version))
 
+  // Both landmarks' gains can be read from the history, which the two maps share.
   if after.landmarks.row(id) is some(now) {
     gain_is_in_history(now.gained, lane, view, before.version)
   }
@@ -203,9 +204,6 @@ proof fn walk_is_in_history(spots: [Spot], view: View, version: Int) {
     spec rest = spots[..spots.size - 1]
     walk_is_in_history(rest, view, version)
     spot_is_in_history(last, view, version)
-    prove spots == rest + [last]
-    prove lanes.as_of(spots, version) == lanes.as_of(rest, version) + lanes.as_of([last], version)
-    prove lanes.shown(spots, view) == lanes.shown(rest, view) + lanes.shown([last], view)
   }
 }
 

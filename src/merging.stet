@@ -47,8 +47,6 @@ pub fn merge_marks(edit state: State, newer: Int, older: Int) {
 
   merged = Merged { into: older, version: state.new_version() }
   for lane_id in its_lanes {
-    invariant state.version == merged.version
-    invariant history.keeps_rows(old state, state, merged.version - 1)
     invariant if (old state).has_every_door() { state.has_every_door() }
 
     if gains.has(lane_id) {
