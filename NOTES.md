@@ -42,9 +42,12 @@
 - A count goes on past landmarks and junctions, to the end of its lane.
 - A gap is bounded by junctions, and by the doors and landmarks on its side, that both carriers had
   downloaded and that are still there. On a merged lane, the new door's carrier must also have had
-  them on the copy that they added to.
+  them on the copy that they added to. A merged junction may not bound a gap that one of its copies
+  did, which can only add candidates.
 - A door that's been moved counts as added in its new place, by nobody. So it can be a candidate for
   anyone's door that's synced later, but the move itself opens no review.
+- What an old map adds to a merged lane goes right next to what its carrier counted from, even among
+  the other copy's things.
 - A shifted door counts as added in its new place, by its own carrier and when it first was. A shift
   opens and closes no review.
 - A merge across two lanes drops what was known of the duplicate's place.
@@ -52,7 +55,7 @@
   count one say `is_count_in_doubt`.
 - A merged door's id and descriptions lead to the door that stays. A merge can't be undone, and
   nothing else is ever removed.
-- Two of one carrier's own doors, landmarks or junctions can be merged without contradiction if they
+- Two of one carrier's own landmarks or junctions can be merged without contradiction if they
   were neighbors, but not if anything is known to stand between them.
 - A dismissed candidate stays dismissed once it's merged into something else. An older thing that
   only later comes to match, by a new name or a merge of lanes, is a new candidate.

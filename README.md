@@ -74,6 +74,8 @@ counted from the step's starting junction need no such words.
 |-|-|
 | `GET /duplicates` | Doors that wait for a verdict, with their `candidates`. Pass `next` as `?from=` for more |
 | `POST /duplicates/:id` | `{"verdict":"same","door":9}` or `{"verdict":"different"}`. The reply has `is_order_in_doubt` |
+| `GET /twins` | Junctions, lanes and landmarks that may be mapped twice, with their `candidates`. It pages in the same way |
+| `POST /twins/:id` | `{"verdict":"same","as":5}` or `{"verdict":"different"}`. The reply has `map_version`, and the `id` that stays |
 | `POST /doors/:id/move` | Takes `map_version`, `at` (a place) and `side` |
 | `GET /members`, `POST /members` | Adding one takes `name`, `password` and `role` (`carrier` or `supervisor`) |
 | `POST /members/:id/disable` | Shuts a member out, as below |
@@ -125,15 +127,71 @@ One that's since been moved, or merged into another lane, doesn't count.
 
 The service keeps every place that a door has left, so that old maps stay as they were, and the new
 thing has to fit both its own map and today's. If no place does, the sync or the move gets 409
-`order_changed`, which in a sync names the change. That only happens once a door on that map's lane
-has been merged or shifted, and then:
+`order_changed`, which in a sync names the change. That only happens once a door, landmark or junction
+on that map's lane has been shifted, or merged with another, and then:
 
 - if something that the map had below the new thing is now above something that it had above, or is
-  the same door, or
+  the same thing, or
 - if something that it had below now stands above the old place of the next thing up, or the other
   way round. Adding a door between two that have both been merged away or shifted often does this.
 
 Download the map, and give the place again.
+
+## Things that were mapped twice
+
+Say that Ana and Bia each map the same new stairway offline. Ana's sync adds the well (5) on Beco do
+Sol, the chapel (6), Escada Azul (7) between them, and doors 8 and 9. Bia's adds the well (10), the
+chapel (11), Escada Azul (12) and doors 13, 14 and 15. A supervisor makes one stairway of them:
+
+1. Find the twins. A candidate is an older thing of the same type and name, which the newer one's
+   carrier didn't have. Landmarks must also share a lane, so look again after step 3.
+
+       api /twins
+       # {"twins":[{"id":10,"type":"junction","name":"the well","candidates":[5]},…],"next":null}
+
+2. Merge the junctions first, since two lanes have to share both ends.
+
+       api /twins/10 --json '{"verdict":"same","as":5}'
+       api /twins/11 --json '{"verdict":"same","as":6}'
+
+3. Merge the lanes. The doors are now 13, 14, 15, 8, 9, and a closure on either copy closes the one.
+
+       api /twins/12 --json '{"verdict":"same","as":7}'
+
+4. Doors 13, 14 and 15 now wait in `/duplicates`. These verdicts leave 8, 9, 15.
+
+       api /duplicates/13 --json '{"verdict":"same","door":8}'
+       api /duplicates/14 --json '{"verdict":"same","door":9}'
+       api /duplicates/15 --json '{"verdict":"different"}'
+
+A merge makes one version, and can't be undone. `as` needn't be listed, so copies with different names
+can be merged too. The verdict `different` dismisses the present candidates for good.
+
+The older keeps its name, side and kind, and a junction is an entrance if either was. The newer's id
+still works in `GET /lanes/:id` and as the entrance for directions, and old descriptions still find
+their doors.
+
+- Of two junctions or landmarks on one lane, the one that stays takes its place in the known orders as
+  a merged door does. Landmarks may shift for that too, but other junctions never move.
+- All that's on the newer lane joins the older, turned round if it ran the other way. Between each two
+  junctions that they share, its things stand below the older's, which is a guess and no known order.
+  Of any two doors there, one from each lane and on one side, the newer waits in `/duplicates`.
+- Each closure still runs between the same two junctions, with a merged pair counting as one.
+
+A change from an older map is read on that map, and acts on the things that stay. What it adds keeps
+that map's order, as above, and merging lanes alone never gets it `order_changed`. A passage or a new
+lane between two junctions that are now one gets 409 `same_junction`.
+
+These can't be merged. They get 409 `cannot_merge`, with a message that says why, and nothing changes:
+
+- a thing and one that's newer, of another type, or no longer on the map;
+- two landmarks on different lanes;
+- two lanes that don't share both ends, or have their shared junctions in conflicting orders;
+- two junctions on one lane, if either is its end, or a closure runs just from one to the other;
+- a pair about which the known orders contradict each other, as when a door is known to stand between
+  them, or for which another junction would have to move;
+- a pair that would leave over 1,000 places on a lane, 200 lanes at a junction or 100 closures of a
+  passage.
 
 ## Shutting someone out
 
@@ -152,10 +210,14 @@ can disable themselves. Anything else gets 403. So whoever runs the service can 
 ## Limits
 
 - Directions can't tell apart two lanes of one name that leave a junction the same way.
-- A lane, junction or landmark that's mapped twice stays twice. Doors on the two copies of a lane
-  aren't compared, and "the second one you come to" counts both copies of a landmark.
-- Closing a lane doesn't close its twin. If a lane is mapped twice, close both copies, or directions
-  will use the other.
+- Until a supervisor merges them, twins are two things. Doors on the two copies of a lane aren't
+  compared, closing one copy leaves the other open, and "the second one you come to" counts both
+  copies of a landmark.
+- A page of twins ends early once it has a million candidates, so go by `next` and not by its size.
+- Merging two junctions takes about 0.05 s for each full lane that both are on, so a pair that shares
+  some twenty of those may get 422 `over_cpu`.
+- Two of one carrier's own doors that were neighbors are merged with no doubt about their order.
+- An old map can't put a thing between two that are now one, even by a supervisor's move.
 - No door can be removed, or merged without a review. So one that's bricked up or added by mistake is
   counted for good, and so is a duplicate that got no review, as when a move brings the two together.
 - A restore from a backup gives out the lost versions and ids again. Every device must then download
@@ -206,15 +268,20 @@ can disable themselves. Anything else gets 403. So whoever runs the service can 
 - Closing closes all of the span that's given, and a split or a new door keeps it closed. Reopening
   lifts just the closures that the carrier's map had, and closing again replaces just those. No other
   kind of change in a sync reopens anything. Finding the span is only tested.
-- A door's candidates are exactly the doors in its gap that its own carrier hadn't seen, and that
+- A merge of twins changes no earlier version, and loses no door. Given the span of each closure,
+  putting them back on a lane closes just those spans. Finding the twins and the spans, where things
+  stand afterwards, which doors then wait, and when a merge is refused are only tested.
+- A new door's candidates are exactly the doors in its gap that its own carrier hadn't seen, and that
   were moved there or added by someone else. The function that opens a review records just those.
-  That it's done for every new door is checked on every write.
-- A shift keeps the door's id, its side and who added it, and opens or closes no stretch. A verdict
+  That it's done for every new door is checked on every write. On a merged lane, finding what the
+  carrier had on their own copy, which bounds the gap, is only tested.
+- A shift keeps the thing's id, its side and who added it, and opens or closes no stretch. A verdict
   whose order is in doubt shifts nothing. Working out the known orders, which doors shift and when
   the order is in doubt are only tested.
 - Given where an old map's things stand today, the place that's chosen for a new thing is in order on
   both maps, and is the nearest such to its anchor. One is chosen whenever there is one. Working out
-  where those things stand, and putting the thing in the chosen place, are only tested.
+  where those things stand, putting the thing in the chosen place, and its place on a lane that its
+  own has since joined, are only tested.
 - The rank for a new supervisor from the settings is above every member's so far, and above both
   roles. Giving it to them, and who can then disable whom, are only tested.
 - A sync whose id its carrier has used changes nothing. That it gets the first receipt is only tested.
@@ -226,17 +293,21 @@ can disable themselves. Anything else gets 403. So whoever runs the service can 
 - A door stands once, on the lane that its record names, and every door on a lane has a record. A
   merged door stands nowhere, and is merged for good.
 - Only a supervisor moves or shifts a door, even along its own lane.
-- A closure is only lifted by a sync that names its lane, and whose carrier's map had it. A passage
-  is closed all along or not at all.
+- Only a supervisor merges or dismisses twins. A merged one leaves the map for good, and leads to an
+  older one of its type.
+- A closure is only lifted by a sync that acts on its lane, and whose carrier's map had it. A merge
+  leaves each between the same two junctions, and adds none. A passage is closed all along or not at
+  all.
 - A new door with candidates has a review of just those, and a review's door is on the map.
 - The map stays within its limits.
 
-**Tested:** merging, moves, known orders, lookups, duplicates and directions, against a model in which
-each carrier edits a real copy of the map; that each carrier's order holds once a random street's
+**Tested:** syncs, moves, known orders, lookups, duplicates, merges of twins and directions, against a
+model in which each carrier edits a real copy of the map; that each carrier's order holds once a random street's
 true duplicates are merged; directions again, by a walker who follows only their words on random
 maps where names repeat; that each check above refuses a bad write; syncs that race, are retried, or
 meet crashes and disk faults; who may use each route, and that a supervisor who's shut out can use
-none; and the built server with the largest map allowed.
+none; merges that race or meet faults; and the built server, with the largest map and twins allowed
+and with data from before twins could be merged.
 
 `stet test` prints "Not tested" for the cases of `changes` in `POST /syncs`. Its access test makes up
 a sync for each case, which the server rightly refuses as nonsense. The scene "any member can send
