@@ -127,8 +127,8 @@ One that's since been moved, or merged into another lane, doesn't count.
 
 The service keeps every place that a door has left, so that old maps stay as they were, and the new
 thing has to fit both its own map and today's. If no place does, the sync or the move gets 409
-`order_changed`, which in a sync names the change. That only happens once a door, landmark or junction
-on that map's lane has been shifted, or merged with another, and then:
+`order_changed`, which in a sync names the change. That only happens once a door, landmark or
+junction on that map's lane has been shifted, or merged with another, and then:
 
 - if something that the map had below the new thing is now above something that it had above, or is
   the same thing, or
@@ -301,13 +301,13 @@ can disable themselves. Anything else gets 403. So whoever runs the service can 
 - A new door with candidates has a review of just those, and a review's door is on the map.
 - The map stays within its limits.
 
-**Tested:** syncs, moves, known orders, lookups, duplicates, merges of twins and directions, against a
-model in which each carrier edits a real copy of the map; that each carrier's order holds once a random street's
-true duplicates are merged; directions again, by a walker who follows only their words on random
-maps where names repeat; that each check above refuses a bad write; syncs that race, are retried, or
-meet crashes and disk faults; who may use each route, and that a supervisor who's shut out can use
-none; merges that race or meet faults; and the built server, with the largest map and twins allowed
-and with data from before twins could be merged.
+**Tested:** syncs, moves, known orders, lookups, duplicates, merges of twins and directions, against
+a model in which each carrier edits a real copy of the map; that each carrier's order holds once a
+random street's true duplicates are merged; directions again, by a walker who follows only their
+words on random maps where names repeat; that each check above refuses a bad write; syncs that race,
+are retried, or meet crashes and disk faults; who may use each route, and that a supervisor who's
+shut out can use none; merges that race or meet faults; and the built server, with the largest map
+and twins allowed and with data from before twins could be merged.
 
 `stet test` prints "Not tested" for the cases of `changes` in `POST /syncs`. Its access test makes up
 a sync for each case, which the server rightly refuses as nonsense. The scene "any member can send
