@@ -1,29 +1,28 @@
 # Notes
 
 ## Open questions
-- **Is a door "unseen" if the carrier's map had it, but on the other copy of the lane?** It isn't, by
-  the ticket's word. So a door that's added from a map with both copies, and synced after the merge,
-  isn't compared with the other copy's doors. Synced before the merge, it would have been.
-- **Are closures that one sync made end to end one closure, or several?** One, since the data can't
-  tell them apart. That only matters to a merge of the junction where they meet.
-- **Does the limit of 100 closures still refuse a closing, if a merge brought the passage to it?** It
-  does, though no closing is to be refused because of a merge. That passage is closed already.
+- **What does `GET /lookup` say of an old description whose door has been removed?** The ticket doesn't
+  list it among the 410s, and rule 1 says that it still finds its door. So it gets 200 with that
+  door's `id`, a null `address` and `is_removed`.
+- **Does a removal drop what was known of a door's place, as a move does?** It doesn't, since a
+  bricked-up door really stood there. So if one was added by mistake and in the wrong place, the
+  orders that chain through it stay too, unless a supervisor moves it before removing it.
 
 ## Rules that must always hold
 1. An old description still finds its original door, whatever has been added, split, renamed,
-   shifted or merged since.
+   shifted, merged or removed since.
 2. Walking a lane backward reverses its doors, and swaps left and right, exactly.
 3. Directions never use a passage that's marked closed, and nobody reopens a passage over a closure
    that they hadn't seen.
 4. My changes mean what they meant on the map that I had, whoever synced before me and whatever
-   has been merged since, or are refused.
+   has been merged or removed since, or are refused.
 5. Doors that different carriers added in the same gap go to a supervisor, and only a supervisor
    makes them one door.
 6. A sync is saved whole or not at all, and sending it again adds nothing.
 7. A walker who follows only the words of the directions ends at the door that was asked for,
    wherever the lanes can be told apart by name.
-8. Every door stands once, on the lane that its record names, or has been merged and leads to a door
-   that does.
+8. Every door stands once, on the lane that its record names, or has been removed, or has been merged
+   and leads to a door that stands or has been removed.
 9. Only reopening lifts a closure, and a passage is closed all along or not at all. Through a merge,
    each closure runs between the same two junctions, with a merged pair counting as one.
 10. Whoever runs the service can shut out any member. One who's been shut out, even a supervisor, can
@@ -33,6 +32,8 @@
 12. Closing either copy of a lane, before or after their merge, closes the one that stays, until
     someone who has seen that closure reopens it.
 13. Merging twins loses no door, and breaks no known order that held. Only a supervisor does it.
+14. Only a supervisor removes a door, and no other door leaves the map with it.
+15. Today's addresses and directions never count a removed door.
 
 ## Other rules
 - Words that fit two places on the carrier's map are refused. An address that the service gives has
@@ -53,8 +54,11 @@
 - A merge across two lanes drops what was known of the duplicate's place.
 - A possible duplicate is on the map, and is counted, until a supervisor merges it. Directions that
   count one say `is_count_in_doubt`.
-- A merged door's id and descriptions lead to the door that stays. A merge can't be undone, and
-  nothing else is ever removed.
+- A merged door's id and descriptions lead to the door that stays. A merge can't be undone. No
+  junction, lane or landmark leaves the map in any other way.
+- A removed door bounds no gap for doors that are synced later, but the removal itself opens no
+  review. Nor does a door that's synced later wait because of the removed one.
+- The verdict `same` with a removed door, or with one that was merged into it, gets `not_a_candidate`.
 - Two of one carrier's own landmarks or junctions can be merged without contradiction if they
   were neighbors, but not if anything is known to stand between them.
 - A dismissed candidate stays dismissed once it's merged into something else. An older thing that
@@ -74,6 +78,6 @@
 - A sync's id belongs to its carrier for good, and is refused if it comes with different contents.
 - A supervisor can do all that a carrier can. There's no password reset, so a member who forgets
   theirs is disabled and given a new account.
-- The limits are 200,000 things on the map, 1,000 on a lane (counting the places that things have
-  left on it), 200 names for a landmark, 200 of today's lanes at a junction, 100 closures of a
-  passage, and 1,000 changes, 2 MB and 100 earlier syncs in a sync.
+- The limits are 200,000 things on the map (counting those that have left it), 1,000 on a lane
+  (counting the places that things have left on it), 200 names for a landmark, 200 of today's lanes
+  at a junction, 100 closures of a passage, and 1,000 changes, 2 MB and 100 earlier syncs in a sync.

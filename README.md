@@ -213,6 +213,12 @@ can disable themselves. Anything else gets 403. So whoever runs the service can 
 - Until a supervisor merges them, twins are two things. Doors on the two copies of a lane aren't
   compared, closing one copy leaves the other open, and "the second one you come to" counts both
   copies of a landmark.
+- A door that's added from a map with both copies of a lane, and synced after their merge, isn't
+  compared with the other copy's doors, since its carrier had seen them.
+- Closures that one sync made end to end count as one. That only matters to a merge of the junction
+  where they meet.
+- A passage with 100 closures can refuse another, even if a merge brought it to that limit. It's
+  closed already.
 - A page of twins ends early once it has a million candidates, so go by `next` and not by its size.
 - Merging two junctions takes about 0.05 s for each full lane that both are on, so a pair that shares
   some twenty of those may get 422 `over_cpu`.
