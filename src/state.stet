@@ -37,8 +37,11 @@ pub LaneIndexes is store.Indexes<Int, Frozen<Lane>> {
   }
 }
 
-// `same_as` is set once a supervisor has found the door to be a duplicate of an older one.
-pub data Door { lane: Int, same_as: Int? = none }
+// `same_as` is set once a supervisor has found the door to be a duplicate of an older one. A merged
+// or removed door keeps the lane on which it last stood.
+pub data Door { lane: Int, same_as: Int? = none, is_removed: Bool = false }
+
+pub fn Door.is_on_map(self) -> Bool { @same_as is none and not @is_removed }
 
 // A door that waits for a supervisor, with the older doors that it may duplicate.
 pub data Review { added_by: Text, others: List<Int> }
@@ -127,17 +130,17 @@ pub spec fn State.is_on_lane(self, door: Int, lane_id: Int) -> Bool {
 
 // Whether the door is on today's map, on the lane that its record names.
 pub spec fn State.stands(self, id: Int) -> Bool {
-  @doors.row(id) is some(door) and door.same_as is none and @is_on_lane(id, door.lane)
+  @doors.row(id) is some(door) and door.is_on_map() and @is_on_lane(id, door.lane)
 }
 
-// Whether every door either stands, or was merged into an older one.
+// Whether every door stands, was removed, or was merged into an older one.
 pub spec fn State.has_every_door(self) -> Bool {
   every id: Int {
     if @doors.row(id) is some(door) {
       if door.same_as is some(older) {
         0 <= older < id and @doors.row(older) is not none
       } else {
-        @stands(id)
+        door.is_removed or @stands(id)
       }
     }
   }
@@ -159,10 +162,13 @@ pub spec fn State.survivor(self, id: Int) -> Int {
   if @doors.row(id)?.same_as is some(older) and 0 <= older < id { @survivor(older) } else { id }
 }
 
-// Follows merges to the door that's on the map today. Each leads to an older door, so this ends.
+// Follows merges to the door that stayed, which may since have been removed. Each leads to an older
+// door, so this ends.
 pub fn State.surviving_door(self, id: Int) -> Int {
   claim @doors.row(result) is some(door) and door.same_as is none
-  claim if @has_every_door() { result == @survivor(id) and @stands(result) }
+  claim if @has_every_door() {
+    result == @survivor(id) and (@stands(result) or @doors.row(result)?.is_removed == true)
+  }
 
   var survivor = id
   while @door(survivor).same_as is some(older) {
@@ -297,7 +303,7 @@ pub State is saved_state.Stored {
 
     is_allowed = only_adds or tx.role >= Role.supervisor.rank
     kept_is_allowed =
-      tx.keeps_rule("only a supervisor merges a door or closes a review", is_allowed)
+      tx.keeps_rule("only a supervisor merges or removes a door, or closes a review", is_allowed)
     proved require kept_is_allowed
 
     // A move along one lane leaves the door's record as it was, so that rule doesn't see it.

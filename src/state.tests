@@ -201,6 +201,41 @@ test "a merge is never undone" {
   expect broken == door_rule
 }
 
+fn remove_door(edit state: State, id: Int) {
+  state.take_off_map(id)
+  state.doors.put(id, Door { lane: 3, is_removed: true })
+}
+
+test "only a supervisor removes a door" {
+  role = each(Role.all)
+  expect is_allowed(role, state => remove_door(edit state, 4)) == (role is :supervisor)
+}
+
+test "a removed door leaves the map and its review, and takes no other door with it" {
+  expect misplaces_a_door(state => state.doors.put(4, Door { lane: 3, is_removed: true }))
+  expect misplaces_a_door(state => {
+    remove_door(edit state, 4)
+    state.take_off_map(5)
+  })
+
+  expect rule_broken_by(first_map(), :supervisor, state => remove_door(edit state, 5))
+    == "a review's door is on the map"
+}
+
+test "a removal is never undone, and no door is merged into a removed one" {
+  var removed = first_map()
+  _ = removed.new_version()
+  remove_door(edit removed, 4)
+  expect rule_broken_by(removed, :supervisor, state => merge_door(edit state, 3)) == door_rule
+
+  broken = rule_broken_by(removed, :supervisor, state => {
+    put_door_on(edit state, 3, 4, version: 3)
+    if each(false, true) { state.doors.put(4, Door { lane: 3 }) }
+  })
+
+  expect broken == door_rule
+}
+
 const closure_rule = "nobody lifts a closure that they hadn't seen"
 const whole_lane = Span { low: 0, high: 3 }
 

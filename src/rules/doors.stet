@@ -1,5 +1,6 @@
 // The rule that each door's record agrees with the lanes. A door stands once on the lane that its
-// record names, unless it's merged. Then it stands nowhere, and leads to an older door for good.
+// record names, unless it's merged or removed. Then it stands nowhere, for good. A merged one leads
+// to an older door, which the merge leaves on the map.
 import ../lanes { Lane }
 import ../state { Door, State }
 
@@ -7,7 +8,7 @@ pub fn are_in_place(before: State, after: State) -> Bool {
   records_agree = after.doors.all_changes(before.doors, (id, old_row, new_row) => {
     door = new_row else return false
     if old_row is some(was) {
-      if was.same_as is not none { return false }
+      if not was.is_on_map() { return false }
       if was.lane != door.lane and times_on_lane(after, was.lane, id) > 0 { return false }
     }
 
@@ -21,8 +22,8 @@ pub fn are_in_place(before: State, after: State) -> Bool {
 
 fn is_in_place(state: State, id: Int, door: Door) -> Bool {
   times = times_on_lane(state, door.lane, id)
-  older = door.same_as else return times == 1
-  times == 0 and older < id and state.doors.has(older)
+  older = door.same_as else return times == if door.is_removed { 0 } else { 1 }
+  times == 0 and older < id and state.doors.get(older)?.is_removed == false
 }
 
 fn times_on_lane(state: State, lane_id: Int, id: Int) -> Int {
@@ -46,7 +47,7 @@ fn has_its_doors(state: State, lane_id: Int, lane: Lane, since: Int) -> Bool {
   })
 }
 
-// Whether nothing has been taken from its place, as it is by a merge, a shift or a move.
+// Whether nothing has been taken from its place, as it is by a merge, a shift, a move or a removal.
 pub fn are_left_standing(before: State, after: State) -> Bool {
   after.lanes.all_changes(before.lanes, (_, _, new_row) => {
     new_row is some(lane)

@@ -53,5 +53,5 @@ pub fn are_of_standing_doors(before: State, after: State) -> Bool {
 }
 
 fn is_unreviewed_or_stands(state: State, id: Int) -> Bool {
-  not state.reviews.has(id) or (state.doors.get(id) is some(door) and door.same_as is none)
+  not state.reviews.has(id) or (state.doors.get(id) is some(door) and door.is_on_map())
 }
