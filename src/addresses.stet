@@ -1,10 +1,11 @@
 // The routes that find a door from a description of any age, and give its address today.
 import error
 import json { Json }
-import server/http { Request, SignedIn }
+import server/http { Request, Response, SignedIn }
 import server/verbs { Verbs }
 import ./counting
 import ./finding
+import ./refusals { Refusal }
 import ./state { database, State }
 import ./versions { EarlierSyncs, View }
 import ./wording { Description, Label, Start }
@@ -12,6 +13,18 @@ import ./wording { Description, Label, Start }
 pub fn add_routes(edit router: http.Router<Text>) {
   router.read("GET /lookup", look_up)
   router.read("GET /doors/:id", show_door)
+}
+
+// Returns the door that an id in a request leads to, and refuses one that has been removed.
+pub fn door_on_map(state: State, given_id: Int) -> Int {
+  claim if succeeds and state.has_every_door() {
+    result == state.survivor(given_id) and state.stands(result)
+  }
+
+  if not state.doors.has(given_id) { fail error.not_found() }
+  id = state.surviving_door(given_id)
+  if state.door(id).is_removed { fail Refusal.door_removed.to_error() }
+  id
 }
 
 // Describes a door from the nearest landmark or junction below it, on the current map. The
@@ -49,6 +62,7 @@ pub fn door_reply(state: State, given_id: Int) -> DoorReply {
   }
 
   id = state.surviving_door(given_id)
+  if state.door(id).is_removed { panic("a removed door has no address") }
   DoorReply {
     id,
     lane: state.door(id).lane,
@@ -71,7 +85,8 @@ pub spec fn asks_for(state: State, query: Lookup, door: Int) -> Bool {
   finding.could_have_had(state, view) and finding.means(state, view, query.description, door)
 }
 
-// Returns the door that the description was written for, even if it has since been merged.
+// Returns the door that the description was written for, even if it has since been merged or
+// removed.
 pub fn original_door(state: State, query: Lookup) -> Int {
   claim if succeeds { asks_for(state, query, result) }
   claim every id: Int {
@@ -82,15 +97,27 @@ pub fn original_door(state: State, query: Lookup) -> Int {
   finding.door(state, view, query.description)
 }
 
-fn look_up(_: SignedIn<Text>, request: Request, query: Lookup) -> DoorReply {
+// An old description still finds a removed door, though there's no address to give.
+data RemovedReply {
+  id: Int,
+  address: Description? = none,
+  map_version: Int,
+  is_removed: Bool = true,
+}
+
+RemovedReply is Json { writes_null = true }
+
+fn look_up(_: SignedIn<Text>, request: Request, query: Lookup) -> Response {
   database.read(request, state => {
-    door_reply(state, original_door(state, query)) catch refusal { fail refusal.to_error() }
+    id = state.surviving_door(original_door(state, query)) catch refusal { fail refusal.to_error() }
+    if state.door(id).is_removed {
+      http.json_of(200, RemovedReply { id, map_version: state.version })
+    } else {
+      http.json_of(200, door_reply(state, id))
+    }
   })
 }
 
 fn show_door(_: SignedIn<Text>, request: Request, id: Int) -> DoorReply {
-  database.read(request, state => {
-    if not state.doors.has(id) { fail error.not_found() }
-    door_reply(state, id)
-  })
+  database.read(request, state => door_reply(state, door_on_map(state, id)))
 }

@@ -1,8 +1,8 @@
 // The route that gives walking directions from an entrance to a door, on the current map.
-import error
 import json { Json }
 import server/http { Request, Response, SignedIn }
 import server/verbs { Verbs }
+import ./addresses
 import ./counting { Approach }
 import ./finding
 import ./lanes { Heading, Lane, LaneKind, Spot }
@@ -135,10 +135,10 @@ data Origin is http.Query { from: Label }
 
 fn show_directions(_: SignedIn<Text>, request: Request, id: Int, origin: Origin) -> Response {
   database.read(request, state => {
-    if not state.doors.has(id) { fail error.not_found() }
+    door = addresses.door_on_map(state, id)
     {
       entrance = finding.entrance(state, origin.from)
-      http.json_of(200, directions(state, entrance, state.surviving_door(id)))
+      http.json_of(200, directions(state, entrance, door))
     } catch refusal {
       fail refusal.to_error()
     }

@@ -88,10 +88,36 @@ fn carriers_of_moved_doors(state: State, spots: [Spot]) -> Map<Int, Text> {
   carriers
 }
 
-// The doors that a review's door may be, as they're known after any merges since it was opened.
+// The doors that a review's door may be, as they're known after any merges and removals since it
+// was opened.
 fn candidates(state: State, review: Review) -> List<Int> {
   var ids = review.others.map(id => state.surviving_door(id)).sorted()
   ids.dedup()
+  ids.filter(id => not state.door(id).is_removed)
+}
+
+// Closes the reviews that have no candidate left. Doors move, so those may be on any lane.
+pub fn close_empty_reviews(edit state: State) {
+  claim state.keeps_doors(old state, except: none)
+  claim history.extends(old state, state)
+
+  removed = removed_ids(state)
+  var empty = List<Int>()
+  for row in state.reviews.all() {
+    if row.read(review => review.others.all(id => removed.has(id))) { empty.push(row.key()) }
+  }
+
+  for id in empty { state.reviews.remove(id) }
+}
+
+// Returns the ids that lead to a removed door. A merged door comes after the one that it leads to.
+fn removed_ids(state: State) -> Set<Int> {
+  var ids = Set<Int>()
+  for row in state.doors.all() {
+    door = row.value()
+    if door.is_removed or (door.same_as is some(older) and ids.has(older)) { ids.add(row.key()) }
+  }
+
   ids
 }
 
@@ -115,6 +141,7 @@ pub fn decide(edit state: State, id: Int, verdict: Verdict) -> Bool {
   }
 
   survivor = state.surviving_door(other.door)
+  if state.door(survivor).is_removed { fail Refusal.not_a_candidate }
   if not 0 <= survivor < id { panic("a candidate isn't older than its review's door") }
   _ = state.new_version()
   state.take_off_map(id)

@@ -14,6 +14,7 @@ import ./directions
 import ./duplicates
 import ./maps
 import ./moves
+import ./removals
 import ./state { database }
 import ./syncs
 import ./twins
@@ -25,6 +26,7 @@ fn add_routes(edit router: http.Router<Text>) {
   duplicates.add_routes(edit router)
   maps.add_routes(edit router)
   moves.add_routes(edit router)
+  removals.add_routes(edit router)
   syncs.add_routes(edit router)
   twins.add_routes(edit router)
   router.health("/healthz", () => true)

@@ -1019,6 +1019,8 @@ fn set_up_carrier(name: Str) -> Customer {
   _ = sofia.post("/duplicates/{second}", "\{\"verdict\":\"same\",\"door\":{first}}")
   move = json.object().put("map_version", version).put("at", place).put("side", "right")
   _ = sofia.post("/doors/{first}/move", move.finish())
+  mistake = sync(carrier, version, [door("right", "just below {name} well")]).int_at("ids.0")
+  expect sofia.post("/doors/{mistake}/remove", "").status() == 200
 
   inns = [carrier, sofia].map(
     it => sync(it, version, [landmark("{name} inn", "left", place)]).int_at("ids.0")
@@ -1033,7 +1035,7 @@ fn set_up_carrier(name: Str) -> Customer {
   Customer {
     people: [carrier],
     staff: [sofia],
-    staff_only: ["/members/*", "/duplicates/*", "/twins/*", "/doors/:id/move"],
+    staff_only: ["/members/*", "/duplicates/*", "/twins/*", "/doors/:id/move", "/doors/:id/remove"],
     refused: [(spare, "/* except /login /healthz"), (gone, "/* except /login /healthz")],
   }
 }

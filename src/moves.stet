@@ -1,6 +1,5 @@
 // Moving a door. When carriers add different things in one gap, nothing says which comes first, so
 // a supervisor needs a way to put that right.
-import error
 import json { Json }
 import server/http { Request, Response, Staff }
 import server/verbs { Verbs }
@@ -35,11 +34,8 @@ pub fn apply(edit state: State, member: Str, id: Int, move: Move) {
 
 fn move_door(caller: Staff<Text>, request: Request, id: Int, move: Move) -> Response {
   database.write(request, caller, (state, tx) => {
-    if not state.doors.has(id) { fail error.not_found() }
-    apply(edit state, tx.user_id, state.surviving_door(id), move) catch refusal {
-      fail refusal.to_error()
-    }
-
-    http.json_of(200, addresses.door_reply(state, id))
+    door = addresses.door_on_map(state, id)
+    apply(edit state, tx.user_id, door, move) catch refusal { fail refusal.to_error() }
+    http.json_of(200, addresses.door_reply(state, door))
   })
 }

@@ -10,6 +10,7 @@ pub table Refusal  | status: u16 | message: error.Sentence {
   unknown_landmark | 404         | "That map has no such landmark or junction."
   unknown_lane     | 404         | "On that map, no such lane goes that way from that landmark."
   unknown_door     | 404         | "On that map, the lane ends before that door."
+  door_removed     | 410         | "That door has been taken off the map."
   unknown_passage  | 404         | "On that map, no such lane joins those junctions."
   unknown_entrance | 404         | "The map has no such entrance."
   no_open_route    | 409         | "No open passages lead from that entrance to that door."

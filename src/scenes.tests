@@ -146,3 +146,13 @@ pub fn ask_the_way(carrier: TestClient, from: Str, door_id: Int) -> Reply {
 pub fn step_texts(reply: Reply) -> List<Text> {
   List.filled_by(reply.int_at("steps.size"), i => reply.text_at("steps.{i}.text"))
 }
+
+// Returns each door that waits with its candidates, as in "13[8,9] 14[8,9]".
+pub fn waiting(supervisor: TestClient) -> Text {
+  reply = supervisor.get("/duplicates")
+  List
+    .filled_by(reply.int_at("duplicates.size"), i => {
+      "{reply.int_at("duplicates.{i}.door.id")}{reply.json_at("duplicates.{i}.candidates")}"
+    })
+    .join(" ")
+}

@@ -5,7 +5,7 @@ import server/scenarios { Reply, TestClient, kill, start }
 import ./scenes {
   close, reopen, entrance, door, junction, landmark, lane, log_in, map_twice, past_doors, refusal,
   rename, split, sync, with_server, walk, ask_the_way, step_texts, look_up, upload, try_sync,
-  row_of_doors,
+  row_of_doors, waiting,
 }
 
 fn stairs_past(count: Int) -> Text {
@@ -408,16 +408,6 @@ test "a merge leaves at most 200 lanes at a junction" with scenarios {
 // Makes versions 4, 5 and 6, in which Bia's stairway joins Ana's.
 fn merge_the_stairway(supervisor: TestClient) {
   for id in [5, 6, 7] { expect merge_twin(supervisor, id + 5, id) == id - 1 }
-}
-
-// Returns each door that waits with its candidates, as in "13[8,9] 14[8,9]".
-fn waiting(supervisor: TestClient) -> Text {
-  reply = supervisor.get("/duplicates")
-  List
-    .filled_by(reply.int_at("duplicates.size"), i => {
-      "{reply.int_at("duplicates.{i}.door.id")}{reply.json_at("duplicates.{i}.candidates")}"
-    })
-    .join(" ")
 }
 
 // Returns whether the order is in doubt.

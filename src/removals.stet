@@ -1,0 +1,35 @@
+// Removing a door that's been bricked up, or was added by mistake.
+import json { Json }
+import server/http { Request, Response, Staff }
+import server/verbs { Verbs }
+import ./addresses
+import ./duplicates
+import ./history
+import ./state { database, Door, State }
+
+pub fn add_routes(edit router: http.Router<Text>) {
+  router.write("POST /doors/:id/remove", remove_door)
+}
+
+// Takes a door off the map in a new version. Its spot stays in its lane, so older maps still have
+// it.
+pub fn apply(edit state: State, id: Int) {
+  claim history.extends(old state, state)
+  claim if (old state).has_every_door() { state.has_every_door() }
+
+  _ = state.new_version()
+  state.take_off_map(id)
+  state.doors.put(id, Door { ..state.door(id), is_removed: true })
+  state.reviews.remove(id)
+  duplicates.close_empty_reviews(edit state)
+}
+
+data RemovalReply is Json { id: Int, map_version: Int }
+
+fn remove_door(caller: Staff<Text>, request: Request, id: Int) -> Response {
+  database.write(request, caller, (state, _) => {
+    door = addresses.door_on_map(state, id)
+    apply(edit state, door)
+    http.json_of(200, RemovalReply { id: door, map_version: state.version })
+  })
+}

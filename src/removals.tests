@@ -1,0 +1,220 @@
+// Scenes in which supervisors remove doors. The numbered ones are the cases of the ticket that
+// brought removals.
+import server/scenarios { Reply, TestClient, kill, start }
+import ./scenes {
+  ask_the_way, close, door, entrance, junction, landmark, lane, log_in, look_up, new_carrier,
+  past_doors, refusal, row_of_doors, step_texts, sync, try_sync, waiting, walk, with_server,
+}
+
+// Makes version 1, in which lane 3 reads "1 4r 5l 6l 7l 2" on the way up. Returns the supervisor.
+fn map_three_doors() -> TestClient {
+  sofia = log_in("sofia")
+  street = [
+    entrance("the bus stop"),
+    junction("the water tank"),
+    lane("Beco do Sol", "the bus stop", "the water tank"),
+    landmark("the bakery", "right", "just above the bus stop"),
+  ]
+
+  _ = sync(sofia, 0, street + row_of_doors(3))
+  sofia
+}
+
+fn try_remove(member: TestClient, id: Int) -> Reply { member.post("/doors/{id}/remove", "") }
+
+fn remove(supervisor: TestClient, id: Int) { expect try_remove(supervisor, id).status() == 200 }
+
+fn try_move(supervisor: TestClient, id: Int, map_version: Int, at: Str) -> Reply {
+  move = json.object().put("map_version", map_version).put("side", "left").put("at", at)
+  supervisor.post("/doors/{id}/move", move.finish())
+}
+
+test "case 1: a removed door is no longer shown or counted, even after a restart" with scenarios {
+  with_server(() => {
+    sofia = map_three_doors()
+    expect try_remove(sofia, 6).body == `{"id":6,"map_version":2}`
+    if each(false, true) {
+      kill()
+      start([])
+    }
+
+    expect walk(sofia, 3) == "1 4r 5l 7l 2"
+    expect sofia.get("/map").json_at("lanes.0") == sofia.get("/lanes/3").json_at("lane")
+    address = sofia.get("/doors/7").text_at("address")
+    expect address == "second door on the left above the bakery, Beco do Sol"
+    expect step_texts(ask_the_way(sofia, "the bus stop", 7))
+      == ["From the bus stop, walk up Beco do Sol to the second door on the left above the bakery."]
+
+    expect look_up(sofia, 2, address).int_at("id") == 7
+    expect refusal(look_up(sofia, 2, "third door on the left above the bakery"))
+      == "404 unknown_door"
+  })
+}
+
+test "case 2: a removed door has no address or directions, and can't be moved or removed"
+    with scenarios {
+  with_server(() => {
+    sofia = map_three_doors()
+    remove(sofia, 6)
+    map = sofia.get("/map")
+    for reply in [
+      sofia.get("/doors/6"),
+      ask_the_way(sofia, "the bus stop", 6),
+      try_move(sofia, 6, each(1, 2), "just above the bakery"),
+      try_remove(sofia, 6),
+    ] {
+      expect refusal(reply) == "410 door_removed"
+    }
+
+    expect map.int_at("map_version") == 2 and sofia.get("/map").body == map.body
+  })
+}
+
+test "case 3: only a supervisor removes, and only a door" with scenarios {
+  with_server(() => {
+    sofia = map_three_doors()
+    expect try_remove(new_carrier("ana"), 6).status() == 403
+    expect refusal(try_remove(sofia, each(4, 99, 3, 1, 0, -1))) == "404 not_found"
+    expect sofia.get("/map").int_at("map_version") == 1
+  })
+}
+
+test "case 4: a doorway that's opened again is a new door" with scenarios {
+  with_server(() => {
+    (sofia, ana) = (map_three_doors(), new_carrier("ana"))
+    remove(sofia, 6)
+    expect sync(ana, 2, [door("left", past_doors(1))]).body
+      == `{"version":3,"ids":[8],"possible_duplicates":[]}`
+    expect walk(ana, 3) == "1 4r 5l 8l 7l 2" and ana.get("/doors/6").status() == 410
+  })
+}
+
+test "an old description still finds a removed door, and the doors past it" with scenarios {
+  with_server(() => {
+    sofia = map_three_doors()
+    remove(sofia, 6)
+    found = look_up(sofia, 1, "second door on the left above the bakery")
+    expect found.status() == 200
+    expect found.body == `{"id":6,"address":null,"map_version":2,"is_removed":true}`
+    expect look_up(sofia, 1, "third door on the left above the bakery").body
+      == sofia.get("/doors/7").body
+  })
+}
+
+test "a change or a move from an old map still counts a removed door" with scenarios {
+  with_server(() => {
+    (sofia, ana) = (map_three_doors(), new_carrier("ana"))
+    remove(sofia, 6)
+    _ = sync(ana, 1, [door("right", past_doors(2)), door("right", past_doors(3))])
+    expect walk(ana, 3) == "1 4r 5l 8r 7l 9r 2"
+    expect try_move(sofia, 9, 1, past_doors(2)).status() == 200
+    expect walk(ana, 3) == "1 4r 5l 9l 8r 7l 2"
+  })
+}
+
+test "once the door with the last id is removed, a map can't tell the next one" with scenarios {
+  with_server(() => {
+    sofia = map_three_doors()
+    remove(sofia, 7)
+    changes = [landmark("the bar", "left", past_doors(0)), door("left", "just above #8")]
+    expect refusal(try_sync(sofia, 2, changes)) == "409 guessed_id"
+    expect sync(sofia, 1, changes).json_at("ids") == "[8,9]"
+  })
+}
+
+test "a passage stays closed when its doors are removed" with scenarios {
+  with_server(() => {
+    sofia = map_three_doors()
+    _ = sync(sofia, 1, [close("Beco do Sol", "the bus stop", "the water tank")])
+    for id in [5, 6] { remove(sofia, id) }
+    expect sofia.get("/lanes/3").json_at("lane.closed") == "[[1,2]]"
+    expect refusal(ask_the_way(sofia, "the bus stop", 7)) == "409 no_open_route"
+  })
+}
+
+// Has each carrier add a door just above the bakery, from version 1. The first gets the id 8.
+fn add_one_door_each(names: [Str]) {
+  for name in names {
+    _ = sync(new_carrier(name), 1, [door("left", past_doors(0))])
+  }
+}
+
+fn try_merge(supervisor: TestClient, id: Int, older: Int) -> Reply {
+  verdict = json.object().put("verdict", "same").put("door", older).finish()
+  supervisor.post("/duplicates/{id}", verdict)
+}
+
+fn merge(supervisor: TestClient, id: Int, older: Int) {
+  expect try_merge(supervisor, id, older).json_at("is_order_in_doubt") == "false"
+}
+
+test "case 5: a removed door doesn't wait, and is nobody's candidate" with scenarios {
+  with_server(() => {
+    sofia = map_three_doors()
+    add_one_door_each(["ana", "bia", "caio"])
+    expect waiting(sofia) == "9[8] 10[8,9]"
+
+    remove(sofia, 8)
+    expect waiting(sofia) == "10[9]"
+    expect sofia.get("/doors/9").json_at("is_possible_duplicate") == "false"
+    expect refusal(try_merge(sofia, 10, 8)) == "409 not_a_candidate"
+    expect refusal(try_merge(sofia, 9, 8)) == "404 unknown_review"
+
+    remove(sofia, 10)
+    expect waiting(sofia) == "" and walk(sofia, 3) == "1 4r 9l 5l 6l 7l 2"
+    expect ask_the_way(sofia, "the bus stop", 7).json_at("is_count_in_doubt") == "false"
+    expect refusal(try_merge(sofia, 10, 9)) == "404 unknown_review"
+  })
+}
+
+test "case 6: a merged door's id removes the door that stays" with scenarios {
+  with_server(() => {
+    sofia = map_three_doors()
+    add_one_door_each(["ana", "bia"])
+    merge(sofia, 9, 8)
+    expect try_remove(sofia, 9).body == `{"id":8,"map_version":5}`
+    expect walk(sofia, 3) == "1 4r 5l 6l 7l 2"
+
+    id = each(8, 9)
+    for reply in [
+      sofia.get("/doors/{id}"),
+      ask_the_way(sofia, "the bus stop", id),
+      try_move(sofia, id, 5, past_doors(0)),
+      try_remove(sofia, id),
+    ] {
+      expect refusal(reply) == "410 door_removed"
+    }
+
+    found = look_up(sofia, 3, "{each("first", "second")} door on the left above the bakery")
+    expect found.body == `{"id":8,"address":null,"map_version":5,"is_removed":true}`
+  })
+}
+
+test "a candidate goes with the door that it was merged into, wherever that has been moved"
+    with scenarios {
+  with_server(() => {
+    sofia = map_three_doors()
+    add_one_door_each(["ana", "bia", "caio", "davi"])
+    merge(sofia, 9, 8)
+    _ = sync(sofia, 6, [lane("Rua Alta", "the bus stop", "the water tank")])
+    expect try_move(sofia, 8, 7, "just above the bus stop, Rua Alta").status() == 200
+
+    remove(sofia, 8)
+    expect waiting(sofia) == "11[10]" and walk(sofia, 12) == "1 2"
+    expect refusal(try_merge(sofia, 11, 9)) == "409 not_a_candidate"
+  })
+}
+
+test "a door that's synced later doesn't wait for a removed one, which bounds no gap"
+    with scenarios {
+  with_server(() => {
+    sofia = map_three_doors()
+    add_one_door_each(["ana"])
+    for id in [8, 5] { remove(sofia, id) }
+    add_one_door_each(["bia"])
+    expect waiting(sofia) == ""
+
+    _ = sync(log_in("ana"), 1, [door("left", past_doors(1))])
+    expect waiting(sofia) == "10[9]"
+  })
+}
