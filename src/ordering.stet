@@ -8,8 +8,9 @@ import ./versions { Stamp, View }
 
 // For each of a lane's spots, returns the position at which its thing stands today, after any
 // shifts and merges. That's none once a supervisor has moved the door, or merged it into another
-// lane. On a lane that has joined another, it's where the thing stood at that time.
-fn standing_positions(state: State, lane_id: Int) -> List<Size?> {
+// lane. On a lane that has joined another, it's where the thing stood at that time. A removed door
+// keeps the position at which it last stood.
+fn last_positions(state: State, lane_id: Int) -> List<Size?> {
   lane = state.lane(lane_id)
   (spots, end) = (lane.spots, lane.merged?.version)
   var latest = Map<Int, Size>()
@@ -30,6 +31,7 @@ fn standing_positions(state: State, lane_id: Int) -> List<Size?> {
 
     ended = spots[at].ended else panic("a merged lane's spots have all ended")
     door = state.door(spots[at].thing.id)
+    if door.is_removed and door.lane == lane_id { standing[at] = at }
     older = latest.get(door.same_as else continue) else continue
     if door.lane == lane_id and spots[older].arrival() < ended { standing[at] = standing[older] }
   }
@@ -42,20 +44,25 @@ fn standing_positions(state: State, lane_id: Int) -> List<Size?> {
   })
 }
 
+// Returns one of those positions, unless it's a removed door's.
+fn if_standing(lane: Lane, at: Size?) -> Size? {
+  if lane.spots[try at].ended == lane.merged?.version { at } else { none }
+}
+
 // A merged twin's spot has the id of the one that stays, and may be newer than that one's.
 fn recency(spot: Spot, end: Int?) -> (Bool, Int) { (spot.ended == end, spot.since()) }
 
 // For each spot of a merged lane, returns the position at which its thing stands on the lane that
-// it joined.
+// it joined, or last stood.
 fn positions_after(state: State, lane_id: Int, joining: Joining) -> List<Size?> {
   (spots, then) = (state.lane(lane_id).spots, View { version: joining.version })
-  standing = standing_positions(state, joining.into)
+  standing = last_positions(state, joining.into)
   var places = Map<(Int, Int), Size>()
   for at, spot in state.lane(joining.into).spots {
     if standing[at] is some(today) { places[placing(spot, then)] = today }
   }
 
-  standing_positions(state, lane_id).map(at => places.get(placing(spots[try at], then)))
+  last_positions(state, lane_id).map(at => places.get(placing(spots[try at], then)))
 }
 
 // What a thing's spots have in common through shifts and merges of lanes, but not through a move.
@@ -118,11 +125,12 @@ pub fn spot_to_pass(
   anchor: Size,
   heading: Heading,
 ) -> Size? {
-  spots = state.lane(lane_id).spots
-  if not spots.any(spot => spot.ended is not none and spot.is_on(view)) { return anchor }
+  lane = state.lane(lane_id)
+  if not lane.spots.any(spot => spot.ended is not none and spot.is_on(view)) { return anchor }
 
   step = if heading is :up { 1 } else { 0 }
-  at = try nearest_in_order(spots, standing_positions(state, lane_id), view, anchor + step)
+  standing = last_positions(state, lane_id).map(at => if_standing(lane, at))
+  at = try nearest_in_order(lane.spots, standing, view, anchor + step)
   at - step
 }
 
@@ -143,7 +151,8 @@ pub fn later_places(
   meant = if is_upward { anchor + 1 } else { anchor }
   var (below, above) = (shown.filter(at => at < meant), shown.filter(at => at >= meant))
   while state.lane(id).merged is some(joining) {
-    after = positions_after(state, id, joining)
+    joined = state.lane(joining.into)
+    after = positions_after(state, id, joining).map(at => if_standing(joined, at))
     (below, above) = (below.filter_map(at => after[at]), above.filter_map(at => after[at]))
     if joining.is_reversed {
       swap(edit below, edit above)
@@ -170,30 +179,39 @@ pub fn map_behind(state: State, stamp: Stamp) -> View {
 data Known { below: List<Size>, above: List<Size> }
 
 // One of the lanes that are one today, with the position that each of its spots' things has there.
+// A door that was removed before its lane joined that one gets a number past those positions.
 data LaneCopy { id: Int, standing: List<Size?>, is_reversed: Bool }
 
 fn copies_of(state: State, lane_id: Int) -> List<LaneCopy> {
   var copies: List<LaneCopy> = [
-    LaneCopy { id: lane_id, standing: standing_positions(state, lane_id), is_reversed: false },
+    LaneCopy { id: lane_id, standing: last_positions(state, lane_id), is_reversed: false },
   ]
-  var done = 0
-  while copies.get(done) is some(older) {
+  var done = 0, spot_count = state.lane(lane_id).spots.size
+  while done < copies.size {
+    older = copy copies[done]
     done += 1
-    copies += state.joined_by(older.id).map(((id, joining)) => LaneCopy {
-      id,
-      standing: positions_after(state, id, joining).map(at => older.standing[try at]),
-      is_reversed: older.is_reversed != joining.is_reversed,
-    })
+    for (id, joining) in state.joined_by(older.id) {
+      lane = state.lane(id)
+      var standing = positions_after(state, id, joining).map(at => older.standing[try at])
+      for i, last in last_positions(state, id) {
+        if last is some(at) and if_standing(lane, at) is none { standing[i] = spot_count + at }
+      }
+
+      spot_count += lane.spots.size
+      copies.push(LaneCopy { id, standing, is_reversed: older.is_reversed != joining.is_reversed })
+    }
   }
 
   copies
 }
 
-// An order is only known from the copy of the lane on which the later thing was put.
+// An order is only known from the copy of the lane on which the later thing was put. Orders chain
+// through a removed door, which is then left out.
 fn known_orders(state: State, lane_id: Int, stays: Size) -> Known {
-  size = state.lane(lane_id).spots.size
+  (lane, copies) = (state.lane(lane_id), copies_of(state, lane_id))
+  size = copies.sum(it => it.standing.size)
   var (lowers, uppers) = (List.filled(size, List<Size>()), List.filled(size, List<Size>()))
-  for LaneCopy { id, standing, is_reversed } in copies_of(state, lane_id) {
+  for LaneCopy { id, standing, is_reversed } in copies {
     spots = state.lane(id).spots
     counted = List.filled_by(spots.size, i => i).filter(i => standing[i] is not none)
     for placed in counted.filter(i => spots[i].shifted is none and spots[i].joined is none) {
@@ -213,11 +231,12 @@ fn known_orders(state: State, lane_id: Int, stays: Size) -> Known {
     }
   }
 
-  Known { below: chained(lowers, stays), above: chained(uppers, stays) }
+  Known { below: chained(lane, lowers, stays), above: chained(lane, uppers, stays) }
 }
 
-fn chained(links: [List<Size>], start: Size) -> List<Size> {
-  graph.reachable([start], at => links[at]).keys().filter(at => at != start).sorted()
+fn chained(lane: Lane, links: [List<Size>], start: Size) -> List<Size> {
+  reached = graph.reachable([start], at => links[at]).keys().sorted()
+  reached.filter(at => at != start and at < lane.spots.size and lane.spots[at].ended is none)
 }
 
 // Returns what's on the wrong side of a thing that stands just below the position `cut`, and the

@@ -4,6 +4,7 @@ import server/scenarios { Reply, TestClient, kill, start }
 import ./scenes {
   ask_the_way, close, door, entrance, junction, landmark, lane, log_in, look_up, new_carrier,
   past_doors, refusal, row_of_doors, step_texts, sync, try_sync, waiting, walk, with_server,
+  map_twice, map_the_bakery,
 }
 
 // Makes version 1, in which lane 3 reads "1 4r 5l 6l 7l 2" on the way up. Returns the supervisor.
@@ -216,5 +217,64 @@ test "a door that's synced later doesn't wait for a removed one, which bounds no
 
     _ = sync(log_in("ana"), 1, [door("left", past_doors(1))])
     expect waiting(sofia) == "10[9]"
+  })
+}
+
+test "two doors keep the order that was known through a removed one" with scenarios {
+  with_server(() => {
+    // Only door 6, which Bia mapped as 7, says that Ana's 5 is below Bia's 8.
+    sofia = map_twice(row_of_doors(2), row_of_doors(2))
+    merge(sofia, 7, 6)
+    remove(sofia, 6)
+
+    _ = sync(sofia, 1, row_of_doors(3))
+    merge(sofia, 9, 8)
+    expect walk(sofia, 3) == "1 4r 5l 8l 10l 11l 2"
+  })
+}
+
+fn merge_twin(supervisor: TestClient, id: Int, older: Int) -> Reply {
+  supervisor.post("/twins/{id}", json.object().put("verdict", "same").put("as", older).finish())
+}
+
+// Makes version 2, in which lanes 5 and 6 are empty copies of Rua Alta. Returns the supervisor.
+fn map_rua_alta_twice() -> TestClient {
+  sofia = log_in("sofia")
+  map_the_bakery(sofia)
+  _ = sync(sofia, 1, List.filled(2, lane("Rua Alta", "the bus stop", "the water tank")))
+  sofia
+}
+
+// A row of doors up the newer copy.
+fn row_on_rua_alta(count: Int) -> List<Text> {
+  List.filled(count, door("right", "just below the water tank, #6"))
+}
+
+test "that order is still known once its lane has joined another" with scenarios {
+  with_server(() => {
+    sofia = map_rua_alta_twice()
+
+    // Only door 7, which Bia mapped as 10, says that her 9 is below Ana's 8.
+    for name in ["ana", "bia"] { _ = sync(new_carrier(name), 2, row_on_rua_alta(2)) }
+    merge(sofia, 10, 7)
+    is_removed_first = each(false, true)
+    if is_removed_first { remove(sofia, 7) }
+    expect merge_twin(sofia, 6, 5).status() == 200
+    if not is_removed_first { remove(sofia, 7) }
+    expect walk(sofia, 5) == "1 9l 8l 2"
+
+    _ = sync(sofia, 2, row_on_rua_alta(3))
+    merge(sofia, 13, 9)
+    expect walk(sofia, 5) == "1 11l 12l 9l 8l 2"
+  })
+}
+
+test "two bars can be merged once the door between them is removed" with scenarios {
+  with_server(() => {
+    sofia = map_three_doors()
+    _ = sync(sofia, 1, [1, 2].map(count => landmark("the bar", "right", past_doors(count))))
+    expect refusal(merge_twin(sofia, 9, 8)) == "409 cannot_merge"
+    remove(sofia, 6)
+    expect merge_twin(sofia, 9, 8).status() == 200 and walk(sofia, 3) == "1 4r 5l 8r 7l 2"
   })
 }

@@ -9,6 +9,7 @@ import ./directions
 import ./lanes { Heading, Side, Thing }
 import ./merging
 import ./moves { Move }
+import ./removals
 import ./scenes
 import ./twins
 import ./wording { Description, Place }
@@ -37,6 +38,7 @@ type Step =
   | keep_both_doors
   | move_a_door(Carrier, u8, Pick, Side)
   | move_by_old_map(Carrier, u8, Pick, Side)
+  | remove_a_door(u8)
   | merge_lanes(u8)
   | merge_marks(Pick, Pick)
 
@@ -83,6 +85,7 @@ data World {
   descriptions: List<(View, Text, Int)> = [],  // each with its map and its door
   merged_into: Map<Int, Merge> = Map(),
   moved_in: Map<Int, Int> = Map(),  // the version of each door's last move
+  removed: Set<Int> = Set(),
 
   // For each lane, the ids that someone put in order, the lower one first.
   seen_orders: List<List<(Int, Int)>> = List.filled(7, List<(Int, Int)>()),
@@ -251,12 +254,15 @@ fn World.last_shift(self, lane: Int) -> Int {
   @lanes_since(lane).map(it => @shifted_in[it]).max() else panic("there's the lane itself")
 }
 
-// Whether no supervisor has merged or moved this item since the sheet was downloaded.
+fn World.is_on_map(self, id: Int) -> Bool { not @merged_into.has(id) and not @removed.has(id) }
+
+// Whether no supervisor has merged, removed or moved this item since the sheet was downloaded.
 fn World.is_still_as_on(self, sheet: Sheet, id: Int) -> Bool {
-  not @merged_into.has(id) and (@moved_in.get(id) else 0) <= sheet.version
+  @is_on_map(id) and (@moved_in.get(id) else 0) <= sheet.version
 }
 
-// The thing that an item on the sheet counts as today, if it still counts.
+// The thing that an item on the sheet counts as today, if it still counts. That may be a removed
+// door, through which orders chain.
 fn World.counts_as(self, sheet: Sheet, item_id: Int) -> Int? {
   var id = item_id, since = sheet.version
   while (@moved_in.get(id) else 0) <= since {
@@ -280,17 +286,24 @@ fn World.known_orders(self, lane: Int, items: [Item]) -> List<(Int, Int)> {
   ids = items.map(item => item.id)
   var uppers = Map<Int, List<Int>>()
   for (lower, upper) in @seen_orders[lane] {
-    if ids.has(lower) and ids.has(upper) { uppers.get_or_insert(lower, []).push(upper) }
+    if [lower, upper].all(id => ids.has(id) or @removed.has(id)) {
+      uppers.get_or_insert(lower, []).push(upper)
+    }
   }
 
   ids.flat_map(id => {
     above = graph.reachable([id], lower => uppers.get(lower) else [])
-    above.filter_map(upper => if upper == id { none } else { (id, upper) })
+    above.filter_map(upper => if upper == id or @removed.has(upper) { none } else { (id, upper) })
   })
 }
 
 fn holds(items: [Item], order: (Int, Int)) -> Bool {
   index_of(items, order.0) < index_of(items, order.1)
+}
+
+// Whether each of the orders holds, unless it's with a removed door.
+fn World.all_hold(self, items: [Item], orders: [(Int, Int)]) -> Bool {
+  orders.all(order => @removed.has(order.0) or @removed.has(order.1) or holds(items, order))
 }
 
 fn World.has_verdict_since(self, sheet: Sheet, lane: Int) -> Bool {
@@ -325,7 +338,7 @@ fn World.check_refusal(self, device: Device, index: Int) {
 
   ids = state.lane(anchor.lane).walk(view, :up).map(thing => thing.id)
   items = download(state).lanes[lane]
-  expect not @orders_seen(device.download, ids, 0).all(order => holds(items, order))
+  expect not @all_hold(items, @orders_seen(device.download, ids, 0))
 }
 
 // Unless there were verdicts before the lanes were joined, today's lane must have no place for it.
@@ -338,7 +351,8 @@ fn World.check_refusal_on_joined_lane(self, device: Device, lane: Int, id: Int) 
   orders = @orders_seen(device.download, ids, id)
   items = download(@state).lanes[today]
   expect orders.any(below => {
-    below.1 == id and orders.any(above => above.0 == id and not holds(items, (below.0, above.1)))
+    below.1 == id
+      and orders.any(above => above.0 == id and not @all_hold(items, [(below.0, above.1)]))
   })
 }
 
@@ -379,7 +393,7 @@ fn World.upload(edit self, carrier: Carrier) {
     ids = items.map(item => real_id(item.id, receipt))
     for item in items.filter(item => item.id < 0) {
       orders = @orders_seen(device.download, ids, real_id(item.id, receipt))
-      for order in orders { expect holds(now.lanes[lane], order) }
+      expect @all_hold(now.lanes[lane], orders)
       @seen_orders[lane] += orders
     }
 
@@ -499,7 +513,8 @@ fn World.merge_a_duplicate(edit self, which: u8, candidate: u8) {
   reviews = @state.reviews.all().to_list()
   if reviews.is_empty() { return }
   (id, review) = reviews[which % reviews.size]
-  @merge_into(id, review.others[candidate % review.others.size])
+  others = review.others.filter(other => not @removed.has(@survivor(other)))
+  @merge_into(id, others[candidate % others.size])
 }
 
 fn World.merge_into(edit self, id: Int, other: Int) {
@@ -729,7 +744,7 @@ fn World.keep_both_doors(edit self) {
 // A supervisor carries mail too, so any of the carriers may be the one who moves a door.
 fn World.move_a_door(edit self, mover: Carrier, sheet: Sheet, which: u8, wanted: Pick, side: Side) {
   pick = wanted.on(sheet)
-  standing = @doors.filter(door => not @merged_into.has(door.id))
+  standing = @doors.filter(door => @is_on_map(door.id))
   if standing.is_empty() { return }
   (id, before) = (standing[which % standing.size].id, download(@state))
   var items = as_walked(sheet.lanes[pick.lane], pick.heading)
@@ -755,7 +770,7 @@ fn World.move_a_door(edit self, mover: Carrier, sheet: Sheet, which: u8, wanted:
   (lane, heading) = @lane_today(pick.lane)
   (meant, now) = (as_walked(as_walked(items, pick.heading), heading), download(@state))
   orders = @orders_seen(sheet, meant.map(item => item.id), id)
-  for order in orders { expect holds(now.lanes[lane], order) }
+  expect @all_hold(now.lanes[lane], orders)
   var expected = before.lanes.map(it => it.filter(item => item.id != id))
   expected[lane].insert(index_of(now.lanes[lane], id), meant[index_of(meant, id)])
   expect now.lanes == expected
@@ -765,13 +780,36 @@ fn World.move_a_door(edit self, mover: Carrier, sheet: Sheet, which: u8, wanted:
   @doors.push(Added { id, by: none, download: sheet })
 }
 
+// Removes a door by any id that it has had, or is refused if it's gone already.
+fn World.remove_a_door(edit self, which: u8) {
+  if @doors.is_empty() { return }
+  given = @doors[which % @doors.size].id
+  id = @survivor(given)
+  if @removed.has(id) {
+    expect addresses.door_on_map(@state, given) fails error.Error { status: 410, .. }
+    return
+  }
+
+  (before, reviews) = (download(@state), @state.reviews.all().to_list())
+  @write(:supervisor, state => removals.apply(edit state, addresses.door_on_map(state, given)))
+  @removed.add(id)
+
+  lanes = before.lanes.map(items => items.filter(item => item.id != id))
+  expect download(@state) == Sheet { version: before.version + 1, lanes }
+  expect @state.reviews.all().to_list() == reviews.filter(((door, review)) => {
+    door != id and review.others.any(other => not @removed.has(@survivor(other)))
+  })
+}
+
 fn World.check_descriptions(self) {
   for (view, text, id) in @descriptions {
     survivor = @survivor(id)
     expect finding.view_of(@state, view.version, view.own) == view
     found = finding.door(@state, view, Description.read(text) else panic("unreadable"))
+    expect found == id and @state.surviving_door(found) == survivor
+    if @removed.has(survivor) { continue }
     reply = addresses.door_reply(@state, found)
-    expect found == id and reply.id == survivor
+    expect reply.id == survivor
     expect finding.door(@state, @state.current(), reply.address) == survivor
   }
 }
@@ -850,7 +888,7 @@ fn World.distances(self, now: Sheet) -> Map<Int, Int> {
 fn World.check_directions(self) {
   now = download(@state)
   distances = @distances(now)
-  for door in @doors.filter(door => not @merged_into.has(door.id)) {
+  for door in @doors.filter(door => @is_on_map(door.id)) {
     distance = distances.get(door.id) else {
       expect directions.directions(@state, 1, door.id) fails Refusal.no_open_route
       continue
@@ -892,6 +930,7 @@ fn run(take start: World, steps: [Step]) -> World {
       :merge_a_duplicate(which, candidate) => world.merge_a_duplicate(which, candidate)
       :merge_lanes(which) => world.merge_lanes(which)
       :merge_marks(one, other) => world.merge_marks(one, other)
+      :remove_a_door(which) => world.remove_a_door(which)
       :keep_both_doors => world.keep_both_doors()
       :move_a_door(who, which, pick, side) => {
         world.move_a_door(who, download(world.state), which, pick, side)
@@ -955,29 +994,56 @@ test "the service agrees with the model over busy weeks" {
   expect merges > 30 and moved > 30 and shifted > 10 and doubts > 10 and refusals > 10
 }
 
+fn steps_with_twins(seed: Int) -> List<Step> {
+  var rng = random.new(seed), steps = List<Step>()
+  for count in 0..250 {
+    headings = List.filled_by(2, _ => Heading.all[rng.below(2)])
+    picks = headings.map(heading => random_pick(edit rng, 7, heading))
+    steps.push(match rng.below(40) {
+      0 if count > seed % 4 * 30 => :merge_lanes(picks[0].near)
+      1..=12 if count > seed % 3 * 40 => :merge_marks(picks[0], picks[1])
+      13..=18 => :add(Carrier.all[count % 3], picks[0], Sort.all[1 + count % 2], :left)
+      else => random_step(edit rng, 7)
+    })
+  }
+
+  steps
+}
+
 test "the service agrees with the model over busy weeks in which twins are merged" {
   set_time_limit(120s)
   var marks = 0, lanes = 0, obstacles = Set<Text>()
   for seed in 0..100 {
-    var rng = random.new(seed), steps = List<Step>()
-    for count in 0..250 {
-      headings = List.filled_by(2, _ => Heading.all[rng.below(2)])
-      picks = headings.map(heading => random_pick(edit rng, 7, heading))
-      steps.push(match rng.below(40) {
-        0 if count > seed % 4 * 30 => :merge_lanes(picks[0].near)
-        1..=12 if count > seed % 3 * 40 => :merge_marks(picks[0], picks[1])
-        13..=18 => :add(Carrier.all[count % 3], picks[0], Sort.all[1 + count % 2], :left)
-        else => random_step(edit rng, 7)
-      })
-    }
-
-    world = run(world_with_twins(), steps)
+    world = run(world_with_twins(), steps_with_twins(seed))
     marks += world.merged_into.count((id, _) => world.state.landmarks.has(id))
     lanes += world.joined.size
     obstacles.add_all(world.obstacles)
   }
 
   expect marks > 500 and lanes > 100 and obstacles.size >= 6
+}
+
+test "the service agrees with the model over busy weeks in which doors are removed" {
+  set_time_limit(120s)
+  var removed = 0
+  for seed in 0..100 {
+    var rng = random.new(seed), steps = List<Step>()
+    has_twins = seed % 2 == 0
+    others = if has_twins {
+      steps_with_twins(seed)
+    } else {
+      List.filled_by(200, _ => random_step(edit rng, 2))
+    }
+
+    for step in others {
+      steps.push(step)
+      if rng.below(15) == 0 { steps.push(:remove_a_door(u8(rng.below(256)))) }
+    }
+
+    removed += run(if has_twins { world_with_twins() } else { new_world() }, steps).removed.size
+  }
+
+  expect removed > 500
 }
 
 // A real door, and the carriers who notice it.
