@@ -129,19 +129,25 @@ pub fn spot_to_pass(
   if not lane.spots.any(spot => spot.ended is not none and spot.is_on(view)) { return anchor }
 
   step = if heading is :up { 1 } else { 0 }
-  standing = last_positions(state, lane_id).map(at => if_standing(lane, at))
-  at = try nearest_in_order(lane.spots, standing, view, anchor + step)
+  (last, meant) = (last_positions(state, lane_id), anchor + step)
+  if nearest_in_order(lane.spots, last, view, meant) is some(at) { return at - step }
+
+  // A removed door's last place is no reason to refuse.
+  at = try nearest_in_order(lane.spots, last.map(it => if_standing(lane, it)), view, meant)
   at - step
 }
 
 // For a new thing like that, returns its position on each lane that its own has since joined. It's
 // the nearest to the anchor that keeps the view's order. Returns none if one of them has no such.
+// `anchor` is the spot that `spot_to_pass` gave, and `is_past_removed` says that the door that the
+// carrier counted to has since been removed.
 pub fn later_places(
   state: State,
   lane_id: Int,
   view: View,
   anchor: Size,
   heading: Heading,
+  is_past_removed: Bool,
 ) -> Map<Int, Size>? {
   var places = Map<Int, Size>(), id = lane_id, is_upward = heading is :up
   lane = state.lane(lane_id)
@@ -151,9 +157,11 @@ pub fn later_places(
   meant = if is_upward { anchor + 1 } else { anchor }
   var (below, above) = (shown.filter(at => at < meant), shown.filter(at => at >= meant))
   while state.lane(id).merged is some(joining) {
-    joined = state.lane(joining.into)
-    after = positions_after(state, id, joining).map(at => if_standing(joined, at))
+    (joined, last) = (state.lane(joining.into), positions_after(state, id, joining))
+    after = last.map(at => if_standing(joined, at))
     (below, above) = (below.filter_map(at => after[at]), above.filter_map(at => after[at]))
+    here = places.get(id) else meant
+    passed = if is_past_removed { nearest_behind(last, here, is_upward) } else { none }
     if joining.is_reversed {
       swap(edit below, edit above)
       is_upward = not is_upward
@@ -163,10 +171,21 @@ pub fn later_places(
       (below.max(), above.min()) else panic("a lane's ends always stand")
     if floor >= ceiling { return none }
     id = joining.into
-    places[id] = if is_upward { floor + 1 } else { ceiling }
+    nearest = if is_upward { (passed else floor) + 1 } else { passed else ceiling }
+    places[id] = nearest.clamp(floor + 1, ceiling)
   }
 
   places
+}
+
+// A door that was removed before its lane joined another has no position there. So this returns
+// that of the last thing that has one, for someone who walks to just below the spot at `here`.
+fn nearest_behind(positions: [Size?], here: Size, is_upward: Bool) -> Size? {
+  if is_upward {
+    positions[..here].filter_map(at => at).last()
+  } else {
+    positions[here..].filter_map(at => at).first()
+  }
 }
 
 // The map that someone had when they added or moved a thing, with that thing on it.

@@ -3,8 +3,8 @@
 import server/scenarios { Reply, TestClient, kill, start }
 import ./scenes {
   ask_the_way, close, door, entrance, junction, landmark, lane, log_in, look_up, new_carrier,
-  past_doors, refusal, row_of_doors, step_texts, sync, try_sync, waiting, walk, with_server,
-  map_twice, map_the_bakery,
+  past_doors, refusal, row_of_doors, step_texts, sync, try_sync, split, upload, waiting, walk,
+  with_server, map_twice, map_the_bakery,
 }
 
 // Makes version 1, in which lane 3 reads "1 4r 5l 6l 7l 2" on the way up. Returns the supervisor.
@@ -276,5 +276,69 @@ test "two bars can be merged once the door between them is removed" with scenari
     expect refusal(merge_twin(sofia, 9, 8)) == "409 cannot_merge"
     remove(sofia, 6)
     expect merge_twin(sofia, 9, 8).status() == 200 and walk(sofia, 3) == "1 4r 5l 8r 7l 2"
+  })
+}
+
+test "what an old map puts past a removed door goes where that door last stood" with scenarios {
+  with_server(() => {
+    sofia = map_twice(row_of_doors(2), row_of_doors(1))
+    merge(sofia, 7, 6)
+    remove(sofia, 6)
+    more = upload("more", 1, [door("right", past_doors(1))], [3])
+    expect log_in("bia").post("/syncs", more).status() == 201
+    expect walk(sofia, 3) == "1 4r 5l 8r 2"
+  })
+}
+
+test "a removed door's last place gives way to the doors that are still there" with scenarios {
+  with_server(() => {
+    sofia = map_twice(row_of_doors(1), row_of_doors(1))
+    merge(sofia, 6, 5)
+    between = [door("right", past_doors(1))]
+    expect refusal(try_sync(sofia, 3, between)) == "409 order_changed"
+    remove(sofia, 5)
+    _ = sync(sofia, 3, between)
+    expect walk(sofia, 3) == "1 4r 7r 2"
+  })
+}
+
+test "on a merged lane too, what's put past a removed door stays between that door's neighbors"
+    with scenarios {
+  with_server(() => {
+    // On version 3, the newer copy has just door 7. Then it gets 8 below that, and 9 above.
+    sofia = map_rua_alta_twice()
+    _ = sync(sofia, 2, row_on_rua_alta(1))
+    _ = sync(sofia, 3, [door("left", "just above the bus stop, #6")] + row_on_rua_alta(1))
+    is_removed_first = each(false, true)
+    if is_removed_first { remove(sofia, 7) }
+    expect merge_twin(sofia, 6, 5).status() == 200
+    if not is_removed_first { remove(sofia, 7) }
+
+    count = each("left above the bus stop", "right below the water tank")
+    _ = sync(sofia, 3, [split("the well", "just past the first door on the {count}, #6")])
+    expect walk(sofia, 5) == "1 8l 10 9l 2"
+  })
+}
+
+test "what's put past a removed door keeps its place through two merges of reversed lanes"
+    with scenarios {
+  with_server(() => {
+    sofia = log_in("sofia")
+    map_the_bakery(sofia)
+    _ = sync(
+      sofia,
+      1,
+      [
+        lane("Rua Alta", "the water tank", "the bus stop"),
+        lane("Rua Alta", "the bus stop", "the water tank"),
+      ] + row_on_rua_alta(1),
+    )
+    _ = sync(sofia, 2, [door("left", "just above the bus stop, #6")] + row_on_rua_alta(1))
+    remove(sofia, 7)
+    for (id, older) in [(6, 5), (5, 3)] { expect merge_twin(sofia, id, older).status() == 200 }
+
+    count = each("left above the bus stop", "right below the water tank")
+    _ = sync(sofia, 2, [split("the well", "just past the first door on the {count}, #6")])
+    expect walk(sofia, 3) == "1 8l 10 9l 4r 2"
   })
 }
