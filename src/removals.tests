@@ -1,5 +1,6 @@
 // Scenes in which supervisors remove doors. The numbered ones are the cases of the ticket that
 // brought removals.
+import tasks
 import server/scenarios { Reply, TestClient, kill, start }
 import ./scenes {
   ask_the_way, close, door, entrance, junction, landmark, lane, log_in, look_up, new_carrier,
@@ -340,5 +341,40 @@ test "what's put past a removed door keeps its place through two merges of rever
     count = each("left above the bus stop", "right below the water tank")
     _ = sync(sofia, 2, [split("the well", "just past the first door on the {count}, #6")])
     expect walk(sofia, 3) == "1 8l 10 9l 4r 2"
+  })
+}
+
+test "when a door is removed twice, merged into and counted from at once, no other is lost"
+    with scenarios {
+  with_server(() => {
+    sofia = map_three_doors()
+    add_one_door_each(["ana", "bia"])
+    expect scenes.add_member(sofia, "rui", "supervisor").status() == 201
+    (rui, ana) = (log_in("rui"), log_in("ana"))
+    statuses = simulate(only: [], () => tasks.map_index(4, i => match i {
+      0 => try_remove(sofia, 8).status()
+      1 => try_remove(rui, 8).status()
+      2 => try_merge(rui, 9, 8).status()
+      else => try_sync(ana, 2, [door("right", past_doors(1))]).status()
+    }))
+
+    expect statuses[..2].sorted() == [200, 410] and statuses[3] == 201 and waiting(sofia) == ""
+    expect (statuses[2], walk(sofia, 3)) is (200, "1 4r 10r 5l 6l 7l 2")
+      | (404, "1 4r 9l 10r 5l 6l 7l 2")
+  })
+}
+
+test "whatever fails, a removal is saved whole or not at all" with scenarios {
+  with_server(() => {
+    sofia = map_three_doors()
+    add_one_door_each(["ana", "bia"])
+    reply = simulate(() => try_remove(sofia, 8))
+    if sofia.get("/map").int_at("map_version") == 3 {
+      expect reply.end is not :status(200) and waiting(sofia) == "9[8]"
+      remove(sofia, 8)
+    }
+
+    expect walk(sofia, 3) == "1 4r 9l 5l 6l 7l 2" and waiting(sofia) == ""
+    expect sofia.get("/doors/8").status() == 410
   })
 }

@@ -20,7 +20,7 @@ def start(data="data"):
     raise SystemExit("the server didn't start")
 
 
-def call(label, token, path, body=None, status=200, **query):
+def call(label, token, path, body=None, status=200, method=None, **query):
     headers = {"content-type": "application/json"}
     if token:
         headers["authorization"] = "Bearer " + token
@@ -28,7 +28,7 @@ def call(label, token, path, body=None, status=200, **query):
     data = None if body is None else json.dumps(body, ensure_ascii=False).encode()
     began = time.monotonic()
     try:
-        reply = urllib.request.urlopen(urllib.request.Request(url, data, headers))
+        reply = urllib.request.urlopen(urllib.request.Request(url, data, headers, method=method))
     except urllib.error.HTTPError as refusal:
         reply = refusal
     text = reply.read()
@@ -57,6 +57,11 @@ class Carrier:
     def merge_twin(self, label, twin, older):
         reply = call(label, self.token, f"/twins/{twin}", {"verdict": "same", "as": older})
         assert reply["id"] == older
+        self.version = reply["map_version"]
+
+    def remove(self, label, door):
+        reply = call(label, self.token, f"/doors/{door}/remove", method="POST")
+        assert reply["id"] == door
         self.version = reply["map_version"]
 
 

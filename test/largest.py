@@ -2,7 +2,7 @@
 """Fills the built server's map to its limits, kills the server, and uses each route at that size.
 
 Then fills a second map, on which all lanes have one name and all junctions another, and
-merges the longest rows of duplicates on a third."""
+merges and removes the longest rows of doors on a third."""
 import itertools
 from client import *
 
@@ -124,6 +124,20 @@ def merge_long_rows(sofia, ana):
     assert walk(lanes[2])[1:-1] == older + added
 
 
+def remove_a_long_row(sofia, ana):
+    """Removes half a lane, and then fills the rest from a map that still has those doors."""
+    [lane_id] = sofia.sync("rows", [lane("d", "hub", "top")])["ids"]
+    row = doors(MAX_ON_LANE - 2, "d")
+    older = sofia.sync("rows", row[:len(row) // 2])["ids"]
+    ana.version = sofia.version
+    for door in older:
+        sofia.remove("a removal in a row", door)
+
+    added = ana.sync("a row past removed doors", row[len(row) // 2:])["ids"]
+    walk = call("a lane", ana.token, f"/lanes/{lane_id}")["lane"]["walk"]
+    assert [thing["id"] for thing in walk[1:-1]] == added
+
+
 server = start()
 try:
     sofia = Carrier(log_in("sofia"))
@@ -168,6 +182,11 @@ try:
     moved = call("move", sofia.token, f"/doors/{near_door}/move", move)
     assert moved["address"] == "first door on the left above hub, spoke 100"
 
+    sofia.remove("remove", other)
+    call("a removed door", ana.token, f"/doors/{door}", status=410)
+    review = call("list duplicates", sofia.token, "/duplicates", limit=200)["duplicates"][0]
+    assert other not in review["candidates"]
+
     server.terminate()
     assert server.wait(30) == 0
 
@@ -179,7 +198,9 @@ try:
 
     server = start("rows")
     sofia = Carrier(log_in("sofia"))
-    merge_long_rows(sofia, add_ana(sofia))
+    ana = add_ana(sofia)
+    merge_long_rows(sofia, ana)
+    remove_a_long_row(sofia, ana)
 finally:
     server.kill()
     print_times()

@@ -2,7 +2,7 @@
 """Merges a stairway with 200 doors on each copy, in data from the last build that had no twins.
 
 In stairway_before_twins.tar.gz, Ana mapped the well 5, the chapel 6, the stairway 7 and its doors
-in version 2. Bia mapped them all again, from 208 on, in version 3."""
+in version 2. Bia mapped them all again, from 208 on, in version 3. One door is then removed."""
 import os, tarfile
 from client import *
 
@@ -31,6 +31,10 @@ try:
     description = "200th door on the left above the well, Escada Azul"
     found = call("look up", sofia.token, "/lookup", description=description, map_version=1, earlier_syncs=3)
     assert found["id"] == anas[-1]
+
+    sofia.remove("a removal", anas[0])
+    address = call("an address", sofia.token, f"/doors/{anas[-1]}")["address"]
+    assert address == description.replace("200th", "199th")
 finally:
     server.kill()
     print_times()
