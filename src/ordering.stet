@@ -13,6 +13,12 @@ import ./versions { Stamp, View }
 fn last_positions(state: State, lane_id: Int) -> List<Size?> {
   lane = state.lane(lane_id)
   (spots, end) = (lane.spots, lane.merged?.version)
+
+  // On most lanes, no thing has left a spot. This runs for each change that an old map makes.
+  if spots.all(spot => spot.ended == end and not spot.added.is_move) {
+    return List.filled_by(spots.size, at => some(Size(at)))
+  }
+
   var latest = Map<Int, Size>()
   for at, spot in spots {
     other = latest.get(spot.id_today())
