@@ -74,6 +74,7 @@ pub fn apply(edit state: State, view: View, stamp: Stamp, change: Change) -> Int
     state.has_every_door()
   }
 
+  claim if succeeds { state.removes_no_door(old state) }
   claim if succeeds { history.keeps_rows(old state, state, stamp.version - 1) }
 
   match change {

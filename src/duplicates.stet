@@ -129,6 +129,7 @@ pub data SameAs { door: Int }
 // descriptions then lead to the door that stays. Returns whether that door's order is in doubt.
 pub fn decide(edit state: State, id: Int, verdict: Verdict) -> Bool {
   claim if succeeds and (old state).has_every_door() { state.has_every_door() }
+  claim if succeeds { state.removes_no_door(old state) }
 
   review = state.reviews.get(id) else fail Refusal.unknown_review
   :same(other) = verdict else {

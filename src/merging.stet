@@ -30,6 +30,7 @@ pub fn Obstacle.to_error(self) -> error.Error { error.new(409, @message, code: "
 spec fn is_safe_step(before: State, after: State) -> Bool {
   after.version == before.version
     and history.keeps_rows(before, after, before.version - 1)
+    and after.removes_no_door(before)
     and if before.has_every_door() { after.has_every_door() }
 }
 
@@ -38,6 +39,7 @@ spec fn is_safe_step(before: State, after: State) -> Bool {
 pub fn merge_marks(edit state: State, newer: Int, older: Int) {
   claim if succeeds { history.extends(old state, state) }
   claim if succeeds and (old state).has_every_door() { state.has_every_door() }
+  claim if succeeds { state.removes_no_door(old state) }
 
   mark = state.landmark(newer)
   (its_lanes, older_lanes) = (state.lanes_today(mark), state.lanes_today(state.landmark(older)))
@@ -127,6 +129,7 @@ fn join_on_lane(edit state: State, lane_id: Int, newer: Int, merged: Merged) {
 pub fn merge_lanes(edit state: State, newer: Int, older: Int) {
   claim if succeeds { history.extends(old state, state) }
   claim if succeeds and (old state).has_every_door() { state.has_every_door() }
+  claim if succeeds { state.removes_no_door(old state) }
 
   (leaves, stays, before) = (state.lane(newer), state.lane(older), state.current())
   is_reversed = runs_the_other_way(leaves, stays)

@@ -23,6 +23,7 @@ pub data Move is Json { map_version: Int, at: Place, side: Side }
 pub fn apply(edit state: State, member: Str, id: Int, move: Move) {
   claim if succeeds { history.extends(old state, state) }
   claim if succeeds and (old state).has_every_door() { state.has_every_door() }
+  claim if succeeds { state.removes_no_door(old state) }
 
   view = finding.view_of(state, move.map_version, [])
   anchor = finding.anchor(state, view, move.at)

@@ -16,6 +16,12 @@ pub fn add_routes(edit router: http.Router<Text>) {
 pub fn apply(edit state: State, id: Int) {
   claim history.extends(old state, state)
   claim if (old state).has_every_door() { state.has_every_door() }
+  claim state.version == old state.version + 1 and state.doors.row(id)?.is_removed == true
+
+  // No other door leaves the map with it.
+  claim every other: Int {
+    if other != id and (old state).stands(other) { state.stands(other) }
+  }
 
   _ = state.new_version()
   state.take_off_map(id)

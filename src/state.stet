@@ -155,6 +155,13 @@ pub spec fn State.keeps_doors(self, before: State, except: Int?) -> Bool {
   }
 }
 
+// Whether no door has been removed since `before`, which `has_every_door` alone would allow.
+pub spec fn State.removes_no_door(self, before: State) -> Bool {
+  every id: Int {
+    if @doors.row(id)?.is_removed == true { before.doors.row(id)?.is_removed == true }
+  }
+}
+
 // The door itself, or the last of those that it has been merged into.
 pub spec fn State.survivor(self, id: Int) -> Int {
   decreases id

@@ -51,6 +51,7 @@ pub fn merge(edit state: State, member: Str, upload: Upload) -> Receipt {
 
   claim if succeeds { history.extends(old state, state) }
   claim if succeeds and (old state).has_every_door() { state.has_every_door() }
+  claim if succeeds { state.removes_no_door(old state) }
 
   // A carrier may be offline for longer than an idempotency key lasts, so syncs have their own ids.
   fingerprint = sha256.sha256(json.encode(upload))
