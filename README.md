@@ -66,7 +66,7 @@ counted from the step's starting junction need no such words.
 | `GET /map` | The whole map, with its `map_version` |
 | `GET /lanes/:id?heading=up` | A lane as it's walked `up` or `down`, and its closed passages |
 | `POST /syncs` | Merges `changes` that were made on `map_version`. Sending the same `id` again is safe |
-| `GET /lookup?description=…&map_version=…` | The door that was meant, and its address today |
+| `GET /lookup?description=…&map_version=…` | The door that was meant, and its address today, if it has one |
 | `GET /doors/:id` | A door's address today |
 | `GET /doors/:id/directions?from=…` | Directions from the entrance with that label |
 
@@ -77,6 +77,7 @@ counted from the step's starting junction need no such words.
 | `GET /twins` | Junctions, lanes and landmarks that may be mapped twice, with their `candidates`. It pages in the same way |
 | `POST /twins/:id` | `{"verdict":"same","as":5}` or `{"verdict":"different"}`. The reply has `map_version`, and the `id` that stays |
 | `POST /doors/:id/move` | Takes `map_version`, `at` (a place) and `side` |
+| `POST /doors/:id/remove` | Takes a door off the map, as below |
 | `GET /members`, `POST /members` | Adding one takes `name`, `password` and `role` (`carrier` or `supervisor`) |
 | `POST /members/:id/disable` | Shuts a member out, as below |
 
@@ -105,7 +106,7 @@ the receipt.
 
 Two things on a lane have a *known order* if whoever added or moved the later one had the other on
 their map. Known orders chain, and a merged pair counts as one door. A supervisor's move drops what
-was known of that door's old place.
+was known of that door's old place. A removal doesn't, so orders still chain through that door.
 
 After the verdict `same`, the door that stays stands in its known order with everything on its lane,
 and no known order that held is broken. Doors *shift* for that, if they must:
@@ -123,7 +124,9 @@ someone should check the lane and move any door that's out of place.
 
 A door, landmark or junction that's added from an older map stands above and below the same things
 as on that map, and so does a door that's moved by one. A merged door counts as the one that stays.
-One that's since been moved, or merged into another lane, doesn't count.
+One that's since been moved, or merged into another lane, doesn't count. A removed door is still
+counted on that map, and what's put past it goes where it last stood, as far as the doors that are
+left allow.
 
 The service keeps every place that a door has left, so that old maps stay as they were, and the new
 thing has to fit both its own map and today's. If no place does, the sync or the move gets 409
@@ -193,6 +196,26 @@ These can't be merged. They get 409 `cannot_merge`, with a message that says why
 - a pair that would leave over 1,000 places on a lane, 200 lanes at a junction or 100 closures of a
   passage.
 
+## Removing a door
+
+A supervisor takes a door that's been bricked up, or added by mistake, off the map:
+
+    api /doors/6/remove -X POST
+    # {"id":6,"map_version":3}
+
+That makes one version, and can't be undone. A doorway that's opened again is added as a new door. A
+merged door's id removes the door that stays, and the reply has that one's id.
+
+- Addresses and directions stop counting the door. Everything else keeps its id, side and order.
+- `GET /doors/:id`, its directions, moving it and removing it again get 410 `door_removed`.
+- It no longer waits in `/duplicates`, and is nobody's candidate. A door that has no candidate left
+  stops waiting.
+- Older maps still have it, so their descriptions and changes still count it. Looking it up on one
+  finds it, with no address:
+
+      api /lookup -G -d map_version=2 --data-urlencode 'description=first door on the left above the pharmacy'
+      # {"id":6,"address":null,"map_version":3,"is_removed":true}
+
 ## Shutting someone out
 
 Any supervisor can disable a carrier. A supervisor who was added by the start-up settings can also
@@ -224,8 +247,9 @@ can disable themselves. Anything else gets 403. So whoever runs the service can 
   some twenty of those may get 422 `over_cpu`.
 - Two of one carrier's own doors that were neighbors are merged with no doubt about their order.
 - An old map can't put a thing between two that are now one, even by a supervisor's move.
-- No door can be removed, or merged without a review. So one that's bricked up or added by mistake is
-  counted for good, and so is a duplicate that got no review, as when a move brings the two together.
+- No door can be merged without a review. A duplicate that got none, as when a move brings the two
+  together, can be removed, but its id and descriptions then don't lead to the other.
+- A removal frees none of a lane's 1,000 places, or of the map's 200,000 things.
 - A restore from a backup gives out the lost versions and ids again. Every device must then download
   the map afresh, and descriptions from after the backup can't be trusted: they may find the wrong
   door, with no warning.
@@ -256,10 +280,13 @@ can disable themselves. Anything else gets 403. So whoever runs the service can 
   and counting from there reaches that door. A place is read the same way, and each change in a sync
   is given the map that its carrier named. Reading the words, matching spellings, which edits a
   version shows, and finding what the other changes' labels name are only tested.
-- Starting from an empty map, every route leaves each door either standing on the lane that its
-  record names, or merged into another. A door's reply shows the door that stays, and a lane that
-  it stands on. That a door is only merged into an older one is checked at each merge. Its address
-  is only tested.
+- Starting from an empty map, every route leaves each door standing on the lane that its record
+  names, merged into another, or removed. A reply with a door's address shows the door that stays,
+  and a lane that it stands on. That a door is only merged into an older one, and that a removed one
+  is given no address, are checked on each call. The address itself is only tested.
+- A removal makes one version, marks its door as removed, and leaves every other door standing. No
+  sync, move or merge removes a door. That the others keep their sides and order, and which doors
+  stop waiting, are only tested.
 - On every version of the map, walking a lane down gives exactly the reverse of walking it up, with
   left and right swapped. Writing that walk into a reply is only tested.
 - The steps of directions start at the entrance, each begin at the junction where the last one ended,
@@ -291,13 +318,14 @@ can disable themselves. Anything else gets 403. So whoever runs the service can 
 - The rank for a new supervisor from the settings is above every member's so far, and above both
   roles. Giving it to them, and who can then disable whom, are only tested.
 - A sync whose id its carrier has used changes nothing. That it gets the first receipt is only tested.
-- No route lets a carrier merge a door, move it to another lane or close a review. None changes a
-  sync's record, or turns back the counters of versions and ids.
+- No route lets a carrier merge or remove a door, move it to another lane or close a review. None
+  changes a sync's record, or turns back the counters of versions and ids.
 
 **Checked on every write,** which is refused if it breaks one of these:
 - Old versions of lanes and names stay as they were, and a landmark keeps its lanes.
 - A door stands once, on the lane that its record names, and every door on a lane has a record. A
-  merged door stands nowhere, and is merged for good.
+  merged or removed door stands nowhere, for good, so today's addresses and directions can't count
+  it. No door is merged into a removed one.
 - Only a supervisor moves or shifts a door, even along its own lane.
 - Only a supervisor merges or dismisses twins. A merged one leaves the map for good, and leads to an
   older one of its type.
@@ -307,13 +335,14 @@ can disable themselves. Anything else gets 403. So whoever runs the service can 
 - A new door with candidates has a review of just those, and a review's door is on the map.
 - The map stays within its limits.
 
-**Tested:** syncs, moves, known orders, lookups, duplicates, merges of twins and directions, against
-a model in which each carrier edits a real copy of the map; that each carrier's order holds once a
-random street's true duplicates are merged; directions again, by a walker who follows only their
-words on random maps where names repeat; that each check above refuses a bad write; syncs that race,
-are retried, or meet crashes and disk faults; who may use each route, and that a supervisor who's
-shut out can use none; merges that race or meet faults; and the built server, with the largest map
-and twins allowed and with data from before twins could be merged.
+**Tested:** syncs, moves, removals, known orders, lookups, duplicates, merges of twins and
+directions, against a model in which each carrier edits a real copy of the map; that each carrier's
+order holds once a random street's true duplicates are merged; directions again, by a walker who
+follows only their words on random maps where names repeat; that each check above refuses a bad
+write; syncs that race, are retried, or meet crashes and disk faults; who may use each route, and
+that a supervisor who's shut out can use none; merges and removals that race or meet faults; and the
+built server, with the largest map and twins allowed and with data from before twins could be
+merged. slow/most_reviews.py, which is run by hand, removes doors while 100,000 others wait.
 
 `stet test` prints "Not tested" for the cases of `changes` in `POST /syncs`. Its access test makes up
 a sync for each case, which the server rightly refuses as nonsense. The scene "any member can send
