@@ -272,60 +272,74 @@ can disable themselves. Anything else gets 403. So whoever runs the service can 
 
 ## How we know it works
 
-**Proved.** These cover the calls that return, and take the store and the graph library at their word.
+**Proved.** The proofs cover calls that return, and take the store and the graph library at their word.
+Throughout, reading a carrier's words, matching spellings, working out which edits a version shows, and
+writing the words and replies are only tested.
+
+*Descriptions*
 - A description that found a door before a write finds that door after it, on the same `map_version`
-  and `earlier_syncs`. That's proved of the function that `GET /lookup` calls, and for every route
-  that writes. It doesn't cover a new build that matches spellings differently, or a restore.
-- A lookup finds a door exactly when, on the map that's named, its labels fit just one way to set out
+  and `earlier_syncs`. That holds for every route that writes. It doesn't cover a restore, or a new
+  build that matches spellings differently.
+- A lookup finds a door exactly when its labels fit just one starting point on the map that's named,
   and counting from there reaches that door. A place is read the same way, and each change in a sync
-  is given the map that its carrier named. Reading the words, matching spellings, which edits a
-  version shows, and finding what the other changes' labels name are only tested.
-- Starting from an empty map, every route leaves each door standing on the lane that its record
-  names, merged into another, or removed. A reply with a door's address shows the door that stays,
-  and a lane that it stands on. That a door is only merged into an older one, and that a removed one
-  is given no address, are checked on each call. The address itself is only tested.
-- A removal makes one version, marks its door as removed, and leaves every other door standing. No
-  sync, move or merge removes a door. That the others keep their sides and order, and which doors
-  stop waiting, are only tested.
+  is read on the map that its carrier named. Finding what a label names outside a description or a
+  place is only tested.
+- Counting along a lane finds exactly the door described, and the count that's worked out for a door
+  leads back to it. Putting a whole address together is only tested.
 - On every version of the map, walking a lane down gives exactly the reverse of walking it up, with
-  left and right swapped. Writing that walk into a reply is only tested.
-- The steps of directions start at the entrance, each begin at the junction where the last one ended,
-  and end at the door. Each goes along its lane the way that it says, and crosses no closed stretch.
-  Finding the entrance, that a route is found when there is one, that it's the shortest, and its
-  wording are only tested.
-- Counting along a walk finds exactly the door described, and the count that's given for a door leads
-  back to it.
-- Given the names along a step, the count in "the second one you come to" picks out just the landmark
-  or junction that's meant, and is left out exactly when the name alone does. Gathering those names,
-  matching their spellings and writing the words are only tested.
-- Closing closes all of the span that's given, and a split or a new door keeps it closed. Reopening
-  lifts just the closures that the carrier's map had, and closing again replaces just those. No other
-  kind of change in a sync reopens anything. Finding the span is only tested.
-- A merge of twins changes no earlier version, and loses no door. Given the span of each closure,
-  putting them back on a lane closes just those spans. Finding the twins and the spans, where things
+  left and right swapped.
+
+*Doors*
+- Starting from an empty map, no route loses a door. Each stands on its lane, has been merged into
+  another, or has been removed.
+- A reply with an address shows the door that stays, and a lane that it stands on. That a door is only
+  merged into an older one, and that a removed one is given no address, are checked on each call.
+- A removal makes one version, marks its door as removed, and leaves every other door standing. No
+  sync, move or merge removes a door. That the removed door leaves its lane is checked on every write.
+  That the others keep their sides and order, and which doors stop waiting, are only tested.
+- A shift keeps the thing's id, its side and who added it, and opens or closes nothing. A verdict
+  whose order is in doubt shifts nothing. Working out the known orders, which doors shift and when the
+  order is in doubt are only tested.
+- Given where an old map's things stand today, a place is chosen for a new thing whenever one is in
+  order on both maps. It's the nearest such place to the one that the carrier gave. Working out where
+  those things stand, putting the new thing there, and its place on a merged lane are only tested.
+
+*Duplicates and twins*
+- When a door is synced, its candidates are exactly the doors in its gap that its carrier hadn't seen,
+  and that someone else added or a supervisor moved there. A gap is on one side of a lane, and ends at
+  a junction, or a door or landmark on that side, that both carriers had downloaded. Which of those
+  count on a merged lane, and how later merges and removals change the candidates, are only tested.
+  **This doesn't prove that every duplicate is found.** On a merged lane, one that was added to the
+  other copy can be missed (see REVIEWS.md).
+- A merge of twins changes no earlier version, and loses no door. Given where each closure should run
+  afterwards, just those parts of the lane are closed. Working that out, finding the twins, where things
   stand afterwards, which doors then wait, and when a merge is refused are only tested.
-- A new door's candidates are exactly the doors in its gap that its own carrier hadn't seen, and that
-  were moved there or added by someone else. The function that opens a review records just those.
-  That it's done for every new door is checked on every write. On a merged lane, finding what the
-  carrier had on their own copy, which bounds the gap, is only tested.
-- A shift keeps the thing's id, its side and who added it, and opens or closes no stretch. A verdict
-  whose order is in doubt shifts nothing. Working out the known orders, which doors shift and when
-  the order is in doubt are only tested.
-- Given where an old map's things stand today, the place that's chosen for a new thing is in order on
-  both maps, and is the nearest such to its anchor. One is chosen whenever there is one. Working out
-  where those things stand, putting the thing in the chosen place, and its place on a lane that its
-  own has since joined, are only tested.
-- The rank for a new supervisor from the settings is above every member's so far, and above both
-  roles. Giving it to them, and who can then disable whom, are only tested.
+
+*Directions and closures*
+- The steps of directions start at the entrance, each begin at the junction where the last one ended,
+  and end at the door. Each goes up or down its lane as its `heading` says, and crosses nothing that's
+  closed on that lane. That steps keep to today's map is only tested. It matters because a lane that's
+  been merged into another is kept for old maps, without its closures. Finding the entrance, and finding
+  the shortest route whenever there's one, are only tested too.
+- Given the names along a step, the count in "the second one you come to" picks out just the landmark
+  or junction that's meant, and is left out exactly when the name alone does. Gathering those names is
+  only tested.
+- Given which part of a lane is meant, closing closes all of it, and a split or a new door keeps it
+  closed. Reopening lifts just the closures that the carrier's map had, and closing again replaces just
+  those. No other kind of change in a sync reopens anything. Finding that part is only tested.
+
+*Syncs and members*
 - A sync whose id its carrier has used changes nothing. That it gets the first receipt is only tested.
 - No route lets a carrier merge or remove a door, move it to another lane or close a review. None
   changes a sync's record, or turns back the counters of versions and ids.
+- The rank that's worked out for a new supervisor from the settings is above every member's so far, and
+  above both roles. Giving it to them, and who can then disable whom, are only tested.
 
 **Checked on every write,** which is refused if it breaks one of these:
 - Old versions of lanes and names stay as they were, and a landmark keeps its lanes.
 - A door stands once, on the lane that its record names, and every door on a lane has a record. A
-  merged or removed door stands nowhere, for good, so today's addresses and directions can't count
-  it. No door is merged into a removed one.
+  merged or removed door stands nowhere on today's map, for good, and no door is merged into a removed
+  one. That addresses and directions count on today's map, and so leave those out, is only tested.
 - Only a supervisor moves or shifts a door, even along its own lane.
 - Only a supervisor merges or dismisses twins. A merged one leaves the map for good, and leads to an
   older one of its type.
