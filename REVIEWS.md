@@ -1,5 +1,85 @@
 # Reviews
 
+## 2027-01-07, a second review, at e2e27e1
+
+Two bugs were found. In both, directions lead into a closed passage that nobody reopened. The first
+review's bug, below, is still open.
+
+Going up, Escada Azul really passes the bus stop, the well, the school and the chapel. Version 1 has the
+entrances "the bus stop" (1) and "the chapel" (2).
+
+### Bug: closing one passage can lift the closure of another
+
+1. From version 1, Ana adds the stairway Escada Azul (3) up from the bus stop to the chapel. She splits it
+   with "the well" (4), "just above the bus stop".
+2. From version 1, Bia adds the same stairway (5) and well (6). She splits it with "the school" (7), and
+   then adds a door (8) on the left, each "just above the well". She closes from the well to the school.
+3. A supervisor sends `POST /twins/5` with `{"verdict":"same","as":3}`.
+4. From version 3, which has both copies, Caio closes the bottom passage of Ana's:
+   `{"type":"close_passage","lane":"#3","from":"the bus stop","to":"the well"}`.
+5. The supervisor sends `POST /twins/6` with `{"verdict":"same","as":4}`.
+
+**The right answer:** lane 3's `closed` is `[[1,4],[4,7]]`, and directions to 8 from the chapel get 409
+`no_open_route`. Only reopening lifts a closure (rules 9 and 12 in NOTES.md), and on Caio's map his
+passage had nothing in common with Bia's (rule 4). That is the answer in the four other orders of steps 3
+to 5 that were tried.
+
+**What it did:** `closed` is `[[1,4]]`. The directions get 200, with "From the chapel, go down the stairs
+of Escada Azul to the first door on the right below the school." No reply warned of it.
+
+Bia's closure is also lost if Ana had closed the bottom passage and Caio reopens it in step 4. And it's
+lost with no merge of lanes, if both split one stairway, Ana downloads that and closes from the bus stop to
+her own well, and the wells are then merged.
+
+### Bug: reopening both ends of a closed stairway opens its middle too
+
+Here version 1 also has Escada Azul (3), closed from the bus stop to the chapel.
+
+1. From version 1, Ana splits it with "the well" (4), "just above the bus stop". She reopens from the bus
+   stop to the well.
+2. From version 1, Bia splits it with the same well (5). She adds the school (6) and a door (7) as above,
+   and reopens from the school to the chapel.
+3. A supervisor sends `POST /twins/5` with `{"verdict":"same","as":4}`.
+
+**The right answer:** `closed` is `[[4,6]]`, and directions to 7 from the chapel get 409 `no_open_route`.
+Each carrier left the passage from the well to the school closed on her own map (rules 4 and 9). If Bia
+syncs first, it does stay closed.
+
+**What it did:** `closed` is `[]` from step 2 on, and the directions get 200, in the words above. README.md
+says that the order of the two wells is a guess "until a merge settles it". The merge does put the
+junctions right, but the closure doesn't come back.
+
+### For the owner to decide
+
+README.md or NOTES.md allows each of these, or is silent. Each was tried, and could hurt a user.
+
+- **A wrong guess at the order of two junctions is for good.** If Bia adds only the school in the second
+  bug, "just above the bus stop", it lands below the well and the whole stairway is open. Nothing is
+  listed for a supervisor, and no route moves a junction.
+- **That guess can block a merge of lanes for good.** Ana's copy has the well, Caio's the school, and
+  Bia's both. Merge the junctions, and then Caio's lane into Ana's. Bia's now gets `cannot_merge` for
+  conflicting orders, though no two carriers disagree. Merging hers before Caio's works.
+- **Reopening one copy of a lane can reopen the other.** Both are closed, and a carrier who has both
+  reopens one. The merged lane is closed if he syncs before the merge, and open if after.
+- **`GET /lookup` ignores a parameter that it doesn't know.** With `earlier_syncs[]=2`, as some HTTP
+  libraries write a list, it finds another door, with a 200. README.md doesn't say to repeat
+  `earlier_syncs=2` for each version. A sync refuses an unknown field.
+
+### What was tried
+
+All of it was on the built server, and found nothing else.
+
+- 1,400 random histories of closing and reopening on two or three carriers' copies of a stairway, with
+  twins merged in random order, against what's closed on the true stairway. Each carrier had only their
+  own map. Four met the blocked merge above, and the rest agreed. The bugs came from reading the code.
+- Data from the builds at 49fb233 and 893af91. After upgrading, the map, lookups and directions were the
+  same, old syncs that were sent again got their first receipts, and merges and removals worked.
+- A map of 197,000 things that ten carriers mapped in the same gaps, so that nine doors in ten wait. A
+  removal took 0.1 s, and a restart 1.4 s. A merge of two 400-door lanes after 200,000 syncs took 0.07 s.
+  With 100,000 junctions of one name, 200 duplicates took 15 s to list, as README.md's limit implies.
+- 100 earlier syncs, unknown and repeated fields, idempotency keys, members' names that differ in case or
+  spacing, changing a password, logging out, wrong passwords, and a data folder reached through a link.
+
 ## 2027-01-07, at fbe7e0f
 
 One bug was found.
