@@ -156,3 +156,30 @@ pub fn waiting(supervisor: TestClient) -> Text {
     })
     .join(" ")
 }
+
+pub fn try_merge(supervisor: TestClient, id: Int, older: Int) -> Reply {
+  supervisor.post("/twins/{id}", json.object().put("verdict", "same").put("as", older).finish())
+}
+
+// Returns the version that the merge made.
+pub fn merge_twin(supervisor: TestClient, id: Int, older: Int) -> Int {
+  reply = try_merge(supervisor, id, older)
+  expect reply.status() == 200 and reply.int_at("id") == older
+  reply.int_at("map_version")
+}
+
+pub fn closed_on(carrier: TestClient, lane_id: Int) -> Text {
+  carrier.get("/lanes/{lane_id}").json_at("lane.closed")
+}
+
+pub fn escada_azul() -> Text {
+  lane("Escada Azul", "the bus stop", "the chapel", "stairway")
+}
+
+// Makes version 1, with the entrances "the bus stop" 1 and "the chapel" 2, and then these changes.
+// Returns the supervisor.
+pub fn map_the_hill(changes: [Text]) -> TestClient {
+  sofia = log_in("sofia")
+  _ = sync(sofia, 0, [entrance("the bus stop"), entrance("the chapel")] + changes)
+  sofia
+}

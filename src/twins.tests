@@ -5,7 +5,7 @@ import server/scenarios { Reply, TestClient, kill, start }
 import ./scenes {
   close, reopen, entrance, door, junction, landmark, lane, log_in, map_twice, past_doors, refusal,
   rename, split, sync, with_server, walk, ask_the_way, step_texts, look_up, upload, try_sync,
-  row_of_doors, waiting,
+  row_of_doors, waiting, closed_on, merge_twin, try_merge,
 }
 
 fn stairs_past(count: Int) -> Text {
@@ -36,17 +36,6 @@ fn listed(supervisor: TestClient, query: Str = "") -> Text {
 
 fn tell_apart(supervisor: TestClient, id: Int) -> Reply {
   supervisor.post("/twins/{id}", `{"verdict":"different"}`)
-}
-
-fn try_merge(supervisor: TestClient, id: Int, older: Int) -> Reply {
-  supervisor.post("/twins/{id}", json.object().put("verdict", "same").put("as", older).finish())
-}
-
-// Returns the version that the merge made.
-fn merge_twin(supervisor: TestClient, id: Int, older: Int) -> Int {
-  reply = try_merge(supervisor, id, older)
-  expect reply.status() == 200 and reply.int_at("id") == older
-  reply.int_at("map_version")
 }
 
 // Expects the merge to be refused for that reason, and to change nothing.
@@ -249,10 +238,6 @@ test "a dismissed candidate stays dismissed as the thing that it's merged into" 
     _ = sync(sofia, merge_twin(sofia, 6, 5), [rename("the pub", "the bar")])
     expect listed(sofia) == ""
   })
-}
-
-fn closed_on(carrier: TestClient, lane_id: Int) -> Text {
-  carrier.get("/lanes/{lane_id}").json_at("lane.closed")
 }
 
 test "the lanes of two junctions meet at the one that stays" with scenarios {

@@ -1,0 +1,78 @@
+// Scenes in which passages are closed and reopened while the order of their junctions is a guess.
+// Going up, Escada Azul really passes the bus stop, the well, the school and the chapel.
+import server/scenarios { TestClient, kill, start }
+import ./scenes {
+  ask_the_way, close, closed_on, door, escada_azul, log_in, map_the_hill, merge_twin, new_carrier,
+  refusal, split, sync, with_server,
+}
+
+fn the_well() -> List<Text> { [split("the well", "just above the bus stop")] }
+
+fn the_school_and_its_door() -> List<Text> {
+  [split("the school", "just above the well"), door("left", "just above the well")]
+}
+
+fn closed_below_the_school() -> List<Text> {
+  the_well() + the_school_and_its_door() + [close("Escada Azul", "the well", "the school")]
+}
+
+// Ana maps the stairway 3 and the well 4, and makes these changes. Bia maps the stairway 5, the
+// well 6, the school 7 and its door 8, and closes that passage. Version 4 merges the stairways.
+fn merge_two_stairways(anas: [Text]) -> TestClient {
+  sofia = map_the_hill([])
+  _ = sync(new_carrier("ana"), 1, [escada_azul()] + the_well() + anas)
+  _ = sync(new_carrier("bia"), 1, [escada_azul()] + closed_below_the_school())
+  _ = merge_twin(sofia, 5, 3)
+  sofia
+}
+
+// Ana adds the well 4. Bia makes these changes from the same map, and her well 5 lands below it.
+fn map_two_wells(bias: [Text]) -> TestClient {
+  sofia = map_the_hill([escada_azul()])
+  _ = sync(new_carrier("ana"), 1, the_well())
+  _ = sync(new_carrier("bia"), 1, bias)
+  sofia
+}
+
+test "case 1: closing a passage of one copy keeps the other copy's closure" with scenarios {
+  with_server(() => {
+    sofia = merge_two_stairways([])
+    _ = sync(new_carrier("caio"), 3, [close("#3", "the bus stop", "the well")])
+    _ = merge_twin(sofia, 6, 4)
+    expect closed_on(sofia, 3) == "[[1,4],[4,7]]"
+    expect refusal(ask_the_way(sofia, "the chapel", 8)) == "409 no_open_route"
+  })
+}
+
+test "case 2: closing over a guessed order keeps the closure there, and can be done every day"
+    with scenarios {
+  with_server(() => {
+    (sofia, ana) = (map_two_wells(closed_below_the_school()), log_in("ana"))
+    _ = sync(ana, 3, [close("Escada Azul", "the bus stop", "#4")])
+    merged = merge_twin(sofia, 5, 4)
+    expect closed_on(sofia, 3) == "[[1,4],[4,6]]"
+    kill()
+    start([])
+    expect closed_on(sofia, 3) == "[[1,4],[4,6]]"
+
+    for day in 0..150 {
+      _ = sync(ana, merged + day, [close("Escada Azul", "the bus stop", "the well")])
+    }
+  })
+}
+
+test "two passages that one sync closed both stay closed, if they overlap or meet" with scenarios {
+  with_server(() => {
+    sofia = map_two_wells(the_well() + the_school_and_its_door())
+
+    // The lane reads "1 5 7l 6 4 2", until the wells 5 and 4 are merged below the school.
+    (one, other, expected) = each(
+      (close("#3", "#5", "#6"), close("#3", "#1", "#4"), "[[1,4],[4,6]]"),
+      (close("#3", "#6", "#4"), close("#3", "#4", "#2"), "[[4,6],[6,2]]"),
+    )
+
+    _ = sync(sofia, 3, [one, other])
+    _ = merge_twin(sofia, 5, 4)
+    expect closed_on(sofia, 3) == expected
+  })
+}
