@@ -81,6 +81,7 @@ data World {
   devices: List<Device>,
   names_used: Int = 0,
   signs: List<Sign> = [],
+  untouched: List<Sign> = [],  // the closings of which nobody who saw them has reopened any part
   doors: List<Added> = [],
   descriptions: List<(View, Text, Int)> = [],  // each with its map and its door
   merged_into: Map<Int, Merge> = Map(),
@@ -136,6 +137,21 @@ fn world_with_twins() -> World {
 
   sheet = download(world.state)
   World { ..world, devices: List.filled(3, Device { download: sheet, sheet }) }
+}
+
+// Three copies of one stairway, of which the last runs the other way.
+fn world_of_one_stairway() -> World {
+  var state = State()
+  _ = merge(edit state, "sofia", json.decode<Upload>(scenes.upload("start", 0, [
+    scenes.entrance("foot"),
+    scenes.junction("peak"),
+    scenes.lane("lane 0", "foot", "peak"),
+    scenes.lane("lane 1", "foot", "peak"),
+    scenes.lane("lane 2", "peak", "foot"),
+  ])))
+
+  sheet = download(state)
+  World { state, devices: List.filled(3, Device { download: sheet, sheet }) }
 }
 
 fn download(state: State) -> Sheet {
@@ -216,7 +232,8 @@ fn Device.set_closed(edit self, wanted: Pick, is_closed: Bool) {
   junctions =
     as_walked(@sheet.lanes[pick.lane], pick.heading).filter(item => item.sort is :junction)
   at = pick.near % (junctions.size - 1)
-  (from, to, lane) = (junctions[at], junctions[at + 1], "lane {pick.lane}")
+  passages = if pick.far % 4 == 3 { 1 + pick.far / 4 % (junctions.size - 1 - at) } else { 1 }
+  (from, to, lane) = (junctions[at], junctions[at + passages], "lane {pick.lane}")
   @changes.push(
     if is_closed {
       scenes.close(lane, from.name, to.name)
@@ -428,13 +445,24 @@ fn World.upload(edit self, carrier: Carrier) {
 
   for sign in device.signs {
     expect not @has_one_end(sign)
-    @signs.push(Sign {
+    synced = Sign {
       ..sign,
       lane: @lane_today(sign.lane).0,
       ends: sign.ends.map(id => @survivor(real_id(id, receipt))),
+      seen: sign.seen + [receipt.version],
       version: receipt.version,
-    })
+    }
+
+    @signs.push(synced)
+    if sign.is_closed {
+      @untouched.push(synced)
+    } else {
+      @untouched =
+        @untouched.filter(it => not (synced.seen.has(it.version) and @overlap(now, it, synced)))
+    }
   }
+
+  @check_closings_hold()
 
   for edit items in device.sheet.lanes {
     for edit item in items { item.id = real_id(item.id, receipt) }
@@ -857,7 +885,33 @@ fn World.signs_in_force(self, now: Sheet) -> List<Sign> {
   signs
 }
 
+// Returns the lane that the sign is on today, and the indexes of its lower and upper end there.
+fn World.reach_of(self, now: Sheet, sign: Sign) -> (Int, Int, Int) {
+  lane = @lane_today(sign.lane).0
+  ends = sign.ends.map(id => index_of(now.lanes[lane], @survivor(id))).sorted()
+  (lane, ends[0], ends[1])
+}
+
+fn World.overlap(self, now: Sheet, one: Sign, other: Sign) -> Bool {
+  ((lane, low, high), (its_lane, its_low, its_high)) = (@reach_of(now, one), @reach_of(now, other))
+  lane == its_lane and max(low, its_low) < min(high, its_high)
+}
+
+// Whatever else has been closed or merged since, all that's between a closing's two junctions is
+// closed until someone reopens it. This knows nothing of how closures are kept.
+fn World.check_closings_hold(self) {
+  (now, lanes) = (download(@state), @state.lanes.all().values())
+  for sign in @untouched {
+    (index, low, high) = @reach_of(now, sign)
+    between = now.lanes[index][low..high].map(item => item.id)
+    for span in lanes[index].passages() {
+      if between.has(lanes[index].ends_of(span).0) { expect not lanes[index].is_open(span) }
+    }
+  }
+}
+
 fn World.check_closures(self) {
+  @check_closings_hold()
   now = download(@state)
   for index, lane in @state.lanes.all().values() {
     for at, spot in lane.spots.filter(it => it.ended is none) {
@@ -1021,6 +1075,34 @@ test "the service agrees with the model over busy weeks in which twins are merge
   }
 
   expect marks > 500 and lanes > 100 and obstacles.size >= 6
+}
+
+// Carriers mostly split the stairway and close parts of it, so its junctions have guessed orders.
+fn step_on_a_stairway(edit rng: Rng) -> Step {
+  (who, heading) = (Carrier.all[rng.below(3)], Heading.all[rng.below(2)])
+  pick = random_pick(edit rng, 3, heading)
+  match rng.below(20) {
+    0..=3 => :add(who, pick, :junction, :left)
+    4..=8 => :set_closed(who, pick, rng.below(4) > 0)
+    9 | 10 => :sync(who)
+    11 => :sync_without_download(who)
+    12 | 13 => :add_door(who, pick, :left)
+    14 => :merge_lanes(pick.near)
+    else => :merge_marks(Pick { ..pick, heading: :up }, random_pick(edit rng, 3, heading))
+  }
+}
+
+test "a closed passage stays closed, in whatever order a stairway's syncs and merges come" {
+  set_time_limit(120s)
+  var closings = 0, merges = 0
+  for seed in 0..300 {
+    var rng = random.new(seed)
+    world = run(world_of_one_stairway(), List.filled_by(80, _ => step_on_a_stairway(edit rng)))
+    closings += world.untouched.size
+    merges += world.merged_into.size
+  }
+
+  expect closings > 1_000 and merges > 300
 }
 
 test "the service agrees with the model over busy weeks in which doors are removed" {
