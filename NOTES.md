@@ -1,12 +1,7 @@
 # Notes
 
 ## Open questions
-- **What does `GET /lookup` say of an old description whose door has been removed?** The ticket doesn't
-  list it among the 410s, and rule 1 says that it still finds its door. So it gets 200 with that
-  door's `id`, a null `address` and `is_removed`.
-- **Does a removal drop what was known of a door's place, as a move does?** It doesn't, since a
-  bricked-up door really stood there. So if one was added by mistake and in the wrong place, the
-  orders that chain through it stay too, unless a supervisor moves it before removing it.
+None.
 
 ## Rules that must always hold
 1. An old description still finds its original door, whatever has been added, split, renamed,
@@ -24,7 +19,8 @@
 8. Every door stands once, on the lane that its record names, or has been removed, or has been merged
    and leads to a door that stands or has been removed.
 9. Only reopening lifts a closure, and a passage is closed all along or not at all. Through a merge,
-   each closure runs between the same two junctions, with a merged pair counting as one.
+   each closure runs between the same two junctions, with a merged pair counting as one. So closing
+   never opens anything, at once or after a later merge, and is never refused to avoid that.
 10. Whoever runs the service can shut out any member. One who's been shut out, even a supervisor, can
     neither read nor change anything.
 11. Once the true duplicates are merged, each carrier's doors stand in the order in which that carrier
@@ -58,6 +54,8 @@
   junction, lane or landmark leaves the map in any other way.
 - A removed door bounds no gap for doors that are synced later, but the removal itself opens no
   review. Nor does a door that's synced later wait because of the removed one.
+- A door that was added in the wrong place leaves its known orders behind when it's removed, unless a
+  supervisor moves it first.
 - The verdict `same` with a removed door, or with one that was merged into it, gets `not_a_candidate`.
 - Two of one carrier's own landmarks or junctions can be merged without contradiction if they
   were neighbors, but not if anything is known to stand between them.
@@ -66,12 +64,14 @@
 - On a map that has the merge, the newer twin's id and name are no longer labels.
 - A rename from an older map shows on that map as its carrier made it, on just the copy that they
   named. The receipt for a rename, an entrance or a passage has the id that stays.
-- A closure that's been partly reopened or replaced runs between the junctions at the ends of each
-  part that's left.
+- A closure that's been partly reopened runs between the junctions at the ends of each part
+  that's left.
 - If two carriers rename a landmark, or disagree on an entrance, the last to sync wins.
 - Closing a passage closes all that others have split it into. Splitting a closed one leaves both
   halves closed.
-- Closing a passage again takes the place of the closures that the carrier's map had.
+- Closing a passage again takes the place of the closures between the same two junctions that the
+  carrier's map had. Any other stays, but doesn't count toward a passage's 100 if a later closure of
+  that passage was made from a map that had it.
 - A door on a closed passage has no directions.
 - Lanes have no lengths, so the shortest way is the one that passes the fewest doors, landmarks and
   junctions.

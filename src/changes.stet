@@ -63,11 +63,11 @@ pub fn Change.names_id(self, passes: fn(Int) -> Bool) -> Bool {
 // Returns the id of what it added or changed.
 pub fn apply(edit state: State, view: View, stamp: Stamp, change: Change) -> Int {
   // No other kind of change reopens anything.
-  claim before Lane.reopen(_, _, seen) { change is :reopen_passage(_) and seen == view }
+  claim before Lane.reopen(_, _, _, seen) { change is :reopen_passage(_) and seen == view }
 
   // A closing is never skipped, and only replaces closures that its carrier had seen.
   claim if succeeds and change is :close_passage(_) { Lane.close returned _ }
-  claim before Lane.close(_, _, version, seen) { version == stamp.version and seen == view }
+  claim before Lane.close(_, _, _, version, seen) { version == stamp.version and seen == view }
 
   // No change loses a door, or alters an earlier version.
   claim if succeeds and stamp.version <= old state.version and (old state).has_every_door() {
@@ -117,14 +117,14 @@ pub fn apply(edit state: State, view: View, stamp: Stamp, change: Change) -> Int
       id
     }
     :close_passage(passage) => {
-      (id, span) = finding.passage(state, view, passage.lane, passage.from, passage.to)
-      state.edit_lane(id, lane => lane.close(span, stamp.version, view))
-      id
+      today = finding.passage(state, view, passage.lane, passage.from, passage.to).today(state)
+      state.edit_lane(today.lane, lane => lane.close(today.from, today.to, stamp.version, view))
+      today.lane
     }
     :reopen_passage(passage) => {
-      (id, span) = finding.passage(state, view, passage.lane, passage.from, passage.to)
-      state.edit_lane(id, lane => lane.reopen(span, view))
-      id
+      today = finding.passage(state, view, passage.lane, passage.from, passage.to).today(state)
+      state.edit_lane(today.lane, lane => lane.reopen(today.from, today.to, view))
+      today.lane
     }
   }
 }

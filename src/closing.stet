@@ -1,86 +1,61 @@
-// A lane keeps its closures by stretch. A merge of twins rearranges the stretches, so it takes the
-// closures off the lane as pairs of junctions, and puts them back between the same ones.
-import ./lanes { Lane, Span }
-import ./versions { View }
+// What a lane's closures come to on each of its stretches, for the limit on them and for merges.
+import ./lanes { Closure, Lane }
+import ./state { State }
 
 const max_closures = 100
 
-// What one version closed on a lane, from the junction at one end to the junction at the other.
-pub data Closure { version: Int, from: Int, to: Int }
-
-// Returns the closures that are in force, each as far as it runs without a break.
-pub fn closures_of(lane: Lane) -> List<Closure> {
-  var found = List<Closure>(), latest = Map<Int, Size>()
-  for span in lane.passages() {
-    (from, to) = lane.ends_of(span)
-    for version in lane.spots[span.low].closures {
-      if latest.get(version) is some(i) and found[i].to == from {
-        found[i].to = to
-      } else {
-        latest[version] = found.size
-        found.push(Closure { version, from, to })
-      }
-    }
+// For each spot, returns the versions that these closures have on the stretch above it, each once
+// and from the oldest on.
+pub fn versions_along(lane: Lane, closures: [Closure]) -> List<List<Int>> {
+  junctions = lane.junctions()
+  spans = closures.map(it => (it.version, lanes.span_between(junctions, it.from, it.to)))
+  var along = List.filled(lane.spots.size, List<Int>()), reached = Map<Int, Size>()
+  for (version, span) in spans.sorted_by(it => (it.0, it.1.low)) {
+    edit end = reached.get_or_insert(version, 0)
+    for at in max(end, span.low)..span.high { along[at].push(version) }
+    end = max(end, span.high)
   }
 
-  found
+  along
 }
 
-// Returns the closure as it runs once the newer junction is the older.
-pub fn Closure.with_one_junction(self, newer: Int, older: Int) -> Closure {
-  Closure {
-    ..self,
-    from: if @from == newer { older } else { @from },
-    to: if @to == newer { older } else { @to },
-  }
-}
-
-// Returns each closure's version, and the span between its junctions on this lane today.
-pub fn spans_of(lane: Lane, closures: [Closure]) -> List<(Int, Span)> {
-  var positions = Map<Int, Size>()
-  for at, spot in lane.spots {
-    if spot.divides_passages() { positions[spot.id_today()] = at }
-  }
-
-  closures.map(closure => {
-    (some(one), some(other)) = (positions.get(closure.from), positions.get(closure.to))
-      else panic("a closure's junction is missing from its lane")
-    (closure.version, Span { low: min(one, other), high: max(one, other) })
+// Whether a closure runs just from one of these junctions to the other, so that merging them would
+// leave nothing of it. Those that one sync made end to end count as one.
+pub fn runs_just_between(lane: Lane, one: Int, other: Int) -> Bool {
+  (span, along) =
+    (lanes.span_between(lane.junctions(), one, other), versions_along(lane, lane.closures))
+  outside = (along.get(span.low - 1) else []) + along[span.high]
+  along[span.low].any(version => {
+    not outside.has(version) and along[span.low..span.high].all(versions => versions.has(version))
   })
 }
 
-spec fn is_closed_by(spans: [(Int, Span)], at: Int, version: Int) -> Bool {
-  any closed in spans { closed.0 == version and closed.1.low <= at < closed.1.high }
+// Counts a stretch's closures, apart from those that a later one's carrier had seen. So whoever has
+// today's map can always close it.
+fn count_unseen(state: State, versions: [Int]) -> Int {
+  var count = 0, downloaded = 0, synced = Set<Int>()
+  for _, version in reverse versions {
+    if version <= downloaded or synced.has(version) { continue }
+    count += 1
+    if state.syncs.read(version, sync => sync.view) is some(had) {
+      downloaded = max(downloaded, had.version)
+      synced.extend(had.own)
+    }
+  }
+
+  count
 }
 
-// Gives the lane these closures in place of those that it has today.
-pub fn put_back(edit lane: Lane, spans: [(Int, Span)], today: View) {
-  claim lane.spots.size == (old lane).spots.size
-  claim every at in 0..lane.spots.size - 1, version in 1..=today.version {
-    lane.spots[at].closures.has(version) == is_closed_by(spans, at, version)
-  }
-
-  claim every past: Int {
-    identical(lanes.as_of(lane.spots, past), lanes.as_of((old lane).spots, past))
-  }
-
-  claim every id: Int { lanes.keeps_door((old lane).spots, lane.spots, id) }
-
-  lane.reopen(lane.whole(), today)
-  for (closure, span) in spans {
-    invariant lane.spots.size == (old lane).spots.size
-
-    lane.close(span, closure, View { version: 0 })  // The empty map has seen none to replace.
-  }
-}
-
-// Returns the most closures that any one passage of the lane has.
-fn most_on(row: Frozen<Lane>?) -> Int {
+// Returns the most closures that count on any one passage of the lane.
+fn most_on(state: State, row: Frozen<Lane>?) -> Int {
   lane = row else return 0
-  lane.spots.map(spot => spot.closures.size).max() else panic("a lane has two ends")
+  along = versions_along(lane, lane.closures)
+  lane.passages().map(span => count_unseen(state, along[span.low])).max() else 0
 }
 
 // Older data may have more than the limit, and can keep them.
-pub fn is_within_limit(was: Frozen<Lane>?, now: Frozen<Lane>?) -> Bool {
-  most_on(now) <= max(max_closures, most_on(was))
+pub fn is_within_limit(state: State, was: Frozen<Lane>?, now: Frozen<Lane>?) -> Bool {
+  lane = now else return true
+  Set.of(lane.closures.map(closure => closure.version)).size <= max_closures
+    or most_on(state, now) <= max(max_closures, most_on(state, was))
 }

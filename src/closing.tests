@@ -76,3 +76,32 @@ test "two passages that one sync closed both stay closed, if they overlap or mee
     expect closed_on(sofia, 3) == expected
   })
 }
+
+test "whoever has today's map can close a passage, however many others have been closed across it"
+    with scenarios {
+  with_server(() => {
+    sofia =
+      map_the_hill([escada_azul()] + List.filled(120, split("a bend", "just below the chapel")))
+    is_widening = each(false, true)
+    for day in 0..120 {
+      end = if is_widening { 4 + day } else { 123 - day }
+      _ = sync(sofia, 1 + day, [close("#3", "#1", "#{end}")])
+    }
+
+    // Each of those had seen the one before, so they count as one of the passage's 100.
+    for n in 0..100 {
+      reply = sofia.post("/syncs", scenes.upload("{n}", 1, [close("#3", "#1", "#4")]))
+      expect reply.status() == if n < 99 { 201 } else { 409 }
+    }
+  })
+}
+
+test "a closure between two twins doesn't stop their merge if its sync closed further"
+    with scenarios {
+  with_server(() => {
+    sofia = map_two_wells(the_well())
+    _ = sync(sofia, 3, [close("#3", "#5", "#4"), close("#3", "#4", "#2")])
+    _ = merge_twin(sofia, 5, 4)
+    expect closed_on(sofia, 3) == "[[4,2]]"
+  })
+}

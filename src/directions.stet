@@ -68,19 +68,20 @@ fn which_one(state: State, lane: Lane, leg: Leg) -> Text {
 
 // Whether someone who walks from one position to the other sets out from the step's junction, goes
 // its way, crosses nothing that's closed, and comes to its end.
-spec fn follows_step(spots: [Spot], start: Int, end: Int, step: Step) -> Bool {
+spec fn follows_step(lane: Lane, start: Int, end: Int, step: Step) -> Bool {
+  spots = lane.spots
   0 <= start < spots.size
     and 0 <= end < spots.size
     and spots[start].id_today() == step.from
     and spots[start].thing.kind is :junction
     and spots[end].id_today() == step.to
     and (if step.heading is :up { start < end } else { end < start })
-    and every i in min(start, end)..max(start, end) { spots[i].closures.size == 0 }
+    and every i in min(start, end)..max(start, end) { not lane.is_closed(i) }
 }
 
 spec fn can_be_walked(state: State, step: Step) -> Bool {
   state.lanes.row(step.lane) is some(lane) and any start in 0..lane.spots.size {
-    any end in 0..lane.spots.size { follows_step(lane.spots, start, end, step) }
+    any end in 0..lane.spots.size { follows_step(lane, start, end, step) }
   }
 }
 
@@ -122,10 +123,9 @@ pub fn directions(state: State, entrance: Int, door: Int) -> Directions {
 
   prove every i in 0..steps.size { can_be_walked(state, steps[i]) } by {
     spec leg = route[i]
-    spec spots = lanes[leg.lane].spots
     spec start = if leg.heading is :up { leg.span.low } else { leg.span.high }
     spec end = if leg.heading is :up { leg.span.high } else { leg.span.low }
-    prove follows_step(spots, start, end, steps[i])
+    prove follows_step(lanes[leg.lane], start, end, steps[i])
   }
 
   Directions { door, map_version: state.version, steps, is_count_in_doubt: stretch.is_in_doubt }

@@ -118,8 +118,8 @@ fn follow(state: State, here: Int, text: Str, hint: Int) -> Int {
   there = ahead[find_end(state, ahead, end)].id
 
   ends = [here, there].map(id => lane.position(state.current(), id) else panic("it's lost"))
-  crossed = lane.spots[min(ends[0], ends[1])..max(ends[0], ends[1])]
-  expect crossed.all(spot => spot.closures.is_empty())
+  crossed = lane.closed_stretches()[min(ends[0], ends[1])..max(ends[0], ends[1])]
+  expect not crossed.has(true)
   there
 }
 

@@ -173,10 +173,11 @@ pub fn entrance(state: State, given: Label) -> Int {
   only(ids, if_none: :unknown_entrance)
 }
 
-// The part of a lane between two of its junctions, by their ids on the carrier's map.
-data Passage { lane: Int, from: Int, to: Int }
+// The part of a lane between two of its junctions.
+pub data Passage { lane: Int, from: Int, to: Int }
 
-fn passage_on(state: State, view: View, lane_label: Label, from: Label, to: Label) -> Passage {
+// Finds the lane that joins two junctions on that map. The ids are those that it has there.
+pub fn passage(state: State, view: View, lane_label: Label, from: Label, to: Label) -> Passage {
   wanted = some(lanes_called(state, lane_label))
   ends = Set.of(junctions_called(state, view, to))
   var found: Passage? = none
@@ -197,19 +198,11 @@ fn passage_on(state: State, view: View, lane_label: Label, from: Label, to: Labe
   found else fail Refusal.unknown_passage
 }
 
-// Finds the lane that joins two junctions on that map. Returns the id of the lane that it is today,
-// and that one's span between them.
-pub fn passage(state: State, view: View, lane_label: Label, from: Label, to: Label) -> (Int, Span) {
-  meant = passage_on(state, view, lane_label, from, to)
-  lane = state.surviving_lane(meant.lane)
-  (one, other) = (junction_today(state, lane, meant.from), junction_today(state, lane, meant.to))
-  if one == other { fail Refusal.same_junction }
-  (lane, Span { low: min(one, other), high: max(one, other) })
-}
-
-fn junction_today(state: State, lane_id: Int, id: Int) -> Size {
-  state.lane(lane_id).position(state.current(), state.surviving_landmark(id))
-    else panic("a junction is missing from its lane")
+// Returns the passage with the ids that its lane and its ends have today.
+pub fn Passage.today(self, state: State) -> Passage {
+  (from, to) = (state.surviving_landmark(@from), state.surviving_landmark(@to))
+  if from == to { fail Refusal.same_junction }
+  Passage { lane: state.surviving_lane(@lane), from, to }
 }
 
 // A thing on a lane, and the way that the carrier was walking when they came to it.

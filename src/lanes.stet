@@ -2,6 +2,7 @@
 // never removed or reordered, which is what keeps old descriptions true. A door that changes places
 // gets a new entry.
 import server/store
+import ./old_lanes { LaneV1 }
 import ./versions { Merged, Stamp, View }
 
 pub type Side = left | right
@@ -35,9 +36,6 @@ pub data Spot {
   thing: Thing,
   added: Stamp,
   ended: Int? = none,  // the version in which a supervisor took it off the map
-
-  // The versions that closed the stretch from here up to the next spot, and are still in force.
-  closures: List<Int> = [],
 
   // The version in which a merge shifted it here. `added` is then as it was in its last spot.
   shifted: Int? = none,
@@ -86,11 +84,29 @@ pub fn Joining.turned(self, thing: Thing) -> Thing {
   thing.facing(if @is_reversed { :down } else { :up })
 }
 
+// What a version closed on a lane: all that stands between two of its junctions, whatever order
+// they come to have. It has the ids that they have today, either way round.
+pub data Closure { version: Int, from: Int, to: Int }
+
+pub fn Closure.joins(self, one: Int, other: Int) -> Bool {
+  (@from == one and @to == other) or (@from == other and @to == one)
+}
+
+// Returns the closure as it runs once the newer junction is the older.
+pub fn Closure.with_one_junction(self, newer: Int, older: Int) -> Closure {
+  Closure {
+    ..self,
+    from: if @from == newer { older } else { @from },
+    to: if @to == newer { older } else { @to },
+  }
+}
+
 pub type Lane {
   pub readonly name: Text,
   pub readonly kind: LaneKind,
   pub readonly added: Int,
   pub readonly spots: List<Spot>,
+  pub readonly closures: List<Closure> = [],  // those that are in force
 
   // Once this is set, the lane is only there for older maps. All its spots have ended, and any that
   // those maps add to it end with the merge too.
@@ -101,7 +117,20 @@ pub type Lane {
     and @spots[0].thing.kind is :junction
     and @spots[@spots.size - 1].thing.kind is :junction
 
-pub Lane is store.Row
+pub Lane is store.Row {
+  version = 2
+
+  fn upgrade(take old: LaneV1) -> Lane {
+    Lane {
+      name: old.name,
+      kind: old.kind,
+      added: old.added,
+      spots: old.spots.map(spot => spot.without_closures()),
+      closures: old_lanes.closures_along(old.spots),
+      merged: old.merged,
+    }
+  }
+}
 
 // An end may have been merged since the carrier's map, so each comes with what it became.
 pub fn Lane.new(
@@ -136,7 +165,7 @@ pub spec fn as_of(spots: [Spot], version: Int) -> [Spot] {
 spec fn spot_as_of(spot: Spot, version: Int) -> Spot {
   ended: Int? = if spot.ended is some(end) and end <= version { end } else { none }
   became = spot.became.filter(merged => merged.version <= version)
-  Spot { ..spot, ended, closures: [], became }
+  Spot { ..spot, ended, became }
 }
 
 // Whether the door with this id had been put here by that version, and has never been taken off.
@@ -235,25 +264,14 @@ pub fn Lane.add_past(edit self, anchor: Size, heading: Heading, thing: Thing, st
   claim every id: Int { keeps_door(old @spots, @spots, id) }
   claim if thing.kind is :door(_) and @merged is none { has_door(@spots, thing.id, stamp.version) }
 
-  // Both halves of the stretch that's divided keep its closures, and the other stretches keep
-  // theirs.
-  spec divided = if heading is :up { anchor } else { anchor - 1 }
+  // The new thing is next to the anchor, on the side that the walker gave.
+  spec next = if heading is :up { anchor + 1 } else { anchor }
   claim @spots.size == (old @spots).size + 1
-  claim every i in 0..@spots.size {
-    @spots[i].closures == (old @spots)[if i <= divided { i } else { i - 1 }].closures
-  }
-
-  // The new thing is in that stretch, on the side that the walker gave.
-  claim @spots[divided + 1].thing.facing(heading) == thing and @spots[divided + 1].added == stamp
+  claim @spots[next].thing.facing(heading) == thing and @spots[next].added == stamp
+  claim @closures == old @closures
 
   at = if heading is :up { anchor + 1 } else { anchor }
-  closures = @spots[at - 1].closures
-  @spots.insert(at, Spot {
-    thing: thing.facing(heading),
-    added: stamp,
-    closures,
-    ended: @merged?.version,
-  })
+  @spots.insert(at, Spot { thing: thing.facing(heading), added: stamp, ended: @merged?.version })
 }
 
 // Takes a spot off the map from this version on.
@@ -274,8 +292,7 @@ pub fn Lane.end_spot(edit self, position: Size, version: Int) {
       or ((old @spots)[position].thing.kind is :door(_) and id == (old @spots)[position].thing.id)
   }
 
-  claim @spots.size == (old @spots).size
-  claim every i in 0..@spots.size { @spots[i].closures == (old @spots)[i].closures }
+  claim @spots.size == (old @spots).size and @closures == old @closures
 
   @spots[position].ended = version
 }
@@ -284,7 +301,7 @@ pub fn Lane.end_spot(edit self, position: Size, version: Int) {
 pub fn Lane.take_in(edit self, to: Size, thing: Thing, added: Stamp, version: Int) {
   require 0 < to < @spots.size
 
-  // Earlier versions see no change, no door is lost, and every stretch keeps its closures.
+  // Earlier versions see no change, and no door or closure is lost.
   spec since = max(added.version, version)
   claim every past: Int {
     if past < since { identical(as_of(@spots, past), as_of(old @spots, past)) }
@@ -292,33 +309,41 @@ pub fn Lane.take_in(edit self, to: Size, thing: Thing, added: Stamp, version: In
 
   claim every id: Int { keeps_door(old @spots, @spots, id) }
   claim if thing.kind is :door(_) and @merged is none { has_door(@spots, thing.id, since) }
-  claim @spots.size == (old @spots).size + 1
-  claim every i in 0..@spots.size {
-    @spots[i].closures == (old @spots)[if i < to { i } else { i - 1 }].closures
-  }
+  claim @spots.size == (old @spots).size + 1 and @closures == old @closures
 
-  closures = @spots[to - 1].closures
-  @spots.insert(to, Spot { thing, added, closures, ended: @merged?.version, joined: version })
+  @spots.insert(to, Spot { thing, added, ended: @merged?.version, joined: version })
 }
 
-// Says that all that stood here has joined another lane.
+// Says that all that stood here has joined another lane, which has to take in the closures too.
 pub fn Lane.merge(edit self, joining: Joining) {
   require @merged is none
 
   @merged = joining
+  @closures.clear()
 }
+
+pub fn Lane.take_in_closures(edit self, closures: [Closure]) { @closures.extend(closures) }
 
 // From the merge on, has the junction or landmark with this id go by the older one's.
 pub fn Lane.relabel(edit self, id: Int, merged: Merged) {
-  // Earlier versions see no change, and all doors and closures stay.
+  // Earlier versions see no change, and all doors stay.
   claim identical(as_of(@spots, merged.version - 1), as_of(old @spots, merged.version - 1))
   claim every door: Int { keeps_door(old @spots, @spots, door) }
   claim @spots.size == (old @spots).size
-  claim every i in 0..@spots.size { @spots[i].closures == (old @spots)[i].closures }
+
+  // Each closure runs between the same two junctions, unless they're now one.
+  claim every closure in old @closures {
+    kept = closure.with_one_junction(id, merged.into)
+    kept.from == kept.to or @closures.has(kept)
+  }
 
   for i in 0..@spots.size {
     if @spots[i].id_today() == id { @spots[i].became.push(merged) }
   }
+
+  @closures = @closures
+    .map(closure => closure.with_one_junction(id, merged.into))
+    .filter(closure => closure.from != closure.to)
 }
 
 // From this version on, has the thing at `from` stand just below the spot that's now at `to`.
@@ -332,16 +357,14 @@ pub fn Lane.shift(edit self, from: Size, to: Size, version: Int) {
     if has_door(old @spots, id, version) { has_door(@spots, id, version) }
   }
 
-  // The thing keeps its id, its side and who added it, and every stretch keeps its closures.
+  // The thing keeps its id, its side and who added it, and all closures stay.
   claim @spots.size == (old @spots).size + 1
   claim @spots[to].thing == (old @spots)[from].thing
     and @spots[to].became == (old @spots)[from].became
     and @spots[to].added == (old @spots)[from].added
-  claim every i in 0..@spots.size {
-    @spots[i].closures == (old @spots)[if i < to { i } else { i - 1 }].closures
-  }
+  claim @closures == old @closures
 
-  spot = Spot { ..@spots[from], closures: @spots[to - 1].closures, shifted: version }
+  spot = Spot { ..@spots[from], shifted: version }
   @end_spot(from, version)
   @spots.insert(to, spot)
 }
@@ -374,59 +397,121 @@ pub fn Lane.ends_of(self, span: Span) -> (Int, Int) {
 
 pub fn Lane.whole(self) -> Span { Span { low: 0, high: @spots.size - 1 } }
 
-pub fn Lane.is_open(self, span: Span) -> Bool {
-  require span.high < @spots.size
-
-  @spots[span.low..span.high].all(spot => spot.closures.is_empty())
+spec fn junction_at(spots: [Spot], id: Int) -> Int? {
+  spots.find_where(spot => spot.divides_passages() and spot.id_today() == id)
 }
 
-// Closes all of the span, including any passages that others have split it into. The new closure
-// takes the place of those that the view knows of, since whoever sees it has seen them too.
-pub fn Lane.close(edit self, span: Span, version: Int, view: View) {
-  require span.high < @spots.size
-  claim @spots.size == (old @spots).size
-  claim every i in 0..@spots.size {
-    @spots[i] == Spot { ..(old @spots)[i], closures: @spots[i].closures }
-  }
+// Whether the stretch from the spot at `at` up to the next is between these two junctions today.
+pub spec fn is_between(spots: [Spot], at: Int, from: Int, to: Int) -> Bool {
+  junction_at(spots, from) is some(one)
+    and junction_at(spots, to) is some(other)
+    and min(one, other) <= at < max(one, other)
+}
 
-  claim every i in 0..@spots.size, closure: Int {
-    @spots[i].closures.has(closure)
-      == if span.low <= i < span.high {
-        closure == version or ((old @spots)[i].closures.has(closure) and not view.includes(closure))
-      } else {
-        (old @spots)[i].closures.has(closure)
-      }
-  }
-
-  claim every past: Int { identical(as_of(@spots, past), as_of(old @spots, past)) }
-
-  claim every id: Int { keeps_door(old @spots, @spots, id) }
-
-  for i in span.low..span.high {
-    @spots[i].closures.retain(closure => not view.includes(closure))
-    @spots[i].closures.push_unique(version)
+spec fn is_closed_by(spots: [Spot], at: Int, closures: [Closure], version: Int) -> Bool {
+  any closure in closures {
+    closure.version == version and is_between(spots, at, closure.from, closure.to)
   }
 }
 
-// Lifts the closures that the view knows of. Any other may be for a newer danger, so it stays.
-pub fn Lane.reopen(edit self, span: Span, view: View) {
-  require span.high < @spots.size
-  claim @spots.size == (old @spots).size
-  claim every i in 0..@spots.size {
-    @spots[i] == Spot { ..(old @spots)[i], closures: @spots[i].closures }
+spec fn is_closed_on(spots: [Spot], at: Int, closures: [Closure]) -> Bool {
+  any closure in closures { is_between(spots, at, closure.from, closure.to) }
+}
+
+pub spec fn Lane.is_closed(self, at: Int) -> Bool { is_closed_on(@spots, at, @closures) }
+
+// Returns the position of each of today's junctions, by its id.
+pub fn Lane.junctions(self) -> Map<Int, Size> {
+  claim every id: Int { result.get(id) == junction_at(@spots, id) }
+
+  var positions = Map<Int, Size>()
+  for at, spot in @spots {
+    invariant every id: Int { positions.get(id) == junction_at(@spots[..at], id) }
+
+    if spot.divides_passages() { _ = positions.get_or_insert(spot.id_today(), at) }
   }
 
-  claim every i in 0..@spots.size, closure: Int {
-    @spots[i].closures.has(closure)
-      == ((old @spots)[i].closures.has(closure)
-        and not (span.low <= i < span.high and view.includes(closure)))
+  positions
+}
+
+// Returns the span between two of those junctions.
+pub fn span_between(junctions: Map<Int, Size>, from: Int, to: Int) -> Span {
+  (some(one), some(other)) =
+    (junctions.get(from), junctions.get(to)) else panic("a junction is missing from its lane")
+  Span { low: min(one, other), high: max(one, other) }
+}
+
+pub fn Span.overlaps(self, other: Span) -> Bool { max(@low, other.low) < min(@high, other.high) }
+
+// For each spot, returns whether the stretch from there up to the next is closed.
+pub fn Lane.closed_stretches(self) -> List<Bool> {
+  claim result.size == @spots.size
+  claim every at in 0..@spots.size { result[at] == @is_closed(at) }
+
+  var closed = List.filled(@spots.size, false)
+  if @closures.is_empty() { return closed }
+  junctions = @junctions()
+  for closure in @closures {
+    span = span_between(junctions, closure.from, closure.to)
+    for at in span.low..span.high { closed[at] = true }
   }
 
-  claim every past: Int { identical(as_of(@spots, past), as_of(old @spots, past)) }
+  closed
+}
 
-  claim every id: Int { keeps_door(old @spots, @spots, id) }
-
-  for i in span.low..span.high {
-    @spots[i].closures.retain(version => not view.includes(version))
+// Closes all that's between two junctions. The new closure takes the place of those between the
+// same two that the view knows of, since whoever sees it has seen them too. Any other has to stay,
+// even if it's inside the new one today, since a merge may show that it isn't.
+pub fn Lane.close(edit self, from: Int, to: Int, version: Int, view: View) {
+  claim @spots == old @spots
+  claim every closure: Closure {
+    @closures.has(closure)
+      == (closure == Closure { version, from, to }
+        or ((old @closures).has(closure)
+          and not (closure.joins(from, to) and view.includes(closure.version))))
   }
+
+  // It opens nothing, in whatever order the junctions come to stand.
+  claim every later: List<Spot>, at: Int {
+    if is_closed_on(later, at, old @closures) { is_closed_on(later, at, @closures) }
+  }
+
+  @closures.retain(closure => not (closure.joins(from, to) and view.includes(closure.version)))
+  @closures.push(Closure { version, from, to })
+}
+
+// Between two junctions, lifts the closures that the view knows of. Any other may be for a newer
+// danger, so it stays.
+pub fn Lane.reopen(edit self, from: Int, to: Int, view: View) {
+  claim @spots == old @spots
+  claim every at: Int, version: Int {
+    is_closed_by(@spots, at, @closures, version)
+      == (is_closed_by(@spots, at, old @closures, version)
+        and not (is_between(@spots, at, from, to) and view.includes(version)))
+  }
+
+  if @closures.is_empty() { return }
+  junctions = @junctions()
+  opened = span_between(junctions, from, to)
+  (bottom, top) = @ends_of(opened)
+  var kept = List<Closure>()
+  for done, closure in @closures {
+    invariant every at: Int, version: Int {
+      is_closed_by(@spots, at, kept, version)
+        == (is_closed_by(@spots, at, @closures[..done], version)
+          and not (opened.low <= at < opened.high and view.includes(version)))
+    }
+
+    span = span_between(junctions, closure.from, closure.to)
+    if not (span.overlaps(opened) and view.includes(closure.version)) {
+      kept.push(closure)
+      continue
+    }
+
+    (lowest, highest) = @ends_of(span)
+    if span.low < opened.low { kept.push(Closure { ..closure, from: lowest, to: bottom }) }
+    if opened.high < span.high { kept.push(Closure { ..closure, from: top, to: highest }) }
+  }
+
+  @closures = kept
 }

@@ -36,12 +36,12 @@ test "a view shows the downloaded version and the carrier's own, and no others" 
 test "a shifted door is in its old place on old maps, and takes its new stretch's closures" {
   var lane = sample_lane()
   lane.add_past(1, :up, junction(5), stamp(1))
-  lane.close(Span { low: 2, high: 4 }, 1, View { version: 1 })
+  lane.close(5, 2, 1, View { version: 1 })
   lane.shift(1, 4, 2)
   expect lane.walk(View { version: 1 }, :up).map(thing => thing.id) == [1, 3, 5, 4, 2]
   expect lane.walk(View { version: 2 }, :up)
     == [junction(1), junction(5), door(4, :right), door(3, :left), junction(2)]
-  expect lane.spots[4].closures == [1] and lane.spots[4].added == stamp(1)
+  expect lane.closed_stretches()[4] and lane.spots[4].added == stamp(1)
 }
 
 test "there's no room beyond either end" {

@@ -45,7 +45,8 @@ fn thing_reply(state: State, thing: Thing) -> ThingReply {
 fn lane_reply(state: State, id: Int, heading: Heading) -> LaneReply {
   lane = state.lane(id)
   walk = lane.walk(state.current(), heading).map(thing => thing_reply(state, thing))
-  closed = lane.passages().filter(span => not lane.is_open(span)).map(span => lane.ends_of(span))
+  is_closed = lane.closed_stretches()
+  closed = lane.passages().filter(span => is_closed[span.low]).map(span => lane.ends_of(span))
 
   LaneReply { id, name: lane.name, kind: lane.kind, heading, walk, closed }
 }

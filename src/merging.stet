@@ -1,6 +1,6 @@
 // Makes one of two junctions, landmarks or lanes that a supervisor has found to be the same.
 import error
-import ./closing { Closure }
+import ./closing
 import ./duplicates
 import ./history
 import ./landmarks { max_lanes }
@@ -93,18 +93,15 @@ fn join_junctions_on_lane(edit state: State, lane_id: Int, newer: Int, merged: M
     fail Obstacle.end_of_shared_lane
   }
 
-  closures = closing.closures_of(was).map(closure => closure.with_one_junction(newer, merged.into))
-  if closures.any(closure => closure.from == closure.to) { fail Obstacle.closed_between }
+  if closing.runs_just_between(was, newer, merged.into) { fail Obstacle.closed_between }
   join_on_lane(edit state, lane_id, newer, merged)
-  put_closures_back(edit state, lane_id, closures, was)
+  check_closure_limit(state, lane_id, was)
 }
 
-fn put_closures_back(edit state: State, lane_id: Int, closures: [Closure], was: Frozen<Lane>) {
-  claim is_safe_step(old state, state)
-
-  (spans, today) = (closing.spans_of(state.lane(lane_id), closures), state.current())
-  state.edit_lane(lane_id, lane => closing.put_back(edit lane, spans, today))
-  if not closing.is_within_limit(was, state.lane(lane_id)) { fail Obstacle.too_many_closures }
+fn check_closure_limit(state: State, lane_id: Int, was: Frozen<Lane>) {
+  if not closing.is_within_limit(state, was, state.lane(lane_id)) {
+    fail Obstacle.too_many_closures
+  }
 }
 
 // Leaves just the older of two things on a lane, in its known orders.
@@ -159,8 +156,7 @@ pub fn merge_lanes(edit state: State, newer: Int, older: Int) {
   }
 
   close_down(edit state, newer, joining)
-  closures = closing.closures_of(stays) + closing.closures_of(leaves)
-  put_closures_back(edit state, older, closures, stays)
+  check_closure_limit(state, older, stays)
   duplicates.open_reviews_across(edit state, older, shared)
 }
 
@@ -168,11 +164,9 @@ pub fn merge_lanes(edit state: State, newer: Int, older: Int) {
 fn close_down(edit state: State, lane_id: Int, joining: Joining) {
   claim is_safe_step(old state, state)
 
-  today = state.current()
-  state.edit_lane(lane_id, lane => {
-    lane.reopen(lane.whole(), today)
-    lane.merge(joining)
-  })
+  closures = copy state.lane(lane_id).closures
+  state.edit_lane(joining.into, lane => lane.take_in_closures(closures))
+  state.edit_lane(lane_id, lane => lane.merge(joining))
 }
 
 fn runs_the_other_way(leaves: Lane, stays: Lane) -> Bool {

@@ -20,7 +20,7 @@ pub data Goal { lane: Size, position: Size }
 spec fn avoids_closures(lanes: [Frozen<Lane>], leg: Leg) -> Bool {
   leg.lane < lanes.size
     and leg.span.high < lanes[leg.lane].spots.size
-    and every i in leg.span.low..leg.span.high { lanes[leg.lane].spots[i].closures.size == 0 }
+    and every i in leg.span.low..leg.span.high { not lanes[leg.lane].is_closed(i) }
 }
 
 pub spec fn id_at(lanes: [Frozen<Lane>], lane: Int, position: Int) -> Int? {
@@ -58,8 +58,9 @@ fn open_legs(lanes: [Frozen<Lane>], goal: Goal) -> List<Leg> {
 
   var legs = List<Leg>()
   for index, lane in lanes {
+    closed = lane.closed_stretches()
     for span in lane.passages() {
-      if not lane.is_open(span) { continue }
+      if closed[span.low..span.high].has(true) { continue }
       var (upward, downward) = (span, span)
       if index == goal.lane and span.low < goal.position < span.high {
         upward.high = goal.position

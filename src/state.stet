@@ -353,7 +353,7 @@ pub State is saved_state.Stored {
 
     tx.guard_rule(
       "a passage's closures",
-      lanes.all_changes(before.lanes, (_, was, now) => closing.is_within_limit(was, now)),
+      lanes.all_changes(before.lanes, (_, was, now) => closing.is_within_limit(after, was, now)),
       message: "That passage has 100 closures that this map lacks. Download the map, or leave that change out.",
     )
   }

@@ -1,6 +1,6 @@
 // These tests break each rule in `State.rules` on purpose. The routes don't, so nothing else would
 // notice if one were weakened.
-import ./lanes { Span, Thing }
+import ./lanes { Thing }
 import ./versions { Stamp }
 
 fn stamp(version: Int) -> Stamp { Stamp { version, member: "ana", based_on: 0 } }
@@ -237,13 +237,12 @@ test "a removal is never undone, and no door is merged into a removed one" {
 }
 
 const closure_rule = "nobody lifts a closure that they hadn't seen"
-const whole_lane = Span { low: 0, high: 3 }
 
 // Version 2, which closed lane 3.
 fn closed_map() -> State {
   var state = first_map()
   _ = state.new_version()
-  state.edit_lane(3, lane => lane.close(whole_lane, 2, View { version: 1 }))
+  state.edit_lane(3, lane => lane.close(1, 2, 2, View { version: 1 }))
   record_sync(edit state, View { version: 1 }, ids: [3])
   state
 }
@@ -252,7 +251,7 @@ test "a closure is only lifted by a sync that names its lane, and whose carrier 
   (is_sync, names_lane) = (each(false, true), each(false, true))
   view = each(View { version: 1 }, View { version: 2 }, View { version: 1, own: [2] })
   broken = rule_broken_by(closed_map(), :supervisor, state => {
-    state.edit_lane(3, lane => lane.reopen(whole_lane, View { version: 2 }))
+    state.edit_lane(3, lane => lane.reopen(1, 2, View { version: 2 }))
     if is_sync {
       record_sync(edit state, view, ids: [if names_lane { 3 } else { 4 }])
     }
@@ -263,26 +262,26 @@ test "a closure is only lifted by a sync that names its lane, and whose carrier 
 }
 
 test "a split leaves both halves closed" {
-  open_half: Span? = each(none, some(Span { low: 0, high: 1 }), some(Span { low: 1, high: 4 }))
+  open_end: Int? = each(none, some(1), some(2))
   broken = rule_broken_by(closed_map(), :carrier, state => {
     fork = Thing { id: state.new_id(), kind: :junction }
     state.edit_lane(3, lane => {
       lane.add_past(0, :up, fork, stamp(3))
-      if open_half is some(span) { lane.reopen(span, View { version: 2 }) }
+      if open_end is some(end) { lane.reopen(end, fork.id, View { version: 2 }) }
     })
   })
 
-  expect broken == if open_half is none { none } else { some(closure_rule) }
+  expect broken == if open_end is none { none } else { some(closure_rule) }
 }
 
 test "a closure covers whole passages, and isn't dated back" {
-  (span, version) = (each(whole_lane, Span { low: 1, high: 3 }), each(1, 3))
+  (from, version) = (each(1, 5), each(1, 3))  // 5 is a door
   broken = rule_broken_by(
     closed_map(),
     :carrier,
-    state => state.edit_lane(3, lane => lane.close(span, version, View { version: 1 })),
+    state => state.edit_lane(3, lane => lane.close(from, 2, version, View { version: 1 })),
   )
-  expect broken == if span == whole_lane and version == 3 { none } else { some(closure_rule) }
+  expect broken == if from == 1 and version == 3 { none } else { some(closure_rule) }
 }
 
 test "a new door has a review of just its candidates, or none if it has none" {
@@ -328,7 +327,7 @@ test "each limit allows its own size and no more" {
     state => state.edit_landmark(1, it => for _ in 1..200 + extra { it.rename("x", 2) }),
   ) == fits
   expect is_allowed(:carrier, state => state.edit_lane(3, lane => {
-    for n in 0..100 + extra { lane.close(whole_lane, 2 + n, View { version: 1 }) }
+    for n in 0..100 + extra { lane.close(1, 2, 2 + n, View { version: 1 }) }
   })) == fits
 }
 
@@ -389,29 +388,29 @@ test "a merge of junctions leaves a closure between the same two, and closes not
     })
   }
 
-  before.edit_lane(3, lane => lane.reopen(Span { low: 0, high: 1 }, View { version }))
-  opened = each(Span { low: 0, high: 0 }, Span { low: 1, high: 2 }, Span { low: 1, high: 5 })
+  before.edit_lane(3, lane => lane.reopen(1, 7, View { version }))
+  (opens_above, closes_below) = (each(false, true), each(false, true))
   broken = rule_broken_by(before, :supervisor, state => {
     merged = Merged { into: 6, version: 4 }
     state.edit_landmark(7, it => it.merge(merged))
     state.edit_lane(3, lane => {
       lane.end_spot(1, 4)
       lane.relabel(7, merged)
-      lane.reopen(opened, View { version })
+      if opens_above { lane.reopen(6, 2, View { version }) }
+      if closes_below { lane.close(1, 6, each(2, 4), View { version: 0 }) }
     })
   })
 
-  expect broken == if opened.high == 2 { none } else { some(closure_rule) }
+  expect broken == if opens_above or closes_below { some(closure_rule) } else { none }
 }
 
 test "a merged lane is left empty, and its closures go to the one that stays" {
   var before = first_map()
   add_lane(edit before, before.new_version())
-  before.edit_lane(6, lane => lane.close(lane.whole(), 2, View { version: 1 }))
+  before.edit_lane(6, lane => lane.close(1, 2, 2, View { version: 1 }))
   (role, is_emptied, is_carried) = (each(Role.all), each(false, true), each(false, true))
   broken = rule_broken_by(before, role, state => {
     state.edit_lane(6, lane => {
-      lane.reopen(lane.whole(), View { version: 2 })
       if is_emptied {
         for at in 0..2 { lane.end_spot(at, 3) }
       }
@@ -420,7 +419,7 @@ test "a merged lane is left empty, and its closures go to the one that stays" {
     })
 
     if is_carried {
-      state.edit_lane(3, lane => lane.close(whole_lane, 2, View { version: 1 }))
+      state.edit_lane(3, lane => lane.close(1, 2, 2, View { version: 1 }))
     }
   })
 

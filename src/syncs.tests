@@ -13,6 +13,7 @@ import ./removals
 import ./scenes
 import ./twins
 import ./wording { Description, Place }
+import ./closing
 
 type Carrier = ana | bia | caio
 type Sort = door | landmark | junction
@@ -80,7 +81,7 @@ data World {
   state: State,
   devices: List<Device>,
   names_used: Int = 0,
-  signs: List<Sign> = [],
+  signs: List<Sign> = [],      // the closures that are in force
   untouched: List<Sign> = [],  // the closings of which nobody who saw them has reopened any part
   doors: List<Added> = [],
   descriptions: List<(View, Text, Int)> = [],  // each with its map and its door
@@ -453,10 +454,11 @@ fn World.upload(edit self, carrier: Carrier) {
       version: receipt.version,
     }
 
-    @signs.push(synced)
     if sign.is_closed {
+      @close(synced)
       @untouched.push(synced)
     } else {
+      @reopen(now, synced)
       @untouched =
         @untouched.filter(it => not (synced.seen.has(it.version) and @overlap(now, it, synced)))
     }
@@ -658,8 +660,9 @@ fn World.merge_marks(edit self, one: Pick, other: Pick) {
   }
 
   merged.seen_orders = @seen_orders.map(orders => with_one_door(orders, newer, stays.id))
-  merged.signs = @signs_in_force(before)
+  merged.signs = @signs
     .map(sign => Sign { ..sign, ends: sign.ends.map(id => merged.survivor(id)) })
+    .filter(sign => sign.ends[0] != sign.ends[1])
   var expected = before.lanes.map(items => {
     if has_id(items, stays.id) { return items.filter(item => item.id != newer) }
     items.map(item => if item.id == newer { stays } else { item })
@@ -669,7 +672,10 @@ fn World.merge_marks(edit self, one: Pick, other: Pick) {
     .filter(lane => [newer, stays.id].all(id => has_id(before.lanes[lane], id)))
   var obstacles = List<merging.Obstacle>()
   if sort is :landmark and shared.is_empty() { obstacles.push(:on_different_lanes) }
-  if merged.signs.any(sign => sign.ends[0] == sign.ends[1]) { obstacles.push(:closed_between) }
+  if @unbroken_closures(before).any(ends => ends.sorted() == [stays.id, newer]) {
+    obstacles.push(:closed_between)
+  }
+
   for lane in shared {
     ends = [before.lanes[lane].first()?.id, before.lanes[lane].last()?.id]
     if ends.has(newer) or ends.has(stays.id) { obstacles.push(:end_of_shared_lane) }
@@ -724,7 +730,7 @@ fn World.merge_lanes(edit self, which: u8) {
     obstacles.push(:conflicting_orders)
   }
 
-  (lane_ids, signs) = (@state.lanes.all().keys(), @signs_in_force(before))
+  lane_ids = @state.lanes.all().keys()
   var reviews =
     Map.of(@state.reviews.all().to_list(), ((id, review)) => (id, Set.of(review.others)))
   if not @try_twins(lane_ids[newer], lane_ids[older], obstacles) { return }
@@ -756,7 +762,7 @@ fn World.merge_lanes(edit self, which: u8) {
     order
   })
 
-  @signs = signs.map(sign => Sign { ..sign, lane: @lane_today(sign.lane).0 })
+  @signs = @signs.map(sign => Sign { ..sign, lane: @lane_today(sign.lane).0 })
   @check_closures()
 }
 
@@ -842,47 +848,59 @@ fn World.check_descriptions(self) {
   }
 }
 
-// Returns the versions that closed the stretch above `at`, where nobody who saw that has since
-// reopened it or closed it anew.
+// A closure takes the place of those of the very same passage that its carrier had seen.
+fn World.close(edit self, new: Sign) {
+  @signs.retain(sign => {
+    not (sign.lane == new.lane
+      and sign.ends.sorted() == new.ends.sorted()
+      and new.seen.has(sign.version))
+  })
+
+  @signs.push(new)
+}
+
+// Of each closure that its carrier had seen, a reopening leaves the parts below and above it.
+fn World.reopen(edit self, now: Sheet, reopening: Sign) {
+  (lane, opened_from, opened_to) = @reach_of(now, reopening)
+  @signs = @signs.flat_map(sign => {
+    if not (reopening.seen.has(sign.version) and @overlap(now, sign, reopening)) { return [sign] }
+    (_, low, high) = @reach_of(now, sign)
+    [(low, opened_from), (opened_to, high)]
+      .filter(((from, to)) => from < to)
+      .map(((from, to)) => Sign {
+        ..sign,
+        ends: [now.lanes[lane][from].id, now.lanes[lane][to].id],
+      })
+  })
+}
+
+// Returns the versions that have closed the stretch above `at`.
 fn World.closures_at(self, now: Sheet, lane: Int, at: Int) -> List<Int> {
   here = @signs.filter(sign => {
     sign.lane == lane and sign.ends.count(id => index_of(now.lanes[lane], id) <= at) == 1
   })
 
-  var versions = List<Int>()
-  for sign in here {
-    versions.retain(version => version != sign.version and not sign.seen.has(version))
-    if sign.is_closed { versions.push(sign.version) }
-  }
-
-  versions
+  Set.of(here.map(sign => sign.version)).keys().sorted()
 }
 
 fn World.is_closed(self, now: Sheet, lane: Int, at: Int) -> Bool {
   not @closures_at(now, lane, at).is_empty()
 }
 
-// Returns one sign for each closure that's in force, between the junctions where it starts and
-// stops.
-fn World.signs_in_force(self, now: Sheet) -> List<Sign> {
-  var signs = List<Sign>()
+// Returns the junctions at which each version's closures start and stop.
+fn World.unbroken_closures(self, now: Sheet) -> List<List<Int>> {
+  var ends = List<List<Int>>()
   for lane, items in now.lanes {
     stretches = List.filled_by(items.size, at => @closures_at(now, lane, at))
     for low, versions in stretches {
       for version in versions.filter(it => low == 0 or not stretches[low - 1].has(it)) {
         length = stretches[low..].find_where(it => not it.has(version)) else panic("it ends")
-        signs.push(Sign {
-          lane,
-          ends: [items[low].id, items[low + length].id],
-          is_closed: true,
-          seen: [],
-          version,
-        })
+        ends.push([items[low].id, items[low + length].id])
       }
     }
   }
 
-  signs
+  ends
 }
 
 // Returns the lane that the sign is on today, and the indexes of its lower and upper end there.
@@ -904,8 +922,9 @@ fn World.check_closings_hold(self) {
   for sign in @untouched {
     (index, low, high) = @reach_of(now, sign)
     between = now.lanes[index][low..high].map(item => item.id)
+    is_closed = lanes[index].closed_stretches()
     for span in lanes[index].passages() {
-      if between.has(lanes[index].ends_of(span).0) { expect not lanes[index].is_open(span) }
+      if between.has(lanes[index].ends_of(span).0) { expect is_closed[span.low] }
     }
   }
 }
@@ -914,9 +933,9 @@ fn World.check_closures(self) {
   @check_closings_hold()
   now = download(@state)
   for index, lane in @state.lanes.all().values() {
-    for at, spot in lane.spots.filter(it => it.ended is none) {
-      expect spot.closures.sorted() == @closures_at(now, index, at).sorted()
-    }
+    along = closing.versions_along(lane, lane.closures)
+    standing = List.filled_by(lane.spots.size, i => i).filter(i => lane.spots[i].ended is none)
+    for at, position in standing { expect along[position] == @closures_at(now, index, at) }
   }
 }
 
@@ -1169,10 +1188,10 @@ test "once a real street's duplicates are merged, each carrier's doors are in th
 
 // The lanes and entrances, with names in place of ids.
 fn without_ids(state: State) -> List<Text> {
-  state.lanes.all().values().flat_map(lane => lane.spots.map(spot => {
-    mark = state.landmarks.get(spot.thing.id)
+  state.lanes.all().values().flat_map(lane => List.filled_by(lane.spots.size, at => {
+    mark = state.landmarks.get(lane.spots[at].thing.id)
     name = mark?.name_on(state.current()) else "a door"
-    "{lane.name} {name} {mark?.is_entrance else false} {spot.closures.is_empty()}"
+    "{lane.name} {name} {mark?.is_entrance else false} {lane.closed_stretches()[at]}"
   }))
 }
 
@@ -1231,5 +1250,5 @@ test "a passage that's reported closed every day for a year takes no more room" 
     world.write(:carrier, state => _ = merge(edit state, "ana", json.decode<Upload>(text)))
   }
 
-  expect world.state.lane(4).spots[0].closures.size == 1
+  expect world.state.lane(4).closures.size == 1
 }

@@ -22,7 +22,7 @@ fn lane_history(lane: Lane, version: Int) -> List<Spot> {
   lane.spots.filter(spot => spot.since() <= version).map(spot => {
     ended: Int? = if spot.ended is some(end) and end <= version { end } else { none }
     became = spot.became.filter(merged => merged.version <= version)
-    Spot { ..spot, ended, closures: [], became }
+    Spot { ..spot, ended, became }
   })
 }
 
