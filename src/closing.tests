@@ -1,9 +1,9 @@
 // Scenes in which passages are closed and reopened while the order of their junctions is a guess.
 // Going up, Escada Azul really passes the bus stop, the well, the school and the chapel.
-import server/scenarios { TestClient, kill, start }
+import server/scenarios { Reply, TestClient, kill, start }
 import ./scenes {
   ask_the_way, close, closed_on, door, escada_azul, log_in, map_the_hill, merge_twin, new_carrier,
-  refusal, split, sync, with_server,
+  refusal, reopen, split, sync, try_sync, with_server,
 }
 
 fn the_well() -> List<Text> { [split("the well", "just above the bus stop")] }
@@ -103,5 +103,65 @@ test "a closure between two twins doesn't stop their merge if its sync closed fu
     _ = sync(sofia, 3, [close("#3", "#5", "#4"), close("#3", "#4", "#2")])
     _ = merge_twin(sofia, 5, 4)
     expect closed_on(sofia, 3) == "[[4,2]]"
+  })
+}
+
+// Returns the supervisor, once version 1 has the stairway 3, closed from end to end.
+fn close_the_stairway() -> TestClient {
+  map_the_hill([escada_azul(), close("Escada Azul", "the bus stop", "the chapel")])
+}
+
+fn reopen_the_bottom() -> List<Text> { [reopen("#3", "the bus stop", "the well")] }
+fn reopen_the_top() -> List<Text> { [reopen("#3", "the school", "the chapel")] }
+
+fn expect_order_changed(reply: Reply, index: Int) {
+  expect refusal(reply) == "409 order_changed" and reply.text_at("field") == "changes[{index}]"
+  expect reply.text_at("message").ends_with("Download the map, and reopen it there.")
+}
+
+test "case 3: a reopening is refused if a guess has put another's junction in its passage"
+    with scenarios {
+  with_server(() => {
+    (sofia, bia) = (close_the_stairway(), new_carrier("bia"))
+    _ = sync(new_carrier("ana"), 1, the_well() + reopen_the_bottom())
+    for splits in [
+      the_well() + the_school_and_its_door(),
+      [split("the school", "just above the bus stop")],
+    ] {
+      expect_order_changed(try_sync(bia, 1, splits + reopen_the_top()), splits.size)
+      expect sofia.get("/map").int_at("map_version") == 2 and closed_on(sofia, 3) == "[[4,2]]"
+    }
+
+    expect sync(bia, 2, the_school_and_its_door() + reopen_the_top()).json_at("ids") == "[5,6,3]"
+    expect closed_on(sofia, 3) == "[[4,5]]"
+    expect refusal(ask_the_way(sofia, "the chapel", 6)) == "409 no_open_route"
+  })
+}
+
+test "case 4: a reopening may take in new junctions that are known to be between its ends"
+    with scenarios {
+  with_server(() => {
+    sofia = close_the_stairway()
+    _ = sync(new_carrier("bia"), 1, the_well() + the_school_and_its_door() + reopen_the_top())
+    expect sync(new_carrier("ana"), 1, the_well() + reopen_the_bottom()).int_at("ids.0") == 7
+    _ = merge_twin(sofia, 7, 4)
+    expect closed_on(sofia, 3) == "[[4,5]]"
+
+    _ = sync(new_carrier("caio"), 1, [reopen("Escada Azul", "the bus stop", "the chapel")])
+    expect closed_on(sofia, 3) == "[]"
+  })
+}
+
+test "case 5: reopening a passage of one copy doesn't lift the other copy's closure"
+    with scenarios {
+  with_server(() => {
+    sofia = merge_two_stairways([close("Escada Azul", "the bus stop", "the well")])
+    caio = new_carrier("caio")
+    expect_order_changed(try_sync(caio, 3, reopen_the_bottom()), 0)
+    _ = merge_twin(sofia, 6, 4)
+    expect closed_on(sofia, 3) == "[[1,4],[4,7]]"
+
+    _ = sync(caio, 3, reopen_the_bottom())
+    expect closed_on(sofia, 3) == "[[4,7]]"
   })
 }
