@@ -1186,6 +1186,60 @@ test "once a real street's duplicates are merged, each carrier's doors are in th
   world.check_descriptions()
 }
 
+// The real order of a stairway's junctions, which the service isn't told.
+const stairway: List<Text> = ["foot", "well", "school", "bend", "peak"]
+
+fn try_write(edit state: State, make_edit: fn(edit State) fails error.Error) -> Bool {
+  var after = copy state
+  make_edit(edit after) catch error.Error { status: 409, .. } { return false }
+  state = after
+  true
+}
+
+test "what nobody reopened of a real stairway is closed, once its junctions' twins are merged" {
+  var checked = 0
+  for seed in 0..500 {
+    var rng = random.new(seed), state = world_of_one_stairway().state
+    closing_all = scenes.upload("all", 1, [scenes.close("lane 0", "foot", "peak")])
+    _ = merge(edit state, "sofia", json.decode<Upload>(closing_all))
+
+    // Offline, each carrier maps the lowest few junctions from either end, and reopens a passage.
+    var reopened = Set<Text>()  // the junctions at the bottoms of the real passages
+    for carrier in Carrier.all {
+      count = 1 + rng.below(3)
+      (names, ends) = (stairway[1..count + 1], stairway[..count + 1] + ["peak"])
+      splits = if rng.below(2) == 0 {
+        names.reversed().map(name => scenes.split(name, "just above foot, lane 0"))
+      } else {
+        names.map(name => scenes.split(name, "just below peak, lane 0"))
+      }
+
+      at = rng.below(count + 1)
+      text = scenes.upload("mine", 2, splits + [scenes.reopen("lane 0", ends[at], ends[at + 1])])
+      upload = json.decode<Upload>(text)
+      if try_write(edit state, it => _ = merge(edit it, carrier.name, upload)) {
+        reopened.extend(stairway[at..if at == count { 4 } else { at + 1 }])
+      }
+    }
+
+    junctions = download(state).lanes[0].sorted_by(item => item.id)
+    for newer in junctions {
+      older = junctions.first_where(item => item.name == newer.name) else panic("it's lost")
+      verdict: twins.Verdict = :same(twins.SameAs { older: older.id })
+      _ = try_write(edit state, it => _ = twins.decide(edit it, newer.id, verdict))
+    }
+
+    // Until all the twins are merged, the order is still a guess.
+    names = download(state).lanes[0].map(item => item.name)
+    if names != stairway.filter(name => names.has(name)) { continue }
+    checked += 1
+    (lane, is_closed) = (state.lane(3), state.lane(3).closed_stretches())
+    for i, span in lane.passages() { expect is_closed[span.low] or reopened.has(names[i]) }
+  }
+
+  expect checked > 250
+}
+
 // The lanes and entrances, with names in place of ids.
 fn without_ids(state: State) -> List<Text> {
   state.lanes.all().values().flat_map(lane => List.filled_by(lane.spots.size, at => {
