@@ -72,6 +72,7 @@ None.
 - Closing a passage again takes the place of the closures between the same two junctions that the
   carrier's map had. Any other stays, but doesn't count toward a passage's 100 if a later closure of
   that passage was made from a map that had it.
+- A reopening lifts the closures that its own sync made too, and can be refused for one of those.
 - A door on a closed passage has no directions.
 - Lanes have no lengths, so the shortest way is the one that passes the fewest doors, landmarks and
   junctions.

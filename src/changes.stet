@@ -1,5 +1,6 @@
 // The changes that a carrier can make offline, and how each is merged into the map.
 import json { Json }
+import ./closing
 import ./finding { Found }
 import ./history
 import ./landmarks { Landmark }
@@ -65,6 +66,9 @@ pub fn apply(edit state: State, view: View, stamp: Stamp, change: Change) -> Int
   // No other kind of change reopens anything.
   claim before Lane.reopen(_, _, _, seen) { change is :reopen_passage(_) and seen == view }
 
+  // A reopening is only made once it's been found not to rest on a guessed order.
+  claim before Lane.reopen(_, _, _, _) { last closing.lifts_on_a_guess returned false }
+
   // A closing is never skipped, and only replaces closures that its carrier had seen.
   claim if succeeds and change is :close_passage(_) { Lane.close returned _ }
   claim before Lane.close(_, _, _, version, seen) { version == stamp.version and seen == view }
@@ -122,7 +126,9 @@ pub fn apply(edit state: State, view: View, stamp: Stamp, change: Change) -> Int
       today.lane
     }
     :reopen_passage(passage) => {
-      today = finding.passage(state, view, passage.lane, passage.from, passage.to).today(state)
+      meant = finding.passage(state, view, passage.lane, passage.from, passage.to)
+      today = meant.today(state)
+      if closing.lifts_on_a_guess(state, view, meant, today) { fail Refusal.guessed_order }
       state.edit_lane(today.lane, lane => lane.reopen(today.from, today.to, view))
       today.lane
     }

@@ -1,8 +1,41 @@
-// What a lane's closures come to on each of its stretches, for the limit on them and for merges.
+// What's asked of a lane's closures before a reopening or a merge, and the limit on them.
+import ./finding { Passage }
 import ./lanes { Closure, Lane }
+import ./ordering
 import ./state { State }
+import ./versions { View }
 
 const max_closures = 100
+
+// Returns the ids that the junctions of a passage on that map have today, including its ends.
+fn junctions_in(state: State, view: View, passage: Passage) -> Set<Int> {
+  walk = state.lane(passage.lane).walk(view, :up).filter(thing => thing.kind is :junction)
+  (one, other) = (finding.index_of(walk, passage.from), finding.index_of(walk, passage.to))
+  Set.of(walk[min(one, other)..max(one, other) + 1].map(it => state.surviving_landmark(it.id)))
+}
+
+// Whether a reopening would lift a closure, while its passage takes in a junction that's only there
+// by a guess. That one may really be outside it, with a part that the carrier left closed.
+pub fn lifts_on_a_guess(state: State, view: View, meant: Passage, today: Passage) -> Bool {
+  lane = state.lane(today.lane)
+  if lane.closures.is_empty() { return false }
+  junctions = lane.junctions()
+  span = lanes.span_between(junctions, today.from, today.to)
+  lifts_one = lane.closures.any(it => {
+    view.includes(it.version) and lanes.span_between(junctions, it.from, it.to).overlaps(span)
+  })
+
+  if not lifts_one { return false }
+  had = junctions_in(state, view, meant)
+  new = junctions.filter_map((id, at) => if span.low < at < span.high and not had.has(id) {
+    at
+  } else {
+    none
+  })
+
+  not new.is_empty()
+    and not ordering.are_ordered_with_ends(state, today.lane, span, Set.of(new), view)
+}
 
 // For each spot, returns the versions that these closures have on the stretch above it, each once
 // and from the oldest on.

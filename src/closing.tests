@@ -165,3 +165,20 @@ test "case 5: reopening a passage of one copy doesn't lift the other copy's clos
     expect closed_on(sofia, 3) == "[[4,7]]"
   })
 }
+
+test "a junction's order may be known through a door from the carrier's earlier sync"
+    with scenarios {
+  with_server(() => {
+    (sofia, bia, ana_had) = (close_the_stairway(), new_carrier("bia"), each(1, 2))
+    _ = sync(bia, 1, [door("left", "just above the bus stop")])
+    _ = sync(new_carrier("ana"), ana_had, the_well())
+    changes = [
+      split("the school", "just past the first door on the left above the bus stop"),
+      reopen("#3", "the bus stop", "the school"),
+    ]
+
+    reply = bia.post("/syncs", scenes.upload("more", 1, changes, [2]))
+    if ana_had == 1 { return expect_order_changed(reply, 1) }
+    expect reply.status() == 201 and closed_on(sofia, 3) == "[[6,2]]"
+  })
+}

@@ -1003,7 +1003,7 @@ fn set_up_carrier(name: Str) -> Customer {
       .put("is_entrance", true)
       .finish(),
     close("{name} lane", "{name} bend", "{name} tank"),
-    reopen("{name} lane", "{name} bend", "{name} tank"),
+    reopen("{name} lane", "{name} gate", "{name} tank"),
     json.object()
       .put("type", "set_entrance")
       .put("junction", "{name} bend")

@@ -2,7 +2,7 @@
 // later had the other on their map. None is stored, since the lane's spots show what each map had.
 import graph
 import ./history
-import ./lanes { Heading, Joining, Kind, Lane, Spot }
+import ./lanes { Heading, Joining, Kind, Lane, Span, Spot }
 import ./state { State }
 import ./versions { Stamp, View }
 
@@ -230,17 +230,32 @@ fn copies_of(state: State, lane_id: Int) -> List<LaneCopy> {
   copies
 }
 
-// An order is only known from the copy of the lane on which the later thing was put. Orders chain
-// through a removed door, which is then left out.
-fn known_orders(state: State, lane_id: Int, stays: Size) -> Known {
-  (lane, copies) = (state.lane(lane_id), copies_of(state, lane_id))
+// For each position on a lane, those that someone saw below it and above it.
+data Seen { lowers: List<List<Size>>, uppers: List<List<Size>> }
+
+// Returns what was seen by whoever put the things at the wanted positions. An order is only known
+// from the copy of the lane on which the later thing was put. A sync that's still being merged
+// isn't on record, so `syncing` is its map.
+fn orders_seen(
+  state: State,
+  copies: [LaneCopy],
+  syncing: View?,
+  is_wanted: fn(Size) -> Bool,
+) -> Seen {
   size = copies.sum(it => it.standing.size)
   var (lowers, uppers) = (List.filled(size, List<Size>()), List.filled(size, List<Size>()))
   for LaneCopy { id, standing, is_reversed } in copies {
     spots = state.lane(id).spots
     counted = List.filled_by(spots.size, i => i).filter(i => standing[i] is not none)
     for placed in counted.filter(i => spots[i].shifted is none and spots[i].joined is none) {
-      view = map_behind(state, spots[placed].added)
+      if not (standing[placed] is some(at) and is_wanted(at)) { continue }
+      stamp = spots[placed].added
+      view = if syncing is some(own) and stamp.version == state.version {
+        own
+      } else {
+        map_behind(state, stamp)
+      }
+
       for seen in counted.filter(i => spots[i].is_on(view)) {
         (lower, upper) = if (placed < seen) != is_reversed {
           (placed, seen)
@@ -256,7 +271,38 @@ fn known_orders(state: State, lane_id: Int, stays: Size) -> Known {
     }
   }
 
-  Known { below: chained(lane, lowers, stays), above: chained(lane, uppers, stays) }
+  Seen { lowers, uppers }
+}
+
+// Orders chain through a removed door, which is then left out.
+fn Seen.known(self, lane: Lane, at: Size) -> Known {
+  Known { below: chained(lane, @lowers, at), above: chained(lane, @uppers, at) }
+}
+
+fn Seen.orders_with_ends(self, lane: Lane, span: Span, others: Set<Size>) -> Bool {
+  [span.low, span.high].all(end => {
+    known = @known(lane, end)
+    Set.of(known.below + known.above).has_all(others)
+  })
+}
+
+// Whether the things at these positions each have a known order with both ends of the span, partway
+// through a sync that has this view.
+pub fn are_ordered_with_ends(
+  state: State,
+  lane_id: Int,
+  span: Span,
+  others: Set<Size>,
+  view: View,
+) -> Bool {
+  (lane, copies) = (state.lane(lane_id), copies_of(state, lane_id))
+
+  // Whoever added one mostly had both ends, and a sync may ask this a thousand times. So the orders
+  // that chain through the rest of the lane are only worked out if they're needed.
+  direct =
+    orders_seen(state, copies, view, at => at == span.low or at == span.high or others.has(at))
+  direct.orders_with_ends(lane, span, others)
+    or orders_seen(state, copies, view, _ => true).orders_with_ends(lane, span, others)
 }
 
 fn chained(lane: Lane, links: [List<Size>], start: Size) -> List<Size> {
@@ -308,7 +354,7 @@ pub fn put_in_order(edit state: State, lane_id: Int, duplicate: Int, survivor: I
 
   (lane, previous) = (state.lane(lane_id), View { version: state.version - 1 })
   stays = position_of(lane, previous, survivor)
-  known = known_orders(state, lane_id, stays)
+  known = orders_seen(state, copies_of(state, lane_id), none, _ => true).known(lane, stays)
   if Set.of(known.below).has_any(Set.of(known.above)) { return :contradiction }
   cut = best_cut(lane.spots, known, stays, position_of(lane, previous, duplicate))
     else return :blocked

@@ -1,4 +1,5 @@
-// The reasons why the map can't do what a request asks. A case's name is its code in the reply.
+// The reasons why the map can't do what a request asks. A case's name is its code in the reply,
+// except that `guessed_order` shares `order_changed`, since a device deals with both in one way.
 import error
 
 pub table Refusal  | status: u16 | message: error.Sentence {
@@ -7,6 +8,7 @@ pub table Refusal  | status: u16 | message: error.Sentence {
   id_reused        | 409         | "You've already used that id for a different sync."
   guessed_id       | 409         | "That map can't tell which id a new thing gets. Sync the thing first, and use the id in the receipt."
   order_changed    | 409         | "Things around that place have been merged since that map. Download the map, and give the place again."
+  guessed_order    | 409         | "That passage may now take in more than it did on that map. Download the map, and reopen it there."
   unknown_landmark | 404         | "That map has no such landmark or junction."
   unknown_lane     | 404         | "On that map, no such lane goes that way from that landmark."
   unknown_door     | 404         | "On that map, the lane ends before that door."
@@ -20,4 +22,7 @@ pub table Refusal  | status: u16 | message: error.Sentence {
   same_junction    | 409         | "The two ends have to be different junctions."
 }
 
-pub fn Refusal.to_error(self) -> error.Error { error.new(@status, @message, code: "{self}") }
+pub fn Refusal.to_error(self) -> error.Error {
+  named = if self is :guessed_order { Refusal.order_changed } else { self }
+  error.new(@status, @message, code: "{named}")
+}

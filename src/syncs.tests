@@ -98,6 +98,7 @@ data World {
   obstacles: Set<Text> = Set(),
   doubts: Int = 0,
   refusals: Int = 0,
+  guesses: Int = 0,  // the refusals that were of reopenings
 }
 
 // Makes a write as the server would, and expects the rules about stored data to allow it.
@@ -378,9 +379,69 @@ fn World.has_one_end(self, sign: Sign) -> Bool {
   @survivor(sign.ends[0]) == @survivor(sign.ends[1])
 }
 
+// Returns the world as it would be if the carrier had synced just the changes before this sign's,
+// and the sign with the ids that it would have there.
+fn World.just_before(self, carrier: Carrier, sign: Sign) -> (World, Sign) {
+  var world = copy self
+  edit device = world.devices[Int(carrier)]
+  device.changes = device.changes[..sign.change] + [scenes.junction("so that there's a change")]
+  device.signs.retain(it => it.change < sign.change)
+  for edit items in device.sheet.lanes { items.retain(item => item.id >= -sign.change) }
+  receipt = world.send(carrier).receipt else panic("those changes were accepted")
+  ends = sign.ends.map(id => real_id(id, receipt))
+  (world, Sign { ..sign, ends, seen: sign.seen + [receipt.version] })
+}
+
+// Whether a reopening would lift a closure, while its passage takes in a junction that wasn't in it
+// on the carrier's sheet, and has no known order with one of its ends.
+fn World.is_a_guess(self, carrier: Carrier, wanted: Sign) -> Bool {
+  if wanted.is_closed { return false }
+  (world, sign) = @just_before(carrier, wanted)
+  (now, mine) = (download(world.state), world.devices[Int(carrier)].sheet.lanes[sign.lane])
+  if not world.signs.any(it => sign.seen.has(it.version) and world.overlap(now, it, sign)) {
+    return false
+  }
+
+  places = sign.ends.map(id => index_of(mine, id)).sorted()
+  had = junction_ids(mine[places[0]..places[1]]).map(id => world.survivor(id))
+  (lane, low, high) = world.reach_of(now, sign)
+  (items, orders) = (now.lanes[lane], world.known_orders(lane, now.lanes[lane]))
+  junction_ids(items[low + 1..high]).any(id => {
+    not had.has(id)
+      and [items[low].id, items[high].id].any(
+        end => not orders.has((id, end)) and not orders.has((end, id))
+      )
+  })
+}
+
+// What came of a sync: its receipt, or the change that was refused and the code that it got.
+data Sent { receipt: Receipt? = none, refused: Int? = none, code: Text = "" }
+
 fn World.upload(edit self, carrier: Carrier) {
+  if @devices[Int(carrier)].changes.is_empty() { return }
+  (was, device) = (copy self, copy @devices[Int(carrier)])
+  sent = @send(carrier)
+  for sign in device.signs.filter(it => it.change < (sent.refused else device.changes.size)) {
+    expect not was.is_a_guess(carrier, sign)
+  }
+
+  named = sent.refused else return
+  @refusals += 1
+  sign = device.signs.first_where(it => it.change == named) else {
+    expect sent.code == "order_changed"
+    return was.check_refusal(device, named)
+  }
+
+  if was.has_one_end(sign) {
+    expect sent.code == "same_junction"
+  } else {
+    expect sent.code == "order_changed" and was.is_a_guess(carrier, sign)
+    @guesses += 1
+  }
+}
+
+fn World.send(edit self, carrier: Carrier) -> Sent {
   var device = copy @devices[Int(carrier)]
-  if device.changes.is_empty() { return }
   text =
     scenes.upload("{@state.version}", device.download.version, device.changes, device.earlier_syncs)
   before = download(@state)
@@ -391,16 +452,8 @@ fn World.upload(edit self, carrier: Carrier) {
     expect refusal.status == 409
     index = error.field_of(refusal).trim_prefix("changes[").trim_suffix("]").to_int()
     named = index else panic("no change is named")
-    if device.signs.any(sign => sign.change == named and @has_one_end(sign)) {
-      expect refusal.code == "same_junction"
-    } else {
-      expect refusal.code == "order_changed"
-      @check_refusal(device, named)
-    }
-
-    @refusals += 1
     @devices[Int(carrier)] = Device { download: before, sheet: before }
-    return
+    return Sent { refused: named, code: "{refusal.code}" }
   }
 
   now = download(@state)
@@ -473,6 +526,7 @@ fn World.upload(edit self, carrier: Carrier) {
   device.earlier_syncs.push(receipt.version)
   @devices[Int(carrier)] = Device { ..device, changes: [], signs: [] }
   @write_down_descriptions(device.sheet, device.earlier_syncs)
+  Sent { receipt }
 }
 
 fn World.sync(edit self, carrier: Carrier) {
@@ -1113,15 +1167,16 @@ fn step_on_a_stairway(edit rng: Rng) -> Step {
 
 test "a closed passage stays closed, in whatever order a stairway's syncs and merges come" {
   set_time_limit(120s)
-  var closings = 0, merges = 0
+  var closings = 0, merges = 0, guesses = 0
   for seed in 0..300 {
     var rng = random.new(seed)
     world = run(world_of_one_stairway(), List.filled_by(80, _ => step_on_a_stairway(edit rng)))
     closings += world.untouched.size
+    guesses += world.guesses
     merges += world.merged_into.size
   }
 
-  expect closings > 1_000 and merges > 300
+  expect closings > 1_000 and merges > 300 and guesses > 10
 }
 
 test "the service agrees with the model over busy weeks in which doors are removed" {
