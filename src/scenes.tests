@@ -168,6 +168,12 @@ pub fn merge_twin(supervisor: TestClient, id: Int, older: Int) -> Int {
   reply.int_at("map_version")
 }
 
+// Returns whether the order is in doubt.
+pub fn merge_door(supervisor: TestClient, id: Int, older: Int) -> Bool {
+  verdict = json.object().put("verdict", "same").put("door", older).finish()
+  json.decode<Bool>(supervisor.post("/duplicates/{id}", verdict).json_at("is_order_in_doubt"))
+}
+
 pub fn closed_on(carrier: TestClient, lane_id: Int) -> Text {
   carrier.get("/lanes/{lane_id}").json_at("lane.closed")
 }

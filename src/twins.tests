@@ -5,7 +5,7 @@ import server/scenarios { Reply, TestClient, kill, start }
 import ./scenes {
   close, reopen, entrance, door, junction, landmark, lane, log_in, map_twice, past_doors, refusal,
   rename, split, sync, with_server, walk, ask_the_way, step_texts, look_up, upload, try_sync,
-  row_of_doors, waiting, closed_on, merge_twin, try_merge,
+  row_of_doors, waiting, closed_on, merge_door, merge_twin, try_merge,
 }
 
 fn stairs_past(count: Int) -> Text {
@@ -393,12 +393,6 @@ test "a merge leaves at most 200 lanes at a junction" with scenarios {
 // Makes versions 4, 5 and 6, in which Bia's stairway joins Ana's.
 fn merge_the_stairway(supervisor: TestClient) {
   for id in [5, 6, 7] { expect merge_twin(supervisor, id + 5, id) == id - 1 }
-}
-
-// Returns whether the order is in doubt.
-fn merge_door(supervisor: TestClient, id: Int, older: Int) -> Bool {
-  verdict = json.object().put("verdict", "same").put("door", older).finish()
-  json.decode<Bool>(supervisor.post("/duplicates/{id}", verdict).json_at("is_order_in_doubt"))
 }
 
 test "case 1: a doubled stairway becomes one, and then so do its doors" with scenarios {
