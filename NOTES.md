@@ -11,8 +11,8 @@ None.
    that they hadn't seen.
 4. My changes mean what they meant on the map that I had, whoever synced before me and whatever
    has been merged or removed since, or are refused.
-5. Doors that different carriers added in the same gap go to a supervisor, and only a supervisor
-   makes them one door.
+5. Doors that different carriers added in the same gap go to a supervisor, even if their lanes were
+   merged in between, and only a supervisor makes them one door.
 6. A sync is saved whole or not at all, and sending it again adds nothing.
 7. A walker who follows only the words of the directions ends at the door that was asked for,
    wherever the lanes can be told apart by name.
@@ -38,8 +38,8 @@ None.
   characters, and no comma or #.
 - A count goes on past landmarks and junctions, to the end of its lane.
 - A gap is bounded by junctions, and by the doors and landmarks on its side, that both carriers had
-  downloaded and that are still there. On a merged lane, the new door's carrier must also have had
-  them on the copy that they added to. A merged junction may not bound a gap that one of its copies
+  downloaded and that are still there. On a merged lane, each carrier must also have had them on the
+  copy that they added to. A merged junction may not bound a gap that one of its copies
   did, which can only add candidates.
 - A door that's been moved counts as added in its new place, by nobody. So it can be a candidate for
   anyone's door that's synced later, but the move itself opens no review.

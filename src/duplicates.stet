@@ -4,6 +4,7 @@ import json { Json }
 import server/http { Request, Response, Staff }
 import server/verbs { Verbs }
 import ./addresses { DoorReply }
+import ./copies { Copies }
 import ./gaps
 import ./history
 import ./lanes { Spot }
@@ -17,22 +18,21 @@ pub fn add_routes(edit router: http.Router<Text>) {
   router.write("POST /duplicates/:id", decide_review)
 }
 
-spec fn is_candidate(state: State, id: Int, other: Int, view: View, neighbors: Set<Int>?) -> Bool {
+spec fn is_candidate(state: State, id: Int, other: Int, view: View, copies: Copies?) -> Bool {
   state.doors.row(id) is some(door)
     and state.lanes.row(door.lane) is some(lane)
     and lane.position(state.current(), id) is some(at)
     and lane.spots[at].thing.kind is :door(side)
     and any i in 0..lane.spots.size {
-      lane.spots[i].thing.id == other
-        and gaps.may_duplicate(lane.spots, at, i, side, view, neighbors)
+      lane.spots[i].thing.id == other and gaps.may_duplicate(lane.spots, at, i, side, view, copies)
     }
 }
 
 // Opens a review if others have added doors in this new door's gap, and returns whether it did.
-pub fn open_review(edit state: State, id: Int, view: View, neighbors: Set<Int>?) -> Bool {
+pub fn open_review(edit state: State, id: Int, view: View, copies: Copies?) -> Bool {
   claim result == (state.reviews.row(id) is not none and (old state).reviews.row(id) is none)
   claim every other: Int {
-    is_candidate(old state, id, other, view, neighbors)
+    is_candidate(old state, id, other, view, copies)
       == (result and state.reviews.row(id) is some(review) and review.others.has(other))
   }
 
@@ -41,7 +41,7 @@ pub fn open_review(edit state: State, id: Int, view: View, neighbors: Set<Int>?)
   spot = lane.spots[at]
   :door(side) = spot.thing.kind else panic("only doors are reviewed")
   others =
-    gaps.possible_duplicates(lane.spots, at, side, view, neighbors).map(i => lane.spots[i].thing.id)
+    gaps.possible_duplicates(lane.spots, at, side, view, copies).map(i => lane.spots[i].thing.id)
   if others.is_empty() { return false }
   state.reviews.insert(id, Review { added_by: spot.added.member, others })
   true

@@ -54,7 +54,7 @@ pub fn shows_last_id(state: State, view: View) -> Bool {
 }
 
 // Returns the ids of a lane and of those that have joined it since that map.
-fn copies_on(state: State, view: View, lane_id: Int) -> List<Int> {
+pub fn copies_on(state: State, view: View, lane_id: Int) -> List<Int> {
   var ids: List<Int> = [lane_id], done = 0
   while ids.get(done) is some(id) {
     done += 1
@@ -64,18 +64,6 @@ fn copies_on(state: State, view: View, lane_id: Int) -> List<Int> {
   }
 
   ids
-}
-
-// If a new door's lane is several on its carrier's map, returns what that map has on the one that
-// the door was added to, by the ids that those things have today.
-pub fn neighbors_of(state: State, view: View, lane_today: Int, door_id: Int) -> Set<Int>? {
-  copies = copies_on(state, view, lane_today)
-  if copies.size == 1 { return none }
-  lane_id = copies.first_where(id => state.lane(id).position(view, door_id) is not none)
-    else panic("a carrier's map has their new door")
-  Set.of(state.lane(lane_id).walk(view, :up).map(thing => {
-    if thing.kind is :door(_) { thing.id } else { state.surviving_landmark(thing.id) }
-  }))
 }
 
 fn only<T: Copy>(candidates: [T], if_none: Refusal) -> T {

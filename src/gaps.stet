@@ -3,7 +3,8 @@
 // downloaded count, so it doesn't matter who syncs first.
 //
 // A merge of lanes puts one copy's things in a gap of the other, which mustn't divide that gap. So
-// where there has been one since the new door's map, only the `neighbors` on its own copy count.
+// on a merged lane, each carrier must have had the thing on the copy that they added to.
+import ./copies { Copies }
 import ./lanes { Heading, Side, Spot }
 import ./versions { View }
 
@@ -16,22 +17,40 @@ fn is_unseen_twin(door: Spot, other: Spot, view: View) -> Bool {
     and other.ended is none
 }
 
-fn bounds_gaps(spot: Spot, side: Side, neighbors: Set<Int>?) -> Bool {
-  if spot.ended is not none or neighbors?.has(spot.id_today()) == false { return false }
+fn bounds_gaps(spot: Spot, side: Side) -> Bool {
+  if spot.ended is not none { return false }
   match spot.thing.kind {
     :junction => true
     :landmark(its_side) | :door(its_side) => its_side == side
   }
 }
 
-// The claims spell these two out again, so that a slip in the functions above can't hide in both.
-spec fn bounds_gaps_on(spot: Spot, side: Side, version: Int, neighbors: Set<Int>?) -> Bool {
-  spot.added.version <= version
-    and (neighbors is not some(ids) or ids.has(spot.id_today()))
+// Whether the carrier of the door at `door` had downloaded the thing at `at`, on the door's own
+// copy.
+fn had(spots: [Spot], door: Size, at: Size, copies: Copies?) -> Bool {
+  version = spots[door].added.based_on
+  if spots[at].added.version > version { return false }
+  merged = copies else return true
+  merged.arrivals[merged.added_to[door]][at] is some(since) and since <= version
+}
+
+// The claims spell these three out again, so that a slip in the functions above can't hide in both.
+spec fn bounds_gaps_for(spots: [Spot], door: Int, at: Int, side: Side, copies: Copies?) -> Bool {
+  spots.get(at) is some(spot)
+    and spots.get(door)?.added.based_on is some(version)
+    and spot.added.version <= version
+    and (copies is not some(merged) or was_on_copy(merged, door, at, version))
     and spot.ended is none
     and (spot.thing.kind == :junction
       or spot.thing.kind == :landmark(side)
       or spot.thing.kind == :door(side))
+}
+
+spec fn was_on_copy(copies: Copies, door: Int, at: Int, version: Int) -> Bool {
+  copies.added_to.get(door) is some(index)
+    and copies.arrivals.get(index) is some(arrivals)
+    and arrivals.get(at) is some(some(since))
+    and since <= version
 }
 
 spec fn is_rival(other: Spot, member: Text, side: Side, view: View) -> Bool {
@@ -42,17 +61,13 @@ spec fn is_rival(other: Spot, member: Text, side: Side, view: View) -> Bool {
     and not view.own.has(other.added.version)
 }
 
-// Whether nothing on that version of the map bounds a gap between the two positions.
-spec fn is_one_gap(
-  spots: [Spot],
-  one: Int,
-  other: Int,
-  side: Side,
-  version: Int,
-  neighbors: Set<Int>?,
-) -> Bool {
+// Whether nothing between the doors at the two positions bounds a gap for both of their carriers.
+spec fn is_one_gap(spots: [Spot], one: Int, other: Int, side: Side, copies: Copies?) -> Bool {
   every i in 0..spots.size {
-    if one < i < other or other < i < one { not bounds_gaps_on(spots[i], side, version, neighbors) }
+    if one < i < other or other < i < one {
+      not (bounds_gaps_for(spots, one, i, side, copies)
+        and bounds_gaps_for(spots, other, i, side, copies))
+    }
   }
 }
 
@@ -62,19 +77,12 @@ pub spec fn may_duplicate(
   other: Int,
   side: Side,
   view: View,
-  neighbors: Set<Int>?,
+  copies: Copies?,
 ) -> Bool {
   0 <= other < spots.size
     and other != at
     and is_rival(spots[other], spots[at].added.member, side, view)
-    and is_one_gap(
-      spots,
-      at,
-      other,
-      side,
-      min(spots[at].added.based_on, spots[other].added.based_on),
-      neighbors,
-    )
+    and is_one_gap(spots, at, other, side, copies)
 }
 
 // Returns the positions of the doors that the one at `at` may duplicate. Its carrier had `view`.
@@ -83,15 +91,14 @@ pub fn possible_duplicates(
   at: Size,
   side: Side,
   view: View,
-  neighbors: Set<Int>?,
+  copies: Copies?,
 ) -> List<Int> {
   require at < spots.size, spots[at].thing.kind == :door(side)
   claim every other: Int {
-    result.has(other) == may_duplicate(spots, at, other, side, view, neighbors)
+    result.has(other) == may_duplicate(spots, at, other, side, view, copies)
   }
 
-  look_along(spots, at, side, view, neighbors, :down)
-    + look_along(spots, at, side, view, neighbors, :up)
+  look_along(spots, at, side, view, copies, :down) + look_along(spots, at, side, view, copies, :up)
 }
 
 fn look_along(
@@ -99,48 +106,39 @@ fn look_along(
   at: Size,
   side: Side,
   view: View,
-  neighbors: Set<Int>?,
+  copies: Copies?,
   heading: Heading,
 ) -> List<Int> {
   require at < spots.size, spots[at].thing.kind == :door(side)
   claim every other: Int {
     result.has(other)
       == ((if heading is :up { other > at } else { other < at })
-        and may_duplicate(spots, at, other, side, view, neighbors))
+        and may_duplicate(spots, at, other, side, view, copies))
   }
 
   door = spots[at]
   step = if heading is :up { 1 } else { -1 }
   var found = List<Int>(), next = at + step
-  var oldest_bound: Size? = none  // of those between the door and `next`
+  var bounds = List<Size>()  // those between the door and `next` that its carrier had
   while 0 <= next < spots.size {
     invariant if heading is :up { next > at } else { next < at }
     invariant every other: Int {
       found.has(other)
         == ((at < other < next or next < other < at)
-          and may_duplicate(spots, at, other, side, view, neighbors))
+          and may_duplicate(spots, at, other, side, view, copies))
     }
 
-    invariant if oldest_bound is some(i) {
-      i < spots.size and (at < i < next or next < i < at) and bounds_gaps(spots[i], side, neighbors)
-    }
-
-    invariant every i in 0..spots.size {
-      if (at < i < next or next < i < at) and bounds_gaps(spots[i], side, neighbors) {
-        oldest_bound is some(oldest) and spots[oldest].added.version <= spots[i].added.version
-      }
+    invariant every i: Int {
+      bounds.has(i)
+        == ((at < i < next or next < i < at) and bounds_gaps_for(spots, at, i, side, copies))
     }
 
     spot = spots[next]
-    oldest_version = oldest_bound.map(i => spots[i].added.version)
-    older_map = min(door.added.based_on, spot.added.based_on)
-    is_apart = oldest_version is some(version) and version <= older_map
-    if is_unseen_twin(door, spot, view) and not is_apart { found.push(next) }
-    if bounds_gaps(spot, side, neighbors)
-        and not (oldest_version is some(version) and version <= spot.added.version) {
-      oldest_bound = next
+    if is_unseen_twin(door, spot, view) and not bounds.any(i => had(spots, next, i, copies)) {
+      found.push(next)
     }
 
+    if bounds_gaps(spot, side) and had(spots, at, next, copies) { bounds.push(next) }
     next += step
   }
 

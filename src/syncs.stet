@@ -5,6 +5,7 @@ import sha256
 import server/http { Created, Reply, Request, Response, SignedIn }
 import server/verbs { Verbs }
 import ./changes { Change }
+import ./copies
 import ./duplicates
 import ./finding
 import ./history
@@ -82,8 +83,8 @@ pub fn merge(edit state: State, member: Str, upload: Upload) -> Receipt {
 
     ids.push(id)
     if change is not :add_door(_) { continue }
-    neighbors = finding.neighbors_of(state, view, state.door(id).lane, id)
-    if duplicates.open_review(edit state, id, view, neighbors) { possible_duplicates.push(id) }
+    its_copies = copies.of_lane(state, state.door(id).lane)
+    if duplicates.open_review(edit state, id, view, its_copies) { possible_duplicates.push(id) }
   }
 
   record = Sync { member, id: upload.id, fingerprint, view: had, ids, possible_duplicates }

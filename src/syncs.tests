@@ -72,8 +72,8 @@ data Device {
   signs: List<Sign> = [],
 }
 
-// `by` is none for a door that a supervisor has moved.
-data Added { id: Int, by: Carrier?, download: Sheet }
+// `by` is none for a door that a supervisor has moved. `lane` is the one on the download.
+data Added { id: Int, by: Carrier?, download: Sheet, lane: Int }
 
 data Merge { into: Int, version: Int, is_across_lanes: Bool }
 
@@ -485,12 +485,18 @@ fn World.send(edit self, carrier: Carrier) -> Sent {
     expect merged.filter(item => earlier.has(item)) == earlier
 
     for item in items.filter(item => item.id < 0 and item.sort is :door) {
-      door = Added { id: real_id(item.id, receipt), by: carrier, download: device.download }
+      door = Added {
+        id: real_id(item.id, receipt),
+        by: carrier,
+        download: device.download,
+        lane: own_lane,
+      }
+
       found = (@state.reviews.get(door.id)?.others else []).sorted()
 
       // The two only differ over a junction that stands for several, which may not bound a gap.
-      fewest = @twins_of(door, now, lane, own_items, except: Set())
-      most = @twins_of(door, now, lane, own_items, except: @doubled)
+      fewest = @twins_of(door, now, lane, except: Set())
+      most = @twins_of(door, now, lane, except: @doubled)
       expect found == most.filter(id => fewest.has(id) or found.has(id)).sorted()
       expect receipt.possible_duplicates.has(door.id) == not found.is_empty()
       @doors.push(door)
@@ -544,27 +550,27 @@ fn World.has_in_place(self, sheet: Sheet, id: Int) -> Bool {
   @is_still_as_on(sheet, id) and sheet.lanes.any(items => items.any(item => item.id == id))
 }
 
-// Returns the doors that others added in this one's gap, and that its carrier didn't have.
-fn World.twins_of(
-  self,
-  door: Added,
-  now: Sheet,
-  lane: Int,
-  own_items: [Item],
-  except: Set<Int>,
-) -> List<Int> {
-  items = now.lanes[lane]
-  neighbors = own_items.map(it => if it.sort is :door { it.id } else { @survivor(it.id) })
+// Whether the door's carrier had downloaded this item, or a twin of it, on the lane that they added
+// to.
+fn World.had_beside(self, door: Added, id: Int) -> Bool {
+  door.download.lanes[door.lane].any(
+    it => id == if it.sort is :door { it.id } else { @survivor(it.id) }
+  )
+}
 
+// Returns the doors that others added in this one's gap, and that its carrier didn't have.
+fn World.twins_of(self, door: Added, now: Sheet, lane: Int, except: Set<Int>) -> List<Int> {
+  items = now.lanes[lane]
   at = index_of(items, door.id)
   @doors.filter_map(other => {
     other_at = try items.find_where(item => item.id == other.id)
     is_shown = @has_in_place(door.download, other.id)
     is_apart = items[min(at, other_at)..max(at, other_at)].any(item => {
       (item.sort is :junction or item.is_left == items[at].is_left)
-        and neighbors.has(item.id)
         and not except.has(item.id)
-        and [door, other].all(added => @has_in_place(added.download, item.id))
+        and [door, other].all(
+          added => @has_in_place(added.download, item.id) and @had_beside(added, item.id)
+        )
     })
 
     is_same_side = items[other_at].is_left == items[at].is_left
@@ -865,7 +871,7 @@ fn World.move_a_door(edit self, mover: Carrier, sheet: Sheet, which: u8, wanted:
 
   @seen_orders[lane] += orders
   @doors.retain(door => door.id != id)
-  @doors.push(Added { id, by: none, download: sheet })
+  @doors.push(Added { id, by: none, download: sheet, lane: pick.lane })
 }
 
 // Removes a door by any id that it has had, or is refused if it's gone already.

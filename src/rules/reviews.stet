@@ -1,5 +1,5 @@
 // The rule that a new door with candidates waits for a supervisor.
-import ../finding
+import ../copies { Copies }
 import ../gaps
 import ../lanes { Lane }
 import ../ordering
@@ -10,13 +10,14 @@ pub fn are_opened(before: State, after: State) -> Bool {
     lane = new_row else return false
     if lane.merged is not none { return true }  // Its new doors are on the lane that it joined too.
     may_have_twins = has_unseen_things(lane, before.version)
+    its_copies = if may_have_twins { copies.of_lane(after, lane_id) } else { none }
     every at, spot in lane.spots {
       is_new = spot.added.version > before.version and not before.doors.has(spot.thing.id)
       not is_new
         or has_review_of(
           after,
           spot.thing.id,
-          if may_have_twins { candidates(after, lane_id, lane, at) } else { [] },
+          if may_have_twins { candidates(after, lane, at, its_copies) } else { [] },
         )
     }
   })
@@ -33,12 +34,11 @@ fn has_unseen_things(lane: Lane, version: Int) -> Bool {
 }
 
 // They're the same as when the door was added, since a sync's later changes never bound a gap.
-fn candidates(state: State, lane_id: Int, lane: Lane, at: Size) -> List<Int> {
+fn candidates(state: State, lane: Lane, at: Size, its_copies: Copies?) -> List<Int> {
   spot = lane.spots[at]
   :door(side) = spot.thing.kind else return []
   view = ordering.map_behind(state, spot.added)
-  neighbors = finding.neighbors_of(state, view, lane_id, spot.thing.id)
-  gaps.possible_duplicates(lane.spots, at, side, view, neighbors).map(i => lane.spots[i].thing.id)
+  gaps.possible_duplicates(lane.spots, at, side, view, its_copies).map(i => lane.spots[i].thing.id)
 }
 
 fn has_review_of(state: State, id: Int, others: [Int]) -> Bool {
