@@ -178,7 +178,9 @@ their doors.
   a merged door does. Landmarks may shift for that too, but other junctions never move.
 - All that's on the newer lane joins the older, turned round if it ran the other way. Between each two
   junctions that they share, its things stand below the older's, which is a guess and no known order.
-  Of any two doors there, one from each lane and on one side, the newer waits in `/duplicates`.
+  Of any two doors there, one from each lane and on one side, the newer waits in `/duplicates`. So it
+  does across a shared junction, if neither carrier had seen the other's door, and they didn't both
+  have that junction on the copies that they added to.
 - Each closure still runs between the same two junctions, with a merged pair counting as one.
 
 A change from an older map is read on that map, and acts on the things that stay. What it adds keeps

@@ -176,13 +176,11 @@ fn runs_the_other_way(leaves: Lane, stays: Lane) -> Bool {
 }
 
 // Returns those of the newer lane's ids that the older has too. It has to have them in that order.
-fn shared_junctions(ids: [Int], stays: Lane) -> Set<Int> {
+fn shared_junctions(ids: [Int], stays: Lane) -> List<Int> {
   junctions = stays.spots.filter(spot => spot.divides_passages()).map(spot => spot.id_today())
-  shared = Set.of(ids).intersection(Set.of(junctions))
-  if ids.filter(id => shared.has(id)) != junctions.filter(id => shared.has(id)) {
-    fail Obstacle.conflicting_orders
-  }
-
+  both = Set.of(ids).intersection(Set.of(junctions))
+  shared = ids.filter(id => both.has(id))
+  if shared != junctions.filter(id => both.has(id)) { fail Obstacle.conflicting_orders }
   shared
 }
 

@@ -72,8 +72,19 @@ data Device {
   signs: List<Sign> = [],
 }
 
-// `by` is none for a door that a supervisor has moved. `lane` is the one on the download.
-data Added { id: Int, by: Carrier?, download: Sheet, lane: Int }
+data Added {
+  id: Int,
+  by: Carrier?,  // none for a door that a supervisor has moved
+  download: Sheet,
+  lane: Int,             // on the download
+  junctions: List<Int>,  // on that lane, including the carrier's own
+  versions: List<Int>,   // the carrier's own since the download, of which the last brought the door
+}
+
+fn Added.has_seen(self, other: Added) -> Bool {
+  version = other.versions[other.versions.size - 1]
+  version <= @download.version or @versions.has(version)
+}
 
 data Merge { into: Int, version: Int, is_across_lanes: Bool }
 
@@ -490,6 +501,8 @@ fn World.send(edit self, carrier: Carrier) -> Sent {
         by: carrier,
         download: device.download,
         lane: own_lane,
+        junctions: junction_ids(items).map(id => real_id(id, receipt)),
+        versions: device.earlier_syncs + [receipt.version],
       }
 
       found = (@state.reviews.get(door.id)?.others else []).sorted()
@@ -766,6 +779,15 @@ fn World.merge_marks(edit self, one: Pick, other: Pick) {
   @check_closures()
 }
 
+// Whether a junction that two lanes share keeps a door on one from being compared with one on the
+// other.
+fn World.keeps_apart(self, junction: Int, one: Int, other: Int) -> Bool {
+  pair = @doors.filter(door => door.id == one or door.id == other)
+  pair[0].has_seen(pair[1])
+    or pair[1].has_seen(pair[0])
+    or pair.all(door => door.junctions.any(id => @survivor(id) == junction))
+}
+
 // Merges two lanes, which mostly have the same ends.
 fn World.merge_lanes(edit self, which: u8) {
   before = download(@state)
@@ -801,8 +823,13 @@ fn World.merge_lanes(edit self, which: u8) {
       it => copy it[index_of(it, shared[i - 1]) + 1..index_of(it, shared[i])]
     ) else panic("there are two")
     items += lower + upper + [stays[index_of(stays, shared[i])]]
-    for one in lower.filter(item => item.sort is :door) {
-      for other in upper.filter(item => item.sort is :door and item.is_left == one.is_left) {
+  }
+
+  for one in joins.filter(item => item.sort is :door) {
+    for other in stays.filter(item => item.sort is :door and item.is_left == one.is_left) {
+      (here, there) = (index_of(items, one.id), index_of(items, other.id))
+      between = junction_ids(items[min(here, there)..max(here, there)]).filter(id => shared.has(id))
+      if not between.any(id => @keeps_apart(id, one.id, other.id)) {
         reviews.get_or_insert(max(one.id, other.id), Set()).add(min(one.id, other.id))
       }
     }
@@ -871,7 +898,14 @@ fn World.move_a_door(edit self, mover: Carrier, sheet: Sheet, which: u8, wanted:
 
   @seen_orders[lane] += orders
   @doors.retain(door => door.id != id)
-  @doors.push(Added { id, by: none, download: sheet, lane: pick.lane })
+  @doors.push(Added {
+    id,
+    by: none,
+    download: sheet,
+    lane: pick.lane,
+    junctions: junction_ids(items),
+    versions: [now.version],
+  })
 }
 
 // Removes a door by any id that it has had, or is refused if it's gone already.
