@@ -29,3 +29,32 @@ test "case 8: a lookup refuses a misspelled list of earlier syncs" with scenario
     }
   })
 }
+
+const known: List<Text> = ["description", "map_version", "earlier_syncs"]
+
+test "a lookup never answers without having used each of its parameters" (
+  stem: u8,
+  extra: Text,
+  value: Text?,
+  has_version: Bool,
+) with scenarios {
+  name = (known.get(stem % 4) else "") + extra
+  if known.has(name) or name.is_empty() { return }
+  with_server(() => {
+    given = name.percent_encode()
+      + if value is some(text) { "={text.percent_encode()}" } else { "" }
+    query = if has_version { "{given}&map_version=1" } else { given }
+    expect_named(look_up_with(map_two_doors(), query), name)
+  })
+}
+
+test "a lookup's own parameters may be escaped, and other routes still skip unknown ones"
+    with scenarios {
+  with_server(() => {
+    bia = map_two_doors()
+    expect look_up_with(bia, "&map%5Fversion=1&earlier%5fsyncs=2&").int_at("id") == 5
+    for path in ["/map?", "/lanes/3?", "/doors/4?", "/doors/4/directions?from=the+chapel&"] {
+      expect bia.get("{path}colour=blue").status() == 200
+    }
+  })
+}
