@@ -95,7 +95,11 @@ counted from the step's starting junction need no such words.
 Each change sees those before it. A refusal looks like
 `{"error":"unknown_door","message":"…","field":"changes[3]"}`, and saves none of the sync. A carrier
 who has synced but not downloaded since keeps the old `map_version`, and lists their receipts'
-versions in `earlier_syncs`, which `/lookup` takes too.
+versions in `earlier_syncs`. `/lookup` takes those too, with the name repeated for each:
+
+    /lookup?description=…&map_version=1&earlier_syncs=2&earlier_syncs=5
+
+It refuses any parameter but those three, such as `earlier_syncs[]`, with 400 `bad_request`.
 
 New things get the next ids in order. A change can name something from its own sync by id only if the
 carrier's map shows the last id that was given out, and otherwise the sync gets `guessed_id`. So a

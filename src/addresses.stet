@@ -1,6 +1,7 @@
 // The routes that find a door from a description of any age, and give its address today.
 import error
 import json { Json }
+import url
 import server/http { Request, Response, SignedIn }
 import server/verbs { Verbs }
 import ./counting
@@ -107,7 +108,20 @@ data RemovedReply {
 
 RemovedReply is Json { writes_null = true }
 
-fn look_up(_: SignedIn<Text>, request: Request, query: Lookup) -> Response {
+// A query's unknown names are usually skipped. Here that could read the description on the wrong
+// map.
+fn refuse_unknown_parameters(request: Request) {
+  for parameter in url.parse_query(request.target().cut('?').1 else "") {
+    if parameter.name is not ("description" | "map_version" | "earlier_syncs") {
+      problem = error.bad_request("isn't one of description, map_version and earlier_syncs")
+      fail error.with_field(problem, parameter.name)
+    }
+  }
+}
+
+fn look_up(_: SignedIn<Text>, request: Request, given: http.Later<Lookup>) -> Response {
+  refuse_unknown_parameters(request)
+  query = given.read()
   database.read(request, state => {
     id = state.surviving_door(original_door(state, query)) catch refusal { fail refusal.to_error() }
     if state.door(id).is_removed {
