@@ -45,6 +45,13 @@ pub fn of_lane(state: State, lane_id: Int) -> Copies? {
   copies
 }
 
+// As `of_lane`, for a new door's review. If the view has all of the lane, no door is a candidate,
+// so nothing needs working out.
+pub fn for_review(state: State, lane_id: Int, view: View) -> Copies? {
+  if state.lane(lane_id).spots.all(spot => view.includes(spot.added.version)) { return none }
+  of_lane(state, lane_id)
+}
+
 // Returns the ids that the junctions of a door's own copy have today, as that map shows the copy.
 pub fn Copies.junctions_beside(self, state: State, door: Size, view: View) -> Set<Int> {
   walk = state.lane(@ids[@added_to[door]]).walk(view, :up)

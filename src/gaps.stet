@@ -25,32 +25,44 @@ fn bounds_gaps(spot: Spot, side: Side) -> Bool {
   }
 }
 
-// Whether the carrier of the door at `door` had downloaded the thing at `at`, on the door's own
-// copy.
-fn had(spots: [Spot], door: Size, at: Size, copies: Copies?) -> Bool {
-  version = spots[door].added.based_on
-  if spots[at].added.version > version { return false }
-  merged = copies else return true
-  merged.arrivals[merged.added_to[door]][at] is some(since) and since <= version
+// A lane that was never merged is its own only copy.
+fn count_copies(copies: Copies?) -> Size { copies?.arrivals.size else 1 }
+
+fn copy_of(door: Size, copies: Copies?) -> Size {
+  if copies is some(merged) { merged.added_to[door] } else { 0 }
 }
 
-// The claims spell these three out again, so that a slip in the functions above can't hide in both.
+// Returns the first version that a carrier could download with the thing at `at` on that copy.
+fn first_had(spots: [Spot], at: Size, copies: Copies?, index: Size) -> Int? {
+  merged = copies else return spots[at].added.version
+  max(spots[at].added.version, try merged.arrivals[index][at])
+}
+
+fn earlier(one: Int?, other: Int?) -> Int? { min(one else return other, other else return one) }
+
+fn was_downloaded(version: Int?, door: Spot) -> Bool {
+  version is some(since) and since <= door.added.based_on
+}
+
+// The claims spell these out again, so that a slip in the functions above can't hide in both.
+spec fn is_had_by(spots: [Spot], at: Int, copies: Copies?, index: Int, version: Int) -> Bool {
+  spots.get(at) is some(spot)
+    and spot.added.version <= version
+    and if copies is some(merged) {
+      merged.arrivals.get(index) is some(arrivals)
+        and arrivals.get(at) is some(some(since))
+        and since <= version
+    }
+}
+
 spec fn bounds_gaps_for(spots: [Spot], door: Int, at: Int, side: Side, copies: Copies?) -> Bool {
   spots.get(at) is some(spot)
     and spots.get(door)?.added.based_on is some(version)
-    and spot.added.version <= version
-    and (copies is not some(merged) or was_on_copy(merged, door, at, version))
+    and is_had_by(spots, at, copies, copies?.added_to.get(door) else 0, version)
     and spot.ended is none
     and (spot.thing.kind == :junction
       or spot.thing.kind == :landmark(side)
       or spot.thing.kind == :door(side))
-}
-
-spec fn was_on_copy(copies: Copies, door: Int, at: Int, version: Int) -> Bool {
-  copies.added_to.get(door) is some(index)
-    and copies.arrivals.get(index) is some(arrivals)
-    and arrivals.get(at) is some(some(since))
-    and since <= version
 }
 
 spec fn is_rival(other: Spot, member: Text, side: Side, view: View) -> Bool {
@@ -119,7 +131,9 @@ fn look_along(
   door = spots[at]
   step = if heading is :up { 1 } else { -1 }
   var found = List<Int>(), next = at + step
-  var bounds = List<Size>()  // those between the door and `next` that its carrier had
+
+  // For each copy, the first version to have one of the door's bounds between it and `next`.
+  var oldest: List<Int?> = List.filled(count_copies(copies), none)
   while 0 <= next < spots.size {
     invariant if heading is :up { next > at } else { next < at }
     invariant every other: Int {
@@ -128,17 +142,28 @@ fn look_along(
           and may_duplicate(spots, at, other, side, view, copies))
     }
 
-    invariant every i: Int {
-      bounds.has(i)
-        == ((at < i < next or next < i < at) and bounds_gaps_for(spots, at, i, side, copies))
+    invariant oldest.size == count_copies(copies)
+    invariant every index in 0..oldest.size, version: Int {
+      (oldest[index] is some(since) and since <= version) == any i in 0..spots.size {
+        (at < i < next or next < i < at)
+          and bounds_gaps_for(spots, at, i, side, copies)
+          and is_had_by(spots, i, copies, index, version)
+      }
     }
 
     spot = spots[next]
-    if is_unseen_twin(door, spot, view) and not bounds.any(i => had(spots, next, i, copies)) {
+    if is_unseen_twin(door, spot, view)
+        and not was_downloaded(oldest[copy_of(next, copies)], spot) {
       found.push(next)
     }
 
-    if bounds_gaps(spot, side) and had(spots, at, next, copies) { bounds.push(next) }
+    if bounds_gaps(spot, side)
+        and was_downloaded(first_had(spots, next, copies, copy_of(at, copies)), door) {
+      for index in 0..oldest.size {
+        oldest[index] = earlier(oldest[index], first_had(spots, next, copies, index))
+      }
+    }
+
     next += step
   }
 

@@ -83,7 +83,7 @@ pub fn merge(edit state: State, member: Str, upload: Upload) -> Receipt {
 
     ids.push(id)
     if change is not :add_door(_) { continue }
-    its_copies = copies.of_lane(state, state.door(id).lane)
+    its_copies = copies.for_review(state, state.door(id).lane, view)
     if duplicates.open_review(edit state, id, view, its_copies) { possible_duplicates.push(id) }
   }
 
