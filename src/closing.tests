@@ -1,5 +1,6 @@
 // Scenes in which passages are closed and reopened while the order of their junctions is a guess.
 // Going up, Escada Azul really passes the bus stop, the well, the school and the chapel.
+import tasks
 import server/scenarios { Reply, TestClient, kill, start }
 import ./scenes {
   ask_the_way, close, closed_on, door, escada_azul, log_in, map_the_hill, merge_twin, new_carrier,
@@ -180,5 +181,21 @@ test "a junction's order may be known through a door from the carrier's earlier 
     reply = bia.post("/syncs", scenes.upload("more", 1, changes, [2]))
     if ana_had == 1 { return expect_order_changed(reply, 1) }
     expect reply.status() == 201 and closed_on(sofia, 3) == "[[6,2]]"
+  })
+}
+
+test "when two carriers reopen a stairway's ends at once, its middle stays closed" with scenarios {
+  with_server(() => {
+    (sofia, carriers) = (close_the_stairway(), [new_carrier("ana"), new_carrier("bia")])
+    changes = [
+      the_well() + reopen_the_bottom(),
+      the_well() + the_school_and_its_door() + reopen_the_top(),
+    ]
+    statuses = simulate(
+      only: [],
+      () => tasks.map_index(2, i => try_sync(carriers[i], 1, changes[i]).status()),
+    )
+    if statuses == [201, 201] { _ = merge_twin(sofia, 7, 4) } else { expect statuses == [201, 409] }
+    expect closed_on(sofia, 3) == if statuses[1] == 201 { "[[4,5]]" } else { "[[4,2]]" }
   })
 }
