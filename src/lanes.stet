@@ -331,10 +331,14 @@ pub fn Lane.relabel(edit self, id: Int, merged: Merged) {
   claim every door: Int { keeps_door(old @spots, @spots, door) }
   claim @spots.size == (old @spots).size
 
-  // Each closure runs between the same two junctions, unless they're now one.
+  // Each closure runs between the same two junctions, unless they're now one, and none is added.
   claim every closure in old @closures {
     kept = closure.with_one_junction(id, merged.into)
     kept.from == kept.to or @closures.has(kept)
+  }
+
+  claim every kept in @closures {
+    any closure in old @closures { kept == closure.with_one_junction(id, merged.into) }
   }
 
   for i in 0..@spots.size {

@@ -375,27 +375,67 @@ test "a twin's merge is never undone, and gives no id to an old map" {
   }) == old_rule
 }
 
-test "a merge of junctions leaves a closure between the same two, and closes nothing else" {
-  // Version 3 splits the closed lane at 6 and then 7, and has the closure run from 7 to the top.
-  var before = closed_map()
-  version = before.new_version()
+// Version 3, which split the closed lane at 6 and then 7. It reads 1 7 6 5 4 2.
+fn closed_map_with_two_wells() -> State {
+  var state = closed_map()
+  version = state.new_version()
   for _ in 0..2 {
-    well = Thing { id: before.new_id(), kind: :junction }
-    before.edit_lane(3, lane => lane.add_past(0, :up, well, stamp(version)))
-    before.landmarks.insert(well.id, Landmark {
+    well = Thing { id: state.new_id(), kind: :junction }
+    state.edit_lane(3, lane => lane.add_past(0, :up, well, stamp(version)))
+    state.landmarks.insert(well.id, Landmark {
       ..Landmark("the well", version, is_junction: true),
       lanes: [3],
     })
   }
 
+  state
+}
+
+fn merge_wells(edit state: State) {
+  merged = Merged { into: 6, version: 4 }
+  state.edit_landmark(7, it => it.merge(merged))
+  state.edit_lane(3, lane => {
+    lane.end_spot(1, 4)
+    lane.relabel(7, merged)
+  })
+}
+
+test "what's left of a closure is no longer than it was" {
+  var before = closed_map_with_two_wells()
+  before.edit_lane(3, lane => lane.reopen(1, 7, View { version: 3 }))
+  from = each(1, 6)
+  broken = rule_broken_by(before, :carrier, state => {
+    state.edit_lane(3, lane => {
+      lane.reopen(1, 2, View { version: 3 })
+      lane.close(from, 2, 2, View { version: 3 })
+    })
+
+    record_sync(edit state, View { version: 3 }, ids: [3])
+  })
+
+  expect broken == if from == 6 { none } else { some(closure_rule) }
+}
+
+test "a merge of junctions only drops a closure between them if that's part of a longer one" {
+  var before = closed_map_with_two_wells()
+  goes_further = each(false, true)
+  before.edit_lane(3, lane => {
+    lane.close(7, 6, 3, View { version: 2 })
+    if goes_further { lane.close(6, 2, 3, View { version: 2 }) }
+  })
+
+  expect rule_broken_by(before, :supervisor, merge_wells)
+    == if goes_further { none } else { some(closure_rule) }
+}
+
+test "a merge of junctions leaves a closure between the same two, and closes nothing else" {
+  var before = closed_map_with_two_wells()
+  version = before.version
   before.edit_lane(3, lane => lane.reopen(1, 7, View { version }))
   (opens_above, closes_below) = (each(false, true), each(false, true))
   broken = rule_broken_by(before, :supervisor, state => {
-    merged = Merged { into: 6, version: 4 }
-    state.edit_landmark(7, it => it.merge(merged))
+    merge_wells(edit state)
     state.edit_lane(3, lane => {
-      lane.end_spot(1, 4)
-      lane.relabel(7, merged)
       if opens_above { lane.reopen(6, 2, View { version }) }
       if closes_below { lane.close(1, 6, each(2, 4), View { version: 0 }) }
     })
