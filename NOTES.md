@@ -8,7 +8,8 @@ None.
    shifted, merged or removed since.
 2. Walking a lane backward reverses its doors, and swaps left and right, exactly.
 3. Directions never use a passage that's marked closed, and nobody reopens a passage over a closure
-   that they hadn't seen.
+   that they hadn't seen. A closed passage stays closed until someone who had seen the closure
+   reopens it, in whatever order syncs and merges come.
 4. My changes mean what they meant on the map that I had, whoever synced before me and whatever
    has been merged or removed since, or are refused.
 5. Doors that different carriers added in the same gap go to a supervisor, even if their lanes were
@@ -39,8 +40,8 @@ None.
 - A count goes on past landmarks and junctions, to the end of its lane.
 - A gap is bounded by junctions, and by the doors and landmarks on its side, that both carriers had
   downloaded and that are still there. On a merged lane, each carrier must also have had them on the
-  copy that they added to. A merged junction may not bound a gap that one of its copies
-  did, which can only add candidates.
+  copy that they added to. A merged junction may not bound a gap that one of its copies did, which
+  can only add candidates.
 - A door that's been moved counts as added in its new place, by nobody. So it can be a candidate for
   anyone's door that's synced later, but the move itself opens no review.
 - What an old map adds to a merged lane goes right next to what its carrier counted from, even among
@@ -69,9 +70,9 @@ None.
 - If two carriers rename a landmark, or disagree on an entrance, the last to sync wins.
 - Closing a passage closes all that others have split it into. Splitting a closed one leaves both
   halves closed.
-- Closing a passage again takes the place of the closures between the same two junctions that the
-  carrier's map had. Any other stays, but doesn't count toward a passage's 100 if a later closure of
-  that passage was made from a map that had it.
+- A closure doesn't count toward a passage's 100 if a later closure of that passage was made from a
+  map that had it.
+- A closure that runs just between two junctions stops their merge, even under a later, longer one.
 - A reopening lifts the closures that its own sync made too, and can be refused for one of those.
 - A door on a closed passage has no directions.
 - Lanes have no lengths, so the shortest way is the one that passes the fewest doors, landmarks and

@@ -144,6 +144,21 @@ junction on that map's lane has been shifted, or merged with another, and then:
 
 Download the map, and give the place again.
 
+## Closing and reopening
+
+A closure closes all that stands between its two junctions, whatever order a merge later gives them.
+Closing never opens anything, so a closure stays even when a newer one is made across it. Closing the
+same passage again takes the place of the closures of it that the carrier had seen.
+
+A reopening lifts the closures that its carrier had seen, between its two junctions. But if two
+carriers split a passage offline, the order of their junctions is a guess. So a reopening that would
+lift a closure gets 409 `order_changed` if, on today's lane, its passage takes in a junction that:
+
+- wasn't in that passage on the carrier's map, and
+- has no known order with one or both of the passage's ends.
+
+The refusal names the change, and saves none of the sync. Download the map, and reopen it there.
+
 ## Things that were mapped twice
 
 Say that Ana and Bia each map the same new stairway offline. Ana's sync adds the well (5) on Beco do
@@ -190,6 +205,10 @@ their doors.
 A change from an older map is read on that map, and acts on the things that stay. What it adds keeps
 that map's order, as above, and merging lanes alone never gets it `order_changed`. A passage or a new
 lane between two junctions that are now one gets 409 `same_junction`.
+
+A new door on a merged lane is compared with the doors there that its carrier hadn't seen, whichever
+copy they were added to. Only something that both carriers had downloaded, each on the copy that they
+added to, keeps two doors apart.
 
 These can't be merged. They get 409 `cannot_merge`, with a message that says why, and nothing changes:
 
@@ -243,14 +262,21 @@ can disable themselves. Anything else gets 403. So whoever runs the service can 
   compared, closing one copy leaves the other open, and "the second one you come to" counts both
   copies of a landmark.
 - A door that's added from a map with both copies of a lane, and synced after their merge, isn't
-  compared with the other copy's doors, since its carrier had seen them.
-- Closures that one sync made end to end count as one. That only matters to a merge of the junction
-  where they meet.
+  compared with those of the other copy's doors that its carrier had seen.
+- A guessed order can put a door or a junction on the open side of a closure.
+- A reopening lifts every closure that its carrier had seen between its ends, even where the order
+  there was a guess, or the closure was on another copy that has since been merged in.
+- Closures that one sync made end to end count as one, in deciding whether a closure runs just between
+  two junctions that are to be merged.
+- Upgrading doesn't bring back a closure that an older build lost or replaced, or open a review that
+  it missed. An older build can't read the upgraded data.
 - A passage with 100 closures can refuse another, even if a merge brought it to that limit. It's
   closed already.
 - A page of twins ends early once it has a million candidates, so go by `next` and not by its size.
 - Merging two junctions takes about 0.05 s for each full lane that both are on, so a pair that shares
   some twenty of those may get 422 `over_cpu`.
+- A reopening can take as long, on a full lane where new junctions' orders are only known through
+  other things. So a sync with some twenty of those may have to be sent in parts.
 - Two of one carrier's own doors that were neighbors are merged with no doubt about their order.
 - An old map can't put a thing between two that are now one, even by a supervisor's move.
 - No door can be merged without a review. A duplicate that got none, as when a move brings the two
@@ -313,13 +339,12 @@ writing the words and replies are only tested.
 *Duplicates and twins*
 - When a door is synced, its candidates are exactly the doors in its gap that its carrier hadn't seen,
   and that someone else added or a supervisor moved there. A gap is on one side of a lane, and ends at
-  a junction, or a door or landmark on that side, that both carriers had downloaded. Which of those
-  count on a merged lane, and how later merges and removals change the candidates, are only tested.
-  **This doesn't prove that every duplicate is found.** On a merged lane, one that was added to the
-  other copy can be missed (see REVIEWS.md).
-- A merge of twins changes no earlier version, and loses no door. Given where each closure should run
-  afterwards, just those parts of the lane are closed. Working that out, finding the twins, where things
-  stand afterwards, which doors then wait, and when a merge is refused are only tested.
+  a junction, or a door or landmark on that side, that both carriers had downloaded. On a merged lane,
+  each must have had it on the copy that they added to. Working out what each copy had, and how later
+  merges and removals change the candidates, are only tested. That every real duplicate is among
+  the candidates isn't proved.
+- A merge of twins changes no earlier version, and loses no door. Finding the twins, where things stand
+  afterwards, which doors then wait, and when a merge is refused are only tested.
 
 *Directions and closures*
 - The steps of directions start at the entrance, each begin at the junction where the last one ended,
@@ -330,9 +355,14 @@ writing the words and replies are only tested.
 - Given the names along a step, the count in "the second one you come to" picks out just the landmark
   or junction that's meant, and is left out exactly when the name alone does. Gathering those names is
   only tested.
-- Given which part of a lane is meant, closing closes all of it, and a split or a new door keeps it
-  closed. Reopening lifts just the closures that the carrier's map had, and closing again replaces just
-  those. No other kind of change in a sync reopens anything. Finding that part is only tested.
+- Given which two junctions are meant, closing adds a closure between them, and replaces just those
+  between the same two that the carrier's map had. So it opens nothing, in any order that the junctions
+  may come to have. Finding the junctions is only tested.
+- Reopening lifts just the closures that the carrier's map had, and just between its two junctions. No
+  other kind of change in a sync reopens anything, and no reopening skips the check for a guessed
+  order. Which ones that check refuses is only tested.
+- Adding or shifting a thing leaves its lane's closures as they were. When a junction is given an older
+  one's id, each closure keeps its two junctions, unless they're now one, and none is added.
 
 *Syncs and members*
 - A sync whose id its carrier has used changes nothing. That it gets the first receipt is only tested.
@@ -350,19 +380,22 @@ writing the words and replies are only tested.
 - Only a supervisor merges or dismisses twins. A merged one leaves the map for good, and leads to an
   older one of its type.
 - A closure is only lifted by a sync that acts on its lane, and whose carrier's map had it. A merge
-  leaves each between the same two junctions, and adds none. A passage is closed all along or not at
-  all.
+  leaves each between the same two junctions, and adds none. It only drops one that's between the merged
+  pair and is part of a longer one. Each runs between two junctions of its lane, so a passage is closed
+  all along or not at all.
 - A new door with candidates has a review of just those, and a review's door is on the map.
 - The map stays within its limits.
 
-**Tested:** syncs, moves, removals, known orders, lookups, duplicates, merges of twins and
+**Tested:** syncs, moves, removals, known orders, lookups, duplicates, closures, merges of twins and
 directions, against a model in which each carrier edits a real copy of the map; that each carrier's
-order holds once a random street's true duplicates are merged; directions again, by a walker who
-follows only their words on random maps where names repeat; that each check above refuses a bad
-write; syncs that race, are retried, or meet crashes and disk faults; who may use each route, and
-that a supervisor who's shut out can use none; merges and removals that race or meet faults; and the
-built server, with the largest map and twins allowed and with data from before twins could be
-merged. slow/most_reviews.py, which is run by hand, removes doors while 100,000 others wait.
+order holds once a random street's true duplicates are merged; that what nobody reopened of a stairway
+stays closed, and that a door that's added to each of its copies is compared, in random orders of syncs
+and merges; directions again, by a walker who follows only their words on random maps where names
+repeat; that a lookup refuses any unknown parameter; that each check above refuses a bad write; syncs
+that race, are retried, or meet crashes and disk faults; who may use each route, and that a supervisor
+who's shut out can use none; merges, removals and reopenings that race, and merges and removals that
+meet faults; and the built server, with the largest map and twins allowed and with data from two older
+builds. slow/most_reviews.py, which is run by hand, removes doors while 100,000 others wait.
 
 `stet test` prints "Not tested" for the cases of `changes` in `POST /syncs`. Its access test makes up
 a sync for each case, which the server rightly refuses as nonsense. The scene "any member can send
