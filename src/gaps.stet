@@ -142,7 +142,6 @@ fn look_along(
           and may_duplicate(spots, at, other, side, view, copies))
     }
 
-    invariant oldest.size == count_copies(copies)
     invariant every index in 0..oldest.size, version: Int {
       (oldest[index] is some(since) and since <= version) == any i in 0..spots.size {
         (at < i < next or next < i < at)

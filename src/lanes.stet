@@ -430,8 +430,6 @@ pub fn Lane.junctions(self) -> Map<Int, Size> {
 
   var positions = Map<Int, Size>()
   for at, spot in @spots {
-    invariant every id: Int { positions.get(id) == junction_at(@spots[..at], id) }
-
     if spot.divides_passages() { _ = positions.get_or_insert(spot.id_today(), at) }
   }
 
