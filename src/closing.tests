@@ -199,3 +199,45 @@ test "when two carriers reopen a stairway's ends at once, its middle stays close
     expect closed_on(sofia, 3) == if statuses[1] == 201 { "[[4,5]]" } else { "[[4,2]]" }
   })
 }
+
+test "reopening one copy lifts the other's closure too, if it's synced after their merge"
+    with scenarios {
+  with_server(() => {
+    sofia = map_the_hill([])
+    for name in ["ana", "bia"] {
+      _ = sync(new_carrier(name), 1, [escada_azul(), close("Escada Azul", "#1", "#2")])
+    }
+
+    is_merged_first = each(false, true)
+    if is_merged_first { _ = merge_twin(sofia, 4, 3) }
+    _ = sync(new_carrier("caio"), 3, [reopen("#3", "the bus stop", "the chapel")])
+    if not is_merged_first { _ = merge_twin(sofia, 4, 3) }
+    expect closed_on(sofia, 3) == if is_merged_first { "[]" } else { "[[1,2]]" }
+  })
+}
+
+test "a closure just between two twins stops their merge, even under a later, longer one"
+    with scenarios {
+  with_server(() => {
+    (sofia, caio) = (map_two_wells(the_well()), new_carrier("caio"))
+    _ = sync(caio, 3, [close("Escada Azul", "#5", "#4")])
+    _ = sync(caio, 4, [close("Escada Azul", "the bus stop", "the chapel")])
+    expect refusal(scenes.try_merge(sofia, 5, 4)) == "409 cannot_merge"
+
+    _ = sync(caio, 5, [reopen("Escada Azul", "#5", "#4")])
+    _ = merge_twin(sofia, 5, 4)
+    expect closed_on(sofia, 3) == "[[1,4],[4,2]]"
+  })
+}
+
+test "a reopening can be refused for a closure that its own sync made" with scenarios {
+  with_server(() => {
+    (sofia, bia) = (map_the_hill([escada_azul()]), new_carrier("bia"))
+    _ = sync(new_carrier("ana"), 1, the_well())
+    school = split("the school", "just above the bus stop")
+    closing = close("#3", "the school", "the chapel")
+    expect_order_changed(try_sync(bia, 1, [school, closing] + reopen_the_top()), 2)
+    expect sofia.get("/map").int_at("map_version") == 2
+    _ = sync(bia, 1, [school] + reopen_the_top())
+  })
+}

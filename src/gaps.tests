@@ -66,3 +66,18 @@ test "a merge of lanes compares doors across a shared junction that one of their
     expect walk(sofia, 3) == "1 7l 4 5l 2" and waiting(sofia) == "7[5]"
   })
 }
+
+test "a door and a landmark in one gap get a guessed order, and nobody is told" with scenarios {
+  with_server(() => {
+    sofia = map_the_hill([escada_azul()])
+    _ = sync(new_carrier("ana"), 1, [door("left", "just above the bus stop")])
+    _ = sync(new_carrier("bia"), 1, [scenes.landmark("the bar", "left", "just above the bus stop")])
+    expect walk(sofia, 3) == "1 5l 4l 2" and waiting(sofia) == ""
+
+    way = ask_the_way(sofia, "the bus stop", 4)
+    expect way.json_at("is_count_in_doubt") == "false"
+    expect step_texts(way) == [
+      "From the bus stop, climb the stairs of Escada Azul to the first door on the left above the bar.",
+    ]
+  })
+}

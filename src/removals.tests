@@ -378,3 +378,20 @@ test "whatever fails, a removal is saved whole or not at all" with scenarios {
     expect sofia.get("/doors/8").status() == 410
   })
 }
+
+test "two doors with only a removed door between them are merged with no doubt" with scenarios {
+  with_server(() => {
+    sofia = scenes.map_the_hill(
+      [scenes.escada_azul()] + List.filled(3, door("right", "just below the chapel"))
+    )
+    for (name, nth) in [("ana", "first"), ("bia", "second")] {
+      place = "just past the {nth} door on the left above the bus stop"
+      _ = sync(new_carrier(name), 1, [door("left", place)])
+      if name == "ana" { remove(sofia, 5) }
+    }
+
+    expect walk(sofia, 3) == "1 4l 7l 8l 6l 2" and waiting(sofia) == "8[7]"
+    merge(sofia, 8, 7)
+    expect walk(sofia, 3) == "1 4l 7l 6l 2"
+  })
+}

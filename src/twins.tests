@@ -5,7 +5,7 @@ import server/scenarios { Reply, TestClient, kill, start }
 import ./scenes {
   close, reopen, entrance, door, junction, landmark, lane, log_in, map_twice, past_doors, refusal,
   rename, split, sync, with_server, walk, ask_the_way, step_texts, look_up, upload, try_sync,
-  row_of_doors, waiting, closed_on, merge_door, merge_twin, try_merge,
+  row_of_doors, waiting, closed_on, merge_door, merge_twin, try_merge, escada_azul, new_carrier,
 }
 
 fn stairs_past(count: Int) -> Text {
@@ -686,5 +686,31 @@ test "whatever fails, a merge of lanes is saved whole or not at all" with scenar
     }
 
     expect walk(sofia, 7) == "1 10r 9l 8l 6l 2" and waiting(sofia) == "8[6] 9[6]"
+  })
+}
+
+test "a guessed order of junctions blocks a merge of lanes, unless the copy with both goes first"
+    with scenarios {
+  with_server(() => {
+    sofia = scenes.map_the_hill([])
+    (well, school) =
+      (split("the well", "just above the bus stop"), split("the school", "just above the bus stop"))
+    _ = sync(new_carrier("ana"), 1, [escada_azul(), well])
+    _ = sync(new_carrier("caio"), 1, [escada_azul(), school])
+    _ = sync(new_carrier("bia"), 1, [
+      escada_azul(),
+      well,
+      split("the school", "just above the well"),
+    ])
+    for (id, older) in [(8, 4), (9, 6)] { _ = merge_twin(sofia, id, older) }
+
+    if each(false, true) {
+      for id in [7, 5] { _ = merge_twin(sofia, id, 3) }
+      expect walk(sofia, 3) == "1 4 6 2"
+    } else {
+      _ = merge_twin(sofia, 5, 3)
+      expect walk(sofia, 3) == "1 6 4 2"
+      expect_obstacle(sofia, 7, 3, :conflicting_orders)
+    }
   })
 }
