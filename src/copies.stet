@@ -1,59 +1,29 @@
-// What a merged lane's things were on the copies that it was made from. Positions are those on the
-// lane that stays.
-import ./finding
+// The copies that a lane was made from, by merges of lanes.
 import ./lanes { Spot }
 import ./state { State }
-import ./versions { View }
 
-pub data Copies {
-  ids: List<Int>,
-  added_to: List<Size>,  // for each door's position, the index of the copy that it was put on
+// A copy is reversed if its bottom is the top of the lane that it's now part of.
+pub data LaneCopy { id: Int, is_reversed: Bool }
 
-  // For each copy, the version from which it had the thing at each position, or a twin of it.
-  arrivals: List<List<Int?>>,
-}
-
-// What a thing's spots have in common on all copies. A door that's moved starts afresh.
-fn identity(state: State, spot: Spot) -> (Int, Int) {
-  if spot.thing.kind is :door(_) { return (spot.thing.id, spot.added.version) }
-  (state.surviving_landmark(spot.id_today()), 0)
-}
-
-// Returns none if no lane has joined this one.
-pub fn of_lane(state: State, lane_id: Int) -> Copies? {
-  ids = finding.copies_on(state, View { version: 0 }, lane_id)
-  if ids.size == 1 { return none }
-
-  spots = state.lane(lane_id).spots
-  var positions = Map<(Int, Int), Size>()
-  for at, spot in spots {
-    if spot.ended is none { positions[identity(state, spot)] = at }
+// Returns the lane itself, and all that have joined it. Each comes after the one that it joined.
+pub fn of_lane(state: State, lane_id: Int) -> List<LaneCopy> {
+  var found: List<LaneCopy> = [LaneCopy { id: lane_id, is_reversed: false }], done = 0
+  while found.get(done) is some(older) {
+    done += 1
+    found += state.joined_by(older.id).map(((id, joining)) => {
+      LaneCopy { id, is_reversed: older.is_reversed != joining.is_reversed }
+    })
   }
 
-  var copies = Copies { ids, added_to: List.filled(spots.size, 0), arrivals: [] }
-  for index, id in ids {
-    var arrivals: List<Int?> = List.filled(spots.size, none)
-    for spot in state.lane(id).spots {
-      at = positions.get(identity(state, spot)) else continue
-      arrivals[at] = min(spot.arrival(), arrivals[at] else spot.arrival())
-      if spot.joined is none { copies.added_to[at] = index }
-    }
-
-    copies.arrivals.push(arrivals)
-  }
-
-  copies
+  found
 }
 
-// As `of_lane`, for a new door's review. If the view has all of the lane, no door is a candidate,
-// so nothing needs working out.
-pub fn for_review(state: State, lane_id: Int, view: View) -> Copies? {
-  if state.lane(lane_id).spots.all(spot => view.includes(spot.added.version)) { return none }
-  of_lane(state, lane_id)
-}
+// What a thing's spots have in common on all copies, and through shifts. A door that's moved starts
+// afresh, since it has a new stamp.
+pub type Identity = door(id: Int, placed_in: Int) | mark(Int)
 
-// Returns the ids that the junctions of a door's own copy have today, as that map shows the copy.
-pub fn Copies.junctions_beside(self, state: State, door: Size, view: View) -> Set<Int> {
-  walk = state.lane(@ids[@added_to[door]]).walk(view, :up)
-  Set.of(walk.filter(thing => thing.kind is :junction).map(it => state.surviving_landmark(it.id)))
+// Merges change the id of a junction or landmark, so the caller says which id to go by.
+pub fn identity(spot: Spot, id_of_mark: fn(Spot) -> Int) -> Identity {
+  if spot.thing.kind is not :door(_) { return :mark(id_of_mark(spot)) }
+  :door(spot.thing.id, spot.added.version)
 }

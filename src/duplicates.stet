@@ -4,11 +4,11 @@ import json { Json }
 import server/http { Request, Response, Staff }
 import server/verbs { Verbs }
 import ./addresses { DoorReply }
-import ./copies { Copies }
 import ./gaps
 import ./history
 import ./lanes { Spot }
 import ./ordering
+import ./origins { Origins }
 import ./refusals { Refusal }
 import ./state { database, Door, Review, State }
 import ./versions { View }
@@ -18,21 +18,28 @@ pub fn add_routes(edit router: http.Router<Text>) {
   router.write("POST /duplicates/:id", decide_review)
 }
 
-spec fn is_candidate(state: State, id: Int, other: Int, view: View, copies: Copies?) -> Bool {
+spec fn is_candidate(state: State, id: Int, other: Int, view: View, origins: Origins?) -> Bool {
   state.doors.row(id) is some(door)
     and state.lanes.row(door.lane) is some(lane)
     and lane.position(state.current(), id) is some(at)
     and lane.spots[at].thing.kind is :door(side)
     and any i in 0..lane.spots.size {
-      lane.spots[i].thing.id == other and gaps.may_duplicate(lane.spots, at, i, side, view, copies)
+      lane.spots[i].thing.id == other and gaps.may_duplicate(lane.spots, at, i, side, view, origins)
     }
 }
 
 // Opens a review if others have added doors in this new door's gap, and returns whether it did.
-pub fn open_review(edit state: State, id: Int, view: View, copies: Copies?) -> Bool {
+pub fn review_new_door(edit state: State, id: Int, view: View) -> Bool {
+  // A lane's origins are slow to work out, and most carriers have had all of their lane.
+  lane_id = state.door(id).lane
+  not gaps.has_seen_all(state.lane(lane_id).spots, view)
+    and open_review(edit state, id, view, origins.of_lane(state, lane_id))
+}
+
+fn open_review(edit state: State, id: Int, view: View, origins: Origins?) -> Bool {
   claim result == (state.reviews.row(id) is not none and (old state).reviews.row(id) is none)
   claim every other: Int {
-    is_candidate(old state, id, other, view, copies)
+    is_candidate(old state, id, other, view, origins)
       == (result and state.reviews.row(id) is some(review) and review.others.has(other))
   }
 
@@ -41,7 +48,7 @@ pub fn open_review(edit state: State, id: Int, view: View, copies: Copies?) -> B
   spot = lane.spots[at]
   :door(side) = spot.thing.kind else panic("only doors are reviewed")
   others =
-    gaps.possible_duplicates(lane.spots, at, side, view, copies).map(i => lane.spots[i].thing.id)
+    gaps.possible_duplicates(lane.spots, at, side, view, origins).map(i => lane.spots[i].thing.id)
   if others.is_empty() { return false }
   state.reviews.insert(id, Review { added_by: spot.added.member, others })
   true
@@ -66,7 +73,7 @@ fn are_apart(one: Joined, other: Joined, shared: [Int]) -> Bool {
 
 // Returns the doors of a merged lane, whose copies share these junctions from the bottom up.
 fn joined_doors(state: State, lane_id: Int, shared: [Int]) -> List<Joined> {
-  its_copies = copies.of_lane(state, lane_id) else panic("a lane has just joined this one")
+  its_origins = origins.of_lane(state, lane_id) else panic("a lane has just joined this one")
   var doors = List<Joined>(), section: Size = 0
   for at, spot in state.lane(lane_id).spots {
     if spot.ended is not none { continue }
@@ -77,7 +84,7 @@ fn joined_doors(state: State, lane_id: Int, shared: [Int]) -> List<Joined> {
       spot,
       view,
       section,
-      junctions: its_copies.junctions_beside(state, at, view),
+      junctions: its_origins.junctions_beside(state, at, view),
     })
   }
 

@@ -1,5 +1,6 @@
 // Works out what a carrier's words refer to, on the map that they had. It never guesses: words that
 // fit two things are refused.
+import ./copies
 import ./counting { Count }
 import ./lanes { Heading, Span, Thing }
 import ./refusals { Refusal }
@@ -49,21 +50,9 @@ pub fn shows_last_id(state: State, view: View) -> Bool {
       and not (lane.merged is some(joining) and view.includes(joining.version))
   }
 
-  copies_on(state, view, state.door(id).lane)
-    .any(lane_id => state.lane(lane_id).position(view, id) is not none)
-}
-
-// Returns the ids of a lane and of those that have joined it since that map.
-pub fn copies_on(state: State, view: View, lane_id: Int) -> List<Int> {
-  var ids: List<Int> = [lane_id], done = 0
-  while ids.get(done) is some(id) {
-    done += 1
-    ids += state.joined_by(id)
-      .filter(((_, joining)) => not view.includes(joining.version))
-      .map(it => it.0)
-  }
-
-  ids
+  // On a map from before a merge of lanes, the door is on one of the copies.
+  copies.of_lane(state, state.door(id).lane)
+    .any(it => state.lane(it.id).position(view, id) is not none)
 }
 
 fn only<T: Copy>(candidates: [T], if_none: Refusal) -> T {

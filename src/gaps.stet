@@ -4,8 +4,8 @@
 //
 // A merge of lanes puts one copy's things in a gap of the other, which mustn't divide that gap. So
 // on a merged lane, each carrier must have had the thing on the copy that they added to.
-import ./copies { Copies }
 import ./lanes { Heading, Side, Spot }
+import ./origins { Origins }
 import ./versions { View }
 
 // Whether `other` is a door on the same side, which `view` lacks, and which was moved there or
@@ -26,15 +26,15 @@ fn bounds_gaps(spot: Spot, side: Side) -> Bool {
 }
 
 // A lane that was never merged is its own only copy.
-fn count_copies(copies: Copies?) -> Size { copies?.arrivals.size else 1 }
+fn count_copies(origins: Origins?) -> Size { origins?.arrivals.size else 1 }
 
-fn copy_of(door: Size, copies: Copies?) -> Size {
-  if copies is some(merged) { merged.added_to[door] } else { 0 }
+fn copy_of(door: Size, origins: Origins?) -> Size {
+  if origins is some(merged) { merged.added_to[door] } else { 0 }
 }
 
 // Returns the first version that a carrier could download with the thing at `at` on that copy.
-fn first_had(spots: [Spot], at: Size, copies: Copies?, index: Size) -> Int? {
-  merged = copies else return spots[at].added.version
+fn first_had(spots: [Spot], at: Size, origins: Origins?, index: Size) -> Int? {
+  merged = origins else return spots[at].added.version
   max(spots[at].added.version, try merged.arrivals[index][at])
 }
 
@@ -45,20 +45,20 @@ fn was_downloaded(version: Int?, door: Spot) -> Bool {
 }
 
 // The claims spell these out again, so that a slip in the functions above can't hide in both.
-spec fn is_had_by(spots: [Spot], at: Int, copies: Copies?, index: Int, version: Int) -> Bool {
+spec fn is_had_by(spots: [Spot], at: Int, origins: Origins?, index: Int, version: Int) -> Bool {
   spots.get(at) is some(spot)
     and spot.added.version <= version
-    and if copies is some(merged) {
+    and if origins is some(merged) {
       merged.arrivals.get(index) is some(arrivals)
         and arrivals.get(at) is some(some(since))
         and since <= version
     }
 }
 
-spec fn bounds_gaps_for(spots: [Spot], door: Int, at: Int, side: Side, copies: Copies?) -> Bool {
+spec fn bounds_gaps_for(spots: [Spot], door: Int, at: Int, side: Side, origins: Origins?) -> Bool {
   spots.get(at) is some(spot)
     and spots.get(door)?.added.based_on is some(version)
-    and is_had_by(spots, at, copies, copies?.added_to.get(door) else 0, version)
+    and is_had_by(spots, at, origins, origins?.added_to.get(door) else 0, version)
     and spot.ended is none
     and (spot.thing.kind == :junction
       or spot.thing.kind == :landmark(side)
@@ -74,11 +74,11 @@ spec fn is_rival(other: Spot, member: Text, side: Side, view: View) -> Bool {
 }
 
 // Whether nothing between the doors at the two positions bounds a gap for both of their carriers.
-spec fn is_one_gap(spots: [Spot], one: Int, other: Int, side: Side, copies: Copies?) -> Bool {
+spec fn is_one_gap(spots: [Spot], one: Int, other: Int, side: Side, origins: Origins?) -> Bool {
   every i in 0..spots.size {
     if one < i < other or other < i < one {
-      not (bounds_gaps_for(spots, one, i, side, copies)
-        and bounds_gaps_for(spots, other, i, side, copies))
+      not (bounds_gaps_for(spots, one, i, side, origins)
+        and bounds_gaps_for(spots, other, i, side, origins))
     }
   }
 }
@@ -89,12 +89,21 @@ pub spec fn may_duplicate(
   other: Int,
   side: Side,
   view: View,
-  copies: Copies?,
+  origins: Origins?,
 ) -> Bool {
   0 <= other < spots.size
     and other != at
     and is_rival(spots[other], spots[at].added.member, side, view)
-    and is_one_gap(spots, at, other, side, copies)
+    and is_one_gap(spots, at, other, side, origins)
+}
+
+// Whether the view has every spot on the lane, so that no door there is news to its carrier.
+pub fn has_seen_all(spots: [Spot], view: View) -> Bool {
+  claim every at: Int, other: Int, side: Side, origins: Origins? {
+    if result { not may_duplicate(spots, at, other, side, view, origins) }
+  }
+
+  spots.all(spot => view.includes(spot.added.version))
 }
 
 // Returns the positions of the doors that the one at `at` may duplicate. Its carrier had `view`.
@@ -103,14 +112,15 @@ pub fn possible_duplicates(
   at: Size,
   side: Side,
   view: View,
-  copies: Copies?,
+  origins: Origins?,
 ) -> List<Int> {
   require at < spots.size, spots[at].thing.kind == :door(side)
   claim every other: Int {
-    result.has(other) == may_duplicate(spots, at, other, side, view, copies)
+    result.has(other) == may_duplicate(spots, at, other, side, view, origins)
   }
 
-  look_along(spots, at, side, view, copies, :down) + look_along(spots, at, side, view, copies, :up)
+  look_along(spots, at, side, view, origins, :down)
+    + look_along(spots, at, side, view, origins, :up)
 }
 
 fn look_along(
@@ -118,14 +128,14 @@ fn look_along(
   at: Size,
   side: Side,
   view: View,
-  copies: Copies?,
+  origins: Origins?,
   heading: Heading,
 ) -> List<Int> {
   require at < spots.size, spots[at].thing.kind == :door(side)
   claim every other: Int {
     result.has(other)
       == ((if heading is :up { other > at } else { other < at })
-        and may_duplicate(spots, at, other, side, view, copies))
+        and may_duplicate(spots, at, other, side, view, origins))
   }
 
   door = spots[at]
@@ -133,33 +143,33 @@ fn look_along(
   var found = List<Int>(), next = at + step
 
   // For each copy, the first version to have one of the door's bounds between it and `next`.
-  var oldest: List<Int?> = List.filled(count_copies(copies), none)
+  var oldest: List<Int?> = List.filled(count_copies(origins), none)
   while 0 <= next < spots.size {
     invariant if heading is :up { next > at } else { next < at }
     invariant every other: Int {
       found.has(other)
         == ((at < other < next or next < other < at)
-          and may_duplicate(spots, at, other, side, view, copies))
+          and may_duplicate(spots, at, other, side, view, origins))
     }
 
     invariant every index in 0..oldest.size, version: Int {
       (oldest[index] is some(since) and since <= version) == any i in 0..spots.size {
         (at < i < next or next < i < at)
-          and bounds_gaps_for(spots, at, i, side, copies)
-          and is_had_by(spots, i, copies, index, version)
+          and bounds_gaps_for(spots, at, i, side, origins)
+          and is_had_by(spots, i, origins, index, version)
       }
     }
 
     spot = spots[next]
     if is_unseen_twin(door, spot, view)
-        and not was_downloaded(oldest[copy_of(next, copies)], spot) {
+        and not was_downloaded(oldest[copy_of(next, origins)], spot) {
       found.push(next)
     }
 
     if bounds_gaps(spot, side)
-        and was_downloaded(first_had(spots, next, copies, copy_of(at, copies)), door) {
+        and was_downloaded(first_had(spots, next, origins, copy_of(at, origins)), door) {
       for index in 0..oldest.size {
-        oldest[index] = earlier(oldest[index], first_had(spots, next, copies, index))
+        oldest[index] = earlier(oldest[index], first_had(spots, next, origins, index))
       }
     }
 

@@ -1,6 +1,7 @@
 // Keeps a lane's things in their known orders. Two things have one if whoever added or moved the
 // later had the other on their map. None is stored, since the lane's spots show what each map had.
 import graph
+import ./copies { Identity, LaneCopy }
 import ./history
 import ./lanes { Heading, Joining, Kind, Lane, Span, Spot }
 import ./state { State }
@@ -63,17 +64,16 @@ fn recency(spot: Spot, end: Int?) -> (Bool, Int) { (spot.ended == end, spot.sinc
 fn positions_after(state: State, lane_id: Int, joining: Joining) -> List<Size?> {
   (spots, then) = (state.lane(lane_id).spots, View { version: joining.version })
   standing = last_positions(state, joining.into)
-  var places = Map<(Int, Int), Size>()
+  var places = Map<Identity, Size>()
   for at, spot in state.lane(joining.into).spots {
-    if standing[at] is some(today) { places[placing(spot, then)] = today }
+    if standing[at] is some(today) {
+      places[copies.identity(spot, mark => mark.id_on(then))] = today
+    }
   }
 
-  last_positions(state, lane_id).map(at => places.get(placing(spots[try at], then)))
-}
-
-// What a thing's spots have in common through shifts and merges of lanes, but not through a move.
-fn placing(spot: Spot, view: View) -> (Int, Int) {
-  (spot.id_on(view), if spot.thing.kind is :door(_) { spot.added.version } else { 0 })
+  last_positions(state, lane_id).map(at => {
+    places.get(copies.identity(spots[try at], mark => mark.id_on(then)))
+  })
 }
 
 // Whether a new spot at `at` is above and below the same things as one at `meant` is on the view,
@@ -203,31 +203,31 @@ pub fn map_behind(state: State, stamp: Stamp) -> View {
 // The positions of the things that are known to be below one and above it, from the bottom up.
 data Known { below: List<Size>, above: List<Size> }
 
-// One of the lanes that are one today, with the position that each of its spots' things has there.
-// A door that was removed before its lane joined that one gets a number past those positions.
-data LaneCopy { id: Int, standing: List<Size?>, is_reversed: Bool }
-
-fn copies_of(state: State, lane_id: Int) -> List<LaneCopy> {
-  var copies: List<LaneCopy> = [
-    LaneCopy { id: lane_id, standing: last_positions(state, lane_id), is_reversed: false },
-  ]
-  var done = 0, spot_count = state.lane(lane_id).spots.size
-  while done < copies.size {
-    older = copy copies[done]
-    done += 1
-    for (id, joining) in state.joined_by(older.id) {
-      lane = state.lane(id)
-      var standing = positions_after(state, id, joining).map(at => older.standing[try at])
-      for i, last in last_positions(state, id) {
-        if last is some(at) and if_standing(lane, at) is none { standing[i] = spot_count + at }
+// For each copy of a lane, by its id, returns the position that each of its spots' things has on
+// that lane. A door that was removed before its copy joined gets a number past those positions.
+fn positions_today(state: State, its_copies: [LaneCopy]) -> Map<Int, List<Size?>> {
+  var found = Map<Int, List<Size?>>(), spot_count = 0
+  for LaneCopy { id, .. } in its_copies {
+    lane = state.lane(id)
+    var standing = last_positions(state, id)
+    if lane.merged is some(joining) {
+      older = found.get(joining.into) else panic("a copy comes after the one that it joined")
+      for i, after in positions_after(state, id, joining) {
+        standing[i] = if standing[i] is some(at) and if_standing(lane, at) is none {
+          spot_count + at
+        } else if after is some(at) {
+          older[at]
+        } else {
+          none
+        }
       }
-
-      spot_count += lane.spots.size
-      copies.push(LaneCopy { id, standing, is_reversed: older.is_reversed != joining.is_reversed })
     }
+
+    spot_count += lane.spots.size
+    found[id] = standing
   }
 
-  copies
+  found
 }
 
 // For each position on a lane, those that someone saw below it and above it.
@@ -238,13 +238,15 @@ data Seen { lowers: List<List<Size>>, uppers: List<List<Size>> }
 // isn't on record, so `syncing` is its map.
 fn orders_seen(
   state: State,
-  copies: [LaneCopy],
+  its_copies: [LaneCopy],
+  positions: Map<Int, List<Size?>>,
   syncing: View?,
   is_wanted: fn(Size) -> Bool,
 ) -> Seen {
-  size = copies.sum(it => it.standing.size)
+  size = its_copies.sum(it => state.lane(it.id).spots.size)
   var (lowers, uppers) = (List.filled(size, List<Size>()), List.filled(size, List<Size>()))
-  for LaneCopy { id, standing, is_reversed } in copies {
+  for LaneCopy { id, is_reversed } in its_copies {
+    standing = positions.get(id) else panic("each copy has its positions")
     spots = state.lane(id).spots
     counted = List.filled_by(spots.size, i => i).filter(i => standing[i] is not none)
     for placed in counted.filter(i => spots[i].shifted is none and spots[i].joined is none) {
@@ -295,14 +297,21 @@ pub fn are_ordered_with_ends(
   others: Set<Size>,
   view: View,
 ) -> Bool {
-  (lane, copies) = (state.lane(lane_id), copies_of(state, lane_id))
+  (lane, its_copies) = (state.lane(lane_id), copies.of_lane(state, lane_id))
+  positions = positions_today(state, its_copies)
 
   // Whoever added one mostly had both ends, and a sync may ask this a thousand times. So the orders
   // that chain through the rest of the lane are only worked out if they're needed.
-  direct =
-    orders_seen(state, copies, view, at => at == span.low or at == span.high or others.has(at))
+  direct = orders_seen(
+    state,
+    its_copies,
+    positions,
+    view,
+    at => at == span.low or at == span.high or others.has(at),
+  )
   direct.orders_with_ends(lane, span, others)
-    or orders_seen(state, copies, view, _ => true).orders_with_ends(lane, span, others)
+    or orders_seen(state, its_copies, positions, view, _ => true)
+      .orders_with_ends(lane, span, others)
 }
 
 fn chained(lane: Lane, links: [List<Size>], start: Size) -> List<Size> {
@@ -354,7 +363,9 @@ pub fn put_in_order(edit state: State, lane_id: Int, duplicate: Int, survivor: I
 
   (lane, previous) = (state.lane(lane_id), View { version: state.version - 1 })
   stays = position_of(lane, previous, survivor)
-  known = orders_seen(state, copies_of(state, lane_id), none, _ => true).known(lane, stays)
+  its_copies = copies.of_lane(state, lane_id)
+  seen = orders_seen(state, its_copies, positions_today(state, its_copies), none, _ => true)
+  known = seen.known(lane, stays)
   if Set.of(known.below).has_any(Set.of(known.above)) { return :contradiction }
   cut = best_cut(lane.spots, known, stays, position_of(lane, previous, duplicate))
     else return :blocked

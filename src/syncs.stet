@@ -5,7 +5,6 @@ import sha256
 import server/http { Created, Reply, Request, Response, SignedIn }
 import server/verbs { Verbs }
 import ./changes { Change }
-import ./copies
 import ./duplicates
 import ./finding
 import ./history
@@ -82,9 +81,9 @@ pub fn merge(edit state: State, member: Str, upload: Upload) -> Receipt {
     }
 
     ids.push(id)
-    if change is not :add_door(_) { continue }
-    its_copies = copies.for_review(state, state.door(id).lane, view)
-    if duplicates.open_review(edit state, id, view, its_copies) { possible_duplicates.push(id) }
+    if change is :add_door(_) and duplicates.review_new_door(edit state, id, view) {
+      possible_duplicates.push(id)
+    }
   }
 
   record = Sync { member, id: upload.id, fingerprint, view: had, ids, possible_duplicates }

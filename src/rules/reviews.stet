@@ -1,25 +1,27 @@
 // The rule that a new door with candidates waits for a supervisor.
-import ../copies { Copies }
 import ../gaps
 import ../lanes { Lane }
 import ../ordering
+import ../origins { Origins }
 import ../state { State }
 
 pub fn are_opened(before: State, after: State) -> Bool {
   after.lanes.all_changes(before.lanes, (lane_id, _, new_row) => {
     lane = new_row else return false
     if lane.merged is not none { return true }  // Its new doors are on the lane that it joined too.
-    may_have_twins = has_unseen_things(lane, before.version)
-    its_copies = if may_have_twins { copies.of_lane(after, lane_id) } else { none }
-    every at, spot in lane.spots {
-      is_new = spot.added.version > before.version and not before.doors.has(spot.thing.id)
-      not is_new
-        or has_review_of(
-          after,
-          spot.thing.id,
-          if may_have_twins { candidates(after, lane, at, its_copies) } else { [] },
-        )
+    new = List.filled_by(lane.spots.size, at => at).filter(at => {
+      spot = lane.spots[at]
+      spot.added.version > before.version and not before.doors.has(spot.thing.id)
+    })
+
+    if not has_unseen_things(lane, before.version) {
+      return new.all(at => has_review_of(after, lane.spots[at].thing.id, []))
     }
+
+    its_origins = origins.of_lane(after, lane_id)
+    new.all(at => {
+      has_review_of(after, lane.spots[at].thing.id, candidates(after, lane, at, its_origins))
+    })
   })
 }
 
@@ -34,11 +36,11 @@ fn has_unseen_things(lane: Lane, version: Int) -> Bool {
 }
 
 // They're the same as when the door was added, since a sync's later changes never bound a gap.
-fn candidates(state: State, lane: Lane, at: Size, its_copies: Copies?) -> List<Int> {
+fn candidates(state: State, lane: Lane, at: Size, its_origins: Origins?) -> List<Int> {
   spot = lane.spots[at]
   :door(side) = spot.thing.kind else return []
   view = ordering.map_behind(state, spot.added)
-  gaps.possible_duplicates(lane.spots, at, side, view, its_copies).map(i => lane.spots[i].thing.id)
+  gaps.possible_duplicates(lane.spots, at, side, view, its_origins).map(i => lane.spots[i].thing.id)
 }
 
 fn has_review_of(state: State, id: Int, others: [Int]) -> Bool {
