@@ -5,7 +5,7 @@ import ./finding { Found }
 import ./history
 import ./landmarks { Landmark }
 import ./lanes { Kind, Lane, LaneKind, Side, Thing }
-import ./ordering
+import ./placing
 import ./refusals { Refusal }
 import ./state { Door, State }
 import ./versions { Stamp, View }
@@ -175,7 +175,7 @@ pub fn put_past(edit state: State, view: View, anchor: Found, thing: Thing, stam
   // The thing goes next to where the carrier's map had the anchor, the way that they were walking.
   claim before Lane.add_past(edited, at, heading, added, _) {
     edited.position(view, anchor.id) is some(start)
-      and ordering.is_next_to(edited.spots, view, start, at, heading)
+      and placing.is_next_to(edited.spots, view, start, at, heading)
       and heading == anchor.heading
       and added == thing
   }
@@ -189,13 +189,12 @@ pub fn put_past(edit state: State, view: View, anchor: Found, thing: Thing, stam
 
   start = state.lane(anchor.lane).position(view, anchor.id)
     else panic("an anchor is missing from its lane")
-  position = ordering.spot_to_pass(state, anchor.lane, view, start, anchor.heading)
+  position = placing.spot_to_pass(state, anchor.lane, view, start, anchor.heading)
     else fail Refusal.order_changed
   is_past_removed =
     state.doors.has(anchor.id) and state.door(state.surviving_door(anchor.id)).is_removed
-  places = ordering.later_places(
-    state, anchor.lane, view, position, anchor.heading, is_past_removed,
-  ) else fail Refusal.order_changed
+  places = placing.later_places(state, anchor.lane, view, position, anchor.heading, is_past_removed)
+    else fail Refusal.order_changed
   state.edit_lane(anchor.lane, lane => lane.add_past(position, anchor.heading, thing, stamp))
 
   var lane_id = anchor.lane, upward = thing.facing(anchor.heading)

@@ -1,7 +1,7 @@
 // What's asked of a lane's closures before a reopening or a merge, and the limit on them.
 import ./finding { Passage }
+import ./known_orders
 import ./lanes { Closure, Lane }
-import ./ordering
 import ./state { State }
 import ./versions { View }
 
@@ -34,7 +34,7 @@ pub fn lifts_on_a_guess(state: State, view: View, meant: Passage, today: Passage
   })
 
   not new.is_empty()
-    and not ordering.are_ordered_with_ends(state, today.lane, span, Set.of(new), view)
+    and not known_orders.are_ordered_with_ends(state, today.lane, span, Set.of(new), view)
 }
 
 // For each spot, returns the versions that these closures have on the stretch above it, each once

@@ -6,10 +6,11 @@ import server/verbs { Verbs }
 import ./addresses { DoorReply }
 import ./gaps
 import ./history
+import ./known_orders
 import ./lanes { Spot }
-import ./ordering
 import ./origins { Origins }
 import ./refusals { Refusal }
+import ./shifting
 import ./state { database, Door, Review, State }
 import ./versions { View }
 
@@ -79,7 +80,7 @@ fn joined_doors(state: State, lane_id: Int, shared: [Int]) -> List<Joined> {
     if spot.ended is not none { continue }
     if shared.get(section) == spot.id_today() { section += 1 }
     if spot.thing.kind is not :door(_) { continue }
-    view = ordering.map_behind(state, spot.added)
+    view = known_orders.map_behind(state, spot.added)
     doors.push(Joined {
       spot,
       view,
@@ -191,7 +192,7 @@ pub fn decide(edit state: State, id: Int, verdict: Verdict) -> Bool {
   state.take_off_map(id)
   state.doors.put(id, Door { ..state.door(id), same_as: survivor })
   state.reviews.remove(id)
-  not ordering.settle(edit state, id, survivor)
+  not shifting.settle(edit state, id, survivor)
 }
 
 data ReviewReply { door: DoorReply, added_by: Text, candidates: List<Int> }

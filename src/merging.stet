@@ -5,7 +5,7 @@ import ./duplicates
 import ./history
 import ./landmarks { max_lanes }
 import ./lanes { Joining, Lane, Thing, max_spots }
-import ./ordering
+import ./shifting
 import ./state { Door, State }
 import ./versions { Merged, View }
 
@@ -113,7 +113,7 @@ fn join_on_lane(edit state: State, lane_id: Int, newer: Int, merged: Merged) {
     else panic("a thing is missing from its lane")
   state.take_mark_off(lane_id, at)
   relabel(edit state, lane_id, newer, merged)
-  match ordering.put_in_order(edit state, lane_id, newer, merged.into) {
+  match shifting.put_in_order(edit state, lane_id, newer, merged.into) {
     :done => {}
     :contradiction => fail Obstacle.contradiction
     :blocked => fail Obstacle.junction_in_the_way

@@ -1,7 +1,7 @@
 // The rule that a new door with candidates waits for a supervisor.
 import ../gaps
+import ../known_orders
 import ../lanes { Lane }
-import ../ordering
 import ../origins { Origins }
 import ../state { State }
 
@@ -39,7 +39,7 @@ fn has_unseen_things(lane: Lane, version: Int) -> Bool {
 fn candidates(state: State, lane: Lane, at: Size, its_origins: Origins?) -> List<Int> {
   spot = lane.spots[at]
   :door(side) = spot.thing.kind else return []
-  view = ordering.map_behind(state, spot.added)
+  view = known_orders.map_behind(state, spot.added)
   gaps.possible_duplicates(lane.spots, at, side, view, its_origins).map(i => lane.spots[i].thing.id)
 }
 
