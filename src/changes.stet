@@ -191,10 +191,7 @@ pub fn put_past(edit state: State, view: View, anchor: Found, thing: Thing, stam
     else panic("an anchor is missing from its lane")
   position = placing.spot_to_pass(state, anchor.lane, view, start, anchor.heading)
     else fail Refusal.order_changed
-  is_past_removed =
-    state.doors.has(anchor.id) and state.door(state.surviving_door(anchor.id)).is_removed
-  places = placing.later_places(state, anchor.lane, view, position, anchor.heading, is_past_removed)
-    else fail Refusal.order_changed
+  places = placing.later_places(state, view, anchor, position) else fail Refusal.order_changed
   state.edit_lane(anchor.lane, lane => lane.add_past(position, anchor.heading, thing, stamp))
 
   var lane_id = anchor.lane, upward = thing.facing(anchor.heading)

@@ -2,7 +2,7 @@
 // later had the other on their map. None is stored, since the lane's spots show what each map had.
 import graph
 import ./copies { LaneCopy }
-import ./lanes { Lane, Span }
+import ./lanes { Span }
 import ./state { State }
 import ./versions { Stamp, View }
 import ./whereabouts
@@ -16,54 +16,93 @@ pub fn map_behind(state: State, stamp: Stamp) -> View {
 // The positions of the things that are known to be below one and above it, from the bottom up.
 pub data Known { below: List<Size>, above: List<Size> }
 
-// For each copy of a lane, by its id, returns the position that each of its spots' things has on
-// that lane. A door that was removed before its copy joined gets a number past those positions.
-fn positions_today(state: State, its_copies: [LaneCopy]) -> Map<Int, List<Size?>> {
-  var found = Map<Int, List<Size?>>(), spot_count = 0
+// Returns what's known of the thing that stands at this position on today's lane.
+pub fn of_thing(state: State, lane_id: Int, at: Size) -> Known {
+  nodes = Nodes(state, lane_id)
+  orders_seen(state, nodes, none, _ => true).known(nodes, at)
+}
+
+// Whether the things at these positions each have a known order with both ends of the span, partway
+// through a sync that has this view.
+pub fn are_ordered_with_ends(
+  state: State,
+  lane_id: Int,
+  span: Span,
+  others: Set<Size>,
+  view: View,
+) -> Bool {
+  nodes = Nodes(state, lane_id)
+
+  // Whoever added one mostly had both ends, and a sync may ask this a thousand times. So the orders
+  // that chain through the rest of the lane are only worked out if they're needed.
+  direct = orders_seen(state, nodes, view, node => {
+    nodes.positions[node] is some(at) and (at == span.low or at == span.high or others.has(at))
+  })
+
+  direct.orders_with_ends(nodes, span, others)
+    or orders_seen(state, nodes, view, _ => true).orders_with_ends(nodes, span, others)
+}
+
+// Orders chain through removed doors, which have no position. So they're kept between nodes, of
+// which there's one for each thing that stands on the lane, or was removed from one of its copies.
+type Node = Size
+
+type Nodes {
+  copies: List<LaneCopy>,
+  positions: List<Size?> = [],              // where each node's thing stands, unless it's removed
+  of_spots: Map<Int, List<Node?>> = Map(),  // by a copy's id, the node that each spot counts as
+}
+
+fn Nodes.new(state: State, lane_id: Int) -> Nodes {
+  its_copies = copies.of_lane(state, lane_id)
+  var nodes = Nodes { copies: its_copies }
   for LaneCopy { id, .. } in its_copies {
-    lane = state.lane(id)
-    var standing = whereabouts.last_positions(state, id)
-    if lane.merged is some(joining) {
-      older = found.get(joining.into) else panic("a copy comes after the one that it joined")
-      for i, after in whereabouts.positions_after(state, id, joining) {
-        standing[i] = if standing[i] is some(at) and whereabouts.if_standing(lane, at) is none {
-          spot_count + at
-        } else if after is some(at) {
-          older[at]
-        } else {
-          none
-        }
+    things = whereabouts.on_lane(state, id)
+    inherited = nodes.after_joining(state, id)
+
+    // A thing's node is found at its latest spot, and its other spots then share it.
+    var at_latest: List<Node?> = List.filled(things.size, none)
+    for at, thing in things {
+      if thing == :last_stood(at) {
+        at_latest[at] = nodes.add(none)
+      } else if thing == :stands(at) {
+        at_latest[at] = if inherited is some(older) { older[at] } else { nodes.add(at) }
       }
     }
 
-    spot_count += lane.spots.size
-    found[id] = standing
+    nodes.of_spots[id] = things.map(thing => at_latest[try thing.standing_or_last()])
   }
 
-  found
+  nodes
 }
 
-// For each position on a lane, those that someone saw below it and above it.
-data Seen { lowers: List<List<Size>>, uppers: List<List<Size>> }
+fn Nodes.add(edit self, position: Size?) -> Node {
+  @positions.push(position)
+  @positions.size - 1
+}
 
-// Returns what was seen by whoever put the things at the wanted positions. An order is only known
-// from the copy of the lane on which the later thing was put. A sync that's still being merged
-// isn't on record, so `syncing` is its map.
-fn orders_seen(
-  state: State,
-  its_copies: [LaneCopy],
-  positions: Map<Int, List<Size?>>,
-  syncing: View?,
-  is_wanted: fn(Size) -> Bool,
-) -> Seen {
-  size = its_copies.sum(it => state.lane(it.id).spots.size)
-  var (lowers, uppers) = (List.filled(size, List<Size>()), List.filled(size, List<Size>()))
-  for LaneCopy { id, is_reversed } in its_copies {
-    standing = positions.get(id) else panic("each copy has its positions")
+// If this copy has joined another, returns the node that each of its spots counts as on that one.
+fn Nodes.after_joining(self, state: State, lane_id: Int) -> List<Node?>? {
+  joining = try state.lane(lane_id).merged
+  older = @of_spots.get(joining.into) else panic("a copy comes after the one that it joined")
+  whereabouts.after_joining(state, lane_id, joining).map(it => older[try it.standing_or_last()])
+}
+
+// For each node, those that someone saw below it and above it.
+data Seen { lowers: List<List<Node>>, uppers: List<List<Node>> }
+
+// Returns what was seen by whoever put the wanted things. An order is only known from the copy of
+// the lane on which the later thing was put. A sync that's still being merged isn't on record, so
+// `syncing` is its map.
+fn orders_seen(state: State, nodes: Nodes, syncing: View?, is_wanted: fn(Node) -> Bool) -> Seen {
+  size = nodes.positions.size
+  var (lowers, uppers) = (List.filled(size, List<Node>()), List.filled(size, List<Node>()))
+  for LaneCopy { id, is_reversed } in nodes.copies {
     spots = state.lane(id).spots
-    counted = List.filled_by(spots.size, i => i).filter(i => standing[i] is not none)
+    node_at = nodes.of_spots.get(id) else panic("each copy has its nodes")
+    counted = List.filled_by(spots.size, i => i).filter(i => node_at[i] is not none)
     for placed in counted.filter(i => spots[i].shifted is none and spots[i].joined is none) {
-      if not (standing[placed] is some(at) and is_wanted(at)) { continue }
+      if not (node_at[placed] is some(node) and is_wanted(node)) { continue }
       stamp = spots[placed].added
       view = if syncing is some(own) and stamp.version == state.version {
         own
@@ -79,7 +118,7 @@ fn orders_seen(
         }
 
         (some(low), some(high)) =
-          (standing[lower], standing[upper]) else panic("only standing things are counted")
+          (node_at[lower], node_at[upper]) else panic("only spots that have nodes are counted")
         lowers[high].push(low)
         uppers[low].push(high)
       }
@@ -89,52 +128,20 @@ fn orders_seen(
   Seen { lowers, uppers }
 }
 
-// Orders chain through a removed door, which is then left out.
-fn Seen.known(self, lane: Lane, at: Size) -> Known {
-  Known { below: chained(lane, @lowers, at), above: chained(lane, @uppers, at) }
+fn Seen.known(self, nodes: Nodes, at: Size) -> Known {
+  start = nodes.positions.find(some(at)) else panic("whatever stands has a node")
+  Known { below: chained(nodes, @lowers, start), above: chained(nodes, @uppers, start) }
 }
 
-fn Seen.orders_with_ends(self, lane: Lane, span: Span, others: Set<Size>) -> Bool {
+fn Seen.orders_with_ends(self, nodes: Nodes, span: Span, others: Set<Size>) -> Bool {
   [span.low, span.high].all(end => {
-    known = @known(lane, end)
+    known = @known(nodes, end)
     Set.of(known.below + known.above).has_all(others)
   })
 }
 
-// Returns what's known of the thing that stands at this position.
-pub fn of_thing(state: State, lane_id: Int, at: Size) -> Known {
-  its_copies = copies.of_lane(state, lane_id)
-  seen = orders_seen(state, its_copies, positions_today(state, its_copies), none, _ => true)
-  seen.known(state.lane(lane_id), at)
-}
-
-// Whether the things at these positions each have a known order with both ends of the span, partway
-// through a sync that has this view.
-pub fn are_ordered_with_ends(
-  state: State,
-  lane_id: Int,
-  span: Span,
-  others: Set<Size>,
-  view: View,
-) -> Bool {
-  (lane, its_copies) = (state.lane(lane_id), copies.of_lane(state, lane_id))
-  positions = positions_today(state, its_copies)
-
-  // Whoever added one mostly had both ends, and a sync may ask this a thousand times. So the orders
-  // that chain through the rest of the lane are only worked out if they're needed.
-  direct = orders_seen(
-    state,
-    its_copies,
-    positions,
-    view,
-    at => at == span.low or at == span.high or others.has(at),
-  )
-  direct.orders_with_ends(lane, span, others)
-    or orders_seen(state, its_copies, positions, view, _ => true)
-      .orders_with_ends(lane, span, others)
-}
-
-fn chained(lane: Lane, links: [List<Size>], start: Size) -> List<Size> {
-  reached = graph.reachable([start], at => links[at]).keys().sorted()
-  reached.filter(at => at != start and at < lane.spots.size and lane.spots[at].ended is none)
+// Returns the positions of the other things that the links lead to, leaving out removed doors.
+fn chained(nodes: Nodes, links: [List<Node>], start: Node) -> List<Size> {
+  reached = graph.reachable([start], node => links[node]).keys()
+  reached.filter(node => node != start).filter_map(node => nodes.positions[node]).sorted()
 }

@@ -1,12 +1,13 @@
 // Finds the place for what's added or moved from an old map. It has to be above and below the same
 // things as on that map, both there and today.
+import ./finding { Found }
 import ./lanes { Heading, Spot }
 import ./state { State }
 import ./versions { View }
-import ./whereabouts
+import ./whereabouts { Whereabouts }
 
 // Whether a new spot at `at` is above and below the same things as one at `meant` is on the view,
-// both there and where those things stand today.
+// both there and at the positions that `standing` gives those things today.
 spec fn is_in_order(spots: [Spot], standing: [Size?], view: View, meant: Int, at: Int) -> Bool {
   every i in 0..spots.size {
     if spots[i].is_on(view) {
@@ -64,44 +65,31 @@ pub fn spot_to_pass(
   if not lane.spots.any(spot => spot.ended is not none and spot.is_on(view)) { return anchor }
 
   step = if heading is :up { 1 } else { 0 }
-  (last, meant) = (whereabouts.last_positions(state, lane_id), anchor + step)
-  if nearest_in_order(lane.spots, last, view, meant) is some(at) { return at - step }
+  (things, meant) = (whereabouts.on_lane(state, lane_id), anchor + step)
+  with_removed = things.map(it => it.standing_or_last())
+  if nearest_in_order(lane.spots, with_removed, view, meant) is some(at) { return at - step }
 
   // A removed door's last place is no reason to refuse.
-  at = try nearest_in_order(
-    lane.spots,
-    last.map(it => whereabouts.if_standing(lane, it)),
-    view,
-    meant,
-  )
+  at = try nearest_in_order(lane.spots, things.map(it => it.standing()), view, meant)
   at - step
 }
 
 // For a new thing like that, returns its position on each lane that its own has since joined. It's
 // the nearest to the anchor that keeps the view's order. Returns none if one of them has no such.
-// `anchor` is the spot that `spot_to_pass` gave, and `is_past_removed` says that the door that the
-// carrier counted to has since been removed.
-pub fn later_places(
-  state: State,
-  lane_id: Int,
-  view: View,
-  anchor: Size,
-  heading: Heading,
-  is_past_removed: Bool,
-) -> Map<Int, Size>? {
-  var places = Map<Int, Size>(), id = lane_id, is_upward = heading is :up
-  lane = state.lane(lane_id)
+// `passed` is the position that `spot_to_pass` gave.
+pub fn later_places(state: State, view: View, anchor: Found, passed: Size) -> Map<Int, Size>? {
+  var places = Map<Int, Size>(), id = anchor.lane, is_upward = anchor.heading is :up
+  lane = state.lane(id)
   if lane.merged is none { return places }
 
   shown = List.filled_by(lane.spots.size, i => Size(i)).filter(i => lane.spots[i].is_on(view))
-  meant = if is_upward { anchor + 1 } else { anchor }
-  var (below, above) = (shown.filter(at => at < meant), shown.filter(at => at >= meant))
+  var here = if is_upward { passed + 1 } else { passed }
+  var (below, above) = (shown.filter(at => at < here), shown.filter(at => at >= here))
   while state.lane(id).merged is some(joining) {
-    (joined, last) = (state.lane(joining.into), whereabouts.positions_after(state, id, joining))
-    after = last.map(at => whereabouts.if_standing(joined, at))
-    (below, above) = (below.filter_map(at => after[at]), above.filter_map(at => after[at]))
-    here = places.get(id) else meant
-    passed = if is_past_removed { nearest_behind(last, here, is_upward) } else { none }
+    after = whereabouts.after_joining(state, id, joining)
+    below = below.filter_map(at => after[at].standing())
+    above = above.filter_map(at => after[at].standing())
+    stand_in = removed_anchor_after(state, anchor, after, here, is_upward)
     if joining.is_reversed {
       swap(edit below, edit above)
       is_upward = not is_upward
@@ -110,20 +98,28 @@ pub fn later_places(
     (some(floor), some(ceiling)) =
       (below.max(), above.min()) else panic("a lane's ends always stand")
     if floor >= ceiling { return none }
-    id = joining.into
-    nearest = if is_upward { (passed else floor) + 1 } else { passed else ceiling }
-    places[id] = nearest.clamp(floor + 1, ceiling)
+    nearest = if is_upward { (stand_in else floor) + 1 } else { stand_in else ceiling }
+    (id, here) = (joining.into, nearest.clamp(floor + 1, ceiling))
+    places[id] = here
   }
 
   places
 }
 
-// A door that was removed before its lane joined another has no position there. So this returns
-// that of the last thing that has one, for someone who walks to just below the spot at `here`.
-fn nearest_behind(positions: [Size?], here: Size, is_upward: Bool) -> Size? {
+// If the anchor is a door that has been removed, returns the position that stands in for it after a
+// merge of lanes. It may have none of its own there, so that's the position of the last thing that
+// has one, for someone who walks to just below the spot at `here` before the merge.
+fn removed_anchor_after(
+  state: State,
+  anchor: Found,
+  after: [Whereabouts],
+  here: Size,
+  is_upward: Bool,
+) -> Size? {
+  if not state.leads_to_removed_door(anchor.id) { return none }
   if is_upward {
-    positions[..here].filter_map(at => at).last()
+    after[..here].filter_map(it => it.standing_or_last()).last()
   } else {
-    positions[here..].filter_map(at => at).first()
+    after[here..].filter_map(it => it.standing_or_last()).first()
   }
 }

@@ -187,6 +187,11 @@ pub fn State.surviving_door(self, id: Int) -> Int {
   survivor
 }
 
+// Whether this is the id of a removed door, or of one that was merged into it.
+pub fn State.leads_to_removed_door(self, id: Int) -> Bool {
+  @doors.has(id) and @door(@surviving_door(id)).is_removed
+}
+
 // Ends a door's spot in the version that the caller has just started.
 pub fn State.take_off_map(edit self, door: Int) {
   claim history.keeps_rows(old self, self, @version - 1)

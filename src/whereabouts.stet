@@ -1,20 +1,38 @@
 // A lane keeps every spot that a thing has left. This works out where each spot's thing is now.
 import ./copies { Identity }
-import ./lanes { Joining, Lane, Spot }
+import ./lanes { Joining, Spot }
 import ./state { State }
 import ./versions { View }
 
-// For each of a lane's spots, returns the position at which its thing stands today, after any
-// shifts and merges. That's none once a supervisor has moved the door, or merged it into another
-// lane. On a lane that has joined another, it's where the thing stood at that time. A removed door
-// keeps the position at which it last stood.
-pub fn last_positions(state: State, lane_id: Int) -> List<Size?> {
+// Where a spot's thing is on one lane, after any shifts and merges. A merged thing is wherever the
+// one that stays is. On a lane that has joined another, this is how things were as it did so.
+pub type Whereabouts =
+  | stands(Size)
+  | last_stood(Size)  // a door that has been removed
+  | nowhere           // a door that has been moved since, or merged into another lane's
+
+pub fn Whereabouts.standing(self) -> Size? {
+  match self {
+    :stands(at) => at
+    :last_stood(_) | :nowhere => none
+  }
+}
+
+pub fn Whereabouts.standing_or_last(self) -> Size? {
+  match self {
+    :stands(at) | :last_stood(at) => at
+    :nowhere => none
+  }
+}
+
+// For each of a lane's spots, returns where its thing is on that lane.
+pub fn on_lane(state: State, lane_id: Int) -> List<Whereabouts> {
   lane = state.lane(lane_id)
   (spots, end) = (lane.spots, lane.merged?.version)
 
   // On most lanes, no thing has left a spot. This runs for each change that an old map makes.
   if spots.all(spot => spot.ended == end and not spot.added.is_move) {
-    return List.filled_by(spots.size, at => some(Size(at)))
+    return List.filled_by(spots.size, at => Whereabouts.stands(at))
   }
 
   var latest = Map<Int, Size>()
@@ -26,49 +44,47 @@ pub fn last_positions(state: State, lane_id: Int) -> List<Size?> {
   }
 
   // A door is only merged into an older one, so that one is settled first.
-  var standing: List<Size?> = List.filled(spots.size, none)
+  var found = List.filled(spots.size, Whereabouts.nowhere)
   for at in latest.values().sorted_by(i => spots[i].thing.id) {
     if spots[at].ended == end {
-      standing[at] = at
+      found[at] = :stands(at)
       continue
     }
 
     ended = spots[at].ended else panic("a merged lane's spots have all ended")
     door = state.door(spots[at].thing.id)
-    if door.is_removed and door.lane == lane_id { standing[at] = at }
+    if door.is_removed and door.lane == lane_id { found[at] = :last_stood(at) }
     older = latest.get(door.same_as else continue) else continue
-    if door.lane == lane_id and spots[older].arrival() < ended { standing[at] = standing[older] }
+    if door.lane == lane_id and spots[older].arrival() < ended { found[at] = found[older] }
   }
 
   // A shift keeps a door's stamp, and a move doesn't. Nothing else is ever moved.
   spots.map(spot => {
     at = latest.get(spot.id_today()) else panic("every thing has a latest spot")
     was_moved = spot.thing.kind is :door(_) and spots[at].added.version != spot.added.version
-    if was_moved { none } else { standing[at] }
+    if was_moved { Whereabouts.nowhere } else { found[at] }
   })
-}
-
-// Returns one of those positions, unless it's a removed door's.
-pub fn if_standing(lane: Lane, at: Size?) -> Size? {
-  if lane.spots[try at].ended == lane.merged?.version { at } else { none }
 }
 
 // A merged twin's spot has the id of the one that stays, and may be newer than that one's.
 fn recency(spot: Spot, end: Int?) -> (Bool, Int) { (spot.ended == end, spot.since()) }
 
-// For each spot of a merged lane, returns the position at which its thing stands on the lane that
-// it joined, or last stood.
-pub fn positions_after(state: State, lane_id: Int, joining: Joining) -> List<Size?> {
+// For each spot of a merged lane, returns where its thing is on the lane that it joined. A door
+// that was removed before then was never on that lane, so it's nowhere.
+pub fn after_joining(state: State, lane_id: Int, joining: Joining) -> List<Whereabouts> {
   (spots, then) = (state.lane(lane_id).spots, View { version: joining.version })
-  standing = last_positions(state, joining.into)
-  var places = Map<Identity, Size>()
+  on_older = on_lane(state, joining.into)
+  var found = Map<Identity, Whereabouts>()
   for at, spot in state.lane(joining.into).spots {
-    if standing[at] is some(today) {
-      places[copies.identity(spot, mark => mark.id_on(then))] = today
-    }
+    if on_older[at] is not :nowhere { found[identity_on(then, spot)] = on_older[at] }
   }
 
-  last_positions(state, lane_id).map(at => {
-    places.get(copies.identity(spots[try at], mark => mark.id_on(then)))
+  on_lane(state, lane_id).map(before => {
+    at = before.standing() else return Whereabouts.nowhere
+    found.get(identity_on(then, spots[at])) else Whereabouts.nowhere
   })
+}
+
+fn identity_on(view: View, spot: Spot) -> Identity {
+  copies.identity(spot, mark => mark.id_on(view))
 }
