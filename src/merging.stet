@@ -1,8 +1,8 @@
 // Makes one of two junctions, landmarks or lanes that a supervisor has found to be the same.
 import error
 import ./closing
-import ./duplicates
 import ./history
+import ./joined_doors
 import ./landmarks { max_lanes }
 import ./lanes { Joining, Lane, Thing, max_spots }
 import ./shifting
@@ -157,7 +157,7 @@ pub fn merge_lanes(edit state: State, newer: Int, older: Int) {
 
   close_down(edit state, newer, joining)
   check_closure_limit(state, older, stays)
-  duplicates.open_reviews_across(edit state, older, shared)
+  joined_doors.open_reviews(edit state, older, shared)
 }
 
 // Leaves an emptied lane to older maps. Its closures are put on the lane that it joined.

@@ -3,8 +3,8 @@ import json { Json }
 import server/http { Request, Response, Staff }
 import server/verbs { Verbs }
 import ./addresses
-import ./duplicates
 import ./history
+import ./reviews
 import ./state { database, Door, State }
 
 pub fn add_routes(edit router: http.Router<Text>) {
@@ -27,7 +27,7 @@ pub fn apply(edit state: State, id: Int) {
   state.take_off_map(id)
   state.doors.put(id, Door { ..state.door(id), is_removed: true })
   state.reviews.remove(id)
-  duplicates.close_empty_reviews(edit state)
+  reviews.close_empty(edit state)
 }
 
 data RemovalReply is Json { id: Int, map_version: Int }

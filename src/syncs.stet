@@ -5,10 +5,10 @@ import sha256
 import server/http { Created, Reply, Request, Response, SignedIn }
 import server/verbs { Verbs }
 import ./changes { Change }
-import ./duplicates
 import ./finding
 import ./history
 import ./refusals { Refusal }
+import ./reviews
 import ./state { database, State, Sync }
 import ./versions { EarlierSyncs, Stamp, View }
 
@@ -81,7 +81,7 @@ pub fn merge(edit state: State, member: Str, upload: Upload) -> Receipt {
     }
 
     ids.push(id)
-    if change is :add_door(_) and duplicates.review_new_door(edit state, id, view) {
+    if change is :add_door(_) and reviews.open_for_new_door(edit state, id, view) {
       possible_duplicates.push(id)
     }
   }

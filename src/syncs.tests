@@ -6,6 +6,7 @@ import server/saved_state
 import ./accounts { Role }
 import ./addresses
 import ./directions
+import ./duplicates
 import ./lanes { Heading, Side, Thing }
 import ./merging
 import ./moves { Move }

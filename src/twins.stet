@@ -4,8 +4,8 @@ import error
 import json { Json }
 import server/http { Request, Response, Staff }
 import server/verbs { Verbs }
-import ./duplicates { Wanted }
 import ./merging { Obstacle }
+import ./paging { PageQuery }
 import ./state { database, Dismissal, State }
 import ./wording { name_key }
 
@@ -106,13 +106,13 @@ const candidates_on_a_page = 1_000_000
 
 // Twins are in two tables, so the cursor is the id to go on from. As with the store's own cursors,
 // any other text gets the first page.
-fn page(state: State, wanted: Wanted) -> TwinsReply {
+fn page(state: State, query: PageQuery) -> TwinsReply {
   var twins = List<TwinReply>(), search = Search {}, total = 0
-  for id in (wanted.from.parse_digits(10) else 0)..=state.last_id {
+  for id in (query.from.parse_digits(10) else 0)..=state.last_id {
     thing = mapped(state, id) else continue
     candidates = search.candidates(state, thing)
     if candidates.is_empty() { continue }
-    if twins.size == wanted.limit or total >= candidates_on_a_page {
+    if twins.size == query.limit or total >= candidates_on_a_page {
       return TwinsReply { twins, next: "{id}" }
     }
 
@@ -123,8 +123,8 @@ fn page(state: State, wanted: Wanted) -> TwinsReply {
   TwinsReply { twins, next: none }
 }
 
-fn list_twins(_: Staff<Text>, request: Request, wanted: Wanted) -> TwinsReply {
-  database.read(request, state => page(state, wanted))
+fn list_twins(_: Staff<Text>, request: Request, query: PageQuery) -> TwinsReply {
+  database.read(request, state => page(state, query))
 }
 
 pub type Verdict = same(SameAs) | different
