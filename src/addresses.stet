@@ -48,7 +48,7 @@ pub fn address_of(state: State, door: Int) -> Description {
 }
 
 // An address only means something together with its `map_version`.
-pub data DoorReply is Json {
+pub data AddressReply is Json {
   id: Int,
   lane: Int,
   address: Description,
@@ -56,15 +56,15 @@ pub data DoorReply is Json {
   is_possible_duplicate: Bool,
 }
 
-// Shows the door with this id, or the one that it was merged into.
-pub fn door_reply(state: State, given_id: Int) -> DoorReply {
+// Gives the address of the door with this id, or of the one that it was merged into.
+pub fn address_reply(state: State, given_id: Int) -> AddressReply {
   claim if state.has_every_door() {
     result.id == state.survivor(given_id) and state.is_on_lane(result.id, result.lane)
   }
 
   id = state.surviving_door(given_id)
   if state.door(id).is_removed { panic("a removed door has no address") }
-  DoorReply {
+  AddressReply {
     id,
     lane: state.door(id).lane,
     address: address_of(state, id),
@@ -127,11 +127,11 @@ fn look_up(_: SignedIn<Text>, request: Request, given: http.Later<Lookup>) -> Re
     if state.door(id).is_removed {
       http.json_of(200, RemovedReply { id, map_version: state.version })
     } else {
-      http.json_of(200, door_reply(state, id))
+      http.json_of(200, address_reply(state, id))
     }
   })
 }
 
-fn show_door(_: SignedIn<Text>, request: Request, id: Int) -> DoorReply {
-  database.read(request, state => door_reply(state, door_on_map(state, id)))
+fn show_door(_: SignedIn<Text>, request: Request, id: Int) -> AddressReply {
+  database.read(request, state => address_reply(state, door_on_map(state, id)))
 }

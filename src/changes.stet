@@ -19,8 +19,8 @@ pub type Change =
   | split_lane(SplitLane)
   | rename_landmark(RenameLandmark)
   | set_entrance(SetEntrance)
-  | close_passage(Passage)
-  | reopen_passage(Passage)
+  | close_passage(PassageLabels)
+  | reopen_passage(PassageLabels)
 
 pub Change is Json { tag = :member("type") }
 
@@ -37,8 +37,8 @@ pub data SplitLane { at: Place, name: Name, is_entrance: Bool = false }
 pub data RenameLandmark { landmark: Label, lane: Label? = none, name: Name }
 pub data SetEntrance { junction: Label, is_entrance: Bool }
 
-// The part of a lane between two of its junctions, in either order.
-pub data Passage { lane: Label, from: Label, to: Label }
+// A carrier's words for a passage: its lane, and its two junctions in either order.
+pub data PassageLabels { lane: Label, from: Label, to: Label }
 
 // Whether any of the change's labels has an id that passes the test.
 pub fn Change.names_id(self, passes: fn(Int) -> Bool) -> Bool {
@@ -50,10 +50,10 @@ pub fn Change.names_id(self, passes: fn(Int) -> Bool) -> Bool {
       | :split_lane(SplitLane { at, .. }) => [at.start.landmark.id, at.start.lane?.id]
     :rename_landmark(renaming) => [renaming.landmark.id, renaming.lane?.id]
     :set_entrance(setting) => [setting.junction.id]
-    :close_passage(passage) | :reopen_passage(passage) => [
-      passage.lane.id,
-      passage.from.id,
-      passage.to.id,
+    :close_passage(labels) | :reopen_passage(labels) => [
+      labels.lane.id,
+      labels.from.id,
+      labels.to.id,
     ]
   }
 
@@ -84,8 +84,8 @@ pub fn apply(edit state: State, view: View, stamp: Stamp, change: Change) -> Int
   match change {
     :add_junction(new) => {
       id = state.new_id()
-      junction = Landmark(new.name, stamp.version, is_junction: true)
-      state.landmarks.insert(id, Landmark { ..junction, is_entrance: new.is_entrance })
+      junction = Landmark(new.name, stamp.version, is_junction: true, is_entrance: new.is_entrance)
+      state.landmarks.insert(id, junction)
       id
     }
     :add_lane(new) => add_lane(edit state, view, stamp, new)
@@ -94,23 +94,9 @@ pub fn apply(edit state: State, view: View, stamp: Stamp, change: Change) -> Int
       state.doors.insert(id, Door { lane: lane_today })
       id
     }
-    :add_landmark(new) => {
-      Added { id, lane, .. } = add_thing(edit state, view, stamp, new.at, :landmark(new.side))
-      landmark = Landmark(new.name, stamp.version, is_junction: false)
-      state.landmarks.insert(id, Landmark { ..landmark, lanes: state.with_later_lanes(lane) })
-      id
-    }
-    :split_lane(new) => {
-      Added { id, lane, .. } = add_thing(edit state, view, stamp, new.at, :junction)
-      junction = Landmark(new.name, stamp.version, is_junction: true)
-      state.landmarks.insert(id, Landmark {
-        ..junction,
-        is_entrance: new.is_entrance,
-        lanes: state.with_later_lanes(lane),
-      })
-
-      id
-    }
+    :add_landmark(new) => add_mark(edit state, view, stamp, new.at, :landmark(new.side), new.name)
+    :split_lane(new) =>
+      add_mark(edit state, view, stamp, new.at, :junction, new.name, new.is_entrance)
     :rename_landmark(renaming) => {
       id = finding.landmark(state, view, renaming.landmark, renaming.lane)
       rename(edit state, id, renaming.name, stamp.version)
@@ -120,13 +106,13 @@ pub fn apply(edit state: State, view: View, stamp: Stamp, change: Change) -> Int
       state.edit_landmark(id, junction => junction.is_entrance = setting.is_entrance)
       id
     }
-    :close_passage(passage) => {
-      today = finding.passage(state, view, passage.lane, passage.from, passage.to).today(state)
+    :close_passage(labels) => {
+      today = finding.passage(state, view, labels.lane, labels.from, labels.to).today(state)
       state.edit_lane(today.lane, lane => lane.close(today.from, today.to, stamp.version, view))
       today.lane
     }
-    :reopen_passage(passage) => {
-      meant = finding.passage(state, view, passage.lane, passage.from, passage.to)
+    :reopen_passage(labels) => {
+      meant = finding.passage(state, view, labels.lane, labels.from, labels.to)
       today = meant.today(state)
       if closing.lifts_on_a_guess(state, view, meant, today) { fail Refusal.guessed_order }
       state.edit_lane(today.lane, lane => lane.reopen(today.from, today.to, view))
@@ -147,6 +133,25 @@ fn rename(edit state: State, id: Int, name: Name, version: Int) -> Int {
   }
 
   state.surviving_landmark(id)
+}
+
+// Adds a landmark or a junction at a place on a lane, and returns its id.
+fn add_mark(
+  edit state: State,
+  view: View,
+  stamp: Stamp,
+  place: Place,
+  kind: Kind,
+  name: Name,
+  is_entrance: Bool = false,
+) -> Int {
+  claim if succeeds { state.keeps_doors(old state, except: none) }
+  claim if succeeds { history.keeps_rows(old state, state, stamp.version - 1) }
+
+  Added { id, lane, .. } = add_thing(edit state, view, stamp, place, kind)
+  mark = Landmark(name, stamp.version, kind is :junction, is_entrance, state.with_later_lanes(lane))
+  state.landmarks.insert(id, mark)
+  id
 }
 
 // A new thing's id, its lane on the carrier's map, and the lane that that one is today.

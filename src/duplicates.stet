@@ -3,7 +3,7 @@ import format { Flat }
 import json { Json }
 import server/http { Request, Response, Staff }
 import server/verbs { Verbs }
-import ./addresses { DoorReply }
+import ./addresses { AddressReply }
 import ./paging { PageQuery }
 import ./refusals { Refusal }
 import ./reviews { candidates }
@@ -45,14 +45,14 @@ pub fn decide(edit state: State, id: Int, verdict: Verdict) -> Bool {
   not shifting.settle(edit state, id, survivor)
 }
 
-data ReviewReply { door: DoorReply, added_by: Text, candidates: List<Int> }
+data ReviewReply { door: AddressReply, added_by: Text, candidates: List<Int> }
 data ReviewsReply { duplicates: List<ReviewReply>, next: Text? }
 ReviewsReply is Json { writes_null = true }
 
 fn list_reviews(_: Staff<Text>, request: Request, query: PageQuery) -> ReviewsReply {
   database.read(request, state => {
     page = state.reviews.all().page(query.from, query.limit, (id, review) => {
-      door = addresses.door_reply(state, id)
+      door = addresses.address_reply(state, id)
       ReviewReply { door, added_by: review.added_by, candidates: candidates(state, review) }
     })
 
@@ -60,13 +60,13 @@ fn list_reviews(_: Staff<Text>, request: Request, query: PageQuery) -> ReviewsRe
   })
 }
 
-data VerdictReply is Json { door: Flat<DoorReply>, is_order_in_doubt: Bool }
+data VerdictReply is Json { door: Flat<AddressReply>, is_order_in_doubt: Bool }
 
 fn decide_review(caller: Staff<Text>, request: Request, id: Int, verdict: Verdict) -> Response {
   database.write(request, caller, (state, _) => {
     is_order_in_doubt = decide(edit state, id, verdict) catch refusal { fail refusal.to_error() }
     http.json_of(200, VerdictReply {
-      door: Flat(addresses.door_reply(state, id)),
+      door: Flat(addresses.address_reply(state, id)),
       is_order_in_doubt,
     })
   })

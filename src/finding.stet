@@ -150,7 +150,7 @@ pub fn entrance(state: State, given: Label) -> Int {
   only(ids, if_none: :unknown_entrance)
 }
 
-// The part of a lane between two of its junctions.
+// The part of a lane between two of its junctions, by their ids.
 pub data Passage { lane: Int, from: Int, to: Int }
 
 // Finds the lane that joins two junctions on that map. The ids are those that it has there.

@@ -29,8 +29,14 @@ pub data Landmark {
   merged: Merged? = none,
 }
 
-pub fn Landmark.new(name: Name, version: Int, is_junction: Bool) -> Landmark {
-  Landmark { names: [Naming { version, name }], is_junction }
+pub fn Landmark.new(
+  name: Name,
+  version: Int,
+  is_junction: Bool,
+  is_entrance: Bool = false,
+  take lanes: List<Int> = [],
+) -> Landmark {
+  Landmark { names: [Naming { version, name }], is_junction, is_entrance, lanes }
 }
 
 // The last name to be synced is the current one.

@@ -157,7 +157,7 @@ pub spec fn shown(spots: [Spot], view: View) -> [Thing] {
   spots.filter_map(spot => if spot.is_on(view) { spot.thing_on(view) } else { none })
 }
 
-// All that the versions up to this one know of a lane, apart from its closures.
+// The spots that had been put by that version, each without what later ones did to it.
 pub spec fn as_of(spots: [Spot], version: Int) -> [Spot] {
   spots.filter_map(spot => if spot.since() <= version { spot_as_of(spot, version) } else { none })
 }

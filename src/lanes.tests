@@ -33,7 +33,7 @@ test "a view shows the downloaded version and the carrier's own, and no others" 
   expect lane.position(view, 3) == 3 and lane.position(view, 5) is none
 }
 
-test "a shifted door is in its old place on old maps, and takes its new stretch's closures" {
+test "a door that shifts into a closed passage is still in its old place on old maps" {
   var lane = sample_lane()
   lane.add_past(1, :up, junction(5), stamp(1))
   lane.close(5, 2, 1, View { version: 1 })

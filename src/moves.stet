@@ -37,6 +37,6 @@ fn move_door(caller: Staff<Text>, request: Request, id: Int, move: Move) -> Resp
   database.write(request, caller, (state, tx) => {
     door = addresses.door_on_map(state, id)
     apply(edit state, tx.user_id, door, move) catch refusal { fail refusal.to_error() }
-    http.json_of(200, addresses.door_reply(state, door))
+    http.json_of(200, addresses.address_reply(state, door))
   })
 }

@@ -937,7 +937,7 @@ fn World.check_descriptions(self) {
     found = finding.door(@state, view, Description.read(text) else panic("unreadable"))
     expect found == id and @state.surviving_door(found) == survivor
     if @removed.has(survivor) { continue }
-    reply = addresses.door_reply(@state, found)
+    reply = addresses.address_reply(@state, found)
     expect reply.id == survivor
     expect finding.door(@state, @state.current(), reply.address) == survivor
   }
