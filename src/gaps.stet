@@ -99,7 +99,7 @@ pub spec fn may_duplicate(
 
 // Whether the view has every spot on the lane, so that no door there is news to its carrier.
 pub fn has_seen_all(spots: [Spot], view: View) -> Bool {
-  claim every at: Int, other: Int, side: Side, origins: Origins? {
+  claim every at in 0..spots.size, other: Int, side: Side, origins: Origins? {
     if result { not may_duplicate(spots, at, other, side, view, origins) }
   }
 
