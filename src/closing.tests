@@ -222,7 +222,7 @@ test "a closure just between two twins stops their merge, even under a later, lo
     (sofia, caio) = (map_two_wells(the_well()), new_carrier("caio"))
     _ = sync(caio, 3, [close("Escada Azul", "#5", "#4")])
     _ = sync(caio, 4, [close("Escada Azul", "the bus stop", "the chapel")])
-    expect refusal(scenes.try_merge(sofia, 5, 4)) == "409 cannot_merge"
+    expect refusal(scenes.try_merge_twin(sofia, 5, 4)) == "409 cannot_merge"
 
     _ = sync(caio, 5, [reopen("Escada Azul", "#5", "#4")])
     _ = merge_twin(sofia, 5, 4)

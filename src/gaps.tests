@@ -2,7 +2,7 @@
 import server/scenarios { TestClient }
 import ./scenes {
   ask_the_way, door, escada_azul, log_in, map_the_hill, merge_door, merge_twin, new_carrier, split,
-  step_texts, sync, waiting, walk, with_server,
+  step_texts, sync, try_keep_both_doors, waiting, walk, with_server,
 }
 
 const past_the_first = "just past the first door on the left above the bus stop"
@@ -27,7 +27,7 @@ test "cases 6 and 7: a door that's synced after a merge of lanes waits for the o
     expect waiting(sofia).ends_with("10{candidates}")
 
     for (id, older) in [(7, 4), (8, 5), (10, 9)] { expect not merge_door(sofia, id, older) }
-    expect sofia.post("/duplicates/9", `{"verdict":"different"}`).status() == 200
+    expect try_keep_both_doors(sofia, 9).status() == 200
     expect walk(sofia, 3) == "1 4l 9l 5l 2"
     expect step_texts(ask_the_way(sofia, "the bus stop", 5))[0].contains("the third door")
   })

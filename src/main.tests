@@ -8,7 +8,8 @@ import ./changes { Change }
 import ./scenes {
   add_member, ask_the_way, step_texts, close, reopen, upload, rename, look_up, door, landmark,
   map_beco_do_sol, split, entrance, junction, lane, log_in, new_carrier, refusal, sync, try_sync,
-  walk, map_twice, past_doors, row_of_doors, with_server,
+  walk, map_twice, merge_door, try_merge_door, try_merge_twin, try_keep_both_doors, try_move,
+  past_doors, row_of_doors, with_server,
 }
 
 test "only a supervisor adds members and lists them" with scenarios {
@@ -628,10 +629,10 @@ test "doors in one gap go to a supervisor, however their carriers described it" 
     expect listed.json_at("duplicates.0.candidates") == "[9]"
     expect ana.get("/doors/10").json_at("is_possible_duplicate") == "true"
     expect ana.get("/duplicates").status() == 403
-    expect ana.post("/duplicates/10", `{"verdict":"different"}`).status() == 403
+    expect try_keep_both_doors(ana, 10).status() == 403
 
-    verdict = sofia.post("/duplicates/10", `{"verdict":"different"}`)
-    expect verdict.int_at("id") == 10 and not is_in_doubt(verdict)
+    verdict = try_keep_both_doors(sofia, 10)
+    expect verdict.int_at("id") == 10 and verdict.json_at("is_order_in_doubt") == "false"
     expect sofia.get("/duplicates").int_at("duplicates.size") == 0
     expect walk(ana, 3) == "1 4r 11l 13l 5l 12r 9l 6r 10l 7l 8l 2"
   })
@@ -646,10 +647,9 @@ test "a merged door's id and descriptions lead to the door that stays" with scen
     }
 
     expect walk(ana, 3) == "1 4r 11l 10l 9l 5l 6r 7l 8l 2"
-    expect refusal(sofia.post("/duplicates/11", `{"verdict":"same","door":5}`))
-      == "409 not_a_candidate"
-    expect sofia.post("/duplicates/11", `{"verdict":"same","door":10}`).int_at("id") == 10
-    expect sofia.post("/duplicates/10", `{"verdict":"same","door":9}`).int_at("id") == 9
+    expect refusal(try_merge_door(sofia, 11, 5)) == "409 not_a_candidate"
+    expect try_merge_door(sofia, 11, 10).int_at("id") == 10
+    expect try_merge_door(sofia, 10, 9).int_at("id") == 9
     expect walk(ana, 3) == "1 4r 9l 5l 6r 7l 8l 2"
 
     expect look_up(ana, 4, "first door on the left above the bakery").int_at("id") == 9
@@ -694,10 +694,9 @@ test "a supervisor puts two doors in order, and old descriptions still find each
 
     expect walk(ana, 3) == "1 4r 10l 9l 5l 6r 7l 8l 2"
 
-    move = `{"map_version":3,"side":"left","at":"just past the second door on the left above the bakery"}`
-    expect ana.post("/doors/10/move", move).status() == 403
-    expect sofia.post("/doors/4/move", move).status() == 404
-    expect sofia.post("/doors/10/move", move).text_at("address")
+    expect try_move(ana, 10, 3, "left", past_doors(2)).status() == 403
+    expect try_move(sofia, 4, 3, "left", past_doors(2)).status() == 404
+    expect try_move(sofia, 10, 3, "left", past_doors(2)).text_at("address")
       == "second door on the left above the bakery, Beco do Sol"
 
     expect walk(ana, 3) == "1 4r 9l 10l 5l 6r 7l 8l 2"
@@ -711,11 +710,10 @@ test "a moved door is still a candidate for a door that its mover added offline"
     (sofia, ana) = (log_in("sofia"), new_carrier("ana"))
     map_beco_do_sol(ana)
     _ = add_to_first_map(ana, "right", "just above the bakery")
-    move = `{"map_version":2,"side":"left","at":"just above the bakery"}`
-    expect sofia.post("/doors/9/move", move).status() == 200
+    expect try_move(sofia, 9, 2, "left", "just above the bakery").status() == 200
 
     expect add_to_first_map(sofia, "left", "just above the bakery") == "[10]"
-    expect sofia.post("/duplicates/10", `{"verdict":"same","door":9}`).int_at("id") == 9
+    expect try_merge_door(sofia, 10, 9).int_at("id") == 9
   })
 }
 
@@ -730,28 +728,17 @@ test "directions warn while they count a door that may be a duplicate" with scen
     expect ask_the_way(ana, "the bus stop", each(5, 10)).json_at("is_count_in_doubt") == "true"
     expect ask_the_way(ana, "the bus stop", 6).json_at("is_count_in_doubt") == "false"
 
-    expect sofia.post("/duplicates/10", `{"verdict":"different"}`).status() == 200
+    expect try_keep_both_doors(sofia, 10).status() == 200
     expect ask_the_way(ana, "the bus stop", 5).json_at("is_count_in_doubt") == "false"
   })
 }
-
-fn merge_into(supervisor: TestClient, id: Int, other: Int) -> Reply {
-  reply = supervisor.post(
-    "/duplicates/{id}",
-    json.object().put("verdict", "same").put("door", other).finish(),
-  )
-  expect reply.status() == 200 and reply.int_at("id") == other
-  reply
-}
-
-fn is_in_doubt(verdict: Reply) -> Bool { json.decode<Bool>(verdict.json_at("is_order_in_doubt")) }
 
 test "merging both pairs leaves a third door third, and old descriptions still find each"
     with scenarios {
   with_server(() => {
     sofia = map_twice(row_of_doors(2), row_of_doors(3))
-    replies = each([7, 8], [8, 7]).map(id => merge_into(sofia, id, id - 2))
-    expect walk(sofia, 3) == "1 4r 5l 6l 9l 2" and not replies.any(is_in_doubt)
+    doubts = each([7, 8], [8, 7]).map(id => merge_door(sofia, id, id - 2))
+    expect walk(sofia, 3) == "1 4r 5l 6l 9l 2" and not doubts.has(true)
     expect sofia.get("/map").int_at("map_version") == 5
     expect sofia.get("/doors/9").text_at("address")
       == "third door on the left above the bakery, Beco do Sol"
@@ -766,11 +753,11 @@ test "a shifted door keeps its review, and a verdict against the known orders is
     with scenarios {
   with_server(() => {
     sofia = map_twice(row_of_doors(2), row_of_doors(2))
-    reply = merge_into(sofia, 7, 6)
-    expect walk(sofia, 3) == "1 4r 5l 6l 8l 2" and not is_in_doubt(reply)
+    expect not merge_door(sofia, 7, 6)
+    expect walk(sofia, 3) == "1 4r 5l 6l 8l 2"
     expect sofia.get("/duplicates").int_at("duplicates.0.door.id") == 8
 
-    expect is_in_doubt(merge_into(sofia, 8, 5)) and walk(sofia, 3) == "1 4r 5l 6l 2"
+    expect merge_door(sofia, 8, 5) and walk(sofia, 3) == "1 4r 5l 6l 2"
   })
 }
 
@@ -782,8 +769,8 @@ test "a merged door shifts out of a closed passage, which stays closed" with sce
         + [split("the well", past_doors(1)), close("Beco do Sol", "the well", "the water tank")],
     )
 
-    reply = merge_into(sofia, 6, 5)
-    expect walk(sofia, 3) == "1 4r 5l 7 2" and not is_in_doubt(reply)
+    expect not merge_door(sofia, 6, 5)
+    expect walk(sofia, 3) == "1 4r 5l 7 2"
     expect step_texts(ask_the_way(sofia, "the bus stop", 5))
       == ["From the bus stop, walk up Beco do Sol to the first door on the left above the bakery."]
 
@@ -798,7 +785,7 @@ test "the order is in doubt if a landmark would have to move" with scenarios {
       row_of_doors(1) + [landmark("the bar", "right", past_doors(1))],
     )
 
-    expect is_in_doubt(merge_into(sofia, 7, 6)) and walk(sofia, 3) == "1 4r 8r 5r 6l 2"
+    expect merge_door(sofia, 7, 6) and walk(sofia, 3) == "1 4r 8r 5r 6l 2"
   })
 }
 
@@ -806,9 +793,9 @@ test "a hundred pairs are merged in order, and leave room on the lane" with scen
   with_server(() => {
     sofia = map_twice(row_of_doors(100), row_of_doors(101))
     anas = List.filled_by(100, i => 5 + i)
-    replies = each(anas, anas.reversed()).map(id => merge_into(sofia, id + 100, id))
+    doubts = each(anas, anas.reversed()).map(id => merge_door(sofia, id + 100, id))
     expect walk(sofia, 3) == "1 4r {anas.map(id => "{id}l").join(" ")} 205l 2"
-    expect not replies.any(is_in_doubt)
+    expect not doubts.has(true)
     _ = sync(sofia, 103, [door("left", past_doors(101))])
   })
 }
@@ -819,7 +806,7 @@ test "the fewest doors shift, and in a tie the one that stays keeps its place" w
     (count, expected) = each((2, "1 4r 6r 5l 8l 2"), (3, "1 4r 5l 8l 9l 6r 2"))
     sofia = map_twice(row_of_doors(1), [landmark("the chapel", "right", "just above the bakery")])
     _ = sync(sofia, 1, row_of_doors(count))
-    expect not is_in_doubt(merge_into(sofia, 7, 5)) and walk(sofia, 3) == expected
+    expect not merge_door(sofia, 7, 5) and walk(sofia, 3) == expected
   })
 }
 
@@ -828,7 +815,7 @@ test "of equally good places, the door that stays takes the nearest to its dupli
   with_server(() => {
     sofia = map_twice(row_of_doors(1), row_of_doors(3))
     _ = sync(sofia, 1, [landmark("the chapel", "right", "just above the bakery")])
-    expect not is_in_doubt(merge_into(sofia, 6, 5)) and walk(sofia, 3) == "1 4r 9r 5l 7l 8l 2"
+    expect not merge_door(sofia, 6, 5) and walk(sofia, 3) == "1 4r 9r 5l 7l 8l 2"
   })
 }
 
@@ -839,7 +826,7 @@ test "a merge that needs a shift is in doubt on a full lane, and one that needs 
       each((7, 0, true, "8l 5l 6l"), (7, 1, false, "5l 8l 6l"), (8, 0, false, "7l 5l 6l"))
     sofia = map_twice(row_of_doors(2), row_of_doors(2))
     _ = sync(sofia, 3, List.filled(993 - room, door("right", "just below the water tank")))
-    expect is_in_doubt(merge_into(sofia, id, id - 2)) == is_doubtful
+    expect merge_door(sofia, id, id - 2) == is_doubtful
     expect walk(sofia, 3).starts_with("1 4r {expected} ")
   })
 }
@@ -850,19 +837,18 @@ test "a move drops what was known of a door's place, and a pair on two lanes is 
     sofia = map_twice(row_of_doors(2), row_of_doors(3))
     _ = sync(sofia, 3, [lane("Escada Azul", "the bus stop", "the water tank", "stairway")])
     for (id, at) in [(9, "just above the bakery"), (8, "just above the bus stop, Escada Azul")] {
-      move = json.object().put("map_version", 4).put("side", "left").put("at", at)
-      expect sofia.post("/doors/{id}/move", move.finish()).status() == 200
+      expect try_move(sofia, id, 4, "left", at).status() == 200
     }
 
-    expect not is_in_doubt(merge_into(sofia, 7, 5)) and walk(sofia, 3) == "1 4r 9l 5l 6l 2"
-    expect is_in_doubt(merge_into(sofia, 8, 6)) and walk(sofia, 3) == "1 4r 9l 5l 6l 2"
+    expect not merge_door(sofia, 7, 5) and walk(sofia, 3) == "1 4r 9l 5l 6l 2"
+    expect merge_door(sofia, 8, 6) and walk(sofia, 3) == "1 4r 9l 5l 6l 2"
   })
 }
 
 // Merges both pairs of two doors that Ana and Bia each mapped, which leaves "1 4r 5l 6l 2".
 fn merge_two_pairs() -> TestClient {
   sofia = map_twice(row_of_doors(2), row_of_doors(2))
-  for id in [7, 8] { _ = merge_into(sofia, id, id - 2) }
+  for id in [7, 8] { _ = merge_door(sofia, id, id - 2) }
   sofia
 }
 
@@ -889,7 +875,7 @@ test "what's added from an old map stands past the doors that its own were merge
 test "a sync is refused if its map has a thing between two doors that are now one" with scenarios {
   with_server(() => {
     sofia = map_twice(row_of_doors(1), row_of_doors(1))
-    _ = merge_into(sofia, 6, 5)
+    _ = merge_door(sofia, 6, 5)
     map = sofia.get("/map").body
     reply = try_sync(log_in("ana"), 3, [junction("the well"), door("right", past_doors(1))])
     expect refusal(reply) == "409 order_changed" and reply.text_at("field") == "changes[1]"
@@ -902,14 +888,12 @@ test "a door that's moved by an old map is put in order too, or the move is refu
   with_server(() => {
     sofia = map_twice(row_of_doors(2), row_of_doors(3))
     _ = sync(sofia, 3, [door("right", "just above the bus stop")])
-    for id in [7, 8] { _ = merge_into(sofia, id, id - 2) }
+    for id in [7, 8] { _ = merge_door(sofia, id, id - 2) }
     expect walk(sofia, 3) == "1 10r 4r 5l 6l 9l 2"
 
     // On version 3 the doors were 7, 8, 9, 5 and 6.
-    move = json.object().put("map_version", 3).put("side", "right")
-    expect refusal(sofia.post("/doors/10/move", move.put("at", past_doors(3)).finish()))
-      == "409 order_changed"
-    expect sofia.post("/doors/10/move", move.put("at", past_doors(5)).finish()).status() == 200
+    expect refusal(try_move(sofia, 10, 3, "right", past_doors(3))) == "409 order_changed"
+    expect try_move(sofia, 10, 3, "right", past_doors(5)).status() == 200
     expect walk(sofia, 3) == "1 4r 5l 6l 9l 10r 2"
   })
 }
@@ -1016,19 +1000,15 @@ fn set_up_carrier(name: Str) -> Customer {
     == 201
   _ = look_up(carrier, version + 1, "first door on the left above {name} gate")
   _ = ask_the_way(carrier, "{name} gate", first)
-  _ = sofia.post("/duplicates/{second}", "\{\"verdict\":\"same\",\"door\":{first}}")
-  move = json.object().put("map_version", version).put("at", place).put("side", "right")
-  _ = sofia.post("/doors/{first}/move", move.finish())
+  _ = try_merge_door(sofia, second, first)
+  _ = try_move(sofia, first, version, "right", place)
   mistake = sync(carrier, version, [door("right", "just below {name} well")]).int_at("ids.0")
   expect sofia.post("/doors/{mistake}/remove", "").status() == 200
 
   inns = [carrier, sofia].map(
     it => sync(it, version, [landmark("{name} inn", "left", place)]).int_at("ids.0")
   )
-  expect sofia.post(
-    "/twins/{inns[1]}",
-    json.object().put("verdict", "same").put("as", inns[0]).finish(),
-  ).status() == 200
+  expect try_merge_twin(sofia, inns[1], inns[0]).status() == 200
   _ = sync(spare, version, [landmark("{name} inn", "left", place)])
 
   for leaver in ["{name}-spare", "{name}-gone"] { expect disable(sofia, leaver) == 204 }

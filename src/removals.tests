@@ -5,31 +5,20 @@ import server/scenarios { Reply, TestClient, kill, start }
 import ./scenes {
   ask_the_way, close, door, entrance, junction, landmark, lane, log_in, look_up, new_carrier,
   past_doors, refusal, row_of_doors, step_texts, sync, try_sync, split, upload, waiting, walk,
-  with_server, map_twice, map_the_bakery,
+  with_server, map_twice, map_the_bakery, merge_door, merge_twin, try_merge_door, try_merge_twin,
+  try_move,
 }
 
 // Makes version 1, in which lane 3 reads "1 4r 5l 6l 7l 2" on the way up. Returns the supervisor.
 fn map_three_doors() -> TestClient {
   sofia = log_in("sofia")
-  street = [
-    entrance("the bus stop"),
-    junction("the water tank"),
-    lane("Beco do Sol", "the bus stop", "the water tank"),
-    landmark("the bakery", "right", "just above the bus stop"),
-  ]
-
-  _ = sync(sofia, 0, street + row_of_doors(3))
+  map_the_bakery(sofia, row_of_doors(3))
   sofia
 }
 
 fn try_remove(member: TestClient, id: Int) -> Reply { member.post("/doors/{id}/remove", "") }
 
 fn remove(supervisor: TestClient, id: Int) { expect try_remove(supervisor, id).status() == 200 }
-
-fn try_move(supervisor: TestClient, id: Int, map_version: Int, at: Str) -> Reply {
-  move = json.object().put("map_version", map_version).put("side", "left").put("at", at)
-  supervisor.post("/doors/{id}/move", move.finish())
-}
 
 test "case 1: a removed door is no longer shown or counted, even after a restart" with scenarios {
   with_server(() => {
@@ -62,7 +51,7 @@ test "case 2: a removed door has no address or directions, and can't be moved or
     for reply in [
       sofia.get("/doors/6"),
       ask_the_way(sofia, "the bus stop", 6),
-      try_move(sofia, 6, each(1, 2), "just above the bakery"),
+      try_move(sofia, 6, each(1, 2), "left", "just above the bakery"),
       try_remove(sofia, 6),
     ] {
       expect refusal(reply) == "410 door_removed"
@@ -109,7 +98,7 @@ test "a change or a move from an old map still counts a removed door" with scena
     remove(sofia, 6)
     _ = sync(ana, 1, [door("right", past_doors(2)), door("right", past_doors(3))])
     expect walk(ana, 3) == "1 4r 5l 8r 7l 9r 2"
-    expect try_move(sofia, 9, 1, past_doors(2)).status() == 200
+    expect try_move(sofia, 9, 1, "left", past_doors(2)).status() == 200
     expect walk(ana, 3) == "1 4r 5l 9l 8r 7l 2"
   })
 }
@@ -141,15 +130,6 @@ fn add_one_door_each(names: [Str]) {
   }
 }
 
-fn try_merge(supervisor: TestClient, id: Int, older: Int) -> Reply {
-  verdict = json.object().put("verdict", "same").put("door", older).finish()
-  supervisor.post("/duplicates/{id}", verdict)
-}
-
-fn merge(supervisor: TestClient, id: Int, older: Int) {
-  expect try_merge(supervisor, id, older).json_at("is_order_in_doubt") == "false"
-}
-
 test "case 5: a removed door doesn't wait, and is nobody's candidate" with scenarios {
   with_server(() => {
     sofia = map_three_doors()
@@ -159,13 +139,13 @@ test "case 5: a removed door doesn't wait, and is nobody's candidate" with scena
     remove(sofia, 8)
     expect waiting(sofia) == "10[9]"
     expect sofia.get("/doors/9").json_at("is_possible_duplicate") == "false"
-    expect refusal(try_merge(sofia, 10, 8)) == "409 not_a_candidate"
-    expect refusal(try_merge(sofia, 9, 8)) == "404 unknown_review"
+    expect refusal(try_merge_door(sofia, 10, 8)) == "409 not_a_candidate"
+    expect refusal(try_merge_door(sofia, 9, 8)) == "404 unknown_review"
 
     remove(sofia, 10)
     expect waiting(sofia) == "" and walk(sofia, 3) == "1 4r 9l 5l 6l 7l 2"
     expect ask_the_way(sofia, "the bus stop", 7).json_at("is_count_in_doubt") == "false"
-    expect refusal(try_merge(sofia, 10, 9)) == "404 unknown_review"
+    expect refusal(try_merge_door(sofia, 10, 9)) == "404 unknown_review"
   })
 }
 
@@ -173,7 +153,7 @@ test "case 6: a merged door's id removes the door that stays" with scenarios {
   with_server(() => {
     sofia = map_three_doors()
     add_one_door_each(["ana", "bia"])
-    merge(sofia, 9, 8)
+    expect not merge_door(sofia, 9, 8)
     expect try_remove(sofia, 9).body == `{"id":8,"map_version":5}`
     expect walk(sofia, 3) == "1 4r 5l 6l 7l 2"
 
@@ -181,7 +161,7 @@ test "case 6: a merged door's id removes the door that stays" with scenarios {
     for reply in [
       sofia.get("/doors/{id}"),
       ask_the_way(sofia, "the bus stop", id),
-      try_move(sofia, id, 5, past_doors(0)),
+      try_move(sofia, id, 5, "left", past_doors(0)),
       try_remove(sofia, id),
     ] {
       expect refusal(reply) == "410 door_removed"
@@ -197,13 +177,13 @@ test "a candidate goes with the door that it was merged into, wherever that has 
   with_server(() => {
     sofia = map_three_doors()
     add_one_door_each(["ana", "bia", "caio", "davi"])
-    merge(sofia, 9, 8)
+    expect not merge_door(sofia, 9, 8)
     _ = sync(sofia, 6, [lane("Rua Alta", "the bus stop", "the water tank")])
-    expect try_move(sofia, 8, 7, "just above the bus stop, Rua Alta").status() == 200
+    expect try_move(sofia, 8, 7, "left", "just above the bus stop, Rua Alta").status() == 200
 
     remove(sofia, 8)
     expect waiting(sofia) == "11[10]" and walk(sofia, 12) == "1 2"
-    expect refusal(try_merge(sofia, 11, 9)) == "409 not_a_candidate"
+    expect refusal(try_merge_door(sofia, 11, 9)) == "409 not_a_candidate"
   })
 }
 
@@ -225,17 +205,13 @@ test "two doors keep the order that was known through a removed one" with scenar
   with_server(() => {
     // Only door 6, which Bia mapped as 7, says that Ana's 5 is below Bia's 8.
     sofia = map_twice(row_of_doors(2), row_of_doors(2))
-    merge(sofia, 7, 6)
+    expect not merge_door(sofia, 7, 6)
     remove(sofia, 6)
 
     _ = sync(sofia, 1, row_of_doors(3))
-    merge(sofia, 9, 8)
+    expect not merge_door(sofia, 9, 8)
     expect walk(sofia, 3) == "1 4r 5l 8l 10l 11l 2"
   })
-}
-
-fn merge_twin(supervisor: TestClient, id: Int, older: Int) -> Reply {
-  supervisor.post("/twins/{id}", json.object().put("verdict", "same").put("as", older).finish())
 }
 
 // Makes version 2, in which lanes 5 and 6 are empty copies of Rua Alta. Returns the supervisor.
@@ -257,15 +233,15 @@ test "that order is still known once its lane has joined another" with scenarios
 
     // Only door 7, which Bia mapped as 10, says that her 9 is below Ana's 8.
     for name in ["ana", "bia"] { _ = sync(new_carrier(name), 2, row_on_rua_alta(2)) }
-    merge(sofia, 10, 7)
+    expect not merge_door(sofia, 10, 7)
     is_removed_first = each(false, true)
     if is_removed_first { remove(sofia, 7) }
-    expect merge_twin(sofia, 6, 5).status() == 200
+    _ = merge_twin(sofia, 6, 5)
     if not is_removed_first { remove(sofia, 7) }
     expect walk(sofia, 5) == "1 9l 8l 2"
 
     _ = sync(sofia, 2, row_on_rua_alta(3))
-    merge(sofia, 13, 9)
+    expect not merge_door(sofia, 13, 9)
     expect walk(sofia, 5) == "1 11l 12l 9l 8l 2"
   })
 }
@@ -274,16 +250,17 @@ test "two bars can be merged once the door between them is removed" with scenari
   with_server(() => {
     sofia = map_three_doors()
     _ = sync(sofia, 1, [1, 2].map(count => landmark("the bar", "right", past_doors(count))))
-    expect refusal(merge_twin(sofia, 9, 8)) == "409 cannot_merge"
+    expect refusal(try_merge_twin(sofia, 9, 8)) == "409 cannot_merge"
     remove(sofia, 6)
-    expect merge_twin(sofia, 9, 8).status() == 200 and walk(sofia, 3) == "1 4r 5l 8r 7l 2"
+    _ = merge_twin(sofia, 9, 8)
+    expect walk(sofia, 3) == "1 4r 5l 8r 7l 2"
   })
 }
 
 test "what an old map puts past a removed door goes where that door last stood" with scenarios {
   with_server(() => {
     sofia = map_twice(row_of_doors(2), row_of_doors(1))
-    merge(sofia, 7, 6)
+    expect not merge_door(sofia, 7, 6)
     remove(sofia, 6)
     more = upload("more", 1, [door("right", past_doors(1))], [3])
     expect log_in("bia").post("/syncs", more).status() == 201
@@ -294,7 +271,7 @@ test "what an old map puts past a removed door goes where that door last stood" 
 test "a removed door's last place gives way to the doors that are still there" with scenarios {
   with_server(() => {
     sofia = map_twice(row_of_doors(1), row_of_doors(1))
-    merge(sofia, 6, 5)
+    expect not merge_door(sofia, 6, 5)
     between = [door("right", past_doors(1))]
     expect refusal(try_sync(sofia, 3, between)) == "409 order_changed"
     remove(sofia, 5)
@@ -312,7 +289,7 @@ test "on a merged lane too, what's put past a removed door stays between that do
     _ = sync(sofia, 3, [door("left", "just above the bus stop, #6")] + row_on_rua_alta(1))
     is_removed_first = each(false, true)
     if is_removed_first { remove(sofia, 7) }
-    expect merge_twin(sofia, 6, 5).status() == 200
+    _ = merge_twin(sofia, 6, 5)
     if not is_removed_first { remove(sofia, 7) }
 
     count = each("left above the bus stop", "right below the water tank")
@@ -336,7 +313,7 @@ test "what's put past a removed door keeps its place through two merges of rever
     )
     _ = sync(sofia, 2, [door("left", "just above the bus stop, #6")] + row_on_rua_alta(1))
     remove(sofia, 7)
-    for (id, older) in [(6, 5), (5, 3)] { expect merge_twin(sofia, id, older).status() == 200 }
+    for (id, older) in [(6, 5), (5, 3)] { _ = merge_twin(sofia, id, older) }
 
     count = each("left above the bus stop", "right below the water tank")
     _ = sync(sofia, 2, [split("the well", "just past the first door on the {count}, #6")])
@@ -354,7 +331,7 @@ test "when a door is removed twice, merged into and counted from at once, no oth
     statuses = simulate(only: [], () => tasks.map_index(4, i => match i {
       0 => try_remove(sofia, 8).status()
       1 => try_remove(rui, 8).status()
-      2 => try_merge(rui, 9, 8).status()
+      2 => try_merge_door(rui, 9, 8).status()
       else => try_sync(ana, 2, [door("right", past_doors(1))]).status()
     }))
 
@@ -391,7 +368,7 @@ test "two doors with only a removed door between them are merged with no doubt" 
     }
 
     expect walk(sofia, 3) == "1 4l 7l 8l 6l 2" and waiting(sofia) == "8[7]"
-    merge(sofia, 8, 7)
+    expect not merge_door(sofia, 8, 7)
     expect walk(sofia, 3) == "1 4l 7l 6l 2"
   })
 }

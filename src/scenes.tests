@@ -62,28 +62,28 @@ pub fn reopen(lane_name: Str, from: Str, to: Str) -> Text {
   change("reopen_passage", [("lane", lane_name), ("from", from), ("to", to)])
 }
 
-// Makes version 1, in which lane 3 reads "1 4r 5l 6r 7l 8l 2" on the way up. That's the bus stop,
-// the bakery, four doors and the water tank.
+// Makes version 1, in which lane 3 reads "1 4r 2" on the way up, before any more changes. That's
+// the bus stop, the bakery and the water tank.
+pub fn map_the_bakery(carrier: TestClient, more: [Text] = []) {
+  _ = sync(
+    carrier,
+    0,
+    [
+      entrance("the bus stop"),
+      junction("the water tank"),
+      lane("Beco do Sol", "the bus stop", "the water tank"),
+      landmark("the bakery", "right", "just above the bus stop"),
+    ] + more,
+  )
+}
+
+// As that, with four doors, so that lane 3 reads "1 4r 5l 6r 7l 8l 2".
 pub fn map_beco_do_sol(carrier: TestClient) {
-  _ = sync(carrier, 0, [
-    entrance("the bus stop"),
-    junction("the water tank"),
-    lane("Beco do Sol", "the bus stop", "the water tank"),
-    landmark("the bakery", "right", "just above the bus stop"),
+  map_the_bakery(carrier, [
     door("left", "just above the bakery"),
     door("right", "just past the first door on the left above the bakery"),
     door("left", "just past the first door on the right above the bakery"),
     door("left", "just past the second door on the left above the bakery"),
-  ])
-}
-
-// Makes version 1, in which lane 3 reads "1 4r 2" on the way up.
-pub fn map_the_bakery(carrier: TestClient) {
-  _ = sync(carrier, 0, [
-    entrance("the bus stop"),
-    junction("the water tank"),
-    lane("Beco do Sol", "the bus stop", "the water tank"),
-    landmark("the bakery", "right", "just above the bus stop"),
   ])
 }
 
@@ -157,21 +157,36 @@ pub fn waiting(supervisor: TestClient) -> Text {
     .join(" ")
 }
 
-pub fn try_merge(supervisor: TestClient, id: Int, older: Int) -> Reply {
+pub fn try_merge_twin(supervisor: TestClient, id: Int, older: Int) -> Reply {
   supervisor.post("/twins/{id}", json.object().put("verdict", "same").put("as", older).finish())
 }
 
 // Returns the version that the merge made.
 pub fn merge_twin(supervisor: TestClient, id: Int, older: Int) -> Int {
-  reply = try_merge(supervisor, id, older)
+  reply = try_merge_twin(supervisor, id, older)
   expect reply.status() == 200 and reply.int_at("id") == older
   reply.int_at("map_version")
 }
 
+pub fn try_merge_door(supervisor: TestClient, id: Int, older: Int) -> Reply {
+  verdict = json.object().put("verdict", "same").put("door", older).finish()
+  supervisor.post("/duplicates/{id}", verdict)
+}
+
 // Returns whether the order is in doubt.
 pub fn merge_door(supervisor: TestClient, id: Int, older: Int) -> Bool {
-  verdict = json.object().put("verdict", "same").put("door", older).finish()
-  json.decode<Bool>(supervisor.post("/duplicates/{id}", verdict).json_at("is_order_in_doubt"))
+  reply = try_merge_door(supervisor, id, older)
+  expect reply.status() == 200 and reply.int_at("id") == older
+  json.decode<Bool>(reply.json_at("is_order_in_doubt"))
+}
+
+pub fn try_keep_both_doors(supervisor: TestClient, id: Int) -> Reply {
+  supervisor.post("/duplicates/{id}", `{"verdict":"different"}`)
+}
+
+pub fn try_move(supervisor: TestClient, id: Int, map_version: Int, side: Str, at: Str) -> Reply {
+  move = json.object().put("map_version", map_version).put("side", side).put("at", at)
+  supervisor.post("/doors/{id}/move", move.finish())
 }
 
 pub fn closed_on(carrier: TestClient, lane_id: Int) -> Text {

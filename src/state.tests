@@ -65,7 +65,7 @@ fn is_allowed(role: Role, make_edit: fn(edit State)) -> Bool {
 }
 
 // Takes door 5 off the map in that version, as a duplicate of the other.
-fn merge_door(edit state: State, version: Int, other: Int = 4) {
+fn mark_as_duplicate(edit state: State, version: Int, other: Int = 4) {
   state.edit_lane(3, lane => lane.end_spot(1, version))
   state.doors.put(5, Door { lane: 3, same_as: other })
   state.reviews.remove(5)
@@ -80,7 +80,7 @@ test "not even a supervisor changes the past" {
   for version in [1, 2] {
     is_new = version == 2
     expect is_allowed(:supervisor, state => add_door(edit state, version)) == is_new
-    expect is_allowed(:supervisor, state => merge_door(edit state, version)) == is_new
+    expect is_allowed(:supervisor, state => mark_as_duplicate(edit state, version)) == is_new
     expect is_allowed(:supervisor, state => state.edit_landmark(1, it => it.rename("x", version)))
       == is_new
   }
@@ -123,7 +123,7 @@ test "a lane keeps its name, and each thing keeps who added it" {
 test "only a supervisor merges a door or closes a review" {
   role = each(Role.all)
   expect is_allowed(role, state => state.reviews.remove(5)) == (role is :supervisor)
-  expect is_allowed(role, state => merge_door(edit state, 2)) == (role is :supervisor)
+  expect is_allowed(role, state => mark_as_duplicate(edit state, 2)) == (role is :supervisor)
 }
 
 test "only a supervisor dismisses a twin" {
@@ -182,7 +182,7 @@ test "only a supervisor shifts a door, and only in the new version" {
 
 test "a merged door leaves the map, and leads to an older door" {
   expect misplaces_a_door(state => state.doors.put(5, Door { lane: 3, same_as: 4 }))
-  expect misplaces_a_door(state => merge_door(edit state, 2, other: each(1, 5, 9)))
+  expect misplaces_a_door(state => mark_as_duplicate(edit state, 2, other: each(1, 5, 9)))
   expect misplaces_a_door(state => {
     add_door(edit state, 2)
     state.take_off_map(5)
@@ -192,7 +192,7 @@ test "a merged door leaves the map, and leads to an older door" {
 
 test "a merge is never undone" {
   var merged = first_map()
-  merge_door(edit merged, merged.new_version())
+  mark_as_duplicate(edit merged, merged.new_version())
   broken = rule_broken_by(merged, :supervisor, state => {
     put_door_on(edit state, 3, 5, version: 3)
     state.doors.put(5, Door { lane: 3 })
@@ -226,7 +226,8 @@ test "a removal is never undone, and no door is merged into a removed one" {
   var removed = first_map()
   _ = removed.new_version()
   remove_door(edit removed, 4)
-  expect rule_broken_by(removed, :supervisor, state => merge_door(edit state, 3)) == door_rule
+  expect rule_broken_by(removed, :supervisor, state => mark_as_duplicate(edit state, 3))
+    == door_rule
 
   broken = rule_broken_by(removed, :supervisor, state => {
     put_door_on(edit state, 3, 4, version: 3)
@@ -308,7 +309,7 @@ test "a new door has a review of just its candidates, or none if it has none" {
 test "a review is of a door that's on the map" {
   id = each(5, 9)
   broken = rule_broken_by(first_map(), :supervisor, state => {
-    merge_door(edit state, 2)
+    mark_as_duplicate(edit state, 2)
     state.reviews.insert(id, Review { added_by: "ana", others: [4] })
   })
 

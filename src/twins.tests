@@ -5,7 +5,8 @@ import server/scenarios { Reply, TestClient, kill, start }
 import ./scenes {
   close, reopen, entrance, door, junction, landmark, lane, log_in, map_twice, past_doors, refusal,
   rename, split, sync, with_server, walk, ask_the_way, step_texts, look_up, upload, try_sync,
-  row_of_doors, waiting, closed_on, merge_door, merge_twin, try_merge, escada_azul, new_carrier,
+  row_of_doors, waiting, closed_on, merge_door, merge_twin, try_move, try_merge_twin, escada_azul,
+  new_carrier,
 }
 
 fn stairs_past(count: Int) -> Text {
@@ -41,7 +42,7 @@ fn tell_apart(supervisor: TestClient, id: Int) -> Reply {
 // Expects the merge to be refused for that reason, and to change nothing.
 fn expect_obstacle(supervisor: TestClient, id: Int, older: Int, obstacle: Obstacle) {
   map = supervisor.get("/map").body
-  reply = try_merge(supervisor, id, older)
+  reply = try_merge_twin(supervisor, id, older)
   expect refusal(reply) == "409 cannot_merge" and reply.text_at("message") == "{obstacle.message}"
   expect supervisor.get("/map").body == map
 }
@@ -151,7 +152,7 @@ test "case 6: two bars become one, between the doors on either side of each" wit
     expect look_up(sofia, 3, "first door on the left above #9").int_at("id") == 10
     expect look_up(sofia, 4, "first door on the left above the bar").int_at("id") == 10
     expect refusal(look_up(sofia, 4, "first door on the left above #9")) == "404 unknown_landmark"
-    expect try_merge(sofia, 9, 6).status() == 404 and tell_apart(sofia, 9).status() == 404
+    expect try_merge_twin(sofia, 9, 6).status() == 404 and tell_apart(sofia, 9).status() == 404
   })
 }
 
@@ -505,8 +506,7 @@ test "the newer door waits, whichever lane it was on, and keeps its review and i
     extra = [door("left", "just above the bus stop, #5")]
     _ = sync(log_in("ana"), 3, extra)
     _ = sync(log_in("bia"), 3, extra)
-    move = `{"map_version":5,"side":"left","at":"just above the bus stop, #7"}`
-    expect sofia.post("/doors/8/move", move).status() == 200
+    expect try_move(sofia, 8, 5, "left", "just above the bus stop, #7").status() == 200
 
     _ = merge_twin(sofia, 7, 5)
     expect waiting(sofia) == "8[6] 9[8] 10[8,9]"
@@ -625,8 +625,8 @@ test "a move from an old map puts the door on the lane that stays" with scenario
   with_server(() => {
     sofia = map_rua_nova()
     _ = merge_twin(sofia, 7, 5)
-    move = `{"map_version":3,"side":"right","at":"just below the bus stop, Travessa Nova"}`
-    expect sofia.post("/doors/6/move", move).int_at("lane") == 5
+    expect try_move(sofia, 6, 3, "right", "just below the bus stop, Travessa Nova").int_at("lane")
+      == 5
     expect walk(sofia, 5) == "1 6r 10r 9l 8l 2"
   })
 }
@@ -666,7 +666,7 @@ test "when two supervisors merge a lane as a carrier adds to it and closes it, n
     supervisors = [sofia, log_in("rui")]
     changes = [door("left", stairs_past(1)), close("Escada Azul", "the well", "the chapel")]
     statuses = simulate(only: [], () => tasks.map_index(3, i => {
-      if i < 2 { return try_merge(supervisors[i], 12, 7).status() }
+      if i < 2 { return try_merge_twin(supervisors[i], 12, 7).status() }
       bia.post("/syncs", upload("more", 1, changes, [3])).status()
     }))
 
@@ -679,7 +679,7 @@ test "when two supervisors merge a lane as a carrier adds to it and closes it, n
 test "whatever fails, a merge of lanes is saved whole or not at all" with scenarios {
   with_server(() => {
     sofia = map_rua_nova()
-    reply = simulate(() => try_merge(sofia, 7, 5))
+    reply = simulate(() => try_merge_twin(sofia, 7, 5))
     if sofia.get("/map").int_at("map_version") == 3 {
       expect reply.end is not :status(200) and waiting(sofia) == ""
       _ = merge_twin(sofia, 7, 5)
