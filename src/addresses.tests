@@ -19,7 +19,7 @@ fn expect_named(reply: Reply, name: Str) {
   expect refusal(reply) == "400 bad_request" and reply.text_at("message").contains(name)
 }
 
-test "case 8: a lookup refuses a misspelled list of earlier syncs" with scenarios {
+test "a lookup refuses a misspelled list of earlier syncs" with scenarios {
   with_server(() => {
     bia = map_two_doors()
     expect look_up_with(bia, "map_version=1").int_at("id") == 4

@@ -35,7 +35,7 @@ fn map_two_wells(bias: [Text]) -> TestClient {
   sofia
 }
 
-test "case 1: closing a passage of one copy keeps the other copy's closure" with scenarios {
+test "closing a passage of one copy keeps the other copy's closure" with scenarios {
   with_server(() => {
     sofia = merge_two_stairways([])
     _ = sync(new_carrier("caio"), 3, [close("#3", "the bus stop", "the well")])
@@ -45,7 +45,7 @@ test "case 1: closing a passage of one copy keeps the other copy's closure" with
   })
 }
 
-test "case 2: closing over a guessed order keeps the closure there, and can be done every day"
+test "closing over a guessed order keeps the closure there, and can be done every day"
     with scenarios {
   with_server(() => {
     (sofia, ana) = (map_two_wells(closed_below_the_school()), log_in("ana"))
@@ -120,8 +120,7 @@ fn expect_order_changed(reply: Reply, index: Int) {
   expect reply.text_at("message").ends_with("Download the map, and reopen it there.")
 }
 
-test "case 3: a reopening is refused if a guess has put another's junction in its passage"
-    with scenarios {
+test "a reopening is refused if a guess has put another's junction in its passage" with scenarios {
   with_server(() => {
     (sofia, bia) = (close_the_stairway(), new_carrier("bia"))
     _ = sync(new_carrier("ana"), 1, the_well() + reopen_the_bottom())
@@ -139,8 +138,7 @@ test "case 3: a reopening is refused if a guess has put another's junction in it
   })
 }
 
-test "case 4: a reopening may take in new junctions that are known to be between its ends"
-    with scenarios {
+test "a reopening may take in new junctions that are known to be between its ends" with scenarios {
   with_server(() => {
     sofia = close_the_stairway()
     _ = sync(new_carrier("bia"), 1, the_well() + the_school_and_its_door() + reopen_the_top())
@@ -153,8 +151,7 @@ test "case 4: a reopening may take in new junctions that are known to be between
   })
 }
 
-test "case 5: reopening a passage of one copy doesn't lift the other copy's closure"
-    with scenarios {
+test "reopening a passage of one copy doesn't lift the other copy's closure" with scenarios {
   with_server(() => {
     sofia = merge_two_stairways([close("Escada Azul", "the bus stop", "the well")])
     caio = new_carrier("caio")

@@ -15,8 +15,7 @@ fn map_two_stairways() -> TestClient {
   sofia
 }
 
-test "cases 6 and 7: a door that's synced after a merge of lanes waits for the other copy's"
-    with scenarios {
+test "a door that's synced after a merge of lanes waits for the other copy's" with scenarios {
   with_server(() => {
     sofia = map_two_stairways()
     _ = sync(log_in("bia"), 3, [door("left", "{past_the_first}, #6")])

@@ -1,5 +1,4 @@
-// Scenes in which supervisors remove doors. The numbered ones are the cases of the ticket that
-// brought removals.
+// Scenes in which supervisors remove doors.
 import tasks
 import server/scenarios { Reply, TestClient, kill, start }
 import ./scenes {
@@ -20,7 +19,7 @@ fn try_remove(member: TestClient, id: Int) -> Reply { member.post("/doors/{id}/r
 
 fn remove(supervisor: TestClient, id: Int) { expect try_remove(supervisor, id).status() == 200 }
 
-test "case 1: a removed door is no longer shown or counted, even after a restart" with scenarios {
+test "a removed door is no longer shown or counted, even after a restart" with scenarios {
   with_server(() => {
     sofia = map_three_doors()
     expect try_remove(sofia, 6).body == `{"id":6,"map_version":2}`
@@ -42,8 +41,7 @@ test "case 1: a removed door is no longer shown or counted, even after a restart
   })
 }
 
-test "case 2: a removed door has no address or directions, and can't be moved or removed"
-    with scenarios {
+test "a removed door has no address or directions, and can't be moved or removed" with scenarios {
   with_server(() => {
     sofia = map_three_doors()
     remove(sofia, 6)
@@ -61,7 +59,7 @@ test "case 2: a removed door has no address or directions, and can't be moved or
   })
 }
 
-test "case 3: only a supervisor removes, and only a door" with scenarios {
+test "only a supervisor removes, and only a door" with scenarios {
   with_server(() => {
     sofia = map_three_doors()
     expect try_remove(new_carrier("ana"), 6).status() == 403
@@ -70,7 +68,7 @@ test "case 3: only a supervisor removes, and only a door" with scenarios {
   })
 }
 
-test "case 4: a doorway that's opened again is a new door" with scenarios {
+test "a doorway that's opened again is a new door" with scenarios {
   with_server(() => {
     (sofia, ana) = (map_three_doors(), new_carrier("ana"))
     remove(sofia, 6)
@@ -130,7 +128,7 @@ fn add_one_door_each(names: [Str]) {
   }
 }
 
-test "case 5: a removed door doesn't wait, and is nobody's candidate" with scenarios {
+test "a removed door doesn't wait, and is nobody's candidate" with scenarios {
   with_server(() => {
     sofia = map_three_doors()
     add_one_door_each(["ana", "bia", "caio"])
@@ -149,7 +147,7 @@ test "case 5: a removed door doesn't wait, and is nobody's candidate" with scena
   })
 }
 
-test "case 6: a merged door's id removes the door that stays" with scenarios {
+test "a merged door's id removes the door that stays" with scenarios {
   with_server(() => {
     sofia = map_three_doors()
     add_one_door_each(["ana", "bia"])

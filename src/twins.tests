@@ -1,5 +1,4 @@
-// Scenes in which supervisors find twins, and decide. The numbered ones are the cases of the ticket
-// that brought twins.
+// Scenes in which supervisors find twins, and decide.
 import tasks
 import server/scenarios { Reply, TestClient, kill, start }
 import ./scenes {
@@ -109,7 +108,7 @@ test "a candidate has the same type and today's name, and wasn't on the carrier'
   })
 }
 
-test "case 6: a dismissal makes no version, and outlasts a restart" with scenarios {
+test "a dismissal makes no version, and outlasts a restart" with scenarios {
   with_server(() => {
     sofia = map_twice(bar_between_doors("the bar"), bar_between_doors("Bar"))
     expect sofia.get("/twins").json_at("twins.0")
@@ -133,7 +132,7 @@ test "a dismissal is of the present candidates alone" with scenarios {
   })
 }
 
-test "case 7: only a supervisor decides, and only of a junction, lane or landmark" with scenarios {
+test "only a supervisor decides, and only of a junction, lane or landmark" with scenarios {
   with_server(() => {
     (sofia, ana) = (map_the_stairway(), log_in("ana"))
     expect refusal(tell_apart(sofia, each(13, 16, 0))) == "404 not_found"
@@ -141,7 +140,7 @@ test "case 7: only a supervisor decides, and only of a junction, lane or landmar
   })
 }
 
-test "case 6: two bars become one, between the doors on either side of each" with scenarios {
+test "two bars become one, between the doors on either side of each" with scenarios {
   with_server(() => {
     sofia = map_twice(bar_between_doors("the bar"), bar_between_doors("Bar"))
     expect merge_twin(sofia, 9, 6) == 4 and listed(sofia) == ""
@@ -156,8 +155,7 @@ test "case 6: two bars become one, between the doors on either side of each" wit
   })
 }
 
-test "case 7: two bars with a known door between them aren't listed, and can't be merged"
-    with scenarios {
+test "two bars with a known door between them aren't listed, and can't be merged" with scenarios {
   with_server(() => {
     sofia = map_the_stairway()
     _ = sync(sofia, 3, [
@@ -254,8 +252,7 @@ test "the lanes of two junctions meet at the one that stays" with scenarios {
   })
 }
 
-test "case 5: a merged junction takes its closure along, and is an entrance if either was"
-    with scenarios {
+test "a merged junction takes its closure along, and is an entrance if either was" with scenarios {
   with_server(() => {
     sofia = map_twice(
       [
@@ -288,8 +285,7 @@ test "case 5: a merged junction takes its closure along, and is an entrance if e
   })
 }
 
-test "case 7: junctions aren't merged backward, with a landmark, or with their lane's end"
-    with scenarios {
+test "junctions aren't merged backward, with a landmark, or with their lane's end" with scenarios {
   with_server(() => {
     sofia = map_the_stairway()
     expect_obstacle(sofia, 5, 10, :not_an_older_twin)
@@ -396,7 +392,7 @@ fn merge_the_stairway(supervisor: TestClient) {
   for id in [5, 6, 7] { expect merge_twin(supervisor, id + 5, id) == id - 1 }
 }
 
-test "case 1: a doubled stairway becomes one, and then so do its doors" with scenarios {
+test "a doubled stairway becomes one, and then so do its doors" with scenarios {
   with_server(() => {
     sofia = map_the_stairway()
     expect_obstacle(sofia, 12, 7, :different_ends)
@@ -415,7 +411,7 @@ test "case 1: a doubled stairway becomes one, and then so do its doors" with sce
   })
 }
 
-test "case 2: closing either copy closes the stairway, until someone who saw that reopens it"
+test "closing either copy closes the stairway, until someone who saw that reopens it"
     with scenarios {
   with_server(() => {
     closing = close("Escada Azul", "the well", "the chapel")
@@ -451,8 +447,7 @@ fn map_rua_nova() -> TestClient {
   )
 }
 
-test "case 4: a lane that runs the other way joins in reverse, with its sides swapped"
-    with scenarios {
+test "a lane that runs the other way joins in reverse, with its sides swapped" with scenarios {
   with_server(() => {
     sofia = map_rua_nova()
     expect listed(sofia) == "" and merge_twin(sofia, 7, 5) == 4
@@ -561,8 +556,7 @@ test "a merged passage has at most 100 closures" with scenarios {
   })
 }
 
-test "case 3: a change from an old map is read there, and acts on the things that stay"
-    with scenarios {
+test "a change from an old map is read there, and acts on the things that stay" with scenarios {
   with_server(() => {
     sofia = map_the_stairway()
     merge_the_stairway(sofia)
