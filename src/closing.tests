@@ -1,11 +1,17 @@
 // Scenes in which passages are closed and reopened while the order of their junctions is a guess.
 // Going up, Escada Azul really passes the bus stop, the well, the school and the chapel.
+import json
+import random
 import tasks
 import server/scenarios { Reply, TestClient, kill, start }
+import ./model/devices { Carrier }
+import ./model/sheets { download }
+import ./model/world { merge_upload, new_world, try_same, try_write, world_of_one_stairway }
 import ./scenes {
   ask_the_way, close, closed_on, door, escada_azul, log_in, map_the_hill, merge_twin, new_carrier,
   refusal, reopen, split, sync, try_sync, with_server,
 }
+import ./syncs
 
 fn the_well() -> List<Text> { [split("the well", "just above the bus stop")] }
 
@@ -237,4 +243,60 @@ test "a reopening can be refused for a closure that its own sync made" with scen
     expect sofia.get("/map").int_at("map_version") == 2
     _ = sync(bia, 1, [school] + reopen_the_top())
   })
+}
+
+test "a passage that's reported closed every day for a year takes no more room" {
+  var world = new_world()
+  for day in 1..=365 {
+    text = scenes.upload("{day}", day, [scenes.close("lane 0", "foot", "bend")])
+    world.write(:carrier, state => _ = merge_upload(edit state, "ana", text))
+  }
+
+  expect world.state.lane(4).closures.size == 1
+}
+
+// The real order of a stairway's junctions, which the service isn't told.
+const stairway: List<Text> = ["foot", "well", "school", "bend", "peak"]
+
+test "what nobody reopened of a real stairway is closed, once its junctions' twins are merged" {
+  var checked = 0
+  for seed in 0..500 {
+    var rng = random.new(seed), state = world_of_one_stairway().state
+    closing_all = scenes.upload("all", 1, [scenes.close("lane 0", "foot", "peak")])
+    _ = merge_upload(edit state, "sofia", closing_all)
+
+    // Offline, each carrier maps the lowest few junctions from either end, and reopens a passage.
+    var reopened = Set<Text>()  // the junctions at the bottoms of the real passages
+    for carrier in Carrier.all {
+      count = 1 + rng.below(3)
+      (names, ends) = (stairway[1..count + 1], stairway[..count + 1] + ["peak"])
+      splits = if rng.below(2) == 0 {
+        names.reversed().map(name => scenes.split(name, "just above foot, lane 0"))
+      } else {
+        names.map(name => scenes.split(name, "just below peak, lane 0"))
+      }
+
+      at = rng.below(count + 1)
+      text = scenes.upload("mine", 2, splits + [scenes.reopen("lane 0", ends[at], ends[at + 1])])
+      upload = json.decode<syncs.Upload>(text)
+      if try_write(edit state, it => _ = syncs.merge(edit it, carrier.name, upload)) {
+        reopened.extend(stairway[at..if at == count { 4 } else { at + 1 }])
+      }
+    }
+
+    junctions = download(state).lanes[0].sorted_by(item => item.id)
+    for newer in junctions {
+      older = junctions.first_where(item => item.name == newer.name) else panic("it's lost")
+      try_same(edit state, newer.id, older.id)
+    }
+
+    // Until all the twins are merged, the order is still a guess.
+    names = download(state).lanes[0].map(item => item.name)
+    if names != stairway.filter(name => names.has(name)) { continue }
+    checked += 1
+    (lane, is_closed) = (state.lane(3), state.lane(3).closed_stretches())
+    for i, span in lane.passages() { expect is_closed[span.low] or reopened.has(names[i]) }
+  }
+
+  expect checked > 250
 }
