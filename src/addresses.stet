@@ -12,7 +12,7 @@ import ./versions { EarlierSyncs, View }
 import ./wording { Description, Label, Start }
 
 pub fn add_routes(edit router: http.Router<Text>) {
-  router.read("GET /lookup", look_up)
+  router.read("GET /lookup", show_lookup)
   router.read("GET /doors/:id", show_door)
 }
 
@@ -119,7 +119,7 @@ fn refuse_unknown_parameters(request: Request) {
   }
 }
 
-fn look_up(_: SignedIn<Text>, request: Request, given: http.Later<Lookup>) -> Response {
+fn show_lookup(_: SignedIn<Text>, request: Request, given: http.Later<Lookup>) -> Response {
   refuse_unknown_parameters(request)
   query = given.read()
   database.read(request, state => {

@@ -1,6 +1,81 @@
-// Scenes in which a lookup has a parameter that the route doesn't know.
+// Scenes in which doors are looked up by descriptions of any age.
 import server/scenarios { Reply, TestClient }
-import ./scenes { door, escada_azul, map_the_hill, new_carrier, refusal, sync, with_server }
+import ./scenes {
+  door, escada_azul, landmark, look_up, map_beco_do_sol, map_the_hill, new_carrier, refusal, rename,
+  split, sync, walk, with_server,
+}
+
+test "an old description finds its door after doors are inserted and the lane is split"
+    with scenarios {
+  with_server(() => {
+    ana = new_carrier("ana")
+    map_beco_do_sol(ana)
+    description = "the third door on the left above the bakery"
+    expect look_up(ana, 1, description).int_at("id") == 8
+
+    _ = sync(ana, 1, [
+      split("the fork", "just past the first door on the left above the bakery"),
+      door("left", "just above the fork"),
+    ])
+
+    found = look_up(ana, 1, description)
+    expect found.int_at("id") == 8 and found.int_at("map_version") == 2
+    expect found.text_at("address") == "third door on the left above the fork, Beco do Sol"
+    expect ana.get("/doors/8").body == found.body and ana.get("/doors/4").status() == 404
+    expect look_up(ana, 2, found.text_at("address")).int_at("id") == 8
+    expect look_up(ana, 2, description).int_at("id") == 7
+    expect ana.get("/lookup?description={description.percent_encode()}").status() == 400
+    expect look_up(ana, 2, "next to the bakery").status() == 400
+  })
+}
+
+test "an address has ids in it once its names fit two places" with scenarios {
+  with_server(() => {
+    (ana, bia) = (new_carrier("ana"), new_carrier("bia"))
+    map_beco_do_sol(ana)
+    _ = sync(bia, 1, [landmark("Bakery", "left", "just below the water tank")])
+
+    description = "first door on the left above the bakery, Beco do Sol"
+    expect refusal(look_up(ana, 2, description)) == "409 ambiguous"
+    address = look_up(ana, 1, description).text_at("address")
+    expect address == "first door on the left above the bakery #4, Beco do Sol #3"
+    expect look_up(ana, 2, address).int_at("id") == 5
+  })
+}
+
+test "an old name keeps its meaning on old maps, even once another landmark has it" with scenarios {
+  with_server(() => {
+    (ana, bia) = (new_carrier("ana"), new_carrier("bia"))
+    map_beco_do_sol(ana)
+    _ = sync(ana, 1, [
+      rename("the bakery", "the pharmacy"),
+      landmark("the bakery", "left", "just past the second door on the left above the pharmacy"),
+    ])
+
+    description = "first door on the left above the bakery"
+    expect look_up(bia, 1, description).text_at("address")
+      == "first door on the left above the pharmacy, Beco do Sol"
+
+    expect look_up(bia, 2, description).int_at("id") == 8
+
+    // Bia hasn't heard of the pharmacy. Her name for it is synced last, so it's the one that stays.
+    _ = sync(bia, 1, [door("right", "just above the bakery"), rename("the bakery", "Bar do Zé")])
+    expect walk(ana, 3) == "1 4r 10r 5l 6r 7l 9l 8l 2"
+    expect ana.get("/lanes/3").text_at("lane.walk.1.name") == "Bar do Zé"
+    expect look_up(ana, 2, "first door on the right above the pharmacy").int_at("id") == 6
+    expect refusal(look_up(ana, 3, "first door on the right above the pharmacy"))
+      == "404 unknown_landmark"
+  })
+}
+
+test "a landmark can get its old name back" with scenarios {
+  with_server(() => {
+    ana = new_carrier("ana")
+    map_beco_do_sol(ana)
+    _ = sync(ana, 1, [rename("the bakery", "the bar"), rename("the bar", "the bakery")])
+    expect look_up(ana, each(1, 2), "first door on the left above the bakery").int_at("id") == 5
+  })
+}
 
 // Version 1 has door 4. From there Bia adds door 5 at the same place, in version 2.
 fn map_two_doors() -> TestClient {

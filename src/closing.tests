@@ -1,4 +1,4 @@
-// Scenes in which passages are closed and reopened while the order of their junctions is a guess.
+// Tests of closing and reopening passages, mostly while the order of their junctions is a guess.
 // Going up, Escada Azul really passes the bus stop, the well, the school and the chapel.
 import json
 import random
@@ -8,10 +8,49 @@ import ./model/devices { Carrier }
 import ./model/sheets { download }
 import ./model/world { merge_upload, new_world, try_same, try_write, world_of_one_stairway }
 import ./scenes {
-  ask_the_way, close, closed_on, door, escada_azul, log_in, map_the_hill, merge_twin, new_carrier,
-  refusal, reopen, split, sync, try_sync, with_server,
+  ask_the_way, close, closed_on, door, escada_azul, log_in, map_beco_do_sol, map_the_hill,
+  merge_twin, new_carrier, refusal, reopen, split, sync, try_merge_twin, try_sync, upload,
+  with_server,
 }
 import ./syncs
+
+test "a closure and a split close both halves, whichever is synced first" with scenarios {
+  with_server(() => {
+    (ana, bia) = (new_carrier("ana"), new_carrier("bia"))
+    map_beco_do_sol(ana)
+    var changes = [
+      split("the fork", "just above the bakery"),
+      close("Beco do Sol", "the water tank", "the bus stop"),
+    ]
+
+    if each(false, true) { changes.reverse() }
+    _ = sync(ana, 1, [changes[0]])
+    _ = sync(bia, 1, [changes[1]])
+    expect ana.get("/lanes/3").json_at("lane.closed") == "[[1,9],[9,2]]"
+
+    _ = sync(ana, 3, [reopen("Beco do Sol", "the bus stop", "the fork")])
+    expect ana.get("/lanes/3").json_at("lane.closed") == "[[9,2]]"
+    expect refusal(try_sync(ana, 4, [
+      close("Beco do Sol", each("the bakery", "the fork"), "the fork"),
+    ])) == "404 unknown_passage"
+  })
+}
+
+test "reopening doesn't lift a closure that the carrier hadn't seen" with scenarios {
+  with_server(() => {
+    (ana, bia) = (new_carrier("ana"), new_carrier("bia"))
+    map_beco_do_sol(ana)
+    closing = [close("Beco do Sol", "the bus stop", "the water tank")]
+    reopening = [reopen("Beco do Sol", "the bus stop", "the water tank")]
+    _ = sync(ana, 1, closing)
+    _ = sync(bia, 2, closing)
+    _ = sync(ana, 2, reopening)
+    expect ana.get("/lanes/3").json_at("lane.closed") == "[[1,2]]"
+
+    _ = sync(ana, 4, reopening)
+    expect ana.get("/lanes/3").json_at("lane.closed") == "[]"
+  })
+}
 
 fn the_well() -> List<Text> { [split("the well", "just above the bus stop")] }
 
@@ -97,7 +136,7 @@ test "whoever has today's map can close a passage, however many others have been
 
     // Each of those had seen the one before, so they count as one of the passage's 100.
     for n in 0..100 {
-      reply = sofia.post("/syncs", scenes.upload("{n}", 1, [close("#3", "#1", "#4")]))
+      reply = sofia.post("/syncs", upload("{n}", 1, [close("#3", "#1", "#4")]))
       expect reply.status() == if n < 99 { 201 } else { 409 }
     }
   })
@@ -181,7 +220,7 @@ test "a junction's order may be known through a door from the carrier's earlier 
       reopen("#3", "the bus stop", "the school"),
     ]
 
-    reply = bia.post("/syncs", scenes.upload("more", 1, changes, [2]))
+    reply = bia.post("/syncs", upload("more", 1, changes, [2]))
     if ana_had == 1 { return expect_order_changed(reply, 1) }
     expect reply.status() == 201 and closed_on(sofia, 3) == "[[6,2]]"
   })
@@ -225,7 +264,7 @@ test "a closure just between two twins stops their merge, even under a later, lo
     (sofia, caio) = (map_two_wells(the_well()), new_carrier("caio"))
     _ = sync(caio, 3, [close("Escada Azul", "#5", "#4")])
     _ = sync(caio, 4, [close("Escada Azul", "the bus stop", "the chapel")])
-    expect refusal(scenes.try_merge_twin(sofia, 5, 4)) == "409 cannot_merge"
+    expect refusal(try_merge_twin(sofia, 5, 4)) == "409 cannot_merge"
 
     _ = sync(caio, 5, [reopen("Escada Azul", "#5", "#4")])
     _ = merge_twin(sofia, 5, 4)
@@ -248,7 +287,7 @@ test "a reopening can be refused for a closure that its own sync made" with scen
 test "a passage that's reported closed every day for a year takes no more room" {
   var world = new_world()
   for day in 1..=365 {
-    text = scenes.upload("{day}", day, [scenes.close("lane 0", "foot", "bend")])
+    text = upload("{day}", day, [close("lane 0", "foot", "bend")])
     world.write(:carrier, state => _ = merge_upload(edit state, "ana", text))
   }
 
@@ -262,7 +301,7 @@ test "what nobody reopened of a real stairway is closed, once its junctions' twi
   var checked = 0
   for seed in 0..500 {
     var rng = random.new(seed), state = world_of_one_stairway().state
-    closing_all = scenes.upload("all", 1, [scenes.close("lane 0", "foot", "peak")])
+    closing_all = upload("all", 1, [close("lane 0", "foot", "peak")])
     _ = merge_upload(edit state, "sofia", closing_all)
 
     // Offline, each carrier maps the lowest few junctions from either end, and reopens a passage.
@@ -271,13 +310,13 @@ test "what nobody reopened of a real stairway is closed, once its junctions' twi
       count = 1 + rng.below(3)
       (names, ends) = (stairway[1..count + 1], stairway[..count + 1] + ["peak"])
       splits = if rng.below(2) == 0 {
-        names.reversed().map(name => scenes.split(name, "just above foot, lane 0"))
+        names.reversed().map(name => split(name, "just above foot, lane 0"))
       } else {
-        names.map(name => scenes.split(name, "just below peak, lane 0"))
+        names.map(name => split(name, "just below peak, lane 0"))
       }
 
       at = rng.below(count + 1)
-      text = scenes.upload("mine", 2, splits + [scenes.reopen("lane 0", ends[at], ends[at + 1])])
+      text = upload("mine", 2, splits + [reopen("lane 0", ends[at], ends[at + 1])])
       upload = json.decode<syncs.Upload>(text)
       if try_write(edit state, it => _ = syncs.merge(edit it, carrier.name, upload)) {
         reopened.extend(stairway[at..if at == count { 4 } else { at + 1 }])

@@ -1,148 +1,156 @@
-// Follows directions as a carrier in the street would, by their words and with no ids, on maps
-// where most things share a name.
-import json
-import random { Rng }
-import ./lanes { Side, Thing }
-import ./moves { Move }
-import ./scenes
-import ./syncs { Upload }
-
-const names: List<Text> = ["the bar", "Bar", "the corner", "THE  corner", "the chapel"]
-const lane_names: List<Text> = ["Beco do Sol", "beco do sol", "Escada Azul", "Rua Alta"]
-
-fn pick<T: Copy>(edit rng: Rng, choices: [T]) -> T { choices[rng.below(choices.size)] }
-
-fn sync(edit state: State, changes: [Text]) {
-  text = scenes.upload("{state.version}", state.version, changes)
-  _ = syncs.merge(edit state, "ana", json.decode<Upload>(text))
+// Scenes in which someone asks the way. walker.tests follows the answers on random maps.
+import server/scenarios { TestClient }
+import ./scenes {
+  add_to_first_map, ask_the_way, close, door, entrance, junction, landmark, lane, log_in, look_up,
+  map_beco_do_sol, new_carrier, refusal, rename, split, step_texts, sync, try_keep_both_doors,
+  with_server,
 }
 
-fn junctions(state: State) -> List<Int> {
-  state.landmarks.all().keys().filter(id => state.landmark(id).is_junction)
-}
+test "directions go around a closed passage, and count doors as the walker meets them"
+    with scenarios {
+  with_server(() => {
+    ana = new_carrier("ana")
+    map_beco_do_sol(ana)
+    _ = sync(ana, 1, [
+      split("the fork", "just below the bakery"),
+      lane("Escada Azul", "the bus stop", "the water tank", "stairway"),
+      split("the landing", "just above the bus stop, Escada Azul"),
+    ])
 
-fn change_at_random(edit state: State, edit rng: Rng) {
-  (lane, heading) = (pick(edit rng, state.lanes.all().keys()), pick(edit rng, Heading.all))
-  marks = state.lane(lane).walk(state.current(), heading).filter(it => it.kind is not :door(_))
-  mark = pick(edit rng, marks[..marks.size - 1]).id
-  place = "just {if heading is :up { "above" } else { "below" }} #{mark}, #{lane}"
-  (name, side) = (pick(edit rng, names), pick(edit rng, Side.all).name)
-  match rng.below(16) {
-    0..=2 => {
-      // The new lane leads either to a junction that's there, or to one that's added with it.
-      bottom = pick(edit rng, junctions(state))
-      top = pick(edit rng, junctions(state).filter(id => id != bottom) + [state.last_id + 1])
-      (lane_name, kind) = (pick(edit rng, lane_names), pick(edit rng, LaneKind.all).name)
-      if top > state.last_id { sync(edit state, [scenes.entrance(name)]) }
-      sync(edit state, [scenes.lane(lane_name, "#{bottom}", "#{top}", kind)])
-    }
-    3 => {
-      ends = marks.filter(it => it.kind is :junction)
-      sync(edit state, [scenes.close("#{lane}", "#{ends[0].id}", "#{ends[1].id}")])
-    }
-    4 => if state.doors.all().keys().last() is some(door) {
-      move = json.object().put("map_version", state.version).put("at", place).put("side", side)
-      moves.apply(edit state, "sofia", door, json.decode<Move>(move.finish()))
-    }
-    5 => sync(edit state, [scenes.rename("#{mark}", name)])
-    6..=8 => sync(edit state, [scenes.split(name, place)])
-    9..=11 => sync(edit state, [scenes.landmark(name, side, place)])
-    else => sync(edit state, [scenes.door(side, place)])
-  }
-}
+    expect step_texts(ask_the_way(ana, "the bus stop", 5))
+      == ["From the bus stop, walk up Beco do Sol to the first door on the left above the bakery."]
 
-fn sounds_like(one: Str, other: Str) -> Bool {
-  spoken = [one, other].map(name => name.lower_ascii().replace(" ", "").replace("the", ""))
-  spoken[0] == spoken[1]
-}
+    _ = sync(ana, 2, [close("Beco do Sol", "the bus stop", "the fork")])
+    expect step_texts(ask_the_way(ana, "the bus stop", 5)) == [
+      "From the bus stop, climb the stairs of Escada Azul to the water tank.",
+      "From the water tank, walk down Beco do Sol to the third door on the right below the water tank.",
+    ]
 
-fn number_of(ordinal: Str) -> Int {
-  words = "first second third fourth fifth sixth seventh eighth ninth tenth eleventh twelfth "
-    + "thirteenth fourteenth fifteenth sixteenth seventeenth eighteenth nineteenth twentieth"
-
-  if words.words().list().find(ordinal) is some(index) { return index + 1 }
-  ordinal[..ordinal.size - 2].to_int() else panic("it isn't an ordinal")
-}
-
-fn around(text: Str, separator: Str) -> (Text, Text) {
-  (before, after) = text.cut_text(separator)
-  (before, after else panic("the words make no sense"))
-}
-
-// Returns the positions of the things that fit, in the order that the walker meets them.
-fn positions(ahead: [Thing], fits: fn(Thing) -> Bool) -> List<Int> {
-  List.filled_by(ahead.size, at => at).filter(at => fits(ahead[at]))
-}
-
-// Returns where the walker stops for "the bar", or for "the bar (the second one you come to)".
-fn find_landmark(state: State, ahead: [Thing], words: Str) -> Int {
-  (name, brackets) = words.cut_text(" (the ")
-  namesakes =
-    positions(ahead, it => it.kind is not :door(_) and sounds_like(state.name_of(it.id), name))
-
-  which = brackets else return namesakes[0]
-  nth = number_of(which.strip_suffix(" one you come to)") else panic("the words make no sense"))
-  found = namesakes.filter(at => at > 0)[nth - 1]
-  expect found != namesakes[0]  // The brackets are only there when they're needed.
-  found
-}
-
-// Returns where the walker stops for the words that end a step.
-fn find_end(state: State, ahead: [Thing], words: Str) -> Int {
-  if not words.contains(" door on the ") { return find_landmark(state, ahead, words) }
-  (ordinal, rest) = around(words.trim_prefix("the "), " door on the ")
-  (side, start) = around(rest, " ")
-  from = find_landmark(state, ahead, around(start, " ").1)
-  doors = positions(ahead, it => it.kind is :door(its_side) and its_side.name == side)
-  doors.filter(at => at > from)[number_of(ordinal) - 1]
-}
-
-// Walks one step from the junction `here`, and returns the id of what the walker stops at. Words
-// can't tell apart lanes of one name that leave it the same way, so only then is `hint` used.
-fn follow(state: State, here: Int, text: Str, hint: Int) -> Int {
-  (from, rest) = around(text.trim_prefix("From ").trim_suffix("."), ", ")
-  expect sounds_like(from, state.name_of(here))
-  (way, end) = around(rest, " to ")
-  verbs = ["walk up ", "climb the stairs of ", "walk down ", "go down the stairs of "]
-  said = verbs.find_where(it => way.starts_with(it)) else panic("the words make no sense")
-  heading: Heading = if said < 2 { :up } else { :down }
-  ways = state.landmark(here).lanes.filter(id => {
-    sounds_like(state.lane(id).name, way.trim_prefix(verbs[said]))
-      and state.lane(id).walk(state.current(), heading).last()?.id != here
+    _ = sync(ana, 3, [close("Escada Azul", "the landing", "the water tank")])
+    expect refusal(ask_the_way(ana, "the bus stop", 5)) == "409 no_open_route"
   })
-
-  expect ways.has(hint)
-  lane = state.lane(if ways.size == 1 { ways[0] } else { hint })
-  walk = lane.walk(state.current(), heading)
-  ahead = walk[walk.find_where(it => it.id == here) else panic("the walker is lost")..]
-  there = ahead[find_end(state, ahead, end)].id
-
-  ends = [here, there].map(id => lane.position(state.current(), id) else panic("it's lost"))
-  crossed = lane.closed_stretches()[min(ends[0], ends[1])..max(ends[0], ends[1])]
-  expect not crossed.has(true)
-  there
 }
 
-test "a walker who follows only the words ends at the door, by open passages" (seed: u32) {
-  set_time_limit(120s)
-  var state = State(), rng = random.new(seed)
-  sync(edit state, [
-    scenes.entrance("the corner"),
-    scenes.entrance("the bar"),
-    scenes.lane("Beco do Sol", "#1", "#2"),
+test "directions start at any entrance, and never lead into a closed passage" with scenarios {
+  with_server(() => {
+    ana = new_carrier("ana")
+    map_beco_do_sol(ana)
+    _ = sync(ana, 1, [
+      entrance("the cable car"),
+      lane("Escada Azul", "the water tank", "the cable car", "stairway"),
+    ])
+
+    expect step_texts(ask_the_way(ana, "cable car", 6)) == [
+      "From the cable car, go down the stairs of Escada Azul to the water tank.",
+      "From the water tank, walk down Beco do Sol to the first door on the left below the water tank.",
+    ]
+
+    expect refusal(ask_the_way(ana, "the water tank", 6)) == "404 unknown_entrance"
+    expect refusal(ask_the_way(ana, "the cable car", 4)) == "404 not_found"
+    _ = sync(ana, 2, [close("Beco do Sol", "the bus stop", "the water tank")])
+    expect refusal(ask_the_way(ana, each("#1", "#9"), 6)) == "409 no_open_route"
+  })
+}
+
+// Makes version 1, in which lane 3 reads "1 8l 4r 5l 6r 7l 2" on the way up. Both 4 and 6 are
+// called "the bar", and both ends are entrances.
+fn map_two_bars(carrier: TestClient) {
+  _ = sync(carrier, 0, [
+    entrance("the bus stop"),
+    entrance("the water tank"),
+    lane("Beco do Sol", "the bus stop", "the water tank"),
+    landmark("the bar", "right", "just above the bus stop"),
+    door("left", "just above the bar"),
+    landmark("the bar", "right", "just past the first door on the left above the bar"),
+    door("left", "just above the bar #6"),
+    door("left", "just above the bus stop"),
   ])
+}
 
-  for _ in 0..40 { change_at_random(edit state, edit rng) }
-  for start in junctions(state) {
-    for door in state.doors.all().keys() {
-      way = directions(state, start, door) catch :no_open_route { continue }
-      var here = start
-      for step in way.steps {
-        here = follow(state, here, step.text, hint: step.lane)
-        expect here == step.to
-      }
+test "directions say which of two landmarks of one name to count from" with scenarios {
+  with_server(() => {
+    ana = new_carrier("ana")
+    map_two_bars(ana)
+    up = "From the bus stop, walk up Beco do Sol to the first door on the left above the bar"
+    expect step_texts(ask_the_way(ana, "the bus stop", 7)) == ["{up} (the second one you come to)."]
+    expect step_texts(ask_the_way(ana, "the bus stop", 5)) == ["{up}."]
+    expect ana.get("/doors/7").text_at("address")
+      == "first door on the left above the bar #6, Beco do Sol #3"
 
-      expect here == door
+    down = "From the water tank, walk down Beco do Sol to the first door on the right below the bar"
+    expect step_texts(ask_the_way(ana, "the water tank", 5)) == ["{down}."]
+    expect step_texts(ask_the_way(ana, "the water tank", 8))
+      == ["{down} (the second one you come to)."]
+
+    _ = sync(ana, 1, [rename("#4", "the pharmacy")])
+    expect step_texts(ask_the_way(ana, "the bus stop", 7)) == ["{up}."]
+    _ = sync(ana, 2, [rename("#4", "Bar")])
+    expect step_texts(ask_the_way(ana, "the bus stop", 7)) == ["{up} (the second one you come to)."]
+  })
+}
+
+test "a no-break space in a name is like any other space" with scenarios {
+  with_server(() => {
+    ana = new_carrier("ana")
+    map_two_bars(ana)
+    _ = sync(ana, 1, [rename("#6", each("the\u{a0}bar", "the \u{202f}bar"))])
+    expect step_texts(ask_the_way(ana, "the bus stop", 7))[0]
+      .ends_with("(the second one you come to).")
+    expect refusal(look_up(ana, 2, "first door on the left above the bar")) == "409 ambiguous"
+
+    _ = sync(ana, 2, [rename("#4", "the pharmacy")])
+    expect look_up(ana, 3, "first door on the left above the bar").int_at("id") == 7
+  })
+}
+
+test "directions say which junction of a name to turn at, and don't count the one just left"
+    with scenarios {
+  with_server(() => {
+    ana = new_carrier("ana")
+    map_two_bars(ana)
+    _ = sync(ana, 1, [
+      split("the corner", "just above the bus stop"),
+      split("the corner", "just below the water tank"),
+      junction("the chapel"),
+      lane("Escada Azul", "#10", "the chapel", "stairway"),
+      door("left", "just above #10, Escada Azul"),
+    ])
+
+    climb = "From the corner, climb the stairs of Escada Azul to the first door on the left above the corner"
+
+    expect step_texts(ask_the_way(ana, "the bus stop", 13)) == [
+      "From the bus stop, walk up Beco do Sol to the corner (the second one you come to).",
+      "{climb}.",
+    ]
+
+    _ = sync(ana, 2, [
+      landmark(
+        "the corner",
+        "right",
+        "just past the first door on the left above #10, Escada Azul",
+      ),
+      door("left", "just above #14"),
+    ])
+
+    expect step_texts(ask_the_way(ana, "the water tank", 15)) == [
+      "From the water tank, walk down Beco do Sol to the corner.",
+      "{climb} (the first one you come to).",
+    ]
+  })
+}
+
+test "directions warn while they count a door that may be a duplicate" with scenarios {
+  with_server(() => {
+    (sofia, ana) = (log_in("sofia"), new_carrier("ana"))
+    map_beco_do_sol(ana)
+    for carrier in [ana, sofia] {
+      _ = add_to_first_map(carrier, "left", "just above the bakery")
     }
-  }
+
+    expect ask_the_way(ana, "the bus stop", each(5, 10)).json_at("is_count_in_doubt") == "true"
+    expect ask_the_way(ana, "the bus stop", 6).json_at("is_count_in_doubt") == "false"
+
+    expect try_keep_both_doors(sofia, 10).status() == 200
+    expect ask_the_way(ana, "the bus stop", 5).json_at("is_count_in_doubt") == "false"
+  })
 }

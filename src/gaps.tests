@@ -5,8 +5,8 @@ import ./model/devices { Carrier, Device }
 import ./model/sheets { Pick, Sheet, Sort, download }
 import ./model/world { merge_upload, try_same, world_of_one_stairway }
 import ./scenes {
-  ask_the_way, door, escada_azul, log_in, map_the_hill, merge_door, merge_twin, new_carrier, split,
-  step_texts, sync, try_keep_both_doors, waiting, walk, with_server,
+  ask_the_way, door, escada_azul, junction, landmark, log_in, map_the_hill, merge_door, merge_twin,
+  new_carrier, split, step_texts, sync, try_keep_both_doors, upload, waiting, walk, with_server,
 }
 import ./state { State }
 import ./syncs { Receipt }
@@ -64,7 +64,7 @@ test "a merge of lanes compares doors across a shared junction that one of their
       the_door,
     ])
     _ = sync(new_carrier("bia"), 1, [escada_azul()])
-    expect log_in("bia").post("/syncs", scenes.upload("more", 1, [the_door], [3])).status() == 201
+    expect log_in("bia").post("/syncs", upload("more", 1, [the_door], [3])).status() == 201
     _ = sync(new_carrier("caio"), 3, [split("the well", "just below the chapel, #6")])
     _ = merge_twin(sofia, 8, 4)
     _ = merge_twin(sofia, 6, 3)
@@ -76,7 +76,7 @@ test "a door and a landmark in one gap get a guessed order, and nobody is told" 
   with_server(() => {
     sofia = map_the_hill([escada_azul()])
     _ = sync(new_carrier("ana"), 1, [door("left", "just above the bus stop")])
-    _ = sync(new_carrier("bia"), 1, [scenes.landmark("the bar", "left", "just above the bus stop")])
+    _ = sync(new_carrier("bia"), 1, [landmark("the bar", "left", "just above the bus stop")])
     expect walk(sofia, 3) == "1 5l 4l 2" and waiting(sofia) == ""
 
     way = ask_the_way(sofia, "the bus stop", 4)
@@ -88,7 +88,7 @@ test "a door and a landmark in one gap get a guessed order, and nobody is told" 
 }
 
 fn Device.send_to(self, edit state: State, carrier: Carrier) -> Receipt {
-  text = scenes.upload("{state.version}", @download.version, @changes)
+  text = upload("{state.version}", @download.version, @changes)
   merge_upload(edit state, carrier.name, text)
 }
 
@@ -107,7 +107,7 @@ fn map_own_copies(edit state: State, edit rng: Rng, real: [Sort], gap: Int) -> L
 
     noticed = List.filled_by(real.size, i => i).filter(_ => rng.below(3) > 0)
     var device = Device { download: first, sheet: first }
-    device.changes.push(scenes.junction("so that there's a change"))
+    device.changes.push(junction("so that there's a change"))
     for passed, i in noticed {
       device.add(Pick { ..from_the_foot, near: u8(passed) }, real[i], :left, "{carrier} {i}")
     }

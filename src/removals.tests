@@ -2,10 +2,10 @@
 import tasks
 import server/scenarios { Reply, TestClient, kill, start }
 import ./scenes {
-  ask_the_way, close, door, entrance, junction, landmark, lane, log_in, look_up, new_carrier,
-  past_doors, refusal, row_of_doors, step_texts, sync, try_sync, split, upload, waiting, walk,
-  with_server, map_twice, map_the_bakery, merge_door, merge_twin, try_merge_door, try_merge_twin,
-  try_move,
+  add_member, ask_the_way, close, door, escada_azul, landmark, lane, log_in, look_up,
+  map_the_bakery, map_the_hill, map_twice, merge_door, merge_twin, new_carrier, past_doors, refusal,
+  row_of_doors, split, step_texts, sync, try_merge_door, try_merge_twin, try_move, try_sync, upload,
+  waiting, walk, with_server,
 }
 
 // Makes version 1, in which lane 3 reads "1 4r 5l 6l 7l 2" on the way up. Returns the supervisor.
@@ -324,7 +324,7 @@ test "when a door is removed twice, merged into and counted from at once, no oth
   with_server(() => {
     sofia = map_three_doors()
     add_one_door_each(["ana", "bia"])
-    expect scenes.add_member(sofia, "rui", "supervisor").status() == 201
+    expect add_member(sofia, "rui", "supervisor").status() == 201
     (rui, ana) = (log_in("rui"), log_in("ana"))
     statuses = simulate(only: [], () => tasks.map_index(4, i => match i {
       0 => try_remove(sofia, 8).status()
@@ -356,9 +356,7 @@ test "whatever fails, a removal is saved whole or not at all" with scenarios {
 
 test "two doors with only a removed door between them are merged with no doubt" with scenarios {
   with_server(() => {
-    sofia = scenes.map_the_hill(
-      [scenes.escada_azul()] + List.filled(3, door("right", "just below the chapel"))
-    )
+    sofia = map_the_hill([escada_azul()] + List.filled(3, door("right", "just below the chapel")))
     for (name, nth) in [("ana", "first"), ("bia", "second")] {
       place = "just past the {nth} door on the left above the bus stop"
       _ = sync(new_carrier(name), 1, [door("left", place)])

@@ -26,6 +26,18 @@ pub fn new_carrier(name: Str) -> TestClient {
   log_in(name)
 }
 
+// Returns the status.
+pub fn disable(supervisor: TestClient, name: Str) -> Int {
+  listed = json.parse(supervisor.get("/members").body)
+  for member in listed.at("members").items() {
+    if member.at("name").text() == name {
+      return supervisor.post("/members/{member.at("id").text()}/disable", "").status()
+    }
+  }
+
+  panic("there's no such member")
+}
+
 // Builds a change's JSON, all of whose fields are text.
 fn change(kind: Str, fields: [(Str, Str)]) -> Text {
   members = fields.map(((name, value)) => ",\"{name}\":{json.quote(value)}")
@@ -120,6 +132,11 @@ pub fn sync(carrier: TestClient, map_version: Int, changes: [Text]) -> Reply {
   reply = try_sync(carrier, map_version, changes)
   expect reply.status() == 201
   reply
+}
+
+// Has the carrier add a door to version 1, and returns the receipt's possible duplicates.
+pub fn add_to_first_map(carrier: TestClient, side: Str, at: Str) -> Text {
+  sync(carrier, 1, [door(side, at)]).json_at("possible_duplicates")
 }
 
 pub fn refusal(reply: Reply) -> Text { "{reply.status()} {reply.text_at("error")}" }

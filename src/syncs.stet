@@ -13,7 +13,7 @@ import ./state { database, State, Sync }
 import ./versions { EarlierSyncs, Stamp, View }
 
 pub fn add_routes(edit router: http.Router<Text>) {
-  router.with(http.Options { max_body: 2_000_000 }, group => group.write("POST /syncs", sync))
+  router.with(http.Options { max_body: 2_000_000 }, group => group.write("POST /syncs", receive))
 }
 
 pub type Changes = List<Change> where 1 <= it.size <= 1_000, "must have 1 to 1,000 changes"
@@ -91,7 +91,7 @@ pub fn merge(edit state: State, member: Str, upload: Upload) -> Receipt {
   Receipt { version: stamp.version, ids, possible_duplicates }
 }
 
-fn sync(caller: SignedIn<Text>, request: Request, upload: Upload) -> Response {
+fn receive(caller: SignedIn<Text>, request: Request, upload: Upload) -> Response {
   database.write(request, caller, (state, tx) => {
     Created(merge(edit state, tx.user_id, upload)).respond()
   })

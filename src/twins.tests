@@ -2,10 +2,10 @@
 import tasks
 import server/scenarios { Reply, TestClient, kill, start }
 import ./scenes {
-  close, reopen, entrance, door, junction, landmark, lane, log_in, map_twice, past_doors, refusal,
-  rename, split, sync, with_server, walk, ask_the_way, step_texts, look_up, upload, try_sync,
-  row_of_doors, waiting, closed_on, merge_door, merge_twin, try_move, try_merge_twin, escada_azul,
-  new_carrier,
+  add_member, ask_the_way, close, closed_on, door, escada_azul, junction, landmark, lane, log_in,
+  look_up, map_the_hill, map_twice, merge_door, merge_twin, new_carrier, past_doors, refusal,
+  rename, reopen, split, step_texts, sync, try_merge_twin, try_move, try_sync, upload, waiting,
+  walk, with_server,
 }
 
 fn stairs_past(count: Int) -> Text {
@@ -654,7 +654,7 @@ test "when two supervisors merge a lane as a carrier adds to it and closes it, n
     with scenarios {
   with_server(() => {
     (sofia, bia) = (map_the_stairway(), log_in("bia"))
-    expect scenes.add_member(sofia, "rui", "supervisor").status() == 201
+    expect add_member(sofia, "rui", "supervisor").status() == 201
     for id in [5, 6] { _ = merge_twin(sofia, id + 5, id) }
 
     supervisors = [sofia, log_in("rui")]
@@ -686,7 +686,7 @@ test "whatever fails, a merge of lanes is saved whole or not at all" with scenar
 test "a guessed order of junctions blocks a merge of lanes, unless the copy with both goes first"
     with scenarios {
   with_server(() => {
-    sofia = scenes.map_the_hill([])
+    sofia = map_the_hill([])
     (well, school) =
       (split("the well", "just above the bus stop"), split("the school", "just above the bus stop"))
     _ = sync(new_carrier("ana"), 1, [escada_azul(), well])
