@@ -16,8 +16,7 @@ def first_review(sofia):
     return call("duplicates", sofia.token, "/duplicates", limit=1)["duplicates"][0]
 
 
-server = start()
-try:
+with Server():
     sofia = Carrier(log_in("sofia"))
     ana = add_ana(sofia)
     spokes = [lane(f"spoke {n}", "hub", "top") for n in range(LANES)]
@@ -44,6 +43,3 @@ try:
     way = call("directions", ana.token, f"/doors/{newer[-1]}/directions", **{"from": "top"})
     assert way["steps"][0]["text"].endswith("the first door on the right below top.")
     assert not way["is_count_in_doubt"]
-finally:
-    server.kill()
-    print_times()

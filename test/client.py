@@ -1,23 +1,53 @@
 """Starts the built server and calls it, for the scripts beside this file."""
-import json, os, subprocess, time, urllib.error, urllib.parse, urllib.request
+import json, os, subprocess, tarfile, time, urllib.error, urllib.parse, urllib.request
 
 MAX_THINGS, MAX_CHANGES, MAX_ON_LANE, MAX_AT_JUNCTION = 200_000, 1_000, 1_000, 200
 LONG_BAR = "the bar ".ljust(120, "ã")
 slowest = {}
 
 
-def start(data="data"):
-    settings = {"DATA": data, "SUPERVISOR_NAME": "sofia", "SUPERVISOR_PASSWORD": "sofia password"}
-    server = subprocess.Popen(
-        [os.environ["PROGRAM"]], env={**os.environ, **settings}, stdout=subprocess.DEVNULL)
-    for _ in range(600):
-        try:
-            urllib.request.urlopen(os.environ["URL"] + "/healthz").close()
-            return server
-        except OSError:
-            time.sleep(0.1)
-    server.kill()
-    raise SystemExit("the server didn't start")
+class Server:
+    """Runs the built server for a `with` block, and then prints the slowest call of each kind."""
+
+    def __enter__(self):
+        self._start("data")
+        return self
+
+    def __exit__(self, *_):
+        self.process.kill()
+        for label, seconds in slowest.items():
+            print(f"{label}: {seconds:.3f}s")
+
+    def crash_and_restart(self):
+        self.process.kill()
+        self.process.wait()
+        self._start(self.data)
+
+    def start_afresh(self, data):
+        """Stops the server cleanly, and starts it on an empty folder of that name."""
+        self.process.terminate()
+        assert self.process.wait(30) == 0
+        self._start(data)
+
+    def _start(self, data):
+        self.data = data
+        settings = {"DATA": data, "SUPERVISOR_NAME": "sofia", "SUPERVISOR_PASSWORD": "sofia password"}
+        self.process = subprocess.Popen(
+            [os.environ["PROGRAM"]], env={**os.environ, **settings}, stdout=subprocess.DEVNULL)
+        for _ in range(600):
+            try:
+                urllib.request.urlopen(os.environ["URL"] + "/healthz").close()
+                return
+            except OSError:
+                time.sleep(0.1)
+        self.process.kill()
+        raise SystemExit("the server didn't start")
+
+
+def unpack(name):
+    """Puts an older build's data where the server will find it."""
+    with tarfile.open(os.path.join(os.path.dirname(__file__), name)) as saved:
+        saved.extractall()
 
 
 def call(label, token, path, body=None, status=200, method=None, **query):
@@ -54,6 +84,21 @@ class Carrier:
             self.last_id = max(self.last_id, *receipt["ids"])
         return receipt
 
+    def new_lanes(self, names):
+        """Adds a lane of each name from "hub" up to "top", and returns their ids."""
+        return self.sync("mapping", [lane(name, "hub", "top") for name in names])["ids"]
+
+    def walk(self, lane_id):
+        """Returns the ids of what's on a lane, from the bottom up."""
+        reply = call("a lane", self.token, f"/lanes/{lane_id}")
+        return [thing["id"] for thing in reply["lane"]["walk"]]
+
+    def merge_door(self, label, door, older):
+        """Returns whether the order is in doubt."""
+        reply = call(label, self.token, f"/duplicates/{door}", {"verdict": "same", "door": older})
+        assert reply["id"] == older
+        return reply["is_order_in_doubt"]
+
     def merge_twin(self, label, twin, older):
         reply = call(label, self.token, f"/twins/{twin}", {"verdict": "same", "as": older})
         assert reply["id"] == older
@@ -88,8 +133,3 @@ def add_ana(sofia):
     member = {"name": "ana", "password": "ana password", "role": "carrier"}
     call("add a member", sofia.token, "/members", member, status=201)
     return Carrier(log_in("ana"))
-
-
-def print_times():
-    for label, seconds in slowest.items():
-        print(f"{label}: {seconds:.3f}s")

@@ -90,8 +90,8 @@ def among_namesakes(sofia):
 
 def merge_long_rows(sofia, ana):
     """Merges rows that two carriers mapped, and adds to them from the map that one of them had."""
-    ends = [junction("hub"), junction("top")]
-    lanes = sofia.sync("rows", ends + [lane(name, "hub", "top") for name in "abc"])["ids"][2:]
+    sofia.sync("rows", [junction("hub"), junction("top")])
+    lanes = sofia.new_lanes("abc")
     start = sofia.version
 
     def map_twice(name, count):
@@ -99,21 +99,17 @@ def merge_long_rows(sofia, ana):
         return [carrier.sync("rows", doors(count, name))["ids"] for carrier in (sofia, ana)]
 
     def merge(door, other):
-        verdict = {"verdict": "same", "door": other}
-        return call("a merge in a row", sofia.token, f"/duplicates/{door}", verdict)["is_order_in_doubt"]
-
-    def walk(lane_id):
-        return [thing["id"] for thing in call("a lane", ana.token, f"/lanes/{lane_id}")["lane"]["walk"]]
+        return sofia.merge_door("a merge in a row", door, other)
 
     # A third of the lane shifts at once, which nearly fills it.
     older, newer = map_twice("a", (MAX_ON_LANE - 2) // 3)
     assert not merge(newer[0], older[-1])
-    assert walk(lanes[0])[1:-1] == older + newer[1:]
+    assert ana.walk(lanes[0])[1:-1] == older + newer[1:]
 
     # Each of these shifts one door.
     older, newer = map_twice("b", (MAX_ON_LANE - 2) // 3)
     assert not any(merge(door, other) for door, other in zip(newer, older))
-    assert walk(lanes[1])[1:-1] == older
+    assert ana.walk(lanes[1])[1:-1] == older
 
     # Each new door is placed among hundreds that have been merged since Ana's map.
     older, newer = map_twice("c", 200)
@@ -121,12 +117,12 @@ def merge_long_rows(sofia, ana):
     more = doors(MAX_ON_LANE - 202, "c")[200:]
     upload = {"id": "more", "map_version": start, "earlier_syncs": [ana.version], "changes": more}
     added = call("a row from an old map", ana.token, "/syncs", upload, 201)["ids"]
-    assert walk(lanes[2])[1:-1] == older + added
+    assert ana.walk(lanes[2])[1:-1] == older + added
 
 
 def remove_a_long_row(sofia, ana):
     """Removes half a lane, and then fills the rest from a map that still has those doors."""
-    [lane_id] = sofia.sync("rows", [lane("d", "hub", "top")])["ids"]
+    [lane_id] = sofia.new_lanes("d")
     row = doors(MAX_ON_LANE - 2, "d")
     older = sofia.sync("rows", row[:len(row) // 2])["ids"]
     ana.version = sofia.version
@@ -134,20 +130,16 @@ def remove_a_long_row(sofia, ana):
         sofia.remove("a removal in a row", door)
 
     added = ana.sync("a row past removed doors", row[len(row) // 2:])["ids"]
-    walk = call("a lane", ana.token, f"/lanes/{lane_id}")["lane"]["walk"]
-    assert [thing["id"] for thing in walk[1:-1]] == added
+    assert ana.walk(lane_id)[1:-1] == added
 
 
-server = start()
-try:
+with Server() as server:
     sofia = Carrier(log_in("sofia"))
     ana = add_ana(sofia)
     door_above_bars = row_of_bars(ana)
     near_door, far_door, corners = fill(sofia, ana)
 
-    server.kill()
-    server.wait()
-    server = start()
+    server.crash_and_restart()
 
     whole = call("the map", ana.token, "/map")
     assert whole["map_version"] == ana.version and len(whole["lanes"]) == 200 + corners
@@ -174,9 +166,8 @@ try:
 
     review = call("list duplicates", sofia.token, "/duplicates", limit=200)["duplicates"][0]
     door, other = review["door"]["id"], review["candidates"][-1]
-    verdict = {"verdict": "same", "door": other}
-    merged = call("merge", sofia.token, f"/duplicates/{door}", verdict)
-    assert merged["id"] == other and merged["is_order_in_doubt"]  # The lane is full.
+    is_in_doubt = sofia.merge_door("merge", door, other)
+    assert is_in_doubt  # The lane is full.
 
     move = {"map_version": ana.version, "at": "just above hub, spoke 100", "side": "left"}
     moved = call("move", sofia.token, f"/doors/{near_door}/move", move)
@@ -187,20 +178,11 @@ try:
     review = call("list duplicates", sofia.token, "/duplicates", limit=200)["duplicates"][0]
     assert other not in review["candidates"]
 
-    server.terminate()
-    assert server.wait(30) == 0
-
-    server = start("namesakes")
+    server.start_afresh("namesakes")
     among_namesakes(Carrier(log_in("sofia")))
 
-    server.terminate()
-    assert server.wait(30) == 0
-
-    server = start("rows")
+    server.start_afresh("rows")
     sofia = Carrier(log_in("sofia"))
     ana = add_ana(sofia)
     merge_long_rows(sofia, ana)
     remove_a_long_row(sofia, ana)
-finally:
-    server.kill()
-    print_times()

@@ -11,10 +11,6 @@ def passages(kind, name, ends):
     return [{"type": kind, "lane": name, "from": f"#{low}", "to": f"#{high}"} for low, high in ends]
 
 
-def new_lanes(names):
-    return sofia.sync("mapping", [lane(name, "hub", "top") for name in names])["ids"]
-
-
 def bends(name, count):
     """Returns the junctions of a lane, once it has this many between its ends."""
     added = sofia.sync("mapping", [split("bend", f"just below top, {name}")] * count)
@@ -27,7 +23,7 @@ def closed(lane_id):
 
 def reopen_past_new_junctions():
     """Each of the passages that Ana reopens has been split since her map."""
-    [a] = new_lanes("a")
+    [a] = sofia.new_lanes("a")
     ends = bends("a", MAX_ON_LANE // 2 - 2)
     ana.version = sofia.sync("mapping", passages("close_passage", "a", [(hub, top)]))["version"]
     sofia.sync("mapping", [split("new", f"just above #{end}, a") for end in ends[:-1]])
@@ -41,7 +37,7 @@ def reopen_past_new_junctions():
 
 def reopen_among_closures():
     """A hundred closures of a full lane are each cut into 250 parts."""
-    [b] = new_lanes("b")
+    [b] = sofia.new_lanes("b")
     ends = bends("b", MAX_ON_LANE - 2)
     first_map = sofia.version
     for _ in range(100):
@@ -56,7 +52,7 @@ def reopen_among_closures():
 
 def add_past_the_other_copy():
     """Each of Ana's doors is past a third of a lane that only her copy had, from each of Sofia's."""
-    c, d = new_lanes("cd")
+    c, d = sofia.new_lanes("cd")
     third = (MAX_ON_LANE - 2) // 3
     ana.version = sofia.sync("mapping", doors(third, "c"))["version"]
     sofia.sync("mapping", doors(third, "d"))
@@ -67,7 +63,7 @@ def add_past_the_other_copy():
 
 def add_past_newer_doors():
     """The same on a lane that was never merged, where Sofia's map lacked that third."""
-    new_lanes("e")
+    sofia.new_lanes("e")
     third, first_map = (MAX_ON_LANE - 2) // 3, sofia.version
     ana.version = first_map
     ana.sync("mapping", doors(third, "e"))
@@ -78,7 +74,7 @@ def add_past_newer_doors():
 
 def merge_across_new_junctions():
     """Two lanes share a hundred junctions, which came after their doors."""
-    f, g = new_lanes("fg")
+    f, g = sofia.new_lanes("fg")
     ana.version = sofia.version
     sofia.sync("mapping", doors(398, "f"))
     door = {"type": "add_door", "side": "right", "at": "just below top, g"}
@@ -93,8 +89,7 @@ def merge_across_new_junctions():
     assert call("a door", sofia.token, f"/doors/{newer[0]}")["is_possible_duplicate"]
 
 
-server = start()
-try:
+with Server():
     sofia = Carrier(log_in("sofia"))
     ana = add_ana(sofia)
     hub, top = sofia.sync("mapping", [junction("hub"), junction("top")])["ids"]
@@ -103,6 +98,3 @@ try:
     add_past_the_other_copy()
     add_past_newer_doors()
     merge_across_new_junctions()
-finally:
-    server.kill()
-    print_times()

@@ -3,41 +3,31 @@
 from client import *
 
 
-def walk(carrier, lane_id):
-    reply = call("a lane", carrier.token, f"/lanes/{lane_id}")
-    return [thing["id"] for thing in reply["lane"]["walk"]]
-
-
-def new_lanes(sofia, names):
-    return sofia.sync("mapping", [lane(name, "hub", "top") for name in names])["ids"]
-
-
 def merge_two_halves(sofia):
     """Each door of one half gets all of the other half as its candidates."""
-    a, b = new_lanes(sofia, "ab")
+    a, b = sofia.new_lanes("ab")
     older, newer = [sofia.sync("mapping", doors(MAX_ON_LANE // 2 - 1, name))["ids"] for name in "ab"]
     sofia.merge_twin("two halves of a lane", b, a)
-    assert walk(sofia, b)[1:-1] == newer + older
+    assert sofia.walk(b)[1:-1] == newer + older
     assert call("duplicates", sofia.token, "/duplicates")["duplicates"][0]["candidates"] == older
-    verdict = {"verdict": "same", "door": older[0]}
-    call("two doors on a merged lane", sofia.token, f"/duplicates/{newer[-1]}", verdict)
+    sofia.merge_door("two doors on a merged lane", newer[-1], older[0])
 
 
 def fill_from_an_old_map(sofia, ana):
     """Ana fills a lane that has since joined a second, and that one a third."""
-    c, d, e = new_lanes(sofia, "cde")
+    c, d, e = sofia.new_lanes("cde")
     ana.version = sofia.version
     older = sofia.sync("mapping", doors(100, "c"))["ids"]
     sofia.merge_twin("an empty lane", e, d)
     sofia.merge_twin("an empty lane", d, c)
     receipt = ana.sync("a row on a twice-merged lane", doors(MAX_ON_LANE - 102, "e"))
-    assert walk(ana, c)[1:-1] == receipt["ids"] + older
+    assert ana.walk(c)[1:-1] == receipt["ids"] + older
     assert receipt["possible_duplicates"] == receipt["ids"]
 
 
 def merge_closed_lanes(sofia, hub, top):
     """Each copy has 500 passages. 25 syncs close all of it, and 25 every other passage."""
-    f, g = new_lanes(sofia, "fg")
+    f, g = sofia.new_lanes("fg")
     bends = {}
     for name in "fg":
         split = {"type": "split_lane", "name": "bend", "at": f"just below top, {name}"}
@@ -66,7 +56,7 @@ def merge_a_hub(sofia):
         sofia.sync("mapping", [door] * (MAX_ON_LANE - 2))
 
     sofia.merge_twin("a hub", hub, older)
-    assert walk(sofia, spokes[0])[0] == older and walk(sofia, spokes[-1]) == [older, far]
+    assert sofia.walk(spokes[0])[0] == older and sofia.walk(spokes[-1]) == [older, far]
 
 
 def among_twins(sofia):
@@ -89,8 +79,7 @@ def among_twins(sofia):
     assert call("no more twins", sofia.token, "/twins", **{"from": MAX_THINGS - 1})["twins"] == []
 
 
-server = start()
-try:
+with Server() as server:
     sofia = Carrier(log_in("sofia"))
     hub, top = sofia.sync("mapping", [junction("hub"), junction("top")])["ids"]
     merge_two_halves(sofia)
@@ -98,11 +87,5 @@ try:
     merge_closed_lanes(sofia, hub, top)
     merge_a_hub(sofia)
 
-    server.terminate()
-    assert server.wait(30) == 0
-
-    server = start("twins")
+    server.start_afresh("twins")
     among_twins(Carrier(log_in("sofia")))
-finally:
-    server.kill()
-    print_times()

@@ -5,11 +5,9 @@ In closures_by_stretch.tar.gz, two copies of a stairway have been merged into la
 wells 7 and 4. It reads 1 7 9 8 4 5 2, is closed from 7 to the school 8, and door 9 may be door 5.
 Lane 10 reads 1 11 12 13 2. Version 5 closed all of it, and version 6 its first passage. Version 7,
 which hadn't seen that, reopened the second passage and closed the first again."""
-import os, tarfile
 from client import *
 
-with tarfile.open(os.path.join(os.path.dirname(__file__), "closures_by_stretch.tar.gz")) as saved:
-    saved.extractall()
+unpack("closures_by_stretch.tar.gz")
 
 
 def closed():
@@ -21,8 +19,7 @@ def send(kind, version, lane_id, low, high):
     sofia.sync(kind, [{"type": kind, "lane": f"#{lane_id}", "from": f"#{low}", "to": f"#{high}"}])
 
 
-server = start()
-try:
+with Server() as server:
     sofia = Carrier(log_in("sofia"))
     sofia.syncs = 100  # Her first ids have been used.
     assert closed() == {3: [[7, 8]], 10: [[1, 11], [12, 13], [13, 2]]}
@@ -33,10 +30,5 @@ try:
     sofia.merge_twin("the wells", 7, 4)
     send("reopen_passage", 5, 10, 1, 13)
 
-    server.kill()
-    server.wait()
-    server = start()
+    server.crash_and_restart()
     assert closed() == {3: [[1, 4], [4, 8]], 10: [[1, 11], [13, 2]]}
-finally:
-    server.kill()
-    print_times()
