@@ -33,8 +33,7 @@ pub fn lifts_on_a_guess(state: State, view: View, meant: Passage, today: Passage
     none
   })
 
-  not new.is_empty()
-    and not known_orders.are_ordered_with_ends(state, today.lane, span, Set.of(new), view)
+  not new.is_empty() and not known_orders.are_ordered_with_ends(state, today.lane, span, new, view)
 }
 
 // For each spot, returns the versions that these closures have on the stretch above it, each once

@@ -19,7 +19,11 @@ pub data Known { below: List<Size>, above: List<Size> }
 // Returns what's known of the thing that stands at this position on today's lane.
 pub fn of_thing(state: State, lane_id: Int, at: Size) -> Known {
   nodes = Nodes(state, lane_id)
-  orders_seen(state, nodes, none, _ => true).known(nodes, at)
+  (seen, start) = (orders_seen(state, nodes, none, _ => true), nodes.standing_at(at))
+  Known {
+    below: nodes.positions_of(chained(seen.lowers, start)),
+    above: nodes.positions_of(chained(seen.uppers, start)),
+  }
 }
 
 // Whether the things at these positions each have a known order with both ends of the span, partway
@@ -28,19 +32,18 @@ pub fn are_ordered_with_ends(
   state: State,
   lane_id: Int,
   span: Span,
-  others: Set<Size>,
+  others: [Size],
   view: View,
 ) -> Bool {
   nodes = Nodes(state, lane_id)
+  ends = [span.low, span.high].map(at => nodes.standing_at(at))
+  between = Set.of(others.map(at => nodes.standing_at(at)))
 
   // Whoever added one mostly had both ends, and a sync may ask this a thousand times. So the orders
   // that chain through the rest of the lane are only worked out if they're needed.
-  direct = orders_seen(state, nodes, view, node => {
-    nodes.positions[node] is some(at) and (at == span.low or at == span.high or others.has(at))
-  })
-
-  direct.orders_with_ends(nodes, span, others)
-    or orders_seen(state, nodes, view, _ => true).orders_with_ends(nodes, span, others)
+  direct = orders_seen(state, nodes, view, node => ends.has(node) or between.has(node))
+  direct.orders_all(ends, between)
+    or orders_seen(state, nodes, view, _ => true).orders_all(ends, between)
 }
 
 // Orders chain through removed doors, which have no position. So they're kept between nodes, of
@@ -79,6 +82,17 @@ fn Nodes.new(state: State, lane_id: Int) -> Nodes {
 fn Nodes.add(edit self, position: Size?) -> Node {
   @positions.push(position)
   @positions.size - 1
+}
+
+// Returns the node of the thing that stands at this position on today's lane.
+fn Nodes.standing_at(self, at: Size) -> Node {
+  today = @of_spots.get(@copies[0].id) else panic("the first copy is the lane itself")
+  today[at] else panic("whatever stands has a node")
+}
+
+// Returns where these nodes' things stand, from the bottom up. Removed doors are left out.
+fn Nodes.positions_of(self, nodes: Set<Node>) -> List<Size> {
+  nodes.filter_map(node => @positions[node]).sorted()
 }
 
 // If this copy has joined another, returns the node that each of its spots counts as on that one.
@@ -128,20 +142,17 @@ fn orders_seen(state: State, nodes: Nodes, syncing: View?, is_wanted: fn(Node) -
   Seen { lowers, uppers }
 }
 
-fn Seen.known(self, nodes: Nodes, at: Size) -> Known {
-  start = nodes.positions.find(some(at)) else panic("whatever stands has a node")
-  Known { below: chained(nodes, @lowers, start), above: chained(nodes, @uppers, start) }
-}
-
-fn Seen.orders_with_ends(self, nodes: Nodes, span: Span, others: Set<Size>) -> Bool {
-  [span.low, span.high].all(end => {
-    known = @known(nodes, end)
-    Set.of(known.below + known.above).has_all(others)
+// Whether each of the ends has a known order with each of the others.
+fn Seen.orders_all(self, ends: [Node], others: Set<Node>) -> Bool {
+  ends.all(end => {
+    (below, above) = (chained(@lowers, end), chained(@uppers, end))
+    others.all(node => below.has(node) or above.has(node))
   })
 }
 
-// Returns the positions of the other things that the links lead to, leaving out removed doors.
-fn chained(nodes: Nodes, links: [List<Node>], start: Node) -> List<Size> {
-  reached = graph.reachable([start], node => links[node]).keys()
-  reached.filter(node => node != start).filter_map(node => nodes.positions[node]).sorted()
+// Returns the other nodes that the links lead to from this one.
+fn chained(links: [List<Node>], start: Node) -> Set<Node> {
+  var reached = graph.reachable([start], node => links[node])
+  _ = reached.swap_remove(start)
+  reached
 }

@@ -202,7 +202,7 @@ pub fn try_keep_both_doors(supervisor: TestClient, id: Int) -> Reply {
 }
 
 pub fn try_move(supervisor: TestClient, id: Int, map_version: Int, side: Str, at: Str) -> Reply {
-  move = json.object().put("map_version", map_version).put("side", side).put("at", at)
+  move = json.object().put("map_version", map_version).put("at", at).put("side", side)
   supervisor.post("/doors/{id}/move", move.finish())
 }
 
