@@ -30,8 +30,7 @@ None.
 
 ## Other rules
 Words and directions:
-- Words that fit two places on the carrier's map are refused. An address that the service gives has
-  ids in it if its names alone would be.
+- An address that the service gives has ids in it if its names alone would fit two places.
 - Names match whatever their case, spacing or leading "the", but accents count. A name has 1 to 120
   characters, and no comma or #.
 - A count goes on past landmarks and junctions, to the end of its lane.
@@ -55,9 +54,6 @@ Duplicates:
 - A moved door counts as added in its new place by nobody, so it can be a candidate for anyone's door
   that's synced later. A shifted door counts as added in its new place by its own carrier, and when it
   first was.
-- A possible duplicate is on the map, and is counted, until a supervisor merges it. Directions that
-  count one say `is_count_in_doubt`.
-- A merged door's id and descriptions lead to the door that stays, and its merge can't be undone.
 - A merge across two lanes drops what was known of the duplicate's place.
 - The verdict `same` with a removed door, or with one that was merged into it, gets `not_a_candidate`.
 
@@ -78,9 +74,5 @@ Closures:
 - A closure that runs just between two junctions stops their merge, even under a later, longer one.
 - A reopening lifts the closures that its own sync made too, and can be refused for one of those.
 
-Members and sizes:
-- A supervisor can do all that a carrier can. There's no password reset, so a member who forgets
-  theirs is disabled and given a new account.
-- The limits are 200,000 things on the map (counting those that have left it), 1,000 on a lane
-  (counting the places that things have left on it), 200 names for a landmark, 200 of today's lanes
-  at a junction, 100 closures of a passage, and 1,000 changes, 2 MB and 100 earlier syncs in a sync.
+Members:
+- There's no password reset, so a member who forgets theirs is disabled and given a new account.

@@ -9,6 +9,9 @@ slowest = {}
 class Server:
     """Runs the built server for a `with` block, and then prints the slowest call of each kind."""
 
+    def __init__(self, password="sofia password"):
+        self.password = password
+
     def __enter__(self):
         self._start("data")
         return self
@@ -31,7 +34,7 @@ class Server:
 
     def _start(self, data):
         self.data = data
-        settings = {"DATA": data, "SUPERVISOR_NAME": "sofia", "SUPERVISOR_PASSWORD": "sofia password"}
+        settings = {"DATA": data, "SUPERVISOR_NAME": "sofia", "SUPERVISOR_PASSWORD": self.password}
         self.process = subprocess.Popen(
             [os.environ["PROGRAM"]], env={**os.environ, **settings}, stdout=subprocess.DEVNULL)
         for _ in range(600):
